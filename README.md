@@ -1,0 +1,3 @@
+# Bismuth Staircases
+
+A pot of molten bismuth in which crystals grow, written in Stet. SPEC.md has the brief.

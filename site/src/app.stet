@@ -1,0 +1,3 @@
+view Page() {
+  <main><h1>"Bismuth Staircases"</h1></main>
+}

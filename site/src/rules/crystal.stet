@@ -1,0 +1,97 @@
+// A crystal is the list of its steps, in the order in which they froze. A new step settles onto the
+// highest metal beneath it, so it can overhang, but it can't float or cut into another.
+import ./lattice { Facing, Rect }
+
+// How many levels a terrace stands above the one inside it.
+pub const riser = 4
+pub const seed_footprint: Rect = Rect.around(0, 0, 2)
+pub const seed_metal = 64
+
+// A place where metal might freeze, up to the level `top`.
+pub data Site { footprint: Rect, top: Int, facing: Facing = Facing {} }
+
+// `frozen_at` is how much heat the pot had lost when the step froze.
+pub data Step { site: Site, base: Int, frozen_at: Int }
+
+// One unit of metal fills one cell to a depth of one level.
+pub fn Step.metal(self) -> Int { @site.footprint.area() * (@site.top - @base) }
+
+pub fn Step.rests_on(self, other: Step) -> Bool {
+  @base == other.site.top and @site.footprint.overlaps(other.site.footprint)
+}
+
+pub fn Step.is_clear_of(self, earlier: Step) -> Bool {
+  @base >= earlier.site.top or not @site.footprint.overlaps(earlier.site.footprint)
+}
+
+pub type Crystal { pub readonly steps: List<Step>, pub readonly metal: Int }
+  claim @steps.size >= 1
+  claim @metal > 0 and @metal == @steps.sum(step => step.metal())
+  // Every step but the seed rests on an earlier one.
+  claim every later in 1..@steps.size {
+    any earlier in 0..later { @steps[later].rests_on(@steps[earlier]) }
+  }
+  // No two steps share any space, so no metal is counted twice.
+  claim every later in 0..@steps.size {
+    every earlier in 0..later { @steps[later].is_clear_of(@steps[earlier]) }
+  }
+
+pub fn Crystal.new(frozen_at: Int) -> Crystal {
+  claim result.metal == seed_metal and result.steps.size == 1
+
+  seed = Step { site: Site { footprint: seed_footprint, top: riser }, base: 0, frozen_at }
+  Crystal { steps: [seed], metal: seed_metal }
+}
+
+// The level of the highest metal under a footprint, if there is any.
+pub fn Crystal.level_under(self, footprint: Rect) -> Int? {
+  claim every step in @steps {
+    if footprint.overlaps(step.site.footprint) { result is some(level) and step.site.top <= level }
+  }
+
+  claim if result is some(level) {
+    any step in @steps {
+      step.site.top == level and footprint.overlaps(step.site.footprint)
+    }
+  }
+
+  var highest: Int? = none
+  for step in @steps {
+    if footprint.overlaps(step.site.footprint) {
+      highest = max(highest else step.site.top, step.site.top)
+    }
+  }
+
+  highest
+}
+
+// What became of a site: it froze, it had nothing beneath it, other metal already reached that
+// high, or there was too little metal for it.
+pub type Outcome = frozen | unsupported | buried | starved
+
+// Freezes a step at the site, if it fits there and takes no more metal than `supply`.
+pub fn Crystal.freeze(edit self, site: Site, supply: Int, now: Int) -> Outcome {
+  spec under = old @level_under(site.footprint)
+  claim (result == :unsupported) == (under is none)
+  claim if under is some(base) {
+    (result == :buried) == (base >= site.top)
+      and (result == :starved)
+        == (base < site.top and site.footprint.area() * (site.top - base) > supply)
+  }
+
+  claim if result == :frozen {
+    under is some(base)
+      and @steps == old @steps + [Step { site, base, frozen_at: now }]
+      and 0 < @metal - old @metal <= supply
+  } else {
+    identical(self, old self)
+  }
+
+  base = @level_under(site.footprint) else return :unsupported
+  if base >= site.top { return :buried }
+  step = Step { site, base, frozen_at: now }
+  if step.metal() > supply { return :starved }
+  @steps.push(step)
+  @metal += step.metal()
+  :frozen
+}

@@ -1,0 +1,54 @@
+// Each crystal has a square lattice of its own, with its seed at the origin. All of its metal is
+// described in whole cells of that lattice, so there is no way to write a step that's askew.
+
+// The right and bottom bounds are just outside the rectangle.
+pub data Rect { left: Int, top: Int, right: Int, bottom: Int }
+
+pub fn Rect.around(x: Int, y: Int, reach: Int) -> Rect {
+  Rect { left: x - reach, top: y - reach, right: x + reach, bottom: y + reach }
+}
+
+pub fn Rect.width(self) -> Int { @right - @left }
+pub fn Rect.height(self) -> Int { @bottom - @top }
+pub fn Rect.is_empty(self) -> Bool { @right <= @left or @bottom <= @top }
+
+pub fn Rect.area(self) -> Int {
+  if @is_empty() { 0 } else { @width() * @height() }
+}
+
+pub fn Rect.overlaps(self, other: Rect) -> Bool {
+  // They overlap just when the first cell that could be in both of them is in both.
+  spec x = max(@left, other.left)
+  spec y = max(@top, other.top)
+  claim result == (@has(x, y) and other.has(x, y))
+
+  @left < other.right
+    and other.left < @right
+    and @top < other.bottom
+    and other.top < @bottom
+    and not @is_empty()
+    and not other.is_empty()
+}
+
+pub fn Rect.has(self, x: Int, y: Int) -> Bool { @left <= x < @right and @top <= y < @bottom }
+
+pub type Sign = Int where -1 <= it <= 1
+
+// The way that a piece of a terrace looks out into the melt, along each axis.
+pub data Facing { x: Sign = 0, y: Sign = 0 }
+
+// A lower rank is served sooner.
+pub table Part | rank: Int | label: Str {
+  corner       | 0         | "Corners"
+  edge         | 1         | "Edges"
+  face         | 2         | "Faces"
+}
+
+// A corner meets the melt on two sides and an edge on one. A face only looks up.
+pub fn Facing.part(self) -> Part {
+  if @x != 0 and @y != 0 { :corner } else if @x != 0 or @y != 0 { :edge } else { :face }
+}
+
+claim Facing { x: 1, y: -1 }.part() == :corner and Facing {}.part() == :face
+claim Facing { x: -1 }.part() == :edge and Facing { y: 1 }.part() == :edge
+claim Part.corner.rank < Part.edge.rank < Part.face.rank
