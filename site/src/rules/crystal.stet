@@ -25,7 +25,7 @@ pub fn Step.is_clear_of(self, earlier: Step) -> Bool {
 }
 
 pub type Crystal { pub readonly steps: List<Step>, pub readonly metal: Int }
-  claim @steps.size >= 1
+  claim every step in @steps { 0 <= step.base < step.site.top }
   claim @metal > 0 and @metal == @steps.sum(step => step.metal())
   // Every step but the seed rests on an earlier one.
   claim every later in 1..@steps.size {
