@@ -52,3 +52,43 @@ pub fn Facing.part(self) -> Part {
 claim Facing { x: 1, y: -1 }.part() == :corner and Facing {}.part() == :face
 claim Facing { x: -1 }.part() == :edge and Facing { y: 1 }.part() == :edge
 claim Part.corner.rank < Part.edge.rank < Part.face.rank
+
+// The sides are in clockwise order, with y running down.
+pub table Side | x: Sign | y: Sign {
+  north        | 0       | -1
+  east         | 1       | 0
+  south        | 0       | 1
+  west         | -1      | 0
+}
+
+pub fn Side.turned(self, quarters: Int) -> Side { Side.all[(Int(self) + quarters).floor_mod(4)] }
+pub fn Side.facing(self) -> Facing { Facing { x: @x, y: @y } }
+
+// The corner where this side meets a neighboring one.
+pub fn Side.corner_with(self, other: Side) -> Facing {
+  if @x == 0 { Facing { x: other.x, y: @y } } else { Facing { x: @x, y: other.y } }
+}
+
+// Moves one side outward, or inward by a negative number of cells.
+pub fn Rect.pushed(self, side: Side, cells: Int) -> Rect {
+  match side {
+    :north => Rect { ..self, top: @top - cells }
+    :east => Rect { ..self, right: @right + cells }
+    :south => Rect { ..self, bottom: @bottom + cells }
+    :west => Rect { ..self, left: @left - cells }
+  }
+}
+
+pub fn Rect.grown(self, cells: Int) -> Rect {
+  Rect { left: @left - cells, top: @top - cells, right: @right + cells, bottom: @bottom + cells }
+}
+
+// How far it is from this side to the opposite one.
+pub fn Rect.depth_from(self, side: Side) -> Int {
+  if side.x == 0 { @height() } else { @width() }
+}
+
+// The part of the rectangle that's within so many cells of one side.
+pub fn Rect.strip(self, side: Side, cells: Int) -> Rect {
+  @pushed(side.turned(2), min(cells - @depth_from(side), 0))
+}

@@ -1,0 +1,95 @@
+// The plans of terraces. A plan is a list of runs, in the order in which they can begin.
+import ./crystal { Site, riser }
+import ./lattice { Rect, Side }
+
+// Each terrace covers the outermost cell of the one inside it, which is what holds it up.
+pub const lap = 1
+
+// A corner, an edge or a face that has yet to freeze. It freezes `stride` cells at a time, starting
+// from one of its sides.
+pub data Run { rest: Site, from: Side, stride: Int }
+
+pub fn Run.next_site(self) -> Site {
+  Site { ..@rest, footprint: @rest.footprint.strip(@from, @stride) }
+}
+
+// A face closes in from all around, so its middle is the last part to fill.
+pub fn Run.advance(edit self) {
+  @rest.footprint = @rest.footprint.pushed(@from, -@stride)
+  if @rest.facing.part() == :face { @from = @from.turned(1) }
+}
+
+pub fn Run.is_done(self) -> Bool { @rest.footprint.is_empty() }
+
+// How far a terrace reaches beyond the last one, on each side.
+pub data Treads { cells: [Int; 4] }
+
+pub fn Treads.on(self, side: Side) -> Int { @cells[Int(side)] }
+
+pub fn Treads.around(self, outline: Rect) -> Rect {
+  var wider = outline
+  for side in Side.all { wider = wider.pushed(side, @on(side)) }
+  wider
+}
+
+// A closed rim just inside `outline`. Its corners come first, and then each edge grows from both
+// ends until it meets in the middle.
+pub fn rim(outline: Rect, treads: Treads, top: Int) -> List<Run> {
+  var corners = List<Run>(), edges = List<Run>()
+  for side in Side.all {
+    (behind, ahead) = (side.turned(-1), side.turned(1))
+    bar = outline.strip(side, treads.on(side) + lap)
+    corners.push(corner(bar, side, behind, treads.on(behind), top))
+
+    between = bar.pushed(behind, -treads.on(behind) - lap).pushed(ahead, -treads.on(ahead) - lap)
+    half = between.depth_from(behind) / 2
+    edges.push(edge(between.strip(behind, half), side, behind, top))
+    edges.push(edge(between.pushed(behind, -half), side, ahead, top))
+  }
+
+  corners + edges
+}
+
+pub table Hand     | quarters: Int {
+  clockwise        | 1
+  counterclockwise | -1
+}
+
+// One turn of a spiral around `inside`, which climbs a level at each corner until it reaches `top`.
+// It takes up where a turn with the treads `earlier` left off.
+pub fn turn(inside: Rect, treads: Treads, earlier: Treads, hand: Hand, top: Int) -> List<Run> {
+  var runs = List<Run>(), outline = inside
+  for quarter in 0..riser {
+    side = Side.north.turned(quarter * hand.quarters)
+    behind = side.turned(-hand.quarters)
+    tread_behind = if quarter == 0 { earlier.on(behind) } else { treads.on(behind) }
+    level = top - riser + quarter + 1
+
+    outline = outline.pushed(side, treads.on(side))
+    bar = outline.strip(side, treads.on(side) + lap)
+    runs.push(corner(bar, side, behind, tread_behind, level))
+
+    // A spiral has only one growing tip, which makes up for that with longer strides.
+    runs.push(Run {
+      ..edge(bar.pushed(behind, -tread_behind - lap), side, behind, level),
+      stride: 4,
+    })
+  }
+
+  runs
+}
+
+// The flat face that would fill a terrace whose hollow is `hollow`.
+pub fn floor(hollow: Rect, top: Int) -> Run {
+  Run { rest: Site { footprint: hollow, top }, from: :north, stride: 2 }
+}
+
+// A corner freezes all at once.
+fn corner(bar: Rect, side: Side, end: Side, tread: Int, top: Int) -> Run {
+  rest = Site { footprint: bar.strip(end, tread + lap), top, facing: side.corner_with(end) }
+  Run { rest, from: end, stride: tread + lap }
+}
+
+fn edge(footprint: Rect, side: Side, from: Side, top: Int) -> Run {
+  Run { rest: Site { footprint, top, facing: side.facing() }, from, stride: 2 }
+}
