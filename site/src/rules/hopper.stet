@@ -3,7 +3,7 @@
 import random { Rng }
 import ./cooling { Cooling, appetite, lead, sustains_spirals, ticks_per_terrace, tread_tenths }
 import ./crystal { Site, riser }
-import ./lattice { Rect }
+import ./lattice { Rect, Side }
 import ./ledger { CrystalId }
 import ./terrace { Hand, Run, Treads, lap }
 
@@ -53,18 +53,33 @@ pub fn Hopper.is_growing(self) -> Bool {
   not @is_full_size() or not @rims.is_empty() or @can_fill()
 }
 
-// Plans another terrace, if it's time for one.
-pub fn Hopper.plan(edit self, cooling: Cooling, edit rng: Rng) {
+// Plans another terrace, if it's time for one. `has_room` says whether an outline fits the pot.
+pub fn Hopper.plan(edit self, cooling: Cooling, edit rng: Rng, has_room: fn(Rect) -> Bool) {
   @ticks_to_wait = min(@ticks_to_wait - 1, ticks_per_terrace(cooling))
   is_too_far_ahead = @rims.any(run => @top - run.rest.top >= (lead(cooling) - 1) * riser)
   if @ticks_to_wait > 0 or is_too_far_ahead or @is_full_size() { return }
 
   @ticks_to_wait = ticks_per_terrace(cooling)
-  @climb_outward(cooling, edit rng)
+  treads = @fit(@habit.next_treads(cooling, edit rng), has_room)
+  @climb_outward(treads, cooling)
 }
 
-fn Hopper.climb_outward(edit self, cooling: Cooling, edit rng: Rng) {
-  treads = @habit.next_treads(cooling, edit rng)
+// A side that has no room rises as a sheer wall, and the hopper ends up that much smaller.
+fn Hopper.fit(edit self, take treads: Treads, has_room: fn(Rect) -> Bool) -> Treads {
+  var outline = @outline
+  for side in Side.all {
+    wider = outline.pushed(side, treads.on(side))
+    if has_room(wider) {
+      outline = wider
+    } else {
+      @habit.girth -= replace(edit treads.cells[Int(side)], 0)
+    }
+  }
+
+  treads
+}
+
+fn Hopper.climb_outward(edit self, treads: Treads, cooling: Cooling) {
   outline = treads.around(@outline)
   @top += riser
   if sustains_spirals(cooling) and @habit.flaw is some(hand) {

@@ -2,39 +2,55 @@
 import random { Rng }
 import shading { Vec2, direction }
 import ./cooling { Cooling }
+import ./crystal { seed_footprint }
 import ./hopper { Habit, Hopper }
 import ./ledger { Answer, CrystalId, Ledger, Request }
-
-// Places in the pot are measured in cells from its middle.
-pub const radius = 160
+import ./territory { Placement, Territory }
 
 // Only this fraction of the melt can flow to the crystals in one tick. So metal runs short when
 // many grow quickly, and sooner when the pot is low.
 const flow_divisor = 2400
 const least_flow = 60
 
-// Where a crystal's lattice lies in the pot. `axis` is the direction of its x axis.
-pub data Placement { origin: Vec2, axis: Vec2 }
+// Crystals that have locked together share a `cluster`, which is the id of one of them.
+pub data Floating { placement: Placement, cluster: CrystalId }
 
 // `heat_lost` is the pot's clock, which runs faster as the cooling does. `backlog` is metal that
 // has flowed toward a site that needs still more.
 pub type Pot {
   pub cooling: Cooling = 70,
   pub readonly ledger: Ledger = Ledger(),
-  pub readonly afloat: Map<CrystalId, Placement> = Map(),
+  pub readonly afloat: Map<CrystalId, Floating> = Map(),
   pub readonly heat_lost: Int = 0,
   hoppers: List<Hopper> = [],
+  territory: Territory = Territory(),
   backlog: Size = 0,
   rng: Rng,
 }
 
 pub fn Pot.new(seed: Int) -> Pot { Pot { rng: random.new(seed) } }
 
+// A seed only takes in open melt.
 pub fn Pot.drop_seed(edit self, at: Vec2) -> CrystalId? {
+  placement = Placement { origin: at, axis: direction(F32(@rng.float()) * 6.2831855) }
+  if not placement.clears_wall(seed_footprint) or @territory.owner_at(at) is not none {
+    return none
+  }
+
   id = try @ledger.seed(@heat_lost)
-  @afloat[id] = Placement { origin: at, axis: direction(F32(@rng.float()) * 6.2831855) }
+  @afloat[id] = Floating { placement, cluster: id }
+  @territory.occupy(placement, seed_footprint, id)
   @hoppers.push(Hopper(id, @ledger.crystal(id).steps[0].site, Habit.random(edit @rng)))
   id
+}
+
+fn Pot.floating(self, id: CrystalId) -> Floating {
+  @afloat.get(id) else panic("crystal {id} isn't in the pot")
+}
+
+// The crystal and all that are locked to it, directly or through others.
+pub fn Pot.cluster_of(self, id: CrystalId) -> List<CrystalId> {
+  @afloat.keys().filter(other => @floating(other).cluster == @afloat.get(id)?.cluster)
 }
 
 pub fn Pot.is_growing(self, id: CrystalId) -> Bool {
@@ -45,22 +61,46 @@ pub fn Pot.is_growing(self, id: CrystalId) -> Bool {
 pub fn Pot.tick(edit self) -> List<Answer> {
   @heat_lost += 30 + @cooling
 
-  var askers = Map<Request, Int>()
-  for index in 0..@hoppers.size {
-    edit hopper = @hoppers[index]
-    hopper.plan(@cooling, edit @rng)
-    for site in hopper.hungry_sites(@cooling, edit @rng) {
-      askers[Request { crystal: hopper.crystal, site }] = index
+  askers = @gather_requests()
+  answers = @serve(askers.keys())
+  for answer in answers {
+    (id, site) = (answer.request.crystal, answer.request.site)
+    index = askers.get(answer.request) else panic("the ledger only answers what was asked")
+    if answer.outcome != :starved { @hoppers[index].cross_off(site) }
+    if answer.outcome == :frozen {
+      @territory.occupy(@floating(id).placement, site.footprint, id)
     }
   }
 
-  answers = @serve(askers.keys())
-  for answer in answers {
-    index = askers.get(answer.request) else panic("the ledger only answers what was asked")
-    if answer.outcome != :starved { @hoppers[index].cross_off(answer.request.site) }
+  answers
+}
+
+// Returns each request with the index of the hopper that made it. A site that a neighbor has
+// already reached is given up, and the two crystals are locked there.
+fn Pot.gather_requests(edit self) -> Map<Request, Int> {
+  var askers = Map<Request, Int>()
+  for index in 0..@hoppers.size {
+    id = @hoppers[index].crystal
+    placement = @floating(id).placement
+    @hoppers[index].plan(@cooling, edit @rng, outline => placement.clears_wall(outline))
+    for site in @hoppers[index].hungry_sites(@cooling, edit @rng) {
+      if @territory.owner_under(placement, site.footprint) is some(owner) and owner != id {
+        @hoppers[index].cross_off(site)
+        @lock(id, owner)
+      } else {
+        askers[Request { crystal: id, site }] = index
+      }
+    }
   }
 
-  answers
+  askers
+}
+
+fn Pot.lock(edit self, one: CrystalId, other: CrystalId) {
+  (kept, merged) = (@floating(one).cluster, @floating(other).cluster)
+  for _, edit floating in @afloat {
+    if floating.cluster == merged { floating.cluster = kept }
+  }
 }
 
 fn Pot.serve(edit self, requests: [Request]) -> List<Answer> {

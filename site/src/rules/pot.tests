@@ -1,6 +1,7 @@
 import shading { vec2 }
 import ./crystal { Crystal, riser, seed_footprint }
 import ./lattice { Part }
+import ./territory { pot_radius }
 
 fn sow(edit pot: Pot, x: F32, y: F32) -> CrystalId {
   pot.drop_seed(vec2(x, y)) else panic("the seed was refused")
@@ -68,4 +69,43 @@ test "a crowded pot that cools fast runs short, and its corners fare best" {
   })
 
   expect fed[0] > fed[1] > fed[2]
+}
+
+test "neighbors lock into one cluster, and a far crystal stays apart" {
+  var pot = Pot(2)
+  chain = [sow(edit pot, -90, -25), sow(edit pot, -90, 0), sow(edit pot, -90, 25)]
+  far = sow(edit pot, 110, 0)
+  expect pot.cluster_of(chain[0]) == [chain[0]]
+  for _ in 0..400 { _ = pot.tick() }
+  expect pot.cluster_of(chain[0]) == chain and pot.cluster_of(chain[2]) == chain
+  expect pot.cluster_of(far) == [far]
+}
+
+test "a crystal stops at its neighbor, and doesn't grow over the neighbor's seed" {
+  var pot = Pot(each(0..4))
+  (left, _) = (sow(edit pot, -12, 0), sow(edit pot, 12, 0))
+  grow_fully(edit pot)
+  for step in pot.ledger.crystal(left).steps {
+    corners = pot.floating(left).placement.corners_of(step.site.footprint)
+    expect ((corners[0] + corners[2]) / 2 - vec2(12, 0)).length() > 4
+  }
+}
+
+test "a crystal that starts by the wall stays inside the pot" {
+  var pot = Pot(each(0..4))
+  id = sow(edit pot, 0, 145)
+  grow_fully(edit pot)
+  for step in pot.ledger.crystal(id).steps {
+    expect pot.floating(id).placement
+      .corners_of(step.site.footprint)
+      .all(it => it.length() < pot_radius)
+  }
+}
+
+test "a seed is refused outside the melt, and on another crystal" {
+  var pot = Pot(1)
+  _ = sow(edit pot, 30, 30)
+  expect pot.drop_seed(vec2(30, 30)) is none
+  expect pot.drop_seed(vec2(120, 120)) is none
+  expect pot.ledger.crystals.size == 1
 }

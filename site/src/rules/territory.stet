@@ -1,0 +1,59 @@
+// Which crystal has reached each part of the melt's surface. Crystals lie at different angles, so
+// this is the one place where their lattices meet.
+import shading { Vec2, vec2 }
+import ./lattice { Rect }
+import ./ledger { CrystalId }
+
+// Places in the pot are measured in cells from its middle.
+pub const pot_radius = 160
+const columns = 2 * pot_radius
+
+// The melt stays too hot to freeze this close to the wall.
+const wall_gap = 8
+
+// Where a crystal's lattice lies in the pot. `axis` is the direction of its x axis.
+pub data Placement { origin: Vec2, axis: Vec2 }
+
+pub fn Placement.locate(self, point: Vec2) -> Vec2 { @origin + point.rotate(@axis) }
+
+pub fn Placement.corners_of(self, rect: Rect) -> List<Vec2> {
+  [
+    (rect.left, rect.top),
+    (rect.right, rect.top),
+    (rect.right, rect.bottom),
+    (rect.left, rect.bottom),
+  ].map(((x, y)) => @locate(vec2(F32(x), F32(y))))
+}
+
+pub fn Placement.clears_wall(self, rect: Rect) -> Bool {
+  @corners_of(rect).all(corner => corner.length() <= pot_radius - wall_gap)
+}
+
+pub type Territory { owners: List<CrystalId?> }
+
+pub fn Territory.new() -> Territory { Territory { owners: List.filled(columns * columns, none) } }
+
+fn cell_at(point: Vec2) -> Int {
+  column = (point.x + pot_radius).to_int_clamped(0, columns - 1)
+  row = (point.y + pot_radius).to_int_clamped(0, columns - 1)
+  row * columns + column
+}
+
+pub fn Territory.owner_at(self, point: Vec2) -> CrystalId? { @owners[cell_at(point)] }
+
+// Only the middle of a footprint counts, so a step can bite a little way into its neighbor. That is
+// what locks them together.
+pub fn Territory.owner_under(self, placement: Placement, footprint: Rect) -> CrystalId? {
+  middle = vec2(F32(footprint.left + footprint.right), F32(footprint.top + footprint.bottom)) / 2
+  @owner_at(placement.locate(middle))
+}
+
+pub fn Territory.occupy(edit self, placement: Placement, footprint: Rect, owner: CrystalId) {
+  // A turned lattice would miss some of the pot's cells, so it's sampled every half cell.
+  for y in 2 * footprint.top..2 * footprint.bottom {
+    for x in 2 * footprint.left..2 * footprint.right {
+      edit cell = @owners[cell_at(placement.locate((vec2(F32(x), F32(y)) + 0.5) / 2))]
+      if cell is none { cell = owner }
+    }
+  }
+}
