@@ -1,0 +1,40 @@
+// Where things go on the canvas, in its own pixels.
+import shading { Vec2, vec2 }
+
+// The outside of the crucible, in cells.
+pub const crucible_radius = 186
+
+pub data Area { top_left: Vec2, size: Vec2 }
+
+pub fn Area.at(self, across: F32, down: F32) -> Vec2 { @top_left + @size * vec2(across, down) }
+pub fn Area.center(self) -> Vec2 { @at(0.5, 0.5) }
+pub fn Area.shorter_side(self) -> F32 { min(@size.x, @size.y) }
+
+pub data Layout { whole: Area, hearth: Area, cabinet: Area }
+
+// The cabinet stands beside the hearth, or below it in a tall window.
+pub fn Layout.new(size: Vec2) -> Layout {
+  whole = Area { top_left: Vec2.zero(), size }
+  if size.x > size.y {
+    split = min(size.x * 0.56, size.y * 1.25)
+    hearth = Area { ..whole, size: vec2(split, size.y) }
+    Layout {
+      whole,
+      hearth,
+      cabinet: Area { top_left: vec2(split, 0), size: size - vec2(split, 0) },
+    }
+  } else {
+    split = min(size.y * 0.56, size.x)
+    hearth = Area { ..whole, size: vec2(size.x, split) }
+    Layout {
+      whole,
+      hearth,
+      cabinet: Area { top_left: vec2(0, split), size: size - vec2(0, split) },
+    }
+  }
+}
+
+// How many pixels wide a cell is in the pot.
+pub fn Layout.pot_scale(self) -> F32 { @hearth.shorter_side() * 0.48 / crucible_radius }
+
+pub fn Layout.to_pot(self, point: Vec2) -> Vec2 { (point - @hearth.center()) / @pot_scale() }
