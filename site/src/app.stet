@@ -2,7 +2,7 @@
 import browser
 import gpu
 import graphics
-import shading { vec2 }
+import shading { Vec2, vec2 }
 import ./picture
 import ./world { World }
 
@@ -39,12 +39,21 @@ task play {
   }
 }
 
+// Where the pointer is, in the canvas's own pixels.
+fn pixel_of(event: PointerEvent) -> Vec2 {
+  @world.layout.whole.at(
+    F32(event.x / max(event.width, 1.0)),
+    F32(event.y / max(event.height, 1.0)),
+  )
+}
+
 view Page() {
   <main>
     <canvas
       role="img"
       aria-label="A pot of molten bismuth, seen from above"
       on.mount={@screen = element}
+      on.pointerdown={@world.touch(pixel_of(event))}
     ></canvas>
     if @has_gpu == false { <p>"This page needs WebGPU."</p> }
   </main>

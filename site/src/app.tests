@@ -21,6 +21,20 @@ fn in_pot(tab: BrowserTab, x: F64, y: F64) -> (F64, F64) {
 
 fn color(tab: BrowserTab, at: (F64, F64)) -> TestColor { tab.color_at(css("canvas"), at.0, at.1) }
 
+fn touch(tab: BrowserTab, at: (F64, F64)) {
+  tab.point_at(css("canvas"), at.0, at.1)
+  tab.pointer_down()
+  tab.pointer_up()
+}
+
+// Drawing in software is slow, so only the last frame is drawn.
+fn skip(tab: BrowserTab, time: Duration) {
+  tab.set_gpu_drawing(false)
+  wait(time)
+  tab.set_gpu_drawing(true)
+  wait(210ms)
+}
+
 test "a browser with no GPU is told why there's no picture" {
   expect open_tab("/").is_visible("This page needs WebGPU.")
 }
@@ -31,4 +45,23 @@ test "the melt mirrors the lamp, and flames ring the crucible" {
   flame = color(tab, in_pot(tab, -187.5, 0.0))
   expect flame.r > flame.b + 40
   expect color(tab, in_pot(tab, -185.0, 185.0)).r < 50
+}
+
+// The colors at 25 points around a place, `gap` pixels apart.
+fn colors_near(tab: BrowserTab, at: (F64, F64), gap: F64) -> List<TestColor> {
+  List.filled_by(25, k => color(tab, (at.0 + F64(k % 5 - 2) * gap, at.1 + F64(k / 5 - 2) * gap)))
+}
+
+fn is_silver(color: TestColor) -> Bool { color.g > 95 and (color.r - color.b).abs() < 45 }
+fn is_glowing(color: TestColor) -> Bool { color.r > 200 and color.r > color.b + 60 }
+
+test "a touch drops a glowing seed, which grows into a silver crystal" {
+  tab = open_world()
+  place = in_pot(tab, 20.0, 50.0)
+  expect not colors_near(tab, place, 6.0).any(is_silver)
+  touch(tab, place)
+  skip(tab, 0s)
+  expect is_glowing(color(tab, place))
+  skip(tab, 15s)
+  expect colors_near(tab, place, 6.0).count(is_silver) >= 8
 }

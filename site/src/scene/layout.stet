@@ -1,5 +1,6 @@
 // Where things go on the canvas, in its own pixels.
 import shading { Vec2, vec2 }
+import ./pose { Pose }
 
 // The outside of the crucible, in cells.
 pub const crucible_radius = 186
@@ -38,3 +39,13 @@ pub fn Layout.new(size: Vec2) -> Layout {
 pub fn Layout.pot_scale(self) -> F32 { @hearth.shorter_side() * 0.48 / crucible_radius }
 
 pub fn Layout.to_pot(self, point: Vec2) -> Vec2 { (point - @hearth.center()) / @pot_scale() }
+
+pub fn Layout.pot_pose(self) -> Pose {
+  Pose {
+    pivot: Vec2.zero(),
+    center: @hearth.center(),
+    scale: @pot_scale(),
+    angle: 0,
+    lean: vec2(0, -0.22),
+  }
+}
