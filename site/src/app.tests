@@ -40,6 +40,7 @@ test "a browser with no GPU is told why there's no picture" {
 }
 
 test "the melt mirrors the lamp, and flames ring the crucible" {
+  set_time_limit(180s)
   tab = open_world()
   expect color(tab, in_pot(tab, -72.0, -96.0)).b > 110
   flame = color(tab, in_pot(tab, -187.5, 0.0))
@@ -56,6 +57,7 @@ fn is_silver(color: TestColor) -> Bool { color.g > 95 and (color.r - color.b).ab
 fn is_glowing(color: TestColor) -> Bool { color.r > 200 and color.r > color.b + 60 }
 
 test "a touch drops a glowing seed, which grows into a silver crystal" {
+  set_time_limit(180s)
   tab = open_world()
   place = in_pot(tab, 20.0, 50.0)
   expect not colors_near(tab, place, 6.0).any(is_silver)

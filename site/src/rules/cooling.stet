@@ -27,5 +27,8 @@ pub fn lead(cooling: Cooling) -> Int { between(1, 4, cooling) }
 // A typical tread, in tenths of a cell.
 pub fn tread_tenths(cooling: Cooling) -> Int { between(55, 26, cooling) }
 
+// The chance in a hundred that a finished rim's corner runs on, and starts a staircase of its own.
+pub fn budding(cooling: Cooling) -> Int { between(-15, 80, cooling) }
+
 // Only hurried growth keeps a flaw alive. Otherwise the next terrace closes over it.
 pub fn sustains_spirals(cooling: Cooling) -> Bool { cooling >= 50 }

@@ -1,29 +1,18 @@
 // A hopper is one staircase of a crystal: terraces that climb outward from a single point. It only
 // proposes where metal might freeze next. The ledger decides whether it does.
 import random { Rng }
-import ./cooling { Cooling, appetite, lead, sustains_spirals, ticks_per_terrace, tread_tenths }
+import ./cooling { Cooling, appetite, budding, lead, ticks_per_terrace }
 import ./crystal { Site, riser }
+import ./habit { Habit }
 import ./lattice { Rect, Side }
 import ./ledger { CrystalId }
-import ./terrace { Hand, Run, Treads, lap }
+import ./terrace { Run, Treads, lap }
 
-// What makes one staircase differ from another. `spread` is each side's tread, as a percentage of
-// the usual one. It's fully grown when its width and height add up to `girth`. `flaw` is a screw
-// dislocation, which winds its terraces into a spiral.
-pub data Habit { spread: [Int; 4], girth: Int, flaw: Hand? }
+// A hopper flares outward to its full size. If its faces have kept up, it's then crowned with a
+// stepped pyramid. If they haven't, its corners may bud.
+type Stage = flaring | finishing | crowning | grown
 
-pub fn Habit.random(edit rng: Rng) -> Habit {
-  (north, east) = (rng.between(55, 145), rng.between(55, 145))
-  Habit {
-    spread: [north, east, 200 - north, 200 - east],
-    girth: rng.between(115, 165),
-    flaw: random_flaw(edit rng),
-  }
-}
-
-fn random_flaw(edit rng: Rng) -> Hand? {
-  if rng.below(2) == 0 { rng.choice(Hand.all) } else { none }
-}
+const crown_tread = 5
 
 // `outline`, `treads` and `top` describe the last terrace that was planned. `rims` and `floors` are
 // what has yet to freeze, from the lowest up.
@@ -35,6 +24,7 @@ pub type Hopper {
   treads: Treads = Treads { cells: [1; 4] },
   rims: List<Run> = [],
   floors: List<Run> = [],
+  stage: Stage = :flaring,
   ticks_to_wait: Int = 6,
 }
 
@@ -42,26 +32,32 @@ pub fn Hopper.new(crystal: CrystalId, foot: Site, habit: Habit) -> Hopper {
   Hopper { crystal, habit, outline: foot.footprint, top: foot.top }
 }
 
-fn Hopper.is_full_size(self) -> Bool { @outline.width() + @outline.height() >= @habit.girth }
+pub fn Hopper.is_growing(self) -> Bool { @stage != :grown }
+
+fn Hopper.is_idle(self) -> Bool { @rims.is_empty() and not @can_fill() }
 
 // Once the rim stops stirring the melt, no fresh metal reaches the bottom of a deep hollow.
 fn Hopper.can_fill(self) -> Bool {
-  not @floors.is_empty() and (not @is_full_size() or @floors.size <= 2)
-}
-
-pub fn Hopper.is_growing(self) -> Bool {
-  not @is_full_size() or not @rims.is_empty() or @can_fill()
+  not @floors.is_empty() and (@stage == :flaring or @floors.size <= 2)
 }
 
 // Plans another terrace, if it's time for one. `has_room` says whether an outline fits the pot.
 pub fn Hopper.plan(edit self, cooling: Cooling, edit rng: Rng, has_room: fn(Rect) -> Bool) {
   @ticks_to_wait = min(@ticks_to_wait - 1, ticks_per_terrace(cooling))
-  is_too_far_ahead = @rims.any(run => @top - run.rest.top >= (lead(cooling) - 1) * riser)
-  if @ticks_to_wait > 0 or is_too_far_ahead or @is_full_size() { return }
+  match @stage {
+    :flaring if @ticks_to_wait <= 0 and not @is_too_far_ahead(cooling) => {
+      treads = @fit(@habit.next_treads(cooling, edit rng), has_room)
+      @climb_outward(treads, cooling)
+      @ticks_to_wait = ticks_per_terrace(cooling)
+    }
+    :finishing if @is_idle() => @stage = if @floors.is_empty() { :crowning } else { :grown }
+    :crowning if @is_idle() => @climb_inward()
+    else => {}
+  }
+}
 
-  @ticks_to_wait = ticks_per_terrace(cooling)
-  treads = @fit(@habit.next_treads(cooling, edit rng), has_room)
-  @climb_outward(treads, cooling)
+fn Hopper.is_too_far_ahead(self, cooling: Cooling) -> Bool {
+  @rims.any(run => @top - run.rest.top >= (lead(cooling) - 1) * riser)
 }
 
 // A side that has no room rises as a sheer wall, and the hopper ends up that much smaller.
@@ -82,7 +78,7 @@ fn Hopper.fit(edit self, take treads: Treads, has_room: fn(Rect) -> Bool) -> Tre
 fn Hopper.climb_outward(edit self, treads: Treads, cooling: Cooling) {
   outline = treads.around(@outline)
   @top += riser
-  if sustains_spirals(cooling) and @habit.flaw is some(hand) {
+  if @habit.winding(cooling) is some(hand) {
     @rims += terrace.turn(@outline, treads, @treads, hand, @top)
     @floors.push(terrace.floor(@outline.grown(-lap), @top - riser + 1))
   } else {
@@ -91,15 +87,42 @@ fn Hopper.climb_outward(edit self, treads: Treads, cooling: Cooling) {
   }
 
   (@outline, @treads) = (outline, treads)
+  if outline.width() + outline.height() >= @habit.girth { @stage = :finishing }
 }
 
-// Now and then a terrace is a broad landing.
-fn Habit.next_treads(self, cooling: Cooling, edit rng: Rng) -> Treads {
-  percent = if rng.below(6) == 0 { 180 } else { rng.between(80, 115) }
-  tenths = tread_tenths(cooling) * percent / 100
-  var cells = @spread
-  for edit tread in cells { tread = max((tenths * tread + 500) / 1000, 1) }
-  Treads { cells }
+fn Hopper.climb_inward(edit self) {
+  outline = @outline.grown(-crown_tread)
+  hollow = outline.grown(-crown_tread)
+  if hollow.is_empty() {
+    @stage = :grown
+    return
+  }
+
+  (@outline, @top) = (outline, @top + riser)
+  @rims += terrace.rim(outline, Treads { cells: [crown_tread - lap; 4] }, @top)
+  @floors.push(terrace.floor(hollow, @top))
+}
+
+// The hoppers that start from this one's corners, once it's grown. Each is part of the same
+// crystal, and so shares its axes. `is_exposed` says whether a corner really froze, and is still on
+// top.
+pub fn Hopper.buds(
+  self,
+  cooling: Cooling,
+  edit rng: Rng,
+  is_exposed: fn(Site) -> Bool,
+) -> List<Hopper> {
+  var buds = List<Hopper>()
+  for side in Side.all {
+    next = side.turned(1)
+    facing = side.corner_with(next)
+    foot = Site { footprint: @outline.strip(side, 3).strip(next, 3), top: @top, facing }
+    if @habit.can_bud(facing) and rng.below(100) < budding(cooling) and is_exposed(foot) {
+      buds.push(Hopper(@crystal, foot, @habit.of_bud(facing, edit rng)))
+    }
+  }
+
+  buds
 }
 
 // The sites that ask for metal in this tick.

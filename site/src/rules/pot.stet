@@ -2,8 +2,9 @@
 import random { Rng }
 import shading { Vec2, direction }
 import ./cooling { Cooling }
-import ./crystal { seed_footprint }
-import ./hopper { Habit, Hopper }
+import ./crystal { riser, seed_footprint }
+import ./habit { Habit }
+import ./hopper { Hopper }
 import ./ledger { Answer, CrystalId, Ledger, Request }
 import ./territory { Placement, Territory }
 
@@ -53,9 +54,7 @@ pub fn Pot.cluster_of(self, id: CrystalId) -> List<CrystalId> {
   @afloat.keys().filter(other => @floating(other).cluster == @afloat.get(id)?.cluster)
 }
 
-pub fn Pot.is_growing(self, id: CrystalId) -> Bool {
-  @hoppers.any(hopper => hopper.crystal == id and hopper.is_growing())
-}
+pub fn Pot.is_growing(self, id: CrystalId) -> Bool { @hoppers.any(hopper => hopper.crystal == id) }
 
 // Moves on by one tick, and returns what became of each site that asked for metal.
 pub fn Pot.tick(edit self) -> List<Answer> {
@@ -72,7 +71,20 @@ pub fn Pot.tick(edit self) -> List<Answer> {
     }
   }
 
+  @replace_grown_hoppers()
   answers
+}
+
+fn Pot.replace_grown_hoppers(edit self) {
+  grown = @hoppers.filter(hopper => not hopper.is_growing())
+  @hoppers.retain(hopper => hopper.is_growing())
+  for parent in grown {
+    crystal = @ledger.crystal(parent.crystal)
+    @hoppers += parent.buds(@cooling, edit @rng, corner => {
+      crystal.level_under(corner.footprint) is some(level)
+        and corner.top - riser < level <= corner.top
+    })
+  }
 }
 
 // Returns each request with the index of the hopper that made it. A site that a neighbor has

@@ -1,6 +1,6 @@
 import shading { vec2 }
 import ./crystal { Crystal, riser, seed_footprint }
-import ./lattice { Part }
+import ./lattice { Facing, Part, Side }
 import ./territory { pot_radius }
 
 fn sow(edit pot: Pot, x: F32, y: F32) -> CrystalId {
@@ -29,11 +29,11 @@ fn percent_in(crystal: Crystal, part: Part) -> Int {
     / crystal.metal
 }
 
-// How many terraces the middle lies below the highest metal.
+// How many terraces someone at the seed would have to climb, to leave by the easiest side.
 fn depth_of_hollow(crystal: Crystal) -> Int {
-  highest = crystal.steps.map(step => step.site.top).max() else panic("it has a seed")
   middle = crystal.level_under(seed_footprint) else panic("it has a seed")
-  (highest - middle) / riser
+  ways_out = Side.all.filter_map(side => crystal.level_under(seed_footprint.pushed(side, 999)))
+  ((ways_out.min() else panic("it has a seed")) - middle) / riser
 }
 
 fn has_spiral(crystal: Crystal) -> Bool { crystal.steps.any(step => step.site.top % riser != 0) }
@@ -48,6 +48,27 @@ test "slow cooling fills the hollow with faces" {
   crystal = grown_alone(each(0..4), 0)
   expect depth_of_hollow(crystal) == 0
   expect percent_in(crystal, :face) > 40
+}
+
+test "slow cooling crowns a crystal, so that its highest terrace is its smallest" {
+  crystal = grown_alone(each(0..4), 0)
+  corners =
+    crystal.steps.map(step => step.site).filter(site => site.facing == Facing { x: 1, y: 1 })
+  widest = corners.max_by(site => site.footprint.right) else panic("it has corners")
+  highest = corners.max_by(site => site.top) else panic("it has corners")
+  expect highest.footprint.right <= widest.footprint.right - 15
+}
+
+// A single staircase has at most four corners on any level.
+fn has_several_buds(crystal: Crystal) -> Bool {
+  levels =
+    crystal.steps.filter(step => step.site.facing.part() == :corner).map(step => step.site.top)
+  levels.any(level => levels.count(other => other == level) > 4)
+}
+
+test "corners bud into staircases of their own, but only when they're hurried" {
+  expect [0, 1, 2].any(seed => has_several_buds(grown_alone(seed, 100)))
+  expect not [0, 1, 2].any(seed => has_several_buds(grown_alone(seed, 10)))
 }
 
 test "some crystals wind into spirals, but only when they're hurried" {
