@@ -6,6 +6,7 @@ import ./crystal { riser, seed_footprint }
 import ./habit { Habit }
 import ./hopper { Hopper }
 import ./ledger { Answer, CrystalId, Ledger, Request }
+import ./shelf { Specimen }
 import ./territory { Placement, Territory }
 
 // Only this fraction of the melt can flow to the crystals in one tick. So metal runs short when
@@ -26,6 +27,7 @@ pub type Pot {
   hoppers: List<Hopper> = [],
   territory: Territory = Territory(),
   backlog: Size = 0,
+  lifts: Int = 0,
   rng: Rng,
 }
 
@@ -52,6 +54,22 @@ fn Pot.floating(self, id: CrystalId) -> Floating {
 // The crystal and all that are locked to it, directly or through others.
 pub fn Pot.cluster_of(self, id: CrystalId) -> List<CrystalId> {
   @afloat.keys().filter(other => @floating(other).cluster == @afloat.get(id)?.cluster)
+}
+
+// Takes a crystal's whole cluster out of the melt, which ends its growth.
+pub fn Pot.lift(edit self, id: CrystalId) -> Specimen {
+  require @afloat.has(id)
+
+  crystals = @cluster_of(id)
+  @afloat.retain((other, _) => not crystals.has(other))
+  @hoppers.retain(hopper => not crystals.has(hopper.crystal))
+  @territory.vacate(crystals)
+  @lifts += 1
+  Specimen { number: @lifts, crystals, lifted_at: @heat_lost }
+}
+
+pub fn Pot.remelt(edit self, specimen: Specimen) {
+  for id in specimen.crystals { @ledger.remelt(id) }
 }
 
 pub fn Pot.is_growing(self, id: CrystalId) -> Bool { @hoppers.any(hopper => hopper.crystal == id) }

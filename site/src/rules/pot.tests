@@ -130,3 +130,21 @@ test "a seed is refused outside the melt, and on another crystal" {
   expect pot.drop_seed(vec2(120, 120)) is none
   expect pot.ledger.crystals.size == 1
 }
+
+test "a lift takes the whole cluster, stops its growth and clears its place" {
+  var pot = Pot(2)
+  (one, other, far) = (sow(edit pot, -90, -10), sow(edit pot, -90, 10), sow(edit pot, 100, 0))
+  for _ in 0..200 { _ = pot.tick() }
+  specimen = pot.lift(other)
+  expect specimen.crystals == [one, other] and specimen.lifted_at == 200 * 100
+  expect pot.afloat.keys() == [far]
+
+  weight = pot.ledger.crystal(one).metal
+  for _ in 0..100 { _ = pot.tick() }
+  expect pot.ledger.crystal(one).metal == weight
+  expect pot.drop_seed(vec2(-90, -10)) is not none
+
+  melt = pot.ledger.melt + weight + pot.ledger.crystal(other).metal
+  pot.remelt(specimen)
+  expect pot.ledger.melt == melt
+}

@@ -57,3 +57,9 @@ pub fn Territory.occupy(edit self, placement: Placement, footprint: Rect, owner:
     }
   }
 }
+
+pub fn Territory.vacate(edit self, leavers: [CrystalId]) {
+  for edit cell in @owners {
+    if cell is some(owner) and leavers.has(owner) { cell = none }
+  }
+}

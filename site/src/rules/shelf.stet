@@ -1,0 +1,47 @@
+// The display shelf. Its crystals are still in the pot's ledger, so they still count.
+import ./ledger { CrystalId }
+
+pub const slot_count = 9
+
+pub type Slot = Int where 0 <= it < slot_count
+
+// A cluster that has been lifted, when the pot's clock stood at `lifted_at`. They're numbered
+// from 1.
+pub data Specimen { number: Int, crystals: List<CrystalId>, lifted_at: Int, is_kept: Bool = false }
+
+pub type Shelf { pub readonly slots: List<Specimen?> } where slots.size == slot_count
+
+pub fn Shelf.new() -> Shelf { Shelf { slots: List.filled(slot_count, none) } }
+
+// Where the next specimen should go: in an empty slot, or else in place of the oldest one that
+// nobody has asked to keep.
+pub fn Shelf.next_slot(self) -> Slot? {
+  claim (result is none) == every slot in 0..slot_count { @slots[slot]?.is_kept == true }
+  claim if result is some(slot) and @slots[slot] is some(displaced) {
+    not displaced.is_kept and every other in 0..slot_count {
+      @slots[other] is some(specimen) and (specimen.is_kept or specimen.number >= displaced.number)
+    }
+  }
+
+  var oldest: (Slot, Int)? = none
+  for slot in 0..slot_count {
+    specimen = @slots[slot] else return slot
+    if specimen.is_kept { continue }
+    if oldest is some((_, number)) and number <= specimen.number { continue }
+    oldest = (slot, specimen.number)
+  }
+
+  oldest.map(it => it.0)
+}
+
+pub fn Shelf.put(edit self, slot: Slot, take specimen: Specimen) {
+  require @slots[slot] is none
+
+  @slots[slot] = specimen
+}
+
+pub fn Shelf.remove(edit self, slot: Slot) -> Specimen? { @slots[slot].take() }
+
+pub fn Shelf.set_kept(edit self, slot: Slot, is_kept: Bool) {
+  if edit @slots[slot] is some(specimen) { specimen.is_kept = is_kept }
+}
