@@ -3,7 +3,7 @@ import browser
 import gpu
 import graphics
 import shading { Vec2, vec2 }
-import ./picture
+import ./picture { Painter }
 import ./world { World }
 
 var screen: HTMLCanvasElement? = none
@@ -26,6 +26,7 @@ task find_gpu {
 task play {
   run while @has_gpu == true and @screen is some(canvas)
 
+  var painter = Painter()
   var last_frame = await Window.next_frame()
   loop {
     now = await Window.next_frame()
@@ -35,7 +36,7 @@ task play {
     // A hidden tab gets no frames, so the gap is limited.
     @world.advance(F32(min(now - last_frame, 250.0) / 1000.0))
     last_frame = now
-    picture.draw(@world, canvas)
+    painter.draw(@world, canvas)
   }
 }
 

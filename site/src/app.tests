@@ -67,3 +67,34 @@ test "a touch drops a glowing seed, which grows into a silver crystal" {
   skip(tab, 15s)
   expect colors_near(tab, place, 6.0).count(is_silver) >= 8
 }
+
+// The middle of a niche in the cabinet.
+fn in_niche(tab: BrowserTab, slot: Int) -> (F64, F64) {
+  canvas = tab.bounding_box(css("canvas"))
+  (canvas.width * (0.642 + 0.138 * F64(slot % 3)), canvas.height * (0.165 + 0.317 * F64(slot / 3)))
+}
+
+fn is_vivid(color: TestColor) -> Bool {
+  max(color.r, max(color.g, color.b)) - min(color.r, min(color.g, color.b)) > 50
+}
+
+fn is_blue(color: TestColor) -> Bool { color.b > color.r + 50 }
+fn is_golden(color: TestColor) -> Bool { color.r > color.g > color.b and color.r > color.b + 25 }
+
+test "touching a crystal lifts it to the shelf, where a hot one is blue and a cold one gold" {
+  set_time_limit(300s)
+  tab = open_world()
+  (hot, cold) = (in_pot(tab, 20.0, 50.0), in_pot(tab, 20.0, -100.0))
+  touch(tab, hot)
+  touch(tab, cold)
+  skip(tab, 18s)
+  touch(tab, hot)
+  skip(tab, 200s)
+  touch(tab, cold)
+  skip(tab, 7s)
+
+  expect not colors_near(tab, hot, 4.0).any(is_silver)
+  expect colors_near(tab, in_niche(tab, 0), 7.0).count(is_blue) >= 4
+  expect colors_near(tab, in_niche(tab, 1), 7.0).count(is_golden) >= 12
+  expect not colors_near(tab, in_niche(tab, 2), 7.0).any(is_vivid)
+}

@@ -2,19 +2,36 @@
 import browser
 import gpu
 import graphics { Frame, RenderPass }
-import shading { transparent }
+import shading { black, transparent }
 import ./rules/ledger { total_metal }
+import ./rules/shelf { slot_count }
+import ./scene/cabinet { Niche }
 import ./scene/crucible { Crucible }
-import ./scene/facets
+import ./scene/facets { Facet }
 import ./scene/lens
 import ./scene/metal { Skin }
 import ./world { World }
 
-pub fn draw(world: World, canvas: HTMLCanvasElement) {
+// An exhibit's facets never change, so they stay on the GPU, under its number.
+pub type Painter { stacks: Map<Int, gpu.Buffer<Facet>> = Map() }
+
+pub fn Painter.new() -> Painter { Painter {} }
+
+pub fn Painter.draw(edit self, world: World, canvas: HTMLCanvasElement) {
+  @stacks.retain((number, _) => world.exhibits.any(exhibit => exhibit.number == number))
+  for exhibit in world.exhibits {
+    if not @stacks.has(exhibit.number) {
+      @stacks[exhibit.number] = gpu.Buffer.of(facets.stack(exhibit.slabs))
+    }
+  }
+
   var frame = Frame(canvas)
   scene = frame.render_to_texture(frame.width, frame.height, transparent, (edit pass) => {
     draw_room(edit pass, world)
     draw_afloat(edit pass, world)
+    dim_room(edit pass, world)
+    draw_cabinet(edit pass, world)
+    @draw_exhibits(edit pass, world)
   })
 
   lens.develop(frame, scene)
@@ -36,4 +53,28 @@ fn draw_afloat(edit pass: RenderPass, world: World) {
   stack = facets.stack(world.models.values().flat_map(model => model.slabs))
   skin = Skin { heat_lost: F32(world.pot.heat_lost), time: F32(world.time) }
   facets.draw(edit pass, gpu.Buffer.of(stack), world.layout.pot_pose(), skin)
+}
+
+fn dim_room(edit pass: RenderPass, world: World) {
+  dimming = world.exhibits.map(exhibit => exhibit.limelight()).max() else 0
+  if dimming > 0 { pass.fill_with_alpha(:alpha, _ => black.with_alpha(dimming)) }
+}
+
+fn draw_cabinet(edit pass: RenderPass, world: World) {
+  var niches = List.filled_by(slot_count, slot => Niche { area: world.layout.niche(slot), lamp: 0 })
+  for exhibit in world.exhibits { niches[exhibit.slot].lamp += exhibit.arrival() }
+  pass.draw_quads(
+    gpu.Buffer.of(niches),
+    :replace,
+    niche => niche.quad(),
+    (pixel, niche) => niche.color_at(pixel.position_2d()),
+  )
+}
+
+fn Painter.draw_exhibits(self, edit pass: RenderPass, world: World) {
+  time = F32(world.time)
+  for exhibit in world.exhibits {
+    stack = @stacks.get(exhibit.number) else panic("every exhibit has been stacked")
+    facets.draw(edit pass, stack, exhibit.pose(world.layout, time), exhibit.skin(time))
+  }
 }

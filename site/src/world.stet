@@ -3,14 +3,19 @@ import shading { Vec2, vec2 }
 import ./rules/cooling { Cooling, ticks_per_second }
 import ./rules/ledger { CrystalId }
 import ./rules/pot { Pot }
+import ./rules/shelf { Shelf, Slot }
+import ./scene/exhibit { Exhibit }
 import ./scene/layout { Layout }
-import ./scene/slabs { Model }
+import ./scene/slabs { Model, Slab }
 
 const tick_seconds: F32 = 1 / F32(ticks_per_second)
 
+// `models` are the pictures of the crystals in the pot, and `exhibits` of those that have left it.
 // `flame` follows the cooling smoothly, and `unspent` is time that hasn't yet added up to a tick.
 pub type World {
   pub readonly pot: Pot,
+  pub readonly shelf: Shelf = Shelf(),
+  pub readonly exhibits: List<Exhibit> = [],
   pub readonly models: Map<CrystalId, Model> = Map(),
   pub readonly layout: Layout = Layout(vec2(1280, 720)),
   pub readonly time: F64 = 0.0,
@@ -22,7 +27,47 @@ pub fn World.new(seed: Int) -> World { World { pot: Pot(seed) } }
 
 pub fn World.resize(edit self, size: Vec2) { @layout = Layout(size) }
 
-pub fn World.touch(edit self, pixel: Vec2) { _ = @pot.drop_seed(@layout.to_pot(pixel)) }
+// The crystal in the pot that's drawn on top at a pixel.
+pub fn World.crystal_at(self, pixel: Vec2) -> CrystalId? {
+  pose = @layout.pot_pose()
+  var found: CrystalId? = none, highest: F32 = 0
+  for id, model in @models {
+    for slab in model.slabs {
+      if slab.top > highest and slab.is_at(pixel, pose) { (found, highest) = (id, slab.top) }
+    }
+  }
+
+  found
+}
+
+// Touching a crystal lifts it, and touching the melt drops a seed.
+pub fn World.touch(edit self, pixel: Vec2) {
+  if @crystal_at(pixel) is some(id) { @lift(id) } else { @drop_seed(@layout.to_pot(pixel)) }
+}
+
+pub fn World.drop_seed(edit self, at: Vec2) {
+  _ = @pot.drop_seed(at)
+  @update_models()
+}
+
+pub fn World.lift(edit self, id: CrystalId) {
+  slot = @shelf.next_slot() else return
+  @remelt(slot)
+  specimen = @pot.lift(id)
+  var slabs = List<Slab>()
+  for member in specimen.crystals {
+    slabs += (@models.swap_remove(member) else panic("every crystal afloat has a model")).slabs
+  }
+
+  @exhibits.push(Exhibit(specimen, slot, slabs))
+  @shelf.put(slot, specimen)
+}
+
+pub fn World.remelt(edit self, slot: Slot) {
+  specimen = @shelf.remove(slot) else return
+  @pot.remelt(specimen)
+  @exhibits.retain(exhibit => exhibit.number != specimen.number)
+}
 
 pub fn World.advance(edit self, seconds: F32) {
   @time += seconds
@@ -33,6 +78,11 @@ pub fn World.advance(edit self, seconds: F32) {
     _ = @pot.tick()
   }
 
+  @update_models()
+  for edit exhibit in @exhibits { exhibit.advance(seconds) }
+}
+
+fn World.update_models(edit self) {
   for id, floating in @pot.afloat {
     @models.get_or_insert(id, Model()).catch_up(@pot.ledger.crystal(id), floating.placement)
   }

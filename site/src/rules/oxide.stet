@@ -2,7 +2,7 @@
 // as long as it stays hot, so the heat that it has left decides its color.
 
 // A step is down to half of its heat once the pot has lost this much more.
-const half_heat = 42_000
+const half_heat = 27_000
 
 // Even a cold step takes on a tinge of straw.
 const thinnest_film = 0.06
@@ -19,7 +19,7 @@ pub fn film(heat: F32, exposure: F32) -> F32 {
 }
 
 expect remaining_heat(500, 500) == 1
-expect remaining_heat(500, 42_500) == 0.5
+expect remaining_heat(500, 27_500) == 0.5
 expect film(1, 0) == 0
 expect film(0.9, 0.2) == film(0.5, 0.2)
 expect film(0.9, 1) > film(0.5, 1) > film(0, 1) > 0

@@ -2,7 +2,8 @@
 // its own crystal's lattice, where it's a plain rectangle.
 import gpu
 import graphics { RenderPass }
-import shading { Quad, Rgba, Vec2, abs, black, mix, noise, saturate, sign, smoothstep, vec2 }
+import shading { Quad, Rgba, Vec2, abs, black, clamp, mix, noise, saturate, sign, smoothstep, vec2 }
+import ../rules/crystal
 import ./light { toward_lamp }
 import ./metal { Skin, Spot }
 import ./pose { Pose }
@@ -21,20 +22,25 @@ pub type Facet { slab: Slab, layer: Layer }
 
 // The facets of some slabs, in the order in which to paint them.
 pub fn stack(slabs: [Slab]) -> List<Facet> {
-  // A corner's risers go first, so that the edges on either side cover the two that are buried.
-  sorted = slabs.sorted_by(slab => (slab.top.to_int_clamped(), not slab.is_corner()))
-  var facets = sorted.map(slab => Facet { slab, layer: :ground })
-  var start = 0
-  while start < sorted.size {
-    end = sorted.partition_point(slab => slab.top <= sorted[start].top)
-    for layer in [Layer.shade, Layer.riser, Layer.tread] {
-      for slab in sorted[start..end] { facets.push(Facet { slab, layer }) }
-    }
-
-    start = end
+  var facets = List<Facet>()
+  for layer in Layer.all {
+    for slab in slabs { facets.push(Facet { slab, layer }) }
   }
 
+  facets.sort_by(facet => facet.turn_to_paint())
   facets
+}
+
+// A slab only shades what's a whole terrace below it, so that a spiral isn't cut up by its own
+// shadows. A corner's risers go early, so that the edges on either side cover the buried ones.
+fn Facet.turn_to_paint(self) -> Int {
+  level = @slab.top.to_int_clamped()
+  match @layer {
+    :ground => 0
+    :shade => 4 * (level - crystal.riser + 1)
+    :riser => 4 * level + (if @slab.is_corner() { 1 } else { 2 })
+    :tread => 4 * level + 3
+  }
 }
 
 pub fn draw(edit pass: RenderPass, facets: gpu.Buffer<Facet>, pose: Pose, skin: Skin) {
@@ -107,13 +113,17 @@ fn riser(slab: Slab, point: Vec2, drop: Vec2, pose: Pose, skin: Skin) -> Rgba {
 
 fn tread(slab: Slab, point: Vec2, pose: Pose, skin: Skin) -> Rgba {
   outside = (point - slab.middle()).abs() - slab.half_size()
-  slope = if slab.is_face() { Vec2.zero() } else { rim_slope(slab, point, pose) }
-  skin.color_of(spot(slab, point, slope, pose))
-    .with_alpha(coverage(max(outside.x, outside.y), pose))
+  profile = if slab.is_face() { Profile {} } else { rim_profile(slab, point, pose) }
+  color = skin.color_of(spot(slab, point, profile.slope, pose)) * profile.openness
+  color.with_alpha(coverage(max(outside.x, outside.y), pose))
 }
 
-// A rim dips toward the hollow, is beveled on both sides, and is mitered at its corners.
-fn rim_slope(slab: Slab, point: Vec2, pose: Pose) -> Vec2 {
+// `openness` is how much of the room's light reaches a point.
+data Profile { slope: Vec2 = Vec2.zero(), openness: F32 = 1 }
+
+// A rim dips toward the hollow, is beveled on both sides, and is mitered at its corners. A broad
+// one has a gutter along its inside, where the melt was poorest.
+fn rim_profile(slab: Slab, point: Vec2, pose: Pose) -> Profile {
   width = slab.half_size() * 2
   from_inside =
     ((point - slab.middle()) * slab.facing + slab.half_size()) - (-slab.facing.abs() + 1) * 999
@@ -121,9 +131,14 @@ fn rim_slope(slab: Slab, point: Vec2, pose: Pose) -> Vec2 {
   across = from_inside.dot(axis)
 
   bevel = max(0.5, 0.9 / pose.scale)
-  rounding = smoothstep(bevel, 0, width.dot(axis) - across) - smoothstep(bevel, 0, across)
-  grooves = (noise(vec2(across * 1.3, slab.top)) - 0.5) * smoothstep(1, 4, pose.scale)
-  slab.facing * axis * (rounding * 0.55 + grooves * 0.2 - 0.2)
+  gutter = clamp((width.dot(axis) - 3.5) * 0.8, 0, 2.2)
+  rounding =
+    smoothstep(bevel, 0, width.dot(axis) - across) - smoothstep(gutter + bevel, gutter, across)
+  grooves = (noise(vec2(across * 1.6, slab.top)) - 0.5) * smoothstep(1, 4, pose.scale)
+  Profile {
+    slope: slab.facing * axis * (rounding * 0.5 + grooves * 0.12 - 0.14),
+    openness: mix(0.1, 1, saturate((across - gutter + 0.3) * pose.scale + 0.5)),
+  }
 }
 
 fn spot(slab: Slab, point: Vec2, slope: Vec2, pose: Pose) -> Spot {

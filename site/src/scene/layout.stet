@@ -1,15 +1,26 @@
 // Where things go on the canvas, in its own pixels.
 import shading { Vec2, vec2 }
+import ../rules/shelf { Slot }
 import ./pose { Pose }
 
 // The outside of the crucible, in cells.
 pub const crucible_radius = 186
+
+// The cabinet has this many niches across, and as many down.
+const niches_across = 3
+
+// How far down a niche the ledge with its label begins.
+pub const ledge_top = 0.87
 
 pub data Area { top_left: Vec2, size: Vec2 }
 
 pub fn Area.at(self, across: F32, down: F32) -> Vec2 { @top_left + @size * vec2(across, down) }
 pub fn Area.center(self) -> Vec2 { @at(0.5, 0.5) }
 pub fn Area.shorter_side(self) -> F32 { min(@size.x, @size.y) }
+
+pub fn Area.inset(self, margin: F32) -> Area {
+  Area { top_left: @top_left + margin, size: @size - 2 * margin }
+}
 
 pub data Layout { whole: Area, hearth: Area, cabinet: Area }
 
@@ -48,4 +59,19 @@ pub fn Layout.pot_pose(self) -> Pose {
     angle: 0,
     lean: vec2(0, -0.22),
   }
+}
+
+pub fn Layout.niche(self, slot: Slot) -> Area {
+  case = @cabinet.inset(@cabinet.shorter_side() * 0.03)
+  size = case.size / niches_across
+  Area {
+    top_left: case.top_left + size * vec2(F32(slot % niches_across), F32(slot / niches_across)),
+    size,
+  }
+}
+
+// The part of a niche that its specimen may fill.
+pub fn Layout.alcove(self, slot: Slot) -> Area {
+  niche = @niche(slot)
+  Area { top_left: niche.at(0.03, 0.04), size: niche.size * vec2(0.94, ledge_top - 0.07) }
 }

@@ -1,27 +1,39 @@
-// The color of solid bismuth: silver in the pot, and glowing where it has only just frozen.
-import shading { Rgb, Vec2, exp, noise, sin }
+// The color of solid bismuth: glowing where it has only just frozen, silver while it's in the pot,
+// and any color of the rainbow once the air has reached it.
+import shading { Rgb, Vec2, exp, noise, saturate, sin, smoothstep, rgb }
+import ../rules/oxide { film, remaining_heat }
 import ./light { ember, film_color, toward_lamp }
 
-// `heat_lost` is the pot's clock, and `time` is in seconds.
-pub data Skin { heat_lost: F32, time: F32 }
+// `heat_lost` is the pot's clock, which stops for a cluster when it's lifted. `exposure` then runs
+// from 0 to 1. `time` is in seconds.
+pub data Skin { heat_lost: F32, exposure: F32 = 0, time: F32 }
 
 // A point on a crystal. `slope` is the way that it leans on the canvas, and `place` is where it is
 // in the cluster, in cells.
 pub data Spot { place: Vec2, slope: Vec2, frozen_at: F32 }
 
 pub fn Skin.color_of(self, spot: Spot) -> Rgb {
-  age = max(@heat_lost - spot.frozen_at, 0)
+  heat = remaining_heat(spot.frozen_at, @heat_lost)
+
+  // Light's path through a film depends on its angle, so each side of a terrace has its own hue.
+  slant = 1
+    + 0.1 * spot.slope.x
+    - 0.1 * spot.slope.length_squared()
+    + 0.05 * (noise(spot.place * 0.05) - 0.5)
+  tint = film_color(film(heat, @exposure) * slant)
+  gleam = exp(-(spot.slope - toward_lamp * 0.55).length_squared() * 12)
+  lit = tint * @reflection(spot) + (tint + 0.35) * gleam * 0.8
+
+  glow = heat.powi(28) * saturate(1 - @exposure * 6)
+  lit * (1 - glow).powi(3) + ember * (glow + 1.6 * glow.powi(6))
+}
+
+// Flat metal mirrors a different part of the room at each point, which gives it broad bands of
+// light. The room is warm toward the lamp, and cool away from it.
+fn Skin.reflection(self, spot: Spot) -> Rgb {
   facing_lamp = spot.slope.dot(toward_lamp)
-
-  // Flat metal mirrors a different part of the room at each point, which gives it broad bands of
-  // light.
-  band = sin(spot.place.dot(toward_lamp) * 0.05 + facing_lamp * 4 + spot.slope.x * 5 + @time * 0.4)
-  brightness =
-    exp(facing_lamp * 1.25) * (0.56 + 0.2 * band) * (0.93 + 0.14 * noise(spot.place * 0.2))
-  gleam = exp(-(spot.slope - toward_lamp * 0.62).length_squared() * 9)
-
-  tint = film_color(0)
-  glow = exp(-age / 700)
-  (tint * brightness + (tint + 0.5) * gleam * 0.5) * (1 - 0.85 * glow)
-    + ember * (glow + 2 * glow.powi(6))
+  phase = spot.place.dot(toward_lamp) * 0.075 + facing_lamp * 5 + spot.slope.x * 7 + @time * 0.45
+  band = smoothstep(-0.7, 1.2, sin(phase) + 0.35 * sin(phase * 2.7))
+  room = rgb(0.8, 0.92, 1.2).mix(rgb(1.1, 1, 0.9), saturate(0.3 + facing_lamp * 1.5 + band * 0.4))
+  room * exp(facing_lamp * 1.3) * (0.34 + 0.66 * band)
 }

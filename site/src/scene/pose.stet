@@ -22,3 +22,18 @@ pub fn Pose.to_lattice(self, placement: Placement, pixel: Vec2, level: F32) -> V
 pub fn Pose.along_axes(self, placement: Placement, vector: Vec2) -> Vec2 {
   vector.rotate(@axis_of(placement) * vec2(1, -1))
 }
+
+// The same pose, described from another pivot.
+pub fn Pose.about(self, pivot: Vec2) -> Pose {
+  Pose { ..self, pivot, center: @center + (pivot - @pivot).rotate(direction(@angle)) * @scale }
+}
+
+pub fn Pose.mix(self, other: Pose, amount: F32) -> Pose {
+  Pose {
+    pivot: @pivot.mix(other.pivot, amount),
+    center: @center.mix(other.center, amount),
+    scale: mix(@scale, other.scale, amount),
+    angle: mix(@angle, other.angle, amount),
+    lean: @lean.mix(other.lean, amount),
+  }
+}

@@ -3,6 +3,7 @@
 import shading { Vec2, vec2 }
 import ../rules/crystal { Crystal, Step }
 import ../rules/territory { Placement }
+import ./pose { Pose }
 
 // A step's neighbor in its run is never far back in the list.
 const search_depth = 80
@@ -36,6 +37,16 @@ pub fn Slab.middle(self) -> Vec2 { (@low + @high) / 2 }
 pub fn Slab.half_size(self) -> Vec2 { (@high - @low) / 2 }
 pub fn Slab.is_corner(self) -> Bool { @facing.x != 0 and @facing.y != 0 }
 pub fn Slab.is_face(self) -> Bool { @facing.x == 0 and @facing.y == 0 }
+
+pub fn Slab.corners(self) -> [Vec2; 4] {
+  [@low, vec2(@high.x, @low.y), @high, vec2(@low.x, @high.y)]
+}
+
+// Whether its tread is drawn at the pixel, or near enough for a finger.
+pub fn Slab.is_at(self, pixel: Vec2, pose: Pose) -> Bool {
+  outside = (pose.to_lattice(@placement, pixel, @top) - @middle()).abs() - @half_size()
+  max(outside.x, outside.y) < 1.5
+}
 
 // Whether `other` carries the same edge on from this slab's high end.
 fn Slab.leads_to(self, other: Slab) -> Bool {
