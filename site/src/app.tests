@@ -98,3 +98,33 @@ test "touching a crystal lifts it to the shelf, where a hot one is blue and a co
   expect colors_near(tab, in_niche(tab, 1), 7.0).count(is_golden) >= 12
   expect not colors_near(tab, in_niche(tab, 2), 7.0).any(is_vivid)
 }
+
+// The melt's, the crystals' and the total.
+fn grams(tab: BrowserTab) -> List<Int> {
+  tab.texts(css(".balance dd")).filter_map(text => text.replace(",", "").replace(" g", "").to_int())
+}
+
+fn share(tab: BrowserTab, row: Int) -> Int {
+  tab.texts(css(".shares li > :last-child"))[row].cut('%').0.to_int()
+    else panic("it's a percentage")
+}
+
+test "the cooling decides where the metal goes, and the balance always comes to 15 kg" {
+  set_time_limit(180s)
+  tab = open_world()
+  tab.set_gpu_drawing(false)
+  tab.type("Cooling", "100")
+  expect tab.is_visible("Quenching: corners run ahead and bud")
+  touch(tab, in_pot(tab, 20.0, 50.0))
+  wait(8s)
+  expect share(tab, 1) > share(tab, 0) > share(tab, 2)
+  before = grams(tab)
+
+  tab.type("Cooling", "0")
+  expect tab.is_visible("Slow: faces fill in, and pyramids rise")
+  wait(10s)
+  expect share(tab, 2) > share(tab, 1) > share(tab, 0)
+  after = grams(tab)
+  expect after[1] > before[1] > 0
+  for reading in [before, after] { expect reading[0] + reading[1] == reading[2] == 15_000 }
+}

@@ -1,6 +1,7 @@
 // Everything that changes as time passes, and all that a person can do to it.
 import shading { Vec2, vec2 }
 import ./rules/cooling { Cooling, ticks_per_second }
+import ./rules/gauge { Gauge }
 import ./rules/ledger { CrystalId }
 import ./rules/pot { Pot }
 import ./rules/shelf { Shelf, Slot }
@@ -15,6 +16,7 @@ const tick_seconds: F32 = 1 / F32(ticks_per_second)
 pub type World {
   pub readonly pot: Pot,
   pub readonly shelf: Shelf = Shelf(),
+  pub readonly gauge: Gauge = Gauge(),
   pub readonly exhibits: List<Exhibit> = [],
   pub readonly models: Map<CrystalId, Model> = Map(),
   pub readonly layout: Layout = Layout(vec2(1280, 720)),
@@ -26,6 +28,8 @@ pub type World {
 pub fn World.new(seed: Int) -> World { World { pot: Pot(seed) } }
 
 pub fn World.resize(edit self, size: Vec2) { @layout = Layout(size) }
+
+pub fn World.set_cooling(edit self, cooling: Cooling) { @pot.cooling = cooling }
 
 // The crystal in the pot that's drawn on top at a pixel.
 pub fn World.crystal_at(self, pixel: Vec2) -> CrystalId? {
@@ -75,7 +79,8 @@ pub fn World.advance(edit self, seconds: F32) {
   @unspent += seconds
   while @unspent >= tick_seconds {
     @unspent -= tick_seconds
-    _ = @pot.tick()
+    answers = @pot.tick()
+    @gauge.record_tick(answers, @pot.newest_steps())
   }
 
   @update_models()

@@ -32,3 +32,5 @@ pub fn budding(cooling: Cooling) -> Int { between(-15, 80, cooling) }
 
 // Only hurried growth keeps a flaw alive. Otherwise the next terrace closes over it.
 pub fn sustains_spirals(cooling: Cooling) -> Bool { cooling >= 50 }
+
+pub fn fills_any_hollow(cooling: Cooling) -> Bool { cooling < 20 }

@@ -1,7 +1,7 @@
 // A hopper is one staircase of a crystal: terraces that climb outward from a single point. It only
 // proposes where metal might freeze next. The ledger decides whether it does.
 import random { Rng }
-import ./cooling { Cooling, appetite, budding, lead, ticks_per_terrace }
+import ./cooling { Cooling, appetite, budding, fills_any_hollow, lead, ticks_per_terrace }
 import ./crystal { Site, riser }
 import ./habit { Habit }
 import ./lattice { Rect, Side }
@@ -34,11 +34,11 @@ pub fn Hopper.new(crystal: CrystalId, foot: Site, habit: Habit) -> Hopper {
 
 pub fn Hopper.is_growing(self) -> Bool { @stage != :grown }
 
-fn Hopper.is_idle(self) -> Bool { @rims.is_empty() and not @can_fill() }
+fn Hopper.is_idle(self, cooling: Cooling) -> Bool { @rims.is_empty() and not @can_fill(cooling) }
 
-// Once the rim stops stirring the melt, no fresh metal reaches the bottom of a deep hollow.
-fn Hopper.can_fill(self) -> Bool {
-  not @floors.is_empty() and (@stage == :flaring or @floors.size <= 2)
+// Once the rim stops stirring the melt, fresh metal is slow to reach the bottom of a deep hollow.
+fn Hopper.can_fill(self, cooling: Cooling) -> Bool {
+  not @floors.is_empty() and (@stage == :flaring or @floors.size <= 2 or fills_any_hollow(cooling))
 }
 
 // Plans another terrace, if it's time for one. `has_room` says whether an outline fits the pot.
@@ -50,8 +50,8 @@ pub fn Hopper.plan(edit self, cooling: Cooling, edit rng: Rng, has_room: fn(Rect
       @climb_outward(treads, cooling)
       @ticks_to_wait = ticks_per_terrace(cooling)
     }
-    :finishing if @is_idle() => @stage = if @floors.is_empty() { :crowning } else { :grown }
-    :crowning if @is_idle() => @climb_inward()
+    :finishing if @is_idle(cooling) => @stage = if @floors.is_empty() { :crowning } else { :grown }
+    :crowning if @is_idle(cooling) => @climb_inward()
     else => {}
   }
 }
@@ -132,7 +132,7 @@ pub fn Hopper.hungry_sites(self, cooling: Cooling, edit rng: Rng) -> List<Site> 
     if not must_wait(run.next_site(), @rims[..at]) { ready.push(run.next_site()) }
   }
 
-  if @can_fill() and not must_wait(@floors[0].next_site(), @rims) {
+  if @can_fill(cooling) and not must_wait(@floors[0].next_site(), @rims) {
     ready.push(@floors[0].next_site())
   }
 

@@ -23,6 +23,8 @@ pub fn Ledger.crystal(self, id: CrystalId) -> read Crystal {
   @crystals.get(id) else panic("crystal {id} has been melted")
 }
 
+pub fn Ledger.weigh(self, ids: [CrystalId]) -> Int { ids.sum(id => @crystal(id).metal) }
+
 // Starts a crystal. Even its seed is made of the pot's own metal.
 pub fn Ledger.seed(edit self, now: Int) -> CrystalId? {
   claim (result is none) == (old @melt < seed_metal)

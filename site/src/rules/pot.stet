@@ -2,7 +2,7 @@
 import random { Rng }
 import shading { Vec2, direction }
 import ./cooling { Cooling }
-import ./crystal { riser, seed_footprint }
+import ./crystal { Step, riser, seed_footprint }
 import ./habit { Habit }
 import ./hopper { Hopper }
 import ./ledger { Answer, CrystalId, Ledger, Request }
@@ -73,6 +73,17 @@ pub fn Pot.remelt(edit self, specimen: Specimen) {
 }
 
 pub fn Pot.is_growing(self, id: CrystalId) -> Bool { @hoppers.any(hopper => hopper.crystal == id) }
+
+// The steps that froze in the last tick.
+pub fn Pot.newest_steps(self) -> List<Step> {
+  var newest = List<Step>()
+  for id, _ in @afloat {
+    steps = @ledger.crystal(id).steps
+    newest.extend(steps[steps.partition_point(step => step.frozen_at < @heat_lost)..])
+  }
+
+  newest
+}
 
 // Moves on by one tick, and returns what became of each site that asked for metal.
 pub fn Pot.tick(edit self) -> List<Answer> {

@@ -148,3 +148,14 @@ test "a lift takes the whole cluster, stops its growth and clears its place" {
   pot.remelt(specimen)
   expect pot.ledger.melt == melt
 }
+
+test "turning the cooling down fills a hollow that's already deep" {
+  var pot = Pot(each(0..3))
+  pot.cooling = 100
+  id = sow(edit pot, 0, 0)
+  for _ in 0..120 { _ = pot.tick() }
+  expect depth_of_hollow(pot.ledger.crystal(id)) >= 3
+  pot.cooling = 0
+  grow_fully(edit pot)
+  expect depth_of_hollow(pot.ledger.crystal(id)) == 0
+}

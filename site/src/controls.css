@@ -1,0 +1,26 @@
+footer {
+  display: flex;
+  align-items: center;
+  justify-content: space-between;
+  gap: 0.6rem 1.75rem;
+  padding: 0.6rem 1.5rem;
+  border-top: 1px solid #2a2b33;
+  background: #101116;
+  font-variant-numeric: tabular-nums;
+}
+
+small, dt, .shares { color: var(--muted-foreground); }
+.shares, .balance { margin: 0; padding: 0; font-size: 0.8rem; line-height: 1.5; white-space: nowrap; }
+
+.cooling { display: grid; flex: 0 1 17rem; gap: 0.15rem; min-width: 0; }
+.cooling input { width: 100%; margin: 0; }
+.cooling small { overflow: hidden; white-space: nowrap; text-overflow: ellipsis; }
+
+.shares li { display: grid; grid-template-columns: 3.2rem minmax(1.5rem, 4.5rem) 4.2rem; align-items: center; gap: 0.4rem; margin: 0; }
+.shares .short { color: #ff9166; }
+.bar { height: 5px; border-radius: 3px; background: #272830; overflow: hidden; }
+.bar span { display: block; height: 100%; background: currentColor; }
+
+.balance { display: grid; grid-template-columns: auto 4rem; gap: 0 0.4rem; }
+.balance dt, .balance dd { margin: 0; font: inherit; }
+.balance dd { text-align: right; }

@@ -1,0 +1,71 @@
+// The bar of controls and readings under the picture.
+import ./rules/cooling { Cooling }
+import ./rules/lattice { Part }
+import ./rules/ledger { units_per_gram }
+import ./session
+
+table describe(cooling: Cooling) -> Str {
+  0..=19  => "Slow: faces fill in, and pyramids rise"
+  20..=49 => "Gentle: broad rims around flat floors"
+  50..=84 => "Fast: hollow stairs and spirals"
+  else    => "Quenching: corners run ahead and bud"
+}
+
+pub view Controls() {
+  <footer>
+    <CoolingSlider/>
+    <Shares/>
+    <Balance/>
+  </footer>
+}
+
+view CoolingSlider() {
+  live rate = session.world.pot.cooling
+
+  <div class="cooling">
+    <label for="cooling">"Cooling"</label>
+    <input
+      id="cooling"
+      type="range"
+      min="0"
+      max="100"
+      aria-describedby="effect"
+      value={@rate}
+      on.input={session.set_cooling(value)}
+    />
+    <small id="effect">{describe(@rate)}</small>
+  </div>
+}
+
+view Shares() {
+  <ul class="shares" aria-label="Where the metal is going">
+    for part in Part.all { <Share part={part}/> }
+  </ul>
+}
+
+view Share(part: Part) {
+  live percent = session.world.gauge.percent_to(part)
+  live is_short = session.world.gauge.is_short(part)
+
+  <li class.short={@is_short}>
+    <span>{part.label}</span>
+    <span class="bar"><span style.width="{@percent}%"></span></span>
+    <span>
+      "{@percent}%" if @is_short { " short" }
+    </span>
+  </li>
+}
+
+// The crystals are weighed, and not worked out from the melt. One figure is rounded up and the
+// other down, so that the grams add up as exactly as the units do.
+view Balance() {
+  live molten = session.world.pot.ledger.melt / units_per_gram
+  live frozen = session.world.pot.ledger.weigh(session.world.pot.ledger.crystals.keys())
+    .ceil_div(units_per_gram)
+
+  <dl class="balance">
+    <dt>"Melt"</dt><dd>"{@molten.with_commas()} g"</dd>
+    <dt>"Crystals"</dt><dd>"{@frozen.with_commas()} g"</dd>
+    <dt>"In all"</dt><dd>"{(@molten + @frozen).with_commas()} g"</dd>
+  </dl>
+}

@@ -1,0 +1,22 @@
+// The one world that the page shows, and the changes that its views can make to it.
+import browser
+import shading { Vec2, vec2 }
+import ./rules/cooling { Cooling }
+import ./world { World }
+
+pub var world = World(Random.below(1_000_000))
+
+pub fn advance(canvas: HTMLCanvasElement, seconds: F64) {
+  @world.resize(vec2(F32(canvas.width), F32(canvas.height)))
+  @world.advance(F32(seconds))
+}
+
+// Where the pointer is, in the canvas's own pixels.
+fn pixel_of(event: PointerEvent) -> Vec2 {
+  (across, down) = (event.x / max(event.width, 1.0), event.y / max(event.height, 1.0))
+  @world.layout.whole.at(F32(across), F32(down))
+}
+
+pub fn touch(event: PointerEvent) { @world.touch(pixel_of(event)) }
+
+pub fn set_cooling(cooling: Cooling) { @world.set_cooling(cooling) }
