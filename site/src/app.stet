@@ -3,6 +3,7 @@ import browser
 import gpu
 import graphics
 import ./controls { Controls }
+import ./labels { Labels }
 import ./picture { Painter }
 import ./session
 
@@ -47,6 +48,7 @@ view Page() {
         on.mount={@screen = element}
         on.pointerdown={session.touch(event)}
       ></canvas>
+      <Labels/>
       if @has_gpu == false { <p class="notice">"This page needs WebGPU."</p> }
     </div>
     <Controls/>

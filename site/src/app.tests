@@ -128,3 +128,33 @@ test "the cooling decides where the metal goes, and the balance always comes to 
   expect after[1] > before[1] > 0
   for reading in [before, after] { expect reading[0] + reading[1] == reading[2] == 15_000 }
 }
+
+test "a specimen can be looked at, kept, put back and melted down" {
+  set_time_limit(300s)
+  tab = open_world()
+  place = in_pot(tab, 20.0, 50.0)
+  melt = grams(tab)[0]
+  touch(tab, place)
+  skip(tab, 14s)
+  touch(tab, place)
+  label = "No. 1 · {melt - grams(tab)[0]} g"
+  tab.click(label)
+  skip(tab, 7s)
+  expect tab.texts(css("section hgroup")) == ["{label} A single crystal"]
+  expect colors_near(tab, in_pot(tab, 0.0, 0.0), 25.0).count(is_vivid) >= 12
+  expect not colors_near(tab, in_niche(tab, 0), 7.0).any(is_vivid)
+
+  tab.click("Keep")
+  expect tab.attribute("Keep", "aria-pressed") == "true"
+  tab.click("Put back")
+  skip(tab, 1s)
+  expect colors_near(tab, in_niche(tab, 0), 7.0).count(is_vivid) >= 12
+
+  tab.click(label)
+  tab.click("Melt down")
+  expect grams(tab)[0] == melt and not tab.is_visible(label)
+  skip(tab, 1.4s)
+  expect colors_near(tab, in_pot(tab, 0.0, 0.0), 6.0).any(is_glowing)
+  skip(tab, 2s)
+  expect not colors_near(tab, in_pot(tab, 0.0, 0.0), 6.0).any(is_glowing)
+}

@@ -62,7 +62,7 @@ fn dim_room(edit pass: RenderPass, world: World) {
 
 fn draw_cabinet(edit pass: RenderPass, world: World) {
   var niches = List.filled_by(slot_count, slot => Niche { area: world.layout.niche(slot), lamp: 0 })
-  for exhibit in world.exhibits { niches[exhibit.slot].lamp += exhibit.arrival() }
+  for exhibit in world.exhibits { niches[exhibit.slot].lamp += exhibit.presence() }
   pass.draw_quads(
     gpu.Buffer.of(niches),
     :replace,

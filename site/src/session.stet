@@ -2,6 +2,7 @@
 import browser
 import shading { Vec2, vec2 }
 import ./rules/cooling { Cooling }
+import ./rules/shelf { Slot }
 import ./world { World }
 
 pub var world = World(Random.below(1_000_000))
@@ -17,6 +18,16 @@ fn pixel_of(event: PointerEvent) -> Vec2 {
   @world.layout.whole.at(F32(across), F32(down))
 }
 
-pub fn touch(event: PointerEvent) { @world.touch(pixel_of(event)) }
+pub fn touch(event: PointerEvent) {
+  if @world.inspected is none { @world.touch(pixel_of(event)) } else { put_back() }
+}
 
 pub fn set_cooling(cooling: Cooling) { @world.set_cooling(cooling) }
+
+pub fn toggle_inspection(slot: Slot) {
+  if @world.inspected == slot { put_back() } else { @world.inspect(slot) }
+}
+
+pub fn put_back() { @world.inspect(none) }
+pub fn set_kept(slot: Slot, is_kept: Bool) { @world.set_kept(slot, is_kept) }
+pub fn remelt(slot: Slot) { @world.remelt(slot) }

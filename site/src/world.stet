@@ -16,6 +16,7 @@ const tick_seconds: F32 = 1 / F32(ticks_per_second)
 pub type World {
   pub readonly pot: Pot,
   pub readonly shelf: Shelf = Shelf(),
+  pub readonly inspected: Slot? = none,
   pub readonly gauge: Gauge = Gauge(),
   pub readonly exhibits: List<Exhibit> = [],
   pub readonly models: Map<CrystalId, Model> = Map(),
@@ -70,8 +71,12 @@ pub fn World.lift(edit self, id: CrystalId) {
 pub fn World.remelt(edit self, slot: Slot) {
   specimen = @shelf.remove(slot) else return
   @pot.remelt(specimen)
-  @exhibits.retain(exhibit => exhibit.number != specimen.number)
+  if @inspected == slot { @inspected = none }
 }
+
+pub fn World.inspect(edit self, slot: Slot?) { @inspected = slot }
+
+pub fn World.set_kept(edit self, slot: Slot, is_kept: Bool) { @shelf.set_kept(slot, is_kept) }
 
 pub fn World.advance(edit self, seconds: F32) {
   @time += seconds
@@ -84,7 +89,21 @@ pub fn World.advance(edit self, seconds: F32) {
   }
 
   @update_models()
-  for edit exhibit in @exhibits { exhibit.advance(seconds) }
+  @move_exhibits(seconds)
+}
+
+fn World.move_exhibits(edit self, seconds: F32) {
+  for edit exhibit in @exhibits {
+    is_melted = @shelf.slots[exhibit.slot]?.number != exhibit.number
+    is_inspected = @inspected == exhibit.slot
+    exhibit.advance(
+      seconds,
+      if is_melted { :melt } else if is_inspected { :viewer } else { :niche },
+    )
+  }
+
+  @exhibits.retain(exhibit => not exhibit.is_gone())
+  @exhibits.sort_with((one, other) => one.height() < other.height())
 }
 
 fn World.update_models(edit self) {

@@ -1,6 +1,6 @@
 // A specimen as it's shown. It rises out of the pot, is held up while the air colors it, and is
 // then carried to its niche.
-import shading { Vec2, direction, sin, smoothstep, vec2 }
+import shading { Vec2, direction, saturate, sin, smoothstep, vec2 }
 import ../rules/shelf { Slot, Specimen }
 import ./layout { Area, Layout }
 import ./metal { Skin }
@@ -13,9 +13,14 @@ const colored_at = 4.2
 const carried_at = 4.8
 const shelved_at = 6.0
 
+// These are how many seconds it takes to bring one close, and to melt one.
+const inspecting_time = 0.7
+const melting_time = 2.6
+
 const display_lean: Vec2 = vec2(0.1, -0.42)
 
-// `pivot` and `size` are the middle and the extent of its picture, in cells.
+// `pivot` and `size` are the middle and the extent of its picture, in cells. `closeness` goes from
+// 0 to 1 as it's brought out for a look, and `melted` does as it's returned to the pot.
 pub type Exhibit {
   pub readonly number: Int,
   pub readonly slot: Slot,
@@ -24,6 +29,8 @@ pub type Exhibit {
   pivot: Vec2,
   size: Vec2,
   seconds: F32 = 0,
+  closeness: F32 = 0,
+  melted: F32 = 0,
 }
 
 pub fn Exhibit.new(specimen: Specimen, slot: Slot, take slabs: List<Slab>) -> Exhibit {
@@ -46,25 +53,56 @@ pub fn Exhibit.new(specimen: Specimen, slot: Slot, take slabs: List<Slab>) -> Ex
   }
 }
 
-pub fn Exhibit.advance(edit self, seconds: F32) { @seconds = min(@seconds + seconds, shelved_at) }
+// Where an exhibit is headed.
+pub type Destination = niche | viewer | melt
 
-// From 0 while it's over the pot, to 1 once it's in its niche.
-pub fn Exhibit.arrival(self) -> F32 { smoothstep(carried_at, shelved_at, @seconds) }
+pub fn Exhibit.advance(edit self, seconds: F32, destination: Destination) {
+  @seconds = min(@seconds + seconds, shelved_at)
+  approach = if destination == :viewer { seconds } else { -seconds }
+  if destination == :melt {
+    @melted += seconds / melting_time
+  } else {
+    @closeness = saturate(@closeness + approach / inspecting_time)
+  }
+}
 
-// How much the rest of the picture should dim to show it off.
-pub fn Exhibit.limelight(self) -> F32 { 0.7 * smoothstep(0, risen_at, @seconds) * (1 - @arrival()) }
+pub fn Exhibit.is_gone(self) -> Bool { @melted >= 1 }
+
+// Each of these eases from 0 to 1 over one leg of its travels.
+fn Exhibit.risen(self) -> F32 { smoothstep(0, risen_at, @seconds) }
+fn Exhibit.carried(self) -> F32 { smoothstep(carried_at, shelved_at, @seconds) }
+fn Exhibit.near(self) -> F32 { smoothstep(0, 1, @closeness) }
+fn Exhibit.returned(self) -> F32 { smoothstep(0, 0.4, @melted) }
+
+// This is 1 while it stands in its niche, and 0 while it's away.
+pub fn Exhibit.presence(self) -> F32 { @carried() * (1 - @near()) * (1 - @returned()) }
+
+// How much the hearth should dim to show it off.
+pub fn Exhibit.limelight(self) -> F32 {
+  max(0.7 * @risen() * (1 - @carried()), 0.985 * @near()) * (1 - @returned())
+}
+
+// Those that are higher are painted later.
+pub fn Exhibit.height(self) -> F32 { 1 - @presence() + @near() - @returned() / 2 }
 
 pub fn Exhibit.skin(self, time: F32) -> Skin {
-  Skin { heat_lost: @lifted_at, exposure: smoothstep(0.2, colored_at, @seconds), time }
+  Skin {
+    heat_lost: @lifted_at,
+    exposure: smoothstep(0.2, colored_at, @seconds),
+    melting: smoothstep(0.25, 1, @melted),
+    time,
+  }
 }
 
 pub fn Exhibit.pose(self, layout: Layout, time: F32) -> Pose {
+  (hearth, alcove) = (layout.hearth, layout.alcove(@slot))
   afloat = layout.pot_pose().about(@pivot)
-  held_scale = min(afloat.scale * 1.9, @scale_to_fill(layout.hearth) * 0.85)
-  held = @swaying(afloat.center.mix(layout.hearth.center(), 0.75), held_scale, time)
-  alcove = layout.alcove(@slot)
-  shelved = @swaying(alcove.center(), @scale_to_fill(alcove), time)
-  afloat.mix(held, smoothstep(0, risen_at, @seconds)).mix(shelved, @arrival())
+  held_scale = min(afloat.scale * 2.2, @scale_to_fill(hearth) * 0.85)
+  afloat
+    .mix(@swaying(afloat.center.mix(hearth.center(), 0.85), held_scale, 2, time), @risen())
+    .mix(@swaying(alcove.center(), @scale_to_fill(alcove), 1, time), @carried())
+    .mix(@swaying(hearth.at(0.5, 0.47), @scale_to_fill(hearth) * 0.9, 3, time), @near())
+    .mix(Pose { ..afloat, center: hearth.center() }, @returned())
 }
 
 // The margin leaves room to sway, and keeps a small crystal looking small.
@@ -73,13 +111,13 @@ fn Exhibit.scale_to_fill(self, area: Area) -> F32 {
   min(scales.x, scales.y)
 }
 
-fn Exhibit.swaying(self, center: Vec2, scale: F32, time: F32) -> Pose {
+fn Exhibit.swaying(self, center: Vec2, scale: F32, sway: F32, time: F32) -> Pose {
   phase = time * 0.45 + F32(@number) * 2
   Pose {
     pivot: @pivot,
     center,
     scale,
-    angle: sin(phase) * 0.07,
-    lean: display_lean + direction(phase * 1.3) * 0.05,
+    angle: sin(phase) * 0.05 * sway,
+    lean: display_lean + direction(phase * 1.3) * 0.05 * sway,
   }
 }

@@ -50,6 +50,7 @@ pub fn draw(edit pass: RenderPass, facets: gpu.Buffer<Facet>, pose: Pose, skin: 
     facet => facet.quad(pose),
     (pixel, facet) => {
       slab = facet.slab
+      if skin.has_melted(slab.top) { return none }
       point = pose.to_lattice(slab.placement, pixel.position_2d(), slab.top)
       shift = facet.shift(pose)
       match facet.layer {

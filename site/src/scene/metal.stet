@@ -5,8 +5,8 @@ import ../rules/oxide { film, remaining_heat }
 import ./light { ember, film_color, toward_lamp }
 
 // `heat_lost` is the pot's clock, which stops for a cluster when it's lifted. `exposure` then runs
-// from 0 to 1. `time` is in seconds.
-pub data Skin { heat_lost: F32, exposure: F32 = 0, time: F32 }
+// from 0 to 1, as `melting` does if it's put back in the pot. `time` is in seconds.
+pub data Skin { heat_lost: F32, exposure: F32 = 0, melting: F32 = 0, time: F32 }
 
 // A point on a crystal. `slope` is the way that it leans on the canvas, and `place` is where it is
 // in the cluster, in cells.
@@ -24,9 +24,12 @@ pub fn Skin.color_of(self, spot: Spot) -> Rgb {
   gleam = exp(-(spot.slope - toward_lamp * 0.55).length_squared() * 12)
   lit = tint * @reflection(spot) + (tint + 0.35) * gleam * 0.8
 
-  glow = heat.powi(28) * saturate(1 - @exposure * 6)
+  glow = max(heat.powi(28) * saturate(1 - @exposure * 6), min(@melting * 2, 0.8))
   lit * (1 - glow).powi(3) + ember * (glow + 1.6 * glow.powi(6))
 }
+
+// A melting cluster loses its highest terraces first.
+pub fn Skin.has_melted(self, level: F32) -> Bool { @melting > 0.2 + 0.8 * exp(-level / 50) }
 
 // Flat metal mirrors a different part of the room at each point, which gives it broad bands of
 // light. The room is warm toward the lamp, and cool away from it.

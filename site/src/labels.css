@@ -1,0 +1,24 @@
+.over { position: absolute; display: flex; align-items: end; justify-content: center; container-type: size; pointer-events: none; }
+.over > * { pointer-events: auto; }
+
+.niche { position: absolute; inset: 0; display: flex; align-items: end; justify-content: center; width: 100%; padding: 0 0 2cqh; background: none; cursor: zoom-in; }
+.plate {
+  display: flex;
+  align-items: center;
+  gap: 0.3em;
+  padding: 0 0.7em;
+  border-radius: 2px;
+  font: 600 max(9px, 5.6cqh) / 1.45 var(--font-heading);
+  white-space: nowrap;
+  color: #241704;
+  background: linear-gradient(#d2b06a, #9d7a38);
+  box-shadow: 0 1px 2px #000a;
+}
+.plate :global(svg) { width: 1em; height: 1em; }
+.plate :global(svg), .actions [aria-pressed=true] :global(svg) { fill: currentColor; }
+.niche:hover .plate, .niche[aria-pressed=true] .plate { filter: brightness(1.3); }
+
+section { display: flex; flex: 1; flex-wrap: wrap; align-items: end; justify-content: space-between; gap: 0.4rem; padding: 0.9rem 1.5rem; }
+h2, p { margin: 0; }
+p { color: var(--muted-foreground); }
+.actions { display: flex; gap: 0.4rem; }

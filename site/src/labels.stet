@@ -1,0 +1,85 @@
+// The words that lie over the picture: a label for each niche, and a card for the specimen that's
+// being looked at.
+import icons { Icon }
+import ./rules/ledger { units_per_gram }
+import ./rules/shelf { Slot, Specimen, slot_count }
+import ./scene/layout { Area }
+import ./session
+
+pub view Labels() {
+  for slot in 0..slot_count { <Niche slot={slot}/> }
+  <Over area={session.world.layout.hearth}>
+    if session.world.inspected is some(slot) { <Card slot={slot}/> }
+  </Over>
+}
+
+// Lays its children over an area of the canvas.
+view Over(area: Area, children: view()) {
+  live corner = area.top_left / session.world.layout.whole.size * 100
+  live size = area.size / session.world.layout.whole.size * 100
+
+  <div
+    class="over"
+    style.left="{@corner.x}%"
+    style.top="{@corner.y}%"
+    style.width="{@size.x}%"
+    style.height="{@size.y}%"
+  >
+    children()
+  </div>
+}
+
+fn title(specimen: Specimen) -> Text {
+  grams = session.world.pot.ledger.weigh(specimen.crystals).ceil_div(units_per_gram)
+  "No. {specimen.number} · {grams.with_commas()} g"
+}
+
+view Niche(slot: Slot) {
+  live shown = session.world.shelf.slots[slot]
+
+  if @shown is some(specimen) {
+    <Over area={session.world.layout.niche(slot)}>
+      <button
+        class="plain niche"
+        aria-pressed={session.world.inspected == slot}
+        on.click={session.toggle_inspection(slot)}
+      >
+        <span class="plate">
+          if specimen.is_kept { <Icon name={icons.star}/> } {title(specimen)}
+        </span>
+      </button>
+    </Over>
+  }
+}
+
+view Card(slot: Slot) {
+  live shown = session.world.shelf.slots[slot]
+
+  if @shown is some(specimen) {
+    <section aria-label="Specimen">
+      <hgroup>
+        <h2>{title(specimen)}</h2>
+        <p>
+          if specimen.crystals.size == 1 {
+            "A single crystal"
+          } else {
+            "{specimen.crystals.size} locked crystals"
+          }
+        </p>
+      </hgroup>
+      <div class="actions">
+        <button
+          class="small"
+          aria-pressed={specimen.is_kept}
+          on.click={session.set_kept(slot, not specimen.is_kept)}
+        >
+          <Icon name={icons.star}/>"Keep"
+        </button>
+        <button class="small" on.click={session.remelt(slot)}>
+          <Icon name={icons.flame}/>"Melt down"
+        </button>
+        <button class="small" on.click={session.put_back()}>"Put back"</button>
+      </div>
+    </section>
+  }
+}
