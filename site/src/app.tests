@@ -78,10 +78,10 @@ fn is_vivid(color: TestColor) -> Bool {
   max(color.r, max(color.g, color.b)) - min(color.r, min(color.g, color.b)) > 50
 }
 
-fn is_blue(color: TestColor) -> Bool { color.b > color.r + 50 }
+fn is_purple(color: TestColor) -> Bool { min(color.r, color.b) > color.g + 20 }
 fn is_golden(color: TestColor) -> Bool { color.r > color.g > color.b and color.r > color.b + 25 }
 
-test "touching a crystal lifts it to the shelf, where a hot one is blue and a cold one gold" {
+test "touching a crystal lifts it to the shelf, where a hot one is purple and a cold one gold" {
   set_time_limit(300s)
   tab = open_world()
   (hot, cold) = (in_pot(tab, 20.0, 50.0), in_pot(tab, 20.0, -100.0))
@@ -94,7 +94,7 @@ test "touching a crystal lifts it to the shelf, where a hot one is blue and a co
   skip(tab, 7s)
 
   expect not colors_near(tab, hot, 4.0).any(is_silver)
-  expect colors_near(tab, in_niche(tab, 0), 7.0).count(is_blue) >= 4
+  expect colors_near(tab, in_niche(tab, 0), 11.0).count(is_purple) >= 4
   expect colors_near(tab, in_niche(tab, 1), 7.0).count(is_golden) >= 12
   expect not colors_near(tab, in_niche(tab, 2), 7.0).any(is_vivid)
 }

@@ -2,10 +2,10 @@
 import browser
 import gpu
 import graphics { Frame, RenderPass }
-import shading { black, transparent }
+import shading { transparent }
 import ./rules/ledger { total_metal }
 import ./rules/shelf { slot_count }
-import ./scene/cabinet { Niche }
+import ./scene/cabinet { Niche, backdrop }
 import ./scene/crucible { Crucible }
 import ./scene/facets { Facet }
 import ./scene/lens
@@ -57,7 +57,9 @@ fn draw_afloat(edit pass: RenderPass, world: World) {
 
 fn dim_room(edit pass: RenderPass, world: World) {
   dimming = world.exhibits.map(exhibit => exhibit.limelight()).max() else 0
-  if dimming > 0 { pass.fill_with_alpha(:alpha, _ => black.with_alpha(dimming)) }
+  if dimming == 0 { return }
+  hearth = world.layout.hearth
+  pass.fill_with_alpha(:alpha, pixel => backdrop(pixel.position_2d(), hearth).with_alpha(dimming))
 }
 
 fn draw_cabinet(edit pass: RenderPass, world: World) {

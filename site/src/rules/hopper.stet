@@ -12,7 +12,9 @@ import ./terrace { Run, Treads, lap }
 // stepped pyramid. If they haven't, its corners may bud.
 type Stage = flaring | finishing | crowning | grown
 
-const crown_tread = 5
+// Each terrace of a crown is a narrow rim around a flat face.
+const crown_tread = 7
+const crown_rim = 2
 
 // `outline`, `treads` and `top` describe the last terrace that was planned. `rims` and `floors` are
 // what has yet to freeze, from the lowest up.
@@ -92,14 +94,14 @@ fn Hopper.climb_outward(edit self, treads: Treads, cooling: Cooling) {
 
 fn Hopper.climb_inward(edit self) {
   outline = @outline.grown(-crown_tread)
-  hollow = outline.grown(-crown_tread)
+  hollow = outline.grown(-crown_rim)
   if hollow.is_empty() {
     @stage = :grown
     return
   }
 
   (@outline, @top) = (outline, @top + riser)
-  @rims += terrace.rim(outline, Treads { cells: [crown_tread - lap; 4] }, @top)
+  @rims += terrace.rim(outline, Treads { cells: [crown_rim - lap; 4] }, @top)
   @floors.push(terrace.floor(hollow, @top))
 }
 

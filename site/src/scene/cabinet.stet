@@ -7,6 +7,12 @@ const velvet: Rgb = rgb(0.014, 0.018, 0.04)
 const walnut: Rgb = rgb(0.05, 0.022, 0.011)
 const brass: Rgb = rgb(0.5, 0.31, 0.09)
 
+// The cloth that a specimen is held up against, with a pool of light in the middle of `area`.
+pub fn backdrop(pixel: Vec2, area: Area) -> Rgb {
+  pool = exp(-((pixel - area.center()) / area.shorter_side()).length_squared() * 5)
+  velvet * (0.15 + pool * (0.85 + 0.2 * noise(pixel * 0.7)))
+}
+
 // `lamp` runs from 0 to 1, and comes up when the niche has something to show.
 pub data Niche { area: Area, lamp: F32 }
 

@@ -17,7 +17,7 @@ const shelved_at = 6.0
 const inspecting_time = 0.7
 const melting_time = 2.6
 
-const display_lean: Vec2 = vec2(0.1, -0.42)
+const display_lean: Vec2 = vec2(0.12, -0.45)
 
 // `pivot` and `size` are the middle and the extent of its picture, in cells. `closeness` goes from
 // 0 to 1 as it's brought out for a look, and `melted` does as it's returned to the pot.
@@ -79,7 +79,7 @@ pub fn Exhibit.presence(self) -> F32 { @carried() * (1 - @near()) * (1 - @return
 
 // How much the hearth should dim to show it off.
 pub fn Exhibit.limelight(self) -> F32 {
-  max(0.7 * @risen() * (1 - @carried()), 0.985 * @near()) * (1 - @returned())
+  max(0.7 * @risen() * (1 - @carried()), @near()) * (1 - @returned())
 }
 
 // Those that are higher are painted later.
@@ -118,6 +118,6 @@ fn Exhibit.swaying(self, center: Vec2, scale: F32, sway: F32, time: F32) -> Pose
     center,
     scale,
     angle: sin(phase) * 0.05 * sway,
-    lean: display_lean + direction(phase * 1.3) * 0.05 * sway,
+    lean: display_lean + direction(phase * 1.3) * 0.035 * sway,
   }
 }

@@ -21,8 +21,11 @@ pub fn Skin.color_of(self, spot: Spot) -> Rgb {
     - 0.1 * spot.slope.length_squared()
     + 0.05 * (noise(spot.place * 0.05) - 0.5)
   tint = film_color(film(heat, @exposure) * slant)
-  gleam = exp(-(spot.slope - toward_lamp * 0.55).length_squared() * 12)
-  lit = tint * @reflection(spot) + (tint + 0.35) * gleam * 0.8
+
+  // The brightest reflections burn through the film's color to white.
+  light = @reflection(spot)
+  gleam = exp(-(spot.slope - toward_lamp * 0.5).length_squared() * 9)
+  lit = tint * light + (tint + 0.3) * (gleam * light.g * 0.9 + smoothstep(0.9, 2.6, light.g) * 0.5)
 
   glow = max(heat.powi(28) * saturate(1 - @exposure * 6), min(@melting * 2, 0.8))
   lit * (1 - glow).powi(3) + ember * (glow + 1.6 * glow.powi(6))
@@ -38,5 +41,6 @@ fn Skin.reflection(self, spot: Spot) -> Rgb {
   phase = spot.place.dot(toward_lamp) * 0.075 + facing_lamp * 5 + spot.slope.x * 7 + @time * 0.45
   band = smoothstep(-0.7, 1.2, sin(phase) + 0.35 * sin(phase * 2.7))
   room = rgb(0.8, 0.92, 1.2).mix(rgb(1.1, 1, 0.9), saturate(0.3 + facing_lamp * 1.5 + band * 0.4))
-  room * exp(facing_lamp * 1.3) * (0.34 + 0.66 * band)
+  streak = smoothstep(0.88, 1, sin(phase * 0.8 + 1))
+  room * exp(facing_lamp * 1.1) * (0.24 + 0.62 * band + 0.7 * streak)
 }
