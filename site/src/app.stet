@@ -35,7 +35,7 @@ task play {
     // A hidden tab gets no frames, so the gap is limited.
     session.advance(canvas, min(now - last_frame, 250.0) / 1000.0)
     last_frame = now
-    painter.draw(session.world, canvas)
+    painter.draw(session.world, session.hover, canvas)
   }
 }
 
@@ -45,8 +45,11 @@ view Page() {
       <canvas
         role="img"
         aria-label="A pot of molten bismuth, seen from above, and a cabinet for its crystals"
+        class.liftable={not session.hover.cluster.is_empty()}
         on.mount={@screen = element}
         on.pointerdown={session.touch(event)}
+        on.pointermove={session.point(event)}
+        on.pointerleave={session.stop_pointing()}
       ></canvas>
       <Labels/>
       if @has_gpu == false { <p class="notice">"This page needs WebGPU."</p> }

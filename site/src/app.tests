@@ -66,6 +66,12 @@ test "a touch drops a glowing seed, which grows into a silver crystal" {
   expect is_glowing(color(tab, place))
   skip(tab, 15s)
   expect colors_near(tab, place, 6.0).count(is_silver) >= 8
+
+  // Pointing at it shows the colors that a lift would give it.
+  expect not colors_near(tab, place, 9.0).any(is_purple)
+  tab.point_at(css("canvas"), place.0 + 1.0, place.1)
+  skip(tab, 1s)
+  expect colors_near(tab, place, 9.0).any(is_purple)
 }
 
 // The middle of a niche in the cabinet.
@@ -157,4 +163,20 @@ test "a specimen can be looked at, kept, put back and melted down" {
   expect colors_near(tab, in_pot(tab, 0.0, 0.0), 6.0).any(is_glowing)
   skip(tab, 2s)
   expect not colors_near(tab, in_pot(tab, 0.0, 0.0), 6.0).any(is_glowing)
+}
+
+// How much the brightness goes up and down along a short line.
+fn roughness(tab: BrowserTab, from: (F64, F64)) -> Int {
+  levels = List.filled_by(8, k => color(tab, (from.0, from.1 - F64(k) * 4.0)).g)
+  List.filled_by(7, k => (levels[k + 1] - levels[k]).abs()).sum()
+}
+
+test "a ring of ripples spreads from a seed" {
+  set_time_limit(180s)
+  tab = open_world()
+  nearby = in_pot(tab, 20.0, 25.0)
+  calm = roughness(tab, nearby)
+  touch(tab, in_pot(tab, 20.0, 50.0))
+  skip(tab, 400ms)
+  expect roughness(tab, nearby) > calm + 60
 }

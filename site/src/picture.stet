@@ -3,13 +3,14 @@ import browser
 import gpu
 import graphics { Frame, RenderPass }
 import shading { transparent }
-import ./rules/ledger { total_metal }
+import ./pointer { Pointer }
 import ./rules/shelf { slot_count }
 import ./scene/cabinet { Niche, backdrop }
 import ./scene/crucible { Crucible }
 import ./scene/facets { Facet }
 import ./scene/lens
 import ./scene/metal { Skin }
+import ./scene/slabs { Slab }
 import ./world { World }
 
 // An exhibit's facets never change, so they stay on the GPU, under its number.
@@ -17,7 +18,7 @@ pub type Painter { stacks: Map<Int, gpu.Buffer<Facet>> = Map() }
 
 pub fn Painter.new() -> Painter { Painter {} }
 
-pub fn Painter.draw(edit self, world: World, canvas: HTMLCanvasElement) {
+pub fn Painter.draw(edit self, world: World, hover: Pointer, canvas: HTMLCanvasElement) {
   @stacks.retain((number, _) => world.exhibits.any(exhibit => exhibit.number == number))
   for exhibit in world.exhibits {
     if not @stacks.has(exhibit.number) {
@@ -28,10 +29,10 @@ pub fn Painter.draw(edit self, world: World, canvas: HTMLCanvasElement) {
   var frame = Frame(canvas)
   scene = frame.render_to_texture(frame.width, frame.height, transparent, (edit pass) => {
     draw_room(edit pass, world)
-    draw_afloat(edit pass, world)
+    draw_afloat(edit pass, world, hover)
     dim_room(edit pass, world)
     draw_cabinet(edit pass, world)
-    @draw_exhibits(edit pass, world)
+    @draw_exhibits(edit pass, world, hover)
   })
 
   lens.develop(frame, scene)
@@ -40,19 +41,29 @@ pub fn Painter.draw(edit self, world: World, canvas: HTMLCanvasElement) {
 fn draw_room(edit pass: RenderPass, world: World) {
   layout = world.layout
   crucible = Crucible {
-    fullness: F32(world.pot.ledger.melt) / total_metal,
+    fullness: world.fullness,
     flame: world.flame,
     time: F32(world.time),
     pixel: 1 / layout.pot_scale(),
+    ripples: world.ripples,
   }
 
   pass.fill(pixel => crucible.color_at(layout.to_pot(pixel.position_2d())))
 }
 
-fn draw_afloat(edit pass: RenderPass, world: World) {
-  stack = facets.stack(world.models.values().flat_map(model => model.slabs))
-  skin = Skin { heat_lost: F32(world.pot.heat_lost), time: F32(world.time) }
-  facets.draw(edit pass, gpu.Buffer.of(stack), world.layout.pot_pose(), skin)
+// The cluster under the pointer is drawn apart from the rest, with a hint of its colors.
+fn draw_afloat(edit pass: RenderPass, world: World, hover: Pointer) {
+  for is_hovered in [false, true] {
+    var slabs = List<Slab>()
+    for id, model in world.models {
+      if hover.cluster.has(id) == is_hovered { slabs.extend(model.slabs) }
+    }
+
+    if slabs.is_empty() { continue }
+    preview = if is_hovered { hover.dwell * 0.8 } else { 0 }
+    skin = Skin { heat_lost: F32(world.pot.heat_lost), preview, time: F32(world.time) }
+    facets.draw(edit pass, gpu.Buffer.of(facets.stack(slabs)), world.layout.pot_pose(), skin)
+  }
 }
 
 fn dim_room(edit pass: RenderPass, world: World) {
@@ -73,10 +84,10 @@ fn draw_cabinet(edit pass: RenderPass, world: World) {
   )
 }
 
-fn Painter.draw_exhibits(self, edit pass: RenderPass, world: World) {
+fn Painter.draw_exhibits(self, edit pass: RenderPass, world: World, hover: Pointer) {
   time = F32(world.time)
   for exhibit in world.exhibits {
     stack = @stacks.get(exhibit.number) else panic("every exhibit has been stacked")
-    facets.draw(edit pass, stack, exhibit.pose(world.layout, time), exhibit.skin(time))
+    facets.draw(edit pass, stack, exhibit.pose(world.layout, hover.tilt, time), exhibit.skin(time))
   }
 }

@@ -2,17 +2,18 @@
 import shading { Vec2, vec2 }
 import ./rules/cooling { Cooling, ticks_per_second }
 import ./rules/gauge { Gauge }
-import ./rules/ledger { CrystalId }
+import ./rules/ledger { CrystalId, total_metal }
 import ./rules/pot { Pot }
 import ./rules/shelf { Shelf, Slot }
 import ./scene/exhibit { Exhibit }
 import ./scene/layout { Layout }
+import ./scene/ripples { Ripples }
 import ./scene/slabs { Model, Slab }
 
 const tick_seconds: F32 = 1 / F32(ticks_per_second)
 
 // `models` are the pictures of the crystals in the pot, and `exhibits` of those that have left it.
-// `flame` follows the cooling smoothly, and `unspent` is time that hasn't yet added up to a tick.
+// `flame` and `fullness` follow the cooling and the melt smoothly, and `unspent` is time that hasn't yet added up to a tick.
 pub type World {
   pub readonly pot: Pot,
   pub readonly shelf: Shelf = Shelf(),
@@ -21,8 +22,10 @@ pub type World {
   pub readonly exhibits: List<Exhibit> = [],
   pub readonly models: Map<CrystalId, Model> = Map(),
   pub readonly layout: Layout = Layout(vec2(1280, 720)),
+  pub readonly ripples: Ripples = Ripples(),
   pub readonly time: F64 = 0.0,
   pub readonly flame: F32 = 0.3,
+  pub readonly fullness: F32 = 1,
   unspent: F32 = 0,
 }
 
@@ -51,7 +54,8 @@ pub fn World.touch(edit self, pixel: Vec2) {
 }
 
 pub fn World.drop_seed(edit self, at: Vec2) {
-  _ = @pot.drop_seed(at)
+  if @pot.drop_seed(at) is none { return }
+  @ripples.start(at, 0.7)
   @update_models()
 }
 
@@ -64,6 +68,7 @@ pub fn World.lift(edit self, id: CrystalId) {
     slabs += (@models.swap_remove(member) else panic("every crystal afloat has a model")).slabs
   }
 
+  @ripples.start(slabs[0].placement.origin, 1.2)
   @exhibits.push(Exhibit(specimen, slot, slabs))
   @shelf.put(slot, specimen)
 }
@@ -81,6 +86,7 @@ pub fn World.set_kept(edit self, slot: Slot, is_kept: Bool) { @shelf.set_kept(sl
 pub fn World.advance(edit self, seconds: F32) {
   @time += seconds
   @flame += (1 - F32(@pot.cooling) / 100 - @flame) * min(seconds * 3, 1)
+  @fullness += (F32(@pot.ledger.melt) / total_metal - @fullness) * min(seconds, 1)
   @unspent += seconds
   while @unspent >= tick_seconds {
     @unspent -= tick_seconds
@@ -90,6 +96,7 @@ pub fn World.advance(edit self, seconds: F32) {
 
   @update_models()
   @move_exhibits(seconds)
+  @ripples.advance(seconds)
 }
 
 fn World.move_exhibits(edit self, seconds: F32) {
@@ -102,6 +109,7 @@ fn World.move_exhibits(edit self, seconds: F32) {
     )
   }
 
+  if @exhibits.any(exhibit => exhibit.is_gone()) { @ripples.start(Vec2.zero(), 1) }
   @exhibits.retain(exhibit => not exhibit.is_gone())
   @exhibits.sort_with((one, other) => one.height() < other.height())
 }

@@ -5,11 +5,12 @@ import shading {
 import ../rules/territory { pot_radius }
 import ./layout { crucible_radius }
 import ./light { ember, film_color, toward_lamp }
+import ./ripples { Ripples }
 
 const mouth_radius = 173
 
 // `fullness` and `flame` run from 0 to 1, and `pixel` is the width of one pixel.
-pub data Crucible { fullness: F32, flame: F32, time: F32, pixel: F32 }
+pub data Crucible { fullness: F32, flame: F32, time: F32, pixel: F32, ripples: Ripples }
 
 pub fn Crucible.color_at(self, at: Vec2) -> Rgb {
   distance = at.length()
@@ -63,7 +64,8 @@ fn Crucible.wall(self, at: Vec2, shore: F32) -> Rgb {
 fn Crucible.melt(self, at: Vec2, shore: F32) -> Rgb {
   inset = shore - at.length()
   meniscus = at.normalize_or_zero() * exp(-max(inset, 0) / 3.5) * -1.6
-  mirrored = room(at / pot_radius + @swell(at) + meniscus)
+  ripple = @ripples.slope_at(at)
+  mirrored = room(at / pot_radius + @swell(at) + meniscus + ripple) + max(ripple.dot(toward_lamp), 0) * 0.12
 
   skin = @skin(at)
   cover = smoothstep(0.56, 0.95, skin + 0.5 * exp(-inset / 22))

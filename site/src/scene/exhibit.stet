@@ -94,14 +94,18 @@ pub fn Exhibit.skin(self, time: F32) -> Skin {
   }
 }
 
-pub fn Exhibit.pose(self, layout: Layout, time: F32) -> Pose {
+// `tilt` turns it and tips it, but only while it's being looked at.
+pub fn Exhibit.pose(self, layout: Layout, tilt: Vec2, time: F32) -> Pose {
   (hearth, alcove) = (layout.hearth, layout.alcove(@slot))
   afloat = layout.pot_pose().about(@pivot)
   held_scale = min(afloat.scale * 2.2, @scale_to_fill(hearth) * 0.85)
+  var close = @swaying(hearth.at(0.5, 0.47), @scale_to_fill(hearth) * 0.88, 2, time)
+  close.angle += tilt.x * 0.35
+  close.lean += tilt * 0.22
   afloat
     .mix(@swaying(afloat.center.mix(hearth.center(), 0.85), held_scale, 2, time), @risen())
     .mix(@swaying(alcove.center(), @scale_to_fill(alcove), 1, time), @carried())
-    .mix(@swaying(hearth.at(0.5, 0.47), @scale_to_fill(hearth) * 0.9, 3, time), @near())
+    .mix(close, @near())
     .mix(Pose { ..afloat, center: hearth.center() }, @returned())
 }
 

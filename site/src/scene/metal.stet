@@ -5,8 +5,8 @@ import ../rules/oxide { film, remaining_heat }
 import ./light { ember, film_color, toward_lamp }
 
 // `heat_lost` is the pot's clock, which stops for a cluster when it's lifted. `exposure` then runs
-// from 0 to 1, as `melting` does if it's put back in the pot. `time` is in seconds.
-pub data Skin { heat_lost: F32, exposure: F32 = 0, melting: F32 = 0, time: F32 }
+// from 0 to 1, as `melting` does if it's put back in the pot. `preview` is how strongly a cluster in the pot hints at the colors that a lift would give it. `time` is in seconds.
+pub data Skin { heat_lost: F32, exposure: F32 = 0, preview: F32 = 0, melting: F32 = 0, time: F32 }
 
 // A point on a crystal. `slope` is the way that it leans on the canvas, and `place` is where it is
 // in the cluster, in cells.
@@ -20,7 +20,7 @@ pub fn Skin.color_of(self, spot: Spot) -> Rgb {
     + 0.1 * spot.slope.x
     - 0.1 * spot.slope.length_squared()
     + 0.05 * (noise(spot.place * 0.05) - 0.5)
-  tint = film_color(film(heat, @exposure) * slant)
+  tint = film_color(film(heat, @exposure) * slant).mix(film_color(film(heat, 1) * slant), @preview)
 
   // The brightest reflections burn through the film's color to white.
   light = @reflection(spot)
