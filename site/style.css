@@ -9,3 +9,4 @@ main { display: grid; grid-template: minmax(0, 1fr) auto / minmax(0, 1fr); heigh
 .stage canvas { position: absolute; inset: 0; width: 100%; height: 100%; touch-action: none; cursor: crosshair; }
 .stage canvas.liftable { cursor: grab; }
 .stage .notice { position: absolute; inset: 45% 1rem auto; text-align: center; }
+.toasts { --toasts-inset: 1rem 1rem auto auto; }

@@ -2,6 +2,8 @@
 import browser
 import gpu
 import graphics
+import widgets/shortcuts
+import widgets/toasts
 import ./controls { Controls }
 import ./labels { Labels }
 import ./picture { Painter }
@@ -39,8 +41,26 @@ task play {
   }
 }
 
+type Shortcut = seed | lift | put_back
+
+const commands: List<shortcuts.Command<Shortcut>> = [
+  shortcuts.Command { id: :seed, label: "Drop a seed", keys: "s" },
+  shortcuts.Command { id: :lift, label: "Lift the heaviest cluster", keys: "l" },
+  shortcuts.Command { id: :put_back, label: "Put the specimen back", keys: "escape" },
+]
+
+fn run(shortcut: Shortcut) {
+  match shortcut {
+    :seed => session.drop_seed_anywhere()
+    :lift => session.lift_heaviest()
+    :put_back => session.put_back()
+  }
+}
+
 view Page() {
-  <main class="dark">
+  var listener = shortcuts.Listener()
+
+  <main class="dark" on.keydown={if @listener.press(event, commands) is some(id) { run(id) }}>
     <div class="stage">
       <canvas
         role="img"
@@ -55,5 +75,6 @@ view Page() {
       if @has_gpu == false { <p class="notice">"This page needs WebGPU."</p> }
     </div>
     <Controls/>
+    <toasts.ToastList/>
   </main>
 }

@@ -180,3 +180,27 @@ test "a ring of ripples spreads from a seed" {
   skip(tab, 400ms)
   expect roughness(tab, nearby) > calm + 60
 }
+
+test "the buttons and keys work the pot, and take it over from the attendant" {
+  set_time_limit(180s)
+  tab = open_world()
+  tab.set_gpu_drawing(false)
+  expect tab.is_disabled("Lift")
+  tab.click("Drop a seed")
+  tab.press("l")
+  tab.press("s")
+  tab.click("Lift")
+  expect tab.texts(css(".plate")) == ["No. 1 · 1 g", "No. 2 · 1 g"]
+
+  tab.click("No. 2 · 1 g")
+  expect tab.is_visible("Put back")
+  tab.press("escape")
+  expect not tab.is_visible("Put back")
+
+  tab.click("Tend it for me")
+  wait(10s)
+  expect tab.is_checked("Tend it for me") and grams(tab)[1] > 50
+  touch(tab, in_pot(tab, 0.0, 157.0))
+  expect tab.is_visible("A seed needs open melt, a little way from the wall.")
+  expect not tab.is_checked("Tend it for me")
+}

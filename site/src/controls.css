@@ -16,7 +16,10 @@ small, dt, .shares { color: var(--muted-foreground); }
 .cooling input { width: 100%; margin: 0; }
 .cooling small { overflow: hidden; white-space: nowrap; text-overflow: ellipsis; }
 
-.shares li { display: grid; grid-template-columns: 3.2rem minmax(1.5rem, 4.5rem) 4.2rem; align-items: center; gap: 0.4rem; margin: 0; }
+.actions { display: grid; grid-template-columns: auto auto; align-items: center; gap: 0.4rem 0.5rem; white-space: nowrap; }
+.actions label { font-size: 0.85rem; }
+
+.shares li { display: grid; grid-template-columns: 3.2rem minmax(1.5rem, 4.5rem) 4.8rem; align-items: center; gap: 0.4rem; margin: 0; }
 .shares .short { color: #ff9166; }
 .bar { height: 5px; border-radius: 3px; background: #272830; overflow: hidden; }
 .bar span { display: block; height: 100%; background: currentColor; }

@@ -1,4 +1,5 @@
 // The bar of controls and readings under the picture.
+import icons { Icon }
 import ./rules/cooling { Cooling }
 import ./rules/lattice { Part }
 import ./rules/ledger { units_per_gram }
@@ -14,6 +15,7 @@ table describe(cooling: Cooling) -> Str {
 pub view Controls() {
   <footer>
     <CoolingSlider/>
+    <Actions/>
     <Shares/>
     <Balance/>
   </footer>
@@ -31,9 +33,20 @@ view CoolingSlider() {
       max="100"
       aria-describedby="effect"
       value={@rate}
-      on.input={session.set_cooling(value)}
+      on.input={session.perform(:cool(value))}
     />
     <small id="effect">{describe(@rate)}</small>
+  </div>
+}
+
+view Actions() {
+  <div class="actions">
+    <button aria-keyshortcuts="s" on.click={session.drop_seed_anywhere()}><Icon name={icons.sparkle}/>"Drop a seed"</button>
+    <button class="primary" aria-keyshortcuts="l" disabled={session.world.pot.afloat.size == 0} on.click={session.lift_heaviest()}><Icon name={icons.arrow_up_from_line}/>"Lift"</button>
+    <label>
+      <input type="checkbox" role="switch" checked={session.world.is_attended} on.change={session.set_attended(checked)}/>
+      "Tend it for me"
+    </label>
   </div>
 }
 
@@ -51,7 +64,7 @@ view Share(part: Part) {
     <span>{part.label}</span>
     <span class="bar"><span style.width="{@percent}%"></span></span>
     <span>
-      "{@percent}%" if @is_short { " short" }
+      "{@percent}%" if @is_short { " · short" }
     </span>
   </li>
 }

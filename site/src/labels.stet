@@ -75,7 +75,7 @@ view Card(slot: Slot) {
         >
           <Icon name={icons.star}/>"Keep"
         </button>
-        <button class="small" on.click={session.remelt(slot)}>
+        <button class="small" on.click={session.perform(:remelt(slot))}>
           <Icon name={icons.flame}/>"Melt down"
         </button>
         <button class="small" on.click={session.put_back()}>"Put back"</button>

@@ -1,10 +1,13 @@
 // The one world that the page shows, and the changes that its views can make to it.
 import browser
+import random
 import shading { Vec2, vec2 }
+import widgets/toasts
 import ./pointer { Pointer }
-import ./rules/cooling { Cooling }
+import ./rules/attendant { Chore, roomy_place }
 import ./rules/shelf { Slot }
-import ./world { World }
+import ./rules/territory { pot_radius }
+import ./world { Refusal, World }
 
 pub var world = World(Random.below(1_000_000))
 pub var hover = Pointer()
@@ -15,6 +18,8 @@ pub fn advance(canvas: HTMLCanvasElement, seconds: F64) {
   @hover.advance(@world, F32(seconds))
 }
 
+// ## The pointer
+
 // Where the pointer is, in the canvas's own pixels.
 fn pixel_of(event: PointerEvent) -> Vec2 {
   (across, down) = (event.x / max(event.width, 1.0), event.y / max(event.height, 1.0))
@@ -24,13 +29,49 @@ fn pixel_of(event: PointerEvent) -> Vec2 {
 pub fn point(event: PointerEvent) { @hover.pixel = pixel_of(event) }
 pub fn stop_pointing() { @hover.pixel = none }
 
+// Touching a crystal lifts it, and touching the melt drops a seed.
 pub fn touch(event: PointerEvent) {
   // A seed should grow up silver, even if the pointer is left where it was dropped.
   stop_pointing()
-  if @world.inspected is none { @world.touch(pixel_of(event)) } else { put_back() }
+
+  pixel = pixel_of(event)
+  place = @world.layout.to_pot(pixel)
+  if @world.inspected is not none {
+    put_back()
+  } else if @world.crystal_at(pixel) is some(id) {
+    perform(:lift(id))
+  } else if place.length() < pot_radius {
+    perform(:seed(place))
+  }
 }
 
-pub fn set_cooling(cooling: Cooling) { @world.set_cooling(cooling) }
+// ## The pot
+
+table explain(refusal: Refusal) -> Str {
+  :no_room => "A seed needs open melt, a little way from the wall."
+  :no_metal => "The pot is dry. Melt a specimen down to refill it."
+  :shelf_is_kept => "The shelf is full of specimens that you're keeping. Let one go first."
+}
+
+// Someone who works the pot takes it over from the attendant.
+pub fn perform(chore: Chore) {
+  @world.is_attended = false
+  put_back()
+  if @world.perform(chore) is some(refusal) { toasts.show(explain(refusal)) }
+}
+
+pub fn drop_seed_anywhere() {
+  var rng = random.new(Random.below(1_000_000))
+  perform(:seed(roomy_place(@world.pot, edit rng)))
+}
+
+pub fn lift_heaviest() {
+  if @world.pot.in_heaviest_cluster() is some(id) { perform(:lift(id)) }
+}
+
+pub fn set_attended(is_attended: Bool) { @world.is_attended = is_attended }
+
+// ## The shelf
 
 pub fn toggle_inspection(slot: Slot) {
   if @world.inspected == slot { put_back() } else { @world.inspect(slot) }
@@ -38,4 +79,3 @@ pub fn toggle_inspection(slot: Slot) {
 
 pub fn put_back() { @world.inspect(none) }
 pub fn set_kept(slot: Slot, is_kept: Bool) { @world.set_kept(slot, is_kept) }
-pub fn remelt(slot: Slot) { @world.remelt(slot) }

@@ -1,6 +1,8 @@
 // Everything that changes as time passes, and all that a person can do to it.
 import shading { Vec2, vec2 }
-import ./rules/cooling { Cooling, ticks_per_second }
+import ./rules/attendant { Attendant, Chore }
+import ./rules/cooling { ticks_per_second }
+import ./rules/crystal { seed_metal }
 import ./rules/gauge { Gauge }
 import ./rules/ledger { CrystalId, total_metal }
 import ./rules/pot { Pot }
@@ -13,8 +15,10 @@ import ./scene/slabs { Model, Slab }
 const tick_seconds: F32 = 1 / F32(ticks_per_second)
 
 // `models` are the pictures of the crystals in the pot, and `exhibits` of those that have left it.
-// `flame` and `fullness` follow the cooling and the melt smoothly, and `unspent` is time that hasn't yet added up to a tick.
+// `flame` and `fullness` follow the cooling and the melt smoothly, and `unspent` is time that
+// hasn't yet added up to a tick.
 pub type World {
+  pub is_attended: Bool = false,
   pub readonly pot: Pot,
   pub readonly shelf: Shelf = Shelf(),
   pub readonly inspected: Slot? = none,
@@ -26,14 +30,13 @@ pub type World {
   pub readonly time: F64 = 0.0,
   pub readonly flame: F32 = 0.3,
   pub readonly fullness: F32 = 1,
+  attendant: Attendant,
   unspent: F32 = 0,
 }
 
-pub fn World.new(seed: Int) -> World { World { pot: Pot(seed) } }
+pub fn World.new(seed: Int) -> World { World { pot: Pot(seed), attendant: Attendant(seed + 1) } }
 
 pub fn World.resize(edit self, size: Vec2) { @layout = Layout(size) }
-
-pub fn World.set_cooling(edit self, cooling: Cooling) { @pot.cooling = cooling }
 
 // The crystal in the pot that's drawn on top at a pixel.
 pub fn World.crystal_at(self, pixel: Vec2) -> CrystalId? {
@@ -48,19 +51,31 @@ pub fn World.crystal_at(self, pixel: Vec2) -> CrystalId? {
   found
 }
 
-// Touching a crystal lifts it, and touching the melt drops a seed.
-pub fn World.touch(edit self, pixel: Vec2) {
-  if @crystal_at(pixel) is some(id) { @lift(id) } else { @drop_seed(@layout.to_pot(pixel)) }
+pub type Refusal = no_room | no_metal | shelf_is_kept
+
+// Does a chore for a person or for the attendant, or says why it can't be done.
+pub fn World.perform(edit self, chore: Chore) -> Refusal? {
+  match chore {
+    :seed(at) => return @drop_seed(at)
+    :cool(cooling) => @pot.cooling = cooling
+    :lift(id) => @lift(id, @shelf.next_slot() else return :shelf_is_kept)
+    :remelt(slot) => @remelt(slot)
+  }
+
+  none
 }
 
-pub fn World.drop_seed(edit self, at: Vec2) {
-  if @pot.drop_seed(at) is none { return }
+fn World.drop_seed(edit self, at: Vec2) -> Refusal? {
+  if @pot.drop_seed(at) is none {
+    return if @pot.ledger.melt < seed_metal { :no_metal } else { :no_room }
+  }
+
   @ripples.start(at, 0.7)
   @update_models()
+  none
 }
 
-pub fn World.lift(edit self, id: CrystalId) {
-  slot = @shelf.next_slot() else return
+fn World.lift(edit self, id: CrystalId, slot: Slot) {
   @remelt(slot)
   specimen = @pot.lift(id)
   var slabs = List<Slab>()
@@ -73,7 +88,7 @@ pub fn World.lift(edit self, id: CrystalId) {
   @shelf.put(slot, specimen)
 }
 
-pub fn World.remelt(edit self, slot: Slot) {
+fn World.remelt(edit self, slot: Slot) {
   specimen = @shelf.remove(slot) else return
   @pot.remelt(specimen)
   if @inspected == slot { @inspected = none }
@@ -90,13 +105,21 @@ pub fn World.advance(edit self, seconds: F32) {
   @unspent += seconds
   while @unspent >= tick_seconds {
     @unspent -= tick_seconds
-    answers = @pot.tick()
-    @gauge.record_tick(answers, @pot.newest_steps())
+    @tick()
   }
 
-  @update_models()
   @move_exhibits(seconds)
   @ripples.advance(seconds)
+}
+
+fn World.tick(edit self) {
+  answers = @pot.tick()
+  @gauge.record_tick(answers, @pot.newest_steps())
+  @update_models()
+
+  // The attendant waits while the hearth is hidden, so that it can't melt what's being looked at.
+  if not @is_attended or @inspected is not none { return }
+  if @attendant.next_chore(@pot, @shelf) is some(chore) { _ = @perform(chore) }
 }
 
 fn World.move_exhibits(edit self, seconds: F32) {

@@ -1,4 +1,5 @@
 // The pot: the ledger of its metal, and the staircases that are growing in it.
+import math
 import random { Rng }
 import shading { Vec2, direction }
 import ./cooling { Cooling }
@@ -35,7 +36,7 @@ pub fn Pot.new(seed: Int) -> Pot { Pot { rng: random.new(seed) } }
 
 // A seed only takes in open melt.
 pub fn Pot.drop_seed(edit self, at: Vec2) -> CrystalId? {
-  placement = Placement { origin: at, axis: direction(F32(@rng.float()) * 6.2831855) }
+  placement = Placement { origin: at, axis: direction(F32(@rng.float() * math.tau)) }
   if not placement.clears_wall(seed_footprint) or @territory.owner_at(at) is not none {
     return none
   }
@@ -47,6 +48,8 @@ pub fn Pot.drop_seed(edit self, at: Vec2) -> CrystalId? {
   id
 }
 
+pub fn Pot.clearance(self, at: Vec2) -> Int { @territory.clearance(at) }
+
 fn Pot.floating(self, id: CrystalId) -> Floating {
   @afloat.get(id) else panic("crystal {id} isn't in the pot")
 }
@@ -54,6 +57,10 @@ fn Pot.floating(self, id: CrystalId) -> Floating {
 // The crystal and all that are locked to it, directly or through others.
 pub fn Pot.cluster_of(self, id: CrystalId) -> List<CrystalId> {
   @afloat.keys().filter(other => @floating(other).cluster == @afloat.get(id)?.cluster)
+}
+
+pub fn Pot.in_heaviest_cluster(self) -> CrystalId? {
+  @afloat.keys().max_by(id => @ledger.weigh(@cluster_of(id)))
 }
 
 // Takes a crystal's whole cluster out of the melt, which ends its growth.

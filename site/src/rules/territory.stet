@@ -1,6 +1,7 @@
 // Which crystal has reached each part of the melt's surface. Crystals lie at different angles, so
 // this is the one place where their lattices meet.
-import shading { Vec2, vec2 }
+import math
+import shading { Vec2, direction, vec2 }
 import ./lattice { Rect }
 import ./ledger { CrystalId }
 
@@ -62,4 +63,19 @@ pub fn Territory.vacate(edit self, leavers: [CrystalId]) {
   for edit cell in @owners {
     if cell is some(owner) and leavers.has(owner) { cell = none }
   }
+}
+
+const clearance_rays = 16
+
+// Roughly how many cells it is to the nearest crystal, or to the wall.
+pub fn Territory.clearance(self, point: Vec2) -> Int {
+  to_wall = (pot_radius - point.length()).to_int_clamped(0, pot_radius)
+  for reach in 0..to_wall by 4 {
+    for ray in 0..clearance_rays {
+      heading = direction(F32(ray) * F32(math.tau) / clearance_rays)
+      if @owner_at(point + heading * F32(reach)) is not none { return reach }
+    }
+  }
+
+  to_wall
 }

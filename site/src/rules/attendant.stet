@@ -1,0 +1,82 @@
+// The attendant works the pot for someone who would rather watch. It can do nothing that they can't.
+import math
+import random { Rng }
+import shading { Vec2, direction, sqrt }
+import ./cooling { Cooling, ticks_per_second }
+import ./ledger { CrystalId, total_metal }
+import ./pot { Pot }
+import ./shelf { Shelf, Slot, slot_count }
+import ./territory { pot_radius }
+
+pub type Chore = seed(Vec2) | cool(Cooling) | lift(CrystalId) | remelt(Slot)
+
+// It works through these rates in turn, so that every kind of crystal gets made.
+const schedule: List<Cooling> = [75, 100, 60, 90, 35, 6, 70, 95]
+const ticks_per_rate = 50 * ticks_per_second
+
+// A cluster that's still growing is lifted once the pot has lost this much heat since its first seed.
+const ripe_age = 75_000
+
+// A new cluster is started wherever there are this many cells to spare.
+const elbow_room = 52
+
+// `companions` are places for seeds that should lock with the last one.
+pub type Attendant { rng: Rng, ticks: Int = 0, busy_until: Int = 0, companions: List<Vec2> = [] }
+
+pub fn Attendant.new(seed: Int) -> Attendant { Attendant { rng: random.new(seed) } }
+
+// Call this once in each tick.
+pub fn Attendant.next_chore(edit self, pot: Pot, shelf: Shelf) -> Chore? {
+  @ticks += 1
+  rate = schedule[@ticks / ticks_per_rate % schedule.size]
+  if pot.cooling < rate { return :cool(pot.cooling + 1) }
+  if pot.cooling > rate { return :cool(pot.cooling - 1) }
+  if @ticks < @busy_until { return none }
+
+  chore = @choose(pot, shelf)
+  seconds = if chore is some(:lift(_)) { 7 } else { 2 }
+  @busy_until = @ticks + seconds * ticks_per_second
+  chore
+}
+
+fn Attendant.choose(edit self, pot: Pot, shelf: Shelf) -> Chore? {
+  if @companions.pop() is some(place) { return :seed(place) }
+  if pot.ledger.melt < total_metal / 5 and heaviest_spare(pot, shelf) is some(slot) {
+    return :remelt(slot)
+  }
+
+  place = roomy_place(pot, edit @rng)
+  if pot.clearance(place) >= elbow_room and pot.ledger.melt >= total_metal / 50 {
+    @companions = List.filled_by(@rng.below(3), _ => place + random_direction(edit @rng) * 26)
+    return :seed(place)
+  }
+
+  if shelf.next_slot() is none { return none }
+  :lift(try pot.afloat.keys().first_where(id => is_ripe(pot, id)))
+}
+
+fn is_ripe(pot: Pot, id: CrystalId) -> Bool {
+  pot.heat_lost - pot.ledger.crystal(id).steps[0].frozen_at > ripe_age
+    or not pot.cluster_of(id).any(member => pot.is_growing(member))
+}
+
+fn heaviest_spare(pot: Pot, shelf: Shelf) -> Slot? {
+  var spares = List<(Int, Slot)>()
+  for slot in 0..slot_count {
+    if shelf.slots[slot] is some(specimen) and not specimen.is_kept {
+      spares.push((pot.ledger.weigh(specimen.crystals), slot))
+    }
+  }
+
+  spares.max().map(((_, slot)) => slot)
+}
+
+// The most open of a few places that are picked at random.
+pub fn roomy_place(pot: Pot, edit rng: Rng) -> Vec2 {
+  places = List.filled_by(20, _ => random_direction(edit rng) * sqrt(F32(rng.float())) * pot_radius * 0.75)
+
+  // Any more room than it needs is no better, or the first seed would always hog the middle.
+  places.max_by(place => min(pot.clearance(place), elbow_room + 12)) else panic("there are places")
+}
+
+fn random_direction(edit rng: Rng) -> Vec2 { direction(F32(rng.float() * math.tau)) }

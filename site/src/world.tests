@@ -1,0 +1,89 @@
+import ./rules/shelf { slot_count }
+
+// The ledger proves that its own books balance. This checks that the crystals in those books are
+// just the ones in the pot and on the shelf, by adding up the slabs that are drawn for them.
+fn metal_in_view(world: World) -> Int {
+  var slabs = world.models.values().flat_map(model => model.slabs)
+  for exhibit in world.exhibits {
+    if world.shelf.slots[exhibit.slot]?.number == exhibit.number { slabs += exhibit.slabs }
+  }
+
+  world.pot.ledger.melt + slabs.sum(slab => {
+    size = slab.high - slab.low
+    (size.x * size.y * (slab.top - slab.base)).to_int_clamped()
+  })
+}
+
+type Move = seed(i8, i8) | cool(cooling.Cooling) | lift(u8) | remelt(Slot) | keep(Slot)
+
+fn make(edit world: World, move: Move) {
+  afloat = world.pot.afloat.keys()
+  match move {
+    :seed(x, y) => _ = world.perform(:seed(vec2(F32(x), F32(y)) * 1.3))
+    :cool(rate) => _ = world.perform(:cool(rate))
+    :lift(_) if afloat.is_empty() => {}
+    :lift(which) => _ = world.perform(:lift(afloat[which % afloat.size]))
+    :remelt(slot) => _ = world.perform(:remelt(slot))
+    :keep(slot) => world.set_kept(slot, true)
+  }
+}
+
+test "whatever a person does, all of the metal stays in view" (seed: u8, moves: [Move; 14]) {
+  var world = World(seed)
+  for move in moves {
+    make(edit world, move)
+    world.advance(0.6)
+    expect metal_in_view(world) == total_metal
+  }
+}
+
+test "the attendant keeps the pot going, and leaves a kept specimen alone" {
+  set_time_limit(120s)
+  var world = World(7)
+  world.is_attended = true
+  for _ in 0..600 {
+    world.advance(1)
+    world.set_kept(0, true)
+    expect metal_in_view(world) == total_metal
+  }
+
+  numbers = world.shelf.slots.filter_map(slot => slot?.number)
+  expect numbers[0] == 1
+  expect numbers[1..].all(number => number > 10) and numbers.size >= 5
+}
+
+test "a shelf of kept specimens refuses another, which stays in the pot" {
+  var world = World(1)
+  for slot in 0..slot_count {
+    for move in [Move.seed(0, 0), Move.lift(0), Move.keep(slot)] { make(edit world, move) }
+  }
+
+  expect world.perform(:seed(Vec2.zero())) is none
+  expect world.perform(:seed(Vec2.zero())) == :no_room
+  expect world.perform(:lift(slot_count)) == :shelf_is_kept
+  expect world.pot.afloat.keys() == [slot_count]
+}
+
+test "a pot that has been run dry grows again once a specimen is melted" {
+  set_time_limit(120s)
+  var world = World(3)
+  make(edit world, :cool(0))
+  for _ in 0..4 {
+    for k in 0..9 {
+      _ = world.perform(:seed(vec2(F32(k % 3 - 1), F32(k / 3 - 1)) * 65))
+    }
+
+    world.advance(300)
+    make(edit world, :lift(4))
+  }
+
+  refusals = List.filled_by(20, k => world.perform(:seed(vec2(F32(k) * 6 - 60, 0))))
+  expect refusals.has(some(:no_metal))
+  expect metal_in_view(world) == total_metal
+
+  make(edit world, :remelt(0))
+  refilled = world.pot.ledger.melt
+  expect world.perform(:seed(vec2(0, 20))) is none
+  world.advance(30)
+  expect world.pot.ledger.melt < refilled - 10_000
+}
