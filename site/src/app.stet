@@ -2,6 +2,7 @@
 import browser
 import gpu
 import graphics
+import widgets/dialog
 import widgets/shortcuts
 import widgets/toasts
 import ./controls { Controls }
@@ -75,6 +76,7 @@ view Page() {
       if @has_gpu == false { <p class="notice">"This page needs WebGPU."</p> }
     </div>
     <Controls/>
+    <dialog.ConfirmDialog/>
     <toasts.ToastList/>
   </main>
 }

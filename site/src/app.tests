@@ -2,13 +2,21 @@ import test_tabs { BrowserTab, TestColor, css, open_blank_tab, open_tab, wait }
 
 with test_tabs
 
-fn open_world() -> BrowserTab {
+fn open_page() -> BrowserTab {
   tab = open_blank_tab()
   tab.add_gpu()
   tab.resize(800, 500)
   tab.set_frame_rate(5)
   tab.visit("/")
   wait(450ms)
+  tab
+}
+
+fn open_empty_pot() -> BrowserTab {
+  tab = open_page()
+  tab.click("Start afresh")
+  tab.click("Melt everything")
+  wait(200ms)
   tab
 }
 
@@ -41,7 +49,7 @@ test "a browser with no GPU is told why there's no picture" {
 
 test "the melt mirrors the lamp, and flames ring the crucible" {
   set_time_limit(180s)
-  tab = open_world()
+  tab = open_empty_pot()
   expect color(tab, in_pot(tab, -72.0, -96.0)).b > 110
   flame = color(tab, in_pot(tab, -187.5, 0.0))
   expect flame.r > flame.b + 40
@@ -58,7 +66,7 @@ fn is_glowing(color: TestColor) -> Bool { color.r > 200 and color.r > color.b + 
 
 test "a touch drops a glowing seed, which grows into a silver crystal" {
   set_time_limit(180s)
-  tab = open_world()
+  tab = open_empty_pot()
   place = in_pot(tab, 20.0, 50.0)
   expect not colors_near(tab, place, 6.0).any(is_silver)
   touch(tab, place)
@@ -89,7 +97,7 @@ fn is_golden(color: TestColor) -> Bool { color.r > color.g > color.b and color.r
 
 test "touching a crystal lifts it to the shelf, where a hot one is purple and a cold one gold" {
   set_time_limit(300s)
-  tab = open_world()
+  tab = open_empty_pot()
   (hot, cold) = (in_pot(tab, 20.0, 50.0), in_pot(tab, 20.0, -100.0))
   touch(tab, hot)
   touch(tab, cold)
@@ -117,7 +125,7 @@ fn share(tab: BrowserTab, row: Int) -> Int {
 
 test "the cooling decides where the metal goes, and the balance always comes to 15 kg" {
   set_time_limit(180s)
-  tab = open_world()
+  tab = open_empty_pot()
   tab.set_gpu_drawing(false)
   tab.type("Cooling", "100")
   expect tab.is_visible("Quenching: corners run ahead and bud")
@@ -137,7 +145,7 @@ test "the cooling decides where the metal goes, and the balance always comes to 
 
 test "a specimen can be looked at, kept, put back and melted down" {
   set_time_limit(300s)
-  tab = open_world()
+  tab = open_empty_pot()
   place = in_pot(tab, 20.0, 50.0)
   melt = grams(tab)[0]
   touch(tab, place)
@@ -173,7 +181,7 @@ fn roughness(tab: BrowserTab, from: (F64, F64)) -> Int {
 
 test "a ring of ripples spreads from a seed" {
   set_time_limit(180s)
-  tab = open_world()
+  tab = open_empty_pot()
   nearby = in_pot(tab, 20.0, 25.0)
   calm = roughness(tab, nearby)
   touch(tab, in_pot(tab, 20.0, 50.0))
@@ -183,7 +191,7 @@ test "a ring of ripples spreads from a seed" {
 
 test "the buttons and keys work the pot, and take it over from the attendant" {
   set_time_limit(180s)
-  tab = open_world()
+  tab = open_empty_pot()
   tab.set_gpu_drawing(false)
   expect tab.is_disabled("Lift")
   tab.click("Drop a seed")
@@ -203,4 +211,29 @@ test "the buttons and keys work the pot, and take it over from the attendant" {
   touch(tab, in_pot(tab, 0.0, 157.0))
   expect tab.is_visible("A seed needs open melt, a little way from the wall.")
   expect not tab.is_checked("Tend it for me")
+}
+
+test "the first screen has crystals in the pot and on the shelf, and they outlast the GPU" {
+  set_time_limit(300s)
+  tab = open_page()
+  expect tab.texts(css("h1, .hint"))
+    == ["Bismuth Staircases", "Touch the melt to drop a seed.", "Touch a crystal to lift it out."]
+  expect tab.is_checked("Tend it for me") and tab.count(css(".plate")) == 4
+  expect colors_near(tab, in_pot(tab, 68.0, 8.0), 6.0).count(is_silver) >= 8
+
+  tab.lose_gpu(missing_for: 1s)
+  skip(tab, 5s)
+  expect colors_near(tab, in_niche(tab, 3), 7.0).count(is_vivid) >= 12
+}
+
+test "on a phone, the shelf is under the pot and everything fits" {
+  set_time_limit(180s)
+  tab = open_page()
+  tab.resize(390, 800)
+  skip(tab, 0s)
+  expect not tab.overflows_horizontally(css("footer"))
+  niche = tab.bounding_boxes(css(".niche"))[2]
+  expect niche.y > 300.0 and niche.x + niche.width <= 390.0
+  middle = (niche.x + niche.width / 2.0, niche.y + niche.height * 0.44)
+  expect colors_near(tab, middle, 4.0).count(is_vivid) >= 12
 }

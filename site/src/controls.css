@@ -27,3 +27,16 @@ small, dt, .shares { color: var(--muted-foreground); }
 .balance { display: grid; grid-template-columns: auto 4rem; gap: 0 0.4rem; }
 .balance dt, .balance dd { margin: 0; font: inherit; }
 .balance dd { text-align: right; }
+
+@media (max-width: 900px) {
+  footer { column-gap: 0.9rem; padding-inline: 0.75rem; }
+}
+
+@media (max-width: 740px) {
+  footer { display: grid; grid-template-columns: minmax(0, 1fr) auto; }
+  .cooling, .actions { grid-column: 1 / -1; }
+  .cooling { grid-template-columns: auto minmax(0, 1fr); align-items: baseline; }
+  .cooling input { grid-area: 2 / 1 / auto / -1; }
+  .cooling small { text-align: right; }
+  .actions { grid-template-columns: 1fr 1fr; }
+}

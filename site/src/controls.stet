@@ -41,12 +41,27 @@ view CoolingSlider() {
 
 view Actions() {
   <div class="actions">
-    <button aria-keyshortcuts="s" on.click={session.drop_seed_anywhere()}><Icon name={icons.sparkle}/>"Drop a seed"</button>
-    <button class="primary" aria-keyshortcuts="l" disabled={session.world.pot.afloat.size == 0} on.click={session.lift_heaviest()}><Icon name={icons.arrow_up_from_line}/>"Lift"</button>
+    <button aria-keyshortcuts="s" on.click={session.drop_seed_anywhere()}>
+      <Icon name={icons.sparkle}/>"Drop a seed"
+    </button>
+    <button
+      class="primary"
+      aria-keyshortcuts="l"
+      disabled={session.world.pot.afloat.size == 0}
+      on.click={session.lift_heaviest()}
+    >
+      <Icon name={icons.arrow_up_from_line}/>"Lift"
+    </button>
     <label>
-      <input type="checkbox" role="switch" checked={session.world.is_attended} on.change={session.set_attended(checked)}/>
+      <input
+        type="checkbox"
+        role="switch"
+        checked={session.world.is_attended}
+        on.change={session.set_attended(checked)}
+      />
       "Tend it for me"
     </label>
+    <button class="ghost small" on.click={session.start_afresh()}>"Start afresh"</button>
   </div>
 }
 

@@ -22,3 +22,10 @@ section { display: flex; flex: 1; flex-wrap: wrap; align-items: end; justify-con
 h2, p { margin: 0; }
 p { color: var(--muted-foreground); }
 .actions { display: flex; gap: 0.4rem; }
+
+/* These fit in the corners that the round pot leaves free. */
+h1, .hint { position: absolute; margin: 2.4cqmin 3cqmin; pointer-events: none; text-shadow: 0 1px 4px black; }
+h1 { top: 0; left: 0; width: min-content; font: 500 4cqmin / 1.1 var(--font-heading); color: #ecd9b0; }
+h2 { font: 500 1.35rem / 1.3 var(--font-heading); color: #ecd9b0; }
+.hint { bottom: 0; left: 0; width: 7.6em; font-size: max(10px, 2.1cqmin); line-height: 1.3; }
+.hint + .hint { right: 0; left: auto; text-align: right; }

@@ -1,5 +1,5 @@
-// The words that lie over the picture: a label for each niche, and a card for the specimen that's
-// being looked at.
+// The words that lie over the picture: the title, a label for each niche, and a card for the
+// specimen that's being looked at.
 import icons { Icon }
 import ./rules/ledger { units_per_gram }
 import ./rules/shelf { Slot, Specimen, slot_count }
@@ -9,8 +9,14 @@ import ./session
 pub view Labels() {
   for slot in 0..slot_count { <Niche slot={slot}/> }
   <Over area={session.world.layout.hearth}>
-    if session.world.inspected is some(slot) { <Card slot={slot}/> }
+    if session.world.inspected is some(slot) { <Card slot={slot}/> } else { <Welcome/> }
   </Over>
+}
+
+view Welcome() {
+  <h1>"Bismuth Staircases"</h1>
+  <p class="hint">"Touch the melt to drop a seed."</p>
+  <p class="hint">"Touch a crystal to lift it out."</p>
 }
 
 // Lays its children over an area of the canvas.

@@ -2,14 +2,16 @@
 import browser
 import random
 import shading { Vec2, vec2 }
+import widgets/dialog
 import widgets/toasts
+import ./opening
 import ./pointer { Pointer }
 import ./rules/attendant { Chore, roomy_place }
 import ./rules/shelf { Slot }
 import ./rules/territory { pot_radius }
 import ./world { Refusal, World }
 
-pub var world = World(Random.below(1_000_000))
+pub var world = opening.open(Random.below(1_000_000))
 pub var hover = Pointer()
 
 pub fn advance(canvas: HTMLCanvasElement, seconds: F64) {
@@ -48,8 +50,8 @@ pub fn touch(event: PointerEvent) {
 // ## The pot
 
 table explain(refusal: Refusal) -> Str {
-  :no_room => "A seed needs open melt, a little way from the wall."
-  :no_metal => "The pot is dry. Melt a specimen down to refill it."
+  :no_room       => "A seed needs open melt, a little way from the wall."
+  :no_metal      => "The pot is dry. Melt a specimen down to refill it."
   :shelf_is_kept => "The shelf is full of specimens that you're keeping. Let one go first."
 }
 
@@ -70,6 +72,20 @@ pub fn lift_heaviest() {
 }
 
 pub fn set_attended(is_attended: Bool) { @world.is_attended = is_attended }
+
+pub action start_afresh() {
+  skip if running
+
+  detail = "Every crystal goes back into the pot, even those that you're keeping."
+  if await dialog.confirm(
+    "Start afresh?",
+    detail: detail,
+    accept: "Melt everything",
+    is_destructive: true,
+  ) {
+    @world = World(Random.below(1_000_000))
+  }
+}
 
 // ## The shelf
 

@@ -1,4 +1,5 @@
-// The attendant works the pot for someone who would rather watch. It can do nothing that they can't.
+// The attendant works the pot for someone who would rather watch. It can do nothing that they
+// can't.
 import math
 import random { Rng }
 import shading { Vec2, direction, sqrt }
@@ -14,7 +15,8 @@ pub type Chore = seed(Vec2) | cool(Cooling) | lift(CrystalId) | remelt(Slot)
 const schedule: List<Cooling> = [75, 100, 60, 90, 35, 6, 70, 95]
 const ticks_per_rate = 50 * ticks_per_second
 
-// A cluster that's still growing is lifted once the pot has lost this much heat since its first seed.
+// A cluster that's still growing is lifted once the pot has lost this much heat since its first
+// seed.
 const ripe_age = 75_000
 
 // A new cluster is started wherever there are this many cells to spare.
@@ -73,7 +75,8 @@ fn heaviest_spare(pot: Pot, shelf: Shelf) -> Slot? {
 
 // The most open of a few places that are picked at random.
 pub fn roomy_place(pot: Pot, edit rng: Rng) -> Vec2 {
-  places = List.filled_by(20, _ => random_direction(edit rng) * sqrt(F32(rng.float())) * pot_radius * 0.75)
+  places =
+    List.filled_by(20, _ => random_direction(edit rng) * sqrt(F32(rng.float())) * pot_radius * 0.75)
 
   // Any more room than it needs is no better, or the first seed would always hog the middle.
   places.max_by(place => min(pot.clearance(place), elbow_room + 12)) else panic("there are places")

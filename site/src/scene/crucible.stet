@@ -65,7 +65,8 @@ fn Crucible.melt(self, at: Vec2, shore: F32) -> Rgb {
   inset = shore - at.length()
   meniscus = at.normalize_or_zero() * exp(-max(inset, 0) / 3.5) * -1.6
   ripple = @ripples.slope_at(at)
-  mirrored = room(at / pot_radius + @swell(at) + meniscus + ripple) + max(ripple.dot(toward_lamp), 0) * 0.12
+  mirrored =
+    room(at / pot_radius + @swell(at) + meniscus + ripple) + max(ripple.dot(toward_lamp), 0) * 0.12
 
   skin = @skin(at)
   cover = smoothstep(0.56, 0.95, skin + 0.5 * exp(-inset / 22))

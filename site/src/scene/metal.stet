@@ -5,7 +5,8 @@ import ../rules/oxide { film, remaining_heat }
 import ./light { ember, film_color, toward_lamp }
 
 // `heat_lost` is the pot's clock, which stops for a cluster when it's lifted. `exposure` then runs
-// from 0 to 1, as `melting` does if it's put back in the pot. `preview` is how strongly a cluster in the pot hints at the colors that a lift would give it. `time` is in seconds.
+// from 0 to 1, as `melting` does if it's put back in the pot. `preview` is how strongly a cluster
+// in the pot hints at the colors that a lift would give it. `time` is in seconds.
 pub data Skin { heat_lost: F32, exposure: F32 = 0, preview: F32 = 0, melting: F32 = 0, time: F32 }
 
 // A point on a crystal. `slope` is the way that it leans on the canvas, and `place` is where it is
