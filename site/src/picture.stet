@@ -4,38 +4,63 @@ import gpu
 import graphics { Frame, RenderPass }
 import shading { transparent }
 import ./pointer { Pointer }
+import ./rules/ledger { CrystalId }
 import ./rules/shelf { slot_count }
 import ./scene/cabinet { Niche, backdrop }
 import ./scene/crucible { Crucible }
 import ./scene/facets { Facet }
 import ./scene/lens
 import ./scene/metal { Skin }
-import ./scene/slabs { Slab }
 import ./world { World }
 
-// An exhibit's facets never change, so they stay on the GPU, under its number.
-pub type Painter { stacks: Map<Int, gpu.Buffer<Facet>> = Map() }
+// All that decides which facets the pot has. It only changes at a tick or a touch.
+data Contents { heat_lost: Int = 0, hovered: List<CrystalId> = [], others: List<CrystalId> = [] }
+
+// Facets stay on the GPU until they change. `stacks` has each exhibit's, under its number. The
+// cluster under the pointer is kept apart from the others in the pot, so that it can be tinted.
+pub type Painter {
+  stacks: Map<Int, gpu.Buffer<Facet>> = Map(),
+  contents: Contents = Contents {},
+  hovered: gpu.Buffer<Facet>? = none,
+  others: gpu.Buffer<Facet>? = none,
+}
 
 pub fn Painter.new() -> Painter { Painter {} }
 
 pub fn Painter.draw(edit self, world: World, hover: Pointer, canvas: HTMLCanvasElement) {
-  @stacks.retain((number, _) => world.exhibits.any(exhibit => exhibit.number == number))
-  for exhibit in world.exhibits {
-    if not @stacks.has(exhibit.number) {
-      @stacks[exhibit.number] = gpu.Buffer.of(facets.stack(exhibit.slabs))
-    }
-  }
+  @stack_exhibits(world)
+  @stack_afloat(world, hover)
 
   var frame = Frame(canvas)
   scene = frame.render_to_texture(frame.width, frame.height, transparent, (edit pass) => {
     draw_room(edit pass, world)
-    draw_afloat(edit pass, world, hover)
+    @draw_afloat(edit pass, world, hover)
     dim_room(edit pass, world)
     draw_cabinet(edit pass, world)
     @draw_exhibits(edit pass, world, hover)
   })
 
   lens.develop(frame, scene)
+}
+
+fn Painter.stack_exhibits(edit self, world: World) {
+  @stacks.retain((number, _) => world.exhibits.any(exhibit => exhibit.number == number))
+  for exhibit in world.exhibits {
+    if @stacks.has(exhibit.number) { continue }
+    @stacks[exhibit.number] = gpu.Buffer.of(facets.stack(exhibit.slabs))
+  }
+}
+
+fn Painter.stack_afloat(edit self, world: World, hover: Pointer) {
+  rest = world.models.keys().filter(id => not hover.cluster.has(id))
+  latest = Contents { heat_lost: world.pot.heat_lost, hovered: hover.cluster, others: rest }
+  if latest == @contents { return }
+  (@hovered, @others) = (stack_of(world, latest.hovered), stack_of(world, latest.others))
+  @contents = latest
+}
+
+fn stack_of(world: World, crystals: [CrystalId]) -> gpu.Buffer<Facet>? {
+  if crystals.is_empty() { none } else { gpu.Buffer.of(facets.stack(world.slabs_of(crystals))) }
 }
 
 fn draw_room(edit pass: RenderPass, world: World) {
@@ -51,19 +76,12 @@ fn draw_room(edit pass: RenderPass, world: World) {
   pass.fill(pixel => crucible.color_at(layout.to_pot(pixel.position_2d())))
 }
 
-// The cluster under the pointer is drawn apart from the rest, with a hint of its colors.
-fn draw_afloat(edit pass: RenderPass, world: World, hover: Pointer) {
-  for is_hovered in [false, true] {
-    var slabs = List<Slab>()
-    for id, model in world.models {
-      if hover.cluster.has(id) == is_hovered { slabs.extend(model.slabs) }
-    }
-
-    if slabs.is_empty() { continue }
-    preview = if is_hovered { hover.dwell * 0.8 } else { 0 }
-    skin = Skin { heat_lost: F32(world.pot.heat_lost), preview, time: F32(world.time) }
-    facets.draw(edit pass, gpu.Buffer.of(facets.stack(slabs)), world.layout.pot_pose(), skin)
-  }
+fn Painter.draw_afloat(self, edit pass: RenderPass, world: World, hover: Pointer) {
+  pose = world.layout.pot_pose()
+  silver = Skin { heat_lost: F32(world.pot.heat_lost), time: F32(world.time) }
+  tinted = Skin { ..silver, preview: hover.dwell * 0.8 }
+  if @others is some(stack) { facets.draw(edit pass, stack, pose, silver) }
+  if @hovered is some(stack) { facets.draw(edit pass, stack, pose, tinted) }
 }
 
 fn dim_room(edit pass: RenderPass, world: World) {

@@ -38,6 +38,10 @@ pub fn World.new(seed: Int) -> World { World { pot: Pot(seed), attendant: Attend
 
 pub fn World.resize(edit self, size: Vec2) { @layout = Layout(size) }
 
+pub fn World.slabs_of(self, crystals: [CrystalId]) -> List<Slab> {
+  crystals.flat_map(id => (@models.get(id) else panic("every crystal afloat has a model")).slabs)
+}
+
 // The crystal in the pot that's drawn on top at a pixel.
 pub fn World.crystal_at(self, pixel: Vec2) -> CrystalId? {
   pose = @layout.pot_pose()
@@ -78,11 +82,8 @@ fn World.drop_seed(edit self, at: Vec2) -> Refusal? {
 fn World.lift(edit self, id: CrystalId, slot: Slot) {
   @remelt(slot)
   specimen = @pot.lift(id)
-  var slabs = List<Slab>()
-  for member in specimen.crystals {
-    slabs += (@models.swap_remove(member) else panic("every crystal afloat has a model")).slabs
-  }
-
+  slabs = @slabs_of(specimen.crystals)
+  @models.retain((other, _) => not specimen.crystals.has(other))
   @ripples.start(slabs[0].placement.origin, 1.2)
   @exhibits.push(Exhibit(specimen, slot, slabs))
   @shelf.put(slot, specimen)

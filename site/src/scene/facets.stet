@@ -27,12 +27,21 @@ pub fn stack(slabs: [Slab]) -> List<Facet> {
   var facets = List<Facet>()
   for layer in Layer.all {
     for slab in slabs {
-      if layer != :glint or slab.is_corner() { facets.push(Facet { slab, layer }) }
+      if has_layer(slab, layer) { facets.push(Facet { slab, layer }) }
     }
   }
 
   facets.sort_by(facet => facet.turn_to_paint())
   facets
+}
+
+// A face lies inside its rim's shadow, and there are far too many of them to cast their own.
+fn has_layer(slab: Slab, layer: Layer) -> Bool {
+  match layer {
+    :ground | :shade => not slab.is_face()
+    :riser | :tread => true
+    :glint => slab.is_corner()
+  }
 }
 
 // A slab only shades what's a whole terrace below it, so that a spiral isn't cut up by its own
@@ -85,7 +94,7 @@ fn glint_quad(slab: Slab, pose: Pose, time: F32) -> Quad {
 fn Facet.shift(self, pose: Pose) -> Vec2 {
   on_canvas = match @layer {
     :ground => (pose.lean + toward_lamp * 0.2) * -0.4 * @slab.top
-    :shade => (pose.lean + toward_lamp * 0.3) * -min(@slab.top - @slab.base, 4)
+    :shade => (pose.lean + toward_lamp * 0.3) * -min(@slab.top - @slab.base, crystal.riser)
     :riser => pose.lean * (@slab.base - @slab.top)
     :tread | :glint => Vec2.zero()
   }
