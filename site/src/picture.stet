@@ -92,8 +92,14 @@ fn dim_room(edit pass: RenderPass, world: World) {
 }
 
 fn draw_cabinet(edit pass: RenderPass, world: World) {
-  var niches = List.filled_by(slot_count, slot => Niche { area: world.layout.niche(slot), lamp: 0 })
-  for exhibit in world.exhibits { niches[exhibit.slot].lamp += exhibit.presence() }
+  var niches = List.filled_by(slot_count, slot => Niche { area: world.layout.niche(slot) })
+  for exhibit in world.exhibits {
+    edit niche = niches[exhibit.slot]
+    if exhibit.presence() > niche.lamp {
+      (niche.lamp, niche.mount) = (exhibit.presence(), exhibit.mount(world.layout))
+    }
+  }
+
   pass.draw_quads(
     gpu.Buffer.of(niches),
     :replace,

@@ -124,13 +124,16 @@ fn World.tick(edit self) {
 }
 
 fn World.move_exhibits(edit self, seconds: F32) {
+  // The others hurry out of the way of one that's being looked at.
+  haste: F32 = if @inspected is none { 1 } else { 4 }
   for edit exhibit in @exhibits {
-    is_melted = @shelf.slots[exhibit.slot]?.number != exhibit.number
-    is_inspected = @inspected == exhibit.slot
-    exhibit.advance(
-      seconds,
-      if is_melted { :melt } else if is_inspected { :viewer } else { :niche },
-    )
+    if @shelf.slots[exhibit.slot]?.number != exhibit.number {
+      exhibit.advance(seconds * haste, :melt)
+    } else if @inspected == exhibit.slot {
+      exhibit.advance(seconds, :viewer)
+    } else {
+      exhibit.advance(seconds * haste, :niche)
+    }
   }
 
   if @exhibits.any(exhibit => exhibit.is_gone()) { @ripples.start(Vec2.zero(), 1) }

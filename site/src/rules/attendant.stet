@@ -12,15 +12,16 @@ import ./territory { pot_radius }
 pub type Chore = seed(Vec2) | cool(Cooling) | lift(CrystalId) | remelt(Slot)
 
 // It works through these rates in turn, so that every kind of crystal gets made.
-const schedule: List<Cooling> = [75, 100, 60, 90, 35, 6, 70, 95]
-const ticks_per_rate = 50 * ticks_per_second
+const schedule: List<Cooling> = [75, 100, 60, 90, 35, 4, 4, 70, 95]
+const ticks_per_rate = 40 * ticks_per_second
 
 // A cluster that's still growing is lifted once the pot has lost this much heat since its first
 // seed.
 const ripe_age = 75_000
 
-// A new cluster is started wherever there are this many cells to spare.
+// A new cluster is started wherever there are this many cells to spare, unless the pot is crowded.
 const elbow_room = 52
+const crowd = 4
 
 // `companions` are places for seeds that should lock with the last one.
 pub type Attendant { rng: Rng, ticks: Int = 0, busy_until: Int = 0, companions: List<Vec2> = [] }
@@ -48,7 +49,8 @@ fn Attendant.choose(edit self, pot: Pot, shelf: Shelf) -> Chore? {
   }
 
   place = roomy_place(pot, edit @rng)
-  if pot.clearance(place) >= elbow_room and pot.ledger.melt >= total_metal / 50 {
+  has_room = pot.afloat.size < crowd and pot.clearance(place) >= elbow_room
+  if has_room and pot.ledger.melt >= total_metal / 50 {
     @companions = List.filled_by(@rng.below(3), _ => place + random_direction(edit @rng) * 26)
     return :seed(place)
   }

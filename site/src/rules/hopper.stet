@@ -105,9 +105,8 @@ fn Hopper.climb_inward(edit self) {
   @floors.push(terrace.floor(hollow, @top))
 }
 
-// The hoppers that start from this one's corners, once it's grown. Each is part of the same
-// crystal, and so shares its axes. `is_exposed` says whether a corner really froze, and is still on
-// top.
+// The hoppers that start from this one's exposed corners, once it's grown. Each is part of the same
+// crystal, and so shares its axes.
 pub fn Hopper.buds(
   self,
   cooling: Cooling,

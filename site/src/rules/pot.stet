@@ -3,7 +3,7 @@ import math
 import random { Rng }
 import shading { Vec2, direction }
 import ./cooling { Cooling }
-import ./crystal { Step, riser, seed_footprint }
+import ./crystal { Crystal, Site, Step, riser, seed_footprint }
 import ./habit { Habit }
 import ./hopper { Hopper }
 import ./ledger { Answer, CrystalId, Ledger, Request }
@@ -116,11 +116,15 @@ fn Pot.replace_grown_hoppers(edit self) {
   @hoppers.retain(hopper => hopper.is_growing())
   for parent in grown {
     crystal = @ledger.crystal(parent.crystal)
-    @hoppers += parent.buds(@cooling, edit @rng, corner => {
-      crystal.level_under(corner.footprint) is some(level)
-        and corner.top - riser < level <= corner.top
-    })
+    placement = @floating(parent.crystal).placement
+    @hoppers += parent.buds(@cooling, edit @rng, corner => is_exposed(corner, crystal, placement))
   }
+}
+
+// Whether a corner really froze, is still on top, and has room around it for a bud.
+fn is_exposed(corner: Site, crystal: Crystal, placement: Placement) -> Bool {
+  level = crystal.level_under(corner.footprint) else return false
+  corner.top - riser < level <= corner.top and placement.clears_wall(corner.footprint.grown(10))
 }
 
 // Returns each request with the index of the hopper that made it. A site that a neighbor has

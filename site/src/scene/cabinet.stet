@@ -1,5 +1,7 @@
 // The display cabinet: a walnut case of velvet niches, each with a lamp and a brass stand.
-import shading { Quad, Rgb, Rgba, Vec2, abs, black, exp, noise, rgb, saturate, smoothstep, vec2 }
+import shading {
+  Quad, Rgb, Rgba, Vec2, abs, black, exp, mix, noise, rgb, saturate, smoothstep, vec2,
+}
 import ./layout { Area, ledge_top }
 
 const lamplight: Rgb = rgb(1, 0.85, 0.68)
@@ -13,8 +15,9 @@ pub fn backdrop(pixel: Vec2, area: Area) -> Rgb {
   velvet * (0.15 + pool * (0.85 + 0.2 * noise(pixel * 0.7)))
 }
 
-// `lamp` runs from 0 to 1, and comes up when the niche has something to show.
-pub data Niche { area: Area, lamp: F32 }
+// `lamp` runs from 0 to 1, and comes up when the niche has something to show. Its stand's rod then
+// extends to the canvas's row `mount`.
+pub data Niche { area: Area, lamp: F32 = 0, mount: F32 = 0 }
 
 pub fn Niche.quad(self) -> Quad { Quad.rectangle(@area.center(), @area.size + 1, 0) }
 
@@ -51,7 +54,8 @@ fn Niche.frame(self, at: Vec2, pixel: Vec2, inset: F32) -> Rgb {
 // A rod on a domed foot.
 fn Niche.stand(self, at: Vec2) -> Rgba {
   rise = ledge_top - 0.03 - at.y
-  if rise < 0 or at.y < 0.5 + (1 - saturate(@lamp)) * 0.25 { return black.with_alpha(0) }
+  tip = mix(0.75, (@mount - @area.top_left.y) / @area.size.y, @lamp)
+  if rise < 0 or at.y < tip { return black.with_alpha(0) }
 
   half_width = 0.007 + 0.11 * exp(-rise * rise * 2600)
   shine = 0.22 + exp(-(at.x / half_width + 0.3).powi(2) * 7)

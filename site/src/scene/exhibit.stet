@@ -28,28 +28,29 @@ pub type Exhibit {
   lifted_at: F32,
   pivot: Vec2,
   size: Vec2,
+  mount_below_pivot: F32,
   seconds: F32 = 0,
   closeness: F32 = 0,
   melted: F32 = 0,
 }
 
 pub fn Exhibit.new(specimen: Specimen, slot: Slot, take slabs: List<Slab>) -> Exhibit {
-  var low = vec2(F32.infinity(), F32.infinity()), high = -low
-  for slab in slabs {
-    for corner in slab.corners() {
-      point = slab.placement.locate(corner) + display_lean * slab.top
-      (low, high) = (low.min(point), high.max(point))
-    }
-  }
+  points = slabs.flat_map(
+    slab => slab.corners().map(corner => slab.placement.locate(corner) + display_lean * slab.top)
+  )
+  var low = points[0], high = points[0]
+  for point in points { (low, high) = (low.min(point), high.max(point)) }
 
-  lifted_at = F32(specimen.lifted_at)
+  pivot = (low + high) / 2
+  nearest_rod = points.min_by(point => ((point - pivot) * vec2(12, 1)).length().to_int_clamped())
   Exhibit {
     number: specimen.number,
     slot,
     slabs,
-    lifted_at,
-    pivot: (low + high) / 2,
+    lifted_at: F32(specimen.lifted_at),
+    pivot,
     size: high - low,
+    mount_below_pivot: (nearest_rod else pivot).y - pivot.y,
   }
 }
 
@@ -107,6 +108,12 @@ pub fn Exhibit.pose(self, layout: Layout, tilt: Vec2, time: F32) -> Pose {
     .mix(@swaying(alcove.center(), @scale_to_fill(alcove), 1, time), @carried())
     .mix(close, @near())
     .mix(Pose { ..afloat, center: hearth.center() }, @returned())
+}
+
+// How far down the canvas its stand's rod has to reach, to end behind some metal.
+pub fn Exhibit.mount(self, layout: Layout) -> F32 {
+  alcove = layout.alcove(@slot)
+  alcove.center().y + @mount_below_pivot * @scale_to_fill(alcove)
 }
 
 // The margin leaves room to sway, and keeps a small crystal looking small.
