@@ -8,18 +8,21 @@ import ./habit { Habit }
 import ./hopper { Hopper }
 import ./ledger { Answer, CrystalId, Ledger, Request }
 import ./shelf { Specimen }
-import ./territory { Placement, Territory }
+import ./territory { Owner, Placement, Territory }
 
 // Only this fraction of the melt can flow to the crystals in one tick. So metal runs short when
 // many grow quickly, and sooner when the pot is low.
 const flow_divisor = 2400
 const least_flow = 60
 
+// Crystals only lock where they meet within this many levels of each other.
+const locking_reach = 5 * riser
+
 // Crystals that have locked together share a `cluster`, which is the id of one of them.
 pub data Floating { placement: Placement, cluster: CrystalId }
 
 // `heat_lost` is the pot's clock, which runs faster as the cooling does. `backlog` is metal that
-// has flowed toward a site that needs still more.
+// has flowed to the crystals and not yet frozen. It only piles up while a site is waiting for more.
 pub type Pot {
   pub cooling: Cooling = 70,
   pub readonly ledger: Ledger = Ledger(),
@@ -43,7 +46,7 @@ pub fn Pot.drop_seed(edit self, at: Vec2) -> CrystalId? {
 
   id = try @ledger.seed(@heat_lost)
   @afloat[id] = Floating { placement, cluster: id }
-  @territory.occupy(placement, seed_footprint, id)
+  @territory.occupy(placement, seed_footprint, Owner { crystal: id, level: riser })
   @hoppers.push(Hopper(id, @ledger.crystal(id).steps[0].site, Habit.random(edit @rng)))
   id
 }
@@ -103,7 +106,10 @@ pub fn Pot.tick(edit self) -> List<Answer> {
     index = askers.get(answer.request) else panic("the ledger only answers what was asked")
     if answer.outcome != :starved { @hoppers[index].cross_off(site) }
     if answer.outcome == :frozen {
-      @territory.occupy(@floating(id).placement, site.footprint, id)
+      @territory.occupy(@floating(id).placement, site.footprint, Owner {
+        crystal: id,
+        level: site.top,
+      })
     }
   }
 
@@ -128,7 +134,7 @@ fn is_exposed(corner: Site, crystal: Crystal, placement: Placement) -> Bool {
 }
 
 // Returns each request with the index of the hopper that made it. A site that a neighbor has
-// already reached is given up, and the two crystals are locked there.
+// already reached is given up, and that's where the two crystals may lock.
 fn Pot.gather_requests(edit self) -> Map<Request, Int> {
   var askers = Map<Request, Int>()
   for index in 0..@hoppers.size {
@@ -136,9 +142,9 @@ fn Pot.gather_requests(edit self) -> Map<Request, Int> {
     placement = @floating(id).placement
     @hoppers[index].plan(@cooling, edit @rng, outline => placement.clears_wall(outline))
     for site in @hoppers[index].hungry_sites(@cooling, edit @rng) {
-      if @territory.owner_under(placement, site.footprint) is some(owner) and owner != id {
+      if @territory.owner_under(placement, site.footprint) is some(owner) and owner.crystal != id {
         @hoppers[index].cross_off(site)
-        @lock(id, owner)
+        if is_in_contact(site, @ledger.crystal(id), owner) { @lock(id, owner.crystal) }
       } else {
         askers[Request { crystal: id, site }] = index
       }
@@ -146,6 +152,13 @@ fn Pot.gather_requests(edit self) -> Map<Request, Int> {
   }
 
   askers
+}
+
+// A terrace's plan runs on through its neighbor, but only where it has support has the crystal
+// really got that far.
+fn is_in_contact(site: Site, crystal: Crystal, neighbor: Owner) -> Bool {
+  (neighbor.level - site.top).abs() <= locking_reach
+    and crystal.level_under(site.footprint) is not none
 }
 
 fn Pot.lock(edit self, one: CrystalId, other: CrystalId) {
@@ -157,9 +170,11 @@ fn Pot.lock(edit self, one: CrystalId, other: CrystalId) {
 
 fn Pot.serve(edit self, requests: [Request]) -> List<Answer> {
   melt_before = @ledger.melt
-  supply = min(max(melt_before / flow_divisor, least_flow) + @backlog, melt_before)
+  flow = max(melt_before / flow_divisor, least_flow)
+  supply = min(flow + @backlog, melt_before)
   answers = @ledger.serve(requests, supply, @heat_lost)
+  unspent = supply - (melt_before - @ledger.melt)
   is_short = answers.any(answer => answer.outcome == :starved)
-  @backlog = if is_short { supply - (melt_before - @ledger.melt) } else { 0 }
+  @backlog = if is_short { unspent } else { min(unspent, 4 * flow) }
   answers
 }

@@ -159,3 +159,16 @@ test "turning the cooling down fills a hollow that's already deep" {
   grow_fully(edit pot)
   expect depth_of_hollow(pot.ledger.crystal(id)) == 0
 }
+
+test "a young crystal under a tall one's overhang isn't locked until it has climbed" {
+  var pot = Pot(2)
+  tall = sow(edit pot, 0, 0)
+  grow_fully(edit pot)
+  var x: F32 = 0
+  while pot.clearance(vec2(x, 0)) <= 4 { x += 1 }
+  young = sow(edit pot, x, 0)
+  for _ in 0..110 { _ = pot.tick() }
+  expect pot.cluster_of(young) == [young]
+  grow_fully(edit pot)
+  expect pot.cluster_of(young) == [tall, young]
+}

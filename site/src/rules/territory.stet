@@ -30,7 +30,10 @@ pub fn Placement.clears_wall(self, rect: Rect) -> Bool {
   @corners_of(rect).all(corner => corner.length() <= pot_radius - wall_gap)
 }
 
-pub type Territory { owners: List<CrystalId?> }
+// `level` is how high the crystal stands at that place.
+pub data Owner { crystal: CrystalId, level: Int }
+
+pub type Territory { owners: List<Owner?> }
 
 pub fn Territory.new() -> Territory { Territory { owners: List.filled(columns * columns, none) } }
 
@@ -40,28 +43,28 @@ fn cell_at(point: Vec2) -> Int {
   row * columns + column
 }
 
-pub fn Territory.owner_at(self, point: Vec2) -> CrystalId? { @owners[cell_at(point)] }
+pub fn Territory.owner_at(self, point: Vec2) -> Owner? { @owners[cell_at(point)] }
 
 // Only the middle of a footprint counts, so a step can bite a little way into its neighbor. That is
 // what locks them together.
-pub fn Territory.owner_under(self, placement: Placement, footprint: Rect) -> CrystalId? {
+pub fn Territory.owner_under(self, placement: Placement, footprint: Rect) -> Owner? {
   middle = vec2(F32(footprint.left + footprint.right), F32(footprint.top + footprint.bottom)) / 2
   @owner_at(placement.locate(middle))
 }
 
-pub fn Territory.occupy(edit self, placement: Placement, footprint: Rect, owner: CrystalId) {
+pub fn Territory.occupy(edit self, placement: Placement, footprint: Rect, owner: Owner) {
   // A turned lattice would miss some of the pot's cells, so it's sampled every half cell.
   for y in 2 * footprint.top..2 * footprint.bottom {
     for x in 2 * footprint.left..2 * footprint.right {
       edit cell = @owners[cell_at(placement.locate((vec2(F32(x), F32(y)) + 0.5) / 2))]
-      if cell is none { cell = owner }
+      if cell is none or cell?.crystal == owner.crystal { cell = owner }
     }
   }
 }
 
 pub fn Territory.vacate(edit self, leavers: [CrystalId]) {
   for edit cell in @owners {
-    if cell is some(owner) and leavers.has(owner) { cell = none }
+    if cell is some(owner) and leavers.has(owner.crystal) { cell = none }
   }
 }
 
