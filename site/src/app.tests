@@ -158,6 +158,13 @@ test "a specimen can be looked at, kept, put back and melted down" {
   expect colors_near(tab, in_pot(tab, 0.0, 0.0), 25.0).count(is_vivid) >= 12
   expect not colors_near(tab, in_niche(tab, 0), 7.0).any(is_vivid)
 
+  // The pointer turns it so far that most of these points are on another terrace a moment later.
+  level = colors_near(tab, in_pot(tab, 0.0, 0.0), 40.0)
+  tab.point_at(css("canvas"), 5.0, 5.0)
+  skip(tab, 0s)
+  tipped = colors_near(tab, in_pot(tab, 0.0, 0.0), 40.0)
+  expect List.filled_by(25, k => (tipped[k].g - level[k].g).abs()).count(change => change > 20) > 12
+
   tab.click("Keep")
   expect tab.attribute("Keep", "aria-pressed") == "true"
   tab.click("Put back")
@@ -236,4 +243,22 @@ test "on a phone, the shelf is under the pot and everything fits" {
   expect niche.y > 300.0 and niche.x + niche.width <= 390.0
   middle = (niche.x + niche.width / 2.0, niche.y + niche.height * 0.44)
   expect colors_near(tab, middle, 4.0).count(is_vivid) >= 12
+}
+
+test "a crowded pot runs short of metal, its shore draws in, and its flames follow the cooling" {
+  set_time_limit(10m)
+  tab = open_empty_pot()
+  (shore, flames) = (in_pot(tab, -99.0, -132.0), in_pot(tab, -189.0, 0.0))
+  tab.type("Cooling", "100")
+  skip(tab, 2s)
+  (full, low_flame) = (color(tab, shore), color(tab, flames))
+
+  for _ in 0..14 { tab.press("s") }
+  skip(tab, 8s)
+  expect tab.texts(css(".shares li")).map(row => row.ends_with("short")) == [false, true, true]
+
+  tab.type("Cooling", "0")
+  skip(tab, 150s)
+  expect color(tab, flames).r > low_flame.r + 80
+  expect color(tab, shore).g < full.g - 20
 }
