@@ -228,6 +228,11 @@ test "the first screen has crystals in the pot and on the shelf, and they outlas
   expect tab.is_checked("Tend it for me") and tab.count(css(".plate")) == 4
   expect colors_near(tab, in_pot(tab, 68.0, 8.0), 6.0).count(is_silver) >= 8
 
+  // Only a niche that has a specimen has its lamp on.
+  niche = tab.bounding_boxes(css(".niche"))[3]
+  bulb = (niche.x + niche.width / 2.0, niche.y + 3.0)
+  expect color(tab, bulb).r > color(tab, (bulb.0 + niche.width, bulb.1)).r + 50
+
   tab.lose_gpu(missing_for: 1s)
   skip(tab, 5s)
   expect colors_near(tab, in_niche(tab, 3), 7.0).count(is_vivid) >= 12
@@ -248,10 +253,10 @@ test "on a phone, the shelf is under the pot and everything fits" {
 test "a crowded pot runs short of metal, its shore draws in, and its flames follow the cooling" {
   set_time_limit(10m)
   tab = open_empty_pot()
-  (shore, flames) = (in_pot(tab, -99.0, -132.0), in_pot(tab, -189.0, 0.0))
+  flames = in_pot(tab, -189.0, 0.0)
   tab.type("Cooling", "100")
   skip(tab, 2s)
-  (full, low_flame) = (color(tab, shore), color(tab, flames))
+  low_flame = color(tab, flames)
 
   for _ in 0..14 { tab.press("s") }
   skip(tab, 8s)
@@ -260,5 +265,9 @@ test "a crowded pot runs short of metal, its shore draws in, and its flames foll
   tab.type("Cooling", "0")
   skip(tab, 150s)
   expect color(tab, flames).r > low_flame.r + 80
-  expect color(tab, shore).g < full.g - 20
+
+  // The shore is a glowing line, which is 170 cells out in a full pot and 153 in an empty one.
+  shore = 153.0 + 17.0 * F64(grams(tab)[0]) / 15_000.0
+  expect shore < 165.0
+  expect color(tab, in_pot(tab, 0.0, shore + 0.5)).r > color(tab, in_pot(tab, 0.0, 170.5)).r + 40
 }
