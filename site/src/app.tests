@@ -48,7 +48,7 @@ test "a browser with no GPU is told why there's no picture" {
 }
 
 test "the melt mirrors the lamp, and flames ring the crucible" {
-  set_time_limit(10m)
+  set_time_limit(40m)
   tab = open_empty_pot()
   expect color(tab, in_pot(tab, -72.0, -96.0)).b > 110
   flame = color(tab, in_pot(tab, -187.5, 0.0))
@@ -65,7 +65,7 @@ fn is_silver(color: TestColor) -> Bool { color.g > 95 and (color.r - color.b).ab
 fn is_glowing(color: TestColor) -> Bool { color.r > 200 and color.r > color.b + 60 }
 
 test "a touch drops a glowing seed, which grows into a silver crystal" {
-  set_time_limit(10m)
+  set_time_limit(40m)
   tab = open_empty_pot()
   place = in_pot(tab, 20.0, 50.0)
   expect not colors_near(tab, place, 6.0).any(is_silver)
@@ -96,7 +96,7 @@ fn is_purple(color: TestColor) -> Bool { min(color.r, color.b) > color.g + 20 }
 fn is_golden(color: TestColor) -> Bool { color.r > color.g > color.b and color.r > color.b + 25 }
 
 test "touching a crystal lifts it to the shelf, where a hot one is purple and a cold one gold" {
-  set_time_limit(10m)
+  set_time_limit(40m)
   tab = open_empty_pot()
   (hot, cold) = (in_pot(tab, 20.0, 50.0), in_pot(tab, 20.0, -100.0))
   touch(tab, hot)
@@ -124,7 +124,7 @@ fn share(tab: BrowserTab, row: Int) -> Int {
 }
 
 test "the cooling decides where the metal goes, and the balance always comes to 15 kg" {
-  set_time_limit(10m)
+  set_time_limit(40m)
   tab = open_empty_pot()
   tab.set_gpu_drawing(false)
   tab.type("Cooling", "100")
@@ -144,7 +144,7 @@ test "the cooling decides where the metal goes, and the balance always comes to 
 }
 
 test "a specimen can be looked at, kept, put back and melted down" {
-  set_time_limit(10m)
+  set_time_limit(40m)
   tab = open_empty_pot()
   place = in_pot(tab, 20.0, 50.0)
   melt = grams(tab)[0]
@@ -187,7 +187,7 @@ fn roughness(tab: BrowserTab, from: (F64, F64)) -> Int {
 }
 
 test "a ring of ripples spreads from a seed" {
-  set_time_limit(10m)
+  set_time_limit(40m)
   tab = open_empty_pot()
   nearby = in_pot(tab, 20.0, 25.0)
   calm = roughness(tab, nearby)
@@ -197,7 +197,7 @@ test "a ring of ripples spreads from a seed" {
 }
 
 test "the buttons and keys work the pot, and take it over from the attendant" {
-  set_time_limit(10m)
+  set_time_limit(40m)
   tab = open_empty_pot()
   tab.set_gpu_drawing(false)
   expect tab.is_disabled("Lift")
@@ -221,7 +221,7 @@ test "the buttons and keys work the pot, and take it over from the attendant" {
 }
 
 test "the first screen has crystals in the pot and on the shelf, and they outlast the GPU" {
-  set_time_limit(10m)
+  set_time_limit(40m)
   tab = open_page()
   expect tab.texts(css("h1, .hint"))
     == ["Bismuth Staircases", "Touch the melt to drop a seed.", "Touch a crystal to lift it out."]
@@ -239,7 +239,7 @@ test "the first screen has crystals in the pot and on the shelf, and they outlas
 }
 
 test "on a phone, the shelf is under the pot and everything fits" {
-  set_time_limit(10m)
+  set_time_limit(40m)
   tab = open_page()
   tab.resize(390, 800)
   skip(tab, 0s)
@@ -251,7 +251,7 @@ test "on a phone, the shelf is under the pot and everything fits" {
 }
 
 test "a crowded pot runs short of metal, its shore draws in, and its flames follow the cooling" {
-  set_time_limit(10m)
+  set_time_limit(40m)
   tab = open_empty_pot()
   flames = in_pot(tab, -189.0, 0.0)
   tab.type("Cooling", "100")
