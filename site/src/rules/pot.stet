@@ -103,8 +103,8 @@ pub fn Pot.tick(edit self) -> List<Answer> {
   answers = @serve(askers.keys())
   for answer in answers {
     (id, site) = (answer.request.crystal, answer.request.site)
-    index = askers.get(answer.request) else panic("the ledger only answers what was asked")
-    if answer.outcome != :starved { @hoppers[index].cross_off(site) }
+    asker = askers.get(answer.request) else panic("the ledger only answers what was asked")
+    if answer.outcome != :starved { @hoppers[asker.hopper].cross_off(asker.planned) }
     if answer.outcome == :frozen {
       @territory.occupy(@floating(id).placement, site.footprint, Owner {
         crystal: id,
@@ -133,10 +133,13 @@ fn is_exposed(corner: Site, crystal: Crystal, placement: Placement) -> Bool {
   corner.top - riser < level <= corner.top and placement.clears_wall(corner.footprint.grown(10))
 }
 
-// Returns each request with the index of the hopper that made it. A site that a neighbor has
-// already reached is given up, and that's where the two crystals may lock.
-fn Pot.gather_requests(edit self) -> Map<Request, Int> {
-  var askers = Map<Request, Int>()
+// The index of the hopper that made a request, and the site as it was before any trimming.
+data Asker { hopper: Int, planned: Site }
+
+// A site that a neighbor has already reached is given up, and that's where the two crystals may
+// lock.
+fn Pot.gather_requests(edit self) -> Map<Request, Asker> {
+  var askers = Map<Request, Asker>()
   for index in 0..@hoppers.size {
     id = @hoppers[index].crystal
     placement = @floating(id).placement
@@ -146,12 +149,20 @@ fn Pot.gather_requests(edit self) -> Map<Request, Int> {
         @hoppers[index].cross_off(site)
         if is_in_contact(site, @ledger.crystal(id), owner) { @lock(id, owner.crystal) }
       } else {
-        askers[Request { crystal: id, site }] = index
+        request = Request { crystal: id, site: @trimmed(site, id) }
+        askers[request] = Asker { hopper: index, planned: site }
       }
     }
   }
 
   askers
+}
+
+// A strip of face spans its whole hollow, so it could run right through a neighbor that stands
+// there.
+fn Pot.trimmed(self, site: Site, id: CrystalId) -> Site {
+  if site.facing.part() != :face { return site }
+  Site { ..site, footprint: @territory.trim(@floating(id).placement, site.footprint, id) }
 }
 
 // A terrace's plan runs on through its neighbor, but only where it has support has the crystal

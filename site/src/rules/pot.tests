@@ -1,6 +1,7 @@
 import shading { vec2 }
 import ./crystal { Crystal, riser, seed_footprint }
 import ./lattice { Facing, Part, Side }
+import ./survey { Solid, crowded_pot, overlaps_in, thickness }
 import ./territory { pot_radius }
 
 fn sow(edit pot: Pot, x: F32, y: F32) -> CrystalId {
@@ -110,6 +111,31 @@ test "a crystal stops at its neighbor, and doesn't grow over the neighbor's seed
     corners = pot.floating(left).placement.corners_of(step.site.footprint)
     expect ((corners[0] + corners[2]) / 2 - vec2(12, 0)).length() > 4
   }
+}
+
+test "two close neighbors share under 3% of the lighter one, at any cooling" {
+  var pot = Pot(each(0..6))
+  pot.cooling = each(0, 15, 40, 70, 100)
+  (left, right) = (sow(edit pot, -12, 0), sow(edit pot, 12, 0))
+  grow_fully(edit pot)
+  shared = Solid(pot, left).shared_with(Solid(pot, right))
+  expect shared.size * 100 < 3 * min(pot.ledger.weigh([left]), pot.ledger.weigh([right]))
+  expect pot.cluster_of(left) == [left, right]
+}
+
+// The broadest rim is 15 cells across, and a neighbor stops it once it reaches its middle.
+fn expect_shallow_bites(pot: Pot) {
+  overlaps = overlaps_in(pot)
+  for overlap in overlaps { expect thickness(overlap.units) <= 8 }
+  expect overlaps.sum(it => it.units.size) * 100 < 2 * pot.ledger.weigh(pot.afloat.keys())
+}
+
+test "in a crowd, no bite is over 8 cells thick, and all of them come to under 2%" (seed: u8) {
+  expect_shallow_bites(crowded_pot(seed))
+}
+
+test "the crowds whose faces once ran through each other have shallow bites" {
+  expect_shallow_bites(crowded_pot(each(17, 26, 58)))
 }
 
 test "a crystal that starts by the wall stays inside the pot" {

@@ -2,7 +2,7 @@
 // this is the one place where their lattices meet.
 import math
 import shading { Vec2, direction, vec2 }
-import ./lattice { Rect }
+import ./lattice { Rect, Side }
 import ./ledger { CrystalId }
 
 // Places in the pot are measured in cells from its middle.
@@ -50,6 +50,23 @@ pub fn Territory.owner_at(self, point: Vec2) -> Owner? { @owners[cell_at(point)]
 pub fn Territory.owner_under(self, placement: Placement, footprint: Rect) -> Owner? {
   middle = vec2(F32(footprint.left + footprint.right), F32(footprint.top + footprint.bottom)) / 2
   @owner_at(placement.locate(middle))
+}
+
+// The stretch of a long strip, around its middle, that stops one cell into any other crystal.
+pub fn Territory.trim(self, placement: Placement, strip: Rect, crystal: CrystalId) -> Rect {
+  var trimmed = strip
+  ends = if strip.width() > strip.height() { [Side.west, :east] } else { [Side.north, :south] }
+  for end in ends {
+    for beyond in reverse 1..strip.depth_from(end) / 2 {
+      slice = strip.pushed(end, -beyond).strip(end, 1)
+      if @owner_under(placement, slice) is some(owner) and owner.crystal != crystal {
+        trimmed = trimmed.pushed(end, -beyond)
+        break
+      }
+    }
+  }
+
+  trimmed
 }
 
 pub fn Territory.occupy(edit self, placement: Placement, footprint: Rect, owner: Owner) {
