@@ -24,7 +24,12 @@ pub fn Step.is_clear_of(self, earlier: Step) -> Bool {
   @base >= earlier.site.top or not @site.footprint.overlaps(earlier.site.footprint)
 }
 
-pub type Crystal { pub readonly steps: List<Step>, pub readonly metal: Int }
+// `bounds` holds all of its footprints.
+pub type Crystal {
+  pub readonly steps: List<Step>,
+  pub readonly metal: Int,
+  pub readonly bounds: Rect,
+}
   claim every step in @steps { 0 <= step.base < step.site.top }
   claim @metal > 0 and @metal == @steps.sum(step => step.metal())
   // Every step but the seed rests on an earlier one.
@@ -40,7 +45,7 @@ pub fn Crystal.new(frozen_at: Int) -> Crystal {
   claim result.metal == seed_metal and result.steps.size == 1
 
   seed = Step { site: Site { footprint: seed_footprint, top: riser }, base: 0, frozen_at }
-  Crystal { steps: [seed], metal: seed_metal }
+  Crystal { steps: [seed], metal: seed_metal, bounds: seed_footprint }
 }
 
 // The level of the highest metal under a footprint, if there is any.
@@ -93,5 +98,6 @@ pub fn Crystal.freeze(edit self, site: Site, supply: Int, now: Int) -> Outcome {
   if step.metal() > supply { return :starved }
   @steps.push(step)
   @metal += step.metal()
+  @bounds = @bounds.joined(site.footprint)
   :frozen
 }

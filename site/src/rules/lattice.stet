@@ -83,6 +83,16 @@ pub fn Rect.grown(self, cells: Int) -> Rect {
   Rect { left: @left - cells, top: @top - cells, right: @right + cells, bottom: @bottom + cells }
 }
 
+// The smallest rectangle that holds both.
+pub fn Rect.joined(self, other: Rect) -> Rect {
+  Rect {
+    left: min(@left, other.left),
+    top: min(@top, other.top),
+    right: max(@right, other.right),
+    bottom: max(@bottom, other.bottom),
+  }
+}
+
 // How far it is from this side to the opposite one.
 pub fn Rect.depth_from(self, side: Side) -> Int {
   if side.x == 0 { @height() } else { @width() }

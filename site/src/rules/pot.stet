@@ -7,6 +7,7 @@ import ./crystal { Crystal, Site, Step, riser, seed_footprint }
 import ./habit { Habit }
 import ./hopper { Hopper }
 import ./ledger { Answer, CrystalId, Ledger, Request }
+import ./locking { Afloat, Floating, lock, lock_bitten }
 import ./shelf { Specimen }
 import ./territory { Owner, Placement, Territory }
 
@@ -15,18 +16,15 @@ import ./territory { Owner, Placement, Territory }
 const flow_divisor = 2400
 const least_flow = 60
 
-// Crystals only lock where they meet within this many levels of each other.
+// Crystals that share no space still lock, if they meet within this many levels of each other.
 const locking_reach = 5 * riser
-
-// Crystals that have locked together share a `cluster`, which is the id of one of them.
-pub data Floating { placement: Placement, cluster: CrystalId }
 
 // `heat_lost` is the pot's clock, which runs faster as the cooling does. `backlog` is metal that
 // has flowed to the crystals and not yet frozen. It only piles up while a site is waiting for more.
 pub type Pot {
   pub cooling: Cooling = 70,
   pub readonly ledger: Ledger = Ledger(),
-  pub readonly afloat: Map<CrystalId, Floating> = Map(),
+  pub readonly afloat: Afloat = Map(),
   pub readonly heat_lost: Int = 0,
   hoppers: List<Hopper> = [],
   territory: Territory = Territory(),
@@ -46,6 +44,7 @@ pub fn Pot.drop_seed(edit self, at: Vec2) -> CrystalId? {
 
   id = try @ledger.seed(@heat_lost)
   @afloat[id] = Floating { placement, cluster: id }
+  lock_bitten(edit @afloat, @ledger, id, 0)
   @territory.occupy(placement, seed_footprint, Owner { crystal: id, level: riser })
   @hoppers.push(Hopper(id, @ledger.crystal(id).steps[0].site, Habit.random(edit @rng)))
   id
@@ -147,7 +146,7 @@ fn Pot.gather_requests(edit self) -> Map<Request, Asker> {
     for site in @hoppers[index].hungry_sites(@cooling, edit @rng) {
       if @territory.owner_under(placement, site.footprint) is some(owner) and owner.crystal != id {
         @hoppers[index].cross_off(site)
-        if is_in_contact(site, @ledger.crystal(id), owner) { @lock(id, owner.crystal) }
+        if is_in_contact(site, @ledger.crystal(id), owner) { lock(edit @afloat, id, owner.crystal) }
       } else {
         request = Request { crystal: id, site: @trimmed(site, id) }
         askers[request] = Asker { hopper: index, planned: site }
@@ -172,18 +171,14 @@ fn is_in_contact(site: Site, crystal: Crystal, neighbor: Owner) -> Bool {
     and crystal.level_under(site.footprint) is not none
 }
 
-fn Pot.lock(edit self, one: CrystalId, other: CrystalId) {
-  (kept, merged) = (@floating(one).cluster, @floating(other).cluster)
-  for _, edit floating in @afloat {
-    if floating.cluster == merged { floating.cluster = kept }
-  }
-}
-
 fn Pot.serve(edit self, requests: [Request]) -> List<Answer> {
   melt_before = @ledger.melt
   flow = max(melt_before / flow_divisor, least_flow)
   supply = min(flow + @backlog, melt_before)
+  sizes_before = @afloat.keys().map(id => (id, @ledger.crystal(id).steps.size))
   answers = @ledger.serve(requests, supply, @heat_lost)
+  for (id, size) in sizes_before { lock_bitten(edit @afloat, @ledger, id, size) }
+
   unspent = supply - (melt_before - @ledger.melt)
   is_short = answers.any(answer => answer.outcome == :starved)
   @backlog = if is_short { unspent } else { min(unspent, 4 * flow) }

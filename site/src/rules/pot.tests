@@ -138,6 +138,25 @@ test "the crowds whose faces once ran through each other have shallow bites" {
   expect_shallow_bites(crowded_pot(each(17, 26, 58)))
 }
 
+fn expect_overlaps_locked(pot: Pot) {
+  for overlap in overlaps_in(pot) { expect pot.cluster_of(overlap.one).has(overlap.other) }
+}
+
+test "crystals that share any space are locked" (seed: u16) {
+  expect_overlaps_locked(crowded_pot(seed))
+}
+
+test "crystals are locked when one only grazes the other" {
+  expect_overlaps_locked(crowded_pot(each(16, 150, 258, 484, 544)))
+}
+
+test "a seed that's dropped against another is locked to it at once" {
+  var pot = Pot(each(0..4))
+  (first, touching, near) = (sow(edit pot, 0, 0), sow(edit pot, 3.9, 0), sow(edit pot, -5.7, 0))
+  expect pot.cluster_of(first) == [first, touching]
+  expect pot.cluster_of(near) == [near]
+}
+
 test "a crystal that starts by the wall stays inside the pot" {
   var pot = Pot(each(0..4))
   id = sow(edit pot, 0, 145)

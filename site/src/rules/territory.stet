@@ -26,6 +26,19 @@ pub fn Placement.corners_of(self, rect: Rect) -> List<Vec2> {
   ].map(((x, y)) => @locate(vec2(F32(x), F32(y))))
 }
 
+// The smallest rectangle of this lattice's cells that holds a rectangle of another lattice.
+pub fn Placement.bounds_of(self, rect: Rect, other: Placement) -> Rect {
+  corners = other.corners_of(rect).map(it => (it - @origin).rotate(@axis * vec2(1, -1)))
+  var low = corners[0], high = corners[0]
+  for corner in corners { (low, high) = (low.min(corner), high.max(corner)) }
+  Rect {
+    left: low.x.floor().to_int_clamped(),
+    top: low.y.floor().to_int_clamped(),
+    right: high.x.ceil().to_int_clamped(),
+    bottom: high.y.ceil().to_int_clamped(),
+  }
+}
+
 pub fn Placement.clears_wall(self, rect: Rect) -> Bool {
   @corners_of(rect).all(corner => corner.length() <= pot_radius - wall_gap)
 }
