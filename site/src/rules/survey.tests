@@ -89,3 +89,12 @@ pub fn crowded_pot(seed: Int) -> Pot {
 
   pot
 }
+
+// So many seeds are quenched at once that their edges wait a long time for metal.
+pub fn starved_pot(seed: Int) -> Pot {
+  var pot = Pot(seed)
+  pot.cooling = 100
+  for k in 0..25 { _ = pot.drop_seed(vec2(F32(k % 5 - 2), F32(k / 5 - 2)) * 45) }
+  for _ in 0..1200 { _ = pot.tick() }
+  pot
+}

@@ -73,12 +73,10 @@ fn rim_profile(slab: Slab, point: Vec2, pose: Pose) -> Profile {
 }
 
 fn spot(slab: Slab, point: Vec2, slope: Vec2, pose: Pose) -> Spot {
-  progress = (point - slab.low) / (slab.high - slab.low)
-  along = saturate(if slab.facing.x == 0 { progress.x } else { progress.y })
   Spot {
     place: slab.placement.locate(point),
     slope: slope.rotate(pose.axis_of(slab.placement)),
-    frozen_at: mix(slab.frozen_at.x, slab.frozen_at.y, along),
+    frozen_at: slab.time_at(point),
   }
 }
 

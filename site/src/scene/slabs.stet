@@ -1,12 +1,17 @@
 // A crystal's steps, joined into as few slabs as will draw them. An edge freezes in dozens of small
 // steps, but it looks like a single bar.
-import shading { Vec2, vec2 }
+import shading { Vec2, mix, saturate, vec2 }
 import ../rules/crystal { Crystal, Step }
 import ../rules/territory { Placement }
 import ./pose { Pose }
 
 // A step's neighbor in its run is never far back in the list.
 const search_depth = 80
+
+// A slab's time runs evenly from end to end, which would miscolor an edge that had to wait for
+// metal. So a join may only shift a step this far on the pot's clock, which is under 2% of its
+// heat.
+const most_blur = 500
 
 // `low` and `high` are opposite corners in the crystal's lattice. `frozen_at` has the times of the
 // slab's low and high ends, in its x and y.
@@ -42,6 +47,12 @@ pub fn Slab.corners(self) -> [Vec2; 4] {
   [@low, vec2(@high.x, @low.y), @high, vec2(@low.x, @high.y)]
 }
 
+// When the metal at a point of the lattice is drawn as having frozen.
+pub fn Slab.time_at(self, point: Vec2) -> F32 {
+  progress = (point - @low) / (@high - @low)
+  mix(@frozen_at.x, @frozen_at.y, saturate(if @facing.x == 0 { progress.x } else { progress.y }))
+}
+
 // Whether its tread is drawn at the pixel, or near enough for a finger.
 pub fn Slab.is_at(self, pixel: Vec2, pose: Pose) -> Bool {
   outside = (pose.to_lattice(@placement, pixel, @top) - @middle()).abs() - @half_size()
@@ -59,7 +70,30 @@ fn Slab.leads_to(self, other: Slab) -> Bool {
   }
 }
 
-pub type Model { pub readonly slabs: List<Slab> = [], steps_seen: Size = 0 }
+// The slab that the two make, if the piece carries the same edge on from either end.
+fn Slab.joined(self, piece: Slab) -> Slab? {
+  if @leads_to(piece) {
+    Slab { ..self, high: piece.high, frozen_at: vec2(@frozen_at.x, piece.frozen_at.y) }
+  } else if piece.leads_to(self) {
+    Slab { ..self, low: piece.low, frozen_at: vec2(piece.frozen_at.x, @frozen_at.y) }
+  } else {
+    none
+  }
+}
+
+// Where a step is, and when it really froze.
+data Mark { middle: Vec2, frozen_at: F32 }
+
+fn Slab.is_true_to(self, mark: Mark) -> Bool {
+  (@time_at(mark.middle) - mark.frozen_at).abs() <= most_blur
+}
+
+// `marks` has those of the steps that each slab stands for.
+pub type Model {
+  pub readonly slabs: List<Slab> = [],
+  marks: List<List<Mark>> = [],
+  steps_seen: Size = 0,
+}
 
 pub fn Model.new() -> Model { Model {} }
 
@@ -70,18 +104,16 @@ pub fn Model.catch_up(edit self, crystal: Crystal, placement: Placement) {
 }
 
 fn Model.add(edit self, piece: Slab) {
+  mark = Mark { middle: piece.middle(), frozen_at: piece.frozen_at.x }
   for at in reverse max(@slabs.size - search_depth, 0)..@slabs.size {
-    edit slab = @slabs[at]
-    if slab.leads_to(piece) {
-      (slab.high, slab.frozen_at.y) = (piece.high, piece.frozen_at.y)
-      return
-    }
-
-    if piece.leads_to(slab) {
-      (slab.low, slab.frozen_at.x) = (piece.low, piece.frozen_at.x)
+    joined = @slabs[at].joined(piece) else continue
+    if joined.is_true_to(mark) and @marks[at].all(earlier => joined.is_true_to(earlier)) {
+      @slabs[at] = joined
+      @marks[at].push(mark)
       return
     }
   }
 
   @slabs.push(piece)
+  @marks.push([mark])
 }
