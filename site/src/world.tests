@@ -87,3 +87,22 @@ test "a pot that has been run dry grows again once a specimen is melted" {
   world.advance(30)
   expect world.pot.ledger.melt < refilled - 10_000
 }
+
+test "a specimen is colored by the heat that it had when it was lifted, and stays so" {
+  var world = World(1)
+  make(edit world, :seed(0, 0))
+  for rate in [100, 0] {
+    make(edit world, :cool(rate))
+    world.advance(5.01)
+  }
+
+  slabs = world.slabs_of([0])
+  make(edit world, :lift(0))
+  expect world.exhibits[0].skin(0).exposure == 0
+  world.advance(60)
+
+  // That was 100 ticks at each rate, which lost 130 and 30 apiece.
+  skin = world.exhibits[0].skin(0)
+  expect skin.heat_lost == 16_000 and skin.exposure == 1
+  expect world.exhibits[0].slabs == slabs
+}

@@ -23,3 +23,15 @@ expect remaining_heat(500, 27_500) == 0.5
 expect film(1, 0) == 0
 expect film(0.9, 0.2) == film(0.5, 0.2)
 expect film(0.9, 1) > film(0.5, 1) > film(0, 1) > 0
+
+test "a step that froze earlier has less heat, and grows a thinner film" (
+  first: u16,
+  gap: u16,
+  wait: u16,
+) {
+  (earlier, later) = (F32(first), F32(first) + F32(gap) + 30)
+  now = later + F32(wait)
+  (cooler, hotter) = (remaining_heat(earlier, now), remaining_heat(later, now))
+  expect 0 < cooler < hotter <= 1
+  expect 0 < film(cooler, 1) < film(hotter, 1) <= 1
+}
