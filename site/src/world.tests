@@ -88,6 +88,74 @@ test "a pot that has been run dry grows again once a specimen is melted" {
   expect world.pot.ledger.melt < refilled - 10_000
 }
 
+// Nearly all of the metal is on the shelf, so the attendant will want to melt something.
+fn with_low_pot() -> World {
+  var world = World(3)
+  make(edit world, :cool(0))
+  while world.pot.ledger.melt > total_metal / 10 {
+    for k in 0..9 {
+      _ = world.perform(:seed(vec2(F32(k % 3 - 1), F32(k / 3 - 1)) * 40))
+    }
+
+    world.advance(60)
+    make(edit world, :lift(4))
+  }
+
+  world.is_attended = true
+  world
+}
+
+fn heaviest_first(world: World) -> List<Slot> {
+  var weights = List<(Int, Slot)>()
+  for slot in 0..slot_count {
+    specimen = world.shelf.slots[slot] else continue
+    weights.push((-world.pot.ledger.weigh(specimen.crystals), slot))
+  }
+
+  weights.sorted().map(it => it.1)
+}
+
+test "when the pot is low, the attendant melts the heaviest specimen that isn't kept" {
+  var world = with_low_pot()
+  slots = heaviest_first(world)
+  expect slots.size >= 3
+  world.set_kept(slots[0], true)
+  world.advance(5)
+  expect heaviest_first(world) == [slots[0]] + slots[2..]
+}
+
+test "the attendant lets the pot run dry sooner than melt a kept specimen" {
+  var world = with_low_pot()
+  slots = heaviest_first(world)
+  for slot in slots { world.set_kept(slot, true) }
+  shelf = world.shelf
+  world.advance(200)
+  for slot in slots { expect world.shelf.slots[slot] == shelf.slots[slot] }
+}
+
+test "the attendant does nothing until a specimen that's being looked at is put back" {
+  var world = with_low_pot()
+  (slot, shelf, afloat) = (heaviest_first(world)[0], world.shelf, world.pot.afloat.keys())
+  world.inspect(slot)
+  world.advance(60)
+  expect world.shelf == shelf and world.inspected == slot
+  expect world.pot.afloat.keys() == afloat and world.pot.cooling == 0
+
+  world.inspect(none)
+  world.advance(5)
+  expect world.shelf.slots[slot] is none
+}
+
+test "a lift onto a full shelf melts the oldest specimen that isn't kept" {
+  var world = World(1)
+  for _ in 0..slot_count + 2 {
+    for move in [Move.seed(0, 0), Move.lift(0), Move.keep(1)] { make(edit world, move) }
+  }
+
+  expect world.shelf.slots.filter_map(slot => slot?.number) == [10, 2, 11, 4, 5, 6, 7, 8, 9]
+  expect metal_in_view(world) == total_metal
+}
+
 test "a specimen is colored by the heat that it had when it was lifted, and stays so" {
   var world = World(1)
   make(edit world, :seed(0, 0))
