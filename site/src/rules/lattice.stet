@@ -62,6 +62,7 @@ pub table Side | x: Sign | y: Sign {
 }
 
 pub fn Side.turned(self, quarters: Int) -> Side { Side.all[(Int(self) + quarters).floor_mod(4)] }
+pub fn Side.is_beside(self, other: Side) -> Bool { (@x == 0) != (other.x == 0) }
 pub fn Side.facing(self) -> Facing { Facing { x: @x, y: @y } }
 
 // The corner where this side meets a neighboring one.

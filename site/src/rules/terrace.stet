@@ -10,11 +10,19 @@ pub const lap = 1
 pub data Run { rest: Site, from: Side, stride: Int }
 
 pub fn Run.next_site(self) -> Site {
+  claim every outline: Rect {
+    if is_true_part(self, outline) { faces_truly(result, outline) }
+  }
+
   Site { ..@rest, footprint: @rest.footprint.strip(@from, @stride) }
 }
 
 // A face closes in from all around, so its middle is the last part to fill.
 pub fn Run.advance(edit self) {
+  claim every outline: Rect {
+    if is_true_part(old self, outline) { is_true_part(self, outline) }
+  }
+
   @rest.footprint = @rest.footprint.pushed(@from, -@stride)
   if @rest.facing.part() == :face { @from = @from.turned(1) }
 }
@@ -35,6 +43,11 @@ pub fn Treads.around(self, outline: Rect) -> Rect {
 // A closed rim just inside `outline`. Its corners come first, and then each edge grows from both
 // ends until it meets in the middle.
 pub fn rim(outline: Rect, treads: Treads, top: Int) -> List<Run> {
+  spec has_hollow = every side: Side { fits(treads.on(side), outline, side) }
+  claim if has_hollow {
+    every run in result { is_true_part(run, outline) }
+  }
+
   var corners = List<Run>(), edges = List<Run>()
   for side in Side.all {
     (behind, ahead) = (side.turned(-1), side.turned(1))
@@ -66,21 +79,43 @@ pub fn turn(inside: Rect, treads: Treads, earlier: Treads, hand: Hand, top: Int)
     level = top - riser + quarter + 1
 
     outline = outline.pushed(side, treads.on(side))
-    bar = outline.strip(side, treads.on(side) + lap)
-    runs.push(corner(bar, side, behind, tread_behind, level))
-
-    // A spiral has only one growing tip, which makes up for that with longer strides.
-    runs.push(Run {
-      ..edge(bar.pushed(behind, -tread_behind - lap), side, behind, level),
-      stride: 4,
-    })
+    runs += spiral_bar(outline, side, treads.on(side), behind, tread_behind, level)
   }
 
   runs
 }
 
+// One side of a spiral's outline. It starts with the corner where the spiral turned.
+fn spiral_bar(
+  outline: Rect,
+  side: Side,
+  tread: Int,
+  behind: Side,
+  tread_behind: Int,
+  level: Int,
+) -> List<Run> {
+  require side.is_beside(behind)
+
+  // The edge ends in a tip, which isn't a corner, since the next bar will go around it.
+  claim if fits(tread, outline, side) and fits(tread_behind, outline, behind) {
+    result is [start, rest] and is_true_part(start, outline) and every wider: Rect {
+      if wider == outline.pushed(behind.turned(2), 1) { is_true_part(rest, wider) }
+    }
+  }
+
+  bar = outline.strip(side, tread + lap)
+
+  // A spiral has only one growing tip, which makes up for that with longer strides.
+  [
+    corner(bar, side, behind, tread_behind, level),
+    Run { ..edge(bar.pushed(behind, -tread_behind - lap), side, behind, level), stride: 4 },
+  ]
+}
+
 // The flat face that would fill a terrace whose hollow is `hollow`.
 pub fn floor(hollow: Rect, top: Int) -> Run {
+  claim is_true_part(result, hollow.grown(1))
+
   Run { rest: Site { footprint: hollow, top }, from: :north, stride: 2 }
 }
 
@@ -92,4 +127,33 @@ fn corner(bar: Rect, side: Side, end: Side, tread: Int, top: Int) -> Run {
 
 fn edge(footprint: Rect, side: Side, from: Side, top: Int) -> Run {
   Run { rest: Site { footprint, top, facing: side.facing() }, from, stride: 2 }
+}
+
+// A site lies within the outline, and faces just those sides of it that it reaches. That's two for
+// a corner, one for an edge and none for a face.
+spec fn faces_truly(site: Site, outline: Rect) -> Bool {
+  (rect, facing) = (site.footprint, site.facing)
+  rect.is_empty()
+    or (is_flush(rect.left - outline.left, facing.x == -1)
+      and is_flush(outline.right - rect.right, facing.x == 1)
+      and is_flush(rect.top - outline.top, facing.y == -1)
+      and is_flush(outline.bottom - rect.bottom, facing.y == 1))
+}
+
+spec fn is_flush(gap: Int, is_faced: Bool) -> Bool {
+  if is_faced { gap == 0 } else { gap > 0 }
+}
+
+// A run's pieces face as it does, since a corner freezes whole and an edge grows along its side.
+spec fn is_true_part(run: Run, outline: Rect) -> Bool {
+  faces_truly(run.rest, outline) and run.stride > 0 and match run.rest.facing.part() {
+    :corner => run.stride >= run.rest.footprint.depth_from(run.from)
+    :edge => (run.from.x == 0) != (run.rest.facing.x == 0)
+    :face => true
+  }
+}
+
+// A bar with this tread doesn't reach right across the outline.
+spec fn fits(tread: Int, outline: Rect, side: Side) -> Bool {
+  0 <= tread and tread + lap < outline.depth_from(side)
 }
