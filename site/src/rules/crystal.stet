@@ -43,9 +43,17 @@ pub type Crystal {
 
 pub fn Crystal.new(frozen_at: Int) -> Crystal {
   claim result.metal == seed_metal and result.steps.size == 1
+  claim result.steps[0].frozen_at == frozen_at
 
   seed = Step { site: Site { footprint: seed_footprint, top: riser }, base: 0, frozen_at }
   Crystal { steps: [seed], metal: seed_metal, bounds: seed_footprint }
+}
+
+// It has all of its earlier steps just as they were, and any others froze at `now`.
+pub spec fn Crystal.has_grown_from(self, earlier: Crystal, now: Int) -> Bool {
+  earlier.steps.size <= @steps.size and every at, step in @steps {
+    if at < earlier.steps.size { step == earlier.steps[at] } else { step.frozen_at == now }
+  }
 }
 
 // The level of the highest metal under a footprint, if there is any.

@@ -32,7 +32,7 @@ pub fn Ledger.seed(edit self, now: Int) -> CrystalId? {
     not (old @crystals).has(id) and @crystals.get(id) == Crystal(now)
   }
 
-  claim every id, crystal in old @crystals { @crystals.get(id) == crystal }
+  claim every id: CrystalId { result == id or @crystals.get(id) == (old @crystals).get(id) }
 
   if @melt < seed_metal { return none }
   @melt -= seed_metal
@@ -43,7 +43,9 @@ pub fn Ledger.seed(edit self, now: Int) -> CrystalId? {
 
 pub fn Ledger.remelt(edit self, id: CrystalId) {
   claim not @crystals.has(id)
-  claim every other, crystal in old @crystals { other == id or @crystals.get(other) == crystal }
+  claim every other: CrystalId {
+    other == id or @crystals.get(other) == (old @crystals).get(other)
+  }
 
   melted = @crystals.swap_remove(id) else return
   @melt += melted.metal
@@ -69,6 +71,7 @@ pub fn Ledger.serve(edit self, requests: [Request], supply: Size, now: Int) -> L
 
   // The answers are true: each crystal gains just the sites that are said to have frozen.
   claim has_gained(old @crystals, @crystals, result)
+  claim have_only_grown(old @crystals, @crystals, now)
 
   // The supply isn't overdrawn, and it isn't held back either. If anything goes short, what's left
   // couldn't have filled one of those sites from the ground up.
@@ -88,6 +91,7 @@ pub fn Ledger.serve(edit self, requests: [Request], supply: Size, now: Int) -> L
     invariant answers.map(answer => answer.request) == queue[..at]
     invariant @melt >= reserve
     invariant has_gained(old @crystals, @crystals, answers)
+    invariant have_only_grown(old @crystals, @crystals, now)
     invariant match first_short {
       none => every it in answers { it.outcome != :starved }
       some(short) => answers.has(Answer { request: short, outcome: :starved })
@@ -110,6 +114,7 @@ fn Ledger.freeze(edit self, request: Request, supply: Int, now: Int) -> Outcome 
   claim @melt >= old @melt - supply and @melt <= old @melt
   claim if result == :starved { supply < most_metal(request.site) }
   claim has_gained(old @crystals, @crystals, [Answer { request, outcome: result }])
+  claim have_only_grown(old @crystals, @crystals, now)
 
   if edit @crystals.get(request.crystal) is some(crystal) {
     before = crystal.metal
@@ -130,7 +135,17 @@ spec fn is_cut_off_at(part: Part, answers: [Answer]) -> Bool {
   }
 }
 
-spec fn has_gained(
+// No crystal has come or gone, no step has changed, and each new one froze at `now`.
+pub spec fn have_only_grown(
+  before: Map<CrystalId, Crystal>,
+  after: Map<CrystalId, Crystal>,
+  now: Int,
+) -> Bool {
+  (every id: CrystalId { after.has(id) == before.has(id) })
+    and every id, crystal in before { after[id].has_grown_from(crystal, now) }
+}
+
+pub spec fn has_gained(
   before: Map<CrystalId, Crystal>,
   after: Map<CrystalId, Crystal>,
   answers: [Answer],
