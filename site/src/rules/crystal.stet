@@ -24,7 +24,6 @@ pub fn Step.is_clear_of(self, earlier: Step) -> Bool {
   @base >= earlier.site.top or not @site.footprint.overlaps(earlier.site.footprint)
 }
 
-// `bounds` holds all of its footprints.
 pub type Crystal {
   pub readonly steps: List<Step>,
   pub readonly metal: Int,
@@ -32,6 +31,7 @@ pub type Crystal {
 }
   claim every step in @steps { 0 <= step.base < step.site.top }
   claim @metal > 0 and @metal == @steps.sum(step => step.metal())
+  claim every step in @steps { @bounds.holds(step.site.footprint) }
   // Every step but the seed rests on an earlier one.
   claim every later in 1..@steps.size {
     any earlier in 0..later { @steps[later].rests_on(@steps[earlier]) }
@@ -49,11 +49,14 @@ pub fn Crystal.new(frozen_at: Int) -> Crystal {
   Crystal { steps: [seed], metal: seed_metal, bounds: seed_footprint }
 }
 
-// It has all of its earlier steps just as they were, and any others froze at `now`.
+// It has all of its earlier steps, just as they were.
+pub spec fn Crystal.starts_with(self, earlier: Crystal) -> Bool {
+  earlier.steps.size <= @steps.size and every at, step in earlier.steps { @steps[at] == step }
+}
+
 pub spec fn Crystal.has_grown_from(self, earlier: Crystal, now: Int) -> Bool {
-  earlier.steps.size <= @steps.size and every at, step in @steps {
-    if at < earlier.steps.size { step == earlier.steps[at] } else { step.frozen_at == now }
-  }
+  @starts_with(earlier)
+    and every at in earlier.steps.size..@steps.size { @steps[at].frozen_at == now }
 }
 
 // The level of the highest metal under a footprint, if there is any.

@@ -32,6 +32,10 @@ pub fn Rect.overlaps(self, other: Rect) -> Bool {
 
 pub fn Rect.has(self, x: Int, y: Int) -> Bool { @left <= x < @right and @top <= y < @bottom }
 
+pub spec fn Rect.holds(self, other: Rect) -> Bool {
+  @left <= other.left and @top <= other.top and other.right <= @right and other.bottom <= @bottom
+}
+
 pub type Sign = Int where -1 <= it <= 1
 
 // The way that a piece of a terrace looks out into the melt, along each axis.

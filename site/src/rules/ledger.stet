@@ -59,15 +59,7 @@ pub fn Request.part(self) -> Part { @site.facing.part() }
 // Shares out at most `supply` units of the melt, among all the crystals at once.
 pub fn Ledger.serve(edit self, requests: [Request], supply: Size, now: Int) -> List<Answer> {
   claim is_permutation(result.map(answer => answer.request), requests)
-
-  // No edge freezes while a corner goes short, and no face while a corner or an edge does.
-  claim every short in result {
-    every fed in result {
-      if short.outcome == :starved and fed.outcome == :frozen {
-        fed.request.part().rank <= short.request.part().rank
-      }
-    }
-  }
+  claim is_in_order(result)
 
   // The answers are true: each crystal gains just the sites that are said to have frozen.
   claim has_gained(old @crystals, @crystals, result)
@@ -124,6 +116,17 @@ fn Ledger.freeze(edit self, request: Request, supply: Int, now: Int) -> Outcome 
   }
 
   :unsupported
+}
+
+// No edge freezes while a corner goes short, and no face while a corner or an edge does.
+pub spec fn is_in_order(answers: [Answer]) -> Bool {
+  every short in answers {
+    every fed in answers {
+      if short.outcome == :starved and fed.outcome == :frozen {
+        fed.request.part().rank <= short.request.part().rank
+      }
+    }
+  }
 }
 
 spec fn most_metal(site: Site) -> Int { site.footprint.area() * site.top }

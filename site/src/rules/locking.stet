@@ -9,6 +9,8 @@ pub data Floating { placement: Placement, cluster: CrystalId }
 pub type Afloat = Map<CrystalId, Floating>
 
 pub fn lock(edit afloat: Afloat, one: CrystalId, other: CrystalId) {
+  claim has_only_locked(old afloat, afloat) and are_locked(afloat, one, other)
+
   (kept, merged) = (afloat[one].cluster, afloat[other].cluster)
   for _, edit floating in afloat {
     if floating.cluster == merged { floating.cluster = kept }
@@ -17,19 +19,58 @@ pub fn lock(edit afloat: Afloat, one: CrystalId, other: CrystalId) {
 
 // Locks a crystal to each one that it cuts into, with any step from the `first` on.
 pub fn lock_bitten(edit afloat: Afloat, ledger: Ledger, id: CrystalId, first: Int) {
-  here = afloat[id].placement
-  for step in ledger.crystal(id).steps[first..] {
-    for other in afloat.keys() {
-      if afloat[other].cluster == afloat[id].cluster { continue }
-      if bites(step, here, ledger.crystal(other), afloat[other].placement) {
-        lock(edit afloat, id, other)
-      }
-    }
+  claim has_only_locked(old afloat, afloat)
+  claim is_locked_from(first, id, afloat, ledger)
+
+  steps = ledger.crystal(id).steps
+  for at in first..steps.size {
+    invariant has_only_locked(old afloat, afloat)
+    invariant every done in first..at { is_locked_in(steps[done], id, afloat, ledger) }
+
+    lock_in(edit afloat, ledger, id, steps[at])
   }
 }
 
-// Two rectangles overlap just when neither one's axes can tell them apart.
+fn lock_in(edit afloat: Afloat, ledger: Ledger, id: CrystalId, step: Step) {
+  claim has_only_locked(old afloat, afloat) and is_locked_in(step, id, afloat, ledger)
+
+  bitten = newly_bitten(afloat, ledger, id, step)
+  for at, other in bitten {
+    invariant has_only_locked(old afloat, afloat)
+    invariant every done in 0..at { are_locked(afloat, id, bitten[done]) }
+
+    lock(edit afloat, id, other)
+  }
+}
+
+// The crystals of other clusters that a step cuts into.
+fn newly_bitten(afloat: Afloat, ledger: Ledger, id: CrystalId, step: Step) -> List<CrystalId> {
+  claim afloat.has(id)
+  claim every other: CrystalId {
+    result.has(other)
+      == (cuts_into(step, id, other, afloat, ledger) and not are_locked(afloat, id, other))
+  }
+
+  own = afloat[id]
+  var bitten = List<CrystalId>()
+  for other, floating in afloat {
+    invariant every it: CrystalId {
+      bitten.has(it)
+        == (not _rest.has(it)
+          and cuts_into(step, id, it, afloat, ledger)
+          and not are_locked(afloat, id, it))
+    }
+
+    if floating.cluster == own.cluster { continue }
+    if bites(step, own.placement, ledger.crystal(other), floating.placement) { bitten.push(other) }
+  }
+
+  bitten
+}
+
 fn bites(step: Step, here: Placement, crystal: Crystal, there: Placement) -> Bool {
+  claim result == any rival in crystal.steps { collide(step, here, rival, there) }
+
   reach = there.bounds_of(step.site.footprint, here)
   if not reach.overlaps(crystal.bounds) { return false }
   crystal.steps.any(
@@ -38,4 +79,113 @@ fn bites(step: Step, here: Placement, crystal: Crystal, there: Placement) -> Boo
       and reach.overlaps(rival.site.footprint)
       and here.bounds_of(rival.site.footprint, there).overlaps(step.site.footprint)
   )
+}
+
+// Two steps share space if they share a level, and neither one's axes can tell them apart.
+spec fn collide(step: Step, here: Placement, rival: Step, there: Placement) -> Bool {
+  opaque
+  step.base < rival.site.top
+    and rival.base < step.site.top
+    and there.bounds_of(step.site.footprint, here).overlaps(rival.site.footprint)
+    and here.bounds_of(rival.site.footprint, there).overlaps(step.site.footprint)
+}
+
+pub spec fn are_locked(afloat: Afloat, one: CrystalId, other: CrystalId) -> Bool {
+  afloat.has(one) and afloat.has(other) and afloat[one].cluster == afloat[other].cluster
+}
+
+// Whether a step of the crystal `id` collides with any step of the `other`.
+spec fn cuts_into(
+  step: Step,
+  id: CrystalId,
+  other: CrystalId,
+  afloat: Afloat,
+  ledger: Ledger,
+) -> Bool {
+  afloat.has(id)
+    and afloat.has(other)
+    and ledger.crystals.has(other)
+    and any rival in ledger.crystals[other].steps {
+      collide(step, afloat[id].placement, rival, afloat[other].placement)
+    }
+}
+
+// The crystal that has this step is locked to each one that the step cuts into.
+spec fn is_locked_in(step: Step, id: CrystalId, afloat: Afloat, ledger: Ledger) -> Bool {
+  every other, _ in afloat {
+    if cuts_into(step, id, other, afloat, ledger) { are_locked(afloat, id, other) }
+  }
+}
+
+pub spec fn is_locked_from(first: Int, id: CrystalId, afloat: Afloat, ledger: Ledger) -> Bool {
+  ledger.crystals.has(id) and every at, step in ledger.crystals[id].steps {
+    at < first or is_locked_in(step, id, afloat, ledger)
+  }
+}
+
+// Any two crystals that share space are in one cluster.
+pub spec fn is_fully_locked(afloat: Afloat, ledger: Ledger) -> Bool {
+  every id, _ in afloat { is_locked_from(0, id, afloat, ledger) }
+}
+
+// The same crystals lie in the same places along the same axes, and no cluster has come apart.
+pub spec fn has_only_locked(before: Afloat, after: Afloat) -> Bool {
+  (every id: CrystalId { after.has(id) == before.has(id) })
+    and (every id, floating in before { identical(after[id].placement, floating.placement) })
+    and every one, _ in before {
+      every other, _ in before {
+        if are_locked(before, one, other) { are_locked(after, one, other) }
+      }
+    }
+}
+
+// After a change, it's enough to have checked the new steps, since a collision goes both ways.
+pub proof fn stays_fully_locked(
+  before: Afloat,
+  ledger_before: Ledger,
+  afloat: Afloat,
+  ledger: Ledger,
+) {
+  require is_fully_locked(before, ledger_before)
+  require every one, _ in afloat {
+    every other, _ in afloat {
+      if are_locked(before, one, other) { are_locked(afloat, one, other) }
+    }
+  }
+
+  require every id, floating in afloat {
+    if before.has(id) {
+      identical(floating.placement, before[id].placement)
+        and is_locked_from(ledger_before.crystals[id].steps.size, id, afloat, ledger)
+        and ledger.crystals[id].starts_with(ledger_before.crystals[id])
+    } else {
+      is_locked_from(0, id, afloat, ledger)
+    }
+  }
+
+  claim is_fully_locked(afloat, ledger)
+
+  prove every one, here in afloat {
+    every other, there in afloat {
+      every at, step in ledger.crystals[one].steps {
+        every rival_at, rival in ledger.crystals[other].steps {
+          if collide(step, here.placement, rival, there.placement) {
+            are_locked(afloat, one, other)
+          }
+        }
+      }
+    }
+  } by {
+    prove collide(rival, there.placement, step, here.placement)
+    prove cuts_into(step, one, other, afloat, ledger)
+      and cuts_into(rival, other, one, afloat, ledger)
+    if before.has(one)
+        and before.has(other)
+        and at < ledger_before.crystals[one].steps.size
+        and rival_at < ledger_before.crystals[other].steps.size {
+      prove step == ledger_before.crystals[one].steps[at]
+        and rival == ledger_before.crystals[other].steps[rival_at]
+      prove cuts_into(step, one, other, before, ledger_before)
+    }
+  }
 }

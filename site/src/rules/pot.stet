@@ -6,8 +6,11 @@ import ./cooling { Cooling }
 import ./crystal { Crystal, Site, Step, riser, seed_footprint }
 import ./habit { Habit }
 import ./hopper { Hopper }
-import ./ledger { Answer, CrystalId, Ledger, Request }
-import ./locking { Afloat, Floating, lock, lock_bitten }
+import ./ledger { Answer, CrystalId, Ledger, Request, has_gained, have_only_grown, is_in_order }
+import ./locking {
+  Afloat, Floating, has_only_locked, is_fully_locked, is_locked_from, lock, lock_bitten,
+  stays_fully_locked,
+}
 import ./shelf { Specimen }
 import ./territory { Owner, Placement, Territory }
 
@@ -32,6 +35,8 @@ pub type Pot {
   lifts: Int = 0,
   rng: Rng,
 }
+  claim every id, _ in @afloat { @ledger.crystals.has(id) }
+  claim is_fully_locked(@afloat, @ledger)
 
 pub fn Pot.new(seed: Int) -> Pot { Pot { rng: random.new(seed) } }
 
@@ -45,6 +50,7 @@ pub fn Pot.drop_seed(edit self, at: Vec2) -> CrystalId? {
   id = try @ledger.seed(@heat_lost)
   @afloat[id] = Floating { placement, cluster: id }
   lock_bitten(edit @afloat, @ledger, id, 0)
+  proof stays_fully_locked(old @afloat, old @ledger, @afloat, @ledger)
   @territory.occupy(placement, seed_footprint, Owner { crystal: id, level: riser })
   @hoppers.push(Hopper(id, @ledger.crystal(id).steps[0].site, Habit.random(edit @rng)))
   id
@@ -71,6 +77,7 @@ pub fn Pot.lift(edit self, id: CrystalId) -> Specimen {
 
   crystals = @cluster_of(id)
   @afloat.retain((other, _) => not crystals.has(other))
+  proof stays_fully_locked(old @afloat, old @ledger, @afloat, @ledger)
   @hoppers.retain(hopper => not crystals.has(hopper.crystal))
   @territory.vacate(crystals)
   @lifts += 1
@@ -78,7 +85,23 @@ pub fn Pot.lift(edit self, id: CrystalId) -> Specimen {
 }
 
 pub fn Pot.remelt(edit self, specimen: Specimen) {
-  for id in specimen.crystals { @ledger.remelt(id) }
+  require specimen.crystals.all(id => not @afloat.has(id))
+  claim identical(self, Pot { ..old self, ledger: @ledger })
+  claim every id: CrystalId {
+    @ledger.crystals.get(id)
+      == if specimen.crystals.has(id) { none } else { (old @ledger).crystals.get(id) }
+  }
+
+  for at, id in specimen.crystals {
+    invariant every it: CrystalId {
+      @ledger.crystals.get(it)
+        == if specimen.crystals[..at].has(it) { none } else { (old @ledger).crystals.get(it) }
+    }
+
+    @ledger.remelt(id)
+  }
+
+  proof stays_fully_locked(old @afloat, old @ledger, @afloat, @ledger)
 }
 
 pub fn Pot.is_growing(self, id: CrystalId) -> Bool { @hoppers.any(hopper => hopper.crystal == id) }
@@ -96,6 +119,11 @@ pub fn Pot.newest_steps(self) -> List<Step> {
 
 // Moves on by one tick, and returns what became of each site that asked for metal.
 pub fn Pot.tick(edit self) -> List<Answer> {
+  claim is_in_order(result) and has_gained(old @ledger.crystals, @ledger.crystals, result)
+  claim @heat_lost > old @heat_lost
+  claim have_only_grown(old @ledger.crystals, @ledger.crystals, @heat_lost)
+  claim has_only_locked(old @afloat, @afloat)
+
   @heat_lost += 30 + @cooling
 
   askers = @gather_requests()
@@ -117,6 +145,8 @@ pub fn Pot.tick(edit self) -> List<Answer> {
 }
 
 fn Pot.replace_grown_hoppers(edit self) {
+  claim identical(self, Pot { ..old self, hoppers: @hoppers, rng: @rng })
+
   grown = @hoppers.filter(hopper => not hopper.is_growing())
   @hoppers.retain(hopper => hopper.is_growing())
   for parent in grown {
@@ -138,12 +168,19 @@ data Asker { hopper: Int, planned: Site }
 // A site that a neighbor has already reached is given up, and that's where the two crystals may
 // lock.
 fn Pot.gather_requests(edit self) -> Map<Request, Asker> {
+  claim has_only_locked(old @afloat, @afloat)
+  claim identical(@ledger, old @ledger) and @heat_lost == old @heat_lost
+
   var askers = Map<Request, Asker>()
   for index in 0..@hoppers.size {
+    invariant has_only_locked(old @afloat, @afloat)
+
     id = @hoppers[index].crystal
     placement = @floating(id).placement
     @hoppers[index].plan(@cooling, edit @rng, outline => placement.clears_wall(outline))
     for site in @hoppers[index].hungry_sites(@cooling, edit @rng) {
+      invariant has_only_locked(old @afloat, @afloat)
+
       if @territory.owner_under(placement, site.footprint) is some(owner) and owner.crystal != id {
         @hoppers[index].cross_off(site)
         if is_in_contact(site, @ledger.crystal(id), owner) { lock(edit @afloat, id, owner.crystal) }
@@ -172,13 +209,25 @@ fn is_in_contact(site: Site, crystal: Crystal, neighbor: Owner) -> Bool {
 }
 
 fn Pot.serve(edit self, requests: [Request]) -> List<Answer> {
+  claim is_in_order(result) and has_gained(old @ledger.crystals, @ledger.crystals, result)
+  claim have_only_grown(old @ledger.crystals, @ledger.crystals, @heat_lost)
+  claim has_only_locked(old @afloat, @afloat) and @heat_lost == old @heat_lost
+
   melt_before = @ledger.melt
   flow = max(melt_before / flow_divisor, least_flow)
   supply = min(flow + @backlog, melt_before)
   sizes_before = @afloat.keys().map(id => (id, @ledger.crystal(id).steps.size))
   answers = @ledger.serve(requests, supply, @heat_lost)
-  for (id, size) in sizes_before { lock_bitten(edit @afloat, @ledger, id, size) }
+  for at, (id, size) in sizes_before {
+    invariant has_only_locked(old @afloat, @afloat)
+    invariant every done in 0..at {
+      is_locked_from(sizes_before[done].1, sizes_before[done].0, @afloat, @ledger)
+    }
 
+    lock_bitten(edit @afloat, @ledger, id, size)
+  }
+
+  proof stays_fully_locked(old @afloat, old @ledger, @afloat, @ledger)
   unspent = supply - (melt_before - @ledger.melt)
   is_short = answers.any(answer => answer.outcome == :starved)
   @backlog = if is_short { unspent } else { min(unspent, 4 * flow) }
