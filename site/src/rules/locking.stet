@@ -125,13 +125,21 @@ pub spec fn is_locked_from(first: Int, id: CrystalId, afloat: Afloat, ledger: Le
 
 // Any two crystals that share space are in one cluster.
 pub spec fn is_fully_locked(afloat: Afloat, ledger: Ledger) -> Bool {
+  opaque
   every id, _ in afloat { is_locked_from(0, id, afloat, ledger) }
 }
 
-// The same crystals lie in the same places along the same axes, and no cluster has come apart.
+// Each crystal that's still afloat lies in the same place, along the same axes.
+pub spec fn lie_still(before: Afloat, after: Afloat) -> Bool {
+  every id, floating in before {
+    if after.has(id) { identical(after[id].placement, floating.placement) }
+  }
+}
+
+// No crystal has come, gone or moved, and no cluster has come apart.
 pub spec fn has_only_locked(before: Afloat, after: Afloat) -> Bool {
   (every id: CrystalId { after.has(id) == before.has(id) })
-    and (every id, floating in before { identical(after[id].placement, floating.placement) })
+    and lie_still(before, after)
     and every one, _ in before {
       every other, _ in before {
         if are_locked(before, one, other) { are_locked(after, one, other) }

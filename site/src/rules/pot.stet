@@ -8,8 +8,8 @@ import ./habit { Habit }
 import ./hopper { Hopper }
 import ./ledger { Answer, CrystalId, Ledger, Request, has_gained, have_only_grown, is_in_order }
 import ./locking {
-  Afloat, Floating, has_only_locked, is_fully_locked, is_locked_from, lock, lock_bitten,
-  stays_fully_locked,
+  Afloat, Floating, are_locked, has_only_locked, is_fully_locked, is_locked_from, lie_still,
+  lock_bitten, stays_fully_locked,
 }
 import ./shelf { Specimen }
 import ./territory { Owner, Placement, Territory }
@@ -37,11 +37,26 @@ pub type Pot {
 }
   claim every id, _ in @afloat { @ledger.crystals.has(id) }
   claim is_fully_locked(@afloat, @ledger)
+  claim every hopper in @hoppers { @afloat.has(hopper.crystal) }
 
 pub fn Pot.new(seed: Int) -> Pot { Pot { rng: random.new(seed) } }
 
 // A seed only takes in open melt.
 pub fn Pot.drop_seed(edit self, at: Vec2) -> CrystalId? {
+  claim if result is some(id) {
+    not (old @ledger).crystals.has(id)
+      and @afloat.has(id)
+      and @ledger.crystals.get(id) == Crystal(@heat_lost)
+  }
+
+  claim every id: CrystalId {
+    result == id
+      or (@afloat.has(id) == (old @afloat).has(id)
+        and @ledger.crystals.get(id) == (old @ledger).crystals.get(id))
+  }
+
+  claim lie_still(old @afloat, @afloat)
+
   placement = Placement { origin: at, axis: direction(F32(@rng.float() * math.tau)) }
   if not placement.clears_wall(seed_footprint) or @territory.owner_at(at) is not none {
     return none
@@ -64,7 +79,9 @@ fn Pot.floating(self, id: CrystalId) -> Floating {
 
 // The crystal and all that are locked to it, directly or through others.
 pub fn Pot.cluster_of(self, id: CrystalId) -> List<CrystalId> {
-  @afloat.keys().filter(other => @floating(other).cluster == @afloat.get(id)?.cluster)
+  claim every other: CrystalId { result.has(other) == are_locked(@afloat, id, other) }
+
+  @afloat.keys().filter(other => @afloat.get(other)?.cluster == @afloat.get(id)?.cluster)
 }
 
 pub fn Pot.in_heaviest_cluster(self) -> CrystalId? {
@@ -74,6 +91,16 @@ pub fn Pot.in_heaviest_cluster(self) -> CrystalId? {
 // Takes a crystal's whole cluster out of the melt, which ends its growth.
 pub fn Pot.lift(edit self, id: CrystalId) -> Specimen {
   require @afloat.has(id)
+  claim every other: CrystalId {
+    result.crystals.has(other) == are_locked(old @afloat, id, other)
+  }
+
+  claim every other: CrystalId {
+    @afloat.has(other) == ((old @afloat).has(other) and not result.crystals.has(other))
+  }
+
+  claim lie_still(old @afloat, @afloat) and identical(@ledger, old @ledger)
+  claim result.lifted_at == @heat_lost
 
   crystals = @cluster_of(id)
   @afloat.retain((other, _) => not crystals.has(other))
@@ -120,6 +147,10 @@ pub fn Pot.newest_steps(self) -> List<Step> {
 // Moves on by one tick, and returns what became of each site that asked for metal.
 pub fn Pot.tick(edit self) -> List<Answer> {
   claim is_in_order(result) and has_gained(old @ledger.crystals, @ledger.crystals, result)
+  claim every id, crystal in old @ledger.crystals {
+    @afloat.has(id) or @ledger.crystals[id].steps == crystal.steps
+  }
+
   claim @heat_lost > old @heat_lost
   claim have_only_grown(old @ledger.crystals, @ledger.crystals, @heat_lost)
   claim has_only_locked(old @afloat, @afloat)
@@ -170,10 +201,13 @@ data Asker { hopper: Int, planned: Site }
 fn Pot.gather_requests(edit self) -> Map<Request, Asker> {
   claim has_only_locked(old @afloat, @afloat)
   claim identical(@ledger, old @ledger) and @heat_lost == old @heat_lost
+  claim every request, _ in result { @afloat.has(request.crystal) }
 
   var askers = Map<Request, Asker>()
   for index in 0..@hoppers.size {
     invariant has_only_locked(old @afloat, @afloat)
+
+    invariant every request, _ in askers { (old @afloat).has(request.crystal) }
 
     id = @hoppers[index].crystal
     placement = @floating(id).placement
@@ -181,9 +215,11 @@ fn Pot.gather_requests(edit self) -> Map<Request, Asker> {
     for site in @hoppers[index].hungry_sites(@cooling, edit @rng) {
       invariant has_only_locked(old @afloat, @afloat)
 
+      invariant every request, _ in askers { (old @afloat).has(request.crystal) }
+
       if @territory.owner_under(placement, site.footprint) is some(owner) and owner.crystal != id {
         @hoppers[index].cross_off(site)
-        if is_in_contact(site, @ledger.crystal(id), owner) { lock(edit @afloat, id, owner.crystal) }
+        if is_in_contact(site, @ledger.crystal(id), owner) { @lock(id, owner.crystal) }
       } else {
         request = Request { crystal: id, site: @trimmed(site, id) }
         askers[request] = Asker { hopper: index, planned: site }
@@ -197,6 +233,9 @@ fn Pot.gather_requests(edit self) -> Map<Request, Asker> {
 // A strip of face spans its whole hollow, so it could run right through a neighbor that stands
 // there.
 fn Pot.trimmed(self, site: Site, id: CrystalId) -> Site {
+  claim result.facing == site.facing and site.footprint.holds(result.footprint)
+  claim site.facing.part() == :face or result == site
+
   if site.facing.part() != :face { return site }
   Site { ..site, footprint: @territory.trim(@floating(id).placement, site.footprint, id) }
 }
@@ -208,10 +247,19 @@ fn is_in_contact(site: Site, crystal: Crystal, neighbor: Owner) -> Bool {
     and crystal.level_under(site.footprint) is not none
 }
 
+fn Pot.lock(edit self, one: CrystalId, other: CrystalId) {
+  claim has_only_locked(old @afloat, @afloat)
+  claim identical(self, Pot { ..old self, afloat: @afloat })
+
+  locking.lock(edit @afloat, one, other)
+  proof stays_fully_locked(old @afloat, @ledger, @afloat, @ledger)
+}
+
 fn Pot.serve(edit self, requests: [Request]) -> List<Answer> {
   claim is_in_order(result) and has_gained(old @ledger.crystals, @ledger.crystals, result)
   claim have_only_grown(old @ledger.crystals, @ledger.crystals, @heat_lost)
   claim has_only_locked(old @afloat, @afloat) and @heat_lost == old @heat_lost
+  claim every answer in result { requests.has(answer.request) }
 
   melt_before = @ledger.melt
   flow = max(melt_before / flow_divisor, least_flow)

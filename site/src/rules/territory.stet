@@ -67,6 +67,8 @@ pub fn Territory.owner_under(self, placement: Placement, footprint: Rect) -> Own
 
 // The stretch of a long strip, around its middle, that stops one cell into any other crystal.
 pub fn Territory.trim(self, placement: Placement, strip: Rect, crystal: CrystalId) -> Rect {
+  claim strip.holds(result)
+
   var trimmed = strip
   ends = if strip.width() > strip.height() { [Side.west, :east] } else { [Side.north, :south] }
   for end in ends {
