@@ -5,6 +5,7 @@ import ./rules/cooling { ticks_per_second }
 import ./rules/crystal { seed_metal }
 import ./rules/gauge { Gauge }
 import ./rules/ledger { CrystalId, total_metal }
+import ./rules/locking { are_locked }
 import ./rules/pot { Pot }
 import ./rules/shelf { Shelf, Slot }
 import ./scene/exhibit { Exhibit }
@@ -33,6 +34,27 @@ pub type World {
   attendant: Attendant,
   unspent: F32 = 0,
 }
+  // The ledger's crystals are just those in the pot and on the shelf, and none is in two places.
+  claim every id: CrystalId {
+    @pot.ledger.crystals.has(id)
+      == (@pot.afloat.has(id) or any slot: Slot { @shelf.holds(slot, id) })
+  }
+  claim every id: CrystalId {
+    every slot: Slot {
+      if @shelf.holds(slot, id) {
+        not @pot.afloat.has(id)
+          and every other: Slot { other == slot or not @shelf.holds(other, id) }
+      }
+    }
+  }
+
+// The slot has the specimen that it had before, with the same steps in each of its crystals.
+spec fn World.has_spared(self, slot: Slot, before: World) -> Bool {
+  @shelf.slots[slot] == before.shelf.slots[slot]
+    and every id, crystal in before.pot.ledger.crystals {
+      if before.shelf.holds(slot, id) { @pot.ledger.crystals.get(id)?.steps == crystal.steps }
+    }
+}
 
 pub fn World.new(seed: Int) -> World { World { pot: Pot(seed), attendant: Attendant(seed + 1) } }
 
@@ -59,6 +81,22 @@ pub type Refusal = no_room | no_metal | shelf_is_kept
 
 // Does a chore for a person or for the attendant, or says why it can't be done.
 pub fn World.perform(edit self, chore: Chore) -> Refusal? {
+  claim every slot: Slot {
+    if (old @shelf).is_kept(slot) and chore != :remelt(slot) { @has_spared(slot, old self) }
+  }
+
+  // A lift is only refused by a shelf of kept specimens. Otherwise the whole cluster is shelved.
+  claim if chore is :lift(id) {
+    match (old @shelf).next_slot() {
+      none => result == :shelf_is_kept and identical(self, old self)
+      some(slot) => result is none
+        and @shelf.slots[slot]?.lifted_at == @pot.heat_lost
+        and every other: CrystalId {
+          @shelf.holds(slot, other) == are_locked(old @pot.afloat, id, other)
+        }
+    }
+  }
+
   match chore {
     :seed(at) => return @drop_seed(at)
     :cool(cooling) => @pot.cooling = cooling
@@ -70,6 +108,8 @@ pub fn World.perform(edit self, chore: Chore) -> Refusal? {
 }
 
 fn World.drop_seed(edit self, at: Vec2) -> Refusal? {
+  claim every slot: Slot { @has_spared(slot, old self) }
+
   if @pot.drop_seed(at) is none {
     return if @pot.ledger.melt < seed_metal { :no_metal } else { :no_room }
   }
@@ -80,16 +120,25 @@ fn World.drop_seed(edit self, at: Vec2) -> Refusal? {
 }
 
 fn World.lift(edit self, id: CrystalId, slot: Slot) {
+  claim every other: Slot { other == slot or @has_spared(other, old self) }
+  claim @shelf.slots[slot]?.lifted_at == @pot.heat_lost
+  claim every other: CrystalId {
+    @shelf.holds(slot, other) == are_locked(old @pot.afloat, id, other)
+  }
+
   @remelt(slot)
   specimen = @pot.lift(id)
+  @shelf.put(slot, specimen)
   slabs = @slabs_of(specimen.crystals)
   @models.retain((other, _) => not specimen.crystals.has(other))
   @ripples.start(slabs[0].placement.origin, 1.2)
   @exhibits.push(Exhibit(specimen, slot, slabs))
-  @shelf.put(slot, specimen)
 }
 
 fn World.remelt(edit self, slot: Slot) {
+  claim every other: Slot { other == slot or @has_spared(other, old self) }
+  claim @shelf.slots[slot] is none and identical(@pot.afloat, old @pot.afloat)
+
   specimen = @shelf.remove(slot) else return
   @pot.remelt(specimen)
   if @inspected == slot { @inspected = none }
@@ -99,12 +148,26 @@ pub fn World.inspect(edit self, slot: Slot?) { @inspected = slot }
 
 pub fn World.set_kept(edit self, slot: Slot, is_kept: Bool) { @shelf.set_kept(slot, is_kept) }
 
+// The attendant has no business with a specimen that's kept, or with any while one is being looked
+// at or a person has the pot.
+spec fn World.is_safe(self, slot: Slot) -> Bool {
+  @shelf.is_kept(slot) or @inspected is not none or not @is_attended
+}
+
 pub fn World.advance(edit self, seconds: F32) {
+  claim every slot: Slot {
+    if (old self).is_safe(slot) { @has_spared(slot, old self) }
+  }
+
   @time += seconds
   @flame += (1 - F32(@pot.cooling) / 100 - @flame) * min(seconds * 3, 1)
   @fullness += (F32(@pot.ledger.melt) / total_metal - @fullness) * min(seconds, 1)
   @unspent += seconds
   while @unspent >= tick_seconds {
+    invariant every slot: Slot {
+      if (old self).is_safe(slot) { @is_safe(slot) and @has_spared(slot, old self) }
+    }
+
     @unspent -= tick_seconds
     @tick()
   }
@@ -114,6 +177,10 @@ pub fn World.advance(edit self, seconds: F32) {
 }
 
 fn World.tick(edit self) {
+  claim every slot: Slot {
+    if (old self).is_safe(slot) { @is_safe(slot) and @has_spared(slot, old self) }
+  }
+
   answers = @pot.tick()
   @gauge.record_tick(answers, @pot.newest_steps())
   @update_models()

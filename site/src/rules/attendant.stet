@@ -30,6 +30,8 @@ pub fn Attendant.new(seed: Int) -> Attendant { Attendant { rng: random.new(seed)
 
 // Call this once in each tick.
 pub fn Attendant.next_chore(edit self, pot: Pot, shelf: Shelf) -> Chore? {
+  claim if result is some(:remelt(slot)) { not shelf.is_kept(slot) }
+
   @ticks += 1
   rate = schedule[@ticks / ticks_per_rate % schedule.size]
   if pot.cooling < rate { return :cool(pot.cooling + 1) }
@@ -65,6 +67,8 @@ fn is_ripe(pot: Pot, id: CrystalId) -> Bool {
 }
 
 fn heaviest_spare(pot: Pot, shelf: Shelf) -> Slot? {
+  claim if result is some(slot) { not shelf.is_kept(slot) }
+
   var spares = List<(Int, Slot)>()
   for slot in 0..slot_count {
     if shelf.slots[slot] is some(specimen) and not specimen.is_kept {

@@ -13,6 +13,12 @@ pub type Shelf { pub readonly slots: List<Specimen?> } where slots.size == slot_
 
 pub fn Shelf.new() -> Shelf { Shelf { slots: List.filled(slot_count, none) } }
 
+pub spec fn Shelf.is_kept(self, slot: Slot) -> Bool { @slots[slot]?.is_kept == true }
+
+pub spec fn Shelf.holds(self, slot: Slot, id: CrystalId) -> Bool {
+  @slots[slot] is some(specimen) and specimen.crystals.has(id)
+}
+
 // Where the next specimen should go: in an empty slot, or else in place of the oldest one that
 // nobody has asked to keep.
 pub fn Shelf.next_slot(self) -> Slot? {
