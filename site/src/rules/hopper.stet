@@ -17,7 +17,7 @@ const crown_tread = 7
 const crown_rim = 2
 
 // `outline`, `treads` and `top` describe the last terrace that was planned. `rims` and `floors` are
-// what has yet to freeze, from the lowest up.
+// what has yet to freeze, from the lowest up. `starved` has the sites that are waiting for metal.
 pub type Hopper {
   pub readonly crystal: CrystalId,
   habit: Habit,
@@ -26,6 +26,7 @@ pub type Hopper {
   treads: Treads = Treads { cells: [1; 4] },
   rims: List<Run> = [],
   floors: List<Run> = [],
+  starved: List<Site> = [],
   stage: Stage = :flaring,
   ticks_to_wait: Int = 6,
 }
@@ -126,7 +127,8 @@ pub fn Hopper.buds(
   buds
 }
 
-// The sites that ask for metal in this tick.
+// The sites that ask for metal in this tick. One that has gone short asks in every tick, or a
+// lesser part could take the metal that was piling up for it.
 pub fn Hopper.hungry_sites(self, cooling: Cooling, edit rng: Rng) -> List<Site> {
   var ready = List<Site>()
   for at, run in @rims {
@@ -137,7 +139,7 @@ pub fn Hopper.hungry_sites(self, cooling: Cooling, edit rng: Rng) -> List<Site> 
     ready.push(@floors[0].next_site())
   }
 
-  ready.filter(site => rng.below(100) < appetite(site.facing.part(), cooling))
+  ready.filter(site => rng.below(100) < appetite(site.facing.part(), cooling) or @starved.has(site))
 }
 
 // A site waits for the runs that are to lie beneath it or beside it.
@@ -146,8 +148,13 @@ fn must_wait(site: Site, earlier: [Run]) -> Bool {
   earlier.any(run => run.rest.top <= site.top and run.rest.footprint.overlaps(surroundings))
 }
 
+pub fn Hopper.keep_asking(edit self, site: Site) {
+  if not @starved.has(site) { @starved.push(site) }
+}
+
 // Moves on from a site that has frozen, or that never can.
 pub fn Hopper.cross_off(edit self, site: Site) {
+  @starved.retain(other => other != site)
   edit runs = if site.facing.part() == :face { @floors } else { @rims }
   at = runs.find_where(run => run.next_site() == site) else panic("the site wasn't asked for")
   runs[at].advance()

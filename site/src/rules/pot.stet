@@ -162,7 +162,12 @@ pub fn Pot.tick(edit self) -> List<Answer> {
   for answer in answers {
     (id, site) = (answer.request.crystal, answer.request.site)
     asker = askers.get(answer.request) else panic("the ledger only answers what was asked")
-    if answer.outcome != :starved { @hoppers[asker.hopper].cross_off(asker.planned) }
+    if answer.outcome == :starved {
+      @hoppers[asker.hopper].keep_asking(asker.planned)
+    } else {
+      @hoppers[asker.hopper].cross_off(asker.planned)
+    }
+
     if answer.outcome == :frozen {
       @territory.occupy(@floating(id).placement, site.footprint, Owner {
         crystal: id,

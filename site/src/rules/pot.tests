@@ -93,6 +93,32 @@ test "a crowded pot that cools fast runs short, and its corners fare best" {
   expect fed[0] > fed[1] > fed[2]
 }
 
+test "a site that goes short isn't overtaken by a lesser part in the next tick either" {
+  var pot = Pot(each(0..3))
+  pot.cooling = each(50, 70, 100)
+  for k in 0..9 {
+    _ = sow(edit pot, F32(k % 3 - 1) * 100, F32(k / 3 - 1) * 100)
+  }
+
+  var waiting = List<Request>(), waits = 0, overtaken = 0
+  for _ in 0..300 {
+    answers = pot.tick()
+    settled = answers.filter(it => it.outcome != :starved).map(it => it.request)
+    last_fed = answers.filter(it => it.outcome == :frozen).map(it => it.request.part().rank).max()
+    overtaken += waiting.count(it => not settled.has(it) and it.part().rank < (last_fed else 0))
+    waits += waiting.count(it => it.part() != :face)
+    waiting = answers.filter(it => it.outcome == :starved).map(it => it.request)
+
+    // A site that a neighbor has reached is given up, so it's no longer waiting.
+    waiting.retain(it => {
+      owner = pot.territory.owner_under(pot.floating(it.crystal).placement, it.site.footprint)
+      owner is none or owner?.crystal == it.crystal
+    })
+  }
+
+  expect waits > 0 and overtaken == 0
+}
+
 test "neighbors lock into one cluster, and a far crystal stays apart" {
   var pot = Pot(2)
   chain = [sow(edit pot, -90, -25), sow(edit pot, -90, 0), sow(edit pot, -90, 25)]
@@ -165,6 +191,15 @@ test "a crystal that starts by the wall stays inside the pot" {
     expect pot.floating(id).placement
       .corners_of(step.site.footprint)
       .all(it => it.length() < pot_radius)
+  }
+}
+
+test "a crowd by the wall stays inside the pot, however it's cooled" (seed: u16) {
+  pot = crowded_pot(seed)
+  for id, floating in pot.afloat {
+    for step in pot.ledger.crystal(id).steps {
+      expect floating.placement.corners_of(step.site.footprint).all(it => it.length() < pot_radius)
+    }
   }
 }
 
