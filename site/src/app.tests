@@ -47,6 +47,32 @@ test "a browser with no GPU is told why there's no picture" {
   expect open_tab("/").is_visible("This page needs WebGPU.")
 }
 
+test "starting afresh melts nothing unless it's confirmed" {
+  tab = open_tab("/")
+  (plates, balance) = (tab.texts(css(".plate")), grams(tab))
+  expect plates.size == 4
+  tab.click("Start afresh")
+  tab.click("Cancel")
+  expect tab.texts(css(".plate")) == plates and grams(tab) == balance
+
+  tab.click("Start afresh")
+  tab.click("Melt everything")
+  expect tab.count(css(".plate")) == 0 and grams(tab) == [15_000, 0, 15_000]
+}
+
+test "a specimen that's kept from its card outlasts a shelf full of new ones" {
+  tab = open_tab("/")
+  plates = tab.texts(css(".plate"))
+  tab.click(plates[1])
+  tab.click("Keep")
+  for _ in 0..14 {
+    tab.click("Drop a seed")
+    tab.click("Lift")
+  }
+
+  expect tab.texts(css(".plate")).filter(plate => plates.has(plate)) == [plates[1]]
+}
+
 test "the melt mirrors the lamp, and flames ring the crucible" {
   set_time_limit(40m)
   tab = open_empty_pot()

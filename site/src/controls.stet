@@ -2,7 +2,6 @@
 import icons { Icon }
 import ./rules/cooling { Cooling }
 import ./rules/lattice { Part }
-import ./rules/ledger { units_per_gram }
 import ./session
 
 table describe(cooling: Cooling) -> Str {
@@ -84,12 +83,9 @@ view Share(part: Part) {
   </li>
 }
 
-// The crystals are weighed, and not worked out from the melt. One figure is rounded up and the
-// other down, so that the grams add up as exactly as the units do.
 view Balance() {
-  live molten = session.world.pot.ledger.melt / units_per_gram
-  live frozen = session.world.pot.ledger.weigh(session.world.pot.ledger.crystals.keys())
-    .ceil_div(units_per_gram)
+  live molten = session.world.pot.ledger.grams().0
+  live frozen = session.world.pot.ledger.grams().1
 
   <dl class="balance">
     <dt>"Melt"</dt><dd>"{@molten.with_commas()} g"</dd>

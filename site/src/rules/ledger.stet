@@ -25,6 +25,17 @@ pub fn Ledger.crystal(self, id: CrystalId) -> read Crystal {
 
 pub fn Ledger.weigh(self, ids: [CrystalId]) -> Int { ids.sum(id => @crystal(id).metal) }
 
+// The grams in the melt, and in the crystals. The crystals are weighed, and not worked out from the
+// melt. One figure is rounded down and the other up, so that they add up as exactly as the units
+// do.
+pub fn Ledger.grams(self) -> (Int, Int) {
+  claim result.0 + result.1 == 15_000
+  claim 0 <= @melt - result.0 * units_per_gram < units_per_gram
+
+  frozen = @crystals.map((_, crystal) => crystal.metal).sum()
+  (@melt / units_per_gram, frozen.ceil_div(units_per_gram))
+}
+
 // Starts a crystal. Even its seed is made of the pot's own metal.
 pub fn Ledger.seed(edit self, now: Int) -> CrystalId? {
   claim (result is none) == (old @melt < seed_metal)
