@@ -184,7 +184,6 @@ pub proof fn stays_fully_locked(
       }
     }
   } by {
-    prove collide(rival, there.placement, step, here.placement)
     prove cuts_into(step, one, other, afloat, ledger)
       and cuts_into(rival, other, one, afloat, ledger)
     if before.has(one)

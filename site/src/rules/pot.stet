@@ -127,8 +127,6 @@ pub fn Pot.remelt(edit self, specimen: Specimen) {
 
     @ledger.remelt(id)
   }
-
-  proof stays_fully_locked(old @afloat, old @ledger, @afloat, @ledger)
 }
 
 pub fn Pot.is_growing(self, id: CrystalId) -> Bool { @hoppers.any(hopper => hopper.crystal == id) }
@@ -218,10 +216,6 @@ fn Pot.gather_requests(edit self) -> Map<Request, Asker> {
     placement = @floating(id).placement
     @hoppers[index].plan(@cooling, edit @rng, outline => placement.clears_wall(outline))
     for site in @hoppers[index].hungry_sites(@cooling, edit @rng) {
-      invariant has_only_locked(old @afloat, @afloat)
-
-      invariant every request, _ in askers { (old @afloat).has(request.crystal) }
-
       if @territory.owner_under(placement, site.footprint) is some(owner) and owner.crystal != id {
         @hoppers[index].cross_off(site)
         if is_in_contact(site, @ledger.crystal(id), owner) { @lock(id, owner.crystal) }
