@@ -17,7 +17,7 @@ const crown_tread = 7
 const crown_rim = 2
 
 // `outline`, `treads` and `top` describe the last terrace that was planned. `rims` and `floors` are
-// what has yet to freeze, from the lowest up. `starved` has the sites that are waiting for metal.
+// what has yet to freeze, from the lowest up. `starved` has the sites that went short just now.
 pub type Hopper {
   pub readonly crystal: CrystalId,
   habit: Habit,
@@ -129,7 +129,7 @@ pub fn Hopper.buds(
 
 // The sites that ask for metal in this tick. One that has gone short asks in every tick, or a
 // lesser part could take the metal that was piling up for it.
-pub fn Hopper.hungry_sites(self, cooling: Cooling, edit rng: Rng) -> List<Site> {
+pub fn Hopper.hungry_sites(edit self, cooling: Cooling, edit rng: Rng) -> List<Site> {
   var ready = List<Site>()
   for at, run in @rims {
     if not must_wait(run.next_site(), @rims[..at]) { ready.push(run.next_site()) }
@@ -139,7 +139,8 @@ pub fn Hopper.hungry_sites(self, cooling: Cooling, edit rng: Rng) -> List<Site> 
     ready.push(@floors[0].next_site())
   }
 
-  ready.filter(site => rng.below(100) < appetite(site.facing.part(), cooling) or @starved.has(site))
+  starved = replace(edit @starved, [])
+  ready.filter(site => rng.below(100) < appetite(site.facing.part(), cooling) or starved.has(site))
 }
 
 // A site waits for the runs that are to lie beneath it or beside it.
@@ -148,13 +149,10 @@ fn must_wait(site: Site, earlier: [Run]) -> Bool {
   earlier.any(run => run.rest.top <= site.top and run.rest.footprint.overlaps(surroundings))
 }
 
-pub fn Hopper.keep_asking(edit self, site: Site) {
-  if not @starved.has(site) { @starved.push(site) }
-}
+pub fn Hopper.keep_asking(edit self, site: Site) { @starved.push(site) }
 
 // Moves on from a site that has frozen, or that never can.
 pub fn Hopper.cross_off(edit self, site: Site) {
-  @starved.retain(other => other != site)
   edit runs = if site.facing.part() == :face { @floors } else { @rims }
   at = runs.find_where(run => run.next_site() == site) else panic("the site wasn't asked for")
   runs[at].advance()

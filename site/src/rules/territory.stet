@@ -17,6 +17,10 @@ pub data Placement { origin: Vec2, axis: Vec2 }
 
 pub fn Placement.locate(self, point: Vec2) -> Vec2 { @origin + point.rotate(@axis) }
 
+fn Placement.middle_of(self, rect: Rect) -> Vec2 {
+  @locate(vec2(F32(rect.left + rect.right), F32(rect.top + rect.bottom)) / 2)
+}
+
 pub fn Placement.corners_of(self, rect: Rect) -> List<Vec2> {
   [
     (rect.left, rect.top),
@@ -28,9 +32,12 @@ pub fn Placement.corners_of(self, rect: Rect) -> List<Vec2> {
 
 // The smallest rectangle of this lattice's cells that holds a rectangle of another lattice.
 pub fn Placement.bounds_of(self, rect: Rect, other: Placement) -> Rect {
-  corners = other.corners_of(rect).map(it => (it - @origin).rotate(@axis * vec2(1, -1)))
-  var low = corners[0], high = corners[0]
-  for corner in corners { (low, high) = (low.min(corner), high.max(corner)) }
+  back = @axis * vec2(1, -1)
+  middle = (other.middle_of(rect) - @origin).rotate(back)
+  turn = other.axis.rotate(back).abs()
+  (width, height) = (F32(rect.width()), F32(rect.height()))
+  reach = vec2(turn.x * width + turn.y * height, turn.y * width + turn.x * height) / 2
+  (low, high) = (middle - reach, middle + reach)
   Rect {
     left: low.x.floor().to_int_clamped(),
     top: low.y.floor().to_int_clamped(),
@@ -61,8 +68,7 @@ pub fn Territory.owner_at(self, point: Vec2) -> Owner? { @owners[cell_at(point)]
 // Only the middle of a footprint counts, so a step can bite a little way into its neighbor. That is
 // what locks them together.
 pub fn Territory.owner_under(self, placement: Placement, footprint: Rect) -> Owner? {
-  middle = vec2(F32(footprint.left + footprint.right), F32(footprint.top + footprint.bottom)) / 2
-  @owner_at(placement.locate(middle))
+  @owner_at(placement.middle_of(footprint))
 }
 
 // The stretch of a long strip, around its middle, that stops one cell into any other crystal.
@@ -72,9 +78,10 @@ pub fn Territory.trim(self, placement: Placement, strip: Rect, crystal: CrystalI
   var trimmed = strip
   ends = if strip.width() > strip.height() { [Side.west, :east] } else { [Side.north, :south] }
   for end in ends {
+    tip = placement.middle_of(strip.strip(end, 1))
+    outward = vec2(F32(end.x), F32(end.y)).rotate(placement.axis)
     for beyond in reverse 1..strip.depth_from(end) / 2 {
-      slice = strip.pushed(end, -beyond).strip(end, 1)
-      if @owner_under(placement, slice) is some(owner) and owner.crystal != crystal {
+      if @owner_at(tip - outward * F32(beyond)) is some(owner) and owner.crystal != crystal {
         trimmed = trimmed.pushed(end, -beyond)
         break
       }
