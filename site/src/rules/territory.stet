@@ -18,7 +18,7 @@ pub data Placement { origin: Vec2, axis: Vec2 }
 pub fn Placement.locate(self, point: Vec2) -> Vec2 { @origin + point.rotate(@axis) }
 
 fn Placement.middle_of(self, rect: Rect) -> Vec2 {
-  @locate(vec2(F32(rect.left + rect.right), F32(rect.top + rect.bottom)) / 2)
+  @locate(vec2(F32(rect.left) + F32(rect.right), F32(rect.top) + F32(rect.bottom)) / 2)
 }
 
 pub fn Placement.corners_of(self, rect: Rect) -> List<Vec2> {
@@ -32,10 +32,13 @@ pub fn Placement.corners_of(self, rect: Rect) -> List<Vec2> {
 
 // The smallest rectangle of this lattice's cells that holds a rectangle of another lattice.
 pub fn Placement.bounds_of(self, rect: Rect, other: Placement) -> Rect {
+  // The claims about locking call this, so it has to have an answer for any rectangle.
+  claim never panics
+
   back = @axis * vec2(1, -1)
   middle = (other.middle_of(rect) - @origin).rotate(back)
   turn = other.axis.rotate(back).abs()
-  (width, height) = (F32(rect.width()), F32(rect.height()))
+  (width, height) = (F32(rect.right) - F32(rect.left), F32(rect.bottom) - F32(rect.top))
   reach = vec2(turn.x * width + turn.y * height, turn.y * width + turn.x * height) / 2
   (low, high) = (middle - reach, middle + reach)
   Rect {
