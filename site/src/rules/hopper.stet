@@ -127,9 +127,8 @@ pub fn Hopper.buds(
   buds
 }
 
-// The sites that ask for metal in this tick. One that has gone short asks in every tick, or a
-// lesser part could take the metal that was piling up for it.
-pub fn Hopper.hungry_sites(edit self, cooling: Cooling, edit rng: Rng) -> List<Site> {
+// The sites that have nothing to wait for but metal.
+pub fn Hopper.ready_sites(self, cooling: Cooling) -> List<Site> {
   var ready = List<Site>()
   for at, run in @rims {
     if not must_wait(run.next_site(), @rims[..at]) { ready.push(run.next_site()) }
@@ -139,6 +138,13 @@ pub fn Hopper.hungry_sites(edit self, cooling: Cooling, edit rng: Rng) -> List<S
     ready.push(@floors[0].next_site())
   }
 
+  ready
+}
+
+// The sites that ask for metal in this tick. One that has gone short asks in every tick, or a
+// lesser part could take the metal that was piling up for it.
+pub fn Hopper.hungry_sites(edit self, cooling: Cooling, edit rng: Rng) -> List<Site> {
+  ready = @ready_sites(cooling)
   starved = replace(edit @starved, [])
   ready.filter(site => rng.below(100) < appetite(site.facing.part(), cooling) or starved.has(site))
 }

@@ -119,6 +119,37 @@ test "a site that goes short isn't overtaken by a lesser part in the next tick e
   expect waits > 0 and overtaken == 0
 }
 
+fn ready_in(pot: Pot) -> List<Request> {
+  pot.hoppers.flat_map(hopper => hopper.ready_sites(pot.cooling)
+    .map(site => Request { crystal: hopper.crystal, site }))
+}
+
+// Runs a tick. If metal ran short in it, this counts the sites that were ready all through it,
+// while a lesser part was fed.
+fn passed_over(edit pot: Pot) -> Int? {
+  ready = ready_in(pot)
+  answers = pot.tick()
+  if not answers.any(it => it.outcome == :starved) { return none }
+  last_fed = answers.filter(it => it.outcome == :frozen).map(it => it.request.part().rank).max()
+  settled = answers.filter(it => it.outcome != :starved).map(it => it.request)
+  ready_in(pot)
+    .count(it => ready.has(it) and not settled.has(it) and it.part().rank < (last_fed else 0))
+}
+
+test "a corner that's ready isn't passed over while edges use up a fast pot's metal" {
+  var pot = Pot(0), counts = List<Int>()
+  pot.cooling = 70
+  for k in 0..16 {
+    _ = sow(edit pot, F32(k % 4) * 65 - 97, F32(k / 4) * 65 - 97)
+  }
+
+  for _ in 0..300 {
+    if passed_over(edit pot) is some(count) { counts.push(count) }
+  }
+
+  expect counts.size > 50 and counts.sum() == 0
+}
+
 test "neighbors lock into one cluster, and a far crystal stays apart" {
   var pot = Pot(2)
   chain = [sow(edit pot, -90, -25), sow(edit pot, -90, 0), sow(edit pot, -90, 25)]
