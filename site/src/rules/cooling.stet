@@ -7,6 +7,8 @@ pub const ticks_per_second = 20
 
 pub type Cooling = Int where 0 <= it <= 100
 
+pub fn is_fast(cooling: Cooling) -> Bool { cooling >= 50 }
+
 // Goes from `slow` to `fast` as the cooling goes from 0 to 100.
 fn between(slow: Int, fast: Int, cooling: Cooling) -> Int { slow + (fast - slow) * cooling / 100 }
 
@@ -31,6 +33,6 @@ pub fn tread_tenths(cooling: Cooling) -> Int { between(55, 26, cooling) }
 pub fn budding(cooling: Cooling) -> Int { between(-15, 80, cooling) }
 
 // Only hurried growth keeps a flaw alive. Otherwise the next terrace closes over it.
-pub fn sustains_spirals(cooling: Cooling) -> Bool { cooling >= 50 }
+pub fn sustains_spirals(cooling: Cooling) -> Bool { is_fast(cooling) }
 
 pub fn fills_any_hollow(cooling: Cooling) -> Bool { cooling < 20 }

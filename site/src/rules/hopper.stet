@@ -1,7 +1,7 @@
 // A hopper is one staircase of a crystal: terraces that climb outward from a single point. It only
 // proposes where metal might freeze next. The ledger decides whether it does.
 import random { Rng }
-import ./cooling { Cooling, appetite, budding, fills_any_hollow, lead, ticks_per_terrace }
+import ./cooling { Cooling, appetite, budding, fills_any_hollow, is_fast, lead, ticks_per_terrace }
 import ./crystal { Site, riser }
 import ./habit { Habit }
 import ./lattice { Rect, Side }
@@ -144,6 +144,11 @@ pub fn Hopper.ready_sites(self, cooling: Cooling) -> List<Site> {
 // The sites that ask for metal in this tick. One that has gone short asks in every tick, or a
 // lesser part could take the metal that was piling up for it.
 pub fn Hopper.hungry_sites(edit self, cooling: Cooling, edit rng: Rng) -> List<Site> {
+  // The ledger can only put a corner or an edge first if it has asked.
+  claim every site in old @ready_sites(cooling) {
+    if is_fast(cooling) and site.facing.part() != :face { result.has(site) }
+  }
+
   ready = @ready_sites(cooling)
   starved = replace(edit @starved, [])
   ready.filter(site => rng.below(100) < appetite(site.facing.part(), cooling) or starved.has(site))

@@ -150,6 +150,23 @@ test "a corner that's ready isn't passed over while edges use up a fast pot's me
   expect counts.size > 50 and counts.sum() == 0
 }
 
+// These are the rates that the page calls fast or quenching.
+type FastCooling = Int where 50 <= it <= 100
+
+test "at any fast cooling, no site that's ready is passed over in a shortage" (
+  seed: u16,
+  rates: [FastCooling; 2],
+) {
+  var pot = Pot(seed), counts = List<Int>()
+  for k in 0..25 { _ = sow(edit pot, F32(k % 5 - 2) * 50, F32(k / 5 - 2) * 50) }
+  for tick in 0..120 {
+    pot.cooling = rates[tick / 60]
+    if passed_over(edit pot) is some(count) { counts.push(count) }
+  }
+
+  expect not counts.is_empty() and counts.sum() == 0
+}
+
 test "neighbors lock into one cluster, and a far crystal stays apart" {
   var pot = Pot(2)
   chain = [sow(edit pot, -90, -25), sow(edit pot, -90, 0), sow(edit pot, -90, 25)]
