@@ -12,9 +12,11 @@ pub fn is_fast(cooling: Cooling) -> Bool { cooling >= 50 }
 // Goes from `slow` to `fast` as the cooling goes from 0 to 100.
 fn between(slow: Int, fast: Int, cooling: Cooling) -> Int { slow + (fast - slow) * cooling / 100 }
 
-// The chance in a hundred that a part asks for metal in any one tick.
+// The chance in a hundred that a part asks for metal in any one tick. Fast cooling leaves nothing
+// to chance for corners and edges, or a lesser part could take their share of a shortage.
 pub fn appetite(part: Part, cooling: Cooling) -> Int {
   match part {
+    :corner | :edge if is_fast(cooling) => 100
     :corner => between(30, 100, cooling)
     :edge => between(45, 100, cooling)
     :face => 2 + 98 * (100 - cooling).pow(4) / 100.pow(4)

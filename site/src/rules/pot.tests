@@ -209,7 +209,7 @@ test "in a crowd, no bite is over 8 cells thick, and all of them come to under 2
 }
 
 test "the crowds whose faces once ran through each other have shallow bites" {
-  expect_shallow_bites(crowded_pot(each(17, 26, 58)))
+  expect_shallow_bites(crowded_pot(each(17, 26, 56, 57, 58)))
 }
 
 fn expect_overlaps_locked(pot: Pot) {
@@ -221,7 +221,7 @@ test "crystals that share any space are locked" (seed: u16) {
 }
 
 test "crystals are locked when one only grazes the other" {
-  expect_overlaps_locked(crowded_pot(each(16, 150, 258, 484, 544)))
+  expect_overlaps_locked(crowded_pot(each(16, 76, 150, 258, 308, 318, 484, 544)))
 }
 
 test "a seed that's dropped against another is locked to it at once" {
@@ -289,7 +289,7 @@ test "turning the cooling down fills a hollow that's already deep" {
 }
 
 test "a young crystal under a tall one's overhang isn't locked until it has climbed" {
-  var pot = Pot(2)
+  var pot = Pot(0)
   tall = sow(edit pot, 0, 0)
   grow_fully(edit pot)
   var x: F32 = 0
