@@ -224,6 +224,21 @@ test "crystals are locked when one only grazes the other" {
   expect_overlaps_locked(crowded_pot(each(16, 76, 150, 258, 308, 318, 484, 544)))
 }
 
+fn expect_meetings_locked(pot: Pot) {
+  solids = Map.of(pot.afloat.keys(), id => (id, Solid(pot, id)))
+  for one, solid in solids {
+    for other, rival in solids {
+      if other < one and solid.air_between(rival) is some(levels) and levels < 5 * riser {
+        expect pot.cluster_of(one).has(other)
+      }
+    }
+  }
+}
+
+test "a crystal that lies right on top of its neighbor is locked to it" {
+  expect_meetings_locked(crowded_pot(each(83, 130, 147, 456)))
+}
+
 test "a seed that's dropped against another is locked to it at once" {
   var pot = Pot(each(0..4))
   (first, touching, near) = (sow(edit pot, 0, 0), sow(edit pot, 3.9, 0), sow(edit pot, -5.7, 0))

@@ -49,6 +49,19 @@ pub fn Solid.shared_with(self, other: Solid) -> List<(Int, Int, Int)> {
   units
 }
 
+// The fewest levels of air between the two, wherever one lies over the other.
+pub fn Solid.air_between(self, other: Solid) -> Int? {
+  var gaps = List<Int>()
+  for cell, steps in @columns {
+    rivals = other.columns.get(other.cell_at(@middle_of(cell))) else continue
+    for step in steps {
+      gaps += rivals.map(rival => max(step.base, rival.base) - min(step.site.top, rival.site.top))
+    }
+  }
+
+  gaps.min().map(gap => max(gap, 0))
+}
+
 pub data Overlap { one: CrystalId, other: CrystalId, units: List<(Int, Int, Int)> }
 
 // Each pair of crystals that share any space.
