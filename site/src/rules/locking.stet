@@ -1,7 +1,10 @@
 // Which of the crystals in the pot have locked together into clusters.
-import ./crystal { Crystal, Step }
+import ./crystal { Crystal, Step, riser }
 import ./ledger { CrystalId, Ledger }
 import ./territory { Placement }
+
+// Crystals that share no space still lock, if they meet within this many levels of each other.
+pub const locking_reach = 5 * riser
 
 // Crystals that have locked together share a `cluster`, which is the id of one of them.
 pub data Floating { placement: Placement, cluster: CrystalId }
@@ -81,11 +84,11 @@ fn bites(step: Step, here: Placement, crystal: Crystal, there: Placement) -> Boo
   )
 }
 
-// Two steps share space if they share a level, and neither one's axes can tell them apart.
+// Two steps meet if they're close enough in height, and neither one's axes can tell them apart.
 spec fn collide(step: Step, here: Placement, rival: Step, there: Placement) -> Bool {
   opaque
-  step.base < rival.site.top
-    and rival.base < step.site.top
+  step.base < rival.site.top + locking_reach
+    and rival.base < step.site.top + locking_reach
     and there.bounds_of(step.site.footprint, here).overlaps(rival.site.footprint)
     and here.bounds_of(rival.site.footprint, there).overlaps(step.site.footprint)
 }
@@ -123,7 +126,7 @@ pub spec fn is_locked_from(first: Int, id: CrystalId, afloat: Afloat, ledger: Le
   }
 }
 
-// Any two crystals that share space are in one cluster.
+// Any two crystals that meet are in one cluster.
 pub spec fn is_fully_locked(afloat: Afloat, ledger: Ledger) -> Bool {
   opaque
   every id, _ in afloat { is_locked_from(0, id, afloat, ledger) }

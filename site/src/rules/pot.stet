@@ -9,7 +9,7 @@ import ./hopper { Hopper }
 import ./ledger { Answer, CrystalId, Ledger, Request, has_gained, have_only_grown, is_in_order }
 import ./locking {
   Afloat, Floating, are_locked, has_only_locked, is_fully_locked, is_locked_from, lie_still,
-  lock_bitten, stays_fully_locked,
+  lock_bitten, locking_reach, stays_fully_locked,
 }
 import ./shelf { Specimen }
 import ./territory { Owner, Placement, Territory }
@@ -18,9 +18,6 @@ import ./territory { Owner, Placement, Territory }
 // many grow quickly, and sooner when the pot is low.
 const flow_divisor = 2400
 const least_flow = 60
-
-// Crystals that share no space still lock, if they meet within this many levels of each other.
-const locking_reach = 5 * riser
 
 // `heat_lost` is the pot's clock, which runs faster as the cooling does. `backlog` is metal that
 // has flowed to the crystals and not yet frozen. It only piles up while a site is waiting for more.

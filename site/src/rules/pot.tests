@@ -239,6 +239,10 @@ test "a crystal that lies right on top of its neighbor is locked to it" {
   expect_meetings_locked(crowded_pot(each(83, 130, 147, 456)))
 }
 
+test "crystals are locked wherever one is less than five terraces over the other" (seed: u16) {
+  expect_meetings_locked(crowded_pot(seed))
+}
+
 test "a seed that's dropped against another is locked to it at once" {
   var pot = Pot(each(0..4))
   (first, touching, near) = (sow(edit pot, 0, 0), sow(edit pot, 3.9, 0), sow(edit pot, -5.7, 0))
