@@ -20,8 +20,8 @@ pub fn lock(edit afloat: Afloat, one: CrystalId, other: CrystalId) {
   }
 }
 
-// Locks a crystal to each one that it cuts into, with any step from the `first` on.
-pub fn lock_bitten(edit afloat: Afloat, ledger: Ledger, id: CrystalId, first: Int) {
+// Locks a crystal to each one that it meets, with any step from the `first` on.
+pub fn lock_neighbors(edit afloat: Afloat, ledger: Ledger, id: CrystalId, first: Int) {
   claim has_only_locked(old afloat, afloat)
   claim is_locked_from(first, id, afloat, ledger)
 
@@ -37,55 +37,55 @@ pub fn lock_bitten(edit afloat: Afloat, ledger: Ledger, id: CrystalId, first: In
 fn lock_in(edit afloat: Afloat, ledger: Ledger, id: CrystalId, step: Step) {
   claim has_only_locked(old afloat, afloat) and is_locked_in(step, id, afloat, ledger)
 
-  bitten = newly_bitten(afloat, ledger, id, step)
-  for at, other in bitten {
+  met = newly_met(afloat, ledger, id, step)
+  for at, other in met {
     invariant has_only_locked(old afloat, afloat)
-    invariant every done in 0..at { are_locked(afloat, id, bitten[done]) }
+    invariant every done in 0..at { are_locked(afloat, id, met[done]) }
 
     lock(edit afloat, id, other)
   }
 }
 
-// The crystals of other clusters that a step cuts into.
-fn newly_bitten(afloat: Afloat, ledger: Ledger, id: CrystalId, step: Step) -> List<CrystalId> {
+// The crystals of other clusters that a step meets.
+fn newly_met(afloat: Afloat, ledger: Ledger, id: CrystalId, step: Step) -> List<CrystalId> {
   claim afloat.has(id)
   claim every other: CrystalId {
     result.has(other)
-      == (cuts_into(step, id, other, afloat, ledger) and not are_locked(afloat, id, other))
+      == (runs_into(step, id, other, afloat, ledger) and not are_locked(afloat, id, other))
   }
 
   own = afloat[id]
-  var bitten = List<CrystalId>()
+  var met = List<CrystalId>()
   for other, floating in afloat {
     invariant every it: CrystalId {
-      bitten.has(it)
+      met.has(it)
         == (not _rest.has(it)
-          and cuts_into(step, id, it, afloat, ledger)
+          and runs_into(step, id, it, afloat, ledger)
           and not are_locked(afloat, id, it))
     }
 
     if floating.cluster == own.cluster { continue }
-    if bites(step, own.placement, ledger.crystal(other), floating.placement) { bitten.push(other) }
+    if meets(step, own.placement, ledger.crystal(other), floating.placement) { met.push(other) }
   }
 
-  bitten
+  met
 }
 
-fn bites(step: Step, here: Placement, crystal: Crystal, there: Placement) -> Bool {
-  claim result == any rival in crystal.steps { collide(step, here, rival, there) }
+fn meets(step: Step, here: Placement, crystal: Crystal, there: Placement) -> Bool {
+  claim result == any rival in crystal.steps { steps_meet(step, here, rival, there) }
 
   reach = there.bounds_of(step.site.footprint, here)
   if not reach.overlaps(crystal.bounds) { return false }
   crystal.steps.any(
-    rival => step.base < rival.site.top
-      and rival.base < step.site.top
+    rival => step.base < rival.site.top + locking_reach
+      and rival.base < step.site.top + locking_reach
       and reach.overlaps(rival.site.footprint)
       and here.bounds_of(rival.site.footprint, there).overlaps(step.site.footprint)
   )
 }
 
 // Two steps meet if they're close enough in height, and neither one's axes can tell them apart.
-spec fn collide(step: Step, here: Placement, rival: Step, there: Placement) -> Bool {
+spec fn steps_meet(step: Step, here: Placement, rival: Step, there: Placement) -> Bool {
   opaque
   step.base < rival.site.top + locking_reach
     and rival.base < step.site.top + locking_reach
@@ -97,8 +97,8 @@ pub spec fn are_locked(afloat: Afloat, one: CrystalId, other: CrystalId) -> Bool
   afloat.has(one) and afloat.has(other) and afloat[one].cluster == afloat[other].cluster
 }
 
-// Whether a step of the crystal `id` collides with any step of the `other`.
-spec fn cuts_into(
+// Whether a step of the crystal `id` meets any step of the `other`.
+spec fn runs_into(
   step: Step,
   id: CrystalId,
   other: CrystalId,
@@ -109,14 +109,14 @@ spec fn cuts_into(
     and afloat.has(other)
     and ledger.crystals.has(other)
     and any rival in ledger.crystals[other].steps {
-      collide(step, afloat[id].placement, rival, afloat[other].placement)
+      steps_meet(step, afloat[id].placement, rival, afloat[other].placement)
     }
 }
 
-// The crystal that has this step is locked to each one that the step cuts into.
+// The crystal that has this step is locked to each one that the step meets.
 spec fn is_locked_in(step: Step, id: CrystalId, afloat: Afloat, ledger: Ledger) -> Bool {
   every other, _ in afloat {
-    if cuts_into(step, id, other, afloat, ledger) { are_locked(afloat, id, other) }
+    if runs_into(step, id, other, afloat, ledger) { are_locked(afloat, id, other) }
   }
 }
 
@@ -150,7 +150,7 @@ pub spec fn has_only_locked(before: Afloat, after: Afloat) -> Bool {
     }
 }
 
-// After a change, it's enough to have checked the new steps, since a collision goes both ways.
+// After a change, it's enough to have checked the new steps, since a meeting goes both ways.
 pub proof fn stays_fully_locked(
   before: Afloat,
   ledger_before: Ledger,
@@ -180,22 +180,22 @@ pub proof fn stays_fully_locked(
     every other, there in afloat {
       every at, step in ledger.crystals[one].steps {
         every rival_at, rival in ledger.crystals[other].steps {
-          if collide(step, here.placement, rival, there.placement) {
+          if steps_meet(step, here.placement, rival, there.placement) {
             are_locked(afloat, one, other)
           }
         }
       }
     }
   } by {
-    prove cuts_into(step, one, other, afloat, ledger)
-      and cuts_into(rival, other, one, afloat, ledger)
+    prove runs_into(step, one, other, afloat, ledger)
+      and runs_into(rival, other, one, afloat, ledger)
     if before.has(one)
         and before.has(other)
         and at < ledger_before.crystals[one].steps.size
         and rival_at < ledger_before.crystals[other].steps.size {
       prove step == ledger_before.crystals[one].steps[at]
         and rival == ledger_before.crystals[other].steps[rival_at]
-      prove cuts_into(step, one, other, before, ledger_before)
+      prove runs_into(step, one, other, before, ledger_before)
     }
   }
 }

@@ -9,7 +9,7 @@ import ./hopper { Hopper }
 import ./ledger { Answer, CrystalId, Ledger, Request, has_gained, have_only_grown, is_in_order }
 import ./locking {
   Afloat, Floating, are_locked, has_only_locked, is_fully_locked, is_locked_from, lie_still,
-  lock_bitten, locking_reach, stays_fully_locked,
+  lock_neighbors, locking_reach, stays_fully_locked,
 }
 import ./shelf { Specimen }
 import ./territory { Owner, Placement, Territory }
@@ -61,7 +61,7 @@ pub fn Pot.drop_seed(edit self, at: Vec2) -> CrystalId? {
 
   id = try @ledger.seed(@heat_lost)
   @afloat[id] = Floating { placement, cluster: id }
-  lock_bitten(edit @afloat, @ledger, id, 0)
+  lock_neighbors(edit @afloat, @ledger, id, 0)
   proof stays_fully_locked(old @afloat, old @ledger, @afloat, @ledger)
   @territory.occupy(placement, seed_footprint, Owner { crystal: id, level: riser })
   @hoppers.push(Hopper(id, @ledger.crystal(id).steps[0].site, Habit.random(edit @rng)))
@@ -268,7 +268,7 @@ fn Pot.serve(edit self, requests: [Request]) -> List<Answer> {
       is_locked_from(sizes_before[done].1, sizes_before[done].0, @afloat, @ledger)
     }
 
-    lock_bitten(edit @afloat, @ledger, id, size)
+    lock_neighbors(edit @afloat, @ledger, id, size)
   }
 
   proof stays_fully_locked(old @afloat, old @ledger, @afloat, @ledger)
