@@ -296,6 +296,19 @@ test "a lift takes the whole cluster, stops its growth and clears its place" {
   expect pot.ledger.melt == melt
 }
 
+fn expect_no_seed_on_a_crystal(edit pot: Pot) {
+  for id in pot.afloat.keys() {
+    for place in Solid(pot, id).inland() { expect pot.drop_seed(place) is none }
+  }
+}
+
+test "a crystal still covers the place where its lifted neighbor overlapped it" {
+  var pot = crowded_pot(each(9, 44))
+  _ = pot.lift(0)
+  expect pot.afloat.size > 0
+  expect_no_seed_on_a_crystal(edit pot)
+}
+
 test "turning the cooling down fills a hollow that's already deep" {
   var pot = Pot(each(0..3))
   pot.cooling = 100

@@ -49,6 +49,14 @@ pub fn Solid.shared_with(self, other: Solid) -> List<(Int, Int, Int)> {
   units
 }
 
+// The middles of the cells that it covers, apart from those around its outline.
+pub fn Solid.inland(self) -> List<Vec2> {
+  @columns
+    .keys()
+    .filter(((x, y)) => [-1, 0, 1].all(dx => [-1, 0, 1].all(dy => @columns.has((x + dx, y + dy)))))
+    .map(cell => @middle_of(cell))
+}
+
 // The fewest levels of air between the two, wherever one lies over the other.
 pub fn Solid.air_between(self, other: Solid) -> Int? {
   var gaps = List<Int>()
