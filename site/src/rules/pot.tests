@@ -309,6 +309,18 @@ test "a crystal still covers the place where its lifted neighbor overlapped it" 
   expect_no_seed_on_a_crystal(edit pot)
 }
 
+test "however a crowd is lifted, no seed takes on what's left, and it all clears in the end" (
+  seed: u16,
+) {
+  var pot = crowded_pot(seed)
+  while pot.afloat.size > 0 {
+    expect_no_seed_on_a_crystal(edit pot)
+    _ = pot.lift(pot.afloat.keys()[seed % pot.afloat.size])
+  }
+
+  expect pot.territory == Territory()
+}
+
 test "turning the cooling down fills a hollow that's already deep" {
   var pot = Pot(each(0..3))
   pot.cooling = 100
