@@ -103,9 +103,22 @@ pub fn Pot.lift(edit self, id: CrystalId) -> Specimen {
   @afloat.retain((other, _) => not crystals.has(other))
   proof stays_fully_locked(old @afloat, old @ledger, @afloat, @ledger)
   @hoppers.retain(hopper => not crystals.has(hopper.crystal))
-  @territory.vacate(crystals)
+  @vacate(crystals)
   @lifts += 1
   Specimen { number: @lifts, crystals, lifted_at: @heat_lost }
+}
+
+// A place has only one owner, so those that stay take over wherever they overlapped the leavers.
+fn Pot.vacate(edit self, leavers: [CrystalId]) {
+  claim identical(self, Pot { ..old self, territory: @territory })
+
+  @territory.vacate(leavers)
+  for id, floating in @afloat {
+    for step in @ledger.crystal(id).steps {
+      owner = Owner { crystal: id, level: step.site.top }
+      @territory.occupy(floating.placement, step.site.footprint, owner)
+    }
+  }
 }
 
 pub fn Pot.remelt(edit self, specimen: Specimen) {
