@@ -8,7 +8,6 @@ import ./opening
 import ./pointer { Pointer }
 import ./rules/attendant { Chore, roomy_place }
 import ./rules/shelf { Slot }
-import ./rules/territory { pot_radius }
 import ./world { Refusal, World }
 
 pub var world = opening.open(Random.below(1_000_000))
@@ -31,19 +30,14 @@ fn pixel_of(event: PointerEvent) -> Vec2 {
 pub fn point(event: PointerEvent) { @hover.pixel = pixel_of(event) }
 pub fn stop_pointing() { @hover.pixel = none }
 
-// Touching a crystal lifts it, and touching the melt drops a seed.
 pub fn touch(event: PointerEvent) {
   // A seed should grow up silver, even if the pointer is left where it was dropped.
   stop_pointing()
 
-  pixel = pixel_of(event)
-  place = @world.layout.to_pot(pixel)
   if @world.inspected is not none {
     put_back()
-  } else if @world.crystal_at(pixel) is some(id) {
-    perform(:lift(id))
-  } else if place.length() < pot_radius {
-    perform(:seed(place))
+  } else if @world.chore_at(pixel_of(event)) is some(chore) {
+    perform(chore)
   }
 }
 

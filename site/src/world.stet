@@ -8,6 +8,7 @@ import ./rules/ledger { CrystalId, total_metal }
 import ./rules/locking { are_locked }
 import ./rules/pot { Pot }
 import ./rules/shelf { Shelf, Slot }
+import ./rules/territory { pot_radius }
 import ./scene/exhibit { Exhibit }
 import ./scene/layout { Layout }
 import ./scene/ripples { Ripples }
@@ -75,6 +76,13 @@ pub fn World.crystal_at(self, pixel: Vec2) -> CrystalId? {
   }
 
   found
+}
+
+// Touching a crystal lifts it, and touching the melt drops a seed.
+pub fn World.chore_at(self, pixel: Vec2) -> Chore? {
+  if @crystal_at(pixel) is some(id) { return :lift(id) }
+  place = @layout.to_pot(pixel)
+  if place.length() < pot_radius { :seed(place) } else { none }
 }
 
 pub type Refusal = no_room | no_metal | shelf_is_kept

@@ -174,3 +174,26 @@ test "a specimen is colored by the heat that it had when it was lifted, and stay
   expect skin.heat_lost == 16_000 and skin.exposure == 1
   expect world.exhibits[0].slabs == slabs
 }
+
+fn pixel_of(world: World, place: Vec2) -> Vec2 {
+  world.layout.hearth.center() + place * world.layout.pot_scale()
+}
+
+// Touches a place where no crystal is drawn, and returns how many cells away the seed lands.
+fn sow_by_touch(edit world: World, place: Vec2) -> F32 {
+  before = world.pot.afloat.size
+  chore = world.chore_at(pixel_of(world, place)) else panic("it's in the pot")
+  expect world.perform(chore) is none
+  expect world.pot.afloat.size == before + 1
+  (world.pot.afloat.values()[before].placement.origin - place).length()
+}
+
+test "a touch on the melt that shows beneath a tall crystal drops a seed" {
+  var world = World(2)
+  for move in [Move.cool(100), Move.seed(0, 0)] { make(edit world, move) }
+  world.advance(60)
+
+  var y: F32 = 150
+  while world.crystal_at(pixel_of(world, vec2(0, y - 6))) is none { y -= 1 }
+  expect sow_by_touch(edit world, vec2(0, y)) < 20
+}

@@ -1,0 +1,22 @@
+import shading { vec2 }
+
+// Presses "Drop a seed" every three seconds.
+fn expect_seeds_to_take(seed: Int, cooling: Cooling) {
+  var pot = Pot(seed), rng = random.new(seed)
+  pot.cooling = cooling
+  for _ in 0..24 {
+    if pot.drop_seed(roomy_place(pot, edit rng)) is none {
+      // It may only be refused if no other place would have done.
+      for k in 0..900 {
+        place = vec2(F32(k % 30 - 15), F32(k / 30 - 15)) * 10
+        expect place.length() > 145 or pot.drop_seed(place) is none
+      }
+    }
+
+    for _ in 0..3 * ticks_per_second { _ = pot.tick() }
+  }
+}
+
+test "a seed that's dropped anywhere finds the last of the open melt" {
+  expect_seeds_to_take(1, 90)
+}
