@@ -1,3 +1,4 @@
+import random
 import ./rules/shelf { slot_count }
 
 // The ledger proves that its own books balance. This checks that the crystals in those books are
@@ -196,4 +197,22 @@ test "a touch on the melt that shows beneath a tall crystal drops a seed" {
   var y: F32 = 150
   while world.crystal_at(pixel_of(world, vec2(0, y - 6))) is none { y -= 1 }
   expect sow_by_touch(edit world, vec2(0, y)) < 20
+}
+
+test "away from the wall, a touch lifts what's drawn there, or else drops a seed close by" (
+  seed: u16,
+  rate: cooling.Cooling,
+) {
+  var world = World(seed), rng = random.new(seed)
+  for move in [Move.cool(rate), Move.seed(0, 0)] { make(edit world, move) }
+  world.advance(60)
+  for _ in 0..40 {
+    place = vec2(F32(rng.between(-100, 100)), F32(rng.between(-100, 100))) + 0.5
+    if world.crystal_at(pixel_of(world, place)) is some(id) {
+      expect world.chore_at(pixel_of(world, place)) == :lift(id)
+    } else {
+      is_open = world.pot.clearance(place) > 0
+      expect sow_by_touch(edit world, place) < if is_open { 0.01 } else { 40 }
+    }
+  }
 }

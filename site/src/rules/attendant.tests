@@ -20,3 +20,10 @@ fn expect_seeds_to_take(seed: Int, cooling: Cooling) {
 test "a seed that's dropped anywhere finds the last of the open melt" {
   expect_seeds_to_take(1, 90)
 }
+
+test "a seed that's dropped anywhere takes, as long as there's open melt" (
+  seed: u16,
+  cooling: Cooling,
+) {
+  expect_seeds_to_take(seed, cooling)
+}
