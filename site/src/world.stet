@@ -82,7 +82,11 @@ pub fn World.crystal_at(self, pixel: Vec2) -> CrystalId? {
 pub fn World.chore_at(self, pixel: Vec2) -> Chore? {
   if @crystal_at(pixel) is some(id) { return :lift(id) }
   place = @layout.to_pot(pixel)
-  if place.length() < pot_radius { :seed(place) } else { none }
+  if place.length() >= pot_radius { return none }
+  if not @pot.is_covered(place) { return :seed(place) }
+
+  // Melt shows beneath a tall crystal's overhang. Nothing grows there, so the seed drifts clear.
+  :seed(@pot.open_places().min_by(it => (it - place).length_squared().to_int_clamped()) else place)
 }
 
 pub type Refusal = no_room | no_metal | shelf_is_kept

@@ -81,8 +81,12 @@ fn heaviest_spare(pot: Pot, shelf: Shelf) -> Slot? {
 
 // The most open of a few places that are picked at random.
 pub fn roomy_place(pot: Pot, edit rng: Rng) -> Vec2 {
-  places =
+  var places =
     List.filled_by(20, _ => random_direction(edit rng) * sqrt(F32(rng.float())) * pot_radius * 0.75)
+  if places.all(place => pot.is_covered(place)) {
+    open = pot.open_places()
+    for edit place in places { place = rng.choice(open) else place }
+  }
 
   // Any more room than it needs is no better, or the first seed would always hog the middle.
   places.max_by(place => min(pot.clearance(place), elbow_room + 12)) else panic("there are places")

@@ -1,18 +1,20 @@
 import shading { vec2 }
 
+fn is_full(take pot: Pot) -> Bool {
+  for k in 0..900 {
+    place = vec2(F32(k % 30 - 15), F32(k / 30 - 15)) * 10
+    if place.length() <= 145 and pot.drop_seed(place) is not none { return false }
+  }
+
+  true
+}
+
 // Presses "Drop a seed" every three seconds.
 fn expect_seeds_to_take(seed: Int, cooling: Cooling) {
   var pot = Pot(seed), rng = random.new(seed)
   pot.cooling = cooling
   for _ in 0..24 {
-    if pot.drop_seed(roomy_place(pot, edit rng)) is none {
-      // It may only be refused if no other place would have done.
-      for k in 0..900 {
-        place = vec2(F32(k % 30 - 15), F32(k / 30 - 15)) * 10
-        expect place.length() > 145 or pot.drop_seed(place) is none
-      }
-    }
-
+    expect pot.drop_seed(roomy_place(pot, edit rng)) is not none or is_full(pot)
     for _ in 0..3 * ticks_per_second { _ = pot.tick() }
   }
 }

@@ -69,6 +69,8 @@ pub fn Pot.drop_seed(edit self, at: Vec2) -> CrystalId? {
 }
 
 pub fn Pot.clearance(self, at: Vec2) -> Int { @territory.clearance(at) }
+pub fn Pot.is_covered(self, at: Vec2) -> Bool { @territory.owner_at(at) is not none }
+pub fn Pot.open_places(self) -> List<Vec2> { @territory.open_places() }
 
 fn Pot.floating(self, id: CrystalId) -> Floating {
   @afloat.get(id) else panic("crystal {id} isn't in the pot")

@@ -12,6 +12,9 @@ const columns = 2 * pot_radius
 // The melt stays too hot to freeze this close to the wall.
 const wall_gap = 8
 
+// A seed's corners are within this many cells of its middle.
+const seed_radius = 3
+
 // Where a crystal's lattice lies in the pot. `axis` is the direction of its x axis.
 pub data Placement { origin: Vec2, axis: Vec2 }
 
@@ -108,6 +111,18 @@ pub fn Territory.vacate(edit self, leavers: [CrystalId]) {
   for edit cell in @owners {
     if cell is some(owner) and leavers.has(owner.crystal) { cell = none }
   }
+}
+
+// The middle of each cell that no crystal has reached, and where a seed would clear the wall at any
+// angle.
+pub fn Territory.open_places(self) -> List<Vec2> {
+  var places = List<Vec2>()
+  for cell, owner in @owners {
+    place = vec2(F32(cell % columns), F32(cell / columns)) + 0.5 - pot_radius
+    if owner is none and place.length() <= pot_radius - wall_gap - seed_radius { places.push(place) }
+  }
+
+  places
 }
 
 const clearance_rays = 16
