@@ -73,6 +73,22 @@ test "a specimen that's kept from its card outlasts a shelf full of new ones" {
   expect tab.texts(css(".plate")).filter(plate => plates.has(plate)) == [plates[1]]
 }
 
+test "holding L down lifts only one cluster" {
+  tab = open_tab("/")
+  tab.key_down("l")
+  tab.key_repeat("l")
+  tab.key_up("l")
+  expect tab.count(css(".plate")) == 5
+}
+
+test "a right click on the picture leaves the pot alone" {
+  tab = open_tab("/")
+  tab.right_click(css("canvas"))
+  expect tab.is_checked("Tend it for me")
+  tab.click(css("canvas"))
+  expect not tab.is_checked("Tend it for me")
+}
+
 test "the melt mirrors the lamp, and flames ring the crucible" {
   set_time_limit(40m)
   tab = open_empty_pot()
