@@ -31,6 +31,9 @@ pub fn point(event: PointerEvent) { @hover.pixel = pixel_of(event) }
 pub fn stop_pointing() { @hover.pixel = none }
 
 pub fn touch(event: PointerEvent) {
+  // Those clicks belong to the browser. On a Mac, one with Ctrl opens its menu.
+  claim if event.button != 0 or event.ctrl { perform never called }
+
   // A seed should grow up silver, even if the pointer is left where it was dropped.
   stop_pointing()
 
