@@ -61,7 +61,17 @@ fn run(shortcut: Shortcut) {
 view Page() {
   var listener = shortcuts.Listener()
 
-  <main class="dark" on.keydown={if @listener.press(event, commands) is some(id) { run(id) }}>
+  // A lift can melt a specimen, so a key that's held down only counts once. The browser would have
+  // Enter go on clicking a button.
+  fn press(event: KeyEvent) {
+    if event.repeat {
+      if event.key == "Enter" { event.prevent_default() }
+    } else if @listener.press(event, commands) is some(id) {
+      run(id)
+    }
+  }
+
+  <main class="dark" on.keydown={press(event)}>
     <div class="stage">
       <canvas
         role="img"

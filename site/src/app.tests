@@ -81,23 +81,27 @@ test "holding L down lifts only one cluster" {
   expect tab.count(css(".plate")) == 5
 }
 
-test "holding any key on any control does no more than tapping it" {
-  (target, key) = (each("Lift", "Drop a seed", "Start afresh"), each("l", "s", "enter", "space"))
-  var screens = List<Text>()
-  tab = open_tab("/")
-  for repeats in [0, 3] {
-    if tab.is_visible("Cancel") { tab.click("Cancel") }
-    tab.click("Start afresh")
-    tab.click("Melt everything")
-    for _ in 0..3 { tab.click("Drop a seed") }
-    tab.focus(target)
-    tab.key_down(key)
-    for _ in 0..repeats { tab.key_repeat(key) }
-    tab.key_up(key)
-    screens.push(tab.screen())
-  }
+// What the page shows after a key is held over a pot of three seeds.
+fn after_holding(tab: BrowserTab, target: Str, key: Str, repeats: Int) -> Text {
+  if tab.is_visible("Cancel") { tab.click("Cancel") }
+  tab.click("Start afresh")
+  tab.click("Melt everything")
+  for _ in 0..3 { tab.click("Drop a seed") }
+  tab.focus(target)
+  tab.key_down(key)
+  for _ in 0..repeats { tab.key_repeat(key) }
+  tab.key_up(key)
+  tab.screen()
+}
 
-  expect screens[1] == screens[0]
+test "holding any key on any control does no more than tapping it" {
+  set_time_limit(5m)
+  tab = open_tab("/")
+  for target in ["Lift", "Drop a seed", "Start afresh"] {
+    for key in ["l", "s", "enter", "space"] {
+      expect after_holding(tab, target, key, 3) == after_holding(tab, target, key, 0)
+    }
+  }
 }
 
 test "a right click on the picture leaves the pot alone" {

@@ -34,6 +34,8 @@ pub fn touch(event: PointerEvent) {
   // Those clicks belong to the browser. On a Mac, one with Ctrl opens its menu.
   claim if event.button != 0 or event.ctrl { perform never called }
 
+  if event.button != 0 or event.ctrl { return }
+
   // A seed should grow up silver, even if the pointer is left where it was dropped.
   stop_pointing()
 
