@@ -112,6 +112,30 @@ test "a right click on the picture leaves the pot alone" {
   expect not tab.is_checked("Tend it for me")
 }
 
+// Moves the keyboard's aim by so many presses of the arrow keys.
+fn aim(tab: BrowserTab, across: Int, down: Int) {
+  tab.focus(css("canvas"))
+  for _ in 0..across.abs() {
+    tab.press(if across < 0 { "left" } else { "right" })
+  }
+
+  for _ in 0..down.abs() {
+    tab.press(if down < 0 { "up" } else { "down" })
+  }
+}
+
+test "the keyboard can lift a crystal that isn't in the heaviest cluster" {
+  tab = open_tab("/")
+  aim(tab, 17, 3)
+  tab.press("enter")
+  tab.press("l")
+  plates = tab.texts(css(".plate"))
+  tab.press_in(plates[4], "enter")
+  expect tab.is_visible("A single crystal")
+  tab.press_in(plates[5], "enter")
+  expect tab.is_visible("2 locked crystals")
+}
+
 test "the melt mirrors the lamp, and flames ring the crucible" {
   set_time_limit(40m)
   tab = open_empty_pot()
