@@ -136,6 +136,36 @@ test "the keyboard can lift a crystal that isn't in the heaviest cluster" {
   expect tab.is_visible("2 locked crystals")
 }
 
+test "the keyboard and the mouse reach the same places, all over the pot" {
+  set_time_limit(40m)
+  tab = open_empty_pot()
+  tab.set_gpu_drawing(false)
+  for lifted, (across, down) in [(1, 0), (36, 0), (-25, 25), (0, -36)] {
+    place = in_pot(tab, F64(across) * 4.0, F64(down) * 4.0)
+    aim(tab, across, down)
+    sight = tab.bounding_box(css(".sight"))
+    expect (sight.x + sight.width / 2.0 - place.0).abs() < 1.0
+    expect (sight.y + sight.height / 2.0 - place.1).abs() < 1.0
+
+    // Each lifts a seed that the other dropped.
+    tab.key_down("enter")
+    tab.key_repeat("enter")
+    tab.key_up("enter")
+    expect tab.count(css(".plate")) == 2 * lifted
+    touch(tab, place)
+    expect tab.count(css(".plate")) == 2 * lifted + 1
+    touch(tab, place)
+    aim(tab, across, down)
+    wait(210ms)
+    expect tab.count(css("canvas.liftable")) == 1
+    tab.press("enter")
+    expect tab.count(css(".plate")) == 2 * lifted + 2
+
+    tab.press("tab")
+    expect tab.count(css(".sight")) == 0
+  }
+}
+
 test "the melt mirrors the lamp, and flames ring the crucible" {
   set_time_limit(40m)
   tab = open_empty_pot()
