@@ -8,5 +8,8 @@ main { display: grid; grid-template: minmax(0, 1fr) auto / minmax(0, 1fr); heigh
 .stage { position: relative; user-select: none; }
 .stage canvas { position: absolute; inset: 0; width: 100%; height: 100%; touch-action: none; cursor: crosshair; }
 .stage canvas.liftable { cursor: grab; }
+.stage canvas:focus-visible { outline-offset: -2px; }
+.stage #keys { position: absolute; top: 0.5rem; left: 50%; translate: -50%; margin: 0; padding: 0.2rem 0.7rem; border-radius: 4px; white-space: nowrap; background: #101116; pointer-events: none; z-index: 1; }
+.stage canvas:not(:focus-visible) + #keys { display: none; }
 .stage .notice { position: absolute; inset: 45% 1rem auto; text-align: center; }
 .toasts { --toasts-inset: 1rem 1rem auto auto; }

@@ -74,14 +74,23 @@ view Page() {
   <main class="dark" on.keydown={press(event)}>
     <div class="stage">
       <canvas
-        role="img"
+        role="application"
+        tabindex="0"
         aria-label="A pot of molten bismuth, seen from above, and a cabinet for its crystals"
+        aria-describedby="keys"
         class.liftable={not session.hover.cluster.is_empty()}
         on.mount={@screen = element}
         on.pointerdown={session.touch(event)}
         on.pointermove={session.point(event)}
         on.pointerleave={session.stop_pointing()}
+        on.keydown.left.prevent={session.move_aim(-1, 0)}
+        on.keydown.right.prevent={session.move_aim(1, 0)}
+        on.keydown.up.prevent={session.move_aim(0, -1)}
+        on.keydown.down.prevent={session.move_aim(0, 1)}
+        on.keydown.enter={if not event.repeat { session.touch_aim() }}
+        on.blur={session.stop_aiming()}
       ></canvas>
+      <p id="keys">"The arrow keys point, and Enter touches."</p>
       <Labels/>
       if @has_gpu == false { <p class="notice">"This page needs WebGPU."</p> }
     </div>

@@ -29,3 +29,5 @@ h1 { top: 0; left: 0; width: min-content; font: 500 4cqmin / 1.1 var(--font-head
 h2 { font: 500 1.35rem / 1.3 var(--font-heading); color: #ecd9b0; }
 .hint { bottom: 0; left: 0; width: 7.6em; font-size: max(10px, 2.1cqmin); line-height: 1.3; }
 .hint + .hint { right: 0; left: auto; text-align: right; }
+
+.sight { position: absolute; inset: -9px; border: 2px solid white; border-radius: 50%; box-shadow: 0 0 0 1px black, inset 0 0 0 1px black; pointer-events: none; }

@@ -1,6 +1,7 @@
-// The words that lie over the picture: the title, a label for each niche, and a card for the
-// specimen that's being looked at.
+// What lies over the picture: the title, a label for each niche, a card for the specimen that's
+// being looked at, and a ring where the arrow keys point.
 import icons { Icon }
+import shading { Vec2 }
 import ./rules/ledger { units_per_gram }
 import ./rules/shelf { Slot, Specimen, slot_count }
 import ./scene/layout { Area }
@@ -11,6 +12,11 @@ pub view Labels() {
   <Over area={session.world.layout.hearth}>
     if session.world.inspected is some(slot) { <Card slot={slot}/> } else { <Welcome/> }
   </Over>
+  if session.aim is some(place) {
+    <Over area={Area { top_left: session.world.layout.from_pot(place), size: Vec2.zero() }}>
+      <span class="sight"></span>
+    </Over>
+  }
 }
 
 view Welcome() {

@@ -8,6 +8,7 @@ import ./opening
 import ./pointer { Pointer }
 import ./rules/attendant { Chore, roomy_place }
 import ./rules/shelf { Slot }
+import ./rules/territory { pot_radius }
 import ./world { Refusal, World }
 
 pub var world = opening.open(Random.below(1_000_000))
@@ -35,15 +36,43 @@ pub fn touch(event: PointerEvent) {
   claim if event.button != 0 or event.ctrl { perform never called }
 
   if event.button != 0 or event.ctrl { return }
+  @aim = none
+  touch_pixel(pixel_of(event))
+}
 
+fn touch_pixel(pixel: Vec2) {
   // A seed should grow up silver, even if the pointer is left where it was dropped.
   stop_pointing()
 
   if @world.inspected is not none {
     put_back()
-  } else if @world.chore_at(pixel_of(event)) is some(chore) {
+  } else if @world.chore_at(pixel) is some(chore) {
     perform(chore)
   }
+}
+
+// ## The arrow keys, which stand in for the pointer
+
+// This is the width of a seed, so that none can be missed.
+const cells_per_press = 4
+
+// The place in the pot that they point at.
+pub var aim: Vec2? = none
+
+pub fn move_aim(across: F32, down: F32) {
+  place = (@aim else Vec2.zero()) + vec2(across, down) * cells_per_press
+  if place.length() >= pot_radius { return }
+  @aim = place
+  @hover.pixel = @world.layout.from_pot(place)
+}
+
+pub fn touch_aim() {
+  if @aim is some(place) { touch_pixel(@world.layout.from_pot(place)) }
+}
+
+pub fn stop_aiming() {
+  @aim = none
+  stop_pointing()
 }
 
 // ## The pot

@@ -176,14 +176,10 @@ test "a specimen is colored by the heat that it had when it was lifted, and stay
   expect world.exhibits[0].slabs == slabs
 }
 
-fn pixel_of(world: World, place: Vec2) -> Vec2 {
-  world.layout.hearth.center() + place * world.layout.pot_scale()
-}
-
 // Touches a place where no crystal is drawn, and returns how many cells away the seed lands.
 fn sow_by_touch(edit world: World, place: Vec2) -> F32 {
   before = world.pot.afloat.size
-  chore = world.chore_at(pixel_of(world, place)) else panic("it's in the pot")
+  chore = world.chore_at(world.layout.from_pot(place)) else panic("it's in the pot")
   expect world.perform(chore) is none
   expect world.pot.afloat.size == before + 1
   (world.pot.afloat.values()[before].placement.origin - place).length()
@@ -195,7 +191,7 @@ test "a touch on the melt that shows beneath a tall crystal drops a seed" {
   world.advance(60)
 
   var y: F32 = 150
-  while world.crystal_at(pixel_of(world, vec2(0, y - 6))) is none { y -= 1 }
+  while world.crystal_at(world.layout.from_pot(vec2(0, y - 6))) is none { y -= 1 }
   expect sow_by_touch(edit world, vec2(0, y)) < 20
 }
 
@@ -208,8 +204,8 @@ test "away from the wall, a touch lifts what's drawn there, or else drops a seed
   world.advance(60)
   for _ in 0..40 {
     place = vec2(F32(rng.between(-100, 100)), F32(rng.between(-100, 100))) + 0.5
-    if world.crystal_at(pixel_of(world, place)) is some(id) {
-      expect world.chore_at(pixel_of(world, place)) == :lift(id)
+    if world.crystal_at(world.layout.from_pot(place)) is some(id) {
+      expect world.chore_at(world.layout.from_pot(place)) == :lift(id)
     } else {
       is_open = world.pot.clearance(place) > 0
       expect sow_by_touch(edit world, place) < if is_open { 0.01 } else { 40 }

@@ -50,6 +50,7 @@ pub fn Layout.new(size: Vec2) -> Layout {
 pub fn Layout.pot_scale(self) -> F32 { @hearth.shorter_side() * 0.48 / crucible_radius }
 
 pub fn Layout.to_pot(self, point: Vec2) -> Vec2 { (point - @hearth.center()) / @pot_scale() }
+pub fn Layout.from_pot(self, place: Vec2) -> Vec2 { @hearth.center() + place * @pot_scale() }
 
 pub fn Layout.pot_pose(self) -> Pose {
   Pose {
