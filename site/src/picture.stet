@@ -28,8 +28,7 @@ pub type Painter {
 pub fn Painter.new() -> Painter { Painter {} }
 
 pub fn Painter.draw(edit self, world: World, hover: Pointer, canvas: HTMLCanvasElement) {
-  @stack_exhibits(world)
-  @stack_afloat(world, hover)
+  @stack(world, hover)
 
   var frame = Frame(canvas)
   scene = frame.render_to_texture(frame.width, frame.height, transparent, (edit pass) => {
@@ -41,6 +40,11 @@ pub fn Painter.draw(edit self, world: World, hover: Pointer, canvas: HTMLCanvasE
   })
 
   lens.develop(frame, scene)
+}
+
+fn Painter.stack(edit self, world: World, hover: Pointer) {
+  @stack_exhibits(world)
+  @stack_afloat(world, hover)
 }
 
 fn Painter.stack_exhibits(edit self, world: World) {
