@@ -1,4 +1,5 @@
 import shading { vec2 }
+import ./world { Move, make }
 
 // Gets a frame's facets ready, and checks them against the world's own slabs.
 fn expect_up_to_date(edit painter: Painter, world: World) {
@@ -19,5 +20,21 @@ test "the first specimen of a fresh pot isn't drawn as the last pot's" {
     world.advance(F32(seconds))
     _ = world.perform(:lift(0))
     expect_up_to_date(edit painter, world)
+  }
+}
+
+type Happening = move(Move) | tick | start_afresh | frame
+
+test "whatever happens between two frames, the next one shows the world as it is" (
+  happenings: [Happening; 40],
+) {
+  var painter = Painter(), world = World(0)
+  for at, happening in happenings {
+    match happening {
+      :move(move) => make(edit world, move)
+      :tick => world.advance(0.4)
+      :start_afresh => world = World(at + 1)
+      :frame => expect_up_to_date(edit painter, world)
+    }
   }
 }

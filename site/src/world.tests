@@ -15,9 +15,9 @@ fn metal_in_view(world: World) -> Int {
   })
 }
 
-type Move = seed(i8, i8) | cool(cooling.Cooling) | lift(u8) | remelt(Slot) | keep(Slot)
+pub type Move = seed(i8, i8) | cool(cooling.Cooling) | lift(u8) | remelt(Slot) | keep(Slot)
 
-fn make(edit world: World, move: Move) {
+pub fn make(edit world: World, move: Move) {
   afloat = world.pot.afloat.keys()
   match move {
     :seed(x, y) => _ = world.perform(:seed(vec2(F32(x), F32(y)) * 1.3))
