@@ -19,6 +19,7 @@ data Contents { heat_lost: Int = 0, hovered: List<CrystalId> = [], others: List<
 // Facets stay on the GPU until they change. `stacks` has each exhibit's, under its number. The
 // cluster under the pointer is kept apart from the others in the pot, so that it can be tinted.
 pub type Painter {
+  world_seed: Int? = none,
   stacks: Map<Int, gpu.Buffer<Facet>> = Map(),
   contents: Contents = Contents {},
   hovered: gpu.Buffer<Facet>? = none,
@@ -43,6 +44,9 @@ pub fn Painter.draw(edit self, world: World, hover: Pointer, canvas: HTMLCanvasE
 }
 
 fn Painter.stack(edit self, world: World, hover: Pointer) {
+  // A fresh world starts its clock and its numbers again.
+  if @world_seed != world.seed { self = Painter { world_seed: world.seed } }
+
   @stack_exhibits(world)
   @stack_afloat(world, hover)
 }

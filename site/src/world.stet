@@ -18,8 +18,9 @@ const tick_seconds: F32 = 1 / F32(ticks_per_second)
 
 // `models` are the pictures of the crystals in the pot, and `exhibits` of those that have left it.
 // `flame` and `fullness` follow the cooling and the melt smoothly, and `unspent` is time that
-// hasn't yet added up to a tick.
+// hasn't yet added up to a tick. `seed` started its random numbers, and tells it from other worlds.
 pub type World {
+  pub readonly seed: Int,
   pub is_attended: Bool = false,
   pub readonly pot: Pot,
   pub readonly shelf: Shelf = Shelf(),
@@ -57,7 +58,9 @@ spec fn World.has_spared(self, slot: Slot, before: World) -> Bool {
     }
 }
 
-pub fn World.new(seed: Int) -> World { World { pot: Pot(seed), attendant: Attendant(seed + 1) } }
+pub fn World.new(seed: Int) -> World {
+  World { seed, pot: Pot(seed), attendant: Attendant(seed + 1) }
+}
 
 pub fn World.resize(edit self, size: Vec2) { @layout = Layout(size) }
 
