@@ -75,6 +75,7 @@ pub fn Ledger.serve(edit self, requests: [Request], supply: Size, now: Int) -> L
   // The answers are true: each crystal gains just the sites that are said to have frozen.
   claim has_gained(old @crystals, @crystals, result)
   claim have_only_grown(old @crystals, @crystals, now)
+  claim every answer in result { has_cause(answer, old @crystals, @crystals) }
 
   // The supply isn't overdrawn, and it isn't held back either. If anything goes short, what's left
   // couldn't have filled one of those sites from the ground up.
@@ -95,6 +96,7 @@ pub fn Ledger.serve(edit self, requests: [Request], supply: Size, now: Int) -> L
     invariant @melt >= reserve
     invariant has_gained(old @crystals, @crystals, answers)
     invariant have_only_grown(old @crystals, @crystals, now)
+    invariant every answer in answers { has_cause(answer, old @crystals, @crystals) }
     invariant match first_short {
       none => every it in answers { it.outcome != :starved }
       some(short) => answers.has(Answer { request: short, outcome: :starved })
@@ -117,6 +119,7 @@ fn Ledger.freeze(edit self, request: Request, supply: Int, now: Int) -> Outcome 
   claim @melt >= old @melt - supply and @melt <= old @melt
   claim if result == :starved { supply < most_metal(request.site) }
   claim has_gained(old @crystals, @crystals, [Answer { request, outcome: result }])
+  claim has_cause(Answer { request, outcome: result }, old @crystals, @crystals)
   claim have_only_grown(old @crystals, @crystals, now)
 
   if edit @crystals.get(request.crystal) is some(crystal) {
@@ -137,6 +140,24 @@ pub spec fn is_in_order(answers: [Answer]) -> Bool {
         fed.request.part().rank <= short.request.part().rank
       }
     }
+  }
+}
+
+// A site that's turned away for good really has no metal beneath it, or really is buried. So one
+// that went short can't be passed off as either.
+pub spec fn has_cause(
+  answer: Answer,
+  before: Map<CrystalId, Crystal>,
+  after: Map<CrystalId, Crystal>,
+) -> Bool {
+  (id, site) = (answer.request.crystal, answer.request.site)
+  match answer.outcome {
+    :unsupported => not before.has(id)
+      or every step in before[id].steps { not site.footprint.overlaps(step.site.footprint) }
+    :buried => after.has(id) and any step in after[id].steps {
+      site.footprint.overlaps(step.site.footprint) and step.site.top >= site.top
+    }
+    :frozen | :starved => true
   }
 }
 

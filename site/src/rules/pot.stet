@@ -6,7 +6,9 @@ import ./cooling { Cooling }
 import ./crystal { Crystal, Site, Step, riser, seed_footprint }
 import ./habit { Habit }
 import ./hopper { Hopper }
-import ./ledger { Answer, CrystalId, Ledger, Request, has_gained, have_only_grown, is_in_order }
+import ./ledger {
+  Answer, CrystalId, Ledger, Request, has_cause, has_gained, have_only_grown, is_in_order,
+}
 import ./locking {
   Afloat, Floating, are_locked, has_only_locked, is_fully_locked, is_locked_from, lie_still,
   lock_neighbors, locking_reach, stays_fully_locked,
@@ -157,6 +159,7 @@ pub fn Pot.newest_steps(self) -> List<Step> {
 // Moves on by one tick, and returns what became of each site that asked for metal.
 pub fn Pot.tick(edit self) -> List<Answer> {
   claim is_in_order(result) and has_gained(old @ledger.crystals, @ledger.crystals, result)
+  claim every answer in result { has_cause(answer, old @ledger.crystals, @ledger.crystals) }
   claim every id, crystal in old @ledger.crystals {
     @afloat.has(id) or @ledger.crystals[id].steps == crystal.steps
   }
@@ -268,6 +271,7 @@ fn Pot.lock(edit self, one: CrystalId, other: CrystalId) {
 
 fn Pot.serve(edit self, requests: [Request]) -> List<Answer> {
   claim is_in_order(result) and has_gained(old @ledger.crystals, @ledger.crystals, result)
+  claim every answer in result { has_cause(answer, old @ledger.crystals, @ledger.crystals) }
   claim have_only_grown(old @ledger.crystals, @ledger.crystals, @heat_lost)
   claim has_only_locked(old @afloat, @afloat) and @heat_lost == old @heat_lost
   claim every answer in result { requests.has(answer.request) }

@@ -51,8 +51,7 @@ pub fn Solid.shared_with(self, other: Solid) -> List<(Int, Int, Int)> {
 
 // The middles of the cells that it covers, apart from those around its outline.
 pub fn Solid.inland(self) -> List<Vec2> {
-  @columns
-    .keys()
+  @columns.keys()
     .filter(((x, y)) => [-1, 0, 1].all(dx => [-1, 0, 1].all(dy => @columns.has((x + dx, y + dy)))))
     .map(cell => @middle_of(cell))
 }

@@ -119,7 +119,9 @@ pub fn Territory.open_places(self) -> List<Vec2> {
   var places = List<Vec2>()
   for cell, owner in @owners {
     place = vec2(F32(cell % columns), F32(cell / columns)) + 0.5 - pot_radius
-    if owner is none and place.length() <= pot_radius - wall_gap - seed_radius { places.push(place) }
+    if owner is none and place.length() <= pot_radius - wall_gap - seed_radius {
+      places.push(place)
+    }
   }
 
   places
