@@ -49,6 +49,9 @@ pub type World {
       }
     }
   }
+  claim every slot: Slot {
+    if @shelf.slots[slot] is some(specimen) { specimen.number <= @pot.lifts }
+  }
 
 // The slot has the specimen that it had before, with the same steps in each of its crystals.
 spec fn World.has_spared(self, slot: Slot, before: World) -> Bool {
@@ -56,6 +59,13 @@ spec fn World.has_spared(self, slot: Slot, before: World) -> Bool {
     and every id, crystal in before.pot.ledger.crystals {
       if before.shelf.holds(slot, id) { @pot.ledger.crystals.get(id)?.steps == crystal.steps }
     }
+}
+
+// The shelf tells which specimen is the oldest by its number.
+spec fn World.is_newest(self, slot: Slot) -> Bool {
+  @shelf.slots[slot] is some(newest) and every other: Slot {
+    if other != slot and @shelf.slots[other] is some(older) { older.number < newest.number }
+  }
 }
 
 pub fn World.new(seed: Int) -> World {
@@ -105,6 +115,7 @@ pub fn World.perform(edit self, chore: Chore) -> Refusal? {
     match (old @shelf).next_slot() {
       none => result == :shelf_is_kept and identical(self, old self)
       some(slot) => result is none
+        and @is_newest(slot)
         and @shelf.slots[slot]?.lifted_at == @pot.heat_lost
         and every other: CrystalId {
           @shelf.holds(slot, other) == are_locked(old @pot.afloat, id, other)
@@ -136,7 +147,7 @@ fn World.drop_seed(edit self, at: Vec2) -> Refusal? {
 
 fn World.lift(edit self, id: CrystalId, slot: Slot) {
   claim every other: Slot { other == slot or @has_spared(other, old self) }
-  claim @shelf.slots[slot]?.lifted_at == @pot.heat_lost
+  claim @is_newest(slot) and @shelf.slots[slot]?.lifted_at == @pot.heat_lost
   claim every other: CrystalId {
     @shelf.holds(slot, other) == are_locked(old @pot.afloat, id, other)
   }

@@ -28,10 +28,10 @@ pub type Pot {
   pub readonly ledger: Ledger = Ledger(),
   pub readonly afloat: Afloat = Map(),
   pub readonly heat_lost: Int = 0,
+  pub readonly lifts: Int = 0,
   hoppers: List<Hopper> = [],
   territory: Territory = Territory(),
   backlog: Size = 0,
-  lifts: Int = 0,
   rng: Rng,
 }
   claim every id, _ in @afloat { @ledger.crystals.has(id) }
@@ -101,7 +101,7 @@ pub fn Pot.lift(edit self, id: CrystalId) -> Specimen {
   }
 
   claim lie_still(old @afloat, @afloat) and identical(@ledger, old @ledger)
-  claim result.lifted_at == @heat_lost
+  claim result.lifted_at == @heat_lost and result.number == @lifts == old @lifts + 1
 
   crystals = @cluster_of(id)
   @afloat.retain((other, _) => not crystals.has(other))
