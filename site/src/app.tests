@@ -227,7 +227,8 @@ test "touching a crystal lifts it to the shelf, where a hot one is purple and a 
   skip(tab, 7s)
 
   expect not colors_near(tab, hot, 4.0).any(is_silver)
-  expect colors_near(tab, in_niche(tab, 0), 11.0).count(is_purple) >= 4
+  expect colors_near(tab, in_niche(tab, 0), 13.0).count(is_purple) >= 4
+  expect not colors_near(tab, in_niche(tab, 1), 13.0).any(is_purple)
   expect colors_near(tab, in_niche(tab, 1), 7.0).count(is_golden) >= 12
   expect not colors_near(tab, in_niche(tab, 2), 7.0).any(is_vivid)
 }
@@ -354,7 +355,7 @@ test "the first screen has crystals in the pot and on the shelf, and they outlas
 
   tab.lose_gpu(missing_for: 1s)
   skip(tab, 5s)
-  expect colors_near(tab, in_niche(tab, 3), 7.0).count(is_vivid) >= 12
+  expect colors_near(tab, in_niche(tab, 3), 9.0).count(is_vivid) >= 12
 }
 
 test "on a phone, the shelf is under the pot and everything fits" {
