@@ -10,12 +10,8 @@ You look down into a pot of molten bismuth. Crystals grow in it from their corne
 
 The spec leaves these open. Each says what the page does today.
 
-1. **May crystals lock without touching?** They lock if they meet from above, with up to five terraces of air between them. So in about a third of crowded pots, a crystal is lifted with a cluster that it doesn't touch. If they had to touch, some that look joined would come out one at a time.
-2. **May neighbors share space?** They bite into each other, and shared space counts toward both weights. In a tight knot of seeds that has reached 9% of the metal, and over half of one stunted crystal. If they couldn't, they'd have gaps between them.
-3. **Should a small crystal stop a tall one?** Whichever reaches a place first has it at every height. So a seed notches a rim that passes far above it, and the notch stays when the seed is lifted. Otherwise crystals could grow over and under each other.
-4. **Should a specimen be harder to lose?** A lift onto a full shelf melts one without a word, "Melt down" doesn't ask even if it's kept, and a reload loses them all. The page could ask, or save the shelf.
-5. **How far does the order of a shortage go?** Fast cooling is taken to be 50 and up. Below that, a corner that's ready may sit out a tick while an edge is fed. A new seed never waits its turn. The tip of a spiral's bar, and the end of a rim that a neighbor has cut, are served as edges and not as corners.
-6. **Should a touch go through a specimen that's being held up?** For the few seconds after a lift, a touch still works the pot behind it. So a double click lifts a cluster and then drops a seed. Ignoring those touches would slow down someone who's lifting several.
+- **Should a specimen be harder to lose?** A lift onto a full shelf melts one without a word, "Melt down" doesn't ask even if it's kept, and a reload loses them all. The page could ask, or save the shelf.
+- **Should a touch go through a specimen that's being held up?** For the few seconds after a lift, a touch still works the pot behind it. So a double click lifts a cluster and then drops a seed. Ignoring those touches would slow down someone who's lifting several.
 
 ## What you can do
 
@@ -38,11 +34,15 @@ Nothing is saved, so a reload starts a new pot.
 
 **When metal runs short, corners are served before edges, and edges before faces.** It's proved that, among the sites that ask for metal in one tick, no edge freezes if a corner goes short, and no face if either does. That holds across all crystals, at any cooling. At a cooling of 50 or more, it's proved that each staircase asks for every corner and edge that's ready. It's also proved that crystals gain just the sites that were served, that the ledger only turns a site away for good if it's buried or has nothing beneath it, and that nothing goes short unless what's left couldn't fill one of the waiting sites from the ground up. Which sites are ready, that the pot passes on all that no neighbor has reached, how much metal reaches them in a tick, and that one that went short isn't overtaken in the next, are only tested.
 
-**A corner reaches two sides of its terrace, an edge one, and a face none.** That goes by the terrace as it was planned, even if a neighbor cuts it short, and the tip of a spiral's bar counts as an edge. It's proved of each piece of a rim, of a spiral's bar and of a floor, for any outline that's wider than its bars. That hoppers give those the right outlines is only tested, in rims, spirals, buds and crowns.
+That order has limits. Fast cooling means 50 and up, and below that a corner that's ready may sit out a tick while an edge is fed. A new seed never waits its turn.
 
-**Crystals that meet are locked, and are lifted together.** They meet if they share any space, or if one lies less than five terraces over the other. It's proved that they're in one cluster, that no tick splits a cluster, and that a lift shelves the whole cluster and nothing else. The proof takes on trust the floating-point sums that find one crystal's step in another's lattice, which are only tested. So is the rest: a crystal also locks to a neighbor that stops it at about its own height, and far ones stay apart.
+**A corner reaches two sides of its terrace, an edge one, and a face none.** That goes by the terrace as it was planned, so the end of a rim that a neighbor has cut is served as an edge, and so is the tip of a spiral's bar. It's proved of each piece of a rim, of a spiral's bar and of a floor, for any outline that's wider than its bars. That hoppers give those the right outlines is only tested, in rims, spirals, buds and crowns.
 
-**Neighbors only bite a little way into each other.** This is only tested. Two seeds that are 24 cells apart share under 3% of the lighter crystal, from the slowest cooling to the fastest. With a dozen seeds in a square 120 cells wide, no bite is over 8 cells thick, and together they come to under 2% of the crystals. Closer seeds can share far more (question 2).
+**Crystals that meet are locked, and are lifted together.** They meet if they share any space, or if one lies less than five terraces over the other. So they needn't touch, and in about a third of crowded pots a crystal is lifted with a cluster that it doesn't. It's proved that they're in one cluster, that no tick splits a cluster, and that a lift shelves the whole cluster and nothing else. The proof takes on trust the floating-point sums that find one crystal's step in another's lattice, which are only tested. So is the rest: a crystal also locks to a neighbor that stops it at about its own height, and far ones stay apart.
+
+**Neighbors bite a little way into each other, and shared space counts toward both weights.** How far is only tested. Two seeds that are 24 cells apart share under 3% of the lighter crystal, from the slowest cooling to the fastest. With a dozen seeds in a square 120 cells wide, no bite is over 8 cells thick, and together they come to under 2% of the crystals. Closer seeds can share far more: in a tight knot it has reached 9% of the metal, and over half of one stunted crystal.
+
+**Whichever crystal reaches a place first has it at every height.** Apart from those bites, crystals don't grow over or under each other. So a seed notches a rim that passes far above it, and the notch stays when the seed is lifted. That a crystal stops at its neighbor is only tested.
 
 **Each terrace is colored by the heat that it had left when it was lifted.** It's proved that each step is stamped with the pot's clock as it freezes, that the clock moves on at every tick, that a specimen is stamped as it's lifted, and that it then stops growing. The picture is only tested: each step is drawn with its own heat, give or take 2% of a fresh step's, an older step gets a thinner film, the films have the colors given above, and the heat that colors a specimen doesn't change on the shelf.
 
