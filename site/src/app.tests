@@ -2,9 +2,10 @@ import test_tabs { BrowserTab, TestColor, css, open_blank_tab, open_tab, wait }
 
 with test_tabs
 
-fn open_page() -> BrowserTab {
+fn open_page(is_drawn: Bool = true) -> BrowserTab {
   tab = open_blank_tab()
   tab.add_gpu()
+  tab.set_gpu_drawing(is_drawn)
   tab.resize(800, 500)
   tab.set_frame_rate(5)
   tab.visit("/")
@@ -12,8 +13,8 @@ fn open_page() -> BrowserTab {
   tab
 }
 
-fn open_empty_pot() -> BrowserTab {
-  tab = open_page()
+fn open_empty_pot(is_drawn: Bool = true) -> BrowserTab {
+  tab = open_page(is_drawn: is_drawn)
   tab.click("Start afresh")
   tab.click("Melt everything")
   wait(200ms)
@@ -164,6 +165,58 @@ test "the keyboard and the mouse reach the same places, all over the pot" {
     tab.press("tab")
     expect tab.count(css(".sight")) == 0
   }
+}
+
+// Lifts everything, and returns how many clusters that was.
+fn empty_the_pot(tab: BrowserTab) -> Int {
+  var lifts = 0
+  while not tab.is_disabled("Lift") {
+    tab.click("Lift")
+    lifts += 1
+  }
+
+  lifts
+}
+
+test "a double click on the melt drops one seed, and leaves a full shelf alone" {
+  set_time_limit(40m)
+  tab = open_empty_pot(is_drawn: false)
+  for _ in 0..9 {
+    tab.click("Drop a seed")
+    wait(10s)
+    tab.click("Lift")
+  }
+
+  wait(8s)
+  (plates, middle) = (tab.texts(css(".plate")), in_pot(tab, 0.0, 0.0))
+  touch(tab, middle)
+  wait(200ms)
+  touch(tab, middle)
+  expect tab.texts(css(".plate")) == plates and not tab.is_disabled("Lift")
+
+  wait(1s)
+  touch(tab, middle)
+  after = tab.texts(css(".plate"))
+  expect after[0].starts_with("No. 10 · ") and after[1..] == plates[1..]
+  expect tab.is_disabled("Lift")
+}
+
+test "a double click on a crystal leaves no stray seed, but two touches far apart both count" {
+  set_time_limit(40m)
+  tab = open_empty_pot(is_drawn: false)
+  middle = in_pot(tab, 0.0, 0.0)
+  touch(tab, middle)
+  wait(5s)
+  touch(tab, middle)
+  wait(200ms)
+  touch(tab, middle)
+  expect tab.count(css(".plate")) == 1 and tab.is_disabled("Lift")
+
+  wait(8s)
+  touch(tab, middle)
+  wait(200ms)
+  touch(tab, in_pot(tab, 40.0, 0.0))
+  expect empty_the_pot(tab) == 2
 }
 
 test "the melt mirrors the lamp, and flames ring the crucible" {
