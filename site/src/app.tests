@@ -219,6 +219,48 @@ test "a double click on a crystal leaves no stray seed, but two touches far apar
   expect empty_the_pot(tab) == 2
 }
 
+// Empties the pot of a page that still has its first four specimens, and leaves just those.
+fn melt_all_afloat(tab: BrowserTab) {
+  while not tab.is_disabled("Lift") {
+    tab.click("Lift")
+    tab.click(tab.texts(css(".plate"))[4])
+    tab.click("Melt down")
+  }
+}
+
+type Presses = Int where 1 <= it <= 4
+type Tenths = Int where 0 <= it <= 6
+data Tap { pause: Tenths, across: Presses, down: Presses, is_looking: Bool }
+
+test "a touch counts unless it's within half a second and 10 cells of the last one that did" (
+  taps: [Tap; 16],
+) {
+  set_time_limit(10m)
+  tab = open_tab("/")
+  var last: Tap? = none, tenths_since = 0
+  for tap in taps {
+    melt_all_afloat(tab)
+    tab.press("escape")
+    tab.click("Tend it for me")
+    if not tab.is_checked("Tend it for me") { tab.click("Tend it for me") }
+    if tap.is_looking { tab.click(tab.texts(css(".plate"))[0]) }
+    wait(100ms * tap.pause)
+    tenths_since += tap.pause
+    aim(tab, tap.across, tap.down)
+    before = tab.screen()
+    tab.press("enter")
+
+    if last is some(it)
+        and tenths_since <= 5
+        and (4 * (tap.across - it.across)).pow(2) + (4 * (tap.down - it.down)).pow(2) <= 100 {
+      expect tab.screen() == before and tab.is_checked("Tend it for me")
+    } else {
+      expect not tab.is_visible("Put back") and tab.is_disabled("Lift") == tap.is_looking
+      (last, tenths_since) = (tap, 0)
+    }
+  }
+}
+
 test "the melt mirrors the lamp, and flames ring the crucible" {
   set_time_limit(40m)
   tab = open_empty_pot()
