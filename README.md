@@ -11,7 +11,7 @@ You look down into a pot of molten bismuth. Crystals grow in it from their corne
 The spec leaves these open. Each says what the page does today.
 
 - **Should a specimen be harder to lose?** A lift onto a full shelf melts one without a word, "Melt down" doesn't ask even if it's kept, and a reload loses them all. The page could ask, or save the shelf.
-- **Should a touch go through a specimen that's being held up?** For the few seconds after a lift, a touch still works the pot behind it. So a double click lifts a cluster and then drops a seed. Ignoring those touches would slow down someone who's lifting several.
+- **Should a touch go through a specimen that's being held up?** For the few seconds after a lift, a touch still works the pot behind it. Ignoring those touches would slow down someone who's lifting several.
 
 ## What you can do
 
@@ -45,6 +45,8 @@ That order has limits. Fast cooling means 50 and up, and below that a corner tha
 **Whichever crystal reaches a place first has it at every height.** Apart from those bites, crystals don't grow over or under each other. So a seed notches a rim that passes far above it, and the notch stays when the seed is lifted. That a crystal stops at its neighbor is only tested.
 
 **Each terrace is colored by the heat that it had left when it was lifted.** It's proved that each step is stamped with the pot's clock as it freezes, that the clock moves on at every tick, that a specimen is stamped as it's lifted, and that it then stops growing. The picture is only tested: each step is drawn with its own heat, give or take 2% of a fresh step's, an older step gets a thinner film, the films have the colors given above, and the heat that colors a specimen doesn't change on the shelf.
+
+**A double click counts once.** A touch on the picture, by pointer or Enter, is ignored if it's within both half a second and 10 cells of the last touch that did something: one that dropped a seed, lifted a cluster, put a specimen back or was refused with a message. A touch that's ignored changes nothing, not even "Tend it for me". This is only tested.
 
 **Only you can melt a kept specimen.** It's proved that a kept specimen stays on the shelf, step for step, through any lift and anything that the attendant does, and that the attendant melts nothing while it's switched off or you're looking at a specimen. A lift is proved to take an empty niche, or else that of the specimen that was lifted longest ago and isn't kept, and only to be refused when all nine are kept. That the page's buttons do what they say is only tested, including that "Start afresh", which melts everything, asks first.
 

@@ -87,7 +87,7 @@ view Page() {
         on.keydown.right.prevent={session.move_aim(1, 0)}
         on.keydown.up.prevent={session.move_aim(0, -1)}
         on.keydown.down.prevent={session.move_aim(0, 1)}
-        on.keydown.enter={if not event.repeat { session.touch_aim() }}
+        on.keydown.enter={if not event.repeat { session.touch_aim(event) }}
         on.blur={session.stop_aiming()}
       ></canvas>
       <p id="keys">"The arrow keys point, and Enter touches."</p>

@@ -1,3 +1,4 @@
+import random
 import test_tabs { BrowserTab, TestColor, css, open_blank_tab, open_tab, wait }
 
 with test_tabs
@@ -139,8 +140,7 @@ test "the keyboard can lift a crystal that isn't in the heaviest cluster" {
 
 test "the keyboard and the mouse reach the same places, all over the pot" {
   set_time_limit(40m)
-  tab = open_empty_pot()
-  tab.set_gpu_drawing(false)
+  tab = open_empty_pot(is_drawn: false)
   for lifted, (across, down) in [(1, 0), (36, 0), (-25, 25), (0, -36)] {
     place = in_pot(tab, F64(across) * 4.0, F64(down) * 4.0)
     aim(tab, across, down)
@@ -153,11 +153,17 @@ test "the keyboard and the mouse reach the same places, all over the pot" {
     tab.key_repeat("enter")
     tab.key_up("enter")
     expect tab.count(css(".plate")) == 2 * lifted
+
+    // A click that comes too soon after Enter doesn't even take the keyboard's ring away.
+    touch(tab, place)
+    expect tab.count(css(".plate")) == 2 * lifted and tab.count(css(".sight")) == 1
+    wait(600ms)
     touch(tab, place)
     expect tab.count(css(".plate")) == 2 * lifted + 1
+    wait(600ms)
     touch(tab, place)
     aim(tab, across, down)
-    wait(210ms)
+    wait(600ms)
     expect tab.count(css("canvas.liftable")) == 1
     tab.press("enter")
     expect tab.count(css(".plate")) == 2 * lifted + 2
@@ -219,6 +225,20 @@ test "a double click on a crystal leaves no stray seed, but two touches far apar
   expect empty_the_pot(tab) == 2
 }
 
+test "a touch outside the pot does nothing, so it doesn't hold up the next one" {
+  set_time_limit(40m)
+  tab = open_empty_pot(is_drawn: false)
+  tab.click("Tend it for me")
+  touch(tab, in_pot(tab, 0.0, 164.0))
+  expect tab.is_checked("Tend it for me")
+  touch(tab, in_pot(tab, 0.0, 157.0))
+  expect not tab.is_checked("Tend it for me")
+
+  // That one was refused, which counts as doing something, so a double click is only told once.
+  touch(tab, in_pot(tab, 0.0, 157.0))
+  expect tab.count(css(".toast")) == 1
+}
+
 // Empties the pot of a page that still has its first four specimens, and leaves just those.
 fn melt_all_afloat(tab: BrowserTab) {
   while not tab.is_disabled("Lift") {
@@ -228,17 +248,22 @@ fn melt_all_afloat(tab: BrowserTab) {
   }
 }
 
-type Presses = Int where 1 <= it <= 4
-type Tenths = Int where 0 <= it <= 6
-data Tap { pause: Tenths, across: Presses, down: Presses, is_looking: Bool }
+// `pause` is in tenths of a second, and `across` and `down` are presses of the arrow keys.
+data Tap { pause: Int, across: Int, down: Int, is_looking: Bool }
 
-test "a touch counts unless it's within half a second and 10 cells of the last one that did" (
-  taps: [Tap; 16],
-) {
+// A page is slow to open, so this draws one long run for one tab.
+test "a touch counts unless it's within half a second and 10 cells of the last one that did" {
   set_time_limit(10m)
   tab = open_tab("/")
-  var last: Tap? = none, tenths_since = 0
-  for tap in taps {
+  var rng = random.new(1), last: Tap? = none, tenths_since = 0
+  for _ in 0..300 {
+    tap = Tap {
+      pause: rng.below(7),
+      across: 1 + rng.below(4),
+      down: 1 + rng.below(4),
+      is_looking: rng.below(2) == 0,
+    }
+
     melt_all_afloat(tab)
     tab.press("escape")
     tab.click("Tend it for me")

@@ -9,6 +9,7 @@ import ./pointer { Pointer }
 import ./rules/attendant { Chore, roomy_place }
 import ./rules/shelf { Slot }
 import ./rules/territory { pot_radius }
+import ./touch { Touch }
 import ./world { Refusal, World }
 
 pub var world = opening.open(Random.below(1_000_000))
@@ -36,19 +37,28 @@ pub fn touch(event: PointerEvent) {
   claim if event.button != 0 or event.ctrl { perform never called }
 
   if event.button != 0 or event.ctrl { return }
-  @aim = none
-  touch_pixel(pixel_of(event))
+  if touch_pixel(pixel_of(event), event.time_stamp) { @aim = none }
 }
 
-fn touch_pixel(pixel: Vec2) {
+// The last touch that did something.
+var last_touch: Touch? = none
+
+// Returns false if the touch is ignored, and then nothing has changed.
+fn touch_pixel(pixel: Vec2, time_stamp: F64) -> Bool {
+  latest = Touch { place: @world.layout.to_pot(pixel), time_stamp }
+  if @last_touch is some(last) and latest.repeats(last) { return false }
+
   // A seed should grow up silver, even if the pointer is left where it was dropped.
   stop_pointing()
 
   if @world.inspected is not none {
     put_back()
-  } else if @world.chore_at(pixel) is some(chore) {
-    perform(chore)
+  } else {
+    perform(@world.chore_at(pixel) else return true)
   }
+
+  @last_touch = latest
+  true
 }
 
 // ## The arrow keys, which stand in for the pointer
@@ -66,8 +76,10 @@ pub fn move_aim(across: F32, down: F32) {
   @hover.pixel = @world.layout.from_pot(place)
 }
 
-pub fn touch_aim() {
-  if @aim is some(place) { touch_pixel(@world.layout.from_pot(place)) }
+pub fn touch_aim(event: KeyEvent) {
+  if @aim is some(place) {
+    _ = touch_pixel(@world.layout.from_pot(place), event.time_stamp)
+  }
 }
 
 pub fn stop_aiming() {
