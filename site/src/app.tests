@@ -75,6 +75,33 @@ test "a specimen that's kept from its card outlasts a shelf full of new ones" {
   expect tab.texts(css(".plate")).filter(plate => plates.has(plate)) == [plates[1]]
 }
 
+// How a message names the specimen that has this label: "No. 1 (111 g)" for "No. 1 · 111 g".
+fn as_named(plate: Str) -> Text { plate.replace(" · ", " (") + ")" }
+
+test "melting down a kept specimen asks first, and names it" {
+  set_time_limit(40m)
+  tab = open_empty_pot(is_drawn: false)
+  tab.click("Drop a seed")
+  wait(10s)
+  tab.click("Lift")
+  (plates, balance) = (tab.texts(css(".plate")), grams(tab))
+  tab.click(plates[0])
+  tab.click("Keep")
+  tab.click("Tend it for me")
+  tab.click("Melt down")
+  expect tab.is_visible("Melt down {as_named(plates[0])}?")
+
+  // The keys can't change the shelf behind the question.
+  for key in ["s", "l"] { tab.press(key) }
+  tab.click("Cancel")
+  expect tab.texts(css(".plate")) == plates and grams(tab) == balance
+  expect tab.attribute("Keep", "aria-pressed") == "true" and tab.is_checked("Tend it for me")
+
+  tab.click("Melt down")
+  tab.click("Melt it")
+  expect tab.count(css(".plate")) == 0 and grams(tab) == [15_000, 0, 15_000]
+}
+
 test "holding L down lifts only one cluster" {
   tab = open_tab("/")
   tab.key_down("l")
@@ -184,13 +211,14 @@ fn empty_the_pot(tab: BrowserTab) -> Int {
   lifts
 }
 
-test "a double click on the melt drops one seed, and leaves a full shelf alone" {
+test "a double click on the melt spares a full shelf, and a lift says what it melted" {
   set_time_limit(40m)
   tab = open_empty_pot(is_drawn: false)
   for _ in 0..9 {
     tab.click("Drop a seed")
     wait(10s)
     tab.click("Lift")
+    expect tab.count(css(".toast")) == 0
   }
 
   wait(8s)
@@ -205,6 +233,7 @@ test "a double click on the melt drops one seed, and leaves a full shelf alone" 
   after = tab.texts(css(".plate"))
   expect after[0].starts_with("No. 10 · ") and after[1..] == plates[1..]
   expect tab.is_disabled("Lift")
+  expect tab.is_visible("{as_named(plates[0])} was melted to make room.")
 }
 
 test "a double click on a crystal leaves no stray seed, but two touches far apart both count" {
