@@ -102,6 +102,54 @@ test "melting down a kept specimen asks first, and names it" {
   expect tab.count(css(".plate")) == 0 and grams(tab) == [15_000, 0, 15_000]
 }
 
+// Tries "Melt down" on a specimen, and returns whether it should have gone.
+fn try_melting(tab: BrowserTab, plate: Str, is_confirmed: Bool) -> Bool {
+  tab.click(plate)
+  is_kept = tab.attribute("Keep", "aria-pressed") == "true"
+  tab.click("Melt down")
+  expect tab.is_visible("Melt down {as_named(plate)}?") == is_kept
+  if is_kept {
+    tab.click(if is_confirmed { "Melt it" } else { "Cancel" })
+  }
+
+  is_confirmed or not is_kept
+}
+
+test "whatever I do, a specimen only goes if I chose it or a message names it" {
+  set_time_limit(10m)
+  tab = open_tab("/")
+  var rng = random.new(1), messages = List<Text>(), most_messages = 0
+  for _ in 0..300 {
+    before = tab.texts(css(".plate"))
+    plate = before[rng.below(before.size)]
+    var chosen = List<Text>()
+    match rng.below(20) {
+      0..=2 => if try_melting(tab, plate, rng.below(2) == 0) { chosen = [plate] }
+      3..=5 => for target in [plate[..], "Keep"] { tab.click(target) }
+      6 => {
+        wait(6s)
+        messages = []
+      }
+      7..=12 => for key in ["s", "l"] { tab.press(key) }
+      else => for target in ["Drop a seed", "Lift"] { tab.click(target) }
+    }
+
+    tab.press("escape")
+    after = tab.texts(css(".plate"))
+    expect not chosen.any(it => after.has(it)) and grams(tab)[2] == 15_000
+    for lost in before.filter(it => not after.has(it) and not chosen.has(it)) {
+      messages.push("{as_named(lost)} was melted to make room.")
+    }
+
+    // However quickly they come, none pushes another out before it can be read.
+    expect messages.all(message => tab.is_visible(message))
+    expect tab.count(css(".toast", text: "melted")) == messages.size
+    most_messages = max(most_messages, messages.size)
+  }
+
+  expect most_messages > 3
+}
+
 test "holding L down lifts only one cluster" {
   tab = open_tab("/")
   tab.key_down("l")

@@ -106,8 +106,9 @@ pub type Refusal = no_room | no_metal | shelf_is_kept
 
 // Does a chore for a person or for the attendant, or says why it can't be done.
 pub fn World.perform(edit self, chore: Chore) -> Refusal? {
+  // No chore melts a kept specimen. Its owner has to let it go first.
   claim every slot: Slot {
-    if (old @shelf).is_kept(slot) and chore != :remelt(slot) { @has_spared(slot, old self) }
+    if (old @shelf).is_kept(slot) { @has_spared(slot, old self) }
   }
 
   // A lift is only refused by a shelf of kept specimens. Otherwise the whole cluster is shelved.
