@@ -10,7 +10,6 @@ You look down into a pot of molten bismuth. Crystals grow in it from their corne
 
 The spec leaves these open. Each says what the page does today.
 
-- **Should a specimen be harder to lose?** A lift onto a full shelf melts one without a word, "Melt down" doesn't ask even if it's kept, and a reload loses them all. The page could ask, or save the shelf.
 - **Should a touch go through a specimen that's being held up?** For the few seconds after a lift, a touch still works the pot behind it. Ignoring those touches would slow down someone who's lifting several.
 
 ## What you can do
@@ -48,7 +47,9 @@ That order has limits. Fast cooling means 50 and up, and below that a corner tha
 
 **A double click counts once.** A touch on the picture, by pointer or Enter, is ignored if it's within both half a second and 10 cells of the last touch that did something: one that dropped a seed, lifted a cluster, put a specimen back or was refused with a message. A touch that's ignored changes nothing, not even "Tend it for me". This is only tested.
 
-**Only you can melt a kept specimen.** It's proved that a kept specimen stays on the shelf, step for step, through any lift and anything that the attendant does, and that the attendant melts nothing while it's switched off or you're looking at a specimen. A lift is proved to take an empty niche, or else that of the specimen that was lifted longest ago and isn't kept, and only to be refused when all nine are kept. That the page's buttons do what they say is only tested, including that "Start afresh", which melts everything, asks first.
+**Only you can melt a kept specimen.** "Melt down" asks first, naming it, and only a yes lets it go. One that isn't kept melts at once. It's proved that a specimen stays on the shelf, step for step, for as long as it's kept, through any lift or melt and anything that the attendant does, and that the attendant melts nothing while it's switched off or you're looking at a specimen. A lift is proved to take an empty niche, or else that of the specimen that was lifted longest ago and isn't kept, and only to be refused when all nine are kept. That the page's buttons do what they say is only tested, including that "Melt down" asks first, as does "Start afresh", which melts everything.
+
+**You're told when your lift melts a specimen,** with its label's number and weight: "No. 1 (111 g) was melted to make room." Later messages don't push that one out, and the attendant stays silent. It's proved that a lift melts just the specimen that's picked for the message, and none if there's no message. That the page shows it is only tested.
 
 A few conditions that only a bug could break are checked as the page runs, such as that a crystal being lifted is in the pot. The proofs say nothing of a call that fails one.
 

@@ -143,7 +143,7 @@ test "whatever I do, a specimen only goes if I chose it or a message names it" {
 
     // However quickly they come, none pushes another out before it can be read.
     expect messages.all(message => tab.is_visible(message))
-    expect tab.count(css(".toast", text: "melted")) == messages.size
+    expect tab.texts(css(".toast")).count(text => text.contains("melted")) == messages.size
     most_messages = max(most_messages, messages.size)
   }
 
@@ -490,6 +490,7 @@ test "a specimen can be looked at, kept, put back and melted down" {
 
   tab.click(label)
   tab.click("Melt down")
+  tab.click("Melt it")
   expect grams(tab)[0] == melt and not tab.is_visible(label)
   skip(tab, 1.4s)
   expect colors_near(tab, in_pot(tab, 0.0, 0.0), 6.0).any(is_glowing)

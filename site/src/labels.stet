@@ -2,7 +2,6 @@
 // being looked at, and a ring where the arrow keys point.
 import icons { Icon }
 import shading { Vec2 }
-import ./rules/ledger { units_per_gram }
 import ./rules/shelf { Slot, Specimen, slot_count }
 import ./scene/layout { Area }
 import ./session
@@ -42,8 +41,7 @@ view Over(area: Area, children: view()) {
 }
 
 fn title(specimen: Specimen) -> Text {
-  grams = session.world.pot.ledger.weigh(specimen.crystals).ceil_div(units_per_gram)
-  "No. {specimen.number} · {grams.with_commas()} g"
+  "No. {specimen.number} · {session.world.grams_of(specimen).with_commas()} g"
 }
 
 view Niche(slot: Slot) {
@@ -87,7 +85,7 @@ view Card(slot: Slot) {
         >
           <Icon name={icons.star}/>"Keep"
         </button>
-        <button class="small" on.click={session.perform(:remelt(slot))}>
+        <button class="small" on.click={session.melt_down(slot)}>
           <Icon name={icons.flame}/>"Melt down"
         </button>
         <button class="small" on.click={session.put_back()}>"Put back"</button>

@@ -90,16 +90,23 @@ pub fn stop_aiming() {
 // ## The pot
 
 table explain(refusal: Refusal) -> Str {
-  :no_room       => "A seed needs open melt, a little way from the wall."
-  :no_metal      => "The pot is dry. Melt a specimen down to refill it."
-  :shelf_is_kept => "The shelf is full of specimens that you're keeping. Let one go first."
+  :no_room          => "A seed needs open melt, a little way from the wall."
+  :no_metal         => "The pot is dry. Melt a specimen down to refill it."
+  :shelf_is_kept    => "The shelf is full of specimens that you're keeping. Let one go first."
+  :specimen_is_kept => "You're keeping that specimen. Let it go first."
 }
 
 // Someone who works the pot takes it over from the attendant.
 pub fn perform(chore: Chore) {
   @world.is_attended = false
   put_back()
+  displaced = @world.displaced_by(chore).map(slot => name_at(slot))
   if @world.perform(chore) is some(refusal) { toasts.show(explain(refusal)) }
+
+  // Later toasts can't push a warning out.
+  if displaced is some(name) {
+    toasts.show("{name} was melted to make room.", kind: :warning)
+  }
 }
 
 pub fn drop_seed_anywhere() {
@@ -135,3 +142,27 @@ pub fn toggle_inspection(slot: Slot) {
 
 pub fn put_back() { @world.inspect(none) }
 pub fn set_kept(slot: Slot, is_kept: Bool) { @world.set_kept(slot, is_kept) }
+
+fn name_at(slot: Slot) -> Text {
+  specimen = @world.shelf.slots[slot] else panic("the niche has a specimen")
+  "No. {specimen.number} ({@world.grams_of(specimen).with_commas()} g)"
+}
+
+pub action melt_down(slot: Slot) {
+  skip if running
+
+  if @world.shelf.slots[slot]?.is_kept == true {
+    // The dialog shuts out every other change, and the attendant waits for the look to end. So the
+    // same specimen is there afterward.
+    is_sure = await dialog.confirm(
+      "Melt down {name_at(slot)}?",
+      detail: "You're keeping this specimen.",
+      accept: "Melt it",
+      is_destructive: true,
+    )
+    if not is_sure { return }
+    set_kept(slot, false)
+  }
+
+  perform(:remelt(slot))
+}

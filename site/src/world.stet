@@ -4,10 +4,10 @@ import ./rules/attendant { Attendant, Chore }
 import ./rules/cooling { ticks_per_second }
 import ./rules/crystal { seed_metal }
 import ./rules/gauge { Gauge }
-import ./rules/ledger { CrystalId, total_metal }
+import ./rules/ledger { CrystalId, total_metal, units_per_gram }
 import ./rules/locking { are_locked }
 import ./rules/pot { Pot }
-import ./rules/shelf { Shelf, Slot }
+import ./rules/shelf { Shelf, Slot, Specimen }
 import ./rules/territory { pot_radius }
 import ./scene/exhibit { Exhibit }
 import ./scene/layout { Layout }
@@ -102,13 +102,32 @@ pub fn World.chore_at(self, pixel: Vec2) -> Chore? {
   :seed(@pot.open_places().min_by(it => (it - place).length_squared().to_int_clamped()) else place)
 }
 
-pub type Refusal = no_room | no_metal | shelf_is_kept
+// The weight on a specimen's label.
+pub fn World.grams_of(self, specimen: Specimen) -> Int {
+  @pot.ledger.weigh(specimen.crystals).ceil_div(units_per_gram)
+}
+
+// The niche whose specimen a chore would melt, just to make room.
+pub fn World.displaced_by(self, chore: Chore) -> Slot? {
+  if chore is not :lift(_) { return none }
+  slot = try @shelf.next_slot()
+  if @shelf.slots[slot] is none { none } else { slot }
+}
+
+pub type Refusal = no_room | no_metal | shelf_is_kept | specimen_is_kept
 
 // Does a chore for a person or for the attendant, or says why it can't be done.
 pub fn World.perform(edit self, chore: Chore) -> Refusal? {
   // No chore melts a kept specimen. Its owner has to let it go first.
   claim every slot: Slot {
     if (old @shelf).is_kept(slot) { @has_spared(slot, old self) }
+  }
+
+  // Apart from one that was chosen, a specimen goes just when `displaced_by` says so.
+  claim every slot: Slot {
+    if (old @shelf).slots[slot] is not none and chore != :remelt(slot) {
+      @has_spared(slot, old self) == ((old self).displaced_by(chore) != slot)
+    }
   }
 
   // A lift is only refused by a shelf of kept specimens. Otherwise the whole cluster is shelved.
@@ -128,6 +147,7 @@ pub fn World.perform(edit self, chore: Chore) -> Refusal? {
     :seed(at) => return @drop_seed(at)
     :cool(cooling) => @pot.cooling = cooling
     :lift(id) => @lift(id, @shelf.next_slot() else return :shelf_is_kept)
+    :remelt(slot) if @shelf.slots[slot]?.is_kept == true => return :specimen_is_kept
     :remelt(slot) => @remelt(slot)
   }
 

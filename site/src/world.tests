@@ -24,7 +24,10 @@ pub fn make(edit world: World, move: Move) {
     :cool(rate) => _ = world.perform(:cool(rate))
     :lift(_) if afloat.is_empty() => {}
     :lift(which) => _ = world.perform(:lift(afloat[which % afloat.size]))
-    :remelt(slot) => _ = world.perform(:remelt(slot))
+    :remelt(slot) => {
+      world.set_kept(slot, false)
+      _ = world.perform(:remelt(slot))
+    }
     :keep(slot) => world.set_kept(slot, true)
   }
 }
