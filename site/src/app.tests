@@ -302,6 +302,41 @@ test "a double click on a crystal leaves no stray seed, but two touches far apar
   expect empty_the_pot(tab) == 2
 }
 
+test "a touch on a specimen that's held up does nothing, but the pot around it still works" {
+  set_time_limit(40m)
+  tab = open_empty_pot(is_drawn: false)
+  middle = in_pot(tab, 0.0, 0.0)
+  touch(tab, middle)
+  wait(10s)
+  tab.click("Lift")
+  wait(2s)
+  tab.click("Tend it for me")
+  touch(tab, middle)
+  aim(tab, 1, 0)
+  tab.press("enter")
+  expect tab.is_disabled("Lift") and tab.is_checked("Tend it for me")
+
+  touch(tab, in_pot(tab, -130.0, 0.0))
+  expect not tab.is_disabled("Lift") and tab.count(css(".plate")) == 1
+}
+
+test "a touch on a specimen that's being carried doesn't press the niche behind it" {
+  set_time_limit(40m)
+  tab = open_empty_pot(is_drawn: false)
+  touch(tab, in_pot(tab, 0.0, 0.0))
+  wait(10s)
+  tab.click("Lift")
+  wait(5.8s)
+  niche = tab.bounding_box(css(".niche"))
+  tab.point_at(css(".niche"), niche.width / 2.0, niche.height / 2.0)
+  for is_there in [false, true] {
+    tab.pointer_down()
+    tab.pointer_up()
+    expect tab.is_visible("Put back") == is_there
+    wait(600ms)
+  }
+}
+
 test "a touch outside the pot does nothing, so it doesn't hold up the next one" {
   set_time_limit(40m)
   tab = open_empty_pot(is_drawn: false)
