@@ -1,0 +1,68 @@
+import random
+import shading { mix, vec2 }
+import ./rules/cooling { Cooling }
+import ./scene/pose { Pose }
+import ./scene/slabs { Slab }
+
+fn previewed_at(world: World, pixel: Vec2) -> List<CrystalId> {
+  var pointer = Pointer { pixel }
+  pointer.advance(world, 0)
+  pointer.cluster
+}
+
+// Whether a pixel is several cells outside the box around the slab's picture.
+fn is_well_clear(pixel: Vec2, slab: Slab, pose: Pose) -> Bool {
+  offsets = [slab.base, slab.top].flat_map(
+    level => slab.corners().map(corner => pose.to_canvas(slab.placement, corner, level) - pixel)
+  )
+  ways_out = [vec2(1, 0), vec2(-1, 0), vec2(0, 1), vec2(0, -1)]
+  ways_out.any(way => offsets.all(offset => offset.dot(way) > 5 * pose.scale))
+}
+
+// Nine crystals have grown for a while, and one cluster has just been lifted from among them.
+fn after_a_lift(seed: Int, rate: Cooling) -> World {
+  var world = World(seed)
+  _ = world.perform(:cool(rate))
+  for k in 0..9 {
+    _ = world.perform(:seed(vec2(F32(k % 3 - 1), F32(k / 3 - 1)) * 80 + 9))
+  }
+
+  world.advance(14)
+  _ = world.perform(:lift(seed % 9))
+  world
+}
+
+// Follows the only specimen to its niche, pointing at its treads and risers, and all around it.
+fn expect_solid_for(edit world: World, seconds: F32, edit rng: random.Rng) {
+  for _ in 0..10 {
+    world.advance(seconds / 10.5)
+    slabs = world.exhibits[0].slabs
+    pose = world.exhibits[0].pose(world.layout, Vec2.zero(), F32(world.time))
+    for _ in 0..10 {
+      slab = slabs[rng.below(slabs.size)]
+      point = slab.low + (slab.high - slab.low) * vec2(F32(rng.float()), F32(rng.float()))
+      on_it = pose.to_canvas(slab.placement, point, mix(slab.base, slab.top, F32(rng.float())))
+      expect previewed_at(world, on_it).is_empty()
+
+      nearby = on_it + vec2(F32(rng.between(-99, 99)), F32(rng.between(-99, 99)))
+      if slabs.all(it => is_well_clear(nearby, it, pose)) {
+        beneath = world.crystal_at(nearby).map(id => world.pot.cluster_of(id))
+        expect previewed_at(world, nearby) == (beneath else [])
+      }
+    }
+  }
+}
+
+test "on its way to its niche, a specimen hides just the part of the pot that it covers" (
+  seed: u16,
+  rate: Cooling,
+) {
+  var world = after_a_lift(seed, rate), rng = random.new(seed)
+  expect_solid_for(edit world, 6, edit rng)
+
+  // It makes the trip again when it's put back after a look.
+  world.inspect(0)
+  world.advance(1)
+  world.inspect(none)
+  expect_solid_for(edit world, 0.7, edit rng)
+}
