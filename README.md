@@ -6,12 +6,6 @@ You look down into a pot of molten bismuth. Crystals grow in it from their corne
     stet prove   # proves the claims
     stet test    # takes about ten minutes, since the page's tests draw in software
 
-## Questions for the owner
-
-The spec leaves these open. Each says what the page does today.
-
-- **Should a touch go through a specimen that's being held up?** For the few seconds after a lift, a touch still works the pot behind it. Ignoring those touches would slow down someone who's lifting several.
-
 ## What you can do
 
 - **Drop a seed** by touching the melt, or with S. One that lands under an overhang drifts to the nearest open melt. Seeds that are close together lock into one cluster.
@@ -46,6 +40,8 @@ That order has limits. Fast cooling means 50 and up, and below that a corner tha
 **Each terrace is colored by the heat that it had left when it was lifted.** It's proved that each step is stamped with the pot's clock as it freezes, that the clock moves on at every tick, that a specimen is stamped as it's lifted, and that it then stops growing. The picture is only tested: each step is drawn with its own heat, give or take 2% of a fresh step's, an older step gets a thinner film, the films have the colors given above, and the heat that colors a specimen doesn't change on the shelf.
 
 **A double click counts once.** A touch on the picture, by pointer or Enter, is ignored if it's within both half a second and 10 cells of the last touch that did something: one that dropped a seed, lifted a cluster, put a specimen back or was refused with a message. A touch that's ignored changes nothing, not even "Tend it for me". This is only tested.
+
+**A touch doesn't go through a specimen.** Until one reaches its niche, after a lift or a look, touching it does nothing and pointing at it previews nothing. The pot around it still works. Touching one that you're looking at puts it back, and one that's melting stops no touch. This is only tested.
 
 **Only you can melt a kept specimen.** "Melt down" asks first, naming it, and only a yes lets it go. One that isn't kept melts at once. It's proved that a specimen stays on the shelf, step for step, for as long as it's kept, through any lift or melt and anything that the attendant does, and that the attendant melts nothing while it's switched off or you're looking at a specimen. A lift is proved to take an empty niche, or else that of the specimen that was lifted longest ago and isn't kept, and only to be refused when all nine are kept. That the page's buttons do what they say is only tested, including that "Melt down" asks first, as does "Start afresh", which melts everything.
 

@@ -63,6 +63,7 @@ test "starting afresh melts nothing unless it's confirmed" {
 }
 
 test "a specimen that's kept from its card outlasts a shelf full of new ones" {
+  set_time_limit(5m)
   tab = open_tab("/")
   plates = tab.texts(css(".plate"))
   tab.click(plates[1])
@@ -104,7 +105,7 @@ test "melting down a kept specimen asks first, and names it" {
 
 // Tries "Melt down" on a specimen, and returns whether it should have gone.
 fn try_melting(tab: BrowserTab, plate: Str, is_confirmed: Bool) -> Bool {
-  tab.click(plate)
+  tab.press_in(plate, "enter")
   is_kept = tab.attribute("Keep", "aria-pressed") == "true"
   tab.click("Melt down")
   expect tab.is_visible("Melt down {as_named(plate)}?") == is_kept
@@ -125,7 +126,7 @@ test "whatever I do, a specimen only goes if I chose it or a message names it" {
     var chosen = List<Text>()
     match rng.below(20) {
       0..=2 => if try_melting(tab, plate, rng.below(2) == 0) { chosen = [plate] }
-      3..=5 => for target in [plate[..], "Keep"] { tab.click(target) }
+      3..=5 => for target in [plate[..], "Keep"] { tab.press_in(target, "enter") }
       6 => {
         wait(6s)
         messages = []
@@ -235,7 +236,7 @@ test "the keyboard and the mouse reach the same places, all over the pot" {
     wait(600ms)
     touch(tab, place)
     expect tab.count(css(".plate")) == 2 * lifted + 1
-    wait(600ms)
+    wait(6s)
     touch(tab, place)
     aim(tab, across, down)
     wait(600ms)
@@ -245,6 +246,7 @@ test "the keyboard and the mouse reach the same places, all over the pot" {
 
     tab.press("tab")
     expect tab.count(css(".sight")) == 0
+    wait(6s)
   }
 }
 
@@ -355,7 +357,7 @@ test "a touch outside the pot does nothing, so it doesn't hold up the next one" 
 fn melt_all_afloat(tab: BrowserTab) {
   while not tab.is_disabled("Lift") {
     tab.click("Lift")
-    tab.click(tab.texts(css(".plate"))[4])
+    tab.press_in(tab.texts(css(".plate"))[4], "enter")
     tab.click("Melt down")
   }
 }
@@ -380,7 +382,7 @@ test "a touch counts unless it's within half a second and 10 cells of the last o
     tab.press("escape")
     tab.click("Tend it for me")
     if not tab.is_checked("Tend it for me") { tab.click("Tend it for me") }
-    if tap.is_looking { tab.click(tab.texts(css(".plate"))[0]) }
+    if tap.is_looking { tab.press_in(tab.texts(css(".plate"))[0], "enter") }
     wait(100ms * tap.pause)
     tenths_since += tap.pause
     aim(tab, tap.across, tap.down)

@@ -52,7 +52,7 @@ view Niche(slot: Slot) {
       <button
         class="plain niche"
         aria-pressed={session.world.inspected == slot}
-        on.click={session.toggle_inspection(slot)}
+        on.click={session.toggle_inspection(slot, event)}
       >
         <span class="plate">
           if specimen.is_kept { <Icon name={icons.star}/> } {title(specimen)}

@@ -24,6 +24,7 @@ pub fn Pointer.advance(edit self, world: World, seconds: F32) {
 }
 
 fn Pointer.cluster_beneath(self, world: World) -> List<CrystalId>? {
-  if world.inspected is not none { return none }
-  world.pot.cluster_of(try world.crystal_at(try @pixel))
+  pixel = try @pixel
+  if world.inspected is not none or world.is_carrying_at(pixel, @tilt) { return none }
+  world.pot.cluster_of(try world.crystal_at(pixel))
 }

@@ -42,12 +42,13 @@ fn expect_solid_for(edit world: World, seconds: F32, edit rng: random.Rng) {
       slab = slabs[rng.below(slabs.size)]
       point = slab.low + (slab.high - slab.low) * vec2(F32(rng.float()), F32(rng.float()))
       on_it = pose.to_canvas(slab.placement, point, mix(slab.base, slab.top, F32(rng.float())))
-      expect previewed_at(world, on_it).is_empty()
+      expect previewed_at(world, on_it).is_empty() and world.is_carrying_at(on_it, Vec2.zero())
 
       nearby = on_it + vec2(F32(rng.between(-99, 99)), F32(rng.between(-99, 99)))
       if slabs.all(it => is_well_clear(nearby, it, pose)) {
         beneath = world.crystal_at(nearby).map(id => world.pot.cluster_of(id))
         expect previewed_at(world, nearby) == (beneath else [])
+        expect not world.is_carrying_at(nearby, Vec2.zero())
       }
     }
   }
@@ -65,4 +66,20 @@ test "on its way to its niche, a specimen hides just the part of the pot that it
   world.advance(1)
   world.inspect(none)
   expect_solid_for(edit world, 0.7, edit rng)
+}
+
+test "a specimen stops no touch once it's in its niche, or is being looked at or melted" {
+  var world = after_a_lift(4, 70)
+  match each("shelved", "looked at", "melted") {
+    "shelved" => world.advance(6)
+    "looked at" => world.inspect(0)
+    else => _ = world.perform(:remelt(0))
+  }
+
+  world.advance(0.5)
+  pose = world.exhibits[0].pose(world.layout, Vec2.zero(), F32(world.time))
+  for slab in world.exhibits[0].slabs[..5] {
+    on_it = pose.to_canvas(slab.placement, slab.middle(), slab.top)
+    expect not world.is_carrying_at(on_it, Vec2.zero())
+  }
 }

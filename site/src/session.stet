@@ -9,6 +9,7 @@ import ./pointer { Pointer }
 import ./rules/attendant { Chore, roomy_place }
 import ./rules/shelf { Slot }
 import ./rules/territory { pot_radius }
+import ./scene/layout { Area }
 import ./touch { Touch }
 import ./world { Refusal, World }
 
@@ -23,13 +24,13 @@ pub fn advance(canvas: HTMLCanvasElement, seconds: F64) {
 
 // ## The pointer
 
-// Where the pointer is, in the canvas's own pixels.
-fn pixel_of(event: PointerEvent) -> Vec2 {
+// Where the pointer is, in the canvas's own pixels. The event's element lies over `area`.
+fn pixel_of(event: PointerEvent, area: Area) -> Vec2 {
   (across, down) = (event.x / max(event.width, 1.0), event.y / max(event.height, 1.0))
-  @world.layout.whole.at(F32(across), F32(down))
+  area.at(F32(across), F32(down))
 }
 
-pub fn point(event: PointerEvent) { @hover.pixel = pixel_of(event) }
+pub fn point(event: PointerEvent) { @hover.pixel = pixel_of(event, @world.layout.whole) }
 pub fn stop_pointing() { @hover.pixel = none }
 
 pub fn touch(event: PointerEvent) {
@@ -37,7 +38,7 @@ pub fn touch(event: PointerEvent) {
   claim if event.button != 0 or event.ctrl { perform never called }
 
   if event.button != 0 or event.ctrl { return }
-  if touch_pixel(pixel_of(event), event.time_stamp) { @aim = none }
+  if touch_pixel(pixel_of(event, @world.layout.whole), event.time_stamp) { @aim = none }
 }
 
 // The last touch that did something.
@@ -47,6 +48,7 @@ var last_touch: Touch? = none
 fn touch_pixel(pixel: Vec2, time_stamp: F64) -> Bool {
   latest = Touch { place: @world.layout.to_pot(pixel), time_stamp }
   if @last_touch is some(last) and latest.repeats(last) { return false }
+  if @world.is_carrying_at(pixel, @hover.tilt) { return false }
 
   // A seed should grow up silver, even if the pointer is left where it was dropped.
   stop_pointing()
@@ -136,7 +138,13 @@ pub action start_afresh() {
 
 // ## The shelf
 
-pub fn toggle_inspection(slot: Slot) {
+pub fn toggle_inspection(slot: Slot, event: PointerEvent) {
+  // A specimen may be carried past in front of the niche. A click by the keyboard has no count.
+  if event.click_count > 0 {
+    pixel = pixel_of(event, @world.layout.niche(slot))
+    if @world.is_carrying_at(pixel, @hover.tilt) { return }
+  }
+
   if @world.inspected == slot { put_back() } else { @world.inspect(slot) }
 }
 

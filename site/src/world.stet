@@ -9,7 +9,7 @@ import ./rules/locking { are_locked }
 import ./rules/pot { Pot }
 import ./rules/shelf { Shelf, Slot, Specimen }
 import ./rules/territory { pot_radius }
-import ./scene/exhibit { Exhibit }
+import ./scene/exhibit { Destination, Exhibit }
 import ./scene/layout { Layout }
 import ./scene/ripples { Ripples }
 import ./scene/slabs { Model, Slab }
@@ -89,6 +89,17 @@ pub fn World.crystal_at(self, pixel: Vec2) -> CrystalId? {
   }
 
   found
+}
+
+// Whether a specimen that's still on its way to its niche is drawn at a pixel.
+pub fn World.is_carrying_at(self, pixel: Vec2, tilt: Vec2) -> Bool {
+  for exhibit in @exhibits {
+    if exhibit.is_in_niche() or destination_of(exhibit, @shelf, @inspected) != :niche { continue }
+    pose = exhibit.pose(@layout, tilt, F32(@time))
+    if exhibit.slabs.any(slab => slab.covers(pixel, pose)) { return true }
+  }
+
+  false
 }
 
 // Touching a crystal lifts it, and touching the melt drops a seed.
@@ -237,17 +248,17 @@ fn World.tick(edit self) {
   if @attendant.next_chore(@pot, @shelf) is some(chore) { _ = @perform(chore) }
 }
 
+fn destination_of(exhibit: Exhibit, shelf: Shelf, inspected: Slot?) -> Destination {
+  if shelf.slots[exhibit.slot]?.number != exhibit.number { return :melt }
+  if inspected == exhibit.slot { :viewer } else { :niche }
+}
+
 fn World.move_exhibits(edit self, seconds: F32) {
   // The others hurry out of the way of one that's being looked at.
   haste: F32 = if @inspected is none { 1 } else { 4 }
   for edit exhibit in @exhibits {
-    if @shelf.slots[exhibit.slot]?.number != exhibit.number {
-      exhibit.advance(seconds * haste, :melt)
-    } else if @inspected == exhibit.slot {
-      exhibit.advance(seconds, :viewer)
-    } else {
-      exhibit.advance(seconds * haste, :niche)
-    }
+    destination = destination_of(exhibit, @shelf, @inspected)
+    exhibit.advance(if destination == :viewer { seconds } else { seconds * haste }, destination)
   }
 
   if @exhibits.any(exhibit => exhibit.is_gone()) { @ripples.start(Vec2.zero(), 1) }

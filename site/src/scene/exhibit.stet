@@ -68,6 +68,7 @@ pub fn Exhibit.advance(edit self, seconds: F32, destination: Destination) {
 }
 
 pub fn Exhibit.is_gone(self) -> Bool { @melted >= 1 }
+pub fn Exhibit.is_in_niche(self) -> Bool { @presence() == 1 }
 
 // Each of these eases from 0 to 1 over one leg of its travels.
 fn Exhibit.risen(self) -> F32 { smoothstep(0, risen_at, @seconds) }

@@ -13,6 +13,9 @@ const search_depth = 80
 // heat.
 const most_blur = 500
 
+// A touch may miss a slab by this many cells.
+const finger_reach = 1.5
+
 // `low` and `high` are opposite corners in the crystal's lattice. `frozen_at` has the times of the
 // slab's low and high ends, in its x and y.
 pub data Slab {
@@ -56,7 +59,15 @@ pub fn Slab.time_at(self, point: Vec2) -> F32 {
 // Whether its tread is drawn at the pixel, or near enough for a finger.
 pub fn Slab.is_at(self, pixel: Vec2, pose: Pose) -> Bool {
   outside = (pose.to_lattice(@placement, pixel, @top) - @middle()).abs() - @half_size()
-  max(outside.x, outside.y) < 1.5
+  max(outside.x, outside.y) < finger_reach
+}
+
+// The same, for its tread and its risers together.
+pub fn Slab.covers(self, pixel: Vec2, pose: Pose) -> Bool {
+  rise = pose.along_axes(@placement, pose.lean * (@top - @base))
+  offset = pose.to_lattice(@placement, pixel, (@base + @top) / 2) - @middle()
+  outside = offset.abs() - @half_size() - rise.abs() / 2
+  max(outside.x, outside.y) < finger_reach
 }
 
 // Whether `other` carries the same edge on from this slab's high end.
