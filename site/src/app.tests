@@ -1,5 +1,5 @@
 import random
-import test_tabs { BrowserTab, TestColor, css, open_blank_tab, open_tab, wait }
+import test_tabs { BoundingBox, BrowserTab, TestColor, css, open_blank_tab, open_tab, wait }
 
 with test_tabs
 
@@ -603,6 +603,46 @@ test "on a phone, the shelf is under the pot and everything fits" {
   expect niche.y > 300.0 and niche.x + niche.width <= 390.0
   middle = (niche.x + niche.width / 2.0, niche.y + niche.height * 0.44)
   expect colors_near(tab, middle, 4.0).count(is_vivid) >= 12
+}
+
+fn is_inside(box: BoundingBox, outer: BoundingBox) -> Bool {
+  outer.x - 0.5 <= box.x
+    and outer.y - 0.5 <= box.y
+    and box.x + box.width <= outer.x + outer.width + 0.5
+    and box.y + box.height <= outer.y + outer.height + 0.5
+}
+
+// The card and each thing on it are within the picture, and no niche is behind it.
+fn expect_whole_card(tab: BrowserTab) {
+  card = tab.bounding_box(css("section"))
+  expect is_inside(card, tab.bounding_box(css("canvas")))
+  expect not tab.bounding_boxes(css(".niche")).any(niche => niche.overlaps(card))
+  parts = tab.bounding_boxes(css("section :is(h2, p, button)"))
+  expect parts.size == 5 and parts.all(part => is_inside(part, card))
+}
+
+fn is_lit(color: TestColor) -> Bool { max(color.r, max(color.g, color.b)) > 110 }
+
+test "on a phone, each of the first four specimens stands clear of a card that's whole" {
+  set_time_limit(40m)
+  (width, height, least) = each((667, 375, 225.0), (568, 320, 192.0), (390, 800, 480.0))
+  tab = open_page(is_drawn: false)
+  tab.resize(width, height)
+  tab.click("Tend it for me")
+  expect tab.bounding_box(css("canvas")).height >= least
+  for plate in tab.texts(css(".plate")) {
+    tab.press_in(plate, "enter")
+    skip(tab, 1s)
+    tab.set_gpu_drawing(false)
+    expect_whole_card(tab)
+
+    // The specimen is above the card, and would have to cross its top to lie beneath it.
+    card = tab.bounding_box(css("section"))
+    expect colors_near(tab, (card.width / 2.0, card.y / 2.0), card.y / 7.0).any(is_lit)
+    for k in 1..40 {
+      expect not is_lit(color(tab, (card.width * F64(k) / 40.0, card.y + 1.0)))
+    }
+  }
 }
 
 test "a crowded pot runs short of metal, its shore draws in, and its flames follow the cooling" {
