@@ -621,6 +621,41 @@ fn expect_whole_card(tab: BrowserTab) {
   expect parts.size == 5 and parts.all(part => is_inside(part, card))
 }
 
+const phones: List<(Int, Int)> = [
+  (320, 568), (360, 640), (375, 667), (360, 740), (414, 736), (390, 800), (390, 844), (430, 932),
+]
+
+test "any phone, held either way, shows every control and reading and the whole card" {
+  set_time_limit(40m)
+  tab = open_blank_tab()
+  if each(true, false) { tab.add_touch_screen() }
+  tab.add_gpu()
+  tab.set_gpu_drawing(false)
+  tab.set_frame_rate(5)
+  tab.visit("/")
+
+  // These have the longest words.
+  tab.type("Cooling", "100")
+  tab.press_in(tab.texts(css(".plate"))[2], "enter")
+  for (width, height) in phones + phones.map(((across, down)) => (down, across)) {
+    tab.resize(width, height)
+    wait(450ms)
+    display = BoundingBox { x: 0.0, y: 0.0, width: F64(width), height: F64(height) }
+    picture = tab.bounding_box(css("canvas"))
+    if width > height { expect picture.height >= 0.6 * display.height }
+
+    parts = tab.bounding_boxes(css("footer :is(label, #cooling, small, button, li, dt, dd)"))
+    expect parts.size == 16
+    for at, part in parts {
+      expect is_inside(part, display) and not part.overlaps(picture)
+      expect not parts[..at].any(other => other.overlaps(part))
+    }
+
+    expect not tab.overflows_horizontally(css("footer, footer :is(small, button, li, span, dd)"))
+    expect_whole_card(tab)
+  }
+}
+
 fn is_lit(color: TestColor) -> Bool { max(color.r, max(color.g, color.b)) > 110 }
 
 test "on a phone, each of the first four specimens stands clear of a card that's whole" {
