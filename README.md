@@ -47,6 +47,8 @@ That order has limits. Fast cooling means 50 and up, and below that a corner tha
 
 **You're told when your lift melts a specimen,** with its label's number and weight: "No. 1 (111 g) was melted to make room." Later messages don't push that one out, and the attendant stays silent. It's proved that a lift melts just the specimen that's picked for the message, and none if there's no message. That the page shows it is only tested.
 
+**It fits a phone.** From 320 × 568 up, either way round, every control and reading is on screen, and sideways the picture gets at least 60% of the height. In any window, a specimen that you're looking at moves up and shrinks as far as it must to stay clear of its card, until you tip it. This is only tested, in Chromium at eight phones' sizes.
+
 A few conditions that only a bug could break are checked as the page runs, such as that a crystal being lifted is in the pot. The proofs say nothing of a call that fails one.
 
 Everything else is only tested, including the shapes that each rate of cooling makes, and the picture. The page's tests run its shaders on a software GPU, and it hasn't been tried on a real one.

@@ -662,7 +662,9 @@ test "on a phone, each of the first four specimens stands clear of a card that's
   set_time_limit(40m)
   (width, height, least) = each((667, 375, 225.0), (568, 320, 192.0), (390, 800, 480.0))
   tab = open_page(is_drawn: false)
-  tab.resize(width, height)
+
+  // The card is measured in the page's pixels, and a phone's canvas has more of its own.
+  tab.resize(width, height, pixel_ratio: if width == 568 { 2.0 } else { 1.0 })
   tab.click("Tend it for me")
   expect tab.bounding_box(css("canvas")).height >= least
   for plate in tab.texts(css(".plate")) {

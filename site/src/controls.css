@@ -32,11 +32,27 @@ small, dt, .shares { color: var(--muted-foreground); }
   footer { column-gap: 0.9rem; padding-inline: 0.75rem; }
 }
 
-@media (max-width: 740px) {
+@media (max-width: 740px), (max-width: 900px) and (max-height: 450px) {
   footer { display: grid; grid-template-columns: minmax(0, 1fr) auto; }
   .cooling, .actions { grid-column: 1 / -1; }
   .cooling { grid-template-columns: auto minmax(0, 1fr); align-items: baseline; }
   .cooling input { grid-area: 2 / 1 / auto / -1; }
   .cooling small { text-align: right; }
   .actions { grid-template-columns: 1fr 1fr; }
+}
+
+/* A phone that's held sideways has no height to spare. */
+@media (orientation: landscape) and (max-width: 740px),
+    (orientation: landscape) and (max-width: 900px) and (max-height: 450px) {
+  footer { grid-template-columns: auto auto auto; gap: 0.2rem 0.6rem; padding-block: 0.3rem 0.4rem; }
+  .cooling { grid-template-columns: auto minmax(0, 1fr) 17.5rem; align-items: center; column-gap: 0.6rem; }
+  .cooling input { grid-area: auto; }
+  .cooling small { margin: 0; }
+  .actions { grid-column: auto; grid-template-columns: auto auto; row-gap: 0.1rem; }
+  .actions button { height: 2.2rem; min-height: 0; }
+  .actions .small { height: 1.8rem; }
+}
+
+@media (max-width: 350px) {
+  .cooling small { font-size: 0.78rem; }
 }

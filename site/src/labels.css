@@ -21,7 +21,7 @@
 section { display: flex; flex: 1; flex-wrap: wrap; align-items: end; justify-content: space-between; gap: 0.4rem; padding: 0.9rem 1.5rem; }
 h2, p { margin: 0; }
 p { color: var(--muted-foreground); }
-.actions { display: flex; gap: 0.4rem; }
+.actions { display: flex; flex-wrap: wrap; gap: 0.4rem; }
 
 /* These fit in the corners that the round pot leaves free. */
 h1, .hint { position: absolute; margin: 2.4cqmin 3cqmin; pointer-events: none; text-shadow: 0 1px 4px black; }
@@ -29,5 +29,15 @@ h1 { top: 0; left: 0; width: min-content; font: 500 4cqmin / 1.1 var(--font-head
 h2 { font: 500 1.35rem / 1.3 var(--font-heading); color: #ecd9b0; }
 .hint { bottom: 0; left: 0; width: 7.6em; font-size: max(10px, 2.1cqmin); line-height: 1.3; }
 .hint + .hint { right: 0; left: auto; text-align: right; }
+
+/* On a small hearth, the card leaves all the room that it can to the specimen. */
+@container (max-width: 440px) {
+  section { justify-content: center; gap: 0.25rem; padding: 0.2rem 0.4rem 0.5rem; }
+  hgroup { display: flex; flex: 100%; flex-wrap: wrap; align-items: baseline; justify-content: center; gap: 0 0.6rem; }
+  h2 { font-size: 1.1rem; }
+  section p { font-size: 0.85rem; }
+  .actions { justify-content: center; gap: 0.3rem; }
+  .actions button { gap: 0.3rem; padding-inline: 0.5rem; font-size: 0.8rem; }
+}
 
 .sight { position: absolute; inset: -9px; border: 2px solid white; border-radius: 50%; box-shadow: 0 0 0 1px black, inset 0 0 0 1px black; pointer-events: none; }

@@ -66,7 +66,7 @@ view Card(slot: Slot) {
   live shown = session.world.shelf.slots[slot]
 
   if @shown is some(specimen) {
-    <section aria-label="Specimen">
+    <section id="card" aria-label="Specimen">
       <hgroup>
         <h2>{title(specimen)}</h2>
         <p>

@@ -1,5 +1,6 @@
 // The one world that the page shows, and the changes that its views can make to it.
 import browser
+import page
 import random
 import shading { Vec2, vec2 }
 import widgets/dialog
@@ -17,9 +18,17 @@ pub var world = opening.open(Random.below(1_000_000))
 pub var hover = Pointer()
 
 pub fn advance(canvas: HTMLCanvasElement, seconds: F64) {
-  @world.resize(vec2(F32(canvas.width), F32(canvas.height)))
+  // The last card still counts once it's gone, so that its specimen doesn't jump as it's put back.
+  size = vec2(F32(canvas.width), F32(canvas.height))
+  @world.resize(size, card_height(canvas) else @world.layout.card_height)
   @world.advance(F32(seconds))
   @hover.advance(@world, F32(seconds))
+}
+
+// How many of the canvas's own pixels a specimen's card takes, which depends on how its words wrap.
+fn card_height(canvas: HTMLCanvasElement) -> F32? {
+  card = try page.rect("#card")
+  F32(card.height * F64(canvas.height) / F64(max(canvas.client_height, 1)))
 }
 
 // ## The pointer

@@ -72,7 +72,9 @@ pub fn World.new(seed: Int) -> World {
   World { seed, pot: Pot(seed), attendant: Attendant(seed + 1) }
 }
 
-pub fn World.resize(edit self, size: Vec2) { @layout = Layout(size) }
+pub fn World.resize(edit self, size: Vec2, card_height: F32) {
+  @layout = Layout { ..Layout(size), card_height }
+}
 
 pub fn World.slabs_of(self, crystals: [CrystalId]) -> List<Slab> {
   crystals.flat_map(id => (@models.get(id) else panic("every crystal afloat has a model")).slabs)

@@ -215,3 +215,31 @@ test "away from the wall, a touch lifts what's drawn there, or else drops a seed
     }
   }
 }
+
+test "however it sways, a specimen that's being looked at stays in view and above its card" (
+  seed: u16,
+  rate: cooling.Cooling,
+  seeds: [(i8, i8); 4],
+) {
+  var world = World(seed), rng = random.new(seed)
+  make(edit world, :cool(rate))
+  for (x, y) in seeds { make(edit world, :seed(x / 3, y / 3)) }
+  world.advance(F32(rng.below(60)))
+  make(edit world, :lift(0))
+  world.inspect(0)
+  world.advance(1)
+
+  exhibit = world.exhibits[0]
+  for _ in 0..20 {
+    card_height = F32(rng.between(50, 100))
+    world.resize(vec2(F32(rng.between(320, 1400)), F32(rng.between(190, 900))), card_height)
+    pose = exhibit.pose(world.layout, Vec2.zero(), F32(rng.float()) * 140)
+    room = world.layout.hearth.size - vec2(0, card_height)
+    for slab in exhibit.slabs {
+      for level in [slab.base, slab.top] {
+        pixels = slab.corners().map(corner => pose.to_canvas(slab.placement, corner, level))
+        expect pixels.all(pixel => 0 <= pixel.y <= room.y)
+      }
+    }
+  }
+}

@@ -19,8 +19,14 @@ const melting_time = 2.6
 
 const display_lean: Vec2 = vec2(0.12, -0.45)
 
-// `pivot` and `size` are the middle and the extent of its picture, in cells. `closeness` goes from
-// 0 to 1 as it's brought out for a look, and `melted` does as it's returned to the pot.
+// This is the most that one turns and leans as it sways in its niche. It's doubled when it's held.
+const sway_angle = 0.05
+const sway_lean = 0.035
+const held_sway = 2
+
+// `pivot` and `size` are the middle and the extent of its picture, in cells. While it's held, it
+// sways no further than `above` and `below` the pivot. `closeness` goes from 0 to 1 as it's brought
+// out for a look, and `melted` does as it's returned to the pot.
 pub type Exhibit {
   pub readonly number: Int,
   pub readonly slot: Slot,
@@ -28,6 +34,8 @@ pub type Exhibit {
   lifted_at: F32,
   pivot: Vec2,
   size: Vec2,
+  above: F32,
+  below: F32,
   mount_below_pivot: F32,
   seconds: F32 = 0,
   closeness: F32 = 0,
@@ -50,8 +58,26 @@ pub fn Exhibit.new(specimen: Specimen, slot: Slot, take slabs: List<Slab>) -> Ex
     lifted_at: F32(specimen.lifted_at),
     pivot,
     size: high - low,
+    above: reach(slabs, pivot, -1),
+    below: reach(slabs, pivot, 1),
     mount_below_pivot: (nearest_rod else pivot).y - pivot.y,
   }
+}
+
+// How far a held specimen can sway from its pivot, downward if `way` is 1 and upward if it's -1.
+fn reach(slabs: [Slab], pivot: Vec2, way: F32) -> F32 {
+  var furthest: F32 = 0
+  for slab in slabs {
+    for corner in slab.corners() {
+      offset = slab.placement.locate(corner) - pivot
+      for level in [slab.base, slab.top] {
+        swing = (offset.length() * sway_angle + level * sway_lean) * held_sway
+        furthest = max(furthest, (offset.y + display_lean.y * level) * way + swing)
+      }
+    }
+  }
+
+  furthest
 }
 
 // Where an exhibit is headed.
@@ -101,14 +127,23 @@ pub fn Exhibit.pose(self, layout: Layout, tilt: Vec2, time: F32) -> Pose {
   (hearth, alcove) = (layout.hearth, layout.alcove(@slot))
   afloat = layout.pot_pose().about(@pivot)
   held_scale = min(afloat.scale * 2.2, @scale_to_fill(hearth) * 0.85)
-  var close = @swaying(hearth.at(0.5, 0.47), @scale_to_fill(hearth) * 0.88, 2, time)
+  var close = @close_up(layout, time)
   close.angle += tilt.x * 0.35
   close.lean += tilt * 0.22
   afloat
-    .mix(@swaying(afloat.center.mix(hearth.center(), 0.85), held_scale, 2, time), @risen())
+    .mix(@swaying(afloat.center.mix(hearth.center(), 0.85), held_scale, held_sway, time), @risen())
     .mix(@swaying(alcove.center(), @scale_to_fill(alcove), 1, time), @carried())
     .mix(close, @near())
     .mix(Pose { ..afloat, center: hearth.center() }, @returned())
+}
+
+// It fills the hearth, but moves up and then shrinks as far as it must to stay clear of its card.
+fn Exhibit.close_up(self, layout: Layout, time: F32) -> Pose {
+  (hearth, center) = (layout.hearth, layout.hearth.at(0.5, 0.47))
+  room = max(hearth.size.y - layout.card_height, 1)
+  scale = min(@scale_to_fill(hearth) * 0.88, room / (@above + @below))
+  lowest = hearth.top_left.y + room - @below * scale
+  @swaying(vec2(center.x, min(center.y, lowest)), scale, held_sway, time)
 }
 
 // How far down the canvas its stand's rod has to reach, to end behind some metal.
@@ -129,7 +164,7 @@ fn Exhibit.swaying(self, center: Vec2, scale: F32, sway: F32, time: F32) -> Pose
     pivot: @pivot,
     center,
     scale,
-    angle: sin(phase) * 0.05 * sway,
-    lean: display_lean + direction(phase * 1.3) * 0.035 * sway,
+    angle: sin(phase) * sway_angle * sway,
+    lean: display_lean + direction(phase * 1.3) * sway_lean * sway,
   }
 }

@@ -22,7 +22,8 @@ pub fn Area.inset(self, margin: F32) -> Area {
   Area { top_left: @top_left + margin, size: @size - 2 * margin }
 }
 
-pub data Layout { whole: Area, hearth: Area, cabinet: Area }
+// The card of a specimen that's being looked at covers the bottom of the hearth, to `card_height`.
+pub data Layout { whole: Area, hearth: Area, cabinet: Area, card_height: F32 = 0 }
 
 // The cabinet stands beside the hearth, or below it in a tall window.
 pub fn Layout.new(size: Vec2) -> Layout {
