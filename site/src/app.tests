@@ -497,6 +497,31 @@ test "the cooling decides where the metal goes, and the balance always comes to 
   for reading in [before, after] { expect reading[0] + reading[1] == reading[2] == 15_000 }
 }
 
+fn shares(tab: BrowserTab) -> List<Int> { List.filled_by(3, row => share(tab, row)) }
+
+test "through ten attended minutes the shares come to 100 or 0, and the attendant is silent" {
+  set_time_limit(40m)
+  tab = open_page(is_drawn: false)
+  for _ in 0..600 {
+    wait(1s)
+    expect shares(tab).sum() is 0 | 100
+    expect tab.count(css(".toast")) == 0
+  }
+
+  // Its lifts have had to make room.
+  expect not tab.texts(css(".plate")).any(plate => plate.starts_with("No. 1 "))
+
+  tab.click("Tend it for me")
+  _ = empty_the_pot(tab)
+  expect shares(tab).sum() == 100
+  for _ in 0..30 {
+    expect shares(tab).sum() is 0 | 100
+    wait(1s)
+  }
+
+  expect shares(tab) == [0, 0, 0]
+}
+
 test "a specimen can be looked at, kept, put back and melted down" {
   set_time_limit(40m)
   tab = open_empty_pot()
