@@ -32,6 +32,11 @@ pub fn Gauge.percent_to(self, part: Part) -> Int {
   (@tallies[Int(part)].metal * 100.0 / total).round().to_int_clamped(0, 100)
 }
 
+pub proof fn shares_add_up(gauge: Gauge) {
+  spec total = gauge.percent_to(:corner) + gauge.percent_to(:edge) + gauge.percent_to(:face)
+  claim total == 100 or total == 0
+}
+
 pub fn Gauge.is_short(self, part: Part) -> Bool {
   tally = @tallies[Int(part)]
   tally.starved > 0.5 and tally.starved > tally.asked / 4.0

@@ -1,5 +1,7 @@
 import shading { vec2 }
 import ./cooling { Cooling }
+import ./crystal { Site }
+import ./lattice { Facing, Rect }
 import ./pot { Pot }
 
 fn reading(seeds: Int, cooling: Cooling, ticks: Int) -> Gauge {
@@ -28,4 +30,45 @@ test "only a crowded pot reads as short, and not for its corners" {
 test "a pot that has stopped growing reads nothing" {
   still = reading(1, 100, 3000)
   expect Part.all.all(part => still.percent_to(part) == 0 and not still.is_short(part))
+}
+
+fn step_of(part: Part, metal: Int) -> Step {
+  facing = [Facing { x: 1, y: 1 }, Facing { x: 1 }, Facing {}][Int(part)]
+  footprint = Rect { left: 0, top: 0, right: metal, bottom: 1 }
+  Step { site: Site { footprint, top: 1, facing }, base: 0, frozen_at: 0 }
+}
+
+type Metal = Int where 1 <= it <= 60_000
+type Ticks = Int where 1 <= it <= 700
+
+// A step freezes, and then nothing does for so many ticks.
+data Spell { part: Part, metal: Metal, ticks: Ticks }
+
+test "the shares are each within a point of the truth, until nothing has frozen for a while" (
+  spells: [Spell; 8],
+) {
+  var gauge = Gauge(), history = List<(Spell, Int)>(), now = 0
+  for spell in spells {
+    history.push((spell, now))
+    for quiet in 0..spell.ticks {
+      gauge.record_tick([], if quiet == 0 { [step_of(spell.part, spell.metal)] } else { [] })
+      shown = Part.all.map(part => gauge.percent_to(part))
+      recent = Part.all.map(
+        part => history
+          .filter(it => it.0.part == part)
+          .sum(((it, then)) => F64(it.metal) * 0.975.pow(F64(now - then)))
+      )
+      now += 1
+
+      // Even the least step shows for a second, and the greatest is gone in 30.
+      if shown == [0, 0, 0] {
+        expect quiet >= 20
+      } else {
+        expect quiet < 600 and shown.sum() == 100
+        for at in 0..3 {
+          expect (F64(shown[at]) - 100.0 * recent[at] / recent.sum()).abs() < 1.0
+        }
+      }
+    }
+  }
 }
