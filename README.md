@@ -39,6 +39,8 @@ That order has limits. Fast cooling means 50 and up, and below that a corner tha
 
 **Each terrace is colored by the heat that it had left when it was lifted.** It's proved that each step is stamped with the pot's clock as it freezes, that the clock moves on at every tick, that a specimen is stamped as it's lifted, and that it then stops growing. The picture is only tested: each step is drawn with its own heat, give or take 2% of a fresh step's, an older step gets a thinner film, the films have the colors given above, and the heat that colors a specimen doesn't change on the shelf.
 
+**The three shares total exactly 100, or are all 0.** They show where metal has frozen lately, with older steps counting for less, and all read 0% within 30 seconds of the last step. The total is proved, as is that the rounding leaves each less than a point from its share of the tallies. That the tallies follow the metal, when they go to 0, and that the page shows them are only tested.
+
 **A double click counts once.** A touch on the picture, by pointer or Enter, is ignored if it's within both half a second and 10 cells of the last touch that did something: one that dropped a seed, lifted a cluster, put a specimen back or was refused with a message. A touch that's ignored changes nothing, not even "Tend it for me". This is only tested.
 
 **A touch doesn't go through a specimen.** Until one reaches its niche, after a lift or a look, touching it does nothing and pointing at it previews nothing. The pot around it still works. Touching one that you're looking at puts it back, and one that's melting stops no touch. This is only tested.

@@ -6,6 +6,9 @@ import ./ledger { Answer }
 // How much of a tally is left after each tick.
 const memory = 0.975
 
+// Nothing has frozen lately once the tallies have faded below this, which is less than any step.
+const faintest = 0.5
+
 data Tally { metal: F64 = 0.0, asked: F64 = 0.0, starved: F64 = 0.0 }
 Tally is vector
 
@@ -26,10 +29,43 @@ pub fn Gauge.record_tick(edit self, answers: [Answer], frozen: [Step]) {
   }
 }
 
-// The shares all fall to 0 soon after growth stops.
+// The shares all drop to 0 soon after growth stops.
 pub fn Gauge.percent_to(self, part: Part) -> Int {
-  total = max(@tallies[0].metal + @tallies[1].metal + @tallies[2].metal, 100.0)
-  (@tallies[Int(part)].metal * 100.0 / total).round().to_int_clamped(0, 100)
+  if @tallies[0].metal + @tallies[1].metal + @tallies[2].metal < faintest { return 0 }
+
+  // In whole numbers, rounding can't lose a point.
+  millionths = [@tallies[0].millionths(), @tallies[1].millionths(), @tallies[2].millionths()]
+  percents(millionths)[Int(part)]
+}
+
+fn Tally.millionths(self) -> Size { (@metal * 1e6).to_int_clamped(0, 1 << 50) }
+
+// Rounds each share down, and gives the points that are left to those that lost the most.
+fn percents(amounts: [Size; 3]) -> [Int; 3] {
+  spec whole = amounts[0] + amounts[1] + amounts[2]
+  claim result[0] + result[1] + result[2] == if whole == 0 { 0 } else { 100 }
+
+  // Each is less than a point from its true share.
+  claim every at in 0..3 {
+    whole == 0 or -whole < result[at] * whole - 100 * amounts[at] < whole
+  }
+
+  total = amounts[0] + amounts[1] + amounts[2]
+  if total == 0 { return [0; 3] }
+  var shares = [100 * amounts[0] / total, 100 * amounts[1] / total, 100 * amounts[2] / total]
+  var lost = [100 * amounts[0] % total, 100 * amounts[1] % total, 100 * amounts[2] % total]
+  while shares[0] + shares[1] + shares[2] < 100 {
+    invariant shares[0] + shares[1] + shares[2] <= 100
+    invariant every at in 0..3 {
+      lost[at] == 100 * amounts[at] - shares[at] * total and -total < lost[at] < total
+    }
+
+    most = if lost[0] >= max(lost[1], lost[2]) { 0 } else if lost[1] >= lost[2] { 1 } else { 2 }
+    shares[most] += 1
+    lost[most] -= total
+  }
+
+  shares
 }
 
 pub proof fn shares_add_up(gauge: Gauge) {
