@@ -31,7 +31,7 @@ That order has limits. Fast cooling means 50 and up, and below that a corner tha
 
 **A corner reaches two sides of its terrace, an edge one, and a face none.** That goes by the terrace as it was planned, so the end of a rim that a neighbor has cut is served as an edge, and so is the tip of a spiral's bar. It's proved of each piece of a rim, of a spiral's bar and of a floor, for any outline that's wider than its bars. That hoppers give those the right outlines is only tested, in rims, spirals, buds and crowns.
 
-**Crystals that meet are locked, and are lifted together.** They meet if they share any space, or if one lies less than five terraces over the other. So they needn't touch, and in about a third of crowded pots a crystal is lifted with a cluster that it doesn't. It's proved that they're in one cluster, that no tick splits a cluster, and that a lift shelves the whole cluster and nothing else. The proof takes on trust the floating-point sums that find one crystal's step in another's lattice, which are only tested. So is the rest: a crystal also locks to a neighbor that stops it at about its own height, and far ones stay apart.
+**Crystals that meet are locked, and are lifted together.** They meet if they share any space, or if one lies less than five terraces over the other. So they needn't touch, and in about a third of crowded pots a crystal is lifted with a cluster that it doesn't. It's proved that they're in one cluster, that no tick splits a cluster, and that a lift shelves the whole cluster and nothing else. The proof takes on trust the floating-point sums that find one crystal's step in another's lattice, which are only tested. A crystal also locks to a neighbor that it really grows up to, within five terraces of its own height. That's only tested, and so is that nothing else locks them, which is checked at every tick of drawn pots.
 
 **Neighbors bite a little way into each other, and shared space counts toward both weights.** How far is only tested. Two seeds that are 24 cells apart share under 3% of the lighter crystal, from the slowest cooling to the fastest. With a dozen seeds in a square 120 cells wide, no bite is over 8 cells thick, and together they come to under 2% of the crystals. Closer seeds can share far more: in a tight knot it has reached 9% of the metal, and over half of one stunted crystal.
 

@@ -257,6 +257,10 @@ fn Pot.trimmed(self, site: Site, id: CrystalId) -> Site {
 // A terrace's plan runs on through its neighbor, but only where it has support has the crystal
 // really got that far.
 fn is_in_contact(site: Site, crystal: Crystal, neighbor: Owner) -> Bool {
+  claim if result {
+    any step in crystal.steps { site.footprint.overlaps(step.site.footprint) }
+  }
+
   (neighbor.level - site.top).abs() <= locking_reach
     and crystal.level_under(site.footprint) is not none
 }

@@ -1,7 +1,7 @@
 import shading { vec2 }
 import ./crystal { Crystal, riser, seed_footprint }
 import ./lattice { Facing, Part, Side }
-import ./survey { Solid, crowded_pot, overlaps_in, thickness }
+import ./survey { Solid, crowded_pot, grow_crowd, overlaps_in, thickness }
 import ./territory { pot_radius }
 
 fn sow(edit pot: Pot, x: F32, y: F32) -> CrystalId {
@@ -241,6 +241,73 @@ test "a crystal that lies right on top of its neighbor is locked to it" {
 
 test "crystals are locked wherever one is less than five terraces over the other" (seed: u16) {
   expect_meetings_locked(crowded_pot(seed))
+}
+
+fn cluster_sizes(pot: Pot) -> List<Int> {
+  firsts = pot.afloat.keys().filter(id => pot.cluster_of(id)[0] == id)
+  firsts.map(id => pot.cluster_of(id).size).sorted()
+}
+
+test "a crystal isn't locked to a neighbor that only its plans have reached" {
+  expect cluster_sizes(crowded_pot(3)) == [1, 5]
+  expect cluster_sizes(crowded_pot(9)) == [1, 1, 4]
+}
+
+// The sites that the hoppers will propose in the next tick, whether or not a neighbor stops them.
+fn proposed_in(pot: Pot) -> List<Request> {
+  var hoppers = copy pot.hoppers, rng = copy pot.rng, proposed = List<Request>()
+  for edit hopper in hoppers {
+    (crystal, placement) = (hopper.crystal, pot.floating(hopper.crystal).placement)
+    hopper.plan(pot.cooling, edit rng, outline => placement.clears_wall(outline))
+    proposed += hopper.hungry_sites(pot.cooling, edit rng).map(site => Request { crystal, site })
+  }
+
+  proposed
+}
+
+// Each cluster hangs together by crystals that were locked before, that meet, or of which one has
+// just grown up to the other.
+fn expect_no_extras(pot: Pot, before: Afloat, proposed: [Request]) {
+  for id, floating in pot.afloat {
+    members = pot.cluster_of(id)
+    if id != floating.cluster or members.all(it => were_locked(before, id, it)) { continue }
+    solids = Map.of(members, it => (it, Solid(pot, it)))
+    var joined: List<CrystalId> = [id], checked = 0
+    while checked < joined.size {
+      one = joined[checked]
+      checked += 1
+      joined += members.filter(
+        other => not joined.has(other)
+          and (were_locked(before, one, other)
+            or proposed.any(it => it.crystal == one and solids[one].reaches(it.site, solids[other]))
+            or proposed.any(
+              it => it.crystal == other and solids[other].reaches(it.site, solids[one])
+            )
+            or solids[one].meets(solids[other]))
+      )
+    }
+
+    expect joined.sorted() == members
+  }
+}
+
+fn were_locked(before: Afloat, one: CrystalId, other: CrystalId) -> Bool {
+  before.has(one) and before.get(one)?.cluster == before.get(other)?.cluster
+}
+
+test "crystals only lock when they meet, or one grows up to the other at about its height" (
+  seed: u16,
+) {
+  set_time_limit(120s)
+  var before: Afloat = Map()
+  grown = grow_crowd(seed, (edit pot) => {
+    proposed = proposed_in(pot)
+    _ = pot.tick()
+    expect_no_extras(pot, before, proposed)
+    before = pot.afloat
+  })
+
+  expect_no_extras(grown, before, [])
 }
 
 test "a seed that's dropped against another is locked to it at once" {

@@ -1,13 +1,14 @@
 // Measures a pot cell by cell, without using any of the pot's own ways of finding a neighbor.
 import random
 import shading { Vec2, vec2 }
-import ./crystal { Step }
+import ./crystal { Site, Step, riser }
+import ./lattice { Rect }
 import ./ledger { CrystalId }
 import ./pot { Pot }
 import ./territory { Placement }
 
-// A crystal as the steps that stand in each cell of its lattice.
-pub type Solid { placement: Placement, columns: Map<(Int, Int), List<Step>> }
+// A crystal as its steps, and as those that stand in each cell of its lattice.
+pub type Solid { placement: Placement, steps: List<Step>, columns: Map<(Int, Int), List<Step>> }
 
 pub fn Solid.new(pot: Pot, id: CrystalId) -> Solid {
   var columns = Map<(Int, Int), List<Step>>()
@@ -18,7 +19,11 @@ pub fn Solid.new(pot: Pot, id: CrystalId) -> Solid {
     }
   }
 
-  Solid { placement: (pot.afloat.get(id) else panic("it's afloat")).placement, columns }
+  Solid {
+    placement: (pot.afloat.get(id) else panic("it's afloat")).placement,
+    steps: pot.ledger.crystal(id).steps,
+    columns,
+  }
 }
 
 fn Solid.middle_of(self, cell: (Int, Int)) -> Vec2 {
@@ -69,6 +74,38 @@ pub fn Solid.air_between(self, other: Solid) -> Int? {
   gaps.min().map(gap => max(gap, 0))
 }
 
+// Whether a rectangle of this lattice and one of the other's overlap, as seen from above.
+fn Solid.crosses(self, rect: Rect, other: Solid, rival: Rect) -> Bool {
+  (ours, theirs) = (@placement.corners_of(rect), other.placement.corners_of(rival))
+  axes = [@placement.axis, other.placement.axis].flat_map(it => [it, vec2(-it.y, it.x)])
+  not axes
+    .flat_map(axis => [axis, axis * -1])
+    .any(way => ours.all(one => theirs.all(corner => (corner - one).dot(way) > 0.001)))
+}
+
+// Whether any step of one lies over any step of the other, with under five terraces between them.
+pub fn Solid.meets(self, other: Solid) -> Bool {
+  @steps.any(
+    step => other.steps.any(
+      rival => max(step.base, rival.base) - min(step.site.top, rival.site.top) < 5 * riser
+        and @crosses(step.site.footprint, other, rival.site.footprint)
+    )
+  )
+}
+
+// Whether a site stands on this crystal's own metal, with its middle at a step of the other's
+// that's within five terraces of its height. The pot only knows places to the nearest cell.
+pub fn Solid.reaches(self, site: Site, other: Solid) -> Bool {
+  corners = @placement.corners_of(site.footprint)
+  (x, y) = other.cell_at((corners[0] + corners[2]) / 2)
+  nearby = Rect { left: x - 2, top: y - 2, right: x + 3, bottom: y + 3 }
+  @steps.any(step => step.site.footprint.overlaps(site.footprint))
+    and other.steps.any(
+      rival => rival.site.footprint.overlaps(nearby)
+        and (rival.site.top - site.top).abs() <= 5 * riser
+    )
+}
+
 pub data Overlap { one: CrystalId, other: CrystalId, units: List<(Int, Int, Int)> }
 
 // Each pair of crystals that share any space.
@@ -99,12 +136,14 @@ pub fn thickness(units: [(Int, Int, Int)]) -> Int {
 
 // Seeds are dropped close together, some at once and some much later, while the cooling jumps
 // about.
-pub fn crowded_pot(seed: Int) -> Pot {
+pub fn crowded_pot(seed: Int) -> Pot { grow_crowd(seed, (edit pot) => _ = pot.tick()) }
+
+pub fn grow_crowd(seed: Int, tick: fn(edit Pot)) -> Pot {
   var pot = Pot(seed), rng = random.stream(seed, 1)
   for _ in 0..12 {
     pot.cooling = rng.below(101)
     _ = pot.drop_seed(vec2(F32(rng.between(-60, 60)), F32(rng.between(30, 150))))
-    for _ in 0..rng.below(3) * rng.below(150) { _ = pot.tick() }
+    for _ in 0..rng.below(3) * rng.below(150) { tick(edit pot) }
   }
 
   pot
