@@ -542,7 +542,7 @@ test "a specimen can be looked at, kept, put back and melted down" {
   tab.point_at(css("canvas"), 5.0, 5.0)
   skip(tab, 0s)
   tipped = colors_near(tab, in_pot(tab, 0.0, 0.0), 40.0)
-  expect List.filled_by(25, k => (tipped[k].g - level[k].g).abs()).count(change => change > 20) > 12
+  expect count_changes(level, tipped) > 12
 
   tab.click("Keep")
   expect tab.attribute("Keep", "aria-pressed") == "true"
@@ -558,6 +558,42 @@ test "a specimen can be looked at, kept, put back and melted down" {
   expect colors_near(tab, in_pot(tab, 0.0, 0.0), 6.0).any(is_glowing)
   skip(tab, 2s)
   expect not colors_near(tab, in_pot(tab, 0.0, 0.0), 6.0).any(is_glowing)
+}
+
+// The colors all over a specimen that's being looked at. Its sway and its sheen repeat every 139.6
+// seconds, so only the pointer can make one of these differ from the last.
+fn close_look(tab: BrowserTab) -> List<TestColor> {
+  skip(tab, 139.6s - 210ms)
+  tab.set_gpu_drawing(false)
+  colors_near(tab, in_pot(tab, 0.0, -30.0), 30.0)
+}
+
+fn count_changes(before: [TestColor], after: [TestColor]) -> Int {
+  List.filled_by(before.size, k => (after[k].g - before[k].g).abs()).count(change => change > 20)
+}
+
+test "the arrow keys turn and tip a specimen just as the mouse does" {
+  set_time_limit(40m)
+  tab = open_page(is_drawn: false)
+  tab.press_in(tab.texts(css(".plate"))[0], "enter")
+  level = close_look(tab)
+
+  tab.press("shift+tab")
+  expect tab.is_focused(css("canvas"))
+  for _ in 0..30 { tab.press("left") }
+  by_keys = close_look(tab)
+  expect tab.is_visible("Put back")
+
+  tab.press("tab")
+  place = in_pot(tab, -120.0, 0.0)
+  tab.point_at(css("canvas"), place.0, place.1)
+  by_mouse = close_look(tab)
+  expect count_changes(level, by_keys) > 12 and count_changes(by_keys, by_mouse) <= 1
+
+  expect tab.is_visible("Put back")
+  aim(tab, -30, 0)
+  tab.press("enter")
+  expect not tab.is_visible("Put back")
 }
 
 // How much the brightness goes up and down along a short line.
