@@ -4,7 +4,7 @@ You look down into a pot of molten bismuth. Crystals grow in it from their corne
 
     stet run     # serves it at http://127.0.0.1:8080
     stet prove   # proves the claims
-    stet test    # takes about ten minutes, since the page's tests draw in software
+    stet test    # takes about twenty minutes, since the page's tests draw in software
 
 ## What you can do
 
@@ -41,7 +41,7 @@ That order has limits. Fast cooling means 50 and up, and below that a corner tha
 
 **The three shares total exactly 100, or are all 0.** They show where metal has frozen lately, with older steps counting for less, and all read 0% within 30 seconds of the last step. The total is proved, as is that the rounding leaves each less than a point from its share of the tallies. That the tallies follow the metal, when they go to 0, and that the page shows them are only tested.
 
-**A double click counts once.** A touch on the picture, by pointer or Enter, is ignored if it's within both half a second and 10 cells of the last touch that did something: one that dropped a seed, lifted a cluster, put a specimen back or was refused with a message. A touch that's ignored changes nothing, not even "Tend it for me". This is only tested.
+**A double click counts once.** A touch on the picture, by pointer or Enter, is ignored if it's within both half a second and 10 cells of the last touch that did something: one that dropped a seed, lifted a cluster, put a specimen back or was refused with a message. A touch that's ignored changes nothing, not even "Tend it for me". The buttons, which include the niches, count every press. This is only tested.
 
 **A touch doesn't go through a specimen.** Until one reaches its niche, after a lift or a look, touching it does nothing and pointing at it previews nothing. The pot around it still works. Touching one that you're looking at puts it back, and one that's melting stops no touch. This is only tested.
 
@@ -61,6 +61,6 @@ It's all in site/src.
 
 - rules/ is the world without its picture. Start with crystal.stet and ledger.stet, and then locking.stet and pot.stet. A hopper only proposes where metal might freeze, and the ledger decides, so you can change how hoppers grow without touching its proofs. survey.tests measures a pot cell by cell, for the tests.
 - scene/ draws it. Everything is a flat quad, painted from the lowest level up. It looks deep because each level is shifted a little from the last.
-- world.stet joins the two and has the claims about the shelf, and picture.stet draws each frame. session.stet holds the page's state, and app.stet, controls.stet and labels.stet have its views.
+- world.stet joins the two and has the claims about the shelf, and picture.stet draws each frame. session.stet holds the page's state, touch.stet tells a double click, and app.stet, controls.stet and labels.stet have its views.
 
 The page uses Stet's look, icons, dialog, toasts and shortcuts. The specimen's card isn't a dialog, because a modal one would cut the pointer off from the picture and the shelf. extra/zoomable and extra/sortable are left out because they move markup, and the specimens are drawn on the one canvas.
