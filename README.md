@@ -12,10 +12,11 @@ You look down into a pot of molten bismuth. Crystals grow in it from their corne
 - **Set the cooling.** Slow cooling fills the faces and raises stepped pyramids. Fast cooling leaves nested rims and square spirals, whose corners bud into new staircases. Crowd a fast pot, or let it run low, and the corners race ahead of their edges.
 - **Lift a cluster** by touching it, or lift the heaviest with L. Its newest steps turn green, violet and rose, older ones gold and blue, and cold ones purple or amber. Point at it first to see what you'd get.
 - **Look at a specimen** by touching it on the shelf. The pointer turns and tips it. You can melt it down, or keep it: a full shelf makes room by melting the oldest specimen that isn't kept.
+- **Give a specimen away** with "Download" on its card, and cast one from anyone's file with "Add a specimen".
 - **Just watch.** An attendant works the pot until you do. "Tend it for me" brings it back. When less than a fifth of the metal is molten, it melts the heaviest specimen that isn't kept.
 - **Use the keyboard.** Tab to the picture, and the arrow keys move the pointer, and Enter touches. Holding S, L or Enter counts as one press.
 
-Nothing is saved, so a reload starts a new pot.
+Your shelf is saved in the browser, so it's there when you come back. Crystals left in the pot melt back.
 
 ## The rules
 
@@ -48,6 +49,16 @@ That order has limits. Fast cooling means 50 and up, and below that a corner tha
 **Only you can melt a kept specimen.** "Melt down" asks first, naming it, and only a yes lets it go. One that isn't kept melts at once. It's proved that a specimen stays on the shelf, step for step, for as long as it's kept, through any lift or melt and anything that the attendant does, and that the attendant melts nothing while it's switched off or you're looking at a specimen. A lift is proved to take an empty niche, or else that of the specimen that was lifted longest ago and isn't kept, and only to be refused when all nine are kept. That the page's buttons do what they say is only tested, including that "Melt down" asks first, as does "Start afresh", which melts everything.
 
 **You're told when your lift melts a specimen,** with its label's number and weight: "No. 1 (111 g) was melted to make room." Later messages don't push that one out, and the attendant stays silent. It's proved that a lift melts just the specimen that's picked for the message, and none if there's no message. That the page shows it is only tested.
+
+**The shelf comes back as it was.** Each specimen is saved with its niche, its number, its Keep mark, and its steps, angles and colors, along with the cooling, "Tend it for me" and the count of lifts, within a second of any change. The pot comes back empty, and the melt is 15 kg less the shelf.
+
+**A save is whole, or it isn't used.** If the browser won't save, the page says so once a visit and carries on, and the last good save stays. If what's saved is unreadable or breaks a rule, the page says so and opens as on a first visit.
+
+**The tab opened last has the pot.** Any other stops, and changes and saves nothing until "Use it here" brings back the latest save. While the browser keeps its saves, no reload or second tab loses a kept specimen.
+
+**A specimen from a file is cast from your own melt.** Exactly its metal leaves the melt, and it arrives kept, in the first empty niche, with the next number and the original's steps, angles and colors. That puts back any that you're looking at, and switches the attendant off. Adding never melts anything. It's refused if the file isn't sound, or else if the shelf is full, or else if the melt has too little metal, and then nothing changes.
+
+**A sound file keeps this world's rules.** It has a crystal, each step rests on earlier metal, no two steps of a crystal share space, and all of its metal is inside the pot. Its weight is the volume of its steps.
 
 **It fits a phone.** From 320 × 568 up, either way round, every control and reading is on screen, and sideways the picture gets at least 60% of the height. In any window, a specimen that you're looking at moves up and shrinks as far as it must to stay clear of its card, until you tip it. This is only tested, in Chromium at eight phones' sizes.
 
