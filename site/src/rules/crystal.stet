@@ -1,6 +1,7 @@
 // A crystal is the list of its steps, in the order in which they froze. A new step settles onto the
 // highest metal beneath it, so it can overhang, but it can't float or cut into another.
 import ./lattice { Facing, Rect }
+import ./relief { Relief }
 
 // How many levels a terrace stands above the one inside it.
 pub const riser = 4
@@ -24,6 +25,10 @@ pub fn Step.is_clear_of(self, earlier: Step) -> Bool {
   @base >= earlier.site.top or not @site.footprint.overlaps(earlier.site.footprint)
 }
 
+pub fn Step.is_seed(self) -> Bool {
+  @site == Site { footprint: seed_footprint, top: riser } and @base == 0
+}
+
 pub type Crystal {
   pub readonly steps: List<Step>,
   pub readonly metal: Int,
@@ -32,6 +37,7 @@ pub type Crystal {
   claim every step in @steps { 0 <= step.base < step.site.top }
   claim @metal > 0 and @metal == @steps.sum(step => step.metal())
   claim every step in @steps { @bounds.holds(step.site.footprint) }
+  claim @steps.size > 0 and @steps[0].is_seed()
   // Every step but the seed rests on an earlier one.
   claim every later in 1..@steps.size {
     any earlier in 0..later { @steps[later].rests_on(@steps[earlier]) }
@@ -47,6 +53,80 @@ pub fn Crystal.new(frozen_at: Int) -> Crystal {
 
   seed = Step { site: Site { footprint: seed_footprint, top: riser }, base: 0, frozen_at }
   Crystal { steps: [seed], metal: seed_metal, bounds: seed_footprint }
+}
+
+// The crystal that has just these steps, if they keep to the rules.
+pub fn Crystal.of(steps: [Step]) -> Crystal? {
+  claim (result is not none) == could_have_grown(steps)
+  claim if result is some(crystal) { crystal.steps == steps }
+
+  if not (try steps.first()).is_seed() { return none }
+  var bounds = seed_footprint
+  for at, step in steps {
+    invariant every done in 0..at { bounds.holds(steps[done].site.footprint) }
+
+    bounds = bounds.joined(step.site.footprint)
+  }
+
+  var relief = Relief(bounds)
+  for at, step in steps {
+    invariant is_relief_of(relief, steps, at)
+    invariant every done in 1..at { lies_well(steps, done) }
+
+    if at > 0 and not is_settled(steps, at, relief) { return none }
+    relief.fill(step.site.footprint, step.site.top)
+  }
+
+  Crystal { steps, metal: steps.sum(step => step.metal()), bounds }
+}
+
+fn is_settled(steps: [Step], at: Int, relief: Relief) -> Bool {
+  proved require 0 < at < steps.size and is_relief_of(relief, steps, at)
+  proved require every earlier in 0..at { steps[earlier].site.top > 0 }
+  claim result == lies_well(steps, at)
+
+  step = steps[at]
+  highest = relief.highest_in(step.site.footprint)
+  prove every earlier in 0..at {
+    if step.site.footprint.overlaps(steps[earlier].site.footprint) {
+      steps[earlier].site.top <= highest
+    }
+  } by {
+    spec x = max(step.site.footprint.left, steps[earlier].site.footprint.left)
+    spec y = max(step.site.footprint.top, steps[earlier].site.footprint.top)
+    prove steps[earlier].site.top <= relief.level_at(x, y) <= highest
+  }
+
+  prove highest == 0 or any earlier in 0..at {
+    step.site.footprint.overlaps(steps[earlier].site.footprint)
+      and steps[earlier].site.top == highest
+  }
+
+  step.base == highest and 0 < step.base < step.site.top
+}
+
+spec fn could_have_grown(steps: [Step]) -> Bool {
+  steps.size > 0 and steps[0].is_seed() and every at in 1..steps.size { lies_well(steps, at) }
+}
+
+spec fn lies_well(steps: [Step], at: Int) -> Bool {
+  0 < steps[at].base < steps[at].site.top
+    and (any earlier in 0..at { steps[at].rests_on(steps[earlier]) })
+    and every earlier in 0..at { steps[at].is_clear_of(steps[earlier]) }
+}
+
+// Each cell is at the top of the highest step that covers it, among the first `count`.
+spec fn is_relief_of(relief: Relief, steps: [Step], count: Int) -> Bool {
+  every x: Int {
+    every y: Int {
+      (every at in 0..count {
+        if steps[at].site.footprint.has(x, y) { steps[at].site.top <= relief.level_at(x, y) }
+      })
+        and (relief.level_at(x, y) == 0 or any at in 0..count {
+          steps[at].site.footprint.has(x, y) and steps[at].site.top == relief.level_at(x, y)
+        })
+    }
+  }
 }
 
 // It has all of its earlier steps, just as they were.
