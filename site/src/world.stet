@@ -6,6 +6,7 @@ import ./rules/crystal { seed_metal }
 import ./rules/gauge { Gauge }
 import ./rules/ledger { CrystalId, total_metal, units_per_gram }
 import ./rules/locking { are_locked }
+import ./rules/mold { Mold }
 import ./rules/pot { Pot }
 import ./rules/shelf { Shelf, Slot, Specimen }
 import ./rules/territory { pot_radius }
@@ -55,7 +56,7 @@ pub type World {
 
 // The slot has the specimen that it had before, with the same steps in each of its crystals.
 spec fn World.has_spared(self, slot: Slot, before: World) -> Bool {
-  @shelf.slots[slot] == before.shelf.slots[slot]
+  identical(@shelf.slots[slot], before.shelf.slots[slot])
     and every id, crystal in before.pot.ledger.crystals {
       if before.shelf.holds(slot, id) { @pot.ledger.crystals.get(id)?.steps == crystal.steps }
     }
@@ -202,6 +203,46 @@ fn World.remelt(edit self, slot: Slot) {
   specimen = @shelf.remove(slot) else return
   @pot.remelt(specimen)
   if @inspected == slot { @inspected = none }
+}
+
+pub fn World.mold_at(self, slot: Slot) -> Mold? { @pot.mold_of(try @shelf.slots[slot]) }
+
+pub type Lack = niche | metal
+
+// Casts a specimen from the melt, or says what there's too little of.
+pub fn World.add(edit self, mold: Mold) -> Lack? {
+  claim match (old @shelf).first_empty() {
+    none => result == :niche
+    some(_) if mold.metal() > old @pot.ledger.melt => result == :metal
+    some(slot) => result is none
+      and identical(@mold_at(slot), some(mold))
+      and @shelf.is_kept(slot)
+      and @shelf.slots[slot]?.number == old @pot.lifts + 1
+      and @pot.ledger.melt == old @pot.ledger.melt - mold.metal()
+  }
+
+  claim if result is none {
+    @inspected is none and not @is_attended
+  } else {
+    identical(self, old self)
+  }
+
+  // Adding never melts anything.
+  claim identical(@pot.afloat, old @pot.afloat) and every slot: Slot {
+    if (old @shelf).slots[slot] is not none { @has_spared(slot, old self) }
+  }
+
+  slot = @shelf.first_empty() else return :niche
+  if mold.metal() > @pot.ledger.melt { return :metal }
+  @cast(mold, slot, @pot.lifts + 1, true)
+  (@inspected, @is_attended) = (none, false)
+  none
+}
+
+fn World.cast(edit self, mold: Mold, slot: Slot, number: Int, is_kept: Bool) {
+  specimen = Specimen { ..@pot.cast(mold, number), is_kept }
+  @shelf.put(slot, specimen)
+  @exhibits.push(Exhibit.shelved(specimen, slot, slabs.of_mold(mold)))
 }
 
 pub fn World.inspect(edit self, slot: Slot?) { @inspected = slot }

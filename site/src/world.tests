@@ -1,5 +1,7 @@
 import random
+import ./rules/lattice
 import ./rules/shelf { slot_count }
+import ./scene/metal { Skin }
 
 // The ledger proves that its own books balance. This checks that the crystals in those books are
 // just the ones in the pot and on the shelf, by adding up the slabs that are drawn for them.
@@ -15,7 +17,13 @@ fn metal_in_view(world: World) -> Int {
   })
 }
 
-pub type Move = seed(i8, i8) | cool(cooling.Cooling) | lift(u8) | remelt(Slot) | keep(Slot)
+pub type Move =
+  | seed(i8, i8)
+  | cool(cooling.Cooling)
+  | lift(u8)
+  | remelt(Slot)
+  | keep(Slot)
+  | add(Slot)
 
 pub fn make(edit world: World, move: Move) {
   afloat = world.pot.afloat.keys()
@@ -29,6 +37,7 @@ pub fn make(edit world: World, move: Move) {
       _ = world.perform(:remelt(slot))
     }
     :keep(slot) => world.set_kept(slot, true)
+    :add(slot) => if world.mold_at(slot) is some(mold) { _ = world.add(mold) }
   }
 }
 
@@ -242,4 +251,82 @@ test "however it sways, a specimen that's being looked at stays in view and abov
       }
     }
   }
+}
+
+// Drops sixteen seeds, 30 cells apart, and lifts the heaviest cluster a minute later.
+pub fn lift_sixteen(edit world: World) {
+  for k in 0..16 {
+    _ = world.perform(:seed((vec2(F32(k % 4), F32(k / 4)) - 1.5) * 30))
+  }
+
+  world.advance(60)
+  if world.pot.in_heaviest_cluster() is some(id) { _ = world.perform(:lift(id)) }
+}
+
+pub fn grown_mold(seed: Int, rate: cooling.Cooling, seconds: F32) -> Mold {
+  var world = World(seed)
+  for move in [Move.cool(rate), Move.seed(0, 0), Move.seed(9, 7)] { make(edit world, move) }
+  world.advance(seconds)
+  make(edit world, :lift(0))
+  world.mold_at(0) else panic("it was lifted")
+}
+
+// All that a specimen is drawn from.
+pub fn looks_at(world: World, slot: Slot) -> (List<Slab>, Skin)? {
+  number = try world.shelf.slots[slot]?.number
+  exhibit = world.exhibits.first_where(it => it.number == number) else panic("it's drawn")
+  (exhibit.slabs, exhibit.skin(0))
+}
+
+test "a specimen that's added looks like its original, however long either pot has run" {
+  set_time_limit(120s)
+  var giver = World(1), taker = World(2)
+  giver.advance(each(0, 20_000))
+  taker.advance(each(0, 300))
+  lift_sixteen(edit giver)
+  giver.advance(6)
+
+  make(edit taker, :seed(0, 0))
+  (melt, mold) = (taker.pot.ledger.melt, giver.mold_at(0) else panic("it was lifted"))
+  expect taker.add(mold) is none
+  expect looks_at(taker, 0) == looks_at(giver, 0) and taker.exhibits[0].is_in_niche()
+  expect melt - taker.pot.ledger.melt == total_metal - giver.pot.ledger.melt
+  expect taker.shelf.slots[0].map(it => taker.grams_of(it)) == mold.grams()
+
+  taker.advance(20)
+  expect looks_at(taker, 0) == looks_at(giver, 0) and taker.mold_at(0) == mold
+  expect metal_in_view(taker) == total_metal
+}
+
+test "a specimen that's added takes the first empty niche and the next number, and is kept" {
+  var world = World(1)
+  for _ in 0..4 {
+    for move in [Move.seed(0, 0), Move.lift(0)] { make(edit world, move) }
+  }
+
+  for move in [Move.remelt(3), Move.remelt(1), Move.add(0), Move.seed(0, 0), Move.lift(0)] {
+    make(edit world, move)
+  }
+
+  expect world.shelf.slots.filter_map(slot => slot?.number) == [1, 5, 3, 6]
+  expect world.shelf.slots.filter_map(slot => slot?.is_kept) == [false, true, false, false]
+}
+
+// A seed with one thin column on it.
+fn mold_of_weight(metal: Int) -> Mold {
+  var spire = crystal.Crystal(0)
+  footprint = lattice.Rect { left: 0, top: 0, right: 1, bottom: 1 }
+  _ = spire.freeze(crystal.Site { footprint, top: 4 + metal - seed_metal }, metal, 0)
+  Mold { crystals: [spire], placements: grown_mold(0, 0, 0).placements[..1], lifted_at: 0 }
+}
+
+test "a specimen may take the last of the melt, and a full shelf is the first reason to refuse" {
+  var world = World(1)
+  for _ in 0..slot_count - 2 { expect world.add(mold_of_weight(100)) is none }
+  expect world.add(mold_of_weight(total_metal - 700 + 1)) == :metal
+  expect world.add(mold_of_weight(total_metal - 800)) is none
+  expect world.add(mold_of_weight(100)) is none and world.pot.ledger.melt == 0
+
+  world.set_kept(0, false)
+  expect world.add(mold_of_weight(100)) == :niche
 }

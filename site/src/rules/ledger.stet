@@ -45,9 +45,18 @@ pub fn Ledger.seed(edit self, now: Int) -> CrystalId? {
 
   claim every id: CrystalId { result == id or @crystals.get(id) == (old @crystals).get(id) }
 
-  if @melt < seed_metal { return none }
-  @melt -= seed_metal
-  @crystals[@next_id] = Crystal(now)
+  if @melt < seed_metal { none } else { @cast(Crystal(now)) }
+}
+
+// Makes a copy of a crystal, from just as much of the melt.
+pub fn Ledger.cast(edit self, crystal: Crystal) -> CrystalId {
+  require crystal.metal <= @melt
+  claim @melt == old @melt - crystal.metal
+  claim not (old @crystals).has(result) and @crystals.get(result) == crystal
+  claim every id: CrystalId { result == id or @crystals.get(id) == (old @crystals).get(id) }
+
+  @melt -= crystal.metal
+  @crystals[@next_id] = crystal
   @next_id += 1
   @next_id - 1
 }

@@ -13,6 +13,7 @@ import ./locking {
   Afloat, Floating, are_locked, has_only_locked, is_fully_locked, is_locked_from, lie_still,
   lock_neighbors, locking_reach, stays_fully_locked,
 }
+import ./mold { Mold }
 import ./shelf { Specimen }
 import ./territory { Owner, Placement, Territory }
 
@@ -104,12 +105,41 @@ pub fn Pot.lift(edit self, id: CrystalId) -> Specimen {
   claim result.lifted_at == @heat_lost and result.number == @lifts == old @lifts + 1
 
   crystals = @cluster_of(id)
+  placements = crystals.map(member => @floating(member).placement)
   @afloat.retain((other, _) => not crystals.has(other))
   proof stays_fully_locked(old @afloat, old @ledger, @afloat, @ledger)
   @hoppers.retain(hopper => not crystals.has(hopper.crystal))
   @vacate(crystals)
   @lifts += 1
-  Specimen { number: @lifts, crystals, lifted_at: @heat_lost }
+  Specimen { number: @lifts, crystals, placements, lifted_at: @heat_lost }
+}
+
+pub fn Pot.mold_of(self, specimen: Specimen) -> Mold {
+  Mold {
+    crystals: specimen.crystals.map(id => @ledger.crystal(id)),
+    placements: specimen.placements,
+    lifted_at: specimen.lifted_at,
+  }
+}
+
+// The specimen is made of this pot's metal, and never lies in the pot. Its number isn't used again.
+pub fn Pot.cast(edit self, mold: Mold, number: Int) -> Specimen {
+  require mold.metal() <= @ledger.melt
+  claim identical(self, Pot { ..old self, ledger: @ledger, lifts: max(old @lifts, number) })
+  claim result.number == number and identical(@mold_of(result), mold)
+  claim @ledger.melt == old @ledger.melt - mold.metal()
+  claim every id: CrystalId {
+    if result.crystals.has(id) {
+      @ledger.crystals.has(id) and not (old @ledger).crystals.has(id)
+    } else {
+      @ledger.crystals.get(id) == (old @ledger).crystals.get(id)
+    }
+  }
+
+  var crystals = List<CrystalId>()
+  for crystal in mold.crystals { crystals.push(@ledger.cast(crystal)) }
+  @lifts = max(@lifts, number)
+  Specimen { number, crystals, placements: mold.placements, lifted_at: mold.lifted_at }
 }
 
 // A place has only one owner, so those that stay take over wherever they overlapped the leavers.

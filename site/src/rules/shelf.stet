@@ -1,13 +1,20 @@
 // The display shelf. Its crystals are still in the pot's ledger, so they still count.
 import ./ledger { CrystalId }
+import ./territory { Placement }
 
 pub const slot_count = 9
 
 pub type Slot = Int where 0 <= it < slot_count
 
-// A cluster that has been lifted, when the pot's clock stood at `lifted_at`. They're numbered
-// from 1.
-pub data Specimen { number: Int, crystals: List<CrystalId>, lifted_at: Int, is_kept: Bool = false }
+// A cluster that has been lifted, when its pot's clock stood at `lifted_at`. `placements` has where
+// each of its crystals lay. They're numbered from 1.
+pub data Specimen {
+  number: Int,
+  crystals: List<CrystalId>,
+  placements: List<Placement>,
+  lifted_at: Int,
+  is_kept: Bool = false,
+}
 
 pub type Shelf { pub readonly slots: List<Specimen?> } where slots.size == slot_count
 
@@ -17,6 +24,16 @@ pub spec fn Shelf.is_kept(self, slot: Slot) -> Bool { @slots[slot]?.is_kept == t
 
 pub spec fn Shelf.holds(self, slot: Slot, id: CrystalId) -> Bool {
   @slots[slot] is some(specimen) and specimen.crystals.has(id)
+}
+
+pub fn Shelf.first_empty(self) -> Slot? {
+  claim every slot: Slot {
+    if @slots[slot] is none { result is some(first) and first <= slot }
+  }
+
+  claim if result is some(slot) { @slots[slot] is none }
+
+  Slot.of(try @slots.find_where(slot => slot is none))
 }
 
 // Where the next specimen should go: in an empty slot, or else in place of the oldest one that

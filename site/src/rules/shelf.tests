@@ -2,7 +2,7 @@ test "a full shelf gives up its oldest specimen that isn't being kept" {
   var shelf = Shelf()
   for slot, number in [5, 3, 9, 1, 2, 8, 7, 6, 4] {
     expect shelf.next_slot() == slot
-    shelf.put(slot, Specimen { number, crystals: [number], lifted_at: 0 })
+    shelf.put(slot, Specimen { number, crystals: [number], placements: [], lifted_at: 0 })
   }
 
   expect shelf.next_slot() == 3

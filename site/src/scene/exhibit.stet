@@ -64,6 +64,11 @@ pub fn Exhibit.new(specimen: Specimen, slot: Slot, take slabs: List<Slab>) -> Ex
   }
 }
 
+// One that has no journey to make, and is already in its niche, fully colored.
+pub fn Exhibit.shelved(specimen: Specimen, slot: Slot, take slabs: List<Slab>) -> Exhibit {
+  Exhibit { ..Exhibit(specimen, slot, slabs), seconds: shelved_at }
+}
+
 // How far a held specimen can sway from its pivot, downward if `way` is 1 and upward if it's -1.
 fn reach(slabs: [Slab], pivot: Vec2, way: F32) -> F32 {
   var furthest: F32 = 0

@@ -2,6 +2,7 @@
 // steps, but it looks like a single bar.
 import shading { Vec2, mix, saturate, vec2 }
 import ../rules/crystal { Crystal, Step }
+import ../rules/mold { Mold }
 import ../rules/territory { Placement }
 import ./pose { Pose }
 
@@ -112,6 +113,18 @@ pub fn Model.new() -> Model { Model {} }
 pub fn Model.catch_up(edit self, crystal: Crystal, placement: Placement) {
   for step in crystal.steps[@steps_seen..] { @add(Slab(step, placement)) }
   @steps_seen = crystal.steps.size
+}
+
+// These are the slabs that its crystals had as they grew.
+pub fn of_mold(mold: Mold) -> List<Slab> {
+  var slabs = List<Slab>()
+  for at, crystal in mold.crystals {
+    var model = Model()
+    model.catch_up(crystal, mold.placements[at])
+    slabs += model.slabs
+  }
+
+  slabs
 }
 
 fn Model.add(edit self, piece: Slab) {
