@@ -56,6 +56,13 @@ pub fn Placement.clears_wall(self, rect: Rect) -> Bool {
   @corners_of(rect).all(corner => corner.length() <= pot_radius - wall_gap)
 }
 
+pub fn Placement.is_in_pot(self, rect: Rect) -> Bool {
+  @corners_of(rect).all(corner => corner.length() <= pot_radius)
+}
+
+// Whether it turns a lattice without stretching it, as nearly as an F32 can.
+pub fn Placement.is_rigid(self) -> Bool { 0.9999 <= @axis.length() <= 1.0001 }
+
 // `level` is how high the crystal stands at that place.
 pub data Owner { crystal: CrystalId, level: Int }
 
