@@ -3,8 +3,8 @@ import test_tabs { BoundingBox, BrowserTab, TestColor, css, open_blank_tab, open
 
 with test_tabs
 
-fn open_page(is_drawn: Bool = true) -> BrowserTab {
-  tab = open_blank_tab()
+pub fn open_page(is_drawn: Bool = true, browser: Str = "tab") -> BrowserTab {
+  tab = open_blank_tab(browser: browser)
   tab.add_gpu()
   tab.set_gpu_drawing(is_drawn)
   tab.resize(800, 500)
@@ -14,10 +14,14 @@ fn open_page(is_drawn: Bool = true) -> BrowserTab {
   tab
 }
 
-fn open_empty_pot(is_drawn: Bool = true) -> BrowserTab {
-  tab = open_page(is_drawn: is_drawn)
+pub fn start_afresh(tab: BrowserTab) {
   tab.click("Start afresh")
   tab.click("Melt everything")
+}
+
+pub fn open_empty_pot(is_drawn: Bool = true, browser: Str = "tab") -> BrowserTab {
+  tab = open_page(is_drawn: is_drawn, browser: browser)
+  start_afresh(tab)
   wait(200ms)
   tab
 }
@@ -38,7 +42,7 @@ fn touch(tab: BrowserTab, at: (F64, F64)) {
 }
 
 // Drawing in software is slow, so only the last frame is drawn.
-fn skip(tab: BrowserTab, time: Duration) {
+pub fn skip(tab: BrowserTab, time: Duration) {
   tab.set_gpu_drawing(false)
   wait(time)
   tab.set_gpu_drawing(true)
@@ -468,7 +472,7 @@ test "touching a crystal lifts it to the shelf, where a hot one is purple and a 
 }
 
 // The melt's, the crystals' and the total.
-fn grams(tab: BrowserTab) -> List<Int> {
+pub fn grams(tab: BrowserTab) -> List<Int> {
   tab.texts(css(".balance dd")).filter_map(text => text.replace(",", "").replace(" g", "").to_int())
 }
 
@@ -679,7 +683,7 @@ fn expect_whole_card(tab: BrowserTab) {
   expect is_inside(card, tab.bounding_box(css("canvas")))
   expect not tab.bounding_boxes(css(".niche")).any(niche => niche.overlaps(card))
   parts = tab.bounding_boxes(css("section :is(h2, p, button)"))
-  expect parts.size == 5 and parts.all(part => is_inside(part, card))
+  expect parts.size == 6 and parts.all(part => is_inside(part, card))
 }
 
 const phones: List<(Int, Int)> = [
@@ -706,7 +710,7 @@ test "any phone, held either way, shows every control and reading and the whole 
     if width > height { expect picture.height >= 0.6 * display.height }
 
     parts = tab.bounding_boxes(css("footer :is(label, #cooling, small, button, li, dt, dd)"))
-    expect parts.size == 16
+    expect parts.size == 17
     for at, part in parts {
       expect is_inside(part, display) and not part.overlaps(picture)
       expect not parts[..at].any(other => other.overlaps(part))

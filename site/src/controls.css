@@ -16,8 +16,9 @@ small, dt, .shares { color: var(--muted-foreground); }
 .cooling input { width: 100%; margin: 0; }
 .cooling small { overflow: hidden; white-space: nowrap; text-overflow: ellipsis; }
 
-.actions { display: grid; grid-template-columns: auto auto; align-items: center; gap: 0.4rem 0.5rem; white-space: nowrap; }
-.actions label { font-size: 0.85rem; }
+.actions { display: grid; grid-template-columns: auto auto auto; align-items: center; gap: 0.4rem 0.5rem; white-space: nowrap; }
+.actions label { grid-column: span 2; font-size: 0.85rem; }
+.actions :global(.add) { align-self: stretch; height: auto; }
 
 .shares li { display: grid; grid-template-columns: 3.2rem minmax(1.5rem, 4.5rem) 4.8rem; align-items: center; gap: 0.4rem; margin: 0; }
 .shares .short { color: #ff9166; }
@@ -28,8 +29,11 @@ small, dt, .shares { color: var(--muted-foreground); }
 .balance dt, .balance dd { margin: 0; font: inherit; }
 .balance dd { text-align: right; }
 
-@media (max-width: 900px) {
+@media (max-width: 1050px) {
   footer { column-gap: 0.9rem; padding-inline: 0.75rem; }
+  .actions { grid-template-columns: auto auto min-content; column-gap: 0.3rem; }
+  .actions :global(button) { padding-inline: 0.5rem; }
+  .actions :global(.add) { min-height: 0; padding-block: 0; line-height: 1.1; white-space: normal; }
 }
 
 @media (max-width: 740px), (max-width: 900px) and (max-height: 450px) {
@@ -38,7 +42,6 @@ small, dt, .shares { color: var(--muted-foreground); }
   .cooling { grid-template-columns: auto minmax(0, 1fr); align-items: baseline; }
   .cooling input { grid-area: 2 / 1 / auto / -1; }
   .cooling small { text-align: right; }
-  .actions { grid-template-columns: 1fr 1fr; }
 }
 
 /* A phone that's held sideways has no height to spare. */
@@ -48,9 +51,15 @@ small, dt, .shares { color: var(--muted-foreground); }
   .cooling { grid-template-columns: auto minmax(0, 1fr) 17.5rem; align-items: center; column-gap: 0.6rem; }
   .cooling input { grid-area: auto; }
   .cooling small { margin: 0; }
-  .actions { grid-column: auto; grid-template-columns: auto auto; row-gap: 0.1rem; }
+  .actions { grid-column: auto; row-gap: 0.1rem; }
   .actions button { height: 2.2rem; min-height: 0; }
-  .actions .small { height: 1.8rem; }
+  .actions .ghost { height: 1.8rem; }
+}
+
+@media (orientation: landscape) and (max-width: 660px) {
+  .actions :global(button) { padding-inline: 0.35rem; font-size: 0.85rem; }
+  .actions :global(svg) { display: none; }
+  .actions .primary { min-width: 3.2rem; }
 }
 
 @media (max-width: 350px) {

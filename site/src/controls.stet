@@ -1,5 +1,6 @@
 // The bar of controls and readings under the picture.
 import icons { Icon }
+import uploads
 import ./rules/cooling { Cooling }
 import ./rules/lattice { Part }
 import ./session
@@ -51,6 +52,13 @@ view Actions() {
     >
       <Icon name={icons.arrow_up_from_line}/>"Lift"
     </button>
+    <uploads.FileButton
+      class="add small"
+      multiple={false}
+      on.files={for file in value { session.add_specimen(file) }}
+    >
+      "Add a specimen"
+    </uploads.FileButton>
     <label>
       <input
         type="checkbox"

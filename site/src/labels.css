@@ -31,13 +31,20 @@ h2 { font: 500 1.35rem / 1.3 var(--font-heading); color: #ecd9b0; }
 .hint + .hint { right: 0; left: auto; text-align: right; }
 
 /* On a small hearth, the card leaves all the room that it can to the specimen. */
-@container (max-width: 440px) {
+@container (max-width: 580px) {
   section { justify-content: center; gap: 0.25rem; padding: 0.2rem 0.4rem 0.5rem; }
   hgroup { display: flex; flex: 100%; flex-wrap: wrap; align-items: baseline; justify-content: center; gap: 0 0.6rem; }
   h2 { font-size: 1.1rem; }
   section p { font-size: 0.85rem; }
   .actions { justify-content: center; gap: 0.3rem; }
   .actions button { gap: 0.3rem; padding-inline: 0.5rem; font-size: 0.8rem; }
+}
+
+/* Only Keep's icon says anything that its word doesn't. */
+@container (max-width: 350px) {
+  .actions { gap: 0.2rem; }
+  .actions button { gap: 0.2rem; padding-inline: 0.3rem; font-size: 0.75rem; }
+  .actions button:not([aria-pressed]) :global(svg) { display: none; }
 }
 
 .sight { position: absolute; inset: -9px; border: 2px solid white; border-radius: 50%; box-shadow: 0 0 0 1px black, inset 0 0 0 1px black; pointer-events: none; }

@@ -85,6 +85,9 @@ view Card(slot: Slot) {
         >
           <Icon name={icons.star}/>"Keep"
         </button>
+        <button class="small" on.click={session.download(slot)}>
+          <Icon name={icons.download}/>"Download"
+        </button>
         <button class="small" on.click={session.melt_down(slot)}>
           <Icon name={icons.flame}/>"Melt down"
         </button>

@@ -11,6 +11,7 @@ import ./rules/attendant { Chore, roomy_place }
 import ./rules/shelf { Slot }
 import ./rules/territory { pot_radius }
 import ./scene/layout { Area }
+import ./specimen_file
 import ./touch { Touch }
 import ./world { Refusal, World }
 
@@ -182,4 +183,30 @@ pub action melt_down(slot: Slot) {
   }
 
   perform(:remelt(slot))
+}
+
+// ## Specimen files
+
+pub fn download(slot: Slot) {
+  specimen = @world.shelf.slots[slot] else panic("the niche has a specimen")
+  text = specimen_file.write(@world.pot.mold_of(specimen))
+  Files.download(File([text], "bismuth-{specimen.number}.json"))
+}
+
+const unsound = "That isn't a sound specimen file."
+
+pub action add_specimen(file: File) {
+  queue if running
+
+  text = await Files.read_text(file)
+  if add_from(text) is some(refusal) { toasts.show(refusal) }
+}
+
+// Returns why it was refused, if it was.
+fn add_from(text: Str?) -> Text? {
+  mold = specimen_file.read(text else return unsound) else return unsound
+  match try @world.add(mold) {
+    :niche => "The shelf is full. Melt a specimen down first."
+    :metal => "The melt has too little metal for this specimen ({mold.grams().with_commas()} g)."
+  }
 }

@@ -76,3 +76,10 @@ test "a file of a great many steps is read quickly" {
   tower = List.filled_by(200_000, k => ",[5,1,1,1,{k + 11},1,0,0,0]").join("")
   expect read(ledge.replace("0]]", "0]{tower}]"))?.metal() == 140 + 200_000
 }
+
+// The same file, with one step moved clear of the metal beneath it.
+pub fn with_step_raised(text: Str) -> Text {
+  var file = json.decode<SpecimenFile>(text)
+  file.crystals[0].steps[9].4 += 1
+  json.encode(file)
+}

@@ -12,7 +12,9 @@ pub fn Relief.level_at(self, x: Int, y: Int) -> Int {
 
 pub fn Relief.new(bounds: Rect) -> Relief {
   claim result.bounds == bounds
-  claim every x: Int { every y: Int { result.level_at(x, y) == 0 } }
+  claim every x: Int {
+    every y: Int { result.level_at(x, y) == 0 }
+  }
 
   Relief { bounds, rows: List.filled(bounds.height(), List.filled(bounds.width(), 0)) }
 }
@@ -47,8 +49,14 @@ fn Relief.highest_in_row(self, y: Int, rect: Rect) -> Int {
 
 pub spec fn Relief.peaks_at(self, level: Int, rect: Rect) -> Bool {
   level >= 0
-    and (every x: Int { every y: Int { if rect.has(x, y) { @level_at(x, y) <= level } } })
-    and (level == 0 or any x: Int { any y: Int { rect.has(x, y) and @level_at(x, y) == level } })
+    and (every x: Int {
+      every y: Int {
+        if rect.has(x, y) { @level_at(x, y) <= level }
+      }
+    })
+    and (level == 0 or any x: Int {
+      any y: Int { rect.has(x, y) and @level_at(x, y) == level }
+    })
 }
 
 pub fn Relief.fill(edit self, rect: Rect, level: Int) {
@@ -63,6 +71,8 @@ pub fn Relief.fill(edit self, rect: Rect, level: Int) {
 
 pub spec fn Relief.is_filled(self, rect: Rect, level: Int, before: Relief) -> Bool {
   @bounds == before.bounds and every x: Int {
-    every y: Int { @level_at(x, y) == if rect.has(x, y) { level } else { before.level_at(x, y) } }
+    every y: Int {
+      @level_at(x, y) == if rect.has(x, y) { level } else { before.level_at(x, y) }
+    }
   }
 }
