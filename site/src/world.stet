@@ -1,6 +1,7 @@
 // Everything that changes as time passes, and all that a person can do to it.
 import shading { Vec2, vec2 }
 import ./rules/attendant { Attendant, Chore }
+import ./rules/collection { Collection, Holding, metal_in }
 import ./rules/cooling { ticks_per_second }
 import ./rules/crystal { seed_metal }
 import ./rules/gauge { Gauge }
@@ -8,7 +9,7 @@ import ./rules/ledger { CrystalId, total_metal, units_per_gram }
 import ./rules/locking { are_locked }
 import ./rules/mold { Mold }
 import ./rules/pot { Pot }
-import ./rules/shelf { Shelf, Slot, Specimen }
+import ./rules/shelf { Shelf, Slot, Specimen, slot_count }
 import ./rules/territory { pot_radius }
 import ./scene/exhibit { Destination, Exhibit }
 import ./scene/layout { Layout }
@@ -71,6 +72,41 @@ spec fn World.is_newest(self, slot: Slot) -> Bool {
 
 pub fn World.new(seed: Int) -> World {
   World { seed, pot: Pot(seed), attendant: Attendant(seed + 1) }
+}
+
+pub fn World.collection(self) -> Collection {
+  Collection {
+    niches: List.filled_by(slot_count, slot => @holding_at(slot)),
+    lifts: @pot.lifts,
+    cooling: @pot.cooling,
+    is_attended: @is_attended,
+  }
+}
+
+fn World.holding_at(self, slot: Slot) -> Holding? {
+  specimen = try @shelf.slots[slot]
+  Holding { number: specimen.number, is_kept: specimen.is_kept, mold: @pot.mold_of(specimen) }
+}
+
+// A world with an empty pot, and the collection cast from its melt.
+pub fn World.restore(seed: Int, collection: Collection) -> World? {
+  claim (result is not none) == collection.is_possible()
+  claim if result is some(world) {
+    identical(world.collection(), collection)
+      and world.pot.ledger.melt == total_metal - collection.niches.sum(metal_in)
+      and world.pot.afloat.is_empty()
+      and world.inspected is none
+  }
+
+  if not collection.is_possible() { return none }
+  var world = World { ..World(seed), pot: Pot(seed, lifts: collection.lifts) }
+  (world.pot.cooling, world.is_attended) = (collection.cooling, collection.is_attended)
+  for slot, niche in collection.niches {
+    if niche is some(holding) { world.cast(holding, slot) }
+  }
+
+  world.follow_pot(1)
+  world
 }
 
 pub fn World.resize(edit self, size: Vec2, card_height: F32) {
@@ -234,15 +270,15 @@ pub fn World.add(edit self, mold: Mold) -> Lack? {
 
   slot = @shelf.first_empty() else return :niche
   if mold.metal() > @pot.ledger.melt { return :metal }
-  @cast(mold, slot, @pot.lifts + 1, true)
+  @cast(Holding { number: @pot.lifts + 1, is_kept: true, mold }, slot)
   (@inspected, @is_attended) = (none, false)
   none
 }
 
-fn World.cast(edit self, mold: Mold, slot: Slot, number: Int, is_kept: Bool) {
-  specimen = Specimen { ..@pot.cast(mold, number), is_kept }
+fn World.cast(edit self, holding: Holding, slot: Slot) {
+  specimen = Specimen { ..@pot.cast(holding.mold, holding.number), is_kept: holding.is_kept }
   @shelf.put(slot, specimen)
-  @exhibits.push(Exhibit.shelved(specimen, slot, slabs.of_mold(mold)))
+  @exhibits.push(Exhibit.shelved(specimen, slot, slabs.of_mold(holding.mold)))
 }
 
 pub fn World.inspect(edit self, slot: Slot?) { @inspected = slot }
@@ -261,8 +297,7 @@ pub fn World.advance(edit self, seconds: F32) {
   }
 
   @time += seconds
-  @flame += (1 - F32(@pot.cooling) / 100 - @flame) * min(seconds * 3, 1)
-  @fullness += (F32(@pot.ledger.melt) / total_metal - @fullness) * min(seconds, 1)
+  @follow_pot(seconds)
   @unspent += seconds
   while @unspent >= tick_seconds {
     invariant every slot: Slot {
@@ -275,6 +310,12 @@ pub fn World.advance(edit self, seconds: F32) {
 
   @move_exhibits(seconds)
   @ripples.advance(seconds)
+}
+
+// A second is enough to catch up altogether.
+fn World.follow_pot(edit self, seconds: F32) {
+  @flame += (1 - F32(@pot.cooling) / 100 - @flame) * min(seconds * 3, 1)
+  @fullness += (F32(@pot.ledger.melt) / total_metal - @fullness) * min(seconds, 1)
 }
 
 fn World.tick(edit self) {

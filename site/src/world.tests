@@ -5,7 +5,7 @@ import ./scene/metal { Skin }
 
 // The ledger proves that its own books balance. This checks that the crystals in those books are
 // just the ones in the pot and on the shelf, by adding up the slabs that are drawn for them.
-fn metal_in_view(world: World) -> Int {
+pub fn metal_in_view(world: World) -> Int {
   var slabs = world.models.values().flat_map(model => model.slabs)
   for exhibit in world.exhibits {
     if world.shelf.slots[exhibit.slot]?.number == exhibit.number { slabs += exhibit.slabs }
@@ -313,7 +313,7 @@ test "a specimen that's added takes the first empty niche and the next number, a
 }
 
 // A seed with one thin column on it.
-fn mold_of_weight(metal: Int) -> Mold {
+pub fn mold_of_weight(metal: Int) -> Mold {
   var spire = crystal.Crystal(0)
   footprint = lattice.Rect { left: 0, top: 0, right: 1, bottom: 1 }
   _ = spire.freeze(crystal.Site { footprint, top: 4 + metal - seed_metal }, metal, 0)

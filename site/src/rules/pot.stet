@@ -39,7 +39,7 @@ pub type Pot {
   claim is_fully_locked(@afloat, @ledger)
   claim every hopper in @hoppers { @afloat.has(hopper.crystal) }
 
-pub fn Pot.new(seed: Int) -> Pot { Pot { rng: random.new(seed) } }
+pub fn Pot.new(seed: Int, lifts: Int = 0) -> Pot { Pot { lifts, rng: random.new(seed) } }
 
 // A seed only takes in open melt.
 pub fn Pot.drop_seed(edit self, at: Vec2) -> CrystalId? {

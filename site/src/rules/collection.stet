@@ -1,0 +1,33 @@
+// All that outlasts a visit. What's in the pot doesn't, so it's melt again when the page reopens.
+import ./cooling { Cooling }
+import ./ledger { total_metal }
+import ./mold { Mold }
+import ./shelf { Slot, slot_count }
+
+pub data Holding { number: Int, is_kept: Bool, mold: Mold }
+
+pub data Collection { niches: List<Holding?>, lifts: Int, cooling: Cooling, is_attended: Bool }
+  where niches.size == slot_count
+
+pub fn metal_in(niche: Holding?) -> Int {
+  if niche is some(holding) { holding.mold.metal() } else { 0 }
+}
+
+// Each specimen has a number of its own that's already been given out, and the world has enough
+// metal for them all.
+pub fn Collection.is_possible(self) -> Bool {
+  claim result == (@niches.sum(metal_in) <= total_metal and every slot: Slot {
+    if @niches[slot] is some(holding) {
+      1 <= holding.number <= @lifts
+        and every earlier in 0..slot { @niches[earlier]?.number != holding.number }
+    }
+  })
+
+  for slot, niche in @niches {
+    holding = niche else continue
+    if not 1 <= holding.number <= @lifts { return false }
+    if @niches[..slot].any(earlier => earlier?.number == holding.number) { return false }
+  }
+
+  @niches.sum(metal_in) <= total_metal
+}

@@ -1,0 +1,44 @@
+// A collection as it's kept in the browser. It's one text, so a save is whole or doesn't happen.
+import json { Json }
+import ./rules/collection { Collection, Holding }
+import ./rules/cooling { Cooling }
+import ./rules/shelf { slot_count }
+import ./specimen_file { SpecimenFile }
+
+data Niche { number: Int, is_kept: Bool, specimen: SpecimenFile }
+
+data SaveFile { lifts: Size, cooling: Cooling, is_attended: Bool, niches: List<Niche?> }
+  where niches.size == slot_count
+
+SaveFile is Json { is_saved = true }
+
+pub fn write(collection: Collection) -> Text {
+  json.encode(SaveFile {
+    lifts: collection.lifts,
+    cooling: collection.cooling,
+    is_attended: collection.is_attended,
+    niches: collection.niches.map(niche => niche.map(it => Niche {
+      number: it.number,
+      is_kept: it.is_kept,
+      specimen: SpecimenFile.of(it.mold),
+    })),
+  })
+}
+
+// Returns none if it's unreadable, or if any specimen isn't sound.
+pub fn read(text: Str) -> Collection? {
+  file = try json.try_decode<SaveFile>(text)
+  var niches = List<Holding?>()
+  for niche in file.niches {
+    niches.push(match niche {
+      some(it) => Holding {
+        number: it.number,
+        is_kept: it.is_kept,
+        mold: try it.specimen.to_mold(),
+      }
+      none => none
+    })
+  }
+
+  Collection { niches, lifts: file.lifts, cooling: file.cooling, is_attended: file.is_attended }
+}
