@@ -27,7 +27,7 @@ pub fn open_empty_pot(is_drawn: Bool = true, browser: Str = "tab") -> BrowserTab
 }
 
 // A place on the canvas, given in cells from the middle of the pot.
-fn in_pot(tab: BrowserTab, x: F64, y: F64) -> (F64, F64) {
+pub fn in_pot(tab: BrowserTab, x: F64, y: F64) -> (F64, F64) {
   canvas = tab.bounding_box(css("canvas"))
   scale = min(canvas.width * 0.56, canvas.height) * 0.48 / 186.0
   (canvas.width * 0.28 + x * scale, canvas.height / 2.0 + y * scale)
@@ -35,7 +35,7 @@ fn in_pot(tab: BrowserTab, x: F64, y: F64) -> (F64, F64) {
 
 fn color(tab: BrowserTab, at: (F64, F64)) -> TestColor { tab.color_at(css("canvas"), at.0, at.1) }
 
-fn touch(tab: BrowserTab, at: (F64, F64)) {
+pub fn touch(tab: BrowserTab, at: (F64, F64)) {
   tab.point_at(css("canvas"), at.0, at.1)
   tab.pointer_down()
   tab.pointer_up()
@@ -414,7 +414,7 @@ test "the melt mirrors the lamp, and flames ring the crucible" {
 }
 
 // The colors at 25 points around a place, `gap` pixels apart.
-fn colors_near(tab: BrowserTab, at: (F64, F64), gap: F64) -> List<TestColor> {
+pub fn colors_near(tab: BrowserTab, at: (F64, F64), gap: F64) -> List<TestColor> {
   List.filled_by(25, k => color(tab, (at.0 + F64(k % 5 - 2) * gap, at.1 + F64(k / 5 - 2) * gap)))
 }
 
@@ -440,12 +440,12 @@ test "a touch drops a glowing seed, which grows into a silver crystal" {
 }
 
 // The middle of a niche in the cabinet.
-fn in_niche(tab: BrowserTab, slot: Int) -> (F64, F64) {
+pub fn in_niche(tab: BrowserTab, slot: Int) -> (F64, F64) {
   canvas = tab.bounding_box(css("canvas"))
   (canvas.width * (0.642 + 0.138 * F64(slot % 3)), canvas.height * (0.165 + 0.317 * F64(slot / 3)))
 }
 
-fn is_vivid(color: TestColor) -> Bool {
+pub fn is_vivid(color: TestColor) -> Bool {
   max(color.r, max(color.g, color.b)) - min(color.r, min(color.g, color.b)) > 50
 }
 
@@ -702,7 +702,11 @@ test "any phone, held either way, shows every control and reading and the whole 
   // These have the longest words.
   tab.type("Cooling", "100")
   tab.press_in(tab.texts(css(".plate"))[2], "enter")
-  for (width, height) in phones + phones.map(((across, down)) => (down, across)) {
+  expect_to_fit(tab, phones)
+}
+
+pub fn expect_to_fit(tab: BrowserTab, sizes: List<(Int, Int)>) {
+  for (width, height) in sizes + sizes.map(((across, down)) => (down, across)) {
     tab.resize(width, height)
     wait(450ms)
     display = BoundingBox { x: 0.0, y: 0.0, width: F64(width), height: F64(height) }

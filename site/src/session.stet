@@ -8,14 +8,17 @@ import widgets/toasts
 import ./opening
 import ./pointer { Pointer }
 import ./rules/attendant { Chore, roomy_place }
-import ./rules/shelf { Slot }
+import ./rules/cooling { Cooling }
+import ./rules/shelf { Shelf, Slot }
 import ./rules/territory { pot_radius }
+import ./save_file
 import ./scene/layout { Area }
 import ./specimen_file
 import ./touch { Touch }
+import ./vault
 import ./world { Refusal, World }
 
-pub var world = opening.open(Random.below(1_000_000))
+pub var world = World(0)
 pub var hover = Pointer()
 
 pub fn advance(canvas: HTMLCanvasElement, seconds: F64) {
@@ -30,6 +33,68 @@ pub fn advance(canvas: HTMLCanvasElement, seconds: F64) {
 fn card_height(canvas: HTMLCanvasElement) -> F32? {
   card = try page.rect("#card")
   F32(card.height * F64(canvas.height) / F64(max(canvas.client_height, 1)))
+}
+
+// ## Saving
+
+var is_open = false
+
+task open { load() }
+
+fn load() {
+  (seed, text) = (Random.below(1_000_000), vault.latest())
+  if text is some(it)
+      and save_file.read(it) is some(collection)
+      and World.restore(seed, collection) is some(world) {
+    @world = world
+    @saved = @outline
+  } else {
+    if text is not none {
+      toasts.show("Your saved shelf couldn't be read.", kind: :warning, duration: 0s)
+    }
+
+    @world = opening.open(seed)
+    @saved = none
+  }
+
+  @is_open = true
+}
+
+// A save follows from these, since a specimen's steps never change.
+data Outline { seed: Int, shelf: Shelf, lifts: Int, is_attended: Bool, cooling: Cooling }
+
+live outline = Outline {
+  seed: @world.seed,
+  shelf: @world.shelf,
+  lifts: @world.pot.lifts,
+  is_attended: @world.is_attended,
+  cooling: @world.pot.cooling,
+}
+
+var saved: Outline? = none
+live is_unsaved = @is_open and @saved != @outline
+
+// A specimen is saved at once, so that even the quickest reload can't lose it.
+task save_shelf {
+  run while @is_open
+  restart on @world.shelf
+
+  save()
+}
+
+// The cooling can change at every tick, and a heavy shelf takes a frame or two to write. This also
+// tries a refused save again.
+task save_the_rest {
+  run while @is_unsaved
+
+  loop {
+    await sleep(500ms)
+    save()
+  }
+}
+
+fn save() {
+  if @is_unsaved and vault.save(save_file.write(@world.collection())) { @saved = @outline }
 }
 
 // ## The pointer

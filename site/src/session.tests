@@ -14,6 +14,11 @@ pub fn lift_after(tab: BrowserTab, time: Duration) {
   tab.click("Lift")
 }
 
+pub fn reload(tab: BrowserTab) {
+  wait(1s)
+  tab.reload()
+}
+
 // A file has every step, angle and time of its specimen, and nothing else.
 pub fn download_from(tab: BrowserTab, niche: Int) -> Text {
   before = tab.downloads().size
@@ -38,7 +43,7 @@ fn message(tab: BrowserTab) -> Text {
   messages[0].replace(" ×", "")
 }
 
-fn small_file() -> Text { specimen_file.write(grown_mold(1, 70, 10)) }
+pub fn small_file() -> Text { specimen_file.write(grown_mold(1, 70, 10)) }
 
 test "a specimen that's downloaded can be added again and again, in any browser" {
   set_time_limit(40m)
@@ -65,7 +70,10 @@ test "a specimen that's downloaded can be added again and again, in any browser"
   other.click("Drop a seed")
   wait(5m)
   add(other, file)
-  expect plates(other) == ["No. 1 · {weight}"] and download_from(other, 0) == file
+  for _ in 0..2 {
+    expect plates(other) == ["No. 1 · {weight}"] and download_from(other, 0) == file
+    reload(other)
+  }
 }
 
 test "a download changes nothing, and an addition ends a look and takes over from the attendant" {

@@ -16,12 +16,13 @@ pub fn metal_in(niche: Holding?) -> Int {
 // Each specimen has a number of its own that's already been given out, and the world has enough
 // metal for them all.
 pub fn Collection.is_possible(self) -> Bool {
-  claim result == (@niches.sum(metal_in) <= total_metal and every slot: Slot {
-    if @niches[slot] is some(holding) {
-      1 <= holding.number <= @lifts
-        and every earlier in 0..slot { @niches[earlier]?.number != holding.number }
-    }
-  })
+  claim result
+    == (@niches.sum(metal_in) <= total_metal and every slot: Slot {
+      if @niches[slot] is some(holding) {
+        1 <= holding.number <= @lifts
+          and every earlier in 0..slot { @niches[earlier]?.number != holding.number }
+      }
+    })
 
   for slot, niche in @niches {
     holding = niche else continue
