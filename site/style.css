@@ -13,3 +13,5 @@ main { display: grid; grid-template: minmax(0, 1fr) auto / minmax(0, 1fr); heigh
 .stage canvas:not(:focus-visible) + #keys { display: none; }
 .stage .notice { position: absolute; inset: 45% 1rem auto; text-align: center; }
 .toasts { --toasts-inset: 1rem 1rem auto auto; }
+.stopped { width: fit-content; text-align: center; }
+.stopped p { margin: 0 0 1rem; }

@@ -9,6 +9,7 @@ import ./controls { Controls }
 import ./labels { Labels }
 import ./picture { Painter }
 import ./session
+import ./vault
 
 var screen: HTMLCanvasElement? = none
 var has_gpu: Bool? = none
@@ -27,7 +28,7 @@ task find_gpu {
 }
 
 task play {
-  run while @has_gpu == true and @screen is some(canvas)
+  run while vault.has_pot and @has_gpu == true and @screen is some(canvas)
 
   var painter = Painter()
   var last_frame = await Window.next_frame()
@@ -66,7 +67,7 @@ view Page() {
   fn press(event: KeyEvent) {
     if event.repeat {
       if event.key == "Enter" { event.prevent_default() }
-    } else if @listener.press(event, commands) is some(id) {
+    } else if vault.has_pot and @listener.press(event, commands) is some(id) {
       run(id)
     }
   }
@@ -95,7 +96,16 @@ view Page() {
       if @has_gpu == false { <p class="notice">"This page needs WebGPU."</p> }
     </div>
     <Controls/>
+    if vault.is_stopped { <Stopped/> }
     <dialog.ConfirmDialog/>
     <toasts.ToastList/>
   </main>
+}
+
+// This shuts out every control, and Escape doesn't close it.
+view Stopped() {
+  <dialog.AlertDialog class="stopped" aria-labelledby="elsewhere" on.close={}>
+    <p id="elsewhere">"This pot is open in another tab."</p>
+    <button class="primary" on.click={session.take_pot()}>"Use it here"</button>
+  </dialog.AlertDialog>
 }

@@ -3,6 +3,7 @@ import browser
 import page
 import random
 import shading { Vec2, vec2 }
+import storage
 import widgets/dialog
 import widgets/toasts
 import ./opening
@@ -37,27 +38,42 @@ fn card_height(canvas: HTMLCanvasElement) -> F32? {
 
 // ## Saving
 
-var is_open = false
+task open { take_pot() }
 
-task open { load() }
-
-fn load() {
-  (seed, text) = (Random.below(1_000_000), vault.latest())
-  if text is some(it)
-      and save_file.read(it) is some(collection)
-      and World.restore(seed, collection) is some(world) {
-    @world = world
-    @saved = @outline
-  } else {
-    if text is not none {
-      toasts.show("Your saved shelf couldn't be read.", kind: :warning, duration: 0s)
-    }
-
-    @world = opening.open(seed)
-    @saved = none
+pub fn take_pot() {
+  text = vault.take_over()
+  (@saved, @has_saved_here) = (none, false)
+  if text is some(it) {
+    if restore(it) { return }
+    toasts.show("Your saved shelf couldn't be read.", kind: :warning, duration: 0s)
   }
 
-  @is_open = true
+  @world = opening.open(Random.below(1_000_000))
+}
+
+// Returns false, and changes nothing, if the save is unreadable or breaks a rule.
+fn restore(text: Str) -> Bool {
+  collection = save_file.read(text) else return false
+  @world = World.restore(Random.below(1_000_000), collection) else return false
+  @saved = @outline
+  true
+}
+
+// News takes a moment to cross between tabs, so the last one's final save may arrive after this
+// one has opened.
+live late_saves = storage.watch(vault.save_key, on.outside_change: take_late_save())
+var has_saved_here = false
+
+fn take_late_save() {
+  if vault.has_pot and not @has_saved_here and vault.latest() is some(text) { _ = restore(text) }
+}
+
+// The answer to a question that was open would be about a shelf that's since changed.
+task stop {
+  run while vault.is_stopped
+
+  start_afresh.stop()
+  melt_down.stop()
 }
 
 // A save follows from these, since a specimen's steps never change.
@@ -72,11 +88,11 @@ live outline = Outline {
 }
 
 var saved: Outline? = none
-live is_unsaved = @is_open and @saved != @outline
+live is_unsaved = vault.has_pot and @saved != @outline
 
 // A specimen is saved at once, so that even the quickest reload can't lose it.
 task save_shelf {
-  run while @is_open
+  run while vault.has_pot
   restart on @world.shelf
 
   save()
@@ -94,7 +110,7 @@ task save_the_rest {
 }
 
 fn save() {
-  if @is_unsaved and vault.save(save_file.write(@world.collection())) { @saved = @outline }
+  if @is_unsaved and vault.save(save_file.write(@world.collection())) { (@saved, @has_saved_here) = (@outline, true) }
 }
 
 // ## The pointer
@@ -264,7 +280,7 @@ pub action add_specimen(file: File) {
   queue if running
 
   text = await Files.read_text(file)
-  if add_from(text) is some(refusal) { toasts.show(refusal) }
+  if vault.has_pot and add_from(text) is some(refusal) { toasts.show(refusal) }
 }
 
 // Returns why it was refused, if it was.
