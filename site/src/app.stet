@@ -11,6 +11,9 @@ import ./picture { Painter }
 import ./session
 import ./vault
 
+// Nothing can go around the vault's check of which tab has the pot.
+claim never uses Storage.set except [vault.save, vault.take_over]
+
 var screen: HTMLCanvasElement? = none
 var has_gpu: Bool? = none
 

@@ -1,6 +1,6 @@
 import shading { direction }
 import ./rules/ledger { total_metal }
-import ./world { Move, World, looks_at, make, metal_in_view, mold_of_weight }
+import ./world { Move, World, looks_at, make, metal_in_view, mold_at, mold_of_weight }
 
 fn reopened(text: Str) -> World? { World.restore(99, try read(text)) }
 
@@ -16,7 +16,7 @@ fn reload(edit world: World) {
   for slot in 0..slot_count {
     (before, after) = (world.shelf.slots[slot], back.shelf.slots[slot])
     expect after?.number == before?.number and after?.is_kept == before?.is_kept
-    expect back.mold_at(slot) == world.mold_at(slot)
+    expect mold_at(back, slot) == mold_at(world, slot)
     expect looks_at(back, slot).map(it => (it.0, it.1.heat_lost, it.1.exposure))
       == looks_at(world, slot).map(it => (it.0, it.1.heat_lost, F32(1)))
   }

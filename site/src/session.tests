@@ -1,6 +1,6 @@
 import test_tabs { BrowserTab, css, open_tab, role, wait }
 import ./app { grams, open_empty_pot, start_afresh }
-import ./world { grown_mold, lift_sixteen }
+import ./world { grown_mold, lift_sixteen, mold_at }
 
 with test_tabs
 
@@ -96,7 +96,7 @@ test "an addition is refused if the shelf is full, or else if the melt has too l
   lift_sixteen(edit giver)
   weight = giver.pot.ledger.grams().1
   expect 5001 <= weight <= 6500
-  heavy = specimen_file.write(giver.mold_at(0) else panic("it was lifted"))
+  heavy = specimen_file.write(mold_at(giver, 0) else panic("it was lifted"))
 
   tab = open_tab("/")
   start_afresh(tab)

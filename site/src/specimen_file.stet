@@ -27,6 +27,8 @@ pub fn write(mold: Mold) -> Text { json.encode(SpecimenFile.of(mold)) }
 pub fn read(text: Str) -> Mold? { (try json.try_decode<SpecimenFile>(text)).to_mold() }
 
 pub fn SpecimenFile.of(mold: Mold) -> SpecimenFile {
+  claim result.describes(mold)
+
   crystals = List.filled_by(mold.crystals.size, at => {
     (placement, steps) = (mold.placements[at], mold.crystals[at].steps)
     CrystalRows {
@@ -46,9 +48,20 @@ pub fn SpecimenFile.to_mold(self) -> Mold? {
     }
   }
 
+  claim if result is some(mold) { @describes(mold) }
+
   if @crystals.is_empty() { return none }
   var crystals = List<Crystal>(), placements = List<Placement>()
-  for rows in @crystals {
+  for at, rows in @crystals {
+    invariant crystals.size == at and placements.size == at
+    invariant every done, crystal in crystals {
+      is_sound(crystal.steps, placements[done], @lifted_at)
+    }
+
+    invariant every done, crystal in crystals {
+      describes(@crystals[done], crystal.steps, placements[done])
+    }
+
     placement = Placement {
       origin: vec2(rows.origin.0, rows.origin.1),
       axis: vec2(rows.axis.0, rows.axis.1),
@@ -102,12 +115,66 @@ fn step_of(row: Row, clock: Int) -> Step {
 
 // Returns none if any froze after the lift.
 fn steps_of(rows: [Row], lifted_at: Size) -> List<Step>? {
+  claim if result is some(steps) {
+    are_rows_of(rows, steps) and steps.all(step => step.frozen_at <= lifted_at)
+  }
+
   var steps = List<Step>()
   for at, row in rows {
+    invariant are_rows_of(rows[..at], steps) and steps.all(step => step.frozen_at <= lifted_at)
+
     step = step_of(row, clock_before(steps, at))
     if step.frozen_at > lifted_at { return none }
     steps.push(step)
   }
 
   steps
+}
+
+// ## What comes back is what was written
+
+spec fn are_rows_of(rows: [Row], steps: [Step]) -> Bool {
+  rows.size == steps.size and every at, step in steps {
+    (rect, row) = (step.site.footprint, rows[at])
+    rect.left == row.0
+      and rect.top == row.1
+      and rect.right == rect.left + row.2
+      and rect.bottom == rect.top + row.3
+      and step.base == row.4
+      and step.site.top == step.base + row.5
+      and step.site.facing == Facing { x: row.6, y: row.7 }
+      and step.frozen_at == clock_before(steps, at) + row.8
+  }
+}
+
+spec fn describes(rows: CrystalRows, steps: [Step], placement: Placement) -> Bool {
+  are_rows_of(rows.steps, steps)
+    and identical(rows.origin, (placement.origin.x, placement.origin.y))
+    and identical(rows.axis, (placement.axis.x, placement.axis.y))
+}
+
+pub spec fn SpecimenFile.describes(self, mold: Mold) -> Bool {
+  @lifted_at == mold.lifted_at
+    and @crystals.size == mold.crystals.size
+    and every at, rows in @crystals {
+      describes(rows, mold.crystals[at].steps, mold.placements[at])
+    }
+}
+
+// A file describes only one specimen, so the one that's read is the one that was written.
+pub proof fn comes_back_the_same(file: SpecimenFile, written: Mold, back: Mold) {
+  require file.describes(written) and file.describes(back)
+  claim identical(back.placements, written.placements) and back.lifted_at == written.lifted_at
+  claim every at, crystal in written.crystals { back.crystals[at].steps == crystal.steps }
+
+  prove every at, crystal in written.crystals { back.crystals[at].steps == crystal.steps } by {
+    steps_agree(file.crystals[at].steps, crystal.steps, back.crystals[at].steps, crystal.steps.size)
+  }
+}
+
+proof fn steps_agree(rows: [Row], one: [Step], other: [Step], count: Size) {
+  require are_rows_of(rows, one) and are_rows_of(rows, other) and count <= rows.size
+  claim every at in 0..count { one[at] == other[at] }
+
+  if count > 0 { steps_agree(rows, one, other, count - 1) }
 }

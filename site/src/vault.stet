@@ -63,6 +63,8 @@ pub fn latest() -> Text? { Storage.get(:local, save_key) }
 
 // Returns false if another tab has the pot or the browser refuses, and the last save then stays.
 pub fn save(text: Str) -> Bool {
+  claim if old @tenure is not :here(_) { Storage.set never called }
+
   stored = stored_turn()
   give_way_to(stored)
   :here(own) = @tenure else return false

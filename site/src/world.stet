@@ -74,7 +74,25 @@ pub fn World.new(seed: Int) -> World {
   World { seed, pot: Pot(seed), attendant: Attendant(seed + 1) }
 }
 
+spec fn World.shows(self, slot: Slot, niche: Holding?) -> Bool {
+  match (@shelf.slots[slot], niche) {
+    (some(specimen), some(holding)) => specimen.number == holding.number
+      and specimen.is_kept == holding.is_kept
+      and @pot.fits(specimen, holding.mold)
+    (none, none) => true
+    else => false
+  }
+}
+
+spec fn World.has_just(self, collection: Collection) -> Bool {
+  (@pot.lifts, @pot.cooling, @is_attended)
+      == (collection.lifts, collection.cooling, collection.is_attended)
+    and every slot: Slot { @shows(slot, collection.niches[slot]) }
+}
+
 pub fn World.collection(self) -> Collection {
+  claim @has_just(result)
+
   Collection {
     niches: List.filled_by(slot_count, slot => @holding_at(slot)),
     lifts: @pot.lifts,
@@ -84,6 +102,8 @@ pub fn World.collection(self) -> Collection {
 }
 
 fn World.holding_at(self, slot: Slot) -> Holding? {
+  claim @shows(slot, result)
+
   specimen = try @shelf.slots[slot]
   Holding { number: specimen.number, is_kept: specimen.is_kept, mold: @pot.mold_of(specimen) }
 }
@@ -92,7 +112,7 @@ fn World.holding_at(self, slot: Slot) -> Holding? {
 pub fn World.restore(seed: Int, collection: Collection) -> World? {
   claim (result is not none) == collection.is_possible()
   claim if result is some(world) {
-    identical(world.collection(), collection)
+    world.has_just(collection)
       and world.pot.ledger.melt == total_metal - collection.niches.sum(metal_in)
       and world.pot.afloat.is_empty()
       and world.inspected is none
@@ -102,6 +122,15 @@ pub fn World.restore(seed: Int, collection: Collection) -> World? {
   var world = World { ..World(seed), pot: Pot(seed, lifts: collection.lifts) }
   (world.pot.cooling, world.is_attended) = (collection.cooling, collection.is_attended)
   for slot, niche in collection.niches {
+    invariant every it: Slot {
+      world.shows(it, if it < slot { collection.niches[it] } else { none })
+    }
+
+    invariant world.pot.ledger.melt == total_metal - collection.niches[..slot].sum(metal_in)
+    invariant (world.pot.lifts, world.pot.cooling, world.is_attended)
+      == (collection.lifts, collection.cooling, collection.is_attended)
+    invariant world.pot.afloat.is_empty() and world.inspected is none
+
     if niche is some(holding) { world.cast(holding, slot) }
   }
 
@@ -241,8 +270,6 @@ fn World.remelt(edit self, slot: Slot) {
   if @inspected == slot { @inspected = none }
 }
 
-pub fn World.mold_at(self, slot: Slot) -> Mold? { @pot.mold_of(try @shelf.slots[slot]) }
-
 pub type Lack = niche | metal
 
 // Casts a specimen from the melt, or says what there's too little of.
@@ -251,9 +278,8 @@ pub fn World.add(edit self, mold: Mold) -> Lack? {
     none => result == :niche
     some(_) if mold.metal() > old @pot.ledger.melt => result == :metal
     some(slot) => result is none
-      and identical(@mold_at(slot), some(mold))
-      and @shelf.is_kept(slot)
-      and @shelf.slots[slot]?.number == old @pot.lifts + 1
+      and @shows(slot, Holding { number: @pot.lifts, is_kept: true, mold })
+      and @pot.lifts == old @pot.lifts + 1
       and @pot.ledger.melt == old @pot.ledger.melt - mold.metal()
   }
 

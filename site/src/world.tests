@@ -17,6 +17,8 @@ pub fn metal_in_view(world: World) -> Int {
   })
 }
 
+pub fn mold_at(world: World, slot: Slot) -> Mold? { world.pot.mold_of(try world.shelf.slots[slot]) }
+
 pub type Move =
   | seed(i8, i8)
   | cool(cooling.Cooling)
@@ -37,7 +39,7 @@ pub fn make(edit world: World, move: Move) {
       _ = world.perform(:remelt(slot))
     }
     :keep(slot) => world.set_kept(slot, true)
-    :add(slot) => if world.mold_at(slot) is some(mold) { _ = world.add(mold) }
+    :add(slot) => if mold_at(world, slot) is some(mold) { _ = world.add(mold) }
   }
 }
 
@@ -268,7 +270,7 @@ pub fn grown_mold(seed: Int, rate: cooling.Cooling, seconds: F32) -> Mold {
   for move in [Move.cool(rate), Move.seed(0, 0), Move.seed(9, 7)] { make(edit world, move) }
   world.advance(seconds)
   make(edit world, :lift(0))
-  world.mold_at(0) else panic("it was lifted")
+  mold_at(world, 0) else panic("it was lifted")
 }
 
 // All that a specimen is drawn from.
@@ -287,14 +289,14 @@ test "a specimen that's added looks like its original, however long either pot h
   giver.advance(6)
 
   make(edit taker, :seed(0, 0))
-  (melt, mold) = (taker.pot.ledger.melt, giver.mold_at(0) else panic("it was lifted"))
+  (melt, mold) = (taker.pot.ledger.melt, mold_at(giver, 0) else panic("it was lifted"))
   expect taker.add(mold) is none
   expect looks_at(taker, 0) == looks_at(giver, 0) and taker.exhibits[0].is_in_niche()
   expect melt - taker.pot.ledger.melt == total_metal - giver.pot.ledger.melt
   expect taker.shelf.slots[0].map(it => taker.grams_of(it)) == mold.grams()
 
   taker.advance(20)
-  expect looks_at(taker, 0) == looks_at(giver, 0) and taker.mold_at(0) == mold
+  expect looks_at(taker, 0) == looks_at(giver, 0) and mold_at(taker, 0) == mold
   expect metal_in_view(taker) == total_metal
 }
 

@@ -114,7 +114,17 @@ pub fn Pot.lift(edit self, id: CrystalId) -> Specimen {
   Specimen { number: @lifts, crystals, placements, lifted_at: @heat_lost }
 }
 
+// The specimen has just the mold's crystals, step for step, with the same angles and times.
+pub spec fn Pot.fits(self, specimen: Specimen, mold: Mold) -> Bool {
+  identical(specimen.placements, mold.placements)
+    and specimen.lifted_at == mold.lifted_at
+    and specimen.crystals.size == mold.crystals.size
+    and every at, id in specimen.crystals { @ledger.crystals.get(id) == mold.crystals[at] }
+}
+
 pub fn Pot.mold_of(self, specimen: Specimen) -> Mold {
+  claim @fits(specimen, result)
+
   Mold {
     crystals: specimen.crystals.map(id => @ledger.crystal(id)),
     placements: specimen.placements,
@@ -126,7 +136,7 @@ pub fn Pot.mold_of(self, specimen: Specimen) -> Mold {
 pub fn Pot.cast(edit self, mold: Mold, number: Int) -> Specimen {
   require mold.metal() <= @ledger.melt
   claim identical(self, Pot { ..old self, ledger: @ledger, lifts: max(old @lifts, number) })
-  claim result.number == number and identical(@mold_of(result), mold)
+  claim result.number == number and @fits(result, mold)
   claim @ledger.melt == old @ledger.melt - mold.metal()
   claim every id: CrystalId {
     if result.crystals.has(id) {
@@ -137,7 +147,14 @@ pub fn Pot.cast(edit self, mold: Mold, number: Int) -> Specimen {
   }
 
   var crystals = List<CrystalId>()
-  for crystal in mold.crystals { crystals.push(@ledger.cast(crystal)) }
+  for at, crystal in mold.crystals {
+    invariant crystals.size == at
+    invariant every done, id in crystals { @ledger.crystals.get(id) == mold.crystals[done] }
+    invariant @ledger.melt == old @ledger.melt - mold.crystals[..at].sum(it => it.metal)
+
+    crystals.push(@ledger.cast(crystal))
+  }
+
   @lifts = max(@lifts, number)
   Specimen { number, crystals, placements: mold.placements, lifted_at: mold.lifted_at }
 }
