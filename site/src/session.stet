@@ -110,7 +110,9 @@ task save_the_rest {
 }
 
 fn save() {
-  if @is_unsaved and vault.save(save_file.write(@world.collection())) { (@saved, @has_saved_here) = (@outline, true) }
+  if @is_unsaved and vault.save(save_file.write(@world.collection())) {
+    (@saved, @has_saved_here) = (@outline, true)
+  }
 }
 
 // ## The pointer

@@ -121,8 +121,6 @@ fn steps_of(rows: [Row], lifted_at: Size) -> List<Step>? {
 
   var steps = List<Step>()
   for at, row in rows {
-    invariant are_rows_of(rows[..at], steps) and steps.all(step => step.frozen_at <= lifted_at)
-
     step = step_of(row, clock_before(steps, at))
     if step.frozen_at > lifted_at { return none }
     steps.push(step)

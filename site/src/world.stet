@@ -74,6 +74,7 @@ pub fn World.new(seed: Int) -> World {
   World { seed, pot: Pot(seed), attendant: Attendant(seed + 1) }
 }
 
+// The slot has that specimen, with its number and its mark, or both are empty.
 spec fn World.shows(self, slot: Slot, niche: Holding?) -> Bool {
   match (@shelf.slots[slot], niche) {
     (some(specimen), some(holding)) => specimen.number == holding.number

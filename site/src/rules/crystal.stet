@@ -62,11 +62,7 @@ pub fn Crystal.of(steps: [Step]) -> Crystal? {
 
   if not (try steps.first()).is_seed() { return none }
   var bounds = seed_footprint
-  for at, step in steps {
-    invariant every done in 0..at { bounds.holds(steps[done].site.footprint) }
-
-    bounds = bounds.joined(step.site.footprint)
-  }
+  for step in steps { bounds = bounds.joined(step.site.footprint) }
 
   var relief = Relief(bounds)
   for at, step in steps {
@@ -80,6 +76,7 @@ pub fn Crystal.of(steps: [Step]) -> Crystal? {
   Crystal { steps, metal: steps.sum(step => step.metal()), bounds }
 }
 
+// Whether a step sits right on top of the highest metal beneath it.
 fn is_settled(steps: [Step], at: Int, relief: Relief) -> Bool {
   proved require 0 < at < steps.size and is_relief_of(relief, steps, at)
   proved require every earlier in 0..at { steps[earlier].site.top > 0 }
@@ -87,6 +84,8 @@ fn is_settled(steps: [Step], at: Int, relief: Relief) -> Bool {
 
   step = steps[at]
   highest = relief.highest_in(step.site.footprint)
+
+  // An earlier step that it overlaps has a cell in common with it, which stands at least that high.
   prove every earlier in 0..at {
     if step.site.footprint.overlaps(steps[earlier].site.footprint) {
       steps[earlier].site.top <= highest
@@ -95,11 +94,6 @@ fn is_settled(steps: [Step], at: Int, relief: Relief) -> Bool {
     spec x = max(step.site.footprint.left, steps[earlier].site.footprint.left)
     spec y = max(step.site.footprint.top, steps[earlier].site.footprint.top)
     prove steps[earlier].site.top <= relief.level_at(x, y) <= highest
-  }
-
-  prove highest == 0 or any earlier in 0..at {
-    step.site.footprint.overlaps(steps[earlier].site.footprint)
-      and steps[earlier].site.top == highest
   }
 
   step.base == highest and 0 < step.base < step.site.top

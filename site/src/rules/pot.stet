@@ -149,7 +149,6 @@ pub fn Pot.cast(edit self, mold: Mold, number: Int) -> Specimen {
   var crystals = List<CrystalId>()
   for at, crystal in mold.crystals {
     invariant crystals.size == at
-    invariant every done, id in crystals { @ledger.crystals.get(id) == mold.crystals[done] }
     invariant @ledger.melt == old @ledger.melt - mold.crystals[..at].sum(it => it.metal)
 
     crystals.push(@ledger.cast(crystal))

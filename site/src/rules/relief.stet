@@ -37,12 +37,7 @@ fn Relief.highest_in_row(self, y: Int, rect: Rect) -> Int {
   claim result == 0 or any x in rect.left..rect.right { @level_at(x, y) == result }
 
   var highest = 0
-  for x in rect.left..rect.right {
-    invariant highest >= 0 and every done in rect.left..x { @level_at(done, y) <= highest }
-    invariant highest == 0 or any done in rect.left..x { @level_at(done, y) == highest }
-
-    highest = max(highest, @level_at(x, y))
-  }
+  for x in rect.left..rect.right { highest = max(highest, @level_at(x, y)) }
 
   highest
 }
