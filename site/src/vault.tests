@@ -327,3 +327,17 @@ test "however three tabs take turns, one has the pot, and it has all that the la
     }
   }
 }
+
+test "a file from a pot whose clock ran for ages doesn't spoil the save" {
+  tab = open_tab("/")
+  start_afresh(tab)
+  for clock in [1 << 24, (1 << 53) + 1, 1 << 56] {
+    file = `{"lifted_at":LIFTED,"crystals":[{"origin":[0.1,0],"axis":[0,1],"steps":[`
+      + `[-2,-2,4,4,0,4,0,0,SEEDED],[1,-2,5,4,4,3,1,0,1]]}]}`
+    add(tab, file.replace("LIFTED", "{clock}").replace("SEEDED", "{clock - 1}"))
+  }
+
+  before = files(tab)
+  reload(tab)
+  expect numbers(tab) == [1, 2, 3] and files(tab) == before
+}
