@@ -50,15 +50,15 @@ That order has limits. Fast cooling means 50 and up, and below that a corner tha
 
 **You're told when your lift melts a specimen,** with its label's number and weight: "No. 1 (111 g) was melted to make room." Later messages don't push that one out, and the attendant stays silent. It's proved that a lift melts just the specimen that's picked for the message, and none if there's no message. That the page shows it is only tested.
 
-**The shelf comes back as it was.** Each specimen is saved with its niche, its number, its Keep mark, and its steps, angles and colors, along with the cooling, "Tend it for me" and the count of lifts, within a second of any change. The pot comes back empty, and the melt is 15 kg less the shelf.
+**The shelf comes back as it was.** Each specimen is saved with its niche, its number, its Keep mark, and its steps, angles and colors, along with the cooling, "Tend it for me" and the count of lifts. The pot comes back empty, and the melt is 15 kg less the shelf. It's proved that just those things are taken from the world to be saved, and that a world restored from them has them all, with that melt. That they get into the browser and back is only tested: a change to the shelf is saved at once, and any other within a second. So is that the same steps, angles and times are drawn in the same colors. The densest shelf that we could grow has 76,000 steps, and takes 1.9 of the 5 MB that a browser allows.
 
-**A save is whole, or it isn't used.** If the browser won't save, the page says so once a visit and carries on, and the last good save stays. If what's saved is unreadable or breaks a rule, the page says so and opens as on a first visit.
+**A save is whole, or it isn't used.** If the browser won't save, the page says so once a visit, carries on, and keeps trying, and the last good save stays. If what's saved is unreadable or breaks a rule, the page says so and opens as on a first visit, which replaces that save. Both messages stay until they're dismissed. It's proved that a collection is restored just when its numbers all differ, none is beyond the count of lifts or below 1, and it weighs no more than 15 kg. Its specimens are checked as a file's are. The rest is only tested, including that every shelf you can make passes those checks.
 
-**The tab opened last has the pot.** Any other stops, and changes and saves nothing until "Use it here" brings back the latest save. While the browser keeps its saves, no reload or second tab loses a kept specimen.
+**The tab opened last has the pot.** A reload counts as opening it. Any other stops, even in a browser that won't save, and any question that it was asking goes. "Use it here" brings back the latest save. It's proved that a tab that knows it has stopped saves nothing. That it finds out before it saves, that it changes nothing, and that no reload or second tab loses a kept specimen while the browser keeps its saves, are only tested. A browser that's killed can itself lose its last minute of saves.
 
-**A specimen from a file is cast from your own melt.** Exactly its metal leaves the melt, and it arrives kept, in the first empty niche, with the next number and the original's steps, angles and colors. That puts back any that you're looking at, and switches the attendant off. Adding never melts anything. It's refused if the file isn't sound, or else if the shelf is full, or else if the melt has too little metal, and then nothing changes.
+**A specimen from a file is cast from your own melt.** It's proved that exactly its metal leaves the melt, that it arrives kept, in the first empty niche, with the next number and the steps, angles and times that were read, and that this puts back any that you're looking at, switches the attendant off and melts nothing. It's also proved that a sound specimen is refused just when the shelf is full, or else the melt has too little metal, and that nothing then changes. It's in its niche at once. The messages are only tested, as is that an unsound file is refused first and that "Download" changes nothing.
 
-**A sound file keeps this world's rules.** It has a crystal, each step rests on earlier metal, no two steps of a crystal share space, and all of its metal is inside the pot. Its weight is the volume of its steps.
+**A sound file keeps this world's rules.** It has a crystal, and each crystal starts with a seed. Each later step sits right on top of the highest earlier metal beneath it, so no two share space, and none is tucked under an overhang. No step froze before the last one or after the lift, no lattice is stretched, and all of the metal is within the pot's radius. A file gives no weight, which is always the volume of its steps. It's proved that whatever is read keeps those rules, taking on trust the floating-point sums for the radius and the stretch, and that it has the steps, angles and times of the specimen that was written. The trip through JSON is only tested, as is that every specimen that grows is sound. A step whose base or thickness is more than all 15 kg could reach isn't sound either. A file's crystals needn't meet.
 
 **It fits a phone.** From 320 × 568 up, either way round, every control and reading is on screen, and sideways the picture gets at least 60% of the height. In any window, a specimen that you're looking at moves up and shrinks as far as it must to stay clear of its card, until you tip it. This is only tested, in Chromium at eight phones' sizes.
 
@@ -70,8 +70,9 @@ Everything else is only tested, including the shapes that each rate of cooling m
 
 It's all in site/src.
 
-- rules/ is the world without its picture. Start with crystal.stet and ledger.stet, and then locking.stet and pot.stet. A hopper only proposes where metal might freeze, and the ledger decides, so you can change how hoppers grow without touching its proofs. survey.tests measures a pot cell by cell, for the tests.
+- rules/ is the world without its picture. Start with crystal.stet and ledger.stet, and then locking.stet and pot.stet. A mold is a specimen apart from any pot, and a collection is all that outlasts a visit. A hopper only proposes where metal might freeze, and the ledger decides, so you can change how hoppers grow without touching its proofs. survey.tests measures a pot cell by cell, for the tests.
 - scene/ draws it. Everything is a flat quad, painted from the lowest level up. It looks deep because each level is shifted a little from the last.
 - world.stet joins the two and has the claims about the shelf, and picture.stet draws each frame. session.stet holds the page's state, touch.stet tells a double click, and app.stet, controls.stet and labels.stet have its views.
+- specimen_file.stet and save_file.stet are the two formats, whose types are recorded in saved/. vault.stet has the browser's storage, and decides which tab has the pot.
 
-The page uses Stet's look, icons, dialog, toasts and shortcuts. The specimen's card isn't a dialog, because a modal one would cut the pointer off from the picture and the shelf. extra/zoomable and extra/sortable are left out because they move markup, and the specimens are drawn on the one canvas.
+The page uses Stet's look, icons, dialog, toasts, shortcuts and the file button from uploads. The specimen's card isn't a dialog, because a modal one would cut the pointer off from the picture and the shelf. extra/zoomable and extra/sortable are left out because they move markup, and the specimens are drawn on the one canvas. It uses `Storage` and not `storage.slot`, which keeps every tab's value the same, where here one tab has the pot.
