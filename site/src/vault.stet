@@ -2,7 +2,6 @@
 import browser
 import json { Json }
 import page
-import tab
 import widgets/toasts
 
 pub const save_key = "bismuth/collection"
@@ -50,9 +49,10 @@ task listen {
 
 // A tab that the browser has frozen hears nothing, so it looks for itself when it's shown again.
 task look_on_return {
-  restart on tab.visible
-
-  give_way_to(stored_turn())
+  loop {
+    await Window.wait_for(["visibilitychange"])
+    give_way_to(stored_turn())
+  }
 }
 
 // ## The save
