@@ -4,7 +4,7 @@ You look down into a pot of molten bismuth. Crystals grow in it from their corne
 
     stet run     # serves it at http://127.0.0.1:8080
     stet prove   # proves the claims
-    stet test    # takes about fifteen minutes, since the page's tests draw in software
+    stet test    # takes about twenty minutes, since the page's tests draw in software
 
 ## What you can do
 
