@@ -12,9 +12,10 @@ You look down into a pot of molten bismuth. Crystals grow in it from their corne
 - **Set the cooling.** Slow cooling fills the faces and raises stepped pyramids. Fast cooling leaves nested rims and square spirals, whose corners bud into new staircases. Crowd a fast pot, or let it run low, and the corners race ahead of their edges.
 - **Lift a cluster** by touching it, or lift the heaviest with L. Its newest steps turn green, violet and rose, older ones gold and blue, and cold ones purple or amber. Point at it first to see what you'd get.
 - **Look at a specimen** by touching it on the shelf. The pointer turns and tips it. You can melt it down, or keep it: a full shelf makes room by melting the oldest specimen that isn't kept.
+- **Undo a melt** with the button on its message, or with U, within 30 seconds.
 - **Give a specimen away** with "Download" on its card, and cast one from anyone's file with "Add a specimen".
 - **Just watch.** An attendant works the pot until you do. "Tend it for me" brings it back. When less than a fifth of the metal is molten, it melts the heaviest specimen that isn't kept.
-- **Use the keyboard.** Tab to the picture, and the arrow keys move the pointer, and Enter touches. Holding S, L or Enter counts as one press.
+- **Use the keyboard.** Tab to the picture, and the arrow keys move the pointer, and Enter touches. Holding S, L, U or Enter counts as one press.
 
 Your shelf is saved in the browser, so it's there when you come back. Crystals left in the pot melt back.
 
@@ -48,7 +49,13 @@ That order has limits. Fast cooling means 50 and up, and below that a corner tha
 
 **Only you can melt a kept specimen.** "Melt down" asks first, naming it, and only a yes lets it go. One that isn't kept melts at once. It's proved that a specimen stays on the shelf, step for step, for as long as it's kept, through any lift or melt and anything that the attendant does, and that the attendant melts nothing while it's switched off or you're looking at a specimen. A lift is proved to take an empty niche, or else that of the specimen that was lifted longest ago and isn't kept, and only to be refused when all nine are kept. That the page's buttons do what they say is only tested, including that "Melt down" asks first, as does "Start afresh", which melts everything.
 
-**You're told when your lift melts a specimen,** with its label's number and weight: "No. 1 (111 g) was melted to make room." Later messages don't push that one out, and the attendant stays silent. It's proved that a lift melts just the specimen that's picked for the message, and none if there's no message. That the page shows it is only tested.
+**You're told when you melt a specimen,** with its label's number and weight: "No. 3 (1,496 g) was melted down", or "No. 1 (111 g) was melted to make room". Only your next melt pushes that message out, and the attendant stays silent. It's proved that a lift melts just the specimen that's picked for the message, and none if there's no message. That the page shows it is only tested.
+
+**Your latest melt can be undone for as long as its message shows.** That's 30 seconds, not counting while the pointer is on it, unless you dismiss it, start afresh or reload, or another tab takes the pot. The attendant's melts can't be undone, and don't end the offer. The message leaves the shelf and the bar uncovered.
+
+**Undo brings a specimen back as it was, and only once.** It has its steps, its colors, its number and the Keep mark that it had before you melted it. It returns to its own niche if that's empty, or else to the first empty one, or else to its own, where the newcomer is melted to make room and can be brought back in turn. Undo puts back any that you're looking at, switches the attendant off, and leaves the count of lifts alone.
+
+**Undo never melts a kept specimen, or makes metal.** So it's refused if it would have to melt a newcomer that's kept, or if crystals have used so much of the melt that there's too little to cast the specimen, even with the newcomer's metal. The page says which, nothing changes, and the offer starts its 30 seconds again, so you can let the newcomer go and try once more.
 
 **The shelf comes back as it was.** Each specimen is saved with its niche, its number, its Keep mark, and its steps, angles and colors, along with the cooling, "Tend it for me" and the count of lifts. The pot comes back empty, and the melt is 15 kg less the shelf. It's proved that just those things are taken from the world to be saved, and that a world restored from them has them all, with that melt. That they get into the browser and back is only tested: a change to the shelf is saved at once, and any other within a second. So is that the same steps, angles and times are drawn in the same colors. The densest shelf that we could grow has 76,000 steps, and takes 1.9 of the 5 MB that a browser allows.
 
