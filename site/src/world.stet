@@ -18,15 +18,20 @@ import ./scene/slabs { Model, Slab }
 
 const tick_seconds: F32 = 1 / F32(ticks_per_second)
 
+// A specimen that a person has melted, as it was just before, and the niche that it had.
+pub data Melted { holding: Holding, slot: Slot, is_displaced: Bool }
+
 // `models` are the pictures of the crystals in the pot, and `exhibits` of those that have left it.
 // `flame` and `fullness` follow the cooling and the melt smoothly, and `unspent` is time that
 // hasn't yet added up to a tick. `seed` started its random numbers, and tells it from other worlds.
+// `undoable` is a person's latest melt, for as long as they can take it back.
 pub type World {
   pub readonly seed: Int,
   pub is_attended: Bool = false,
   pub readonly pot: Pot,
   pub readonly shelf: Shelf = Shelf(),
   pub readonly inspected: Slot? = none,
+  pub readonly undoable: Melted? = none,
   pub readonly gauge: Gauge = Gauge(),
   pub readonly exhibits: List<Exhibit> = [],
   pub readonly models: Map<CrystalId, Model> = Map(),
@@ -271,6 +276,56 @@ fn World.remelt(edit self, slot: Slot) {
   if @inspected == slot { @inspected = none }
 }
 
+// Someone who works the pot takes it over from the attendant.
+fn World.take_over(edit self) { (@inspected, @is_attended) = (none, false) }
+
+// Does a chore for a person, who can undo it if it melts a specimen to make room.
+pub fn World.work(edit self, chore: Chore) -> Refusal? {
+  @take_over()
+  displaced = if @displaced_by(chore) is some(slot) { @as_melted(slot, true) } else { none }
+  refusal = @perform(chore)
+  if displaced is not none { @undoable = displaced }
+  refusal
+}
+
+// Melts a specimen that a person has chosen, even a kept one, so ask them first.
+pub fn World.melt_down(edit self, slot: Slot) {
+  @take_over()
+  melted = @as_melted(slot, false) else return
+  @remelt(slot)
+  @undoable = melted
+}
+
+fn World.as_melted(self, slot: Slot, is_displaced: Bool) -> Melted? {
+  Melted { holding: try @holding_at(slot), slot, is_displaced }
+}
+
+pub type Obstacle = kept_newcomer | too_little_metal
+
+// Casts the specimen that a person melted last, if there is one, or says what's in the way.
+pub fn World.undo(edit self) -> Obstacle? {
+  melted = @undoable else return none
+  slot = @shelf.slot_to_return_to(melted.slot)
+  newcomer = @as_melted(slot, true)
+  if newcomer?.holding.is_kept == true { return :kept_newcomer }
+
+  // Crystals may have grown on its metal since.
+  if melted.holding.mold.metal() > @pot.ledger.melt + metal_in(newcomer?.holding) {
+    return :too_little_metal
+  }
+
+  @take_over()
+  @remelt(slot)
+  @undoable = newcomer
+
+  // It may still be drawn on its way into the pot.
+  @exhibits.retain(exhibit => exhibit.number != melted.holding.number)
+  @cast(melted.holding, slot)
+  none
+}
+
+pub fn World.forget_melt(edit self) { @undoable = none }
+
 pub type Lack = niche | metal
 
 // Casts a specimen from the melt, or says what there's too little of.
@@ -298,7 +353,7 @@ pub fn World.add(edit self, mold: Mold) -> Lack? {
   slot = @shelf.first_empty() else return :niche
   if mold.metal() > @pot.ledger.melt { return :metal }
   @cast(Holding { number: @pot.lifts + 1, is_kept: true, mold }, slot)
-  (@inspected, @is_attended) = (none, false)
+  @take_over()
   none
 }
 

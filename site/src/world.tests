@@ -26,6 +26,7 @@ pub type Move =
   | remelt(Slot)
   | keep(Slot)
   | add(Slot)
+  | undo
 
 pub fn make(edit world: World, move: Move) {
   afloat = world.pot.afloat.keys()
@@ -33,13 +34,11 @@ pub fn make(edit world: World, move: Move) {
     :seed(x, y) => _ = world.perform(:seed(vec2(F32(x), F32(y)) * 1.3))
     :cool(rate) => _ = world.perform(:cool(rate))
     :lift(_) if afloat.is_empty() => {}
-    :lift(which) => _ = world.perform(:lift(afloat[which % afloat.size]))
-    :remelt(slot) => {
-      world.set_kept(slot, false)
-      _ = world.perform(:remelt(slot))
-    }
+    :lift(which) => _ = world.work(:lift(afloat[which % afloat.size]))
+    :remelt(slot) => world.melt_down(slot)
     :keep(slot) => world.set_kept(slot, true)
     :add(slot) => if mold_at(world, slot) is some(mold) { _ = world.add(mold) }
+    :undo => _ = world.undo()
   }
 }
 
@@ -331,4 +330,125 @@ test "a specimen may take the last of the melt, and a full shelf is the first re
 
   world.set_kept(0, false)
   expect world.add(mold_of_weight(100)) == :niche
+}
+
+// ## Undo
+
+fn lift_new(edit world: World, seconds: F32) {
+  make(edit world, :seed(0, 0))
+  world.advance(seconds)
+  make(edit world, :lift(0))
+}
+
+// An empty niche is 0.
+fn numbers(world: World) -> List<Int> { world.shelf.slots.map(slot => slot?.number else 0) }
+
+test "a specimen that's brought back is in its niche at once, and is drawn just as it was" {
+  var world = World(1)
+  lift_sixteen(edit world)
+  world.advance(6)
+  (mold, looks) = (mold_at(world, 0), looks_at(world, 0))
+  world.melt_down(0)
+
+  // It takes 2.6 seconds to melt away.
+  world.advance(each(0, 1, 2.5, 25))
+  expect world.undo() is none
+  for _ in 0..2 {
+    expect mold_at(world, 0) == mold and looks_at(world, 0) == looks
+    expect world.exhibits.size == 1 and world.exhibits[0].is_in_niche()
+    expect metal_in_view(world) == total_metal
+    world.advance(10)
+  }
+}
+
+test "undo is refused, and changes nothing, once crystals have grown on the specimen's metal" {
+  var world = World(1)
+  expect world.add(mold_of_weight(total_metal - 1000)) is none
+  world.melt_down(0)
+  make(edit world, :seed(0, 0))
+  world.advance(10)
+  world.is_attended = true
+  collection = world.collection()
+  expect world.undo() == :too_little_metal
+  expect world.collection() == collection and world.undoable?.holding.number == 1
+}
+
+test "undo may take the last of the melt, along with the newcomer's metal" {
+  var world = World(1)
+  for _ in 0..slot_count - 1 { expect world.add(mold_of_weight(100)) is none }
+  expect world.add(mold_of_weight(total_metal - 800 - seed_metal + each(0, 1))) is none
+  is_spare = world.pot.ledger.melt == seed_metal
+  world.melt_down(8)
+  lift_new(edit world, 5)
+  make(edit world, :seed(0, 0))
+  expect world.undo() == if is_spare { none } else { some(Obstacle.too_little_metal) }
+  expect numbers(world)[8] == if is_spare { 9 } else { 10 }
+  if is_spare { expect world.pot.ledger.melt == 0 }
+}
+
+test "the attendant's melts can't be undone, and don't replace a person's" {
+  set_time_limit(120s)
+  var world = World(7)
+  is_mine = each(true, false)
+  lift_new(edit world, 1)
+  if is_mine { world.melt_down(0) }
+  world.is_attended = true
+  while world.pot.lifts < slot_count + 3 { world.advance(1) }
+  expect not numbers(world).has(2)
+  expect world.undoable?.holding.number == if is_mine { some(1) } else { none }
+}
+
+// The shelf as the rules for Undo describe it, with each specimen's whole self in its niche.
+data PlainShelf { niches: List<Holding?>, melted: (Int, Holding)? = none }
+
+fn PlainShelf.undo(edit self) {
+  (own, holding) = @melted else return
+  if @niches[own] is none {
+    (@niches[own], @melted) = (holding, none)
+  } else if @niches.find_where(niche => niche is none) is some(empty) {
+    (@niches[empty], @melted) = (holding, none)
+  } else if @niches[own] is some(newcomer) and not newcomer.is_kept {
+    (@niches[own], @melted) = (holding, (own, newcomer))
+  }
+}
+
+test "however melts and undos are mixed, the shelf follows a plain model" (seed: u16) {
+  var world = World(seed), rng = random.new(seed)
+  for _ in 0..7 { lift_new(edit world, 0.5) }
+
+  var plain = PlainShelf { niches: world.collection().niches }, lifts = 7
+  for _ in 0..60 {
+    slot: Slot = rng.below(slot_count)
+    match rng.below(10) {
+      0..=2 => {
+        place = world.shelf.next_slot() else continue
+        if plain.niches[place] is some(holding) { plain.melted = (place, holding) }
+        lift_new(edit world, 0.5)
+        plain.niches[place] = world.holding_at(place)
+        lifts += 1
+      }
+      3..=4 => {
+        world.melt_down(slot)
+        if plain.niches[slot].take() is some(holding) { plain.melted = (slot, holding) }
+      }
+      5 => {
+        // Only a newcomer's mark matters to Undo, so that's the one to try.
+        marked: Slot = plain.melted?.0 else slot
+        is_kept = rng.below(3) > 0
+        world.set_kept(marked, is_kept)
+        if edit plain.niches[marked] is some(holding) { holding.is_kept = is_kept }
+      }
+      6 => {
+        world.forget_melt()
+        plain.melted = none
+      }
+      else => {
+        _ = world.undo()
+        plain.undo()
+      }
+    }
+
+    expect world.collection().niches == plain.niches and world.pot.lifts == lifts
+    expect metal_in_view(world) == total_metal
+  }
 }

@@ -57,6 +57,11 @@ pub fn Shelf.next_slot(self) -> Slot? {
   oldest.map(it => it.0)
 }
 
+// Where a specimen goes when its melt is undone. `own` is the slot that it had.
+pub fn Shelf.slot_to_return_to(self, own: Slot) -> Slot {
+  if @slots[own] is none { own } else { @first_empty() else own }
+}
+
 pub fn Shelf.put(edit self, slot: Slot, take specimen: Specimen) {
   require @slots[slot] is none
 
