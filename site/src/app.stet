@@ -46,11 +46,12 @@ task play {
   }
 }
 
-type Shortcut = seed | lift | put_back
+type Shortcut = seed | lift | undo | put_back
 
 const commands: List<shortcuts.Command<Shortcut>> = [
   shortcuts.Command { id: :seed, label: "Drop a seed", keys: "s" },
   shortcuts.Command { id: :lift, label: "Lift the heaviest cluster", keys: "l" },
+  shortcuts.Command { id: :undo, label: "Undo the latest melt", keys: "u" },
   shortcuts.Command { id: :put_back, label: "Put the specimen back", keys: "escape" },
 ]
 
@@ -58,6 +59,7 @@ fn run(shortcut: Shortcut) {
   match shortcut {
     :seed => session.drop_seed_anywhere()
     :lift => session.lift_heaviest()
+    :undo => session.undo()
     :put_back => session.put_back()
   }
 }

@@ -81,7 +81,7 @@ test "a specimen that's kept from its card outlasts a shelf full of new ones" {
 }
 
 // How a message names the specimen that has this label: "No. 1 (111 g)" for "No. 1 · 111 g".
-fn as_named(plate: Str) -> Text { plate.replace(" · ", " (") + ")" }
+pub fn as_named(plate: Str) -> Text { plate.replace(" · ", " (") + ")" }
 
 test "melting down a kept specimen asks first, and names it" {
   set_time_limit(40m)
@@ -123,7 +123,7 @@ fn try_melting(tab: BrowserTab, plate: Str, is_confirmed: Bool) -> Bool {
 test "whatever I do, a specimen only goes if I chose it or a message names it" {
   set_time_limit(10m)
   tab = open_tab("/")
-  var rng = random.new(1), messages = List<Text>(), most_messages = 0
+  var rng = random.new(1), latest: Text? = none, displaced = 0
   for _ in 0..300 {
     before = tab.texts(css(".plate"))
     plate = before[rng.below(before.size)]
@@ -132,8 +132,8 @@ test "whatever I do, a specimen only goes if I chose it or a message names it" {
       0..=2 => if try_melting(tab, plate, rng.below(2) == 0) { chosen = [plate] }
       3..=5 => for target in [plate[..], "Keep"] { tab.press_in(target, "enter") }
       6 => {
-        wait(6s)
-        messages = []
+        wait(31s)
+        latest = none
       }
       7..=12 => for key in ["s", "l"] { tab.press(key) }
       else => for target in ["Drop a seed", "Lift"] { tab.click(target) }
@@ -142,17 +142,18 @@ test "whatever I do, a specimen only goes if I chose it or a message names it" {
     tab.press("escape")
     after = tab.texts(css(".plate"))
     expect not chosen.any(it => after.has(it)) and grams(tab)[2] == 15_000
-    for lost in before.filter(it => not after.has(it) and not chosen.has(it)) {
-      messages.push("{as_named(lost)} was melted to make room.")
+    for lost in before.filter(it => not after.has(it)) {
+      latest = "{as_named(lost)} was melted {if chosen.has(lost) { "down" } else { "to make room" }}."
+      if not chosen.has(lost) { displaced += 1 }
+      expect tab.is_visible(latest else "")
     }
 
-    // However quickly they come, none pushes another out before it can be read.
-    expect messages.all(message => tab.is_visible(message))
-    expect tab.texts(css(".toast")).count(text => text.contains("melted")) == messages.size
-    most_messages = max(most_messages, messages.size)
+    // Only the next melt's message pushes one out.
+    if latest is some(message) { expect tab.is_visible(message) }
+    expect tab.count(css(".toast"), showing: "melted") == if latest is none { 0 } else { 1 }
   }
 
-  expect most_messages > 3
+  expect displaced > 3
 }
 
 test "holding L down lifts only one cluster" {

@@ -13,11 +13,12 @@ import ./rules/cooling { Cooling }
 import ./rules/shelf { Shelf, Slot }
 import ./rules/territory { pot_radius }
 import ./save_file
+import ./rules/mold { Mold }
 import ./scene/layout { Area }
 import ./specimen_file
 import ./touch { Touch }
 import ./vault
-import ./world { Refusal, World }
+import ./world { Melted, Refusal, World }
 
 pub var world = World(0)
 pub var hover = Pointer()
@@ -191,17 +192,8 @@ table explain(refusal: Refusal) -> Str {
   :specimen_is_kept => "You're keeping that specimen. Let it go first."
 }
 
-// Someone who works the pot takes it over from the attendant.
 pub fn perform(chore: Chore) {
-  @world.is_attended = false
-  put_back()
-  displaced = @world.displaced_by(chore).map(slot => name_at(slot))
-  if @world.perform(chore) is some(refusal) { toasts.show(explain(refusal)) }
-
-  // Later toasts can't push a warning out.
-  if displaced is some(name) {
-    toasts.show("{name} was melted to make room.", kind: :warning)
-  }
+  if @world.work(chore) is some(refusal) { toasts.show(explain(refusal)) }
 }
 
 pub fn drop_seed_anywhere() {
@@ -244,17 +236,19 @@ pub fn toggle_inspection(slot: Slot, event: PointerEvent) {
 pub fn put_back() { @world.inspect(none) }
 pub fn set_kept(slot: Slot, is_kept: Bool) { @world.set_kept(slot, is_kept) }
 
+fn name(number: Int, grams: Int) -> Text { "No. {number} ({grams.with_commas()} g)" }
+
 fn name_at(slot: Slot) -> Text {
   specimen = @world.shelf.slots[slot] else panic("the niche has a specimen")
-  "No. {specimen.number} ({@world.grams_of(specimen).with_commas()} g)"
+  name(specimen.number, @world.grams_of(specimen))
 }
 
 pub action melt_down(slot: Slot) {
   skip if running
 
   if @world.shelf.slots[slot]?.is_kept == true {
-    // The dialog shuts out every other change, and the attendant waits for the look to end. So the
-    // same specimen is there afterward.
+    // The dialog shuts out every change but Undo, which ends the look and the question with it. The
+    // attendant waits for the look to end. So the same specimen is there after a yes.
     is_sure = await dialog.confirm(
       "Melt down {name_at(slot)}?",
       detail: "You're keeping this specimen.",
@@ -262,10 +256,50 @@ pub action melt_down(slot: Slot) {
       is_destructive: true,
     )
     if not is_sure { return }
-    set_kept(slot, false)
   }
 
-  perform(:remelt(slot))
+  @world.melt_down(slot)
+}
+
+// ## Undoing a melt
+
+const time_to_undo = 30s
+
+fn report(melted: Melted) -> Text {
+  why = if melted.is_displaced { "to make room" } else { "down" }
+  "{name(melted.holding.number, melted.holding.mold.grams())} was melted {why}."
+}
+
+live offer = @world.undoable.map(melted => report(melted))
+
+// Pressing its button takes a message away, so each refusal has to show it again.
+var refused_undos = 0
+
+// The message follows the world, so it also goes when the world is replaced.
+task offer_undo {
+  run while vault.has_pot and @offer is some(message)
+  restart on @offer, @refused_undos
+
+  if await toasts.show_with_button(message, "Undo", kind: :warning, duration: time_to_undo) {
+    undo()
+  } else {
+    @world.forget_melt()
+  }
+}
+
+pub fn undo() {
+  obstacle = @world.undo() else return
+  melted = @world.undoable else panic("a refusal leaves the offer open")
+  toasts.show(match obstacle {
+    :kept_newcomer => "You're keeping {name_at(melted.slot)} in that niche. Let it go first."
+    :too_little_metal => too_little_metal(melted.holding.mold)
+  })
+
+  @refused_undos += 1
+}
+
+fn too_little_metal(mold: Mold) -> Text {
+  "The melt has too little metal for this specimen ({mold.grams().with_commas()} g)."
 }
 
 // ## Specimen files
@@ -290,6 +324,6 @@ fn add_from(text: Str?) -> Text? {
   mold = specimen_file.read(text else return unsound) else return unsound
   match try @world.add(mold) {
     :niche => "The shelf is full. Melt a specimen down first."
-    :metal => "The melt has too little metal for this specimen ({mold.grams().with_commas()} g)."
+    :metal => too_little_metal(mold)
   }
 }

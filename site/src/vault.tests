@@ -16,13 +16,13 @@ with test_tabs
 const not_saving = "This browser isn't saving your shelf."
 const unreadable = "Your saved shelf couldn't be read."
 
-fn keep(tab: BrowserTab, niche: Int) {
+pub fn keep(tab: BrowserTab, niche: Int) {
   look_at(tab, niche)
   tab.click("Keep")
   tab.press("escape")
 }
 
-fn numbers(tab: BrowserTab) -> List<Int> {
+pub fn numbers(tab: BrowserTab) -> List<Int> {
   plates(tab).filter_map(plate => plate.words().list()[1].to_int())
 }
 
