@@ -12,6 +12,14 @@ main { display: grid; grid-template: minmax(0, 1fr) auto / minmax(0, 1fr); heigh
 .stage #keys { position: absolute; top: 0.5rem; left: 50%; translate: -50%; margin: 0; padding: 0.2rem 0.7rem; border-radius: 4px; white-space: nowrap; background: #101116; pointer-events: none; z-index: 1; }
 .stage canvas:not(:focus-visible) + #keys { display: none; }
 .stage .notice { position: absolute; inset: 45% 1rem auto; text-align: center; }
-.toasts { --toasts-inset: 1rem 1rem auto auto; }
 .stopped { width: fit-content; text-align: center; }
 .stopped p { margin: 0 0 1rem; }
+
+/* Messages lie over the hearth. The one with Undo is on top, so others can't push it onto the shelf or the bar. */
+.toasts { --toasts-inset: 0 auto auto 0.5rem; max-width: calc(var(--hearth-width) - 1rem); }
+.toast:has(button ~ button) { order: -1; }
+.toast kbd { display: none; }
+
+@media (max-width: 740px), (max-height: 450px) {
+  .toast { gap: 0.3rem; margin-top: 0.25rem; padding: 0.3rem 0.3rem 0.3rem 0.6rem; font-size: 0.85rem; line-height: 1.25; }
+}

@@ -66,6 +66,7 @@ fn run(shortcut: Shortcut) {
 
 view Page() {
   var listener = shortcuts.Listener()
+  live hearth_percent = session.world.layout.hearth.size.x / session.world.layout.whole.size.x * 100
 
   // A lift can melt a specimen, so a key that's held down only counts once. The browser would have
   // Enter go on clicking a button.
@@ -103,7 +104,7 @@ view Page() {
     <Controls/>
     if vault.is_stopped { <Stopped/> }
     <dialog.ConfirmDialog/>
-    <toasts.ToastList/>
+    <toasts.ToastList style.--hearth-width="{@hearth_percent}vw"/>
   </main>
 }
 

@@ -143,7 +143,8 @@ test "whatever I do, a specimen only goes if I chose it or a message names it" {
     after = tab.texts(css(".plate"))
     expect not chosen.any(it => after.has(it)) and grams(tab)[2] == 15_000
     for lost in before.filter(it => not after.has(it)) {
-      latest = "{as_named(lost)} was melted {if chosen.has(lost) { "down" } else { "to make room" }}."
+      latest =
+        "{as_named(lost)} was melted {if chosen.has(lost) { "down" } else { "to make room" }}."
       if not chosen.has(lost) { displaced += 1 }
       expect tab.is_visible(latest else "")
     }
@@ -671,7 +672,7 @@ test "on a phone, the shelf is under the pot and everything fits" {
   expect colors_near(tab, middle, 4.0).count(is_vivid) >= 12
 }
 
-fn is_inside(box: BoundingBox, outer: BoundingBox) -> Bool {
+pub fn is_inside(box: BoundingBox, outer: BoundingBox) -> Bool {
   outer.x - 0.5 <= box.x
     and outer.y - 0.5 <= box.y
     and box.x + box.width <= outer.x + outer.width + 0.5
@@ -687,7 +688,7 @@ fn expect_whole_card(tab: BrowserTab) {
   expect parts.size == 6 and parts.all(part => is_inside(part, card))
 }
 
-const phones: List<(Int, Int)> = [
+pub const phones: List<(Int, Int)> = [
   (320, 568), (360, 640), (375, 667), (360, 740), (414, 736), (390, 800), (390, 844), (430, 932),
 ]
 

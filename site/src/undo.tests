@@ -1,6 +1,8 @@
 // Undoing a melt, as it's done on the page.
-import test_tabs { BoundingBox, BrowserTab, css, open_tab, wait }
-import ./app { as_named, grams, in_niche, open_empty_pot, open_page, start_afresh }
+import test_tabs { BoundingBox, BrowserTab, css, open_blank_tab, open_tab, wait }
+import ./app {
+  as_named, grams, in_niche, is_inside, open_empty_pot, open_page, phones, start_afresh,
+}
 import ./session { add, download_from, kept_plates, lift_after, look_at, plates, reload }
 import ./specimen_file
 import ./vault { keep, numbers }
@@ -207,4 +209,52 @@ test "an Undo while Melt down is asking takes the question away with the card" {
   expect tab.is_visible("Melt it")
   tab.click("Undo")
   expect plates(tab) == labels and kept_plates(tab) == [labels[1]] and not tab.is_visible("Melt it")
+}
+
+// ## Where the message goes
+
+fn expect_clear_message(tab: BrowserTab, width: Int, height: Int) {
+  display = BoundingBox { x: 0.0, y: 0.0, width: F64(width), height: F64(height) }
+  message = tab.bounding_box(css(".toast", showing: "Undo"))
+  expect is_inside(message, display) and is_inside(tab.bounding_box("Undo"), message)
+  expect not tab.overflows_horizontally(css(".toast"))
+  expect not tab.bounding_boxes(css(".niche, footer, #card")).any(box => box.overlaps(message))
+}
+
+test "the message covers no niche and nothing in the bar, and the keyboard reaches its Undo" {
+  set_time_limit(40m)
+  (width, height) = each((1100, 700), (568, 320), (320, 568))
+  tab = open_empty_pot(is_drawn: false)
+  tab.resize(width, height)
+  for _ in 0..10 { lift_after(tab, 10s) }
+  expect_clear_message(tab, width, height)
+
+  for _ in 0..20 {
+    if not tab.is_focused("Undo") { tab.press("tab") }
+  }
+
+  expect tab.is_focused("Undo")
+  tab.press("enter")
+  expect numbers(tab) == [1, 2, 3, 4, 5, 6, 7, 8, 9]
+}
+
+test "on any phone, other messages don't push the one with Undo onto the shelf or the bar" {
+  set_time_limit(40m)
+  tab = open_blank_tab()
+  tab.add_touch_screen()
+  tab.add_gpu()
+  tab.set_gpu_drawing(false)
+  tab.set_frame_rate(5)
+  tab.set_storage_full(true)
+  tab.visit("/")
+  for _ in 5..=12 { lift_after(tab, 0s) }
+  keep(tab, 2)
+  look_at(tab, 2)
+  for (width, height) in phones + phones.map(((across, down)) => (down, across)) {
+    tab.resize(width, height)
+    for _ in 0..3 { tab.press("u") }
+    wait(450ms)
+    expect messages(tab).size == 5
+    expect_clear_message(tab, width, height)
+  }
 }
