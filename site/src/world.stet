@@ -59,6 +59,18 @@ pub type World {
   claim every slot: Slot {
     if @shelf.slots[slot] is some(specimen) { specimen.number <= @pot.lifts }
   }
+  // No specimen is there twice: no two niches have one number, and none has the melted one's.
+  claim every slot: Slot {
+    if @shelf.slots[slot] is some(specimen) {
+      every other: Slot {
+        other == slot or @shelf.slots[other]?.number != specimen.number
+      }
+    }
+  }
+  claim if @undoable is some(melted) {
+    melted.holding.number <= @pot.lifts
+      and every slot: Slot { @shelf.slots[slot]?.number != melted.holding.number }
+  }
 
 // The slot has the specimen that it had before, with the same steps in each of its crystals.
 spec fn World.has_spared(self, slot: Slot, before: World) -> Bool {
@@ -73,6 +85,18 @@ spec fn World.is_newest(self, slot: Slot) -> Bool {
   @shelf.slots[slot] is some(newest) and every other: Slot {
     if other != slot and @shelf.slots[other] is some(older) { older.number < newest.number }
   }
+}
+
+// What can be undone is just the specimen that the slot had before, with its number and its mark.
+spec fn World.remembers(self, slot: Slot, before: World, is_displaced: Bool) -> Bool {
+  @undoable is some(melted)
+    and (melted.slot, melted.is_displaced) == (slot, is_displaced)
+    and before.shows(slot, melted.holding)
+}
+
+spec fn World.metal_at(self, slot: Slot) -> Int {
+  specimen = @shelf.slots[slot] else return 0
+  specimen.crystals.sum(id => @pot.ledger.crystals.get(id)?.metal else 0)
 }
 
 pub fn World.new(seed: Int) -> World {
@@ -122,6 +146,7 @@ pub fn World.restore(seed: Int, collection: Collection) -> World? {
       and world.pot.ledger.melt == total_metal - collection.niches.sum(metal_in)
       and world.pot.afloat.is_empty()
       and world.inspected is none
+      and world.undoable is none
   }
 
   if not collection.is_possible() { return none }
@@ -135,7 +160,7 @@ pub fn World.restore(seed: Int, collection: Collection) -> World? {
     invariant world.pot.ledger.melt == total_metal - collection.niches[..slot].sum(metal_in)
     invariant (world.pot.lifts, world.pot.cooling, world.is_attended)
       == (collection.lifts, collection.cooling, collection.is_attended)
-    invariant world.pot.afloat.is_empty() and world.inspected is none
+    invariant world.pot.afloat.is_empty() and world.inspected is none and world.undoable is none
 
     if niche is some(holding) { world.cast(holding, slot) }
   }
@@ -281,6 +306,21 @@ fn World.take_over(edit self) { (@inspected, @is_attended) = (none, false) }
 
 // Does a chore for a person, who can undo it if it melts a specimen to make room.
 pub fn World.work(edit self, chore: Chore) -> Refusal? {
+  claim match (old self).displaced_by(chore) {
+    some(slot) => @remembers(slot, old self, true)
+    none => identical(@undoable, old @undoable)
+  }
+
+  claim every slot: Slot {
+    if (old @shelf).slots[slot] is not none and chore != :remelt(slot) {
+      @has_spared(slot, old self) == ((old self).displaced_by(chore) != slot)
+    }
+  }
+
+  claim every slot: Slot {
+    if (old @shelf).is_kept(slot) { @has_spared(slot, old self) }
+  }
+
   @take_over()
   displaced = if @displaced_by(chore) is some(slot) { @as_melted(slot, true) } else { none }
   refusal = @perform(chore)
@@ -290,6 +330,10 @@ pub fn World.work(edit self, chore: Chore) -> Refusal? {
 
 // Melts a specimen that a person has chosen, even a kept one, so ask them first.
 pub fn World.melt_down(edit self, slot: Slot) {
+  claim @shelf.slots[slot] is none
+  claim every other: Slot { other == slot or @has_spared(other, old self) }
+  claim if (old @shelf).slots[slot] is not none { @remembers(slot, old self, false) }
+
   @take_over()
   melted = @as_melted(slot, false) else return
   @remelt(slot)
@@ -297,6 +341,9 @@ pub fn World.melt_down(edit self, slot: Slot) {
 }
 
 fn World.as_melted(self, slot: Slot, is_displaced: Bool) -> Melted? {
+  claim @shows(slot, result?.holding) and metal_in(result?.holding) == @metal_at(slot)
+  claim if result is some(melted) { (melted.slot, melted.is_displaced) == (slot, is_displaced) }
+
   Melted { holding: try @holding_at(slot), slot, is_displaced }
 }
 
@@ -304,6 +351,48 @@ pub type Obstacle = kept_newcomer | too_little_metal
 
 // Casts the specimen that a person melted last, if there is one, or says what's in the way.
 pub fn World.undo(edit self) -> Obstacle? {
+  claim if old @undoable is none { result is none }
+  claim if old @undoable is none or result is not none { identical(self, old self) }
+
+  // The specimen is back as it was, and only a newcomer that it displaces can be brought back next.
+  claim if old @undoable is some(melted) and result is none {
+    slot = (old @shelf).slot_to_return_to(melted.slot)
+    @shows(slot, melted.holding)
+      and (every other: Slot { other == slot or @has_spared(other, old self) })
+      and if (old @shelf).slots[slot] is none {
+        @undoable is none
+      } else {
+        @remembers(slot, old self, true)
+      }
+      and @inspected is none
+      and not @is_attended
+  }
+
+  // It's only refused for a newcomer that's kept, or for want of metal.
+  claim if old @undoable is some(melted) {
+    slot = (old @shelf).slot_to_return_to(melted.slot)
+    if (old @shelf).is_kept(slot) {
+      result == :kept_newcomer
+    } else if melted.holding.mold.metal() > old @pot.ledger.melt + (old self).metal_at(slot) {
+      result == :too_little_metal
+    } else {
+      result is none
+    }
+  }
+
+  // It costs nothing that's kept or growing, and nothing at all while the shelf has room.
+  claim every slot: Slot {
+    if (old @shelf).is_kept(slot) { @has_spared(slot, old self) }
+  }
+
+  claim if (old @shelf).first_empty() is not none {
+    every slot: Slot {
+      (old @shelf).slots[slot] is none or @has_spared(slot, old self)
+    }
+  }
+
+  claim identical(@pot.afloat, old @pot.afloat) and @pot.lifts == old @pot.lifts
+
   melted = @undoable else return none
   slot = @shelf.slot_to_return_to(melted.slot)
   newcomer = @as_melted(slot, true)
@@ -358,6 +447,9 @@ pub fn World.add(edit self, mold: Mold) -> Lack? {
 }
 
 fn World.cast(edit self, holding: Holding, slot: Slot) {
+  proved require every other: Slot { @shelf.slots[other]?.number != holding.number }
+  proved require @undoable?.holding.number != holding.number
+
   specimen = Specimen { ..@pot.cast(holding.mold, holding.number), is_kept: holding.is_kept }
   @shelf.put(slot, specimen)
   @exhibits.push(Exhibit.shelved(specimen, slot, slabs.of_mold(holding.mold)))
@@ -374,6 +466,8 @@ spec fn World.is_safe(self, slot: Slot) -> Bool {
 }
 
 pub fn World.advance(edit self, seconds: F32) {
+  // The attendant's melts can't be undone, and don't take the place of a person's.
+  claim identical(@undoable, old @undoable)
   claim every slot: Slot {
     if (old self).is_safe(slot) { @has_spared(slot, old self) }
   }

@@ -124,6 +124,7 @@ pub spec fn Pot.fits(self, specimen: Specimen, mold: Mold) -> Bool {
 
 pub fn Pot.mold_of(self, specimen: Specimen) -> Mold {
   claim @fits(specimen, result)
+  claim result.metal() == specimen.crystals.sum(id => @ledger.crystals.get(id)?.metal else 0)
 
   Mold {
     crystals: specimen.crystals.map(id => @ledger.crystal(id)),

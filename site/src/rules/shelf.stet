@@ -59,6 +59,12 @@ pub fn Shelf.next_slot(self) -> Slot? {
 
 // Where a specimen goes when its melt is undone. `own` is the slot that it had.
 pub fn Shelf.slot_to_return_to(self, own: Slot) -> Slot {
+  claim if @slots[own] is none or @slots.all(it => it is not none) {
+    result == own
+  } else {
+    @slots[result] is none and every earlier in 0..result { @slots[earlier] is not none }
+  }
+
   if @slots[own] is none { own } else { @first_empty() else own }
 }
 
