@@ -1,11 +1,13 @@
 // Undoing a melt, as it's done on the page.
 import test_tabs { BoundingBox, BrowserTab, css, open_blank_tab, open_tab, wait }
 import ./app {
-  as_named, grams, in_niche, is_inside, open_empty_pot, open_page, phones, start_afresh,
+  as_named, colors_near, grams, in_niche, is_inside, is_vivid, open_empty_pot, open_page, phones,
+  skip, start_afresh,
 }
+import ./save_file { with_most_steps }
 import ./session { add, download_from, kept_plates, lift_after, look_at, plates, reload }
 import ./specimen_file
-import ./vault { keep, numbers }
+import ./vault { keep, numbers, save_key }
 import ./world { mold_of_weight }
 
 with test_tabs
@@ -209,6 +211,31 @@ test "an Undo while Melt down is asking takes the question away with the card" {
   expect tab.is_visible("Melt it")
   tab.click("Undo")
   expect plates(tab) == labels and kept_plates(tab) == [labels[1]] and not tab.is_visible("Melt it")
+}
+
+test "a specimen that's still melting is drawn in its niche straight after Undo" {
+  set_time_limit(40m)
+  tab = with_lifts(1)
+  melt_down(tab, 0)
+  for is_back in [false, true] {
+    if is_back { tab.click("Undo") } else { wait(1s) }
+    skip(tab, 0s)
+    tab.set_gpu_drawing(false)
+    vivid = colors_near(tab, in_niche(tab, 0), 7.0).count(is_vivid)
+    expect if is_back { vivid >= 12 } else { vivid == 0 }
+  }
+}
+
+test "the shelf with the most steps is saved just as it was, after a melt and its Undo" {
+  set_time_limit(40m)
+  tab = open_tab("/")
+  tab.store(:local, save_key, save_file.write(with_most_steps().collection()), is_heard: false)
+  tab.reload()
+  (labels, balance, save) = (plates(tab), grams(tab), tab.stored(:local, save_key))
+  melt_down(tab, 0)
+  expect tab.stored(:local, save_key) != save
+  tab.click("Undo")
+  expect plates(tab) == labels and grams(tab) == balance and tab.stored(:local, save_key) == save
 }
 
 // ## Where the message goes
