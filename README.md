@@ -47,15 +47,15 @@ That order has limits. Fast cooling means 50 and up, and below that a corner tha
 
 **A touch doesn't go through a specimen.** Until one reaches its niche, after a lift or a look, touching it does nothing and pointing at it previews nothing. The pot around it still works. Touching one that you're looking at puts it back, and one that's melting stops no touch. This is only tested.
 
-**Only you can melt a kept specimen.** "Melt down" asks first, naming it, and only a yes lets it go. One that isn't kept melts at once. It's proved that a specimen stays on the shelf, step for step, for as long as it's kept, through any lift or melt and anything that the attendant does, and that the attendant melts nothing while it's switched off or you're looking at a specimen. A lift is proved to take an empty niche, or else that of the specimen that was lifted longest ago and isn't kept, and only to be refused when all nine are kept. That the page's buttons do what they say is only tested, including that "Melt down" asks first, as does "Start afresh", which melts everything.
+**Only you can melt a kept specimen.** "Melt down" asks first, naming it, and only a yes lets it go. One that isn't kept melts at once. It's proved that a specimen stays on the shelf, step for step, for as long as it's kept, through any lift, any Undo, the melting of another and anything that the attendant does, and that the attendant melts nothing while it's switched off or you're looking at a specimen. A lift is proved to take an empty niche, or else that of the specimen that was lifted longest ago and isn't kept, and only to be refused when all nine are kept. That the page's buttons do what they say is only tested, including that "Melt down" asks first, as does "Start afresh", which melts everything.
 
 **You're told when you melt a specimen,** with its label's number and weight: "No. 3 (1,496 g) was melted down", or "No. 1 (111 g) was melted to make room". Only your next melt pushes that message out, and the attendant stays silent. It's proved that a lift melts just the specimen that's picked for the message, and none if there's no message. That the page shows it is only tested.
 
-**Your latest melt can be undone for as long as its message shows.** That's 30 seconds, not counting while the pointer is on it, unless you dismiss it, start afresh or reload, or another tab takes the pot. The attendant's melts can't be undone, and don't end the offer. The message leaves the shelf and the bar uncovered.
+**Your latest melt can be undone for as long as its message shows.** That's 30 seconds, not counting while the pointer or the keyboard's focus is on it, unless you dismiss it, start afresh or reload, or another tab takes the pot. It's proved that what's remembered is the specimen that you last melted, by choice or by a lift, that nothing the attendant does changes that, and that a restored world has nothing to undo. The message, when it goes, and the U key are only tested. Like the other keys, U does nothing while the page is asking a question, though the button still works. All messages lie over the pot, with this one on top, and it's tested at eight phones' sizes that it leaves the shelf and the bar uncovered.
 
-**Undo brings a specimen back as it was, and only once.** It has its steps, its colors, its number and the Keep mark that it had before you melted it. It returns to its own niche if that's empty, or else to the first empty one, or else to its own, where the newcomer is melted to make room and can be brought back in turn. Undo puts back any that you're looking at, switches the attendant off, and leaves the count of lifts alone.
+**Undo brings a specimen back as it was, and only once.** It's proved that it has the steps, angles, times, number and Keep mark that it had before you melted it, and that no two niches ever have the same number, nor any the number that's waiting to be brought back. It's proved that it returns to its own niche if that's empty, or else to the first empty one, or else to its own, where the newcomer is melted to make room and can be brought back in turn. So is that Undo melts nothing else, puts back any that you're looking at, switches the attendant off, leaves the count of lifts alone, and changes nothing if there's no melt to undo. That it's drawn in its niche at once, in the same colors, and is saved, is only tested. On the densest shelf, an Undo and its save take under a tenth of a second.
 
-**Undo never melts a kept specimen, or makes metal.** So it's refused if it would have to melt a newcomer that's kept, or if crystals have used so much of the melt that there's too little to cast the specimen, even with the newcomer's metal. The page says which, nothing changes, and the offer starts its 30 seconds again, so you can let the newcomer go and try once more.
+**Undo never melts a kept specimen, or makes metal.** It's proved that it's refused just when it would have to melt a newcomer that's kept, or else the melt has too little metal left to cast the specimen, even with the newcomer's, and that nothing then changes. The page says which, and the offer starts its 30 seconds again, so you can let the newcomer go and try once more. That's only tested, as is that melting the newcomer really frees all of its metal, which the cast checks on every call.
 
 **The shelf comes back as it was.** Each specimen is saved with its niche, its number, its Keep mark, and its steps, angles and colors, along with the cooling, "Tend it for me" and the count of lifts. The pot comes back empty, and the melt is 15 kg less the shelf. It's proved that just those things are taken from the world to be saved, and that a world restored from them has them all, with that melt. That they get into the browser and back is only tested: a change to the shelf is saved at once, and any other within a second. So is that the same steps, angles and times are drawn in the same colors. The densest shelf that we could grow has 76,000 steps, and takes 1.9 of the 5 MB that a browser allows.
 
@@ -79,7 +79,7 @@ It's all in site/src.
 
 - rules/ is the world without its picture. Start with crystal.stet and ledger.stet, and then locking.stet and pot.stet. A mold is a specimen apart from any pot, and a collection is all that outlasts a visit. A hopper only proposes where metal might freeze, and the ledger decides, so you can change how hoppers grow without touching its proofs. survey.tests measures a pot cell by cell, for the tests.
 - scene/ draws it. Everything is a flat quad, painted from the lowest level up. It looks deep because each level is shifted a little from the last.
-- world.stet joins the two and has the claims about the shelf, and picture.stet draws each frame. session.stet holds the page's state, touch.stet tells a double click, and app.stet, controls.stet and labels.stet have its views.
+- world.stet joins the two and has the claims about the shelf and Undo, and picture.stet draws each frame. session.stet holds the page's state, touch.stet tells a double click, and app.stet, controls.stet and labels.stet have its views.
 - specimen_file.stet and save_file.stet are the two formats, whose types are recorded in saved/. vault.stet has the browser's storage, and decides which tab has the pot.
 
-The page uses Stet's look, icons, dialog, toasts, shortcuts and the file button from uploads. The specimen's card isn't a dialog, because a modal one would cut the pointer off from the picture and the shelf. extra/zoomable and extra/sortable are left out because they move markup, and the specimens are drawn on the one canvas. It uses `Storage` and not `storage.slot`, which keeps every tab's value the same, where here one tab has the pot.
+The page uses Stet's look, icons, dialog, toasts, shortcuts and the file button from uploads. The specimen's card isn't a dialog, because a modal one would cut the pointer off from the picture and the shelf. extra/zoomable and extra/sortable are left out because they move markup, and the specimens are drawn on the one canvas. extra/undo is left out because it takes a whole document back to an earlier value, and here the pot goes on growing. It uses `Storage` and not `storage.slot`, which keeps every tab's value the same, where here one tab has the pot.
