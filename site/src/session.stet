@@ -10,10 +10,10 @@ import ./opening
 import ./pointer { Pointer }
 import ./rules/attendant { Chore, roomy_place }
 import ./rules/cooling { Cooling }
+import ./rules/mold { Mold }
 import ./rules/shelf { Shelf, Slot }
 import ./rules/territory { pot_radius }
 import ./save_file
-import ./rules/mold { Mold }
 import ./scene/layout { Area }
 import ./specimen_file
 import ./touch { Touch }
