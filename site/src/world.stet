@@ -449,6 +449,12 @@ pub fn World.add(edit self, mold: Mold) -> Lack? {
 fn World.cast(edit self, holding: Holding, slot: Slot) {
   proved require every other: Slot { @shelf.slots[other]?.number != holding.number }
   proved require @undoable?.holding.number != holding.number
+  claim @shows(slot, holding) and @pot.ledger.melt == old @pot.ledger.melt - holding.mold.metal()
+  claim every other: Slot { other == slot or @has_spared(other, old self) }
+  claim every id, crystal in old @pot.ledger.crystals { @pot.ledger.crystals.get(id) == crystal }
+  claim identical(self, World { ..old self, pot: @pot, shelf: @shelf, exhibits: @exhibits })
+  claim identical(@pot.afloat, old @pot.afloat) and @pot.cooling == old @pot.cooling
+  claim @pot.lifts == max(old @pot.lifts, holding.number)
 
   specimen = Specimen { ..@pot.cast(holding.mold, holding.number), is_kept: holding.is_kept }
   @shelf.put(slot, specimen)
