@@ -12,7 +12,7 @@ You look down into a pot of molten bismuth. Crystals grow in it from their corne
 - **Set the cooling.** Slow cooling fills the faces and raises stepped pyramids. Fast cooling leaves nested rims and square spirals, whose corners bud into new staircases. Crowd a fast pot, or let it run low, and the corners race ahead of their edges.
 - **Lift a cluster** by touching it, or lift the heaviest with L. Its newest steps turn green, violet and rose, older ones gold and blue, and cold ones purple or amber. Point at it first to see what you'd get.
 - **Look at a specimen** by touching it on the shelf. The pointer turns and tips it. You can melt it down, or keep it: a full shelf makes room by melting the oldest specimen that isn't kept.
-- **Undo a melt** with the button on its message, or with U, within 30 seconds.
+- **Undo a melt** with the button on its message, or with U, within 30 seconds, if the melt still has enough metal.
 - **Give a specimen away** with "Download" on its card, and cast one from anyone's file with "Add a specimen".
 - **Just watch.** An attendant works the pot until you do. "Tend it for me" brings it back. When less than a fifth of the metal is molten, it melts the heaviest specimen that isn't kept.
 - **Use the keyboard.** Tab to the picture, and the arrow keys move the pointer, and Enter touches. Holding S, L, U or Enter counts as one press.
@@ -25,11 +25,13 @@ Your shelf is saved in the browser, so it's there when you come back. Crystals l
 
 **Every step rests on earlier metal.** It's proved that each step after a crystal's first sits directly on top of an earlier one, by at least one cell, that no two steps of a crystal share any space, and that growing never changes a step that has frozen. That crystals stay inside the pot is only tested.
 
-**Every step keeps to its crystal's axes.** A step is a rectangle of whole cells in its crystal's own lattice, so there's no way to write one that's askew. It's proved that no tick, seed or lift moves or turns a crystal that's in the pot. That it's drawn along those axes is only tested.
+**Every step keeps to its crystal's axes.** A step is a rectangle of whole cells in its crystal's own lattice, so there's no way to write one that's askew. It's proved that no tick, seed or lift moves or turns a crystal that's in the pot. That it keeps its angle as it's lifted, and is drawn along those axes, is only tested.
 
-**When metal runs short, corners are served before edges, and edges before faces.** It's proved that, among the sites that ask for metal in one tick, no edge freezes if a corner goes short, and no face if either does. That holds across all crystals, at any cooling. At a cooling of 50 or more, it's proved that each staircase asks for every corner and edge that's ready. It's also proved that crystals gain just the sites that were served, that the ledger only turns a site away for good if it's buried or has nothing beneath it, and that nothing goes short unless what's left couldn't fill one of the waiting sites from the ground up. Which sites are ready, that the pot passes on all that no neighbor has reached, how much metal reaches them in a tick, and that one that went short isn't overtaken in the next, are only tested.
+**When metal runs short, corners are served before edges, and edges before faces.** It's proved that, among the sites that ask for metal in one tick, no edge freezes if a corner goes short, and no face if either does. That holds across all crystals, at any cooling. At a cooling of 50 or more, it's proved that each staircase asks for every corner and edge that's ready. It's also proved that crystals gain just the sites that were served, and that a site that asks is only turned away for good if it's buried or has nothing beneath it.
 
-That order has limits. Fast cooling means 50 and up, and below that a corner that's ready may sit out a tick while an edge is fed. A new seed never waits its turn.
+Only a small ration of the melt reaches the crystals in each tick, so metal can run short in a pot that's nearly full. It's proved that nothing goes short unless the rest of that ration couldn't fill one of the waiting sites from the ground up. These are only tested: the size of the ration, which sites are ready, that only a neighbor stops a site's request from being heard, and that a site that went short isn't overtaken in the next tick.
+
+The order of serving has limits. Fast cooling means 50 and up, and below that a corner that's ready may sit out a tick while an edge is fed. A new seed never waits its turn.
 
 **A corner reaches two sides of its terrace, an edge one, and a face none.** That goes by the terrace as it was planned, so the end of a rim that a neighbor has cut is served as an edge, and so is the tip of a spiral's bar. It's proved of each piece of a rim, of a spiral's bar and of a floor, for any outline that's wider than its bars. That hoppers give those the right outlines is only tested, in rims, spirals, buds and crowns.
 
@@ -49,13 +51,13 @@ That order has limits. Fast cooling means 50 and up, and below that a corner tha
 
 **Only you can melt a kept specimen.** "Melt down" asks first, naming it, and only a yes lets it go. One that isn't kept melts at once. It's proved that a specimen stays on the shelf, step for step, for as long as it's kept, through any lift, any Undo, the melting of another and anything that the attendant does, and that the attendant melts nothing while it's switched off or you're looking at a specimen. A lift is proved to take an empty niche, or else that of the specimen that was lifted longest ago and isn't kept, and only to be refused when all nine are kept. That the page's buttons do what they say is only tested, including that "Melt down" asks first, as does "Start afresh", which melts everything.
 
-**You're told when you melt a specimen,** with its label's number and weight: "No. 3 (1,496 g) was melted down", or "No. 1 (111 g) was melted to make room". Only your next melt pushes that message out, and the attendant stays silent. It's proved that a lift melts just the specimen that's picked for the message, and none if there's no message. That the page shows it is only tested.
+**You're told when you melt a specimen,** with its label's number and weight: "No. 3 (1,496 g) was melted down", or "No. 1 (111 g) was melted to make room". Only your next melt pushes that message out, and the attendant stays silent. It's proved that a lift melts at most one specimen, and that the message is given that one to name. That the message appears, has the label's weight and stays on screen is only tested.
 
-**Your latest melt can be undone for as long as its message shows.** That's 30 seconds, not counting while the pointer or the keyboard's focus is on it, unless you dismiss it, start afresh or reload, or another tab takes the pot. It's proved that what's remembered is the specimen that you last melted, by choice or by a lift, that nothing the attendant does changes that, and that a restored world has nothing to undo. The message, when it goes, and the U key are only tested. Like the other keys, U does nothing while the page is asking a question, though the button still works. All messages lie over the pot, with this one on top, and it's tested at eight phones' sizes that it leaves the shelf and the bar uncovered.
+**Undo is offered for your latest melt, for as long as its message shows.** That's 30 seconds, not counting while the pointer or the keyboard's focus is on it. The offer ends sooner if you dismiss it, start afresh or reload, or another tab takes the pot. It's proved that each melt of yours, by choice or by a lift, is remembered in place of the last, that the attendant can't change which one is remembered, and that none is after a reload. When the offer ends, the message and the U key are only tested. Like the other keys, U does nothing while the page is asking a question, though the button still works. All messages lie over the pot, with this one on top, and it's tested at eight phones' sizes that it leaves the shelf and the bar uncovered.
 
-**Undo brings a specimen back as it was, and only once.** It's proved that it has the steps, angles, times, number and Keep mark that it had before you melted it, and that no two niches ever have the same number, nor any the number that's waiting to be brought back. It's proved that it returns to its own niche if that's empty, or else to the first empty one, or else to its own, where the newcomer is melted to make room and can be brought back in turn. So is that Undo melts nothing else, puts back any that you're looking at, switches the attendant off, leaves the count of lifts alone, and changes nothing if there's no melt to undo. That it's drawn in its niche at once, in the same colors, and is saved, is only tested. On the densest shelf, an Undo and its save take under a tenth of a second.
+**Undo brings a specimen back as it was, and only once.** It's proved that it has the steps, angles, times, number and Keep mark that it had before you melted it, and that no number is ever on the shelf twice, or both on the shelf and on offer. It's proved that it returns to its own niche if that's empty, or else to the first empty one. On a full shelf it returns to its own, where the newcomer is melted to make room and can be brought back in turn. It's also proved that Undo melts nothing else, puts back any that you're looking at, switches the attendant off, leaves the count of lifts alone, and changes nothing if there's no melt to undo. That it's drawn in its niche at once, in the same colors, and is saved, is only tested. On the densest shelf, an Undo and its save take under a tenth of a second.
 
-**Undo never melts a kept specimen, or makes metal.** It's proved that it's refused just when it would have to melt a newcomer that's kept, or else the melt has too little metal left to cast the specimen, even with the newcomer's, and that nothing then changes. The page says which, and the offer starts its 30 seconds again, so you can let the newcomer go and try once more. That's only tested, as is that melting the newcomer really frees all of its metal, which the cast checks on every call.
+**Undo never melts a kept specimen, or makes metal, so it can be refused.** That happens when the newcomer that it would melt is kept, or when the melt has too little metal for the specimen, even with the newcomer's. Nothing holds that metal back for you: in a dry pot with crystals growing, a melt can be final within a second. It's proved that Undo is refused for just those two reasons, and that nothing then changes. The page says which it was, and the offer starts its 30 seconds again, so you can let the newcomer go and try once more. That's only tested. That melting the newcomer really frees enough metal is checked on every call.
 
 **The shelf comes back as it was.** Each specimen is saved with its niche, its number, its Keep mark, and its steps, angles and colors, along with the cooling, "Tend it for me" and the count of lifts. The pot comes back empty, and the melt is 15 kg less the shelf. It's proved that just those things are taken from the world to be saved, and that a world restored from them has them all, with that melt. That they get into the browser and back is only tested: a change to the shelf is saved at once, and any other within a second. So is that the same steps, angles and times are drawn in the same colors. The densest shelf that we could grow has 76,000 steps, and takes 1.9 of the 5 MB that a browser allows.
 
@@ -65,7 +67,7 @@ That order has limits. Fast cooling means 50 and up, and below that a corner tha
 
 **A specimen from a file is cast from your own melt.** It's proved that exactly its metal leaves the melt, that it arrives kept, in the first empty niche, with the next number and the steps, angles and times that were read, and that this puts back any that you're looking at, switches the attendant off and melts nothing. It's also proved that a sound specimen is refused just when the shelf is full, or else the melt has too little metal, and that nothing then changes. It's in its niche at once. The messages are only tested, as is that an unsound file is refused first and that "Download" changes nothing.
 
-**A sound file keeps this world's rules.** It has a crystal, and each crystal starts with a seed. Each later step sits right on top of the highest earlier metal beneath it, so no two share space, and none is tucked under an overhang. No step froze before the last one or after the lift, no lattice is stretched, and all of the metal is within the pot's radius. A file gives no weight, which is always the volume of its steps. It's proved that whatever is read keeps those rules, taking on trust the floating-point sums for the radius and the stretch, and that it has the steps, angles and times of the specimen that was written. The trip through JSON is only tested, as is that every specimen that grows is sound. A step whose base or thickness is more than all 15 kg could reach isn't sound either. A file's crystals needn't meet.
+**A sound file keeps this world's rules.** It has a crystal, and each crystal starts with a seed. Within a crystal, each later step sits right on top of the highest earlier metal beneath it, so no two share space, and none is tucked under an overhang. A crystal's steps froze in order and none after the lift, no lattice is stretched, and all of the metal is within the pot's radius. A file gives no weight, which is always the volume of its steps. It's proved that whatever is read keeps those rules, taking on trust the floating-point sums for the radius and the stretch, and that it has the steps, angles and times of the specimen that was written. The trip through JSON is only tested, as is that every specimen that grows is sound. A step whose base or thickness is more than all 15 kg could reach isn't sound either. Nothing compares one of a file's crystals with another: they needn't meet, and two may fill the same space, which then weighs double.
 
 **It fits a phone.** From 320 × 568 up, either way round, every control and reading is on screen, and sideways the picture gets at least 60% of the height. In any window, a specimen that you're looking at moves up and shrinks as far as it must to stay clear of its card, until you tip it. This is only tested, in Chromium at eight phones' sizes.
 
