@@ -31,3 +31,25 @@ README.md allows each of these, but each can cost someone a specimen.
 4. **While the browser isn't saving, opening a second tab loses what's unsaved.** With storage full, I lifted and kept No. 10, and opened another tab. The first tab then offered only "Use it here", which went back to the old save, so No. 10 could no longer be downloaded. The page had warned that it wasn't saving.
 5. **A browser that's killed loses its latest saves.** A specimen that I'd lifted about ten seconds earlier, and kept, was gone. Only a download is safe from that.
 6. **Undo is refused when the newcomer in its niche is kept,** even though eight others aren't. The page says so, and letting the newcomer go melts it at the next Undo. TICKET.md doesn't cover this.
+
+## 2027-01-08, of afa1f14
+
+This looks where the review above didn't. The code hasn't changed since, so its findings still stand.
+
+In Chromium, I measured the controls, labels, card, Undo message and both questions at 294 window sizes. I tried double presses on buttons that vanish, two fingers, Caps Lock, Back, a lost GPU, no GPU, blocked storage, Escape on a stopped tab, windows from 1 × 1 to 8K, and sound files of up to 1.4 million steps. Undo's 30 seconds ran out properly after a hover, the focus, a tap and a question. Through 1,091 random moves on the page, a separate check of each save found that every step rested on earlier metal, every label had the right weight, and no specimen changed or was lost while kept. On the rules alone, I ran the attendant for ten hours, and grew 600 pots with sudden changes of cooling, half of them by the wall. Every save read back, and no proved rule failed. I had no real phone or GPU, so the touches were emulated.
+
+### Bugs
+
+**1. On a short phone held upright, the shelf's labels hide each other's weights and run off the screen.** Nothing is lost, and a specimen's card still gives its weight.
+
+- **Input.** On a touch screen at 375 × 568, open the page for the first time, and keep Nos. 1 to 3.
+- **Right answer.** Each label can be read. README.md says "From 320 × 568 up, either way round, every control and reading is on screen".
+- **What it did.** The shelf stood beside the pot, with niches 52 pixels wide and labels of 71 to 78. Specimens of 257 g and 502 g read "No. 1 · 25" and "No. 2 · 5", and No. 3's label ended 8 pixels past the screen's edge. The labels overlapped before any was kept, too.
+- **Other sizes.** On a touch screen, it happened from a height of 568 up to 360 × 596, 375 × 608, 390 × 624, 412 × 648 and 430 × 664. A phone is that short when its browser's bars take enough of the screen. With a mouse, kept specimens' labels overlapped by up to 10 pixels at 768 × 850 and 960 × 1040.
+
+### For the owner to decide
+
+1. **Two fingers can melt two specimens, and only the second can be undone.** With a full shelf at 390 × 844, I put two fingers down at once on two clusters, as a pinch would. Both were lifted, Nos. 1 and 2 were melted, and the only message was about No. 2. Should a second finger count?
+2. **On a full shelf, a double click on Undo undoes itself.** The next message's Undo appears in the same place, so the specimen comes back and is melted again. The shelf and the message end up as they were, so the button seems not to work. A single press still does. README.md says that buttons count every press.
+3. **One sound file can stop all saving.** I wrote a file of 300,000 tiny steps, which is 7 MB and weighs 3,101 g. It was added, and the page said "This browser isn't saving your shelf", but not that this specimen was why. It and my next lift were both gone after a reload. One of 1.4 million steps also took 22 seconds to add. Nothing that I grew came near those sizes. Should a file that can't be saved be refused?
+4. **A finger can't turn or tip a specimen by dragging it.** README.md says "The pointer turns and tips it", but also that a touch puts it back, which it does as soon as the finger lands.
