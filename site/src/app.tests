@@ -3,8 +3,9 @@ import test_tabs { BoundingBox, BrowserTab, TestColor, css, open_blank_tab, open
 
 with test_tabs
 
-pub fn open_page(is_drawn: Bool = true, browser: Str = "tab") -> BrowserTab {
+pub fn open_page(is_drawn: Bool = true, browser: Str = "tab", has_touch: Bool = false) -> BrowserTab {
   tab = open_blank_tab(browser: browser)
+  if has_touch { tab.add_touch_screen() }
   tab.add_gpu()
   tab.set_gpu_drawing(is_drawn)
   tab.resize(800, 500)

@@ -24,9 +24,9 @@ fn melt_down(tab: BrowserTab, at: Int) {
   tab.click("Melt down")
 }
 
-fn messages(tab: BrowserTab) -> List<Text> { tab.texts(css(".toast > :first-child")) }
-fn melted_down(plate: Str) -> Text { "{as_named(plate)} was melted down." }
-fn made_room(plate: Str) -> Text { "{as_named(plate)} was melted to make room." }
+pub fn messages(tab: BrowserTab) -> List<Text> { tab.texts(css(".toast > :first-child")) }
+pub fn melted_down(plate: Str) -> Text { "{as_named(plate)} was melted down." }
+pub fn made_room(plate: Str) -> Text { "{as_named(plate)} was melted to make room." }
 
 // The number on each niche's label, by where it is on the screen. An empty niche is 0.
 fn niches(tab: BrowserTab) -> List<Int> {
