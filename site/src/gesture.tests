@@ -1,7 +1,8 @@
 // One tap, double click or pinch does one thing.
-import test_tabs { BrowserTab, css, wait }
+import random
+import test_tabs { BoundingBox, BrowserTab, css, wait }
 import ./app { open_page, start_afresh }
-import ./session { lift_after, plates }
+import ./session { lift_after, look_at, plates }
 import ./undo { made_room, messages }
 import ./vault { numbers }
 
@@ -61,4 +62,74 @@ test "a tap on a crystal leaves the message that appears under the finger, with 
   expect messages(tab) == [made_room(first_nine[0])]
   tab.tap("Undo")
   expect plates(tab) == first_nine
+}
+
+// All that comes and goes over the rest of the page. The keys bring each one up and take it away.
+table Overlay | selector: Str {
+  message     | ".toast:has(button ~ button)"
+  card        | "#card"
+  question    | "dialog"
+}
+
+fn set_shown(tab: BrowserTab, overlay: Overlay, is_shown: Bool) {
+  if (tab.count(css(overlay.selector)) > 0) == is_shown { return }
+  match (overlay, is_shown) {
+    (:message, true) => for key in ["s", "l"] { tab.press(key) }
+    (:message, false) => tab.press_in(css("{overlay.selector} button ~ button"), "enter")
+    (:card, true) => look_at(tab, 0)
+    (:question, true) => tab.press_in("Start afresh", "enter")
+    (_, false) => tab.press("escape")
+  }
+}
+
+// This keeps clear of any rounded corner.
+fn somewhere_in(box: BoundingBox, edit rng: random.Rng) -> (F64, F64) {
+  (box.x + 4.0 + (box.width - 8.0) * rng.float(), box.y + 4.0 + (box.height - 8.0) * rng.float())
+}
+
+fn all_that_shows(tab: BrowserTab) -> (Text, List<Text>) {
+  (tab.screen(), tab.texts(css("button:focus")))
+}
+
+test "whatever comes or goes under a press that's held, letting go does nothing" {
+  set_time_limit(40m)
+  tool = each(Tool.finger, Tool.mouse)
+  tab = with_lifts(9, tool, 568, 320)
+  var rng = random.new(1)
+  for overlay in Overlay.all {
+    for _ in 0..16 {
+      set_shown(tab, overlay, true)
+      boxes = tab.bounding_boxes(css("{overlay.selector}, {overlay.selector} button"))
+      at = somewhere_in(boxes[rng.below(boxes.size)], edit rng)
+      is_coming = rng.below(2) == 0
+      set_shown(tab, overlay, not is_coming)
+      wait(600ms)
+
+      press(tab, tool, at)
+      set_shown(tab, overlay, is_coming)
+      wait(100ms * rng.below(8))
+      before = all_that_shows(tab)
+      release(tab, tool)
+      expect all_that_shows(tab) == before
+    }
+
+    set_shown(tab, overlay, false)
+  }
+}
+
+test "a message that came up under a finger still goes after its 30 seconds" {
+  set_time_limit(40m)
+  tab = with_lifts(9, :finger, 800, 500)
+  for target in [css(".toast > :first-child"), "Undo", "Dismiss"] {
+    set_shown(tab, :message, true)
+    box = tab.bounding_box(target)
+    set_shown(tab, :message, false)
+    press(tab, :finger, (box.x + box.width / 2.0, box.y + box.height / 2.0))
+    set_shown(tab, :message, true)
+    release(tab, :finger)
+    wait(29s)
+    expect tab.is_visible("Undo")
+    wait(2s)
+    expect not tab.is_visible("Undo")
+  }
 }
