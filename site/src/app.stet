@@ -6,6 +6,7 @@ import widgets/dialog
 import widgets/shortcuts
 import widgets/toasts
 import ./controls { Controls }
+import ./gesture
 import ./labels { Labels }
 import ./picture { Painter }
 import ./session
@@ -78,7 +79,7 @@ view Page() {
     }
   }
 
-  <main class="dark" on.keydown={press(event)}>
+  <main class="dark" on.mount={gesture.watch()} on.keydown={press(event)}>
     <div class="stage">
       <canvas
         role="application"

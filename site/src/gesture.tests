@@ -12,10 +12,13 @@ type Tool = mouse | finger
 
 // Places are in pixels from the window's top left corner.
 fn press(tab: BrowserTab, tool: Tool, at: (F64, F64)) {
+  // A step has to start from an element that no dialog shuts out.
+  front = if tab.count(css("dialog")) > 0 { css("dialog") } else { css("body") }
+  box = tab.bounding_box(front)
   match tool {
-    :finger => tab.finger_down(css("body"), at.0, at.1)
+    :finger => tab.finger_down(front, at.0 - box.x, at.1 - box.y)
     :mouse => {
-      tab.point_at(css("body"), at.0, at.1)
+      tab.point_at(front, at.0 - box.x, at.1 - box.y)
       tab.pointer_down()
     }
   }
@@ -30,11 +33,18 @@ fn click(tab: BrowserTab, tool: Tool, at: (F64, F64)) {
   release(tab, tool)
 }
 
-fn with_lifts(count: Int, tool: Tool, width: Int, height: Int) -> BrowserTab {
+// Specimens that have no time to grow make a test quicker.
+fn with_lifts(
+  count: Int,
+  tool: Tool,
+  width: Int,
+  height: Int,
+  growth: Duration = 10s,
+) -> BrowserTab {
   tab = open_page(is_drawn: false, has_touch: tool == :finger)
   tab.resize(width, height)
   start_afresh(tab)
-  for _ in 0..count { lift_after(tab, 10s) }
+  for _ in 0..count { lift_after(tab, growth) }
   wait(7s)
   tab
 }
@@ -94,7 +104,7 @@ fn all_that_shows(tab: BrowserTab) -> (Text, List<Text>) {
 test "whatever comes or goes under a press that's held, letting go does nothing" {
   set_time_limit(40m)
   tool = each(Tool.finger, Tool.mouse)
-  tab = with_lifts(9, tool, 568, 320)
+  tab = with_lifts(9, tool, 568, 320, growth: 0s)
   var rng = random.new(1)
   for overlay in Overlay.all {
     for _ in 0..16 {
@@ -111,15 +121,14 @@ test "whatever comes or goes under a press that's held, letting go does nothing"
       before = all_that_shows(tab)
       release(tab, tool)
       expect all_that_shows(tab) == before
+      for it in Overlay.all { set_shown(tab, it, false) }
     }
-
-    set_shown(tab, overlay, false)
   }
 }
 
 test "a message that came up under a finger still goes after its 30 seconds" {
   set_time_limit(40m)
-  tab = with_lifts(9, :finger, 800, 500)
+  tab = with_lifts(9, :finger, 800, 500, growth: 0s)
   for target in [css(".toast > :first-child"), "Undo", "Dismiss"] {
     set_shown(tab, :message, true)
     box = tab.bounding_box(target)
