@@ -1,9 +1,9 @@
 // One tap, double click or pinch does one thing.
 import random
 import test_tabs { BoundingBox, BrowserTab, css, wait }
-import ./app { open_page, start_afresh }
+import ./app { grams, in_pot, open_page, start_afresh }
 import ./session { lift_after, look_at, plates }
-import ./undo { made_room, messages }
+import ./undo { made_room, melted_down, messages }
 import ./vault { numbers }
 
 with test_tabs
@@ -31,6 +31,11 @@ fn release(tab: BrowserTab, tool: Tool) {
 fn click(tab: BrowserTab, tool: Tool, at: (F64, F64)) {
   press(tab, tool, at)
   release(tab, tool)
+}
+
+fn middle_of(tab: BrowserTab, target: Str) -> (F64, F64) {
+  box = tab.bounding_box(target)
+  (box.x + box.width / 2.0, box.y + box.height / 2.0)
 }
 
 // Specimens that have no time to grow make a test quicker.
@@ -131,9 +136,9 @@ test "a message that came up under a finger still goes after its 30 seconds" {
   tab = with_lifts(9, :finger, 800, 500, growth: 0s)
   for target in [css(".toast > :first-child"), "Undo", "Dismiss"] {
     set_shown(tab, :message, true)
-    box = tab.bounding_box(target)
+    at = middle_of(tab, target)
     set_shown(tab, :message, false)
-    press(tab, :finger, (box.x + box.width / 2.0, box.y + box.height / 2.0))
+    press(tab, :finger, at)
     set_shown(tab, :message, true)
     release(tab, :finger)
     wait(29s)
@@ -141,4 +146,81 @@ test "a message that came up under a finger still goes after its 30 seconds" {
     wait(2s)
     expect not tab.is_visible("Undo")
   }
+}
+
+// ## Double clicks
+
+fn double_click(tab: BrowserTab, tool: Tool, at: (F64, F64)) {
+  click(tab, tool, at)
+  wait(150ms)
+  click(tab, tool, at)
+}
+
+// The shelf is full, and the clusters are 70 cells left and right of the pot's middle.
+fn with_two_clusters(tool: Tool) -> BrowserTab {
+  tab = with_lifts(9, tool, 800, 500)
+  for x in [-70.0, 70.0] { click(tab, tool, in_pot(tab, x, 0.0)) }
+  wait(10s)
+  tab
+}
+
+test "a double click on Lift lifts one cluster" {
+  set_time_limit(40m)
+  tool = each(Tool.mouse, Tool.finger)
+  tab = with_two_clusters(tool)
+  first = plates(tab)[0]
+  double_click(tab, tool, middle_of(tab, "Lift"))
+  expect numbers(tab) == [10, 2, 3, 4, 5, 6, 7, 8, 9] and messages(tab) == [made_room(first)]
+
+  wait(1s)
+  click(tab, tool, middle_of(tab, "Lift"))
+  expect numbers(tab) == [10, 11, 3, 4, 5, 6, 7, 8, 9] and tab.is_disabled("Lift")
+}
+
+test "a double click on Undo undoes one melt, but U counts every press" {
+  set_time_limit(40m)
+  tab = with_lifts(10, :mouse, 800, 500)
+  tenth = plates(tab)[0]
+  double_click(tab, :mouse, middle_of(tab, "Undo"))
+  expect numbers(tab) == [1, 2, 3, 4, 5, 6, 7, 8, 9] and messages(tab) == [made_room(tenth)]
+
+  wait(1s)
+  tab.click("Undo")
+  for first in [10, 1, 10] {
+    expect numbers(tab)[0] == first
+    wait(150ms)
+    tab.press("u")
+  }
+}
+
+test "a double click doesn't go through a button that vanishes, but two seeds can be dropped so" {
+  set_time_limit(40m)
+  tab = with_lifts(1, :mouse, 568, 320)
+  labels = plates(tab)
+  look_at(tab, 0)
+  melt = tab.bounding_box("Melt down")
+  double_click(tab, :mouse, (melt.x + melt.width / 2.0, melt.y + 2.0))
+  expect messages(tab) == [melted_down(labels[0])] and grams(tab)[0] == 15_000
+
+  wait(1s)
+  undo = tab.bounding_box("Undo")
+  double_click(tab, :mouse, (undo.x + 3.0, undo.y + undo.height - 3.0))
+  expect plates(tab) == labels and tab.is_disabled("Lift") and messages(tab) == []
+
+  double_click(tab, :mouse, middle_of(tab, "Drop a seed"))
+  for _ in 0..3 { tab.press("l") }
+  expect numbers(tab) == [1, 2, 3]
+}
+
+test "a double click on a crystal doesn't press the message that comes up over it" {
+  set_time_limit(40m)
+  tool = each(Tool.mouse, Tool.finger)
+  tab = with_lifts(9, tool, 800, 500, growth: 0s)
+  first = plates(tab)[0]
+  click(tab, tool, (250.0, 60.0))
+  wait(30s)
+  double_click(tab, tool, (250.0, 49.0))
+  expect numbers(tab) == [10, 2, 3, 4, 5, 6, 7, 8, 9] and messages(tab) == [made_room(first)]
+  expect tab.bounding_box("Undo")
+    .overlaps(BoundingBox { x: 250.0, y: 49.0, width: 1.0, height: 1.0 })
 }
