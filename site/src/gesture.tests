@@ -2,9 +2,9 @@
 import random
 import test_tabs { BoundingBox, BrowserTab, css, wait }
 import ./app { grams, in_pot, open_page, start_afresh }
-import ./session { lift_after, look_at, plates }
+import ./session { kept_plates, lift_after, look_at, plates }
 import ./undo { made_room, melted_down, messages }
-import ./vault { numbers }
+import ./vault { keep, numbers }
 
 with test_tabs
 
@@ -223,4 +223,154 @@ test "a double click on a crystal doesn't press the message that comes up over i
   expect numbers(tab) == [10, 2, 3, 4, 5, 6, 7, 8, 9] and messages(tab) == [made_room(first)]
   expect tab.bounding_box("Undo")
     .overlaps(BoundingBox { x: 250.0, y: 49.0, width: 1.0, height: 1.0 })
+}
+
+// Somewhere within 10 pixels of a place.
+fn near(at: (F64, F64), edit rng: random.Rng) -> (F64, F64) {
+  (at.0 + F64(rng.between(-7, 7)), at.1 + F64(rng.between(-7, 7)))
+}
+
+// Has the keys bring a button up, on a full shelf whose first specimen is the only kept one.
+fn bring_up(tab: BrowserTab, button: Str, edit rng: random.Rng) {
+  for it in [Overlay.question, Overlay.card, Overlay.message] { set_shown(tab, it, false) }
+  while plates(tab).size < 9 {
+    for key in ["s", "l"] { tab.press(key) }
+  }
+
+  if kept_plates(tab).is_empty() { keep(tab, 0) }
+  match button {
+    "Lift" => for _ in 0..2 { tab.press("s") }
+    "Undo" | "Dismiss" => set_shown(tab, :message, true)
+    "Put back" | "Melt down" => look_at(tab, rng.below(2))
+    "Cancel" | "Melt everything" => set_shown(tab, :question, true)
+    "Melt it" => {
+      look_at(tab, 0)
+      tab.press_in("Melt down", "enter")
+    }
+    else => {}
+  }
+
+  wait(600ms)
+}
+
+test "the second half of a double click changes nothing, on Lift, Undo or any button that goes" {
+  set_time_limit(40m)
+  tool = each(Tool.mouse, Tool.finger)
+  tab = with_lifts(0, tool, 568, 320)
+  var rng = random.new(1)
+  for button in [
+    "Lift", "Undo", "Dismiss", "Put back", "Melt down", "Melt it", "Start afresh", "Cancel",
+    "Melt everything",
+  ] {
+    for _ in 0..5 {
+      bring_up(tab, button, edit rng)
+      at = somewhere_in(tab.bounding_box(button), edit rng)
+      at_first = tab.screen()
+      click(tab, tool, at)
+      expect tab.screen() != at_first
+
+      wait(100ms * rng.below(5))
+      press_time = 100ms * rng.below(8)
+      before = all_that_shows(tab)
+      press(tab, tool, near(at, edit rng))
+      expect all_that_shows(tab) == before
+      wait(press_time)
+      held = all_that_shows(tab)
+      release(tab, tool)
+      expect all_that_shows(tab) == held
+    }
+  }
+}
+
+test "a double click doesn't move the slider that was behind a question" {
+  set_time_limit(40m)
+  tool = each(Tool.mouse, Tool.finger)
+  tab = with_lifts(0, tool, 740, 320)
+  set_shown(tab, :question, true)
+  cancel = tab.bounding_box("Cancel")
+  at = (cancel.x + 10.0, cancel.y + cancel.height - 1.0)
+  double_click(tab, tool, at)
+  expect tab.value("Cooling") == "70" and not tab.is_visible("Cancel")
+  wait(400ms)
+  click(tab, tool, at)
+  expect tab.value("Cooling") != "70"
+}
+
+test "Lift counts unless it's within half a second and 10 pixels of the last click that did" {
+  set_time_limit(40m)
+  tool = each(Tool.mouse, Tool.finger)
+  tab = with_lifts(0, tool, 800, 500)
+  middle = middle_of(tab, "Lift")
+  var rng = random.new(1), last = (0, 0), ms_since = 1000, lifts = 0
+  for _ in 0..60 {
+    if tab.is_disabled("Lift") { tab.press("s") }
+    (pause, across, down) = (120 * rng.below(6), 4 * rng.below(4), 3 * rng.below(4))
+    wait(1ms * pause)
+    ms_since += pause
+    click(tab, tool, (middle.0 + F64(across - 6), middle.1 + F64(down - 4)))
+    if ms_since > 500 or (across - last.0).pow(2) + (down - last.1).pow(2) > 100 {
+      (last, ms_since, lifts) = ((across, down), 0, lifts + 1)
+    }
+
+    expect numbers(tab).max() == lifts
+  }
+}
+
+test "a button that stays where it is counts both halves of a double click" {
+  set_time_limit(40m)
+  tool = each(Tool.mouse, Tool.finger)
+  tab = with_lifts(1, tool, 800, 500, growth: 0s)
+  for button in [plates(tab)[0][..], "Keep", "Tend it for me"] {
+    set_shown(tab, :card, button == "Keep")
+    at = middle_of(tab, button)
+    state = if button == "Tend it for me" { css(":checked") } else { css("[aria-pressed=true]") }
+    before = tab.count(state)
+    for clicks in 1..=4 {
+      click(tab, tool, at)
+      expect tab.count(state) == before + clicks % 2
+      wait(150ms)
+    }
+  }
+}
+
+fn grow_only(tab: BrowserTab, tool: Tool, seeds: [(F64, F64)], time: Duration) {
+  while tab.is_enabled("Lift") { tab.press("l") }
+  set_shown(tab, :message, false)
+  wait(7s)
+  for seed in seeds { click(tab, tool, seed) }
+  wait(time)
+}
+
+// Each half of the double click is at `top`, or 9 pixels beneath it.
+fn expect_one_melt(tab: BrowserTab, tool: Tool, top: (F64, F64), edit rng: random.Rng) {
+  before = plates(tab)
+  click(tab, tool, (top.0, top.1 + 9.0 * F64(rng.below(2))))
+  after = plates(tab)
+  wait(100ms * rng.below(5))
+  click(tab, tool, (top.0, top.1 + 9.0 * F64(rng.below(2))))
+  lost = before.filter(plate => not after.has(plate))
+  expect lost.size == 1
+  expect plates(tab) == after and messages(tab) == [made_room(lost[0])]
+}
+
+test "a double click on the picture melts one specimen at most, and names it with Undo" {
+  set_time_limit(40m)
+  tool = each(Tool.mouse, Tool.finger)
+  tab = with_lifts(9, tool, 800, 500, growth: 0s)
+  set_shown(tab, :message, true)
+  undo = tab.bounding_box("Undo")
+  var rng = random.new(1)
+  for _ in 0..5 {
+    on_edge = (undo.x + F64(rng.between(6, 20)), undo.y + undo.height - 2.0)
+    grow_only(tab, tool, [(on_edge.0, on_edge.1 + 14.0)], 6s)
+    expect_one_melt(tab, tool, on_edge, edit rng)
+  }
+
+  // A cell is about half a pixel here, so two clusters can be that close.
+  tab.resize(568, 320)
+  for _ in 0..5 {
+    top = (130.0, F64(rng.between(80, 140)))
+    grow_only(tab, tool, [top, (top.0, top.1 + 9.0)], 510ms)
+    expect_one_melt(tab, tool, top, edit rng)
+  }
 }
