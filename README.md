@@ -47,7 +47,9 @@ The order of serving has limits. Fast cooling means 50 and up, and below that a 
 
 **A press acts only on what was under it when it landed,** however long it's held. So a message that comes up under a finger isn't pressed as the finger leaves. This is only tested.
 
-**A double click counts once.** A touch on the picture, by pointer or Enter, is ignored if it's within both half a second and 10 cells of the last touch that did something: one that dropped a seed, lifted a cluster, put a specimen back or was refused with a message. A touch that's ignored changes nothing, not even "Tend it for me". The buttons, which include the niches, count every press. This is only tested.
+**A double click on the picture counts once.** A touch on the picture, by pointer or Enter, is ignored if it's within both half a second and 10 cells of the last touch that did something: one that dropped a seed, lifted a cluster, put a specimen back or was refused with a message. A touch that's ignored changes nothing, not even "Tend it for me". This is only tested.
+
+**So does a double click on Lift, on Undo, or on a button that goes away.** A click or tap is ignored if it lands within both half a second and 10 pixels of where and when the last one that pressed a button was let go, and that button was Lift or Undo, or has since gone or been covered. It changes nothing, and doesn't restart the half second. A touch on the picture that melts a specimen is treated as a press of Lift, so a double click there can't press the message that comes up, or lift a second cluster. Otherwise the buttons, which include the niches, count every press, and so do the keys. This is only tested.
 
 **A touch doesn't go through a specimen.** Until one reaches its niche, after a lift or a look, touching it does nothing and pointing at it previews nothing. The pot around it still works. Touching one that you're looking at puts it back, and one that's melting stops no touch. This is only tested.
 
@@ -83,7 +85,7 @@ It's all in site/src.
 
 - rules/ is the world without its picture. Start with crystal.stet and ledger.stet, and then locking.stet and pot.stet. A mold is a specimen apart from any pot, and a collection is all that outlasts a visit. A hopper only proposes where metal might freeze, and the ledger decides, so you can change how hoppers grow without touching its proofs. survey.tests measures a pot cell by cell, for the tests.
 - scene/ draws it. Everything is a flat quad, painted from the lowest level up. It looks deep because each level is shifted a little from the last.
-- world.stet joins the two and has the claims about the shelf and Undo, and picture.stet draws each frame. session.stet holds the page's state, gesture.stet stops the presses that shouldn't count, touch.stet tells a double click on the picture, and app.stet, controls.stet and labels.stet have its views.
+- world.stet joins the two and has the claims about the shelf and Undo, and picture.stet draws each frame. session.stet holds the page's state, gesture.stet stops the presses that shouldn't count, touch.stet tells a double click, and app.stet, controls.stet and labels.stet have its views.
 - specimen_file.stet and save_file.stet are the two formats, whose types are recorded in saved/. vault.stet has the browser's storage, and decides which tab has the pot.
 
 The page uses Stet's look, icons, dialog, toasts, shortcuts and the file button from uploads. The specimen's card isn't a dialog, because a modal one would cut the pointer off from the picture and the shelf. extra/zoomable and extra/sortable are left out because they move markup, and the specimens are drawn on the one canvas. extra/undo is left out because it takes a whole document back to an earlier value, and here the pot goes on growing. It uses `Storage` and not `storage.slot`, which keeps every tab's value the same, where here one tab has the pot.

@@ -79,7 +79,19 @@ view Page() {
     }
   }
 
-  <main class="dark" on.mount={gesture.watch()} on.keydown={press(event)}>
+  // The picture acts as a press lands, so it can't wait for that to reach `main` and be judged.
+  fn touch(event: PointerEvent) {
+    event.stop_propagation()
+    if gesture.land(event) { session.touch(event) }
+  }
+
+  <main
+    class="dark"
+    on.mount={gesture.watch()}
+    on.pointerdown={_ = gesture.land(event)}
+    on.pointerup={gesture.let_go(event)}
+    on.keydown={press(event)}
+  >
     <div class="stage">
       <canvas
         role="application"
@@ -88,7 +100,7 @@ view Page() {
         aria-describedby="keys"
         class.liftable={not session.hover.cluster.is_empty()}
         on.mount={@screen = element}
-        on.pointerdown={session.touch(event)}
+        on.pointerdown={touch(event)}
         on.pointermove={session.point(event)}
         on.pointerleave={session.stop_pointing()}
         on.keydown.left.prevent={session.move_aim(-1, 0)}

@@ -3,7 +3,11 @@ import test_tabs { BoundingBox, BrowserTab, TestColor, css, open_blank_tab, open
 
 with test_tabs
 
-pub fn open_page(is_drawn: Bool = true, browser: Str = "tab", has_touch: Bool = false) -> BrowserTab {
+pub fn open_page(
+  is_drawn: Bool = true,
+  browser: Str = "tab",
+  has_touch: Bool = false,
+) -> BrowserTab {
   tab = open_blank_tab(browser: browser)
   if has_touch { tab.add_touch_screen() }
   tab.add_gpu()
@@ -40,6 +44,12 @@ pub fn touch(tab: BrowserTab, at: (F64, F64)) {
   tab.point_at(css("canvas"), at.0, at.1)
   tab.pointer_down()
   tab.pointer_up()
+}
+
+// A click that came any sooner could be the second half of a double click.
+pub fn click_anew(tab: BrowserTab, target: Str) {
+  wait(510ms)
+  tab.click(target)
 }
 
 // Drawing in software is slow, so only the last frame is drawn.
@@ -112,7 +122,7 @@ test "melting down a kept specimen asks first, and names it" {
 fn try_melting(tab: BrowserTab, plate: Str, is_confirmed: Bool) -> Bool {
   tab.press_in(plate, "enter")
   is_kept = tab.attribute("Keep", "aria-pressed") == "true"
-  tab.click("Melt down")
+  click_anew(tab, "Melt down")
   expect tab.is_visible("Melt down {as_named(plate)}?") == is_kept
   if is_kept {
     tab.click(if is_confirmed { "Melt it" } else { "Cancel" })
@@ -261,7 +271,7 @@ test "the keyboard and the mouse reach the same places, all over the pot" {
 fn empty_the_pot(tab: BrowserTab) -> Int {
   var lifts = 0
   while not tab.is_disabled("Lift") {
-    tab.click("Lift")
+    click_anew(tab, "Lift")
     lifts += 1
   }
 

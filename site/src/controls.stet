@@ -45,6 +45,7 @@ view Actions() {
       <Icon name={icons.sparkle}/>"Drop a seed"
     </button>
     <button
+      id="lift"
       class="primary"
       aria-keyshortcuts="l"
       disabled={session.world.pot.afloat.size == 0}

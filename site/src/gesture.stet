@@ -1,15 +1,69 @@
-// Makes one tap do one thing. It hears each press before the rest of the page does, Stet's own
-// widgets included, and stops whatever shouldn't count.
+// Makes one tap or double click do one thing. A press is judged as it lands, and if it doesn't
+// count, nothing hears the rest of it, not even Stet's own widgets.
 import browser
+import shading { vec2 }
+import ./touch { Touch }
 
-// What the latest press landed on, until its click.
-var landed_on: Element? = none
+// A double click on one of these would melt twice. The message's buttons include Undo.
+const once_only = "#lift, .toast button"
+
+// `element` is what it landed on. `touch` is where and when that was, until it's let go, since
+// that's when a button acts.
+data Press { element: Element, touch: Touch, is_slip: Bool }
+
+// The latest press, until its click.
+var latest: Press? = none
+
+// The last click that pressed a button, and the last touch on the picture that melted a specimen.
+var last_button: Press? = none
+var last_melt: Touch? = none
+
+fn touch_of(event: PointerEvent) -> Touch {
+  Touch { place: vec2(F32(event.client_x), F32(event.client_y)), time_stamp: event.time_stamp }
+}
+
+// Call this once for each press, wherever it lands. Returns whether it counts.
+pub fn land(event: PointerEvent) -> Bool {
+  target = browser.event_of(event.handle)?.target_element else panic("a press has a target")
+  touch = touch_of(event)
+  is_slip = is_second_half(touch, target)
+  @latest = Press { element: target.closest("button, label") else target, touch, is_slip }
+  not is_slip
+}
+
+pub fn let_go(event: PointerEvent) {
+  if edit @latest is some(press) { press.touch = touch_of(event) }
+}
+
+// A touch that has melted a specimen is treated as a press of Lift.
+pub fn note_melt(event: PointerEvent) { @last_melt = touch_of(event) }
+
+fn is_second_half(touch: Touch, target: Element) -> Bool {
+  if @last_melt is some(melt) and touch.repeats(melt) { return true }
+  first = @last_button else return false
+  touch.repeats(first.touch) and (first.element.matches(once_only) or not first.is_in_reach(target))
+}
+
+// Whether its button has neither gone nor been covered. A browser gives a button a finger that
+// lands just beside it, so it's enough that the next press's `target` is that button.
+fn Press.is_in_reach(self, target: Element) -> Bool {
+  on_top = document.element_from_point(F64(@touch.place.x), F64(@touch.place.y))
+  @element.contains(on_top) or @element.contains(target)
+}
+
+// ## What follows a landing
 
 // This lasts as long as the element whose `on.mount` calls it.
 pub fn watch() {
-  window.on_pointerdown(event => land(event), capture: true)
-  window.on_mousedown(event => { _ = admit(event) }, capture: true)
+  window.on_mousedown(event => if not is_meant(event) { stop(event) }, capture: true)
   window.on_click(event => finish(event), capture: true)
+
+  // A slider follows a finger without waiting for a mousedown.
+  window.on_touchstart(
+    event => if @latest?.is_slip == true { stop(event) },
+    capture: true,
+    passive: false,
+  )
 }
 
 fn stop(event: Event) {
@@ -17,22 +71,21 @@ fn stop(event: Event) {
   event.stop_immediate_propagation()
 }
 
-fn land(event: browser.PointerEvent) {
-  target = event.target_element else return
-  @landed_on = target.closest("button, label") else target
-}
-
 // A browser sends a finger's mousedown and click as it leaves, to whatever is under it by then.
-fn admit(event: MouseEvent) -> Bool {
-  element = @landed_on else return true
-  is_meant = element.contains(event.target_element)
-  if not is_meant { stop(event) }
-  is_meant
+fn is_meant(event: MouseEvent) -> Bool {
+  press = @latest else return true
+  not press.is_slip and press.element.contains(event.target_element)
 }
 
-fn finish(click: browser.PointerEvent) {
+fn finish(click: MouseEvent) {
   // A click by the keyboard has no count.
   if click.detail == 0 { return }
-  _ = admit(click)
-  @landed_on = none
+
+  if not is_meant(click) {
+    stop(click)
+  } else if @latest is some(press) and press.element.matches("button") {
+    @last_button = press
+  }
+
+  @latest = none
 }

@@ -6,6 +6,7 @@ import shading { Vec2, vec2 }
 import storage
 import widgets/dialog
 import widgets/toasts
+import ./gesture
 import ./opening
 import ./pointer { Pointer }
 import ./rules/attendant { Chore, roomy_place }
@@ -132,7 +133,9 @@ pub fn touch(event: PointerEvent) {
   claim if event.button != 0 or event.ctrl { perform never called }
 
   if event.button != 0 or event.ctrl { return }
+  earlier_offer = @offer
   if touch_pixel(pixel_of(event, @world.layout.whole), event.time_stamp) { @aim = none }
+  if @offer != earlier_offer { gesture.note_melt(event) }
 }
 
 // The last touch that did something.

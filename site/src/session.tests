@@ -1,5 +1,5 @@
 import test_tabs { BrowserTab, css, open_tab, role, wait }
-import ./app { grams, open_empty_pot, start_afresh }
+import ./app { click_anew, grams, open_empty_pot, start_afresh }
 import ./world { grown_mold, lift_sixteen, mold_at }
 
 with test_tabs
@@ -59,7 +59,7 @@ test "a specimen that's downloaded can be added again and again, in any browser"
   expect download_from(tab, 1) == file and download_from(tab, 2) == file
   for is_kept in [false, true, true] {
     look_at(tab, 0)
-    tab.click("Melt down")
+    click_anew(tab, "Melt down")
     if is_kept { tab.click("Melt it") }
   }
 

@@ -1,8 +1,8 @@
 // Undoing a melt, as it's done on the page.
 import test_tabs { BoundingBox, BrowserTab, css, open_blank_tab, open_tab, wait }
 import ./app {
-  as_named, colors_near, grams, in_niche, is_inside, is_vivid, open_empty_pot, open_page, phones,
-  skip, start_afresh,
+  as_named, click_anew, colors_near, grams, in_niche, is_inside, is_vivid, open_empty_pot,
+  open_page, phones, skip, start_afresh,
 }
 import ./save_file { with_most_steps }
 import ./session { add, download_from, kept_plates, lift_after, look_at, plates, reload }
@@ -86,7 +86,7 @@ test "on a full shelf, Undo melts the newcomer, and that can be undone too" {
 
   tab.click("Undo")
   expect plates(tab) == first_nine and messages(tab) == [made_room(with_tenth[0])]
-  tab.click("Undo")
+  click_anew(tab, "Undo")
   expect plates(tab) == with_tenth and messages(tab) == [made_room(first_nine[0])]
   lift_after(tab, 10s)
   expect niches(tab) == [10, 11, 3, 4, 5, 6, 7, 8, 9]
@@ -207,6 +207,7 @@ test "an Undo while Melt down is asking takes the question away with the card" {
   labels = plates(tab)
   keep(tab, 1)
   melt_down(tab, 0)
+  wait(1s)
   melt_down(tab, 0)
   expect tab.is_visible("Melt it")
   tab.click("Undo")

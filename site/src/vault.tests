@@ -316,7 +316,8 @@ test "however three tabs take turns, one has the pot, and it has all that the la
     if other == holder or rng.below(4) == 0 {
       tabs[other].reload()
     } else {
-      tabs[other].click("Use it here")
+      // Turns come so fast that a click could be the second half of the last turn's.
+      tabs[other].press_in("Use it here", "enter")
     }
 
     holder = other
