@@ -374,3 +374,23 @@ test "a double click on the picture melts one specimen at most, and names it wit
     expect_one_melt(tab, tool, top, edit rng)
   }
 }
+
+// ## Several fingers
+
+fn put_down(tab: BrowserTab, finger: Int, at: (F64, F64)) {
+  tab.finger_down(css("body"), at.0, at.1, finger: finger)
+}
+
+test "two fingers on two clusters lift only the first" {
+  set_time_limit(40m)
+  tab = with_two_clusters(:finger)
+  (first, right) = (plates(tab)[0], in_pot(tab, 70.0, 0.0))
+  put_down(tab, 1, in_pot(tab, -70.0, 0.0))
+  put_down(tab, 2, right)
+  for finger in [1, 2] { tab.finger_up(finger: finger) }
+  expect numbers(tab) == [10, 2, 3, 4, 5, 6, 7, 8, 9] and messages(tab) == [made_room(first)]
+
+  wait(1s)
+  click(tab, :finger, right)
+  expect numbers(tab) == [10, 11, 3, 4, 5, 6, 7, 8, 9] and tab.is_disabled("Lift")
+}
