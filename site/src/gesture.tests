@@ -394,3 +394,66 @@ test "two fingers on two clusters lift only the first" {
   click(tab, :finger, right)
   expect numbers(tab) == [10, 11, 3, 4, 5, 6, 7, 8, 9] and tab.is_disabled("Lift")
 }
+
+// The shelf is part of the picture, and the bar isn't.
+type Perch = pot | niche | bar
+
+test "however fingers come and go, one counts just when no other is on the picture" {
+  set_time_limit(40m)
+  tab = with_lifts(1, :finger, 800, 500, growth: 0s)
+  var rng = random.new(1), down = Map<Int, Perch>(), counted = 0, ignored = 0
+  for turn in 0..100 {
+    finger = 1 + rng.below(3)
+    if down.swap_remove(finger) is not none {
+      if rng.below(4) > 0 {
+        tab.finger_up(finger: finger)
+      } else {
+        tab.cancel_touch()
+        down.clear()
+      }
+
+      continue
+    }
+
+    // Any touch that counts switches the attendant off.
+    tab.press("escape")
+    if not tab.is_checked("Tend it for me") { tab.press_in("Tend it for me", "space") }
+    (before, perch) = (tab.screen(), [Perch.pot, :pot, :pot, :niche, :bar][rng.below(5)])
+    put_down(tab, finger, match perch {
+      :pot => in_pot(tab, F64(turn % 10 * 20 - 90), F64(turn / 10 * 20 - 90))
+      :niche => middle_of(tab, css(".niche"))
+      :bar => middle_of(tab, css(".balance"))
+    })
+
+    if perch == :pot and down.all((_, it) => it == :bar) {
+      expect not tab.is_checked("Tend it for me")
+      counted += 1
+    } else {
+      expect tab.screen() == before and tab.is_checked("Tend it for me")
+      if perch == :pot { ignored += 1 }
+    }
+
+    down[finger] = perch
+  }
+
+  expect counted > 8 and ignored > 8
+}
+
+test "a second finger doesn't point, or press Lift" {
+  set_time_limit(40m)
+  tab = with_lifts(0, :finger, 800, 500)
+  (seed, outside) = (in_pot(tab, 0.0, 0.0), in_pot(tab, -180.0, 180.0))
+  click(tab, :finger, seed)
+  wait(3s)
+  put_down(tab, 1, outside)
+  put_down(tab, 2, middle_of(tab, "Lift"))
+  tab.finger_up(finger: 2)
+  put_down(tab, 2, (outside.0 + 20.0, outside.1))
+  for finger in [2, 1] {
+    tab.finger_move(css("body"), seed.0, seed.1, finger: finger)
+    wait(250ms)
+    expect tab.count(css("canvas.liftable")) == if finger == 1 { 1 } else { 0 }
+  }
+
+  expect plates(tab) == []
+}
