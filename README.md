@@ -51,6 +51,8 @@ The order of serving has limits. Fast cooling means 50 and up, and below that a 
 
 **So does a double click on Lift, on Undo, or on a button that goes away.** A click or tap is ignored if it lands within both half a second and 10 pixels of where and when the last one that pressed a button was let go, and that button was Lift or Undo, or has since gone or been covered. It changes nothing, and doesn't restart the half second. A touch on the picture that melts a specimen is treated as a press of Lift, so a double click there can't press the message that comes up, or lift a second cluster. Otherwise the buttons, which include the niches, count every press, and so do the keys. This is only tested.
 
+**A pinch counts as its first finger.** A finger that lands on the picture while another is on it does nothing, and doesn't even point. The shelf and the card are part of the picture, and the bar isn't. Once all are up, or the browser has cancelled them, the next touch counts as usual. This is only tested.
+
 **A touch doesn't go through a specimen.** Until one reaches its niche, after a lift or a look, touching it does nothing and pointing at it previews nothing. The pot around it still works. Touching one that you're looking at puts it back, and one that's melting stops no touch. This is only tested.
 
 **Only you can melt a kept specimen.** "Melt down" asks first, naming it, and only a yes lets it go. One that isn't kept melts at once. It's proved that a specimen stays on the shelf, step for step, for as long as it's kept, through any lift, any Undo, the melting of another and anything that the attendant does, and that the attendant melts nothing while it's switched off or you're looking at a specimen. A lift is proved to take an empty niche, or else that of the specimen that was lifted longest ago and isn't kept, and only to be refused when all nine are kept. That the page's buttons do what they say is only tested, including that "Melt down" asks first, as does "Start afresh", which melts everything.

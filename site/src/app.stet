@@ -90,6 +90,7 @@ view Page() {
     on.mount={gesture.watch()}
     on.pointerdown={_ = gesture.land(event)}
     on.pointerup={gesture.let_go(event)}
+    on.pointercancel={gesture.let_go(event)}
     on.keydown={press(event)}
   >
     <div class="stage">
@@ -101,7 +102,7 @@ view Page() {
         class.liftable={not session.hover.cluster.is_empty()}
         on.mount={@screen = element}
         on.pointerdown={touch(event)}
-        on.pointermove={session.point(event)}
+        on.pointermove={if not gesture.is_extra_finger(event) { session.point(event) }}
         on.pointerleave={session.stop_pointing()}
         on.keydown.left.prevent={session.move_aim(-1, 0)}
         on.keydown.right.prevent={session.move_aim(1, 0)}

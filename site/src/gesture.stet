@@ -1,5 +1,5 @@
-// Makes one tap or double click do one thing. A press is judged as it lands, and if it doesn't
-// count, nothing hears the rest of it, not even Stet's own widgets.
+// Makes one tap, double click or pinch do one thing. A press is judged as it lands, and if it
+// doesn't count, nothing hears the rest of it, not even Stet's own widgets.
 import browser
 import shading { vec2 }
 import ./touch { Touch }
@@ -18,20 +18,35 @@ var latest: Press? = none
 var last_button: Press? = none
 var last_melt: Touch? = none
 
+// The fingers that are on the picture, which includes its niches and its card, and whether each
+// landed beside another.
+var fingers = Map<Int, Bool>()
+
 fn touch_of(event: PointerEvent) -> Touch {
   Touch { place: vec2(F32(event.client_x), F32(event.client_y)), time_stamp: event.time_stamp }
 }
 
 // Call this once for each press, wherever it lands. Returns whether it counts.
 pub fn land(event: PointerEvent) -> Bool {
-  target = browser.event_of(event.handle)?.target_element else panic("a press has a target")
+  landing =
+    browser.event_of(event.handle)?.as<browser.PointerEvent>() else panic("it's a pointer's")
+  target = landing.target_element else panic("a press has a target")
+  if event.touch {
+    // The browser knows of no other finger, so one that left unheard can't block the picture.
+    if landing.is_primary { @fingers.clear() }
+    if target.closest(".stage") is not none { @fingers[event.id] = not @fingers.is_empty() }
+  }
+
   touch = touch_of(event)
-  is_slip = is_second_half(touch, target)
+  is_slip = is_extra_finger(event) or is_second_half(touch, target)
   @latest = Press { element: target.closest("button, label") else target, touch, is_slip }
   not is_slip
 }
 
+pub fn is_extra_finger(event: PointerEvent) -> Bool { @fingers.get(event.id) == true }
+
 pub fn let_go(event: PointerEvent) {
+  _ = @fingers.swap_remove(event.id)
   if edit @latest is some(press) { press.touch = touch_of(event) }
 }
 
@@ -57,13 +72,12 @@ fn Press.is_in_reach(self, target: Element) -> Bool {
 pub fn watch() {
   window.on_mousedown(event => if not is_meant(event) { stop(event) }, capture: true)
   window.on_click(event => finish(event), capture: true)
+  window.on_touchstart(event => spare_slider(event), capture: true, passive: false)
+}
 
-  // A slider follows a finger without waiting for a mousedown.
-  window.on_touchstart(
-    event => if @latest?.is_slip == true { stop(event) },
-    capture: true,
-    passive: false,
-  )
+// A slider follows a finger without waiting for a mousedown.
+fn spare_slider(event: TouchEvent) {
+  if @latest is some(press) and press.is_slip and press.element.matches("input") { stop(event) }
 }
 
 fn stop(event: Event) {
