@@ -1,0 +1,65 @@
+import test_tabs { BoundingBox, BrowserTab, css, wait }
+import ./app { is_inside, open_page }
+import ./rules/collection { Collection, Holding }
+import ./save_file
+import ./session { kept_plates }
+import ./vault { keep, save_key }
+import ./world { mold_of_weight }
+
+with test_tabs
+
+fn awkward_windows(has_touch: Bool) -> List<(Int, Int)> {
+  if has_touch {
+    [(360, 596), (375, 568), (390, 624), (412, 648), (430, 664)]
+  } else {
+    [(768, 850), (960, 1040)]
+  }
+}
+
+// The window has that size afterward.
+fn expect_clear_labels(tab: BrowserTab, width: Int, height: Int) {
+  tab.resize(width, height)
+  wait(450ms)
+  display = BoundingBox { x: 0.0, y: 0.0, width: F64(width), height: F64(height) }
+  labels = tab.bounding_boxes(css(".plate"))
+  for at, label in labels {
+    expect is_inside(label, display) and not labels[..at].any(other => other.overlaps(label))
+  }
+
+  expect not tab.overflows_horizontally(css(".plate"))
+}
+
+test "the first samples' labels are clear of each other once they're kept" {
+  set_time_limit(40m)
+  has_touch = each(true, false)
+  tab = open_page(is_drawn: false, has_touch: has_touch)
+  for niche in 0..3 { keep(tab, niche) }
+  for (width, height) in awkward_windows(has_touch) { expect_clear_labels(tab, width, height) }
+}
+
+// All nine are kept. The third weighs 10,000 g, and has the highest number.
+fn with_long_labels(has_touch: Bool, highest: Size) -> BrowserTab {
+  tab = open_page(is_drawn: false, has_touch: has_touch)
+  tab.click("Tend it for me")
+  wait(1s)
+  niches = List.filled_by(9, slot => some(Holding {
+    number: if slot == 2 { highest } else { highest - 1 - slot },
+    is_kept: true,
+    mold: mold_of_weight(if slot == 2 { 1_000_000 } else { 60_000 }),
+  }))
+
+  collection = Collection { niches, lifts: highest, cooling: 70, is_attended: false }
+  tab.store(:local, save_key, save_file.write(collection), is_heard: false)
+  tab.reload()
+  expect kept_plates(tab).size == 9 and kept_plates(tab)[2] == "No. {highest} · 10,000 g"
+  tab
+}
+
+test "nine kept labels are clear of each other, even with No. 100 at 10,000 g" {
+  set_time_limit(40m)
+  has_touch = each(true, false)
+  tab = with_long_labels(has_touch, 100)
+  for (width, height) in awkward_windows(has_touch) + [(320, 568), (568, 320)] {
+    expect_clear_labels(tab, width, height)
+  }
+}
