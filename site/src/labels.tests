@@ -1,5 +1,6 @@
+import random
 import test_tabs { BoundingBox, BrowserTab, css, wait }
-import ./app { is_inside, open_page }
+import ./app { is_inside, open_page, phones }
 import ./rules/collection { Collection, Holding }
 import ./save_file
 import ./session { kept_plates }
@@ -16,7 +17,6 @@ fn awkward_windows(has_touch: Bool) -> List<(Int, Int)> {
   }
 }
 
-// The window has that size afterward.
 fn expect_clear_labels(tab: BrowserTab, width: Int, height: Int) {
   tab.resize(width, height)
   wait(450ms)
@@ -61,5 +61,29 @@ test "nine kept labels are clear of each other, even with No. 100 at 10,000 g" {
   tab = with_long_labels(has_touch, 100)
   for (width, height) in awkward_windows(has_touch) + [(320, 568), (568, 320)] {
     expect_clear_labels(tab, width, height)
+  }
+}
+
+test "in any window, a label keeps to its own niche, in two lines at most of 9 pixels at least" {
+  set_time_limit(40m)
+  (has_touch, highest) = each((true, 10_000), (false, 100))
+  tab = with_long_labels(has_touch, highest)
+  var rng = random.new(1), sizes = phones + [(320, 2000), (568, 568), (1080, 1920)]
+  for _ in 0..20 {
+    // Niches are narrowest where the picture is about square.
+    width = rng.between(320, 1200)
+    sizes.push((width, max(width + rng.between(0, 250), 568)))
+    sizes.push((rng.between(320, 568), rng.between(568, 800)))
+  }
+
+  for (width, height) in sizes + sizes.map(((across, down)) => (down, across)) {
+    expect_clear_labels(tab, width, height)
+
+    // A star is as high as the type.
+    (niches, stars) = (tab.bounding_boxes(css(".niche")), tab.bounding_boxes(css(".plate svg")))
+    for at, label in tab.bounding_boxes(css(".plate")) {
+      expect is_inside(label, niches[at]) and is_inside(stars[at], label)
+      expect stars[at].height >= 9.0 and label.height < 3.0 * stars[at].height
+    }
   }
 }
