@@ -18,7 +18,7 @@ const unreadable = "Your saved shelf couldn't be read."
 
 pub fn keep(tab: BrowserTab, niche: Int) {
   look_at(tab, niche)
-  tab.click("Keep")
+  tab.press_in("Keep", "enter")
   tab.press("escape")
 }
 
