@@ -77,6 +77,8 @@ The order of serving has limits. Fast cooling means 50 and up, and below that a 
 
 **It fits a phone.** From 320 × 568 up, either way round, every control and reading is on screen, and sideways the picture gets at least 60% of the height. In any window, a specimen that you're looking at moves up and shrinks as far as it must to stay clear of its card, until you tip it. This is only tested, in Chromium at eight phones' sizes.
 
+**Every label can be read.** In any window from 320 × 568 up, either way round, each label is whole and keeps to its own niche, in type of at least 9 pixels. If it's too long for one line, its weight takes a second. An upright phone always has the shelf under the pot, where the niches are wider. This is only tested, in Chromium at over a hundred sizes, with labels as long as "No. 10000 · 10,000 g". A longer one, or a wider typeface, may take a third line.
+
 A few conditions that only a bug could break are checked as the page runs, such as that a crystal being lifted is in the pot. The proofs say nothing of a call that fails one.
 
 Everything else is only tested, including the shapes that each rate of cooling makes, and the picture. The page's tests run its shaders on a software GPU, and it hasn't been tried on a real one.

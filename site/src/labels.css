@@ -2,19 +2,25 @@
 .over > * { pointer-events: auto; }
 
 .niche { position: absolute; inset: 0; display: flex; align-items: end; justify-content: center; width: 100%; padding: 0 0 2cqh; background: none; cursor: zoom-in; }
+
+/* A label never leaves its niche. If it's too long, the weight takes a second line. */
 .plate {
   display: flex;
-  align-items: center;
-  gap: 0.3em;
-  padding: 0 0.7em;
+  flex-wrap: wrap;
+  justify-content: center;
+  gap: 0 0.25em;
+  max-width: calc(100cqw - 2px);
+  padding: 0.15em min(0.7em, 3cqw);
   border-radius: 2px;
-  font: 600 max(9px, 5.6cqh) / 1.45 var(--font-heading);
-  white-space: nowrap;
+  font: 600 max(9px, min(5.6cqh, 10cqw)) / 1.15 var(--font-heading);
+  white-space: normal;
+  overflow-wrap: anywhere;
   color: #241704;
   background: linear-gradient(#d2b06a, #9d7a38);
   box-shadow: 0 1px 2px #000a;
 }
-.plate :global(svg) { width: 1em; height: 1em; }
+.plate span { display: flex; align-items: center; gap: 0.3em; }
+.plate :global(svg) { flex: none; width: 1em; height: 1em; }
 .plate :global(svg), .actions [aria-pressed=true] :global(svg) { fill: currentColor; }
 .niche:hover .plate, .niche[aria-pressed=true] .plate { filter: brightness(1.3); }
 

@@ -40,9 +40,7 @@ view Over(area: Area, children: view()) {
   </div>
 }
 
-fn title(specimen: Specimen) -> Text {
-  "No. {specimen.number} · {session.world.grams_of(specimen).with_commas()} g"
-}
+fn weight(specimen: Specimen) -> Text { "{session.world.grams_of(specimen).with_commas()} g" }
 
 view Niche(slot: Slot) {
   live shown = session.world.shelf.slots[slot]
@@ -55,7 +53,10 @@ view Niche(slot: Slot) {
         on.click={session.toggle_inspection(slot, event)}
       >
         <span class="plate">
-          if specimen.is_kept { <Icon name={icons.star}/> } {title(specimen)}
+          <span>
+            if specimen.is_kept { <Icon name={icons.star}/> } "No. {specimen.number} ·"
+          </span>
+          <span>{weight(specimen)}</span>
         </span>
       </button>
     </Over>
@@ -68,7 +69,7 @@ view Card(slot: Slot) {
   if @shown is some(specimen) {
     <section id="card" aria-label="Specimen">
       <hgroup>
-        <h2>{title(specimen)}</h2>
+        <h2>"No. {specimen.number} · {weight(specimen)}"</h2>
         <p>
           if specimen.crystals.size == 1 {
             "A single crystal"

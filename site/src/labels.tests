@@ -34,6 +34,7 @@ test "the first samples' labels are clear of each other once they're kept" {
   has_touch = each(true, false)
   tab = open_page(is_drawn: false, has_touch: has_touch)
   for niche in 0..3 { keep(tab, niche) }
+  expect kept_plates(tab).size == 3
   for (width, height) in awkward_windows(has_touch) { expect_clear_labels(tab, width, height) }
 }
 
@@ -68,7 +69,8 @@ test "in any window, a label keeps to its own niche, in two lines at most of 9 p
   set_time_limit(40m)
   (has_touch, highest) = each((true, 10_000), (false, 100))
   tab = with_long_labels(has_touch, highest)
-  var rng = random.new(1), sizes = phones + [(320, 2000), (568, 568), (1080, 1920)]
+  var rng = random.new(1)
+  var sizes = phones + [(320, 2000), (450, 568), (451, 568), (568, 568), (1080, 1920)]
   for _ in 0..20 {
     // Niches are narrowest where the picture is about square.
     width = rng.between(320, 1200)

@@ -27,10 +27,14 @@ pub var hover = Pointer()
 pub fn advance(canvas: HTMLCanvasElement, seconds: F64) {
   // The last card still counts once it's gone, so that its specimen doesn't jump as it's put back.
   size = vec2(F32(canvas.width), F32(canvas.height))
-  @world.resize(size, card_height(canvas) else @world.layout.card_height)
+  @world.resize(size, card_height(canvas) else @world.layout.card_height, is_narrow: is_narrow())
   @world.advance(F32(seconds))
   @hover.advance(@world, F32(seconds))
 }
+
+// The bar can leave an upright phone a picture that's wider than it's tall. Niches beside the pot
+// would then be too narrow for their labels.
+fn is_narrow() -> Bool { Window.matches_media("(orientation: portrait) and (max-width: 450px)") }
 
 // How many of the canvas's own pixels a specimen's card takes, which depends on how its words wrap.
 fn card_height(canvas: HTMLCanvasElement) -> F32? {

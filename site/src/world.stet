@@ -169,8 +169,8 @@ pub fn World.restore(seed: Int, collection: Collection) -> World? {
   world
 }
 
-pub fn World.resize(edit self, size: Vec2, card_height: F32) {
-  @layout = Layout { ..Layout(size), card_height }
+pub fn World.resize(edit self, size: Vec2, card_height: F32, is_narrow: Bool = false) {
+  @layout = Layout { ..Layout(size, is_narrow: is_narrow), card_height }
 }
 
 pub fn World.slabs_of(self, crystals: [CrystalId]) -> List<Slab> {

@@ -25,10 +25,10 @@ pub fn Area.inset(self, margin: F32) -> Area {
 // The card of a specimen that's being looked at covers the bottom of the hearth, to `card_height`.
 pub data Layout { whole: Area, hearth: Area, cabinet: Area, card_height: F32 = 0 }
 
-// The cabinet stands beside the hearth, or below it in a tall window.
-pub fn Layout.new(size: Vec2) -> Layout {
+// The cabinet stands beside the hearth, or below it in a tall window or a narrow one.
+pub fn Layout.new(size: Vec2, is_narrow: Bool = false) -> Layout {
   whole = Area { top_left: Vec2.zero(), size }
-  if size.x > size.y {
+  if size.x > size.y and not is_narrow {
     split = min(size.x * 0.56, size.y * 1.25)
     hearth = Area { ..whole, size: vec2(split, size.y) }
     Layout {
