@@ -214,6 +214,26 @@ test "an Undo while Melt down is asking takes the question away with the card" {
   expect plates(tab) == labels and kept_plates(tab) == [labels[1]] and not tab.is_visible("Melt it")
 }
 
+test "an Undo while Melt down is asking leaves no notice, and it can then ask again" {
+  set_time_limit(40m)
+  tab = with_lifts(2)
+  tab.resize(1100, 700)
+  labels = plates(tab)
+  keep(tab, 1)
+  for _ in 0..2 {
+    melt_down(tab, 0)
+    wait(1s)
+  }
+
+  tab.click("Undo")
+  wait(1s)
+  expect plates(tab) == labels and kept_plates(tab) == [labels[1]] and messages(tab) == []
+  expect not tab.is_visible("Melt it") and not tab.has_text(css("body"), "This page changed")
+
+  melt_down(tab, 1)
+  expect tab.is_visible("Melt down {as_named(labels[1])}?")
+}
+
 test "a specimen that's still melting is drawn in its niche straight after Undo" {
   set_time_limit(40m)
   tab = with_lifts(1)
