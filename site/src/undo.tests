@@ -5,7 +5,9 @@ import ./app {
   open_page, phones, skip, start_afresh,
 }
 import ./save_file { with_most_steps }
-import ./session { add, download_from, kept_plates, lift_after, look_at, plates, reload }
+import ./session {
+  add, download_from, kept_plates, lift_after, look_at, plates, reload, small_file,
+}
 import ./specimen_file
 import ./vault { keep, numbers, save_key }
 import ./world { mold_of_weight }
@@ -232,6 +234,45 @@ test "an Undo while Melt down is asking leaves no notice, and it can then ask ag
 
   melt_down(tab, 1)
   expect tab.is_visible("Melt down {as_named(labels[1])}?")
+}
+
+// All that can change the shelf while a question shuts out the controls.
+type Upset = undo_by_click | undo_by_key | slow_file | late_save | other_tab
+
+test "whatever changes under a question, it's still asked or it's gone without a trace" {
+  set_time_limit(10m)
+  (question, upset) = (each("Melt down", "Start afresh"), each(Upset.all))
+  tab = open_tab("/")
+  keep(tab, 1)
+  (kept, save) = (kept_plates(tab), tab.stored(:local, save_key))
+  if upset == :late_save { tab.reload() } else { melt_down(tab, 0) }
+  tab.press_in(kept[0], "enter")
+  if upset == :slow_file {
+    tab.add_file("gift.json", "application/json", small_file())
+    tab.type(css("input[type=file]"), "gift.json")
+  }
+
+  tab.press_in(question, "enter")
+  expect tab.is_visible("Cancel")
+  match upset {
+    :undo_by_click => tab.click("Undo")
+    :undo_by_key => tab.press_in("Undo", "enter")
+    :slow_file => {}
+    :late_save => tab.store(:local, save_key, save.map(it => it.replace(`"lifts":4`, `"lifts":5`)))
+    :other_tab => {
+      _ = open_tab("/")
+      wait(100ms)
+      tab.click("Use it here")
+    }
+  }
+
+  // Each of those ends the look, and only "Melt down" was asking about that.
+  wait(1s)
+  expect not tab.is_visible("Put back") and kept_plates(tab).has(kept[0])
+  expect tab.is_visible("Cancel") == (question == "Start afresh" and upset != :other_tab)
+  if tab.is_visible("Cancel") { tab.click("Cancel") }
+  if tab.is_visible("Undo") { wait(31s) }
+  expect tab.screen().ends_with("In all\n15,000 g")
 }
 
 test "a specimen that's still melting is drawn in its niche straight after Undo" {
