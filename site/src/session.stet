@@ -254,7 +254,7 @@ pub action melt_down(slot: Slot) {
   skip if running
 
   if @world.shelf.slots[slot]?.is_kept == true {
-    // The dialog shuts out every change but Undo, which ends the look and the question with it. The
+    // Whatever changes the shelf under the question ends the look, and the question with it. The
     // attendant waits for the look to end. So the same specimen is there after a yes.
     is_sure = await dialog.confirm(
       "Melt down {name_at(slot)}?",
@@ -266,6 +266,13 @@ pub action melt_down(slot: Slot) {
   }
 
   @world.melt_down(slot)
+}
+
+// Stet would decline a question whose card had gone, and leave a notice over the bar to say so.
+task withdraw_question {
+  run while @world.inspected is none
+
+  melt_down.stop()
 }
 
 // ## Undoing a melt

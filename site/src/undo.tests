@@ -5,9 +5,7 @@ import ./app {
   open_page, phones, skip, start_afresh,
 }
 import ./save_file { with_most_steps }
-import ./session {
-  add, download_from, kept_plates, lift_after, look_at, plates, reload, small_file,
-}
+import ./session { add, download_from, kept_plates, lift_after, look_at, plates, reload }
 import ./specimen_file
 import ./vault { keep, numbers, save_key }
 import ./world { mold_of_weight }
@@ -236,8 +234,9 @@ test "an Undo while Melt down is asking leaves no notice, and it can then ask ag
   expect tab.is_visible("Melt down {as_named(labels[1])}?")
 }
 
-// All that can change the shelf while a question shuts out the controls.
-type Upset = undo_by_click | undo_by_key | slow_file | late_save | other_tab
+// These can change the shelf while a question shuts out the controls. So can a file that's slow to
+// read, but a test's never is.
+type Upset = undo_by_click | undo_by_key | late_save | other_tab
 
 test "whatever changes under a question, it's still asked or it's gone without a trace" {
   set_time_limit(10m)
@@ -247,17 +246,11 @@ test "whatever changes under a question, it's still asked or it's gone without a
   (kept, save) = (kept_plates(tab), tab.stored(:local, save_key))
   if upset == :late_save { tab.reload() } else { melt_down(tab, 0) }
   tab.press_in(kept[0], "enter")
-  if upset == :slow_file {
-    tab.add_file("gift.json", "application/json", small_file())
-    tab.type(css("input[type=file]"), "gift.json")
-  }
-
   tab.press_in(question, "enter")
   expect tab.is_visible("Cancel")
   match upset {
     :undo_by_click => tab.click("Undo")
     :undo_by_key => tab.press_in("Undo", "enter")
-    :slow_file => {}
     :late_save => tab.store(:local, save_key, save.map(it => it.replace(`"lifts":4`, `"lifts":5`)))
     :other_tab => {
       _ = open_tab("/")
