@@ -56,6 +56,7 @@ view Niche(slot: Slot) {
           <span>
             if specimen.is_kept { <Icon name={icons.star}/> } "No. {specimen.number} ·"
           </span>
+          " "
           <span>{weight(specimen)}</span>
         </span>
       </button>

@@ -53,6 +53,7 @@ fn with_long_labels(has_touch: Bool, highest: Size) -> BrowserTab {
   tab.store(:local, save_key, save_file.write(collection), is_heard: false)
   tab.reload()
   expect kept_plates(tab).size == 9 and kept_plates(tab)[2] == "No. {highest} · 10,000 g"
+  expect tab.screen().contains("[{kept_plates(tab)[2]}]")
   tab
 }
 
