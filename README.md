@@ -11,7 +11,7 @@ You look down into a pot of molten bismuth. Crystals grow in it from their corne
 - **Drop a seed** by touching the melt, or with S. One that lands under an overhang drifts to the nearest open melt. Seeds that are close together lock into one cluster.
 - **Set the cooling.** Slow cooling fills the faces and raises stepped pyramids. Fast cooling leaves nested rims and square spirals, whose corners bud into new staircases. Crowd a fast pot, or let it run low, and the corners race ahead of their edges.
 - **Lift a cluster** by touching it, or lift the heaviest with L. Its newest steps turn green, violet and rose, older ones gold and blue, and cold ones purple or amber. Point at it first to see what you'd get.
-- **Look at a specimen** by touching it on the shelf. The pointer turns and tips it. You can melt it down, or keep it: a full shelf makes room by melting the oldest specimen that isn't kept.
+- **Look at a specimen** by touching it on the shelf. The pointer turns and tips it, but a finger can't turn it by dragging, since a touch puts it back. You can melt it down, or keep it: a full shelf makes room by melting the oldest specimen that isn't kept.
 - **Undo a melt** with the button on its message, or with U, within 30 seconds, if the melt still has enough metal.
 - **Give a specimen away** with "Download" on its card, and cast one from anyone's file with "Add a specimen".
 - **Just watch.** An attendant works the pot until you do. "Tend it for me" brings it back. When less than a fifth of the metal is molten, it melts the heaviest specimen that isn't kept.
@@ -45,6 +45,8 @@ The order of serving has limits. Fast cooling means 50 and up, and below that a 
 
 **The three shares total exactly 100, or are all 0.** They show where metal has frozen lately, with older steps counting for less, and all read 0% within 30 seconds of the last step. The total is proved, as is that the rounding leaves each less than a point from its share of the tallies. That the tallies follow the metal, when they go to 0, and that the page shows them are only tested.
 
+**One tap, double click or pinch never melts more than one specimen,** and any that it melts is named in a message with Undo. The exception is the yes to "Start afresh", which melts everything. That one lift or Undo melts at most one is proved, but that a gesture makes only one of them rests on the next four rules, which are only tested, with emulated fingers.
+
 **A press acts only on what was under it when it landed,** however long it's held. So a message that comes up under a finger isn't pressed as the finger leaves. This is only tested.
 
 **A double click on the picture counts once.** A touch on the picture, by pointer or Enter, is ignored if it's within both half a second and 10 cells of the last touch that did something: one that dropped a seed, lifted a cluster, put a specimen back or was refused with a message. A touch that's ignored changes nothing, not even "Tend it for me". This is only tested.
@@ -67,7 +69,7 @@ The order of serving has limits. Fast cooling means 50 and up, and below that a 
 
 **The shelf comes back as it was.** Each specimen is saved with its niche, its number, its Keep mark, and its steps, angles and colors, along with the cooling, "Tend it for me" and the count of lifts. The pot comes back empty, and the melt is 15 kg less the shelf. It's proved that just those things are taken from the world to be saved, and that a world restored from them has them all, with that melt. That they get into the browser and back is only tested: a change to the shelf is saved at once, and any other within a second. So is that the same steps, angles and times are drawn in the same colors. The densest shelf that we could grow has 76,000 steps, and takes 1.9 of the 5 MB that a browser allows.
 
-**A save is whole, or it isn't used.** If the browser won't save, the page says so once a visit, carries on, and keeps trying, and the last good save stays. If what's saved is unreadable or breaks a rule, the page says so and opens as on a first visit, which replaces that save. Both messages stay until they're dismissed. It's proved that a collection is restored just when its numbers all differ, none is beyond the count of lifts or below 1, and it weighs no more than 15 kg. Its specimens are checked as a file's are. The rest is only tested, including that every shelf you can make passes those checks.
+**A save is whole, or it isn't used.** If the browser won't save, the page says so once a visit, carries on, and keeps trying, and the last good save stays. A file that's too big for the browser to save is still added, and stops all saving for as long as its specimen is on the shelf. If what's saved is unreadable or breaks a rule, the page says so and opens as on a first visit, which replaces that save. Both messages stay until they're dismissed. It's proved that a collection is restored just when its numbers all differ, none is beyond the count of lifts or below 1, and it weighs no more than 15 kg. Its specimens are checked as a file's are. The rest is only tested, including that every shelf you can make passes those checks.
 
 **The tab opened last has the pot.** A reload counts as opening it. Any other stops, even in a browser that won't save, and any question that it was asking goes. "Use it here" brings back the latest save. It's proved that a tab that knows it has stopped saves nothing. That it finds out before it saves, that it changes nothing, and that no reload or second tab loses a kept specimen while the browser keeps its saves, are only tested. A browser that's killed can itself lose its last minute of saves.
 
