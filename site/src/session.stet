@@ -34,7 +34,9 @@ pub fn advance(canvas: HTMLCanvasElement, seconds: F64) {
 
 // The bar can leave an upright phone a picture that's wider than it's tall. Niches beside the pot
 // would then be too narrow for their labels.
-fn is_narrow() -> Bool { Window.matches_media("(orientation: portrait) and (max-width: 450px)") }
+fn is_narrow() -> Bool {
+  Window.matches_media("(orientation: portrait) and (max-width: 450px)")
+}
 
 // How many of the canvas's own pixels a specimen's card takes, which depends on how its words wrap.
 fn card_height(canvas: HTMLCanvasElement) -> F32? {

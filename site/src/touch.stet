@@ -4,8 +4,8 @@ import shading { Vec2, vec2 }
 const slip_ms = 500.0
 const slip_distance = 10
 
-// `place` is in cells for the pot's rule, and in pixels for the buttons'. `time_stamp` is the event's
-// own, in milliseconds, since a page that's busy with one touch hears the next one late.
+// `place` is in cells for the pot's rule, and in pixels for the buttons'. `time_stamp` is the
+// event's own, in milliseconds, since a page that's busy with one touch hears the next one late.
 pub data Touch { place: Vec2, time_stamp: F64 }
 
 pub fn Touch.repeats(self, earlier: Touch) -> Bool {
