@@ -148,6 +148,36 @@ test "a message that came up under a finger still goes after its 30 seconds" {
   }
 }
 
+type Swap = arrival | newcomer | other_card
+
+test "a press that's held doesn't act on a specimen that has since taken its button" {
+  set_time_limit(40m)
+  swap = each(Swap.all)
+  tab = with_lifts(if swap == :arrival { 0 } else { 9 }, :mouse, 800, 500, growth: 0s)
+  match swap {
+    :arrival => {
+      // It lands on a specimen that's still being carried, in front of its niche.
+      lift_after(tab, 10s)
+      wait(5.8s)
+      press(tab, :mouse, middle_of(tab, css(".niche")))
+    }
+    :newcomer => {
+      press(tab, :mouse, middle_of(tab, plates(tab)[0]))
+      set_shown(tab, :message, true)
+    }
+    :other_card => {
+      look_at(tab, 0)
+      press(tab, :mouse, middle_of(tab, "Melt down"))
+      look_at(tab, 1)
+    }
+  }
+
+  wait(7s)
+  before = tab.screen()
+  release(tab, :mouse)
+  expect tab.screen() == before
+}
+
 // ## Double clicks
 
 fn double_click(tab: BrowserTab, tool: Tool, at: (F64, F64)) {
