@@ -9,7 +9,7 @@ import ./session
 pub view Labels() {
   for slot in 0..slot_count { <Niche slot={slot}/> }
   <Over area={session.world.layout.hearth}>
-    if session.world.inspected is some(slot) { <Card slot={slot}/> } else { <Welcome/> }
+    if session.world.inspected is some(slot) { <Card key={slot} slot={slot}/> } else { <Welcome/> }
   </Over>
   if session.aim is some(place) {
     <Over area={Area { top_left: session.world.layout.from_pot(place), size: Vec2.zero() }}>
@@ -50,6 +50,7 @@ view Niche(slot: Slot) {
       <button
         class="plain niche"
         aria-pressed={session.world.inspected == slot}
+        on.pointerdown={session.press_niche(slot, event)}
         on.click={session.toggle_inspection(slot, event)}
       >
         <span class="plate">

@@ -232,13 +232,18 @@ pub action start_afresh() {
 
 // ## The shelf
 
-pub fn toggle_inspection(slot: Slot, event: PointerEvent) {
-  // A specimen may be carried past in front of the niche. A click by the keyboard has no count.
-  if event.click_count > 0 {
-    pixel = pixel_of(event, @world.layout.niche(slot))
-    if @world.is_carrying_at(pixel, @hover.tilt) { return }
-  }
+// The number of the specimen that the latest press on a niche landed on.
+var pressed_number: Int? = none
 
+pub fn press_niche(slot: Slot, event: PointerEvent) {
+  // A specimen may be carried past in front of the niche.
+  is_hidden = @world.is_carrying_at(pixel_of(event, @world.layout.niche(slot)), @hover.tilt)
+  @pressed_number = if is_hidden { none } else { @world.shelf.slots[slot]?.number }
+}
+
+pub fn toggle_inspection(slot: Slot, event: PointerEvent) {
+  // A click by the keyboard has no count.
+  if event.click_count > 0 and @pressed_number != @world.shelf.slots[slot]?.number { return }
   if @world.inspected == slot { put_back() } else { @world.inspect(slot) }
 }
 
