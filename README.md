@@ -61,7 +61,7 @@ The order of serving has limits. Fast cooling means 50 and up, and below that a 
 
 **You're told when you melt a specimen,** with its label's number and weight: "No. 3 (1,496 g) was melted down", or "No. 1 (111 g) was melted to make room". Only your next melt pushes that message out, and the attendant stays silent. It's proved that a lift melts at most one specimen, and that the message is given that one to name. That the message appears, has the label's weight and stays on screen is only tested.
 
-**Undo is offered for your latest melt, for as long as its message shows.** That's 30 seconds, not counting while the pointer or the keyboard's focus is on it. The offer ends sooner if you dismiss it, start afresh or reload, or another tab takes the pot. It's proved that each melt of yours, by choice or by a lift, is remembered in place of the last, that the attendant can't change which one is remembered, and that none is after a reload. When the offer ends, the message and the U key are only tested. Like the other keys, U does nothing while the page is asking a question, though the button still works. If that question was "Melt down", it just goes, and its specimen stays kept. All messages lie over the pot, with this one on top, and it's tested at eight phones' sizes that it leaves the shelf and the bar uncovered.
+**Undo is offered for your latest melt, for as long as its message shows.** That's 30 seconds. It stays while the pointer or the keyboard's focus is on it, and the 30 seconds start again when that leaves. The offer ends sooner if you dismiss it, start afresh or reload, or another tab takes the pot. It's proved that each melt of yours, by choice or by a lift, is remembered in place of the last, that the attendant can't change which one is remembered, and that none is after a reload. When the offer ends, the message and the U key are only tested. Like the other keys, U does nothing while the page is asking a question, though the button still works. If that question was "Melt down", it just goes, and its specimen stays kept. All messages lie over the pot, with this one on top, and it's tested at eight phones' sizes that it leaves the shelf and the bar uncovered.
 
 **Undo brings a specimen back as it was, and only once.** It's proved that it has the steps, angles, times, number and Keep mark that it had before you melted it, and that no number is ever on the shelf twice, or both on the shelf and on offer. It's proved that it returns to its own niche if that's empty, or else to the first empty one. On a full shelf it returns to its own, where the newcomer is melted to make room and can be brought back in turn. It's also proved that Undo melts nothing else, puts back any that you're looking at, switches the attendant off, leaves the count of lifts alone, and changes nothing if there's no melt to undo. That it's drawn in its niche at once, in the same colors, and is saved, is only tested. On the densest shelf, an Undo and its save take under a tenth of a second.
 
