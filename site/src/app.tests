@@ -1,64 +1,12 @@
 import random
-import test_tabs { BoundingBox, BrowserTab, TestColor, css, open_blank_tab, open_tab, wait }
+import test_tabs { BrowserTab, TestColor, css, open_blank_tab, open_tab, wait }
+import ./page_helpers {
+  aim, as_named, click_anew, color, colors_near, count_changes, empty_the_pot, expect_to_fit,
+  expect_whole_card, grams, in_niche, in_pot, is_glowing, is_silver, is_vivid, look_at,
+  open_empty_pot, open_page, phones, plates, skip, touch,
+}
 
 with test_tabs
-
-pub fn open_page(
-  is_drawn: Bool = true,
-  browser: Str = "tab",
-  has_touch: Bool = false,
-) -> BrowserTab {
-  tab = open_blank_tab(browser: browser)
-  if has_touch { tab.add_touch_screen() }
-  tab.add_gpu()
-  tab.set_gpu_drawing(is_drawn)
-  tab.resize(800, 500)
-  tab.set_frame_rate(5)
-  tab.visit("/")
-  wait(450ms)
-  tab
-}
-
-pub fn start_afresh(tab: BrowserTab) {
-  tab.click("Start afresh")
-  tab.click("Melt everything")
-}
-
-pub fn open_empty_pot(is_drawn: Bool = true, browser: Str = "tab") -> BrowserTab {
-  tab = open_page(is_drawn: is_drawn, browser: browser)
-  start_afresh(tab)
-  wait(200ms)
-  tab
-}
-
-// A place on the canvas, given in cells from the middle of the pot.
-pub fn in_pot(tab: BrowserTab, x: F64, y: F64) -> (F64, F64) {
-  canvas = tab.bounding_box(css("canvas"))
-  scale = min(canvas.width * 0.56, canvas.height) * 0.48 / 186.0
-  (canvas.width * 0.28 + x * scale, canvas.height / 2.0 + y * scale)
-}
-
-fn color(tab: BrowserTab, at: (F64, F64)) -> TestColor { tab.color_at(css("canvas"), at.0, at.1) }
-
-pub fn touch(tab: BrowserTab, at: (F64, F64)) {
-  tab.point_at(css("canvas"), at.0, at.1)
-  tab.pointer_down()
-  tab.pointer_up()
-}
-
-// A click that came any sooner could be the second half of a double click.
-pub fn click_anew(tab: BrowserTab, target: Str) {
-  wait(510ms)
-  tab.click(target)
-}
-
-// Drawing in software is slow, so only the last frame is drawn.
-pub fn skip(tab: BrowserTab, time: Duration) {
-  tab.set_gpu_drawing(false)
-  wait(time)
-  tab.set_gpu_drawing(true)
-  wait(210ms)
-}
 
 test "a browser with no GPU is told why there's no picture" {
   expect open_tab("/").is_visible("This page needs WebGPU.")
@@ -66,33 +14,30 @@ test "a browser with no GPU is told why there's no picture" {
 
 test "starting afresh melts nothing unless it's confirmed" {
   tab = open_tab("/")
-  (plates, balance) = (tab.texts(css(".plate")), grams(tab))
-  expect plates.size == 4
+  (labels, balance) = (plates(tab), grams(tab))
+  expect labels.size == 4
   tab.click("Start afresh")
   tab.click("Cancel")
-  expect tab.texts(css(".plate")) == plates and grams(tab) == balance
+  expect plates(tab) == labels and grams(tab) == balance
 
   tab.click("Start afresh")
   tab.click("Melt everything")
-  expect tab.count(css(".plate")) == 0 and grams(tab) == [15_000, 0, 15_000]
+  expect plates(tab).size == 0 and grams(tab) == [15_000, 0, 15_000]
 }
 
 test "a specimen that's kept from its card outlasts a shelf full of new ones" {
   set_time_limit(5m)
   tab = open_tab("/")
-  plates = tab.texts(css(".plate"))
-  tab.click(plates[1])
+  labels = plates(tab)
+  tab.click(labels[1])
   tab.click("Keep")
   for _ in 0..14 {
     tab.click("Drop a seed")
     tab.click("Lift")
   }
 
-  expect tab.texts(css(".plate")).filter(plate => plates.has(plate)) == [plates[1]]
+  expect plates(tab).filter(plate => labels.has(plate)) == [labels[1]]
 }
-
-// How a message names the specimen that has this label: "No. 1 (111 g)" for "No. 1 · 111 g".
-pub fn as_named(plate: Str) -> Text { plate.replace(" · ", " (") + ")" }
 
 test "melting down a kept specimen asks first, and names it" {
   set_time_limit(40m)
@@ -100,22 +45,22 @@ test "melting down a kept specimen asks first, and names it" {
   tab.click("Drop a seed")
   wait(10s)
   tab.click("Lift")
-  (plates, balance) = (tab.texts(css(".plate")), grams(tab))
-  tab.click(plates[0])
+  (labels, balance) = (plates(tab), grams(tab))
+  tab.click(labels[0])
   tab.click("Keep")
   tab.click("Tend it for me")
   tab.click("Melt down")
-  expect tab.is_visible("Melt down {as_named(plates[0])}?")
+  expect tab.is_visible("Melt down {as_named(labels[0])}?")
 
   // The keys can't change the shelf behind the question.
   for key in ["s", "l"] { tab.press(key) }
   tab.click("Cancel")
-  expect tab.texts(css(".plate")) == plates and grams(tab) == balance
+  expect plates(tab) == labels and grams(tab) == balance
   expect tab.attribute("Keep", "aria-pressed") == "true" and tab.is_checked("Tend it for me")
 
   tab.click("Melt down")
   tab.click("Melt it")
-  expect tab.count(css(".plate")) == 0 and grams(tab) == [15_000, 0, 15_000]
+  expect plates(tab).size == 0 and grams(tab) == [15_000, 0, 15_000]
 }
 
 // Tries "Melt down" on a specimen, and returns whether it should have gone.
@@ -136,7 +81,7 @@ test "whatever I do, a specimen only goes if I chose it or a message names it" {
   tab = open_tab("/")
   var rng = random.new(1), latest: Text? = none, displaced = 0
   for _ in 0..300 {
-    before = tab.texts(css(".plate"))
+    before = plates(tab)
     plate = before[rng.below(before.size)]
     var chosen = List<Text>()
     match rng.below(20) {
@@ -151,7 +96,7 @@ test "whatever I do, a specimen only goes if I chose it or a message names it" {
     }
 
     tab.press("escape")
-    after = tab.texts(css(".plate"))
+    after = plates(tab)
     expect not chosen.any(it => after.has(it)) and grams(tab)[2] == 15_000
     for lost in before.filter(it => not after.has(it)) {
       latest =
@@ -173,7 +118,7 @@ test "holding L down lifts only one cluster" {
   tab.key_down("l")
   tab.key_repeat("l")
   tab.key_up("l")
-  expect tab.count(css(".plate")) == 5
+  expect plates(tab).size == 5
 }
 
 // What the page shows after a key is held over a pot of three seeds.
@@ -207,27 +152,15 @@ test "a right click on the picture leaves the pot alone" {
   expect not tab.is_checked("Tend it for me")
 }
 
-// Moves the keyboard's aim by so many presses of the arrow keys.
-fn aim(tab: BrowserTab, across: Int, down: Int) {
-  tab.focus(css("canvas"))
-  for _ in 0..across.abs() {
-    tab.press(if across < 0 { "left" } else { "right" })
-  }
-
-  for _ in 0..down.abs() {
-    tab.press(if down < 0 { "up" } else { "down" })
-  }
-}
-
 test "the keyboard can lift a crystal that isn't in the heaviest cluster" {
   tab = open_tab("/")
   aim(tab, 17, 3)
   tab.press("enter")
   tab.press("l")
-  plates = tab.texts(css(".plate"))
-  tab.press_in(plates[4], "enter")
+  labels = plates(tab)
+  tab.press_in(labels[4], "enter")
   expect tab.is_visible("A single crystal")
-  tab.press_in(plates[5], "enter")
+  tab.press_in(labels[5], "enter")
   expect tab.is_visible("2 locked crystals")
 }
 
@@ -245,37 +178,26 @@ test "the keyboard and the mouse reach the same places, all over the pot" {
     tab.key_down("enter")
     tab.key_repeat("enter")
     tab.key_up("enter")
-    expect tab.count(css(".plate")) == 2 * lifted
+    expect plates(tab).size == 2 * lifted
 
     // A click that comes too soon after Enter doesn't even take the keyboard's ring away.
     touch(tab, place)
-    expect tab.count(css(".plate")) == 2 * lifted and tab.count(css(".sight")) == 1
+    expect plates(tab).size == 2 * lifted and tab.count(css(".sight")) == 1
     wait(600ms)
     touch(tab, place)
-    expect tab.count(css(".plate")) == 2 * lifted + 1
+    expect plates(tab).size == 2 * lifted + 1
     wait(6s)
     touch(tab, place)
     aim(tab, across, down)
     wait(600ms)
     expect tab.count(css("canvas.liftable")) == 1
     tab.press("enter")
-    expect tab.count(css(".plate")) == 2 * lifted + 2
+    expect plates(tab).size == 2 * lifted + 2
 
     tab.press("tab")
     expect tab.count(css(".sight")) == 0
     wait(6s)
   }
-}
-
-// Lifts everything, and returns how many clusters that was.
-fn empty_the_pot(tab: BrowserTab) -> Int {
-  var lifts = 0
-  while not tab.is_disabled("Lift") {
-    click_anew(tab, "Lift")
-    lifts += 1
-  }
-
-  lifts
 }
 
 test "a double click on the melt spares a full shelf, and a lift says what it melted" {
@@ -289,18 +211,18 @@ test "a double click on the melt spares a full shelf, and a lift says what it me
   }
 
   wait(8s)
-  (plates, middle) = (tab.texts(css(".plate")), in_pot(tab, 0.0, 0.0))
+  (labels, middle) = (plates(tab), in_pot(tab, 0.0, 0.0))
   touch(tab, middle)
   wait(200ms)
   touch(tab, middle)
-  expect tab.texts(css(".plate")) == plates and not tab.is_disabled("Lift")
+  expect plates(tab) == labels and not tab.is_disabled("Lift")
 
   wait(1s)
   touch(tab, middle)
-  after = tab.texts(css(".plate"))
-  expect after[0].starts_with("No. 10 · ") and after[1..] == plates[1..]
+  after = plates(tab)
+  expect after[0].starts_with("No. 10 · ") and after[1..] == labels[1..]
   expect tab.is_disabled("Lift")
-  expect tab.is_visible("{as_named(plates[0])} was melted to make room.")
+  expect tab.is_visible("{as_named(labels[0])} was melted to make room.")
 }
 
 test "a double click on a crystal leaves no stray seed, but two touches far apart both count" {
@@ -312,7 +234,7 @@ test "a double click on a crystal leaves no stray seed, but two touches far apar
   touch(tab, middle)
   wait(200ms)
   touch(tab, middle)
-  expect tab.count(css(".plate")) == 1 and tab.is_disabled("Lift")
+  expect plates(tab).size == 1 and tab.is_disabled("Lift")
 
   wait(8s)
   touch(tab, middle)
@@ -336,7 +258,7 @@ test "a touch on a specimen that's held up does nothing, but the pot around it s
   expect tab.is_disabled("Lift") and tab.is_checked("Tend it for me")
 
   touch(tab, in_pot(tab, -130.0, 0.0))
-  expect not tab.is_disabled("Lift") and tab.count(css(".plate")) == 1
+  expect not tab.is_disabled("Lift") and plates(tab).size == 1
 }
 
 test "a touch on a specimen that's being carried doesn't press the niche behind it" {
@@ -374,7 +296,7 @@ test "a touch outside the pot does nothing, so it doesn't hold up the next one" 
 fn melt_all_afloat(tab: BrowserTab) {
   while not tab.is_disabled("Lift") {
     tab.click("Lift")
-    tab.press_in(tab.texts(css(".plate"))[4], "enter")
+    look_at(tab, 4)
     tab.click("Melt down")
   }
 }
@@ -399,7 +321,7 @@ test "a touch counts unless it's within half a second and 10 cells of the last o
     tab.press("escape")
     tab.click("Tend it for me")
     if not tab.is_checked("Tend it for me") { tab.click("Tend it for me") }
-    if tap.is_looking { tab.press_in(tab.texts(css(".plate"))[0], "enter") }
+    if tap.is_looking { look_at(tab, 0) }
     wait(100ms * tap.pause)
     tenths_since += tap.pause
     aim(tab, tap.across, tap.down)
@@ -426,14 +348,6 @@ test "the melt mirrors the lamp, and flames ring the crucible" {
   expect color(tab, in_pot(tab, -185.0, 185.0)).r < 50
 }
 
-// The colors at 25 points around a place, `gap` pixels apart.
-pub fn colors_near(tab: BrowserTab, at: (F64, F64), gap: F64) -> List<TestColor> {
-  List.filled_by(25, k => color(tab, (at.0 + F64(k % 5 - 2) * gap, at.1 + F64(k / 5 - 2) * gap)))
-}
-
-fn is_silver(color: TestColor) -> Bool { color.g > 95 and (color.r - color.b).abs() < 45 }
-fn is_glowing(color: TestColor) -> Bool { color.r > 200 and color.r > color.b + 60 }
-
 test "a touch drops a glowing seed, which grows into a silver crystal" {
   set_time_limit(40m)
   tab = open_empty_pot()
@@ -450,16 +364,6 @@ test "a touch drops a glowing seed, which grows into a silver crystal" {
   tab.point_at(css("canvas"), place.0 + 1.0, place.1)
   skip(tab, 1s)
   expect colors_near(tab, place, 9.0).any(is_purple)
-}
-
-// The middle of a niche in the cabinet.
-pub fn in_niche(tab: BrowserTab, slot: Int) -> (F64, F64) {
-  canvas = tab.bounding_box(css("canvas"))
-  (canvas.width * (0.642 + 0.138 * F64(slot % 3)), canvas.height * (0.165 + 0.317 * F64(slot / 3)))
-}
-
-pub fn is_vivid(color: TestColor) -> Bool {
-  max(color.r, max(color.g, color.b)) - min(color.r, min(color.g, color.b)) > 50
 }
 
 fn is_purple(color: TestColor) -> Bool { min(color.r, color.b) > color.g + 20 }
@@ -482,11 +386,6 @@ test "touching a crystal lifts it to the shelf, where a hot one is purple and a 
   expect not colors_near(tab, in_niche(tab, 1), 13.0).any(is_purple)
   expect colors_near(tab, in_niche(tab, 1), 7.0).count(is_golden) >= 12
   expect not colors_near(tab, in_niche(tab, 2), 7.0).any(is_vivid)
-}
-
-// The melt's, the crystals' and the total.
-pub fn grams(tab: BrowserTab) -> List<Int> {
-  tab.texts(css(".balance dd")).filter_map(text => text.replace(",", "").replace(" g", "").to_int())
 }
 
 fn share(tab: BrowserTab, row: Int) -> Int {
@@ -526,7 +425,7 @@ test "through ten attended minutes the shares come to 100 or 0, and the attendan
   }
 
   // Its lifts have had to make room.
-  expect not tab.texts(css(".plate")).any(plate => plate.starts_with("No. 1 "))
+  expect not plates(tab).any(plate => plate.starts_with("No. 1 "))
 
   tab.click("Tend it for me")
   _ = empty_the_pot(tab)
@@ -585,14 +484,10 @@ fn close_look(tab: BrowserTab) -> List<TestColor> {
   colors_near(tab, in_pot(tab, 0.0, -30.0), 30.0)
 }
 
-fn count_changes(before: [TestColor], after: [TestColor]) -> Int {
-  List.filled_by(before.size, k => (after[k].g - before[k].g).abs()).count(change => change > 20)
-}
-
 test "the arrow keys turn and tip a specimen just as the mouse does" {
   set_time_limit(40m)
   tab = open_page(is_drawn: false)
-  tab.press_in(tab.texts(css(".plate"))[0], "enter")
+  look_at(tab, 0)
   level = close_look(tab)
 
   tab.press("shift+tab")
@@ -638,7 +533,7 @@ test "the buttons and keys work the pot, and take it over from the attendant" {
   tab.press("l")
   tab.press("s")
   tab.click("Lift")
-  expect tab.texts(css(".plate")) == ["No. 1 · 1 g", "No. 2 · 1 g"]
+  expect plates(tab) == ["No. 1 · 1 g", "No. 2 · 1 g"]
 
   tab.click("No. 2 · 1 g")
   expect tab.is_visible("Put back")
@@ -658,7 +553,7 @@ test "the first screen has crystals in the pot and on the shelf, and they outlas
   tab = open_page()
   expect tab.texts(css("h1, .hint"))
     == ["Bismuth Staircases", "Touch the melt to drop a seed.", "Touch a crystal to lift it out."]
-  expect tab.is_checked("Tend it for me") and tab.count(css(".plate")) == 4
+  expect tab.is_checked("Tend it for me") and plates(tab).size == 4
   expect colors_near(tab, in_pot(tab, 68.0, 8.0), 6.0).count(is_silver) >= 8
 
   // Only a niche that has a specimen has its lamp on.
@@ -683,26 +578,6 @@ test "on a phone, the shelf is under the pot and everything fits" {
   expect colors_near(tab, middle, 4.0).count(is_vivid) >= 12
 }
 
-pub fn is_inside(box: BoundingBox, outer: BoundingBox) -> Bool {
-  outer.x - 0.5 <= box.x
-    and outer.y - 0.5 <= box.y
-    and box.x + box.width <= outer.x + outer.width + 0.5
-    and box.y + box.height <= outer.y + outer.height + 0.5
-}
-
-// The card and each thing on it are within the picture, and no niche is behind it.
-fn expect_whole_card(tab: BrowserTab) {
-  card = tab.bounding_box(css("section"))
-  expect is_inside(card, tab.bounding_box(css("canvas")))
-  expect not tab.bounding_boxes(css(".niche")).any(niche => niche.overlaps(card))
-  parts = tab.bounding_boxes(css("section :is(h2, p, button)"))
-  expect parts.size == 6 and parts.all(part => is_inside(part, card))
-}
-
-pub const phones: List<(Int, Int)> = [
-  (320, 568), (360, 640), (375, 667), (360, 740), (414, 736), (390, 800), (390, 844), (430, 932),
-]
-
 test "any phone, held either way, shows every control and reading and the whole card" {
   set_time_limit(40m)
   tab = open_blank_tab()
@@ -714,28 +589,8 @@ test "any phone, held either way, shows every control and reading and the whole 
 
   // These have the longest words.
   tab.type("Cooling", "100")
-  tab.press_in(tab.texts(css(".plate"))[2], "enter")
+  look_at(tab, 2)
   expect_to_fit(tab, phones)
-}
-
-pub fn expect_to_fit(tab: BrowserTab, sizes: List<(Int, Int)>) {
-  for (width, height) in sizes + sizes.map(((across, down)) => (down, across)) {
-    tab.resize(width, height)
-    wait(450ms)
-    display = BoundingBox { x: 0.0, y: 0.0, width: F64(width), height: F64(height) }
-    picture = tab.bounding_box(css("canvas"))
-    if width > height { expect picture.height >= 0.6 * display.height }
-
-    parts = tab.bounding_boxes(css("footer :is(label, #cooling, small, button, li, dt, dd)"))
-    expect parts.size == 17
-    for at, part in parts {
-      expect is_inside(part, display) and not part.overlaps(picture)
-      expect not parts[..at].any(other => other.overlaps(part))
-    }
-
-    expect not tab.overflows_horizontally(css("footer, footer :is(small, button, li, span, dd)"))
-    expect_whole_card(tab)
-  }
 }
 
 fn is_lit(color: TestColor) -> Bool { max(color.r, max(color.g, color.b)) > 110 }
@@ -749,7 +604,7 @@ test "on a phone, each of the first four specimens stands clear of a card that's
   tab.resize(width, height, pixel_ratio: if width == 568 { 2.0 } else { 1.0 })
   tab.click("Tend it for me")
   expect tab.bounding_box(css("canvas")).height >= least
-  for plate in tab.texts(css(".plate")) {
+  for plate in plates(tab) {
     tab.press_in(plate, "enter")
     skip(tab, 1s)
     tab.set_gpu_drawing(false)

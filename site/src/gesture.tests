@@ -1,42 +1,12 @@
 // One tap, double click or pinch does one thing.
 import random
 import test_tabs { BoundingBox, BrowserTab, css, wait }
-import ./app { grams, in_pot, open_page, start_afresh }
-import ./session { kept_plates, lift_after, look_at, plates }
-import ./undo { made_room, melted_down, messages }
-import ./vault { keep, numbers }
+import ./page_helpers {
+  Tool, click, grams, in_pot, keep, kept_plates, lift_after, look_at, made_room, melted_down,
+  messages, middle_of, numbers, open_page, plates, press, release, start_afresh,
+}
 
 with test_tabs
-
-type Tool = mouse | finger
-
-// Places are in pixels from the window's top left corner.
-fn press(tab: BrowserTab, tool: Tool, at: (F64, F64)) {
-  // A step has to start from an element that no dialog shuts out.
-  front = if tab.count(css("dialog")) > 0 { css("dialog") } else { css("body") }
-  box = tab.bounding_box(front)
-  match tool {
-    :finger => tab.finger_down(front, at.0 - box.x, at.1 - box.y)
-    :mouse => {
-      tab.point_at(front, at.0 - box.x, at.1 - box.y)
-      tab.pointer_down()
-    }
-  }
-}
-
-fn release(tab: BrowserTab, tool: Tool) {
-  if tool == :finger { tab.finger_up() } else { tab.pointer_up() }
-}
-
-fn click(tab: BrowserTab, tool: Tool, at: (F64, F64)) {
-  press(tab, tool, at)
-  release(tab, tool)
-}
-
-fn middle_of(tab: BrowserTab, target: Str) -> (F64, F64) {
-  box = tab.bounding_box(target)
-  (box.x + box.width / 2.0, box.y + box.height / 2.0)
-}
 
 // Specimens that have no time to grow make a test quicker.
 fn with_lifts(

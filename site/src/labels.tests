@@ -1,11 +1,10 @@
 import random
 import test_tabs { BoundingBox, BrowserTab, css, wait }
-import ./app { is_inside, open_page, phones }
+import ./page_helpers { is_inside, keep, kept_plates, open_page, phones }
 import ./rules/collection { Collection, Holding }
 import ./save_file
-import ./session { kept_plates }
-import ./vault { keep, save_key }
-import ./world { mold_of_weight }
+import ./vault { save_key }
+import ./world_helpers { mold_of_weight }
 
 with test_tabs
 

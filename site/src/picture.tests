@@ -1,5 +1,5 @@
 import shading { vec2 }
-import ./world { Move, make }
+import ./world_helpers { Move, make }
 
 // Gets a frame's facets ready, and checks them against the world's own slabs.
 fn expect_up_to_date(edit painter: Painter, world: World) {

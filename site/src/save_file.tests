@@ -1,6 +1,8 @@
-import shading { direction }
 import ./rules/ledger { total_metal }
-import ./world { Move, World, looks_at, make, metal_in_view, mold_at, mold_of_weight }
+import ./world { World }
+import ./world_helpers {
+  Move, looks_at, make, metal_in_view, mold_at, mold_of_weight, with_most_steps,
+}
 
 fn reopened(text: Str) -> World? { World.restore(99, try read(text)) }
 
@@ -48,22 +50,6 @@ test "whatever has happened, a reload brings back the shelf and loses no metal" 
   }
 
   reload(edit world)
-}
-
-// Quenched crystals by the wall have the most steps for their metal.
-pub fn with_most_steps() -> World {
-  var world = World(1)
-  make(edit world, :cool(100))
-  for _ in 0..slot_count {
-    for k in 0..72 {
-      _ = world.perform(:seed(direction(F32(k) * 6.283 / 72) * 148))
-    }
-
-    world.advance(60)
-    if world.pot.in_heaviest_cluster() is some(id) { _ = world.perform(:lift(id)) }
-  }
-
-  world
 }
 
 test "the shelf with the most steps takes under half of a browser's 5 MB" {

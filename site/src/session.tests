@@ -1,39 +1,11 @@
 import test_tabs { BrowserTab, css, open_tab, role, wait }
-import ./app { click_anew, grams, open_empty_pot, start_afresh }
-import ./world { grown_mold, lift_sixteen, mold_at }
+import ./page_helpers {
+  add, click_anew, download_from, grams, kept_plates, lift_after, look_at, open_empty_pot, plates,
+  reload, start_afresh,
+}
+import ./world_helpers { lift_sixteen, mold_at, small_file }
 
 with test_tabs
-
-pub fn plates(tab: BrowserTab) -> List<Text> { tab.texts(css(".plate")) }
-pub fn kept_plates(tab: BrowserTab) -> List<Text> { tab.texts(css(".plate:has(svg)")) }
-pub fn look_at(tab: BrowserTab, niche: Int) { tab.press_in(plates(tab)[niche], "enter") }
-
-pub fn lift_after(tab: BrowserTab, time: Duration) {
-  tab.click("Drop a seed")
-  wait(time)
-  tab.click("Lift")
-}
-
-pub fn reload(tab: BrowserTab) {
-  wait(1s)
-  tab.reload()
-}
-
-// A file has every step, angle and time of its specimen, and nothing else.
-pub fn download_from(tab: BrowserTab, niche: Int) -> Text {
-  before = tab.downloads().size
-  look_at(tab, niche)
-  tab.press_in("Download", "enter")
-  wait(150ms)
-  tab.press("escape")
-  tab.downloads()[before].text()
-}
-
-pub fn add(tab: BrowserTab, contents: [u8]) {
-  tab.add_file("gift.json", "application/json", contents)
-  tab.type(css("input[type=file]"), "gift.json")
-  wait(50ms)
-}
 
 // The one message that's showing, which is then left to go.
 fn message(tab: BrowserTab) -> Text {
@@ -42,8 +14,6 @@ fn message(tab: BrowserTab) -> Text {
   wait(6s)
   messages[0].replace(" ×", "")
 }
-
-pub fn small_file() -> Text { specimen_file.write(grown_mold(1, 70, 10)) }
 
 test "a specimen that's downloaded can be added again and again, in any browser" {
   set_time_limit(40m)

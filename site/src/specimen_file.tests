@@ -1,5 +1,5 @@
 import ./rules/survey { crowded_pot }
-import ./world { grown_mold }
+import ./world_helpers { grown_mold }
 
 // This is a file as the first release wrote it, and it must always open.
 const ledge = `{"lifted_at":900,"crystals":[{"origin":[10.5,-20],"axis":[0.6,0.8],"steps":[`

@@ -1,14 +1,14 @@
 // Undoing a melt, as it's done on the page.
 import test_tabs { BoundingBox, BrowserTab, css, open_blank_tab, open_tab, wait }
-import ./app {
-  as_named, click_anew, colors_near, grams, in_niche, is_inside, is_vivid, open_empty_pot,
-  open_page, phones, skip, start_afresh,
+import ./page_helpers {
+  add, as_named, click_anew, colors_near, download_from, grams, in_niche, is_inside, is_vivid, keep,
+  kept_plates, lift_after, look_at, made_room, melt_down, melted_down, messages, numbers,
+  open_empty_pot, open_page, phones, plates, reload, skip, start_afresh,
 }
-import ./save_file { with_most_steps }
-import ./session { add, download_from, kept_plates, lift_after, look_at, plates, reload }
+import ./save_file
 import ./specimen_file
-import ./vault { keep, numbers, save_key }
-import ./world { mold_of_weight }
+import ./vault { save_key }
+import ./world_helpers { mold_of_weight, with_most_steps }
 
 with test_tabs
 
@@ -17,16 +17,6 @@ fn with_lifts(count: Int) -> BrowserTab {
   for _ in 0..count { lift_after(tab, 10s) }
   tab
 }
-
-// `at` counts only the niches that have a specimen.
-fn melt_down(tab: BrowserTab, at: Int) {
-  look_at(tab, at)
-  tab.click("Melt down")
-}
-
-pub fn messages(tab: BrowserTab) -> List<Text> { tab.texts(css(".toast > :first-child")) }
-pub fn melted_down(plate: Str) -> Text { "{as_named(plate)} was melted down." }
-pub fn made_room(plate: Str) -> Text { "{as_named(plate)} was melted to make room." }
 
 // The number on each niche's label, by where it is on the screen. An empty niche is 0.
 fn niches(tab: BrowserTab) -> List<Int> {

@@ -1,30 +1,19 @@
 import random
 import test_tabs { BrowserTab, css, open_blank_tab, open_tab, wait }
-import ./app {
-  colors_near, expect_to_fit, grams, in_niche, in_pot, is_vivid, open_empty_pot, open_page,
+import ./page_helpers {
+  add, colors_near, download_from, expect_to_fit, grams, in_niche, in_pot, is_vivid, keep,
+  kept_plates, lift_after, look_at, numbers, open_empty_pot, open_page, plates, reload,
   start_afresh, touch,
 }
 import ./rules/collection { Collection }
 import ./specimen_file
-import ./save_file { with_most_steps }
-import ./session {
-  add, download_from, kept_plates, lift_after, look_at, plates, reload, small_file,
-}
+import ./save_file
+import ./world_helpers { small_file, with_most_steps }
 
 with test_tabs
 
 const not_saving = "This browser isn't saving your shelf."
 const unreadable = "Your saved shelf couldn't be read."
-
-pub fn keep(tab: BrowserTab, niche: Int) {
-  look_at(tab, niche)
-  tab.press_in("Keep", "enter")
-  tab.press("escape")
-}
-
-pub fn numbers(tab: BrowserTab) -> List<Int> {
-  plates(tab).filter_map(plate => plate.words().list()[1].to_int())
-}
 
 fn files(tab: BrowserTab) -> List<Text> {
   List.filled_by(plates(tab).size, niche => download_from(tab, niche))
