@@ -1,9 +1,9 @@
 import random
-import test_tabs { BrowserTab, TestColor, css, open_blank_tab, open_tab, wait }
+import test_tabs { BrowserTab, TestColor, css, open_tab, wait }
 import ./page_helpers {
-  aim, as_named, click_anew, color, colors_near, count_changes, empty_the_pot, expect_to_fit,
-  expect_whole_card, grams, in_niche, in_pot, is_glowing, is_silver, is_vivid, look_at,
-  open_empty_pot, open_page, phones, plates, skip, touch,
+  aim, as_named, click, click_anew, color, colors_near, count_changes, empty_the_pot, expect_to_fit,
+  expect_whole_card, grams, in_niche, in_pot, is_glowing, is_silver, is_vivid, look_at, messages,
+  open_empty_pot, open_page, phones, plates, skip,
 }
 
 with test_tabs
@@ -181,13 +181,13 @@ test "the keyboard and the mouse reach the same places, all over the pot" {
     expect plates(tab).size == 2 * lifted
 
     // A click that comes too soon after Enter doesn't even take the keyboard's ring away.
-    touch(tab, place)
+    click(tab, :mouse, place)
     expect plates(tab).size == 2 * lifted and tab.count(css(".sight")) == 1
     wait(600ms)
-    touch(tab, place)
+    click(tab, :mouse, place)
     expect plates(tab).size == 2 * lifted + 1
     wait(6s)
-    touch(tab, place)
+    click(tab, :mouse, place)
     aim(tab, across, down)
     wait(600ms)
     expect tab.count(css("canvas.liftable")) == 1
@@ -207,18 +207,18 @@ test "a double click on the melt spares a full shelf, and a lift says what it me
     tab.click("Drop a seed")
     wait(10s)
     tab.click("Lift")
-    expect tab.count(css(".toast")) == 0
+    expect messages(tab) == []
   }
 
   wait(8s)
   (labels, middle) = (plates(tab), in_pot(tab, 0.0, 0.0))
-  touch(tab, middle)
+  click(tab, :mouse, middle)
   wait(200ms)
-  touch(tab, middle)
+  click(tab, :mouse, middle)
   expect plates(tab) == labels and not tab.is_disabled("Lift")
 
   wait(1s)
-  touch(tab, middle)
+  click(tab, :mouse, middle)
   after = plates(tab)
   expect after[0].starts_with("No. 10 · ") and after[1..] == labels[1..]
   expect tab.is_disabled("Lift")
@@ -229,17 +229,17 @@ test "a double click on a crystal leaves no stray seed, but two touches far apar
   set_time_limit(40m)
   tab = open_empty_pot(is_drawn: false)
   middle = in_pot(tab, 0.0, 0.0)
-  touch(tab, middle)
+  click(tab, :mouse, middle)
   wait(5s)
-  touch(tab, middle)
+  click(tab, :mouse, middle)
   wait(200ms)
-  touch(tab, middle)
+  click(tab, :mouse, middle)
   expect plates(tab).size == 1 and tab.is_disabled("Lift")
 
   wait(8s)
-  touch(tab, middle)
+  click(tab, :mouse, middle)
   wait(200ms)
-  touch(tab, in_pot(tab, 40.0, 0.0))
+  click(tab, :mouse, in_pot(tab, 40.0, 0.0))
   expect empty_the_pot(tab) == 2
 }
 
@@ -247,24 +247,24 @@ test "a touch on a specimen that's held up does nothing, but the pot around it s
   set_time_limit(40m)
   tab = open_empty_pot(is_drawn: false)
   middle = in_pot(tab, 0.0, 0.0)
-  touch(tab, middle)
+  click(tab, :mouse, middle)
   wait(10s)
   tab.click("Lift")
   wait(2s)
   tab.click("Tend it for me")
-  touch(tab, middle)
+  click(tab, :mouse, middle)
   aim(tab, 1, 0)
   tab.press("enter")
   expect tab.is_disabled("Lift") and tab.is_checked("Tend it for me")
 
-  touch(tab, in_pot(tab, -130.0, 0.0))
+  click(tab, :mouse, in_pot(tab, -130.0, 0.0))
   expect not tab.is_disabled("Lift") and plates(tab).size == 1
 }
 
 test "a touch on a specimen that's being carried doesn't press the niche behind it" {
   set_time_limit(40m)
   tab = open_empty_pot(is_drawn: false)
-  touch(tab, in_pot(tab, 0.0, 0.0))
+  click(tab, :mouse, in_pot(tab, 0.0, 0.0))
   wait(10s)
   tab.click("Lift")
   wait(5.8s)
@@ -282,14 +282,14 @@ test "a touch outside the pot does nothing, so it doesn't hold up the next one" 
   set_time_limit(40m)
   tab = open_empty_pot(is_drawn: false)
   tab.click("Tend it for me")
-  touch(tab, in_pot(tab, 0.0, 164.0))
+  click(tab, :mouse, in_pot(tab, 0.0, 164.0))
   expect tab.is_checked("Tend it for me")
-  touch(tab, in_pot(tab, 0.0, 157.0))
+  click(tab, :mouse, in_pot(tab, 0.0, 157.0))
   expect not tab.is_checked("Tend it for me")
 
   // That one was refused, which counts as doing something, so a double click is only told once.
-  touch(tab, in_pot(tab, 0.0, 157.0))
-  expect tab.count(css(".toast")) == 1
+  click(tab, :mouse, in_pot(tab, 0.0, 157.0))
+  expect messages(tab).size == 1
 }
 
 // Empties the pot of a page that still has its first four specimens, and leaves just those.
@@ -353,7 +353,7 @@ test "a touch drops a glowing seed, which grows into a silver crystal" {
   tab = open_empty_pot()
   place = in_pot(tab, 20.0, 50.0)
   expect not colors_near(tab, place, 6.0).any(is_silver)
-  touch(tab, place)
+  click(tab, :mouse, place)
   skip(tab, 0s)
   expect is_glowing(color(tab, place))
   skip(tab, 15s)
@@ -373,12 +373,12 @@ test "touching a crystal lifts it to the shelf, where a hot one is purple and a 
   set_time_limit(40m)
   tab = open_empty_pot()
   (hot, cold) = (in_pot(tab, 20.0, 50.0), in_pot(tab, 20.0, -100.0))
-  touch(tab, hot)
-  touch(tab, cold)
+  click(tab, :mouse, hot)
+  click(tab, :mouse, cold)
   skip(tab, 18s)
-  touch(tab, hot)
+  click(tab, :mouse, hot)
   skip(tab, 200s)
-  touch(tab, cold)
+  click(tab, :mouse, cold)
   skip(tab, 7s)
 
   expect not colors_near(tab, hot, 4.0).any(is_silver)
@@ -399,7 +399,7 @@ test "the cooling decides where the metal goes, and the balance always comes to 
   tab.set_gpu_drawing(false)
   tab.type("Cooling", "100")
   expect tab.is_visible("Quenching: corners run ahead and bud")
-  touch(tab, in_pot(tab, 20.0, 50.0))
+  click(tab, :mouse, in_pot(tab, 20.0, 50.0))
   wait(8s)
   expect share(tab, 1) > share(tab, 0) > share(tab, 2)
   before = grams(tab)
@@ -421,7 +421,7 @@ test "through ten attended minutes the shares come to 100 or 0, and the attendan
   for _ in 0..600 {
     wait(1s)
     expect shares(tab).sum() is 0 | 100
-    expect tab.count(css(".toast")) == 0
+    expect messages(tab) == []
   }
 
   // Its lifts have had to make room.
@@ -443,9 +443,9 @@ test "a specimen can be looked at, kept, put back and melted down" {
   tab = open_empty_pot()
   place = in_pot(tab, 20.0, 50.0)
   melt = grams(tab)[0]
-  touch(tab, place)
+  click(tab, :mouse, place)
   skip(tab, 14s)
-  touch(tab, place)
+  click(tab, :mouse, place)
   label = "No. 1 · {melt - grams(tab)[0]} g"
   tab.click(label)
   skip(tab, 7s)
@@ -519,7 +519,7 @@ test "a ring of ripples spreads from a seed" {
   tab = open_empty_pot()
   nearby = in_pot(tab, 20.0, 25.0)
   calm = roughness(tab, nearby)
-  touch(tab, in_pot(tab, 20.0, 50.0))
+  click(tab, :mouse, in_pot(tab, 20.0, 50.0))
   skip(tab, 400ms)
   expect roughness(tab, nearby) > calm + 60
 }
@@ -543,7 +543,7 @@ test "the buttons and keys work the pot, and take it over from the attendant" {
   tab.click("Tend it for me")
   wait(10s)
   expect tab.is_checked("Tend it for me") and grams(tab)[1] > 50
-  touch(tab, in_pot(tab, 0.0, 157.0))
+  click(tab, :mouse, in_pot(tab, 0.0, 157.0))
   expect tab.is_visible("A seed needs open melt, a little way from the wall.")
   expect not tab.is_checked("Tend it for me")
 }
@@ -580,12 +580,7 @@ test "on a phone, the shelf is under the pot and everything fits" {
 
 test "any phone, held either way, shows every control and reading and the whole card" {
   set_time_limit(40m)
-  tab = open_blank_tab()
-  if each(true, false) { tab.add_touch_screen() }
-  tab.add_gpu()
-  tab.set_gpu_drawing(false)
-  tab.set_frame_rate(5)
-  tab.visit("/")
+  tab = open_page(is_drawn: false, has_touch: each(true, false))
 
   // These have the longest words.
   tab.type("Cooling", "100")

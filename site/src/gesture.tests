@@ -3,26 +3,10 @@ import random
 import test_tabs { BoundingBox, BrowserTab, css, wait }
 import ./page_helpers {
   Tool, click, grams, in_pot, keep, kept_plates, lift_after, look_at, made_room, melted_down,
-  messages, middle_of, numbers, open_page, plates, press, release, start_afresh,
+  messages, middle_of, numbers, plates, press, release, with_lifts,
 }
 
 with test_tabs
-
-// Specimens that have no time to grow make a test quicker.
-fn with_lifts(
-  count: Int,
-  tool: Tool,
-  width: Int,
-  height: Int,
-  growth: Duration = 10s,
-) -> BrowserTab {
-  tab = open_page(is_drawn: false, has_touch: tool == :finger)
-  tab.resize(width, height)
-  start_afresh(tab)
-  for _ in 0..count { lift_after(tab, growth) }
-  wait(7s)
-  tab
-}
 
 // ## A press acts on what it landed on
 
@@ -34,7 +18,7 @@ test "a tap on a crystal leaves the message that appears under the finger, with 
     (800, 500, (267.0, 60.0), (267.0, 49.0), 100ms),
     (800, 500, (267.0, 60.0), (267.0, 49.0), 600ms),
   )
-  tab = with_lifts(9, :finger, width, height)
+  tab = with_lifts(9, tool: :finger, size: (width, height))
   first_nine = plates(tab)
   click(tab, :finger, seed)
   wait(30s)
@@ -79,7 +63,7 @@ fn all_that_shows(tab: BrowserTab) -> (Text, List<Text>) {
 test "whatever comes or goes under a press that's held, letting go does nothing" {
   set_time_limit(40m)
   tool = each(Tool.finger, Tool.mouse)
-  tab = with_lifts(9, tool, 568, 320, growth: 0s)
+  tab = with_lifts(9, tool: tool, size: (568, 320), growth: 0s)
   var rng = random.new(1)
   for overlay in Overlay.all {
     for _ in 0..16 {
@@ -103,7 +87,7 @@ test "whatever comes or goes under a press that's held, letting go does nothing"
 
 test "a message that came up under a finger still goes after its 30 seconds" {
   set_time_limit(40m)
-  tab = with_lifts(9, :finger, 800, 500, growth: 0s)
+  tab = with_lifts(9, tool: :finger, growth: 0s)
   for target in [css(".toast > :first-child"), "Undo", "Dismiss"] {
     set_shown(tab, :message, true)
     at = middle_of(tab, target)
@@ -123,7 +107,7 @@ type Swap = arrival | newcomer | other_card
 test "a press that's held doesn't act on a specimen that has since taken its button" {
   set_time_limit(40m)
   swap = each(Swap.all)
-  tab = with_lifts(if swap == :arrival { 0 } else { 9 }, :mouse, 800, 500, growth: 0s)
+  tab = with_lifts(if swap == :arrival { 0 } else { 9 }, growth: 0s)
   match swap {
     :arrival => {
       // It lands on a specimen that's still being carried, in front of its niche.
@@ -158,7 +142,7 @@ fn double_click(tab: BrowserTab, tool: Tool, at: (F64, F64)) {
 
 // The shelf is full, and the clusters are 70 cells left and right of the pot's middle.
 fn with_two_clusters(tool: Tool) -> BrowserTab {
-  tab = with_lifts(9, tool, 800, 500)
+  tab = with_lifts(9, tool: tool)
   for x in [-70.0, 70.0] { click(tab, tool, in_pot(tab, x, 0.0)) }
   wait(10s)
   tab
@@ -179,7 +163,7 @@ test "a double click on Lift lifts one cluster" {
 
 test "a double click on Undo undoes one melt, but U counts every press" {
   set_time_limit(40m)
-  tab = with_lifts(10, :mouse, 800, 500)
+  tab = with_lifts(10)
   tenth = plates(tab)[0]
   double_click(tab, :mouse, middle_of(tab, "Undo"))
   expect numbers(tab) == [1, 2, 3, 4, 5, 6, 7, 8, 9] and messages(tab) == [made_room(tenth)]
@@ -195,7 +179,7 @@ test "a double click on Undo undoes one melt, but U counts every press" {
 
 test "a double click doesn't go through a button that vanishes, but two seeds can be dropped so" {
   set_time_limit(40m)
-  tab = with_lifts(1, :mouse, 568, 320)
+  tab = with_lifts(1, size: (568, 320))
   labels = plates(tab)
   look_at(tab, 0)
   melt = tab.bounding_box("Melt down")
@@ -215,7 +199,7 @@ test "a double click doesn't go through a button that vanishes, but two seeds ca
 test "a double click on a crystal doesn't press the message that comes up over it" {
   set_time_limit(40m)
   tool = each(Tool.mouse, Tool.finger)
-  tab = with_lifts(9, tool, 800, 500, growth: 0s)
+  tab = with_lifts(9, tool: tool, growth: 0s)
   first = plates(tab)[0]
   click(tab, tool, (250.0, 60.0))
   wait(30s)
@@ -256,7 +240,7 @@ fn bring_up(tab: BrowserTab, button: Str, edit rng: random.Rng) {
 test "the second half of a double click changes nothing, on Lift, Undo or any button that goes" {
   set_time_limit(40m)
   tool = each(Tool.mouse, Tool.finger)
-  tab = with_lifts(0, tool, 568, 320)
+  tab = with_lifts(0, tool: tool, size: (568, 320))
   var rng = random.new(1)
   for button in [
     "Lift", "Undo", "Dismiss", "Put back", "Melt down", "Melt it", "Start afresh", "Cancel",
@@ -285,7 +269,7 @@ test "the second half of a double click changes nothing, on Lift, Undo or any bu
 test "a double click doesn't move the slider that was behind a question" {
   set_time_limit(40m)
   tool = each(Tool.mouse, Tool.finger)
-  tab = with_lifts(0, tool, 740, 320)
+  tab = with_lifts(0, tool: tool, size: (740, 320))
   set_shown(tab, :question, true)
   cancel = tab.bounding_box("Cancel")
   at = (cancel.x + 10.0, cancel.y + cancel.height - 1.0)
@@ -299,7 +283,7 @@ test "a double click doesn't move the slider that was behind a question" {
 test "Lift counts unless it's within half a second and 10 pixels of the last click that did" {
   set_time_limit(40m)
   tool = each(Tool.mouse, Tool.finger)
-  tab = with_lifts(0, tool, 800, 500)
+  tab = with_lifts(0, tool: tool)
   middle = middle_of(tab, "Lift")
   var rng = random.new(1), last = (0, 0), ms_since = 1000, lifts = 0
   for _ in 0..60 {
@@ -319,7 +303,7 @@ test "Lift counts unless it's within half a second and 10 pixels of the last cli
 test "a button that stays where it is counts both halves of a double click" {
   set_time_limit(40m)
   tool = each(Tool.mouse, Tool.finger)
-  tab = with_lifts(1, tool, 800, 500, growth: 0s)
+  tab = with_lifts(1, tool: tool, growth: 0s)
   for button in [plates(tab)[0][..], "Keep", "Tend it for me"] {
     set_shown(tab, :card, button == "Keep")
     at = middle_of(tab, button)
@@ -356,7 +340,7 @@ fn expect_one_melt(tab: BrowserTab, tool: Tool, top: (F64, F64), edit rng: rando
 test "a double click on the picture melts one specimen at most, and names it with Undo" {
   set_time_limit(40m)
   tool = each(Tool.mouse, Tool.finger)
-  tab = with_lifts(9, tool, 800, 500, growth: 0s)
+  tab = with_lifts(9, tool: tool, growth: 0s)
   set_shown(tab, :message, true)
   undo = tab.bounding_box("Undo")
   var rng = random.new(1)
@@ -400,7 +384,7 @@ type Perch = pot | niche | bar
 
 test "however fingers come and go, one counts just when no other is on the picture" {
   set_time_limit(40m)
-  tab = with_lifts(1, :finger, 800, 500, growth: 0s)
+  tab = with_lifts(1, tool: :finger, growth: 0s)
   var rng = random.new(1), down = Map<Int, Perch>(), counted = 0, ignored = 0
   for turn in 0..100 {
     finger = 1 + rng.below(3)
@@ -441,7 +425,7 @@ test "however fingers come and go, one counts just when no other is on the pictu
 
 test "a second finger doesn't point, or press Lift" {
   set_time_limit(40m)
-  tab = with_lifts(0, :finger, 800, 500)
+  tab = with_lifts(0, tool: :finger)
   (seed, outside) = (in_pot(tab, 0.0, 0.0), in_pot(tab, -180.0, 180.0))
   click(tab, :finger, seed)
   wait(3s)

@@ -1,6 +1,6 @@
 import random
-import test_tabs { BoundingBox, BrowserTab, css, wait }
-import ./page_helpers { is_inside, keep, kept_plates, open_page, phones }
+import test_tabs { BrowserTab, css, wait }
+import ./page_helpers { both_ways, is_inside, keep, kept_plates, open_page, phones, window_box }
 import ./rules/collection { Collection, Holding }
 import ./save_file
 import ./vault { save_key }
@@ -19,7 +19,7 @@ fn awkward_windows(has_touch: Bool) -> List<(Int, Int)> {
 fn expect_clear_labels(tab: BrowserTab, width: Int, height: Int) {
   tab.resize(width, height)
   wait(450ms)
-  display = BoundingBox { x: 0.0, y: 0.0, width: F64(width), height: F64(height) }
+  display = window_box(width, height)
   labels = tab.bounding_boxes(css(".plate"))
   for at, label in labels {
     expect is_inside(label, display) and not labels[..at].any(other => other.overlaps(label))
@@ -78,7 +78,7 @@ test "in any window, a label keeps to its own niche, in two lines at most of 9 p
     sizes.push((rng.between(320, 568), rng.between(568, 800)))
   }
 
-  for (width, height) in sizes + sizes.map(((across, down)) => (down, across)) {
+  for (width, height) in both_ways(sizes) {
     expect_clear_labels(tab, width, height)
 
     // A star is as high as the type.

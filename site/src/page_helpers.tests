@@ -8,9 +8,11 @@ pub fn open_page(
   is_drawn: Bool = true,
   browser: Str = "tab",
   has_touch: Bool = false,
+  is_storage_full: Bool = false,
 ) -> BrowserTab {
   tab = open_blank_tab(browser: browser)
   if has_touch { tab.add_touch_screen() }
+  if is_storage_full { tab.set_storage_full(true) }
   tab.add_gpu()
   tab.set_gpu_drawing(is_drawn)
   tab.resize(800, 500)
@@ -29,6 +31,22 @@ pub fn open_empty_pot(is_drawn: Bool = true, browser: Str = "tab") -> BrowserTab
   tab = open_page(is_drawn: is_drawn, browser: browser)
   start_afresh(tab)
   wait(200ms)
+  tab
+}
+
+// A fresh pot whose first specimens have reached their niches. Those that have no time to grow make
+// a test quicker.
+pub fn with_lifts(
+  count: Int,
+  tool: Tool = :mouse,
+  size: (Int, Int) = (800, 500),
+  growth: Duration = 10s,
+) -> BrowserTab {
+  tab = open_page(is_drawn: false, has_touch: tool == :finger)
+  tab.resize(size.0, size.1)
+  start_afresh(tab)
+  for _ in 0..count { lift_after(tab, growth) }
+  wait(7s)
   tab
 }
 
@@ -67,6 +85,10 @@ pub fn is_inside(box: BoundingBox, outer: BoundingBox) -> Bool {
     and box.y + box.height <= outer.y + outer.height + 0.5
 }
 
+pub fn window_box(width: Int, height: Int) -> BoundingBox {
+  BoundingBox { x: 0.0, y: 0.0, width: F64(width), height: F64(height) }
+}
+
 pub fn middle_of(tab: BrowserTab, target: Str) -> (F64, F64) {
   box = tab.bounding_box(target)
   (box.x + box.width / 2.0, box.y + box.height / 2.0)
@@ -97,12 +119,6 @@ pub fn release(tab: BrowserTab, tool: Tool) {
 pub fn click(tab: BrowserTab, tool: Tool, at: (F64, F64)) {
   press(tab, tool, at)
   release(tab, tool)
-}
-
-pub fn touch(tab: BrowserTab, at: (F64, F64)) {
-  tab.point_at(css("canvas"), at.0, at.1)
-  tab.pointer_down()
-  tab.pointer_up()
 }
 
 // A click that came any sooner could be the second half of a double click.
@@ -225,6 +241,10 @@ pub const phones: List<(Int, Int)> = [
   (320, 568), (360, 640), (375, 667), (360, 740), (414, 736), (390, 800), (390, 844), (430, 932),
 ]
 
+pub fn both_ways(sizes: List<(Int, Int)>) -> List<(Int, Int)> {
+  sizes + sizes.map(((across, down)) => (down, across))
+}
+
 // The card and each thing on it are within the picture, and no niche is behind it.
 pub fn expect_whole_card(tab: BrowserTab) {
   card = tab.bounding_box(css("section"))
@@ -235,10 +255,10 @@ pub fn expect_whole_card(tab: BrowserTab) {
 }
 
 pub fn expect_to_fit(tab: BrowserTab, sizes: List<(Int, Int)>) {
-  for (width, height) in sizes + sizes.map(((across, down)) => (down, across)) {
+  for (width, height) in both_ways(sizes) {
     tab.resize(width, height)
     wait(450ms)
-    display = BoundingBox { x: 0.0, y: 0.0, width: F64(width), height: F64(height) }
+    display = window_box(width, height)
     picture = tab.bounding_box(css("canvas"))
     if width > height { expect picture.height >= 0.6 * display.height }
 

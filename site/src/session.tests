@@ -1,19 +1,14 @@
-import test_tabs { BrowserTab, css, open_tab, role, wait }
+import test_tabs { open_tab, role, wait }
 import ./page_helpers {
-  add, click_anew, download_from, grams, kept_plates, lift_after, look_at, open_empty_pot, plates,
-  reload, start_afresh,
+  add, click_anew, download_from, grams, kept_plates, lift_after, look_at, messages, open_empty_pot,
+  plates, reload, start_afresh,
 }
 import ./world_helpers { lift_sixteen, mold_at, small_file }
 
 with test_tabs
 
-// The one message that's showing, which is then left to go.
-fn message(tab: BrowserTab) -> Text {
-  messages = tab.texts(css(".toast"))
-  expect messages.size == 1
-  wait(6s)
-  messages[0].replace(" ×", "")
-}
+// A message that has no Undo is gone after this long.
+const message_time = 6s
 
 test "a specimen that's downloaded can be added again and again, in any browser" {
   set_time_limit(40m)
@@ -75,8 +70,9 @@ test "an addition is refused if the shelf is full, or else if the melt has too l
   tab.click("Tend it for me")
   before = tab.screen()
   add(tab, heavy)
-  expect message(tab)
-    == "The melt has too little metal for this specimen ({weight.with_commas()} g)."
+  expect messages(tab)
+    == ["The melt has too little metal for this specimen ({weight.with_commas()} g)."]
+  wait(message_time)
   expect tab.screen() == before and tab.is_checked("Tend it for me")
 
   for _ in 0..7 { add(tab, small_file()) }
@@ -84,7 +80,8 @@ test "an addition is refused if the shelf is full, or else if the melt has too l
   full = tab.screen()
   for file in [heavy, small_file()] {
     add(tab, file)
-    expect message(tab) == "The shelf is full. Melt a specimen down first."
+    expect messages(tab) == ["The shelf is full. Melt a specimen down first."]
+    wait(message_time)
     expect tab.screen() == full
   }
 }
@@ -101,7 +98,8 @@ test "a file that isn't sound is refused, even by a full shelf, and nothing chan
   floating = specimen_file.with_step_raised(good)
   for file in [concat([""]), concat([good[..good.size / 2]]), concat([floating]), [0xff, 0xfe]] {
     add(tab, file)
-    expect message(tab) == "That isn't a sound specimen file."
+    expect messages(tab) == ["That isn't a sound specimen file."]
+    wait(message_time)
     expect tab.screen() == before
       and tab.is_checked("Tend it for me")
       and tab.is_visible("Put back")

@@ -1,9 +1,10 @@
 // Undoing a melt, as it's done on the page.
-import test_tabs { BoundingBox, BrowserTab, css, open_blank_tab, open_tab, wait }
+import test_tabs { BoundingBox, BrowserTab, css, open_tab, wait }
 import ./page_helpers {
-  add, as_named, click_anew, colors_near, download_from, grams, in_niche, is_inside, is_vivid, keep,
-  kept_plates, lift_after, look_at, made_room, melt_down, melted_down, messages, numbers,
-  open_empty_pot, open_page, phones, plates, reload, skip, start_afresh,
+  add, as_named, both_ways, click_anew, colors_near, download_from, grams, in_niche, is_inside,
+  is_vivid, keep, kept_plates, lift_after, look_at, made_room, melt_down, melted_down, messages,
+  numbers, open_empty_pot, open_page, phones, plates, reload, skip, start_afresh, window_box,
+  with_lifts,
 }
 import ./save_file
 import ./specimen_file
@@ -11,12 +12,6 @@ import ./vault { save_key }
 import ./world_helpers { mold_of_weight, with_most_steps }
 
 with test_tabs
-
-fn with_lifts(count: Int) -> BrowserTab {
-  tab = open_empty_pot(is_drawn: false)
-  for _ in 0..count { lift_after(tab, 10s) }
-  tab
-}
 
 // The number on each niche's label, by where it is on the screen. An empty niche is 0.
 fn niches(tab: BrowserTab) -> List<Int> {
@@ -260,7 +255,8 @@ test "whatever changes under a question, it's still asked or it's gone without a
 
 test "a specimen that's still melting is drawn in its niche straight after Undo" {
   set_time_limit(40m)
-  tab = with_lifts(1)
+  tab = open_empty_pot(is_drawn: false)
+  lift_after(tab, 10s)
   melt_down(tab, 0)
   for is_back in [false, true] {
     if is_back { tab.click("Undo") } else { wait(1s) }
@@ -286,7 +282,7 @@ test "the shelf with the most steps is saved just as it was, after a melt and it
 // ## Where the message goes
 
 fn expect_clear_message(tab: BrowserTab, width: Int, height: Int) {
-  display = BoundingBox { x: 0.0, y: 0.0, width: F64(width), height: F64(height) }
+  display = window_box(width, height)
   message = tab.bounding_box(css(".toast", showing: "Undo"))
   expect is_inside(message, display) and is_inside(tab.bounding_box("Undo"), message)
   expect not tab.overflows_horizontally(css(".toast"))
@@ -312,17 +308,11 @@ test "the message covers no niche and nothing in the bar, and the keyboard reach
 
 test "on any phone, other messages don't push the one with Undo onto the shelf or the bar" {
   set_time_limit(40m)
-  tab = open_blank_tab()
-  tab.add_touch_screen()
-  tab.add_gpu()
-  tab.set_gpu_drawing(false)
-  tab.set_frame_rate(5)
-  tab.set_storage_full(true)
-  tab.visit("/")
+  tab = open_page(is_drawn: false, has_touch: true, is_storage_full: true)
   for _ in 5..=12 { lift_after(tab, 0s) }
   keep(tab, 2)
   look_at(tab, 2)
-  for (width, height) in phones + phones.map(((across, down)) => (down, across)) {
+  for (width, height) in both_ways(phones) {
     tab.resize(width, height)
     for _ in 0..3 { tab.press("u") }
     wait(450ms)

@@ -1,9 +1,9 @@
 import random
 import test_tabs { BrowserTab, css, open_blank_tab, open_tab, wait }
 import ./page_helpers {
-  add, colors_near, download_from, expect_to_fit, grams, in_niche, in_pot, is_vivid, keep,
-  kept_plates, lift_after, look_at, numbers, open_empty_pot, open_page, plates, reload,
-  start_afresh, touch,
+  add, click, colors_near, download_from, expect_to_fit, grams, in_niche, in_pot, is_vivid, keep,
+  kept_plates, lift_after, look_at, messages, numbers, open_empty_pot, open_page, plates, reload,
+  start_afresh,
 }
 import ./rules/collection { Collection }
 import ./specimen_file
@@ -32,7 +32,7 @@ test "a reload brings back the shelf, the cooling and the count of lifts, and em
   wait(10s)
   look_at(tab, 0)
   reload(tab)
-  expect not tab.is_visible("Put back") and tab.count(css(".toast")) == 0
+  expect not tab.is_visible("Put back") and messages(tab) == []
   expect plates(tab) == labels and kept_plates(tab) == [labels[1]] and files(tab) == specimens
   expect tab.is_disabled("Lift") and grams(tab) == balance
   expect tab.value("Cooling") == "35" and not tab.is_checked("Tend it for me")
@@ -54,7 +54,7 @@ test "a first visit's samples are saved like any others, and a shelf that's empt
   tab = open_tab("/")
   labels = plates(tab)
   expect labels.size == 4 and tab.is_enabled("Lift") and tab.is_checked("Tend it for me")
-  expect tab.count(css(".toast")) == 0
+  expect messages(tab) == []
   for is_attended in [false, true] {
     tab.click("Tend it for me")
     reload(tab)
@@ -114,7 +114,7 @@ test "a browser that won't save is mentioned once, and keeps its last good save"
   expect numbers(tab) == [1, 2, 3] and tab.texts(css(".toast")) == ["{not_saving} ×"]
   tab.click(css(".toast button"))
   lift_after(tab, 10s)
-  expect tab.count(css(".toast")) == 0
+  expect messages(tab) == []
 
   reload(tab)
   expect plates(tab) == labels and grams(tab) == balance and tab.value("Cooling") == "70"
@@ -152,7 +152,7 @@ test "nine heavy specimens come back step for step, and a phone still shows ever
   tab.type("Cooling", "100")
   for _ in 0..9 {
     for k in 0..16 {
-      touch(tab, in_pot(tab, F64(k % 4) * 30.0 - 45.0, F64(k / 4) * 30.0 - 45.0))
+      click(tab, :mouse, in_pot(tab, F64(k % 4) * 30.0 - 45.0, F64(k / 4) * 30.0 - 45.0))
     }
 
     wait(1m)
@@ -168,7 +168,7 @@ test "nine heavy specimens come back step for step, and a phone still shows ever
 
   (labels, specimens) = (plates(tab), files(tab))
   reload(tab)
-  expect labels.size == 9 and plates(tab) == labels and tab.count(css(".toast")) == 0
+  expect labels.size == 9 and plates(tab) == labels and messages(tab) == []
   expect files(tab) == specimens and grams(tab)[1] > 14_500
   molds = specimens.filter_map(file => specimen_file.read(file))
   expect molds.sum(mold => mold.crystals.sum(crystal => crystal.steps.size)) > 40_000
@@ -186,7 +186,7 @@ test "the shelf with the most steps is saved by a real browser" {
   tab.reload()
   keep(tab, 8)
   reload(tab)
-  expect kept_plates(tab) == [plates(tab)[8]] and tab.count(css(".toast")) == 0
+  expect kept_plates(tab) == [plates(tab)[8]] and messages(tab) == []
 }
 
 // ## Two tabs
