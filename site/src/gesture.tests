@@ -5,6 +5,7 @@ import ./page_helpers {
   Tool, click, grams, in_pot, keep, kept_plates, lift_after, look_at, made_room, melted_down,
   messages, middle_of, numbers, plates, press, release, with_lifts,
 }
+import ./rules/grid { square_grid }
 
 with test_tabs
 
@@ -386,7 +387,7 @@ test "however fingers come and go, one counts just when no other is on the pictu
   set_time_limit(40m)
   tab = with_lifts(1, tool: :finger, growth: 0s)
   var rng = random.new(1), down = Map<Int, Perch>(), counted = 0, ignored = 0
-  for turn in 0..100 {
+  for place in square_grid(10, 20) {
     finger = 1 + rng.below(3)
     if down.swap_remove(finger) is not none {
       if rng.below(4) > 0 {
@@ -404,7 +405,7 @@ test "however fingers come and go, one counts just when no other is on the pictu
     if not tab.is_checked("Tend it for me") { tab.press_in("Tend it for me", "space") }
     (before, perch) = (tab.screen(), [Perch.pot, :pot, :pot, :niche, :bar][rng.below(5)])
     put_down(tab, finger, match perch {
-      :pot => in_pot(tab, F64(turn % 10 * 20 - 90), F64(turn / 10 * 20 - 90))
+      :pot => in_pot(tab, F64(place.x), F64(place.y))
       :niche => middle_of(tab, css(".niche"))
       :bar => middle_of(tab, css(".balance"))
     })

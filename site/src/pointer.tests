@@ -1,8 +1,10 @@
 import random
 import shading { mix, vec2 }
 import ./rules/cooling { Cooling }
+import ./rules/grid { square_grid }
 import ./scene/pose { Pose }
 import ./scene/slabs { Slab }
+import ./world_helpers { sow_all }
 
 fn previewed_at(world: World, pixel: Vec2) -> List<CrystalId> {
   var pointer = Pointer { pixel }
@@ -23,10 +25,7 @@ fn is_well_clear(pixel: Vec2, slab: Slab, pose: Pose) -> Bool {
 fn after_a_lift(seed: Int, rate: Cooling) -> World {
   var world = World(seed)
   _ = world.perform(:cool(rate))
-  for k in 0..9 {
-    _ = world.perform(:seed(vec2(F32(k % 3 - 1), F32(k / 3 - 1)) * 80 + 9))
-  }
-
+  sow_all(edit world, square_grid(3, 80, middle: vec2(9, 9)))
   world.advance(14)
   _ = world.perform(:lift(seed % 9))
   world

@@ -6,6 +6,7 @@ import ./page_helpers {
   start_afresh,
 }
 import ./rules/collection { Collection }
+import ./rules/grid { square_grid }
 import ./specimen_file
 import ./save_file
 import ./world_helpers { small_file, with_most_steps }
@@ -151,9 +152,7 @@ test "nine heavy specimens come back step for step, and a phone still shows ever
   tab = open_empty_pot(is_drawn: false)
   tab.type("Cooling", "100")
   for _ in 0..9 {
-    for k in 0..16 {
-      click(tab, :mouse, in_pot(tab, F64(k % 4) * 30.0 - 45.0, F64(k / 4) * 30.0 - 45.0))
-    }
+    for seed in square_grid(4, 30) { click(tab, :mouse, in_pot(tab, F64(seed.x), F64(seed.y))) }
 
     wait(1m)
     tab.click("Lift")

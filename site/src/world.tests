@@ -1,7 +1,8 @@
 import random
+import ./rules/grid { square_grid }
 import ./rules/shelf { slot_count }
 import ./world_helpers {
-  Move, lift_sixteen, looks_at, make, metal_in_view, mold_at, mold_of_weight,
+  Move, lift_sixteen, looks_at, make, metal_in_view, mold_at, mold_of_weight, sow_all,
 }
 
 test "whatever a person does, all of the metal stays in view" (seed: u8, moves: [Move; 14]) {
@@ -45,10 +46,7 @@ test "a pot that has been run dry grows again once a specimen is melted" {
   var world = World(3)
   make(edit world, :cool(0))
   for _ in 0..4 {
-    for k in 0..9 {
-      _ = world.perform(:seed(vec2(F32(k % 3 - 1), F32(k / 3 - 1)) * 65))
-    }
-
+    sow_all(edit world, square_grid(3, 65))
     world.advance(300)
     make(edit world, :lift(4))
   }
@@ -69,10 +67,7 @@ fn with_low_pot() -> World {
   var world = World(3)
   make(edit world, :cool(0))
   while world.pot.ledger.melt > total_metal / 10 {
-    for k in 0..9 {
-      _ = world.perform(:seed(vec2(F32(k % 3 - 1), F32(k / 3 - 1)) * 40))
-    }
-
+    sow_all(edit world, square_grid(3, 40))
     world.advance(60)
     make(edit world, :lift(4))
   }

@@ -1,7 +1,8 @@
 // What the tests share for making worlds and specimens, and for looking into them.
-import shading { direction, vec2 }
+import shading { Vec2, direction, vec2 }
 import ./rules/cooling { Cooling }
 import ./rules/crystal { Crystal, Site, seed_metal }
+import ./rules/grid { square_grid }
 import ./rules/lattice { Rect }
 import ./rules/mold { Mold }
 import ./rules/shelf { Slot, slot_count }
@@ -35,12 +36,14 @@ pub fn make(edit world: World, move: Move) {
   }
 }
 
+// A seed that's refused is left out.
+pub fn sow_all(edit world: World, places: [Vec2]) {
+  for place in places { _ = world.perform(:seed(place)) }
+}
+
 // Drops sixteen seeds, 30 cells apart, and lifts the heaviest cluster a minute later.
 pub fn lift_sixteen(edit world: World) {
-  for k in 0..16 {
-    _ = world.perform(:seed((vec2(F32(k % 4), F32(k / 4)) - 1.5) * 30))
-  }
-
+  sow_all(edit world, square_grid(4, 30))
   world.advance(60)
   if world.pot.in_heaviest_cluster() is some(id) { _ = world.perform(:lift(id)) }
 }
@@ -50,10 +53,7 @@ pub fn with_most_steps() -> World {
   var world = World(1)
   make(edit world, :cool(100))
   for _ in 0..slot_count {
-    for k in 0..72 {
-      _ = world.perform(:seed(direction(F32(k) * 6.283 / 72) * 148))
-    }
-
+    sow_all(edit world, List.filled_by(72, k => direction(F32(k) * 6.283 / 72) * 148))
     world.advance(60)
     if world.pot.in_heaviest_cluster() is some(id) { _ = world.perform(:lift(id)) }
   }

@@ -1,8 +1,8 @@
 import shading { vec2 }
+import ./grid { square_grid }
 
 fn is_full(take pot: Pot) -> Bool {
-  for k in 0..900 {
-    place = vec2(F32(k % 30 - 15), F32(k / 30 - 15)) * 10
+  for place in square_grid(30, 10, middle: vec2(-5, -5)) {
     if place.length() <= 145 and pot.drop_seed(place) is not none { return false }
   }
 

@@ -1,13 +1,13 @@
-import shading { vec2 }
 import ./cooling { Cooling }
 import ./crystal { Site }
+import ./grid { square_grid }
 import ./lattice { Facing, Rect }
 import ./pot { Pot }
 
 fn reading(seeds: Int, cooling: Cooling, ticks: Int) -> Gauge {
   var pot = Pot(1), gauge = Gauge()
   pot.cooling = cooling
-  for k in 0..seeds { _ = pot.drop_seed(vec2(F32(k % 3 - 1), F32(k / 3 - 1)) * 80) }
+  for place in square_grid(3, 80)[..seeds] { _ = pot.drop_seed(place) }
   for _ in 0..ticks {
     answers = pot.tick()
     gauge.record_tick(answers, pot.newest_steps())

@@ -1,11 +1,16 @@
 import shading { vec2 }
 import ./crystal { Crystal, riser, seed_footprint }
+import ./grid { square_grid }
 import ./lattice { Facing, Part, Side }
 import ./survey { Solid, crowded_pot, grow_crowd, overlaps_in, thickness }
 import ./territory { pot_radius }
 
 fn sow(edit pot: Pot, x: F32, y: F32) -> CrystalId {
   pot.drop_seed(vec2(x, y)) else panic("the seed was refused")
+}
+
+fn sow_all(edit pot: Pot, places: [Vec2]) {
+  for place in places { _ = sow(edit pot, place.x, place.y) }
 }
 
 fn grow_fully(edit pot: Pot) {
@@ -81,7 +86,7 @@ test "some crystals wind into spirals, but only when they're hurried" {
 test "a crowded pot that cools fast runs short, and its corners fare best" {
   var pot = Pot(1)
   pot.cooling = 100
-  for k in 0..9 { _ = sow(edit pot, F32(k % 3 - 1) * 85, F32(k / 3 - 1) * 85) }
+  sow_all(edit pot, square_grid(3, 85))
   var answers = List<Answer>()
   for _ in 0..300 { answers += pot.tick() }
 
@@ -96,9 +101,7 @@ test "a crowded pot that cools fast runs short, and its corners fare best" {
 test "a site that goes short isn't overtaken by a lesser part in the next tick either" {
   var pot = Pot(each(0..3))
   pot.cooling = each(50, 70, 100)
-  for k in 0..9 {
-    _ = sow(edit pot, F32(k % 3 - 1) * 100, F32(k / 3 - 1) * 100)
-  }
+  sow_all(edit pot, square_grid(3, 100))
 
   var waiting = List<Request>(), waits = 0, overtaken = 0
   for _ in 0..300 {
@@ -139,10 +142,7 @@ fn passed_over(edit pot: Pot) -> Int? {
 test "a corner that's ready isn't passed over while edges use up a fast pot's metal" {
   var pot = Pot(0), counts = List<Int>()
   pot.cooling = 70
-  for k in 0..16 {
-    _ = sow(edit pot, F32(k % 4) * 65 - 97, F32(k / 4) * 65 - 97)
-  }
-
+  sow_all(edit pot, square_grid(4, 65, middle: vec2(0.5, 0.5)))
   for _ in 0..300 {
     if passed_over(edit pot) is some(count) { counts.push(count) }
   }
@@ -158,7 +158,7 @@ test "at any fast cooling, no site that's ready is passed over in a shortage" (
   rates: [FastCooling; 2],
 ) {
   var pot = Pot(seed), counts = List<Int>()
-  for k in 0..25 { _ = sow(edit pot, F32(k % 5 - 2) * 50, F32(k / 5 - 2) * 50) }
+  sow_all(edit pot, square_grid(5, 50))
   for tick in 0..120 {
     pot.cooling = rates[tick / 60]
     if passed_over(edit pot) is some(count) { counts.push(count) }

@@ -2,6 +2,7 @@
 import random
 import shading { Vec2, vec2 }
 import ./crystal { Site, Step, riser }
+import ./grid { square_grid }
 import ./lattice { Rect }
 import ./ledger { CrystalId }
 import ./pot { Pot }
@@ -153,7 +154,7 @@ pub fn grow_crowd(seed: Int, tick: fn(edit Pot)) -> Pot {
 pub fn starved_pot(seed: Int) -> Pot {
   var pot = Pot(seed)
   pot.cooling = 100
-  for k in 0..25 { _ = pot.drop_seed(vec2(F32(k % 5 - 2), F32(k / 5 - 2)) * 45) }
+  for place in square_grid(5, 45) { _ = pot.drop_seed(place) }
   for _ in 0..1200 { _ = pot.tick() }
   pot
 }
