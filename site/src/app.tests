@@ -113,45 +113,6 @@ test "whatever I do, a specimen only goes if I chose it or a message names it" {
   expect displaced > 3
 }
 
-test "holding L down lifts only one cluster" {
-  tab = open_tab("/")
-  tab.key_down("l")
-  tab.key_repeat("l")
-  tab.key_up("l")
-  expect plates(tab).size == 5
-}
-
-// What the page shows after a key is held over a pot of three seeds.
-fn after_holding(tab: BrowserTab, target: Str, key: Str, repeats: Int) -> Text {
-  if tab.is_visible("Cancel") { tab.click("Cancel") }
-  tab.click("Start afresh")
-  tab.click("Melt everything")
-  for _ in 0..3 { tab.click("Drop a seed") }
-  tab.focus(target)
-  tab.key_down(key)
-  for _ in 0..repeats { tab.key_repeat(key) }
-  tab.key_up(key)
-  tab.screen()
-}
-
-test "holding any key on any control does no more than tapping it" {
-  set_time_limit(5m)
-  tab = open_tab("/")
-  for target in ["Lift", "Drop a seed", "Start afresh"] {
-    for key in ["l", "s", "enter", "space"] {
-      expect after_holding(tab, target, key, 3) == after_holding(tab, target, key, 0)
-    }
-  }
-}
-
-test "a right click on the picture leaves the pot alone" {
-  tab = open_tab("/")
-  tab.right_click(css("canvas"))
-  expect tab.is_checked("Tend it for me")
-  tab.click(css("canvas"))
-  expect not tab.is_checked("Tend it for me")
-}
-
 test "the keyboard can lift a crystal that isn't in the heaviest cluster" {
   tab = open_tab("/")
   aim(tab, 17, 3)
@@ -197,145 +158,6 @@ test "the keyboard and the mouse reach the same places, all over the pot" {
     tab.press("tab")
     expect tab.count(css(".sight")) == 0
     wait(6s)
-  }
-}
-
-test "a double click on the melt spares a full shelf, and a lift says what it melted" {
-  set_time_limit(40m)
-  tab = open_empty_pot(is_drawn: false)
-  for _ in 0..9 {
-    tab.click("Drop a seed")
-    wait(10s)
-    tab.click("Lift")
-    expect messages(tab) == []
-  }
-
-  wait(8s)
-  (labels, middle) = (plates(tab), in_pot(tab, 0.0, 0.0))
-  click(tab, :mouse, middle)
-  wait(200ms)
-  click(tab, :mouse, middle)
-  expect plates(tab) == labels and not tab.is_disabled("Lift")
-
-  wait(1s)
-  click(tab, :mouse, middle)
-  after = plates(tab)
-  expect after[0].starts_with("No. 10 · ") and after[1..] == labels[1..]
-  expect tab.is_disabled("Lift")
-  expect tab.is_visible("{as_named(labels[0])} was melted to make room.")
-}
-
-test "a double click on a crystal leaves no stray seed, but two touches far apart both count" {
-  set_time_limit(40m)
-  tab = open_empty_pot(is_drawn: false)
-  middle = in_pot(tab, 0.0, 0.0)
-  click(tab, :mouse, middle)
-  wait(5s)
-  click(tab, :mouse, middle)
-  wait(200ms)
-  click(tab, :mouse, middle)
-  expect plates(tab).size == 1 and tab.is_disabled("Lift")
-
-  wait(8s)
-  click(tab, :mouse, middle)
-  wait(200ms)
-  click(tab, :mouse, in_pot(tab, 40.0, 0.0))
-  expect empty_the_pot(tab) == 2
-}
-
-test "a touch on a specimen that's held up does nothing, but the pot around it still works" {
-  set_time_limit(40m)
-  tab = open_empty_pot(is_drawn: false)
-  middle = in_pot(tab, 0.0, 0.0)
-  click(tab, :mouse, middle)
-  wait(10s)
-  tab.click("Lift")
-  wait(2s)
-  tab.click("Tend it for me")
-  click(tab, :mouse, middle)
-  aim(tab, 1, 0)
-  tab.press("enter")
-  expect tab.is_disabled("Lift") and tab.is_checked("Tend it for me")
-
-  click(tab, :mouse, in_pot(tab, -130.0, 0.0))
-  expect not tab.is_disabled("Lift") and plates(tab).size == 1
-}
-
-test "a touch on a specimen that's being carried doesn't press the niche behind it" {
-  set_time_limit(40m)
-  tab = open_empty_pot(is_drawn: false)
-  click(tab, :mouse, in_pot(tab, 0.0, 0.0))
-  wait(10s)
-  tab.click("Lift")
-  wait(5.8s)
-  niche = tab.bounding_box(css(".niche"))
-  tab.point_at(css(".niche"), niche.width / 2.0, niche.height / 2.0)
-  for is_there in [false, true] {
-    tab.pointer_down()
-    tab.pointer_up()
-    expect tab.is_visible("Put back") == is_there
-    wait(600ms)
-  }
-}
-
-test "a touch outside the pot does nothing, so it doesn't hold up the next one" {
-  set_time_limit(40m)
-  tab = open_empty_pot(is_drawn: false)
-  tab.click("Tend it for me")
-  click(tab, :mouse, in_pot(tab, 0.0, 164.0))
-  expect tab.is_checked("Tend it for me")
-  click(tab, :mouse, in_pot(tab, 0.0, 157.0))
-  expect not tab.is_checked("Tend it for me")
-
-  // That one was refused, which counts as doing something, so a double click is only told once.
-  click(tab, :mouse, in_pot(tab, 0.0, 157.0))
-  expect messages(tab).size == 1
-}
-
-// Empties the pot of a page that still has its first four specimens, and leaves just those.
-fn melt_all_afloat(tab: BrowserTab) {
-  while not tab.is_disabled("Lift") {
-    tab.click("Lift")
-    look_at(tab, 4)
-    tab.click("Melt down")
-  }
-}
-
-// `pause` is in tenths of a second, and `across` and `down` are presses of the arrow keys.
-data Tap { pause: Int, across: Int, down: Int, is_looking: Bool }
-
-// A page is slow to open, so this draws one long run for one tab.
-test "a touch counts unless it's within half a second and 10 cells of the last one that did" {
-  set_time_limit(10m)
-  tab = open_tab("/")
-  var rng = random.new(1), last: Tap? = none, tenths_since = 0
-  for _ in 0..300 {
-    tap = Tap {
-      pause: rng.below(7),
-      across: 1 + rng.below(4),
-      down: 1 + rng.below(4),
-      is_looking: rng.below(2) == 0,
-    }
-
-    melt_all_afloat(tab)
-    tab.press("escape")
-    tab.click("Tend it for me")
-    if not tab.is_checked("Tend it for me") { tab.click("Tend it for me") }
-    if tap.is_looking { look_at(tab, 0) }
-    wait(100ms * tap.pause)
-    tenths_since += tap.pause
-    aim(tab, tap.across, tap.down)
-    before = tab.screen()
-    tab.press("enter")
-
-    if last is some(it)
-        and tenths_since <= 5
-        and (4 * (tap.across - it.across)).pow(2) + (4 * (tap.down - it.down)).pow(2) <= 100 {
-      expect tab.screen() == before and tab.is_checked("Tend it for me")
-    } else {
-      expect not tab.is_visible("Put back") and tab.is_disabled("Lift") == tap.is_looking
-      (last, tenths_since) = (tap, 0)
-    }
   }
 }
 

@@ -1,5 +1,6 @@
 // What the page's tests share. The geometry and the wording here are worked out apart from the
 // page's own, so that they can check it.
+import random
 import test_tabs { BoundingBox, BrowserTab, TestColor, css, open_blank_tab, wait }
 
 // ## Opening the page
@@ -50,6 +51,14 @@ pub fn with_lifts(
   tab
 }
 
+// The shelf is full, and the clusters are 70 cells left and right of the pot's middle.
+pub fn with_two_clusters(tool: Tool) -> BrowserTab {
+  tab = with_lifts(9, tool: tool)
+  for x in [-70.0, 70.0] { click(tab, tool, in_pot(tab, x, 0.0)) }
+  wait(10s)
+  tab
+}
+
 pub fn reload(tab: BrowserTab) {
   wait(1s)
   tab.reload()
@@ -92,6 +101,11 @@ pub fn window_box(width: Int, height: Int) -> BoundingBox {
 pub fn middle_of(tab: BrowserTab, target: Str) -> (F64, F64) {
   box = tab.bounding_box(target)
   (box.x + box.width / 2.0, box.y + box.height / 2.0)
+}
+
+// This keeps clear of any rounded corner.
+pub fn somewhere_in(box: BoundingBox, edit rng: random.Rng) -> (F64, F64) {
+  (box.x + 4.0 + (box.width - 8.0) * rng.float(), box.y + 4.0 + (box.height - 8.0) * rng.float())
 }
 
 // ## Pressing
@@ -211,6 +225,30 @@ pub fn as_named(plate: Str) -> Text { plate.replace(" · ", " (") + ")" }
 pub fn melted_down(plate: Str) -> Text { "{as_named(plate)} was melted down." }
 
 pub fn made_room(plate: Str) -> Text { "{as_named(plate)} was melted to make room." }
+
+// ## What comes and goes
+
+// All that comes and goes over the rest of the page. The keys bring each one up and take it away.
+pub table Overlay | selector: Str {
+  message         | ".toast:has(button ~ button)"
+  card            | "#card"
+  question        | "dialog"
+}
+
+pub fn set_shown(tab: BrowserTab, overlay: Overlay, is_shown: Bool) {
+  if (tab.count(css(overlay.selector)) > 0) == is_shown { return }
+  match (overlay, is_shown) {
+    (:message, true) => for key in ["s", "l"] { tab.press(key) }
+    (:message, false) => tab.press_in(css("{overlay.selector} button ~ button"), "enter")
+    (:card, true) => look_at(tab, 0)
+    (:question, true) => tab.press_in("Start afresh", "enter")
+    (_, false) => tab.press("escape")
+  }
+}
+
+pub fn all_that_shows(tab: BrowserTab) -> (Text, List<Text>) {
+  (tab.screen(), tab.texts(css("button:focus")))
+}
 
 // ## Colors
 
