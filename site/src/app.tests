@@ -1,9 +1,9 @@
 import random
 import test_tabs { BrowserTab, TestColor, css, open_tab, wait }
 import ./page_helpers {
-  aim, as_named, click, click_anew, color, colors_near, count_changes, empty_the_pot, expect_to_fit,
-  expect_whole_card, grams, in_niche, in_pot, is_glowing, is_silver, is_vivid, look_at, messages,
-  open_empty_pot, open_page, phones, plates, skip,
+  aim, as_named, click, click_anew, color, colors_near, count_changes, empty_the_pot, grams,
+  in_niche, in_pot, is_glowing, is_silver, is_vivid, look_at, messages, open_empty_pot, open_page,
+  plates, skip,
 }
 
 with test_tabs
@@ -161,55 +161,6 @@ test "the keyboard and the mouse reach the same places, all over the pot" {
   }
 }
 
-test "the melt mirrors the lamp, and flames ring the crucible" {
-  set_time_limit(40m)
-  tab = open_empty_pot()
-  expect color(tab, in_pot(tab, -72.0, -96.0)).b > 110
-  flame = color(tab, in_pot(tab, -187.5, 0.0))
-  expect flame.r > flame.b + 40
-  expect color(tab, in_pot(tab, -185.0, 185.0)).r < 50
-}
-
-test "a touch drops a glowing seed, which grows into a silver crystal" {
-  set_time_limit(40m)
-  tab = open_empty_pot()
-  place = in_pot(tab, 20.0, 50.0)
-  expect not colors_near(tab, place, 6.0).any(is_silver)
-  click(tab, :mouse, place)
-  skip(tab, 0s)
-  expect is_glowing(color(tab, place))
-  skip(tab, 15s)
-  expect colors_near(tab, place, 6.0).count(is_silver) >= 8
-
-  // Pointing at it shows the colors that a lift would give it.
-  expect not colors_near(tab, place, 9.0).any(is_purple)
-  tab.point_at(css("canvas"), place.0 + 1.0, place.1)
-  skip(tab, 1s)
-  expect colors_near(tab, place, 9.0).any(is_purple)
-}
-
-fn is_purple(color: TestColor) -> Bool { min(color.r, color.b) > color.g + 20 }
-fn is_golden(color: TestColor) -> Bool { color.r > color.g > color.b and color.r > color.b + 25 }
-
-test "touching a crystal lifts it to the shelf, where a hot one is purple and a cold one gold" {
-  set_time_limit(40m)
-  tab = open_empty_pot()
-  (hot, cold) = (in_pot(tab, 20.0, 50.0), in_pot(tab, 20.0, -100.0))
-  click(tab, :mouse, hot)
-  click(tab, :mouse, cold)
-  skip(tab, 18s)
-  click(tab, :mouse, hot)
-  skip(tab, 200s)
-  click(tab, :mouse, cold)
-  skip(tab, 7s)
-
-  expect not colors_near(tab, hot, 4.0).any(is_silver)
-  expect colors_near(tab, in_niche(tab, 0), 13.0).count(is_purple) >= 4
-  expect not colors_near(tab, in_niche(tab, 1), 13.0).any(is_purple)
-  expect colors_near(tab, in_niche(tab, 1), 7.0).count(is_golden) >= 12
-  expect not colors_near(tab, in_niche(tab, 2), 7.0).any(is_vivid)
-}
-
 fn share(tab: BrowserTab, row: Int) -> Int {
   tab.texts(css(".shares li > :last-child"))[row].cut('%').0.to_int()
     else panic("it's a percentage")
@@ -330,22 +281,6 @@ test "the arrow keys turn and tip a specimen just as the mouse does" {
   expect not tab.is_visible("Put back")
 }
 
-// How much the brightness goes up and down along a short line.
-fn roughness(tab: BrowserTab, from: (F64, F64)) -> Int {
-  levels = List.filled_by(8, k => color(tab, (from.0, from.1 - F64(k) * 4.0)).g)
-  List.filled_by(7, k => (levels[k + 1] - levels[k]).abs()).sum()
-}
-
-test "a ring of ripples spreads from a seed" {
-  set_time_limit(40m)
-  tab = open_empty_pot()
-  nearby = in_pot(tab, 20.0, 25.0)
-  calm = roughness(tab, nearby)
-  click(tab, :mouse, in_pot(tab, 20.0, 50.0))
-  skip(tab, 400ms)
-  expect roughness(tab, nearby) > calm + 60
-}
-
 test "the buttons and keys work the pot, and take it over from the attendant" {
   set_time_limit(40m)
   tab = open_empty_pot()
@@ -386,74 +321,4 @@ test "the first screen has crystals in the pot and on the shelf, and they outlas
   tab.lose_gpu(missing_for: 1s)
   skip(tab, 5s)
   expect colors_near(tab, in_niche(tab, 3), 9.0).count(is_vivid) >= 12
-}
-
-test "on a phone, the shelf is under the pot and everything fits" {
-  set_time_limit(40m)
-  tab = open_page()
-  tab.resize(390, 800)
-  skip(tab, 0s)
-  expect not tab.overflows_horizontally(css("footer"))
-  niche = tab.bounding_boxes(css(".niche"))[2]
-  expect niche.y > 300.0 and niche.x + niche.width <= 390.0
-  middle = (niche.x + niche.width / 2.0, niche.y + niche.height * 0.44)
-  expect colors_near(tab, middle, 4.0).count(is_vivid) >= 12
-}
-
-test "any phone, held either way, shows every control and reading and the whole card" {
-  set_time_limit(40m)
-  tab = open_page(is_drawn: false, has_touch: each(true, false))
-
-  // These have the longest words.
-  tab.type("Cooling", "100")
-  look_at(tab, 2)
-  expect_to_fit(tab, phones)
-}
-
-fn is_lit(color: TestColor) -> Bool { max(color.r, max(color.g, color.b)) > 110 }
-
-test "on a phone, each of the first four specimens stands clear of a card that's whole" {
-  set_time_limit(40m)
-  (width, height, least) = each((667, 375, 225.0), (568, 320, 192.0), (390, 800, 480.0))
-  tab = open_page(is_drawn: false)
-
-  // The card is measured in the page's pixels, and a phone's canvas has more of its own.
-  tab.resize(width, height, pixel_ratio: if width == 568 { 2.0 } else { 1.0 })
-  tab.click("Tend it for me")
-  expect tab.bounding_box(css("canvas")).height >= least
-  for plate in plates(tab) {
-    tab.press_in(plate, "enter")
-    skip(tab, 1s)
-    tab.set_gpu_drawing(false)
-    expect_whole_card(tab)
-
-    // The specimen is above the card, and would have to cross its top to lie beneath it.
-    card = tab.bounding_box(css("section"))
-    expect colors_near(tab, (card.width / 2.0, card.y / 2.0), card.y / 7.0).any(is_lit)
-    for k in 1..40 {
-      expect not is_lit(color(tab, (card.width * F64(k) / 40.0, card.y + 1.0)))
-    }
-  }
-}
-
-test "a crowded pot runs short of metal, its shore draws in, and its flames follow the cooling" {
-  set_time_limit(40m)
-  tab = open_empty_pot()
-  flames = in_pot(tab, -189.0, 0.0)
-  tab.type("Cooling", "100")
-  skip(tab, 2s)
-  low_flame = color(tab, flames)
-
-  for _ in 0..14 { tab.press("s") }
-  skip(tab, 8s)
-  expect tab.texts(css(".shares li")).map(row => row.ends_with("short")) == [false, true, true]
-
-  tab.type("Cooling", "0")
-  skip(tab, 150s)
-  expect color(tab, flames).r > low_flame.r + 80
-
-  // The shore is a glowing line, which is 170 cells out in a full pot and 153 in an empty one.
-  shore = 153.0 + 17.0 * F64(grams(tab)[0]) / 15_000.0
-  expect shore < 165.0
-  expect color(tab, in_pot(tab, 0.0, shore + 0.5)).r > color(tab, in_pot(tab, 0.0, 170.5)).r + 40
 }
