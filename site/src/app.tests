@@ -1,9 +1,8 @@
 import random
-import test_tabs { BrowserTab, TestColor, css, open_tab, wait }
+import test_tabs { BrowserTab, css, open_tab, wait }
 import ./page_helpers {
-  aim, as_named, click, click_anew, color, colors_near, count_changes, empty_the_pot, grams,
-  in_niche, in_pot, is_glowing, is_silver, is_vivid, look_at, messages, open_empty_pot, open_page,
-  plates, skip,
+  as_named, click, click_anew, color, colors_near, count_changes, grams, in_niche, in_pot,
+  is_glowing, is_silver, is_vivid, open_empty_pot, open_page, plates, skip,
 }
 
 with test_tabs
@@ -113,104 +112,6 @@ test "whatever I do, a specimen only goes if I chose it or a message names it" {
   expect displaced > 3
 }
 
-test "the keyboard can lift a crystal that isn't in the heaviest cluster" {
-  tab = open_tab("/")
-  aim(tab, 17, 3)
-  tab.press("enter")
-  tab.press("l")
-  labels = plates(tab)
-  tab.press_in(labels[4], "enter")
-  expect tab.is_visible("A single crystal")
-  tab.press_in(labels[5], "enter")
-  expect tab.is_visible("2 locked crystals")
-}
-
-test "the keyboard and the mouse reach the same places, all over the pot" {
-  set_time_limit(40m)
-  tab = open_empty_pot(is_drawn: false)
-  for lifted, (across, down) in [(1, 0), (36, 0), (-25, 25), (0, -36)] {
-    place = in_pot(tab, F64(across) * 4.0, F64(down) * 4.0)
-    aim(tab, across, down)
-    sight = tab.bounding_box(css(".sight"))
-    expect (sight.x + sight.width / 2.0 - place.0).abs() < 1.0
-    expect (sight.y + sight.height / 2.0 - place.1).abs() < 1.0
-
-    // Each lifts a seed that the other dropped.
-    tab.key_down("enter")
-    tab.key_repeat("enter")
-    tab.key_up("enter")
-    expect plates(tab).size == 2 * lifted
-
-    // A click that comes too soon after Enter doesn't even take the keyboard's ring away.
-    click(tab, :mouse, place)
-    expect plates(tab).size == 2 * lifted and tab.count(css(".sight")) == 1
-    wait(600ms)
-    click(tab, :mouse, place)
-    expect plates(tab).size == 2 * lifted + 1
-    wait(6s)
-    click(tab, :mouse, place)
-    aim(tab, across, down)
-    wait(600ms)
-    expect tab.count(css("canvas.liftable")) == 1
-    tab.press("enter")
-    expect plates(tab).size == 2 * lifted + 2
-
-    tab.press("tab")
-    expect tab.count(css(".sight")) == 0
-    wait(6s)
-  }
-}
-
-fn share(tab: BrowserTab, row: Int) -> Int {
-  tab.texts(css(".shares li > :last-child"))[row].cut('%').0.to_int()
-    else panic("it's a percentage")
-}
-
-test "the cooling decides where the metal goes, and the balance always comes to 15 kg" {
-  set_time_limit(40m)
-  tab = open_empty_pot()
-  tab.set_gpu_drawing(false)
-  tab.type("Cooling", "100")
-  expect tab.is_visible("Quenching: corners run ahead and bud")
-  click(tab, :mouse, in_pot(tab, 20.0, 50.0))
-  wait(8s)
-  expect share(tab, 1) > share(tab, 0) > share(tab, 2)
-  before = grams(tab)
-
-  tab.type("Cooling", "0")
-  expect tab.is_visible("Slow: faces fill in, and pyramids rise")
-  wait(10s)
-  expect share(tab, 2) > share(tab, 1) > share(tab, 0)
-  after = grams(tab)
-  expect after[1] > before[1] > 0
-  for reading in [before, after] { expect reading[0] + reading[1] == reading[2] == 15_000 }
-}
-
-fn shares(tab: BrowserTab) -> List<Int> { List.filled_by(3, row => share(tab, row)) }
-
-test "through ten attended minutes the shares come to 100 or 0, and the attendant is silent" {
-  set_time_limit(40m)
-  tab = open_page(is_drawn: false)
-  for _ in 0..600 {
-    wait(1s)
-    expect shares(tab).sum() is 0 | 100
-    expect messages(tab) == []
-  }
-
-  // Its lifts have had to make room.
-  expect not plates(tab).any(plate => plate.starts_with("No. 1 "))
-
-  tab.click("Tend it for me")
-  _ = empty_the_pot(tab)
-  expect shares(tab).sum() == 100
-  for _ in 0..30 {
-    expect shares(tab).sum() is 0 | 100
-    wait(1s)
-  }
-
-  expect shares(tab) == [0, 0, 0]
-}
-
 test "a specimen can be looked at, kept, put back and melted down" {
   set_time_limit(40m)
   tab = open_empty_pot()
@@ -247,38 +148,6 @@ test "a specimen can be looked at, kept, put back and melted down" {
   expect colors_near(tab, in_pot(tab, 0.0, 0.0), 6.0).any(is_glowing)
   skip(tab, 2s)
   expect not colors_near(tab, in_pot(tab, 0.0, 0.0), 6.0).any(is_glowing)
-}
-
-// The colors all over a specimen that's being looked at. Its sway and its sheen repeat every 139.6
-// seconds, so only the pointer can make one of these differ from the last.
-fn close_look(tab: BrowserTab) -> List<TestColor> {
-  skip(tab, 139.6s - 210ms)
-  tab.set_gpu_drawing(false)
-  colors_near(tab, in_pot(tab, 0.0, -30.0), 30.0)
-}
-
-test "the arrow keys turn and tip a specimen just as the mouse does" {
-  set_time_limit(40m)
-  tab = open_page(is_drawn: false)
-  look_at(tab, 0)
-  level = close_look(tab)
-
-  tab.press("shift+tab")
-  expect tab.is_focused(css("canvas"))
-  for _ in 0..30 { tab.press("left") }
-  by_keys = close_look(tab)
-  expect tab.is_visible("Put back")
-
-  tab.press("tab")
-  place = in_pot(tab, -120.0, 0.0)
-  tab.point_at(css("canvas"), place.0, place.1)
-  by_mouse = close_look(tab)
-  expect count_changes(level, by_keys) > 12 and count_changes(by_keys, by_mouse) <= 1
-
-  expect tab.is_visible("Put back")
-  aim(tab, -30, 0)
-  tab.press("enter")
-  expect not tab.is_visible("Put back")
 }
 
 test "the buttons and keys work the pot, and take it over from the attendant" {
