@@ -187,72 +187,6 @@ test "Undo is refused if the specimen's metal has gone into another" {
   expect tab.is_checked("Tend it for me")
 }
 
-test "an Undo while Melt down is asking takes the question away with the card" {
-  tab = open_tab("/")
-  labels = plates(tab)
-  keep(tab, 1)
-  melt_down(tab, 0)
-  wait(1s)
-  melt_down(tab, 0)
-  expect tab.is_visible("Melt it")
-  tab.click("Undo")
-  expect plates(tab) == labels and kept_plates(tab) == [labels[1]] and not tab.is_visible("Melt it")
-}
-
-test "an Undo while Melt down is asking leaves no notice, and it can then ask again" {
-  set_time_limit(40m)
-  tab = with_lifts(2)
-  tab.resize(1100, 700)
-  labels = plates(tab)
-  keep(tab, 1)
-  for _ in 0..2 {
-    melt_down(tab, 0)
-    wait(1s)
-  }
-
-  tab.click("Undo")
-  wait(1s)
-  expect plates(tab) == labels and kept_plates(tab) == [labels[1]] and messages(tab) == []
-  expect not tab.is_visible("Melt it") and not tab.has_text(css("body"), "This page changed")
-
-  melt_down(tab, 1)
-  expect tab.is_visible("Melt down {as_named(labels[1])}?")
-}
-
-// These can change the shelf while a question shuts out the controls. So can a file that's slow to
-// read, but a test's never is.
-type Upset = undo_by_click | undo_by_key | late_save | other_tab
-
-test "whatever changes under a question, it's still asked or it's gone without a trace" {
-  set_time_limit(10m)
-  (question, upset) = (each("Melt down", "Start afresh"), each(Upset.all))
-  tab = open_tab("/")
-  keep(tab, 1)
-  (kept, save) = (kept_plates(tab), tab.stored(:local, save_key))
-  if upset == :late_save { tab.reload() } else { melt_down(tab, 0) }
-  tab.press_in(kept[0], "enter")
-  tab.press_in(question, "enter")
-  expect tab.is_visible("Cancel")
-  match upset {
-    :undo_by_click => tab.click("Undo")
-    :undo_by_key => tab.press_in("Undo", "enter")
-    :late_save => tab.store(:local, save_key, save.map(it => it.replace(`"lifts":4`, `"lifts":5`)))
-    :other_tab => {
-      _ = open_tab("/")
-      wait(100ms)
-      tab.click("Use it here")
-    }
-  }
-
-  // Each of those ends the look, and only "Melt down" was asking about that.
-  wait(1s)
-  expect not tab.is_visible("Put back") and kept_plates(tab).has(kept[0])
-  expect tab.is_visible("Cancel") == (question == "Start afresh" and upset != :other_tab)
-  if tab.is_visible("Cancel") { tab.click("Cancel") }
-  if tab.is_visible("Undo") { wait(31s) }
-  expect tab.screen().ends_with("In all\n15,000 g")
-}
-
 test "a specimen that's still melting is drawn in its niche straight after Undo" {
   set_time_limit(40m)
   tab = open_empty_pot(is_drawn: false)

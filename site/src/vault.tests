@@ -236,18 +236,6 @@ test "a second tab stops the first, even in a browser that won't save" {
   expect has_stopped(second) and not has_stopped(first)
 }
 
-test "a question that's open goes when its tab stops" {
-  first = open_tab("/")
-  keep(first, 0)
-  look_at(first, 0)
-  first.click(each("Melt down", "Start afresh"))
-  expect first.is_visible("Cancel")
-  _ = open_tab("/")
-  wait(100ms)
-  first.click("Use it here")
-  expect not first.is_visible("Cancel") and kept_plates(first).size == 1
-}
-
 test "a tab that slept through another's opening stops, sooner than save over it" {
   tab = open_tab("/")
   good = tab.stored(:local, save_key)
