@@ -47,19 +47,7 @@ test "melting down a kept specimen asks first, and names it" {
 
 // ## Changes under a question
 
-test "an Undo while Melt down is asking takes the question away with the card" {
-  tab = open_tab("/")
-  labels = plates(tab)
-  keep(tab, 1)
-  melt_down(tab, 0)
-  wait(1s)
-  melt_down(tab, 0)
-  expect tab.is_visible("Melt it")
-  tab.click("Undo")
-  expect plates(tab) == labels and kept_plates(tab) == [labels[1]] and not tab.is_visible("Melt it")
-}
-
-test "an Undo while Melt down is asking leaves no notice, and it can then ask again" {
+test "an Undo while Melt down is asking takes the question away, and it can then ask again" {
   set_time_limit(40m)
   tab = with_lifts(2)
   tab.resize(1100, 700)
@@ -70,7 +58,11 @@ test "an Undo while Melt down is asking leaves no notice, and it can then ask ag
     wait(1s)
   }
 
+  expect tab.is_visible("Melt it")
   tab.click("Undo")
+  expect plates(tab) == labels and kept_plates(tab) == [labels[1]] and not tab.is_visible("Melt it")
+
+  // No notice is left in its place.
   wait(1s)
   expect plates(tab) == labels and kept_plates(tab) == [labels[1]] and messages(tab) == []
   expect not tab.is_visible("Melt it") and not tab.has_text(css("body"), "This page changed")
