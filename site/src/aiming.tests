@@ -1,7 +1,8 @@
 // The arrow keys, which stand in for the pointer.
 import test_tabs { BrowserTab, TestColor, css, open_tab, wait }
 import ./page_helpers {
-  aim, click, colors_near, count_changes, in_pot, look_at, open_empty_pot, open_page, plates, skip,
+  aim, click, colors_near, count_changes, grams, in_pot, look_at, messages, middle_of,
+  open_empty_pot, open_page, plates, skip,
 }
 
 with test_tabs
@@ -18,15 +19,36 @@ test "the keyboard can lift a crystal that isn't in the heaviest cluster" {
   expect tab.is_visible("2 locked crystals")
 }
 
+fn expect_ring_at(tab: BrowserTab, place: (F64, F64)) {
+  (x, y) = middle_of(tab, css(".sight"))
+  expect (x - place.0).abs() < 1.0 and (y - place.1).abs() < 1.0
+}
+
+test "the ring stops at the wall, where a seed is refused, and comes straight back" {
+  set_time_limit(40m)
+  tab = open_empty_pot(is_drawn: false)
+  for presses in [39, 11] {
+    aim(tab, presses, 0)
+    expect_ring_at(tab, in_pot(tab, 156.0, 0.0))
+  }
+
+  tab.press("enter")
+  expect messages(tab) == ["A seed needs open melt, a little way from the wall."]
+  expect grams(tab)[0] == 15_000
+
+  wait(1s)
+  aim(tab, -3, 0)
+  tab.press("enter")
+  expect tab.is_enabled("Lift") and grams(tab)[0] == 14_999
+}
+
 test "the keyboard and the mouse reach the same places, all over the pot" {
   set_time_limit(40m)
   tab = open_empty_pot(is_drawn: false)
   for lifted, (across, down) in [(1, 0), (36, 0), (-25, 25), (0, -36)] {
     place = in_pot(tab, F64(across) * 4.0, F64(down) * 4.0)
     aim(tab, across, down)
-    sight = tab.bounding_box(css(".sight"))
-    expect (sight.x + sight.width / 2.0 - place.0).abs() < 1.0
-    expect (sight.y + sight.height / 2.0 - place.1).abs() < 1.0
+    expect_ring_at(tab, place)
 
     // Each lifts a seed that the other dropped.
     tab.key_down("enter")

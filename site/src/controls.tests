@@ -1,5 +1,5 @@
 // The cooling and the readings in the bar.
-import test_tabs { BrowserTab, css, wait }
+import test_tabs { BrowserTab, css, open_tab, wait }
 import ./page_helpers {
   click, empty_the_pot, grams, in_pot, messages, open_empty_pot, open_page, plates,
 }
@@ -12,6 +12,16 @@ fn share(tab: BrowserTab, row: Int) -> Int {
 }
 
 fn shares(tab: BrowserTab) -> List<Int> { List.filled_by(3, row => share(tab, row)) }
+
+test "the words beside the cooling change at 20, 50 and 85" {
+  tab = open_tab("/")
+  for (rate, word) in [
+    (19, "Slow"), (20, "Gentle"), (49, "Gentle"), (50, "Fast"), (84, "Fast"), (85, "Quenching"),
+  ] {
+    tab.type("Cooling", "{rate}")
+    expect tab.texts(css("#effect"))[0].starts_with("{word}: ")
+  }
+}
 
 test "the cooling decides where the metal goes, and the balance always comes to 15 kg" {
   set_time_limit(40m)

@@ -267,3 +267,20 @@ test "a second finger doesn't point, or press Lift" {
 
   expect plates(tab) == []
 }
+
+test "a finger on the card is on the picture, so a second one doesn't put the specimen back" {
+  set_time_limit(40m)
+  tab = with_lifts(1, tool: :finger)
+  look_at(tab, 0)
+  place = in_pot(tab, 0.0, -60.0)
+  put_down(tab, 1, middle_of(tab, css("#card h2")))
+  put_down(tab, 2, place)
+  tab.finger_up(finger: 2)
+  expect tab.is_visible("Put back")
+
+  tab.finger_up(finger: 1)
+  wait(1s)
+  expect tab.is_visible("Put back")
+  click(tab, :finger, place)
+  expect not tab.is_visible("Put back") and tab.is_disabled("Lift")
+}

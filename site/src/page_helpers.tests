@@ -174,6 +174,7 @@ pub fn empty_the_pot(tab: BrowserTab) -> Int {
 
 pub fn look_at(tab: BrowserTab, niche: Int) { tab.press_in(plates(tab)[niche], "enter") }
 
+// Presses Keep, which lets a specimen go if it was kept already.
 pub fn keep(tab: BrowserTab, niche: Int) {
   look_at(tab, niche)
   tab.press_in("Keep", "enter")

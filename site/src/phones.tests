@@ -1,5 +1,5 @@
 // How the page fits a small screen. The labels are in labels.tests.
-import test_tabs { TestColor, css }
+import test_tabs { TestColor, css, wait }
 import ./page_helpers {
   color, colors_near, expect_to_fit, expect_whole_card, is_vivid, look_at, open_page, phones,
   plates, skip,
@@ -17,6 +17,20 @@ test "on a phone, the shelf is under the pot and everything fits" {
   expect niche.y > 300.0 and niche.x + niche.width <= 390.0
   middle = (niche.x + niche.width / 2.0, niche.y + niche.height * 0.44)
   expect colors_near(tab, middle, 4.0).count(is_vivid) >= 12
+}
+
+test "an upright window has the shelf under the pot up to 450 pixels wide, and then beside it" {
+  set_time_limit(40m)
+  tab = open_page(is_drawn: false, has_touch: true)
+  for width in [450, 451] {
+    tab.resize(width, 568)
+    wait(450ms)
+
+    // The pot has a little over half of the picture, and the first niche starts where it ends.
+    (picture, niche) = (tab.bounding_box(css("canvas")), tab.bounding_boxes(css(".niche"))[0])
+    (is_under, is_beside) = (niche.y > picture.height / 2.0, niche.x > picture.width / 2.0)
+    expect is_under == (width == 450) and is_beside == (width == 451)
+  }
 }
 
 test "any phone, held either way, shows every control and reading and the whole card" {

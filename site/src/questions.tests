@@ -1,8 +1,8 @@
 // The questions that "Start afresh" and "Melt down" ask.
 import test_tabs { css, open_tab, wait }
 import ./page_helpers {
-  as_named, grams, keep, kept_plates, look_at, melt_down, messages, open_empty_pot, plates,
-  with_lifts,
+  as_named, grams, keep, kept_plates, look_at, melt_down, melted_down, messages, numbers,
+  open_empty_pot, plates, with_lifts,
 }
 import ./vault { save_key }
 
@@ -43,6 +43,20 @@ test "melting down a kept specimen asks first, and names it" {
   tab.click("Melt down")
   tab.click("Melt it")
   expect plates(tab).size == 0 and grams(tab) == [15_000, 0, 15_000]
+}
+
+test "U does nothing while the page is asking, and works once the question has gone" {
+  set_time_limit(40m)
+  tab = with_lifts(2)
+  offer = melted_down(plates(tab)[0])
+  melt_down(tab, 0)
+  tab.click("Start afresh")
+  tab.press("u")
+  expect numbers(tab) == [2] and tab.is_visible("Start afresh?") and messages(tab) == [offer]
+
+  tab.click("Cancel")
+  tab.press("u")
+  expect numbers(tab) == [1, 2]
 }
 
 // ## Changes under a question

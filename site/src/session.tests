@@ -2,9 +2,12 @@
 import random
 import test_tabs { BrowserTab, css, open_tab, wait }
 import ./page_helpers {
-  as_named, click, click_anew, colors_near, count_changes, grams, in_niche, in_pot, is_glowing,
-  is_vivid, open_empty_pot, plates, skip,
+  add, as_named, click, click_anew, colors_near, count_changes, grams, in_niche, in_pot, is_glowing,
+  is_vivid, keep, kept_plates, lift_after, made_room, melt_down, messages, numbers, open_empty_pot,
+  plates, skip, with_lifts,
 }
+import ./specimen_file
+import ./world_helpers { mold_of_weight }
 
 with test_tabs
 
@@ -58,6 +61,38 @@ test "a specimen that's kept from its card outlasts a shelf full of new ones" {
   }
 
   expect plates(tab).filter(plate => labels.has(plate)) == [labels[1]]
+}
+
+test "a shelf of kept specimens refuses a lift, until one is let go" {
+  set_time_limit(40m)
+  tab = with_lifts(9)
+  for niche in 0..9 { keep(tab, niche) }
+  labels = plates(tab)
+  lift_after(tab, 10s)
+  expect messages(tab) == ["The shelf is full of specimens that you're keeping. Let one go first."]
+  expect not tab.is_visible("Undo") and kept_plates(tab) == labels and tab.is_enabled("Lift")
+
+  wait(1s)
+  keep(tab, 3)
+  tab.click("Lift")
+  expect numbers(tab) == [1, 2, 3, 10, 5, 6, 7, 8, 9] and tab.is_disabled("Lift")
+  expect messages(tab).has(made_room(labels[3])) and tab.is_visible("Undo")
+}
+
+test "a dry pot refuses a seed, until a specimen is melted down" {
+  set_time_limit(40m)
+  tab = open_empty_pot(is_drawn: false)
+  add(tab, specimen_file.write(mold_of_weight(1_500_000)))
+  expect plates(tab) == ["No. 1 · 15,000 g"]
+  tab.click("Drop a seed")
+  expect messages(tab) == ["The pot is dry. Melt a specimen down to refill it."]
+  expect tab.is_disabled("Lift") and grams(tab) == [0, 15_000, 15_000]
+
+  melt_down(tab, 0)
+  tab.click("Melt it")
+  wait(1s)
+  tab.click("Drop a seed")
+  expect grams(tab) == [14_999, 1, 15_000]
 }
 
 // Tries "Melt down" on a specimen, and returns whether it should have gone.

@@ -106,6 +106,26 @@ test "only the latest melt can be undone, and it has 30 seconds of its own" {
   expect niches(tab) == [0, 2, 0, 0, 0, 0, 0, 0, 0]
 }
 
+test "the message stays while the pointer or the focus is on it, and then has 30 seconds again" {
+  set_time_limit(40m)
+  is_by_pointer = each(true, false)
+  tab = with_lifts(1)
+  offer = melted_down(plates(tab)[0])
+  melt_down(tab, 0)
+  wait(10s)
+  if is_by_pointer { tab.hover(css(".toast")) } else { tab.focus("Undo") }
+  wait(1m)
+  expect messages(tab) == [offer]
+
+  if is_by_pointer { tab.hover(css(".balance")) } else { tab.focus("Drop a seed") }
+  wait(29s)
+  expect messages(tab) == [offer]
+  wait(2s)
+  expect messages(tab) == []
+  tab.press("u")
+  expect plates(tab) == []
+}
+
 type Ending = time | dismissal | fresh_start | reload | other_tab
 
 test "once the offer has ended, U does nothing" {
