@@ -9,6 +9,7 @@ import ./controls { Controls }
 import ./gesture
 import ./labels { Labels }
 import ./picture { Painter }
+import ./saving
 import ./session
 import ./vault
 
@@ -126,6 +127,6 @@ view Page() {
 view Stopped() {
   <dialog.AlertDialog class="stopped" aria-labelledby="elsewhere" on.close={}>
     <p id="elsewhere">"This pot is open in another tab."</p>
-    <button class="primary" on.click={session.take_pot()}>"Use it here"</button>
+    <button class="primary" on.click={saving.take_pot()}>"Use it here"</button>
   </dialog.AlertDialog>
 }

@@ -1,6 +1,7 @@
 // The bar of controls and readings under the picture.
 import icons { Icon }
 import uploads
+import ./questions
 import ./rules/cooling { Cooling }
 import ./rules/lattice { Part }
 import ./session
@@ -69,7 +70,7 @@ view Actions() {
       />
       "Tend it for me"
     </label>
-    <button class="ghost small" on.click={session.start_afresh()}>"Start afresh"</button>
+    <button class="ghost small" on.click={questions.start_afresh()}>"Start afresh"</button>
   </div>
 }
 

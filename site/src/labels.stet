@@ -2,6 +2,7 @@
 // being looked at, and a ring where the arrow keys point.
 import icons { Icon }
 import shading { Vec2 }
+import ./questions
 import ./rules/shelf { Slot, Specimen, slot_count }
 import ./scene/layout { Area }
 import ./session
@@ -91,7 +92,7 @@ view Card(slot: Slot) {
         <button class="small" on.click={session.download(slot)}>
           <Icon name={icons.download}/>"Download"
         </button>
-        <button class="small" on.click={session.melt_down(slot)}>
+        <button class="small" on.click={questions.melt_down(slot)}>
           <Icon name={icons.flame}/>"Melt down"
         </button>
         <button class="small" on.click={session.put_back()}>"Put back"</button>

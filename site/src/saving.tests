@@ -82,7 +82,7 @@ test "a specimen outlasts a reload that comes straight after it's kept" {
   expect kept_plates(tab) == [plates(tab)[2]]
 }
 
-fn saved(tab: BrowserTab) -> Collection {
+fn last_save(tab: BrowserTab) -> Collection {
   save_file.read(tab.stored(:local, save_key) else "") else panic("there's a good save")
 }
 
@@ -92,7 +92,7 @@ test "the attendant's changes are saved within a second, even while it keeps tur
   var seen = List<(Text, List<Int>)>()
   for _ in 0..250 {
     seen.push((tab.value("Cooling"), numbers(tab)))
-    last = saved(tab)
+    last = last_save(tab)
     lately = seen[max(seen.size - 5, 0)..]
     coolings = lately.filter_map(it => it.0.to_int())
     expect coolings.any(it => it <= last.cooling) and coolings.any(it => it >= last.cooling)
@@ -100,7 +100,7 @@ test "the attendant's changes are saved within a second, even while it keeps tur
     wait(200ms)
   }
 
-  expect saved(tab).cooling == 100 and saved(tab).lifts > 4
+  expect last_save(tab).cooling == 100 and last_save(tab).lifts > 4
 }
 
 test "a save that's nonsense, or breaks a rule, is mentioned, and the page opens as at first" {

@@ -3,18 +3,13 @@ import browser
 import page
 import random
 import shading { Vec2, vec2 }
-import storage
-import widgets/dialog
 import widgets/toasts
 import ./gesture
-import ./opening
 import ./pointer { Pointer }
 import ./rules/attendant { Chore, roomy_place }
-import ./rules/cooling { Cooling }
 import ./rules/mold { Mold }
-import ./rules/shelf { Shelf, Slot }
+import ./rules/shelf { Slot }
 import ./rules/territory { pot_radius }
-import ./save_file
 import ./scene/layout { Area }
 import ./specimen_file
 import ./touch { Touch }
@@ -23,6 +18,8 @@ import ./world { Melted, Refusal, World }
 
 pub var world = World(0)
 pub var hover = Pointer()
+
+pub fn set_world(take world: World) { @world = world }
 
 pub fn advance(canvas: HTMLCanvasElement, seconds: F64) {
   // The last card still counts once it's gone, so that its specimen doesn't jump as it's put back.
@@ -42,85 +39,6 @@ fn is_narrow() -> Bool {
 fn card_height(canvas: HTMLCanvasElement) -> F32? {
   card = try page.rect("#card")
   F32(card.height * F64(canvas.height) / F64(max(canvas.client_height, 1)))
-}
-
-// ## Saving
-
-task open { take_pot() }
-
-pub fn take_pot() {
-  text = vault.take_over()
-  (@saved, @has_saved_here) = (none, false)
-  if text is some(it) {
-    if restore(it) { return }
-    toasts.show("Your saved shelf couldn't be read.", kind: :warning, duration: 0s)
-  }
-
-  @world = opening.open(Random.below(1_000_000))
-}
-
-// Returns false, and changes nothing, if the save is unreadable or breaks a rule.
-fn restore(text: Str) -> Bool {
-  collection = save_file.read(text) else return false
-  @world = World.restore(Random.below(1_000_000), collection) else return false
-  @saved = @outline
-  true
-}
-
-// News takes a moment to cross between tabs, so the last one's final save may arrive after this
-// one has opened.
-live late_saves = storage.watch(vault.save_key, on.outside_change: take_late_save())
-var has_saved_here = false
-
-fn take_late_save() {
-  if vault.has_pot and not @has_saved_here and vault.latest() is some(text) { _ = restore(text) }
-}
-
-// The answer to a question that was open would be about a shelf that's since changed.
-task stop {
-  run while vault.is_stopped
-
-  start_afresh.stop()
-  melt_down.stop()
-}
-
-// A save follows from these, since a specimen's steps never change.
-data Outline { seed: Int, shelf: Shelf, lifts: Int, is_attended: Bool, cooling: Cooling }
-
-live outline = Outline {
-  seed: @world.seed,
-  shelf: @world.shelf,
-  lifts: @world.pot.lifts,
-  is_attended: @world.is_attended,
-  cooling: @world.pot.cooling,
-}
-
-var saved: Outline? = none
-live is_unsaved = vault.has_pot and @saved != @outline
-
-// A specimen is saved at once, so that even the quickest reload can't lose it.
-task save_shelf {
-  run while vault.has_pot
-  restart on @world.shelf
-
-  save()
-}
-
-// The cooling can change at every tick, and a heavy shelf takes a frame or two to write. This also
-// tries a refused save again.
-task save_the_rest {
-  run while @is_unsaved
-
-  loop {
-    await sleep(500ms)
-    save()
-  }
-}
-
-fn save() {
-  if @is_unsaved and vault.save(save_file.write(@world.collection())) {
-    (@saved, @has_saved_here) = (@outline, true)
-  }
 }
 
 // ## The pointer
@@ -216,20 +134,6 @@ pub fn lift_heaviest() {
 
 pub fn set_attended(is_attended: Bool) { @world.is_attended = is_attended }
 
-pub action start_afresh() {
-  skip if running
-
-  detail = "Every crystal goes back into the pot, even those that you're keeping."
-  if await dialog.confirm(
-    "Start afresh?",
-    detail: detail,
-    accept: "Melt everything",
-    is_destructive: true,
-  ) {
-    @world = World(Random.below(1_000_000))
-  }
-}
-
 // ## The shelf
 
 // The number of the specimen that the latest press on a niche landed on.
@@ -250,36 +154,14 @@ pub fn toggle_inspection(slot: Slot, event: PointerEvent) {
 pub fn put_back() { @world.inspect(none) }
 pub fn set_kept(slot: Slot, is_kept: Bool) { @world.set_kept(slot, is_kept) }
 
+// It melts even a kept specimen, which questions.stet asks about first.
+pub fn melt_down(slot: Slot) { @world.melt_down(slot) }
+
 fn name(number: Int, grams: Int) -> Text { "No. {number} ({grams.with_commas()} g)" }
 
-fn name_at(slot: Slot) -> Text {
+pub fn name_at(slot: Slot) -> Text {
   specimen = @world.shelf.slots[slot] else panic("the niche has a specimen")
   name(specimen.number, @world.grams_of(specimen))
-}
-
-pub action melt_down(slot: Slot) {
-  skip if running
-
-  if @world.shelf.slots[slot]?.is_kept == true {
-    // Whatever changes the shelf under the question ends the look, and the question with it. The
-    // attendant waits for the look to end. So the same specimen is there after a yes.
-    is_sure = await dialog.confirm(
-      "Melt down {name_at(slot)}?",
-      detail: "You're keeping this specimen.",
-      accept: "Melt it",
-      is_destructive: true,
-    )
-    if not is_sure { return }
-  }
-
-  @world.melt_down(slot)
-}
-
-// Stet would decline a question whose card had gone, and leave a notice over the bar to say so.
-task withdraw_question {
-  run while @world.inspected is none
-
-  melt_down.stop()
 }
 
 // ## Undoing a melt

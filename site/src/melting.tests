@@ -1,4 +1,4 @@
-// Working the pot, and keeping and melting what comes out of it.
+// Keeping specimens and melting them, as it's done on the page.
 import random
 import test_tabs { BrowserTab, css, open_tab, wait }
 import ./page_helpers {
