@@ -6,6 +6,7 @@ import ./questions
 import ./rules/shelf { Slot, Specimen, slot_count }
 import ./scene/layout { Area }
 import ./session
+import ./wording
 
 pub view Labels() {
   for slot in 0..slot_count { <Niche slot={slot}/> }
@@ -41,7 +42,7 @@ view Over(area: Area, children: view()) {
   </div>
 }
 
-fn weight(specimen: Specimen) -> Text { "{session.world.grams_of(specimen).with_commas()} g" }
+fn weight(specimen: Specimen) -> Text { wording.weight(session.world.pot.metal_of(specimen)) }
 
 view Niche(slot: Slot) {
   live shown = session.world.shelf.slots[slot]

@@ -3,6 +3,7 @@ import widgets/dialog
 import ./rules/shelf { Slot }
 import ./session
 import ./vault
+import ./wording
 import ./world { World }
 
 pub action start_afresh() {
@@ -26,7 +27,7 @@ pub action melt_down(slot: Slot) {
     // Whatever changes the shelf under the question ends the look, and the question with it. The
     // attendant waits for the look to end. So the same specimen is there after a yes.
     is_sure = await dialog.confirm(
-      "Melt down {session.name_at(slot)}?",
+      "Melt down {wording.name_at(session.world, slot)}?",
       detail: "You're keeping this specimen.",
       accept: "Melt it",
       is_destructive: true,

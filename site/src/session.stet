@@ -7,14 +7,14 @@ import widgets/toasts
 import ./gesture
 import ./pointer { Pointer }
 import ./rules/attendant { Chore, roomy_place }
-import ./rules/mold { Mold }
 import ./rules/shelf { Slot }
 import ./rules/territory { pot_radius }
 import ./scene/layout { Area }
 import ./specimen_file
 import ./touch { Touch }
 import ./vault
-import ./world { Melted, Refusal, World }
+import ./wording
+import ./world { World }
 
 pub var world = World(0)
 pub var hover = Pointer()
@@ -112,15 +112,8 @@ pub fn stop_aiming() {
 
 // ## The pot
 
-table explain(refusal: Refusal) -> Str {
-  :no_room          => "A seed needs open melt, a little way from the wall."
-  :no_metal         => "The pot is dry. Melt a specimen down to refill it."
-  :shelf_is_kept    => "The shelf is full of specimens that you're keeping. Let one go first."
-  :specimen_is_kept => "You're keeping that specimen. Let it go first."
-}
-
 pub fn perform(chore: Chore) {
-  if @world.work(chore) is some(refusal) { toasts.show(explain(refusal)) }
+  if @world.work(chore) is some(refusal) { toasts.show(wording.explain_chore(refusal)) }
 }
 
 pub fn drop_seed_anywhere() {
@@ -157,23 +150,11 @@ pub fn set_kept(slot: Slot, is_kept: Bool) { @world.set_kept(slot, is_kept) }
 // It melts even a kept specimen, which questions.stet asks about first.
 pub fn melt_down(slot: Slot) { @world.melt_down(slot) }
 
-fn name(number: Int, grams: Int) -> Text { "No. {number} ({grams.with_commas()} g)" }
-
-pub fn name_at(slot: Slot) -> Text {
-  specimen = @world.shelf.slots[slot] else panic("the niche has a specimen")
-  name(specimen.number, @world.grams_of(specimen))
-}
-
 // ## Undoing a melt
 
 const time_to_undo = 30s
 
-fn report(melted: Melted) -> Text {
-  why = if melted.is_displaced { "to make room" } else { "down" }
-  "{name(melted.holding.number, melted.holding.mold.grams())} was melted {why}."
-}
-
-live offer = @world.undoable.map(melted => report(melted))
+live offer = @world.undoable.map(melted => wording.report(melted))
 
 // Pressing its button takes a message away, so each refusal has to show it again.
 var refused_undos = 0
@@ -192,17 +173,8 @@ task offer_undo {
 
 pub fn undo() {
   obstacle = @world.undo() else return
-  melted = @world.undoable else panic("a refusal leaves the offer open")
-  toasts.show(match obstacle {
-    :kept_newcomer => "You're keeping {name_at(melted.slot)} in that niche. Let it go first."
-    :too_little_metal => too_little_metal(melted.holding.mold)
-  })
-
+  toasts.show(wording.explain_undo(obstacle, @world))
   @refused_undos += 1
-}
-
-fn too_little_metal(mold: Mold) -> Text {
-  "The melt has too little metal for this specimen ({mold.grams().with_commas()} g)."
 }
 
 // ## Specimen files
@@ -225,8 +197,5 @@ pub action add_specimen(file: File) {
 // Returns why it was refused, if it was.
 fn add_from(text: Str?) -> Text? {
   mold = specimen_file.read(text else return unsound) else return unsound
-  match try @world.add(mold) {
-    :niche => "The shelf is full. Melt a specimen down first."
-    :metal => too_little_metal(mold)
-  }
+  wording.explain_addition(try @world.add(mold), mold)
 }

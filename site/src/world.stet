@@ -5,7 +5,7 @@ import ./rules/collection { Collection, Holding, metal_in }
 import ./rules/cooling { ticks_per_second }
 import ./rules/crystal { seed_metal }
 import ./rules/gauge { Gauge }
-import ./rules/ledger { CrystalId, total_metal, units_per_gram }
+import ./rules/ledger { CrystalId, total_metal }
 import ./rules/locking { are_locked }
 import ./rules/mold { Mold }
 import ./rules/pot { Pot }
@@ -210,11 +210,6 @@ pub fn World.chore_at(self, pixel: Vec2) -> Chore? {
 
   // Melt shows beneath a tall crystal's overhang. Nothing grows there, so the seed drifts clear.
   :seed(@pot.open_places().min_by(it => (it - place).length_squared().to_int_clamped()) else place)
-}
-
-// The weight on a specimen's label.
-pub fn World.grams_of(self, specimen: Specimen) -> Int {
-  @pot.ledger.weigh(specimen.crystals).ceil_div(units_per_gram)
 }
 
 // The niche whose specimen a chore would melt, just to make room.

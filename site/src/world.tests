@@ -224,7 +224,7 @@ test "a specimen that's added looks like its original, however long either pot h
   expect taker.add(mold) is none
   expect looks_at(taker, 0) == looks_at(giver, 0) and taker.exhibits[0].is_in_niche()
   expect melt - taker.pot.ledger.melt == total_metal - giver.pot.ledger.melt
-  expect taker.shelf.slots[0].map(it => taker.grams_of(it)) == mold.grams()
+  expect taker.shelf.slots[0].map(it => taker.pot.metal_of(it)) == mold.metal()
 
   taker.advance(20)
   expect looks_at(taker, 0) == looks_at(giver, 0) and mold_at(taker, 0) == mold

@@ -72,7 +72,7 @@ fn heaviest_spare(pot: Pot, shelf: Shelf) -> Slot? {
   var spares = List<(Int, Slot)>()
   for slot in 0..slot_count {
     if shelf.slots[slot] is some(specimen) and not specimen.is_kept {
-      spares.push((pot.ledger.weigh(specimen.crystals), slot))
+      spares.push((pot.metal_of(specimen), slot))
     }
   }
 

@@ -1,6 +1,5 @@
 // All that decides how a specimen looks and what it weighs, apart from any pot or shelf.
 import ./crystal { Crystal }
-import ./ledger { units_per_gram }
 import ./territory { Placement }
 
 // Its times are by the clock of the pot that it grew in. Colors only depend on those, so they're
@@ -9,6 +8,3 @@ pub data Mold { crystals: List<Crystal>, placements: List<Placement>, lifted_at:
   where 0 < crystals.size and crystals.size == placements.size
 
 pub fn Mold.metal(self) -> Int { @crystals.sum(crystal => crystal.metal) }
-
-// The weight on its label.
-pub fn Mold.grams(self) -> Int { @metal().ceil_div(units_per_gram) }

@@ -114,6 +114,8 @@ pub fn Pot.lift(edit self, id: CrystalId) -> Specimen {
   Specimen { number: @lifts, crystals, placements, lifted_at: @heat_lost }
 }
 
+pub fn Pot.metal_of(self, specimen: Specimen) -> Int { @ledger.weigh(specimen.crystals) }
+
 // The specimen has just the mold's crystals, step for step, with the same angles and times.
 pub spec fn Pot.fits(self, specimen: Specimen, mold: Mold) -> Bool {
   identical(specimen.placements, mold.placements)
