@@ -5,6 +5,7 @@ import graphics
 import widgets/dialog
 import widgets/shortcuts
 import widgets/toasts
+import ./aiming
 import ./controls { Controls }
 import ./gesture
 import ./labels { Labels }
@@ -42,9 +43,11 @@ task play {
     graphics.resize_to_display(canvas)
 
     // A hidden tab gets no frames, so the gap is limited.
-    session.advance(canvas, min(now - last_frame, 250.0) / 1000.0)
+    seconds = F32(min(now - last_frame, 250.0) / 1000.0)
     last_frame = now
-    painter.draw(session.world, session.hover, canvas)
+    session.advance(canvas, seconds)
+    aiming.advance(seconds)
+    painter.draw(session.world, aiming.hover, canvas)
   }
 }
 
@@ -70,20 +73,10 @@ view Page() {
   var listener = shortcuts.Listener()
   live hearth_percent = session.world.layout.hearth.size.x / session.world.layout.whole.size.x * 100
 
-  // A lift can melt a specimen, so a key that's held down only counts once. The browser would have
-  // Enter go on clicking a button.
   fn press(event: KeyEvent) {
-    if event.repeat {
-      if event.key == "Enter" { event.prevent_default() }
-    } else if vault.has_pot and @listener.press(event, commands) is some(id) {
+    if gesture.press_key(event) and vault.has_pot and @listener.press(event, commands) is some(id) {
       run(id)
     }
-  }
-
-  // The picture acts as a press lands, so it can't wait for that to reach `main` and be judged.
-  fn touch(event: PointerEvent) {
-    event.stop_propagation()
-    if gesture.land(event) { session.touch(event) }
   }
 
   <main
@@ -100,17 +93,17 @@ view Page() {
         tabindex="0"
         aria-label="A pot of molten bismuth, seen from above, and a cabinet for its crystals"
         aria-describedby="keys"
-        class.liftable={not session.hover.cluster.is_empty()}
+        class.liftable={not aiming.hover.cluster.is_empty()}
         on.mount={@screen = element}
-        on.pointerdown={touch(event)}
-        on.pointermove={if not gesture.is_extra_finger(event) { session.point(event) }}
-        on.pointerleave={session.stop_pointing()}
-        on.keydown.left.prevent={session.move_aim(-1, 0)}
-        on.keydown.right.prevent={session.move_aim(1, 0)}
-        on.keydown.up.prevent={session.move_aim(0, -1)}
-        on.keydown.down.prevent={session.move_aim(0, 1)}
-        on.keydown.enter={if not event.repeat { session.touch_aim(event) }}
-        on.blur={session.stop_aiming()}
+        on.pointerdown={gesture.press_picture(event)}
+        on.pointermove={if not gesture.is_extra_finger(event) { aiming.point(event) }}
+        on.pointerleave={aiming.stop_pointing()}
+        on.keydown.left.prevent={aiming.move_aim(-1, 0)}
+        on.keydown.right.prevent={aiming.move_aim(1, 0)}
+        on.keydown.up.prevent={aiming.move_aim(0, -1)}
+        on.keydown.down.prevent={aiming.move_aim(0, 1)}
+        on.keydown.enter={gesture.press_enter(event)}
+        on.blur={aiming.stop_aiming()}
       ></canvas>
       <p id="keys">"The arrow keys point, and Enter touches."</p>
       <Labels/>

@@ -45,8 +45,9 @@ view Actions() {
     <button aria-keyshortcuts="s" on.click={session.drop_seed_anywhere()}>
       <Icon name={icons.sparkle}/>"Drop a seed"
     </button>
+    // A second lift could melt a second specimen, so gesture.stet counts a double click once here.
     <button
-      id="lift"
+      data-once-only="true"
       class="primary"
       aria-keyshortcuts="l"
       disabled={session.world.pot.afloat.size == 0}

@@ -1,30 +1,58 @@
-// Makes one tap, double click or pinch do one thing. A press is judged as it lands, and if it
-// doesn't count, nothing hears the rest of it, not even Stet's own widgets.
+// Decides whether a press counts, so that one tap, double click, pinch or held key does one thing.
+// A press is judged as it lands, and if it doesn't count, nothing hears the rest of it, not even
+// Stet's own widgets.
 import browser
-import shading { vec2 }
-import ./touch { Touch }
+import shading { Vec2, vec2 }
+import ./aiming
+import ./rules/shelf { Slot }
+import ./session
 
-// A double click on one of these would melt twice. The message's buttons include Undo.
-const once_only = "#lift, .toast button"
+// ## Telling a double click
 
-// `element` is what it landed on. `touch` is where and when that was, until it's let go, since
+// A slip, such as the second half of a double click, comes this soon after the first, and this
+// near.
+const slip_ms = 500.0
+const slip_cells = 10
+const slip_pixels = 10
+
+// A touch on the picture is placed in the pot's cells, and a click in the window's pixels. Each has
+// its event's own time, in milliseconds, since a page that's busy with one hears the next one late.
+data Touch { cells: Vec2, time_stamp: F64 }
+data Click { pixels: Vec2, time_stamp: F64 }
+
+fn Touch.repeats(self, earlier: Touch) -> Bool {
+  @time_stamp - earlier.time_stamp <= slip_ms and (@cells - earlier.cells).length() <= slip_cells
+}
+
+fn Click.repeats(self, earlier: Click) -> Bool {
+  @time_stamp - earlier.time_stamp <= slip_ms and (@pixels - earlier.pixels).length() <= slip_pixels
+}
+
+fn Click.of(event: PointerEvent) -> Click {
+  Click { pixels: vec2(F32(event.client_x), F32(event.client_y)), time_stamp: event.time_stamp }
+}
+
+// ## Every press, as it lands
+
+// A double click on one of these would melt twice. Lift has the attribute, but Undo can't be given
+// it, since Stet draws the messages' buttons.
+const once_only = "[data-once-only], .toast button"
+
+// `element` is what it landed on. `click` is where and when that was, until it's let go, since
 // that's when a button acts.
-data Press { element: Element, touch: Touch, is_slip: Bool }
+data Press { element: Element, click: Click, is_slip: Bool }
 
 // The latest press, until its click.
 var latest: Press? = none
 
-// The last click that pressed a button, and the last touch on the picture that melted a specimen.
+// The last click that pressed a button, and the last one on the picture that melted a specimen,
+// which is treated as a press of Lift.
 var last_button: Press? = none
-var last_melt: Touch? = none
+var last_melt: Click? = none
 
 // The fingers that are on the picture, which includes its niches and its card, and whether each
 // landed beside another.
 var fingers = Map<Int, Bool>()
-
-fn touch_of(event: PointerEvent) -> Touch {
-  Touch { place: vec2(F32(event.client_x), F32(event.client_y)), time_stamp: event.time_stamp }
-}
 
 // Call this once for each press, wherever it lands. Returns whether it counts.
 pub fn land(event: PointerEvent) -> Bool {
@@ -37,9 +65,9 @@ pub fn land(event: PointerEvent) -> Bool {
     if target.closest(".stage") is not none { @fingers[event.id] = not @fingers.is_empty() }
   }
 
-  touch = touch_of(event)
-  is_slip = is_extra_finger(event) or is_second_half(touch, target)
-  @latest = Press { element: target.closest("button, label") else target, touch, is_slip }
+  click = Click.of(event)
+  is_slip = is_extra_finger(event) or is_second_half(click, target)
+  @latest = Press { element: target.closest("button, label") else target, click, is_slip }
   not is_slip
 }
 
@@ -47,22 +75,19 @@ pub fn is_extra_finger(event: PointerEvent) -> Bool { @fingers.get(event.id) == 
 
 pub fn let_go(event: PointerEvent) {
   _ = @fingers.swap_remove(event.id)
-  if edit @latest is some(press) { press.touch = touch_of(event) }
+  if edit @latest is some(press) { press.click = Click.of(event) }
 }
 
-// A touch that has melted a specimen is treated as a press of Lift.
-pub fn note_melt(event: PointerEvent) { @last_melt = touch_of(event) }
-
-fn is_second_half(touch: Touch, target: Element) -> Bool {
-  if @last_melt is some(melt) and touch.repeats(melt) { return true }
+fn is_second_half(click: Click, target: Element) -> Bool {
+  if @last_melt is some(melt) and click.repeats(melt) { return true }
   first = @last_button else return false
-  touch.repeats(first.touch) and (first.element.matches(once_only) or not first.is_in_reach(target))
+  click.repeats(first.click) and (first.element.matches(once_only) or not first.is_in_reach(target))
 }
 
 // Whether its button has neither gone nor been covered. A browser gives a button a finger that
 // lands just beside it, so it's enough that the next press's `target` is that button.
 fn Press.is_in_reach(self, target: Element) -> Bool {
-  on_top = document.element_from_point(F64(@touch.place.x), F64(@touch.place.y))
+  on_top = document.element_from_point(F64(@click.pixels.x), F64(@click.pixels.y))
   @element.contains(on_top) or @element.contains(target)
 }
 
@@ -86,20 +111,91 @@ fn stop(event: Event) {
 }
 
 // A browser sends a finger's mousedown and click as it leaves, to whatever is under it by then.
+// A button that comes to act on another specimen has to be a new element, as the card's are, or be
+// judged by its specimen, as a niche is.
 fn is_meant(event: MouseEvent) -> Bool {
   press = @latest else return true
   not press.is_slip and press.element.contains(event.target_element)
 }
 
-fn finish(click: MouseEvent) {
+fn finish(event: MouseEvent) {
   // A click by the keyboard has no count.
-  if click.detail == 0 { return }
+  if event.detail == 0 { return }
 
-  if not is_meant(click) {
-    stop(click)
+  if not is_meant(event) {
+    stop(event)
   } else if @latest is some(press) and press.element.matches("button") {
     @last_button = press
   }
 
   @latest = none
+}
+
+// ## The picture
+
+// The last touch that did something, by pointer or by Enter.
+var last_touch: Touch? = none
+
+pub fn press_picture(event: PointerEvent) {
+  // Those clicks belong to the browser. On a Mac, one with Ctrl opens its menu.
+  claim if event.button != 0 or event.ctrl { session.perform never called }
+
+  // The picture acts as a press lands, so it can't wait for that to reach `main` and be judged.
+  event.stop_propagation()
+  if not land(event) or event.button != 0 or event.ctrl { return }
+  pixel = aiming.pixel_of(event, session.world.layout.whole)
+  effect = touch_picture(pixel, event.time_stamp) else return
+  aiming.stop_aiming()
+  if effect == :melt { @last_melt = Click.of(event) }
+}
+
+// Enter touches the picture where the arrow keys point.
+pub fn press_enter(event: KeyEvent) {
+  if not event.repeat and aiming.aim is some(place) {
+    _ = touch_picture(session.world.layout.from_pot(place), event.time_stamp)
+  }
+}
+
+// Returns none if the touch is ignored, and then nothing has changed.
+fn touch_picture(pixel: Vec2, time_stamp: F64) -> session.Effect? {
+  touch = Touch { cells: session.world.layout.to_pot(pixel), time_stamp }
+  if @last_touch is some(last) and touch.repeats(last) { return none }
+  if is_blocked(pixel) { return none }
+
+  // A seed should grow up silver, even if the pointer is left where it was dropped.
+  aiming.stop_pointing()
+  effect = session.touch(pixel)
+  if effect != :nothing { @last_touch = touch }
+  effect
+}
+
+// A press doesn't go through a specimen that's being carried past.
+fn is_blocked(pixel: Vec2) -> Bool { session.world.is_carrying_at(pixel, aiming.hover.tilt) }
+
+// ## The niches
+
+// The number of the specimen that the latest press on a niche landed on. A niche keeps its button
+// when another specimen takes it.
+var pressed_number: Int? = none
+
+pub fn press_niche(slot: Slot, event: PointerEvent) {
+  pixel = aiming.pixel_of(event, session.world.layout.niche(slot))
+  @pressed_number = if is_blocked(pixel) { none } else { session.world.shelf.slots[slot]?.number }
+}
+
+pub fn click_niche(slot: Slot, event: PointerEvent) {
+  is_by_keyboard = event.click_count == 0
+  if is_by_keyboard or @pressed_number == session.world.shelf.slots[slot]?.number {
+    session.toggle_inspection(slot)
+  }
+}
+
+// ## The keys
+
+// Returns whether it counts. A lift can melt a specimen, so a key that's held down only counts
+// once.
+pub fn press_key(event: KeyEvent) -> Bool {
+  // The browser would have Enter go on clicking a button.
+  if event.repeat and event.key == "Enter" { event.prevent_default() }
+  not event.repeat
 }

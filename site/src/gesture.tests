@@ -10,6 +10,24 @@ import ./rules/grid { square_grid }
 
 with test_tabs
 
+// Whether the second of two is a slip, as a touch on the picture and as a click.
+fn repeats_after(ms: F64, across: F32, down: F32) -> (Bool, Bool) {
+  (first, second) = (vec2(30, -40), vec2(30 + across, -40 + down))
+  (then, now) = (9000.0, 9000.0 + ms)
+  (
+    Touch { cells: second, time_stamp: now }.repeats(Touch { cells: first, time_stamp: then }),
+    Click { pixels: second, time_stamp: now }.repeats(Click { pixels: first, time_stamp: then }),
+  )
+}
+
+test repeats_after {
+  0.0, 0, 0    => (true, true)
+  500.0, -6, 8 => (true, true)
+  501.0, 0, 0  => (false, false)
+  0.0, -6, 8.1 => (false, false)
+  200.0, 40, 0 => (false, false)
+}
+
 // ## A press acts on what it landed on
 
 test "a tap on a crystal leaves the message that appears under the finger, with its Undo" {

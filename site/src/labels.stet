@@ -2,6 +2,8 @@
 // being looked at, and a ring where the arrow keys point.
 import icons { Icon }
 import shading { Vec2 }
+import ./aiming
+import ./gesture
 import ./questions
 import ./rules/shelf { Slot, Specimen, slot_count }
 import ./scene/layout { Area }
@@ -11,9 +13,11 @@ import ./wording
 pub view Labels() {
   for slot in 0..slot_count { <Niche slot={slot}/> }
   <Over area={session.world.layout.hearth}>
+    // The key gives each niche's card its own buttons, so a press that's held on one specimen's
+    // can't end on another's.
     if session.world.inspected is some(slot) { <Card key={slot} slot={slot}/> } else { <Welcome/> }
   </Over>
-  if session.aim is some(place) {
+  if aiming.aim is some(place) {
     <Over area={Area { top_left: session.world.layout.from_pot(place), size: Vec2.zero() }}>
       <span class="sight"></span>
     </Over>
@@ -52,8 +56,8 @@ view Niche(slot: Slot) {
       <button
         class="plain niche"
         aria-pressed={session.world.inspected == slot}
-        on.pointerdown={session.press_niche(slot, event)}
-        on.click={session.toggle_inspection(slot, event)}
+        on.pointerdown={gesture.press_niche(slot, event)}
+        on.click={gesture.click_niche(slot, event)}
       >
         <span class="plate">
           <span>
