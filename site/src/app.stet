@@ -12,6 +12,7 @@ import ./labels { Labels }
 import ./picture { Painter }
 import ./saving
 import ./session
+import ./undo
 import ./vault
 
 // Nothing can go around the vault's check of which tab has the pot.
@@ -64,7 +65,7 @@ fn run(shortcut: Shortcut) {
   match shortcut {
     :seed => session.drop_seed_anywhere()
     :lift => session.lift_heaviest()
-    :undo => session.undo()
+    :undo => undo.accept()
     :put_back => session.put_back()
   }
 }

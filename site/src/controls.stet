@@ -5,6 +5,7 @@ import ./questions
 import ./rules/cooling { Cooling }
 import ./rules/lattice { Part }
 import ./session
+import ./sharing
 
 table describe(cooling: Cooling) -> Str {
   0..=19  => "Slow: faces fill in, and pyramids rise"
@@ -58,7 +59,7 @@ view Actions() {
     <uploads.FileButton
       class="add small"
       multiple={false}
-      on.files={for file in value { session.add_specimen(file) }}
+      on.files={for file in value { sharing.add_specimen(file) }}
     >
       "Add a specimen"
     </uploads.FileButton>

@@ -8,6 +8,7 @@ import ./questions
 import ./rules/shelf { Slot, Specimen, slot_count }
 import ./scene/layout { Area }
 import ./session
+import ./sharing
 import ./wording
 
 pub view Labels() {
@@ -94,7 +95,7 @@ view Card(slot: Slot) {
         >
           <Icon name={icons.star}/>"Keep"
         </button>
-        <button class="small" on.click={session.download(slot)}>
+        <button class="small" on.click={sharing.download(slot)}>
           <Icon name={icons.download}/>"Download"
         </button>
         <button class="small" on.click={questions.melt_down(slot)}>

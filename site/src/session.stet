@@ -1,15 +1,14 @@
-// The one world that the page shows, and the changes that its views can make to it.
+// The one world that the page shows, and the changes that the rest of the page can make to it.
 import browser
 import page
 import random
 import shading { Vec2, vec2 }
 import widgets/toasts
 import ./rules/attendant { Chore, roomy_place }
+import ./rules/mold { Mold }
 import ./rules/shelf { Slot }
-import ./specimen_file
-import ./vault
 import ./wording
-import ./world { World }
+import ./world { Lack, Obstacle, World }
 
 pub var world = World(0)
 
@@ -79,52 +78,6 @@ pub fn set_kept(slot: Slot, is_kept: Bool) { @world.set_kept(slot, is_kept) }
 // It melts even a kept specimen, which questions.stet asks about first.
 pub fn melt_down(slot: Slot) { @world.melt_down(slot) }
 
-// ## Undoing a melt
-
-const time_to_undo = 30s
-
-live offer = @world.undoable.map(melted => wording.report(melted))
-
-// Pressing its button takes a message away, so each refusal has to show it again.
-var refused_undos = 0
-
-// The message follows the world, so it also goes when the world is replaced.
-task offer_undo {
-  run while vault.has_pot and @offer is some(message)
-  restart on @offer, @refused_undos
-
-  if await toasts.show_with_button(message, "Undo", kind: :warning, duration: time_to_undo) {
-    undo()
-  } else {
-    @world.forget_melt()
-  }
-}
-
-pub fn undo() {
-  obstacle = @world.undo() else return
-  toasts.show(wording.explain_undo(obstacle, @world))
-  @refused_undos += 1
-}
-
-// ## Specimen files
-
-pub fn download(slot: Slot) {
-  specimen = @world.shelf.slots[slot] else panic("the niche has a specimen")
-  text = specimen_file.write(@world.pot.mold_of(specimen))
-  Files.download(File([text], "bismuth-{specimen.number}.json"))
-}
-
-const unsound = "That isn't a sound specimen file."
-
-pub action add_specimen(file: File) {
-  queue if running
-
-  text = await Files.read_text(file)
-  if vault.has_pot and add_from(text) is some(refusal) { toasts.show(refusal) }
-}
-
-// Returns why it was refused, if it was.
-fn add_from(text: Str?) -> Text? {
-  mold = specimen_file.read(text else return unsound) else return unsound
-  wording.explain_addition(try @world.add(mold), mold)
-}
+pub fn undo() -> Obstacle? { @world.undo() }
+pub fn forget_melt() { @world.forget_melt() }
+pub fn add(mold: Mold) -> Lack? { @world.add(mold) }

@@ -1,12 +1,10 @@
-// Giving a specimen away as a file, and adding one.
 import test_tabs { open_tab, role, wait }
 import ./page_helpers {
   add, click_anew, download_from, grams, kept_plates, lift_after, look_at, messages, open_empty_pot,
   plates, reload, start_afresh,
 }
 import ./world_helpers { lift_sixteen, mold_at, small_file }
-import ./world
-import ./specimen_file
+import ./world { World }
 
 with test_tabs
 
@@ -59,7 +57,7 @@ test "a download changes nothing, and an addition ends a look and takes over fro
 
 test "an addition is refused if the shelf is full, or else if the melt has too little metal" {
   set_time_limit(10m)
-  var giver = world.World(1)
+  var giver = World(1)
   _ = giver.perform(:cool(0))
   lift_sixteen(edit giver)
   weight = giver.pot.ledger.grams().1

@@ -110,16 +110,16 @@ test "the message stays while the pointer or the focus is on it, and then has 30
   set_time_limit(40m)
   is_by_pointer = each(true, false)
   tab = with_lifts(1)
-  offer = melted_down(plates(tab)[0])
+  message = melted_down(plates(tab)[0])
   melt_down(tab, 0)
   wait(10s)
   if is_by_pointer { tab.hover(css(".toast")) } else { tab.focus("Undo") }
   wait(1m)
-  expect messages(tab) == [offer]
+  expect messages(tab) == [message]
 
   if is_by_pointer { tab.hover(css(".balance")) } else { tab.focus("Drop a seed") }
   wait(29s)
-  expect messages(tab) == [offer]
+  expect messages(tab) == [message]
   wait(2s)
   expect messages(tab) == []
   tab.press("u")

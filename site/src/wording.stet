@@ -42,6 +42,8 @@ pub fn explain_undo(obstacle: Obstacle, world: World) -> Text {
   }
 }
 
+pub const unsound_file = "That isn't a sound specimen file."
+
 pub fn explain_addition(lack: Lack, mold: Mold) -> Text {
   match lack {
     :niche => "The shelf is full. Melt a specimen down first."
