@@ -72,7 +72,7 @@ test "a specimen stops no touch once it's in its niche, or is being looked at or
   match each("shelved", "looked at", "melted") {
     "shelved" => world.advance(6)
     "looked at" => world.inspect(0)
-    else => _ = world.perform(:remelt(0))
+    else => world.melt_down(0)
   }
 
   world.advance(0.5)

@@ -8,7 +8,7 @@ import ./rules/attendant { Chore, roomy_place }
 import ./rules/mold { Mold }
 import ./rules/shelf { Slot }
 import ./wording
-import ./world { Lack, Obstacle, World }
+import ./world { AdditionRefusal, UndoRefusal, World }
 
 pub var world = World(0)
 
@@ -78,6 +78,6 @@ pub fn set_kept(slot: Slot, is_kept: Bool) { @world.set_kept(slot, is_kept) }
 // It melts even a kept specimen, which questions.stet asks about first.
 pub fn melt_down(slot: Slot) { @world.melt_down(slot) }
 
-pub fn undo() -> Obstacle? { @world.undo() }
+pub fn undo() -> UndoRefusal? { @world.undo() }
 pub fn forget_melt() { @world.forget_melt() }
-pub fn add(mold: Mold) -> Lack? { @world.add(mold) }
+pub fn add(mold: Mold) -> AdditionRefusal? { @world.add(mold) }

@@ -25,7 +25,7 @@ task show_offer {
 
 // This does nothing once the offer has ended.
 pub fn accept() {
-  obstacle = session.undo() else return
-  toasts.show(wording.explain_undo(obstacle, session.world))
+  refusal = session.undo() else return
+  toasts.show(wording.explain_undo(refusal, session.world))
   @refusals += 1
 }

@@ -2,7 +2,7 @@
 import ./rules/ledger { units_per_gram }
 import ./rules/mold { Mold }
 import ./rules/shelf { Slot }
-import ./world { Lack, Melted, Obstacle, Refusal, World }
+import ./world { AdditionRefusal, ChoreRefusal, Melted, UndoRefusal, World }
 
 // The weight on a specimen's label, wherever it's given. Any part of a gram counts as a whole one.
 pub fn weight(metal: Int) -> Text { "{metal.ceil_div(units_per_gram).with_commas()} g" }
@@ -27,16 +27,15 @@ pub fn report(melted: Melted) -> Text {
 
 // ## Refusals
 
-pub table explain_chore(refusal: Refusal) -> Str {
+pub table explain_chore(refusal: ChoreRefusal) -> Str {
   :no_room          => "A seed needs open melt, a little way from the wall."
-  :no_metal         => "The pot is dry. Melt a specimen down to refill it."
+  :too_little_metal => "The pot is dry. Melt a specimen down to refill it."
   :shelf_is_kept    => "The shelf is full of specimens that you're keeping. Let one go first."
-  :specimen_is_kept => "You're keeping that specimen. Let it go first."
 }
 
-pub fn explain_undo(obstacle: Obstacle, world: World) -> Text {
+pub fn explain_undo(refusal: UndoRefusal, world: World) -> Text {
   melted = world.undoable else panic("a refusal leaves the offer open")
-  match obstacle {
+  match refusal {
     :kept_newcomer => "You're keeping {name_at(world, melted.slot)} in that niche. Let it go first."
     :too_little_metal => too_little_metal(melted.holding.mold)
   }
@@ -44,10 +43,10 @@ pub fn explain_undo(obstacle: Obstacle, world: World) -> Text {
 
 pub const unsound_file = "That isn't a sound specimen file."
 
-pub fn explain_addition(lack: Lack, mold: Mold) -> Text {
-  match lack {
-    :niche => "The shelf is full. Melt a specimen down first."
-    :metal => too_little_metal(mold)
+pub fn explain_addition(refusal: AdditionRefusal, mold: Mold) -> Text {
+  match refusal {
+    :shelf_is_full => "The shelf is full. Melt a specimen down first."
+    :too_little_metal => too_little_metal(mold)
   }
 }
 

@@ -219,18 +219,18 @@ pub fn World.displaced_by(self, chore: Chore) -> Slot? {
   if @shelf.slots[slot] is none { none } else { slot }
 }
 
-pub type Refusal = no_room | no_metal | shelf_is_kept | specimen_is_kept
+pub type ChoreRefusal = no_room | too_little_metal | shelf_is_kept
 
 // Does a chore for a person or for the attendant, or says why it can't be done.
-pub fn World.perform(edit self, chore: Chore) -> Refusal? {
+pub fn World.perform(edit self, chore: Chore) -> ChoreRefusal? {
   // No chore melts a kept specimen. Its owner has to let it go first.
   claim every slot: Slot {
     if (old @shelf).is_kept(slot) { @has_spared(slot, old self) }
   }
 
-  // Apart from one that was chosen, a specimen goes just when `displaced_by` says so.
+  // A specimen goes just when `displaced_by` says so.
   claim every slot: Slot {
-    if (old @shelf).slots[slot] is not none and chore != :remelt(slot) {
+    if (old @shelf).slots[slot] is not none {
       @has_spared(slot, old self) == ((old self).displaced_by(chore) != slot)
     }
   }
@@ -252,18 +252,16 @@ pub fn World.perform(edit self, chore: Chore) -> Refusal? {
     :seed(at) => return @drop_seed(at)
     :cool(cooling) => @pot.cooling = cooling
     :lift(id) => @lift(id, @shelf.next_slot() else return :shelf_is_kept)
-    :remelt(slot) if @shelf.slots[slot]?.is_kept == true => return :specimen_is_kept
-    :remelt(slot) => @remelt(slot)
   }
 
   none
 }
 
-fn World.drop_seed(edit self, at: Vec2) -> Refusal? {
+fn World.drop_seed(edit self, at: Vec2) -> ChoreRefusal? {
   claim every slot: Slot { @has_spared(slot, old self) }
 
   if @pot.drop_seed(at) is none {
-    return if @pot.ledger.melt < seed_metal { :no_metal } else { :no_room }
+    return if @pot.ledger.melt < seed_metal { :too_little_metal } else { :no_room }
   }
 
   @ripples.start(at, 0.7)
@@ -300,14 +298,14 @@ fn World.remelt(edit self, slot: Slot) {
 fn World.take_over(edit self) { (@inspected, @is_attended) = (none, false) }
 
 // Does a chore for a person, who can undo it if it melts a specimen to make room.
-pub fn World.work(edit self, chore: Chore) -> Refusal? {
+pub fn World.work(edit self, chore: Chore) -> ChoreRefusal? {
   claim match (old self).displaced_by(chore) {
     some(slot) => @remembers(slot, old self, true)
     none => identical(@undoable, old @undoable)
   }
 
   claim every slot: Slot {
-    if (old @shelf).slots[slot] is not none and chore != :remelt(slot) {
+    if (old @shelf).slots[slot] is not none {
       @has_spared(slot, old self) == ((old self).displaced_by(chore) != slot)
     }
   }
@@ -342,10 +340,10 @@ fn World.as_melted(self, slot: Slot, is_displaced: Bool) -> Melted? {
   Melted { holding: try @holding_at(slot), slot, is_displaced }
 }
 
-pub type Obstacle = kept_newcomer | too_little_metal
+pub type UndoRefusal = kept_newcomer | too_little_metal
 
 // Casts the specimen that a person melted last, if there is one, or says what's in the way.
-pub fn World.undo(edit self) -> Obstacle? {
+pub fn World.undo(edit self) -> UndoRefusal? {
   claim if old @undoable is none { result is none }
   claim if old @undoable is none or result is not none { identical(self, old self) }
 
@@ -410,13 +408,13 @@ pub fn World.undo(edit self) -> Obstacle? {
 
 pub fn World.forget_melt(edit self) { @undoable = none }
 
-pub type Lack = niche | metal
+pub type AdditionRefusal = shelf_is_full | too_little_metal
 
-// Casts a specimen from the melt, or says what there's too little of.
-pub fn World.add(edit self, mold: Mold) -> Lack? {
+// Casts a specimen from the melt, or says why it can't.
+pub fn World.add(edit self, mold: Mold) -> AdditionRefusal? {
   claim match (old @shelf).first_empty() {
-    none => result == :niche
-    some(_) if mold.metal() > old @pot.ledger.melt => result == :metal
+    none => result == :shelf_is_full
+    some(_) if mold.metal() > old @pot.ledger.melt => result == :too_little_metal
     some(slot) => result is none
       and @shows(slot, Holding { number: @pot.lifts, is_kept: true, mold })
       and @pot.lifts == old @pot.lifts + 1
@@ -434,8 +432,8 @@ pub fn World.add(edit self, mold: Mold) -> Lack? {
     if (old @shelf).slots[slot] is not none { @has_spared(slot, old self) }
   }
 
-  slot = @shelf.first_empty() else return :niche
-  if mold.metal() > @pot.ledger.melt { return :metal }
+  slot = @shelf.first_empty() else return :shelf_is_full
+  if mold.metal() > @pot.ledger.melt { return :too_little_metal }
   @cast(Holding { number: @pot.lifts + 1, is_kept: true, mold }, slot)
   @take_over()
   none
@@ -506,7 +504,11 @@ fn World.tick(edit self) {
 
   // The attendant waits while the hearth is hidden, so that it can't melt what's being looked at.
   if not @is_attended or @inspected is not none { return }
-  if @attendant.next_chore(@pot, @shelf) is some(chore) { _ = @perform(chore) }
+  match @attendant.next_choice(@pot, @shelf) {
+    some(:chore(chore)) => _ = @perform(chore)
+    some(:remelt(slot)) => @remelt(slot)
+    none => {}
+  }
 }
 
 fn destination_of(exhibit: Exhibit, shelf: Shelf, inspected: Slot?) -> Destination {

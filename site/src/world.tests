@@ -52,7 +52,7 @@ test "a pot that has been run dry grows again once a specimen is melted" {
   }
 
   refusals = List.filled_by(20, k => world.perform(:seed(vec2(F32(k) * 6 - 60, 0))))
-  expect refusals.has(some(:no_metal))
+  expect refusals.has(some(:too_little_metal))
   expect metal_in_view(world) == total_metal
 
   make(edit world, :remelt(0))
@@ -248,12 +248,12 @@ test "a specimen that's added takes the first empty niche and the next number, a
 test "a specimen may take the last of the melt, and a full shelf is the first reason to refuse" {
   var world = World(1)
   for _ in 0..slot_count - 2 { expect world.add(mold_of_weight(100)) is none }
-  expect world.add(mold_of_weight(total_metal - 700 + 1)) == :metal
+  expect world.add(mold_of_weight(total_metal - 700 + 1)) == :too_little_metal
   expect world.add(mold_of_weight(total_metal - 800)) is none
   expect world.add(mold_of_weight(100)) is none and world.pot.ledger.melt == 0
 
   world.set_kept(0, false)
-  expect world.add(mold_of_weight(100)) == :niche
+  expect world.add(mold_of_weight(100)) == :shelf_is_full
 }
 
 // ## Undo
@@ -305,7 +305,7 @@ test "undo may take the last of the melt, along with the newcomer's metal" {
   world.melt_down(8)
   lift_new(edit world, 5)
   make(edit world, :seed(0, 0))
-  expect world.undo() == if is_spare { none } else { some(Obstacle.too_little_metal) }
+  expect world.undo() == if is_spare { none } else { some(UndoRefusal.too_little_metal) }
   expect numbers(world)[8] == if is_spare { 9 } else { 10 }
   if is_spare { expect world.pot.ledger.melt == 0 }
 }

@@ -9,7 +9,11 @@ import ./pot { Pot }
 import ./shelf { Shelf, Slot, slot_count }
 import ./territory { pot_radius }
 
-pub type Chore = seed(Vec2) | cool(Cooling) | lift(CrystalId) | remelt(Slot)
+// Work at the pot, which a person and the attendant do alike.
+pub type Chore = seed(Vec2) | cool(Cooling) | lift(CrystalId)
+
+// The attendant melts a specimen without a question or an Undo, so that isn't a chore.
+pub type Choice = chore(Chore) | remelt(Slot)
 
 // It works through these rates in turn, so that every kind of crystal gets made.
 const schedule: List<Cooling> = [75, 100, 60, 90, 35, 4, 4, 70, 95]
@@ -29,23 +33,23 @@ pub type Attendant { rng: Rng, ticks: Int = 0, busy_until: Int = 0, companions: 
 pub fn Attendant.new(seed: Int) -> Attendant { Attendant { rng: random.new(seed) } }
 
 // Call this once in each tick.
-pub fn Attendant.next_chore(edit self, pot: Pot, shelf: Shelf) -> Chore? {
+pub fn Attendant.next_choice(edit self, pot: Pot, shelf: Shelf) -> Choice? {
   claim if result is some(:remelt(slot)) { not shelf.is_kept(slot) }
 
   @ticks += 1
   rate = schedule[@ticks / ticks_per_rate % schedule.size]
-  if pot.cooling < rate { return :cool(pot.cooling + 1) }
-  if pot.cooling > rate { return :cool(pot.cooling - 1) }
+  if pot.cooling < rate { return :chore(:cool(pot.cooling + 1)) }
+  if pot.cooling > rate { return :chore(:cool(pot.cooling - 1)) }
   if @ticks < @busy_until { return none }
 
-  chore = @choose(pot, shelf)
-  seconds = if chore is some(:lift(_)) { 7 } else { 2 }
+  choice = @choose(pot, shelf)
+  seconds = if choice is some(:chore(:lift(_))) { 7 } else { 2 }
   @busy_until = @ticks + seconds * ticks_per_second
-  chore
+  choice
 }
 
-fn Attendant.choose(edit self, pot: Pot, shelf: Shelf) -> Chore? {
-  if @companions.pop() is some(place) { return :seed(place) }
+fn Attendant.choose(edit self, pot: Pot, shelf: Shelf) -> Choice? {
+  if @companions.pop() is some(place) { return :chore(:seed(place)) }
   if pot.ledger.melt < total_metal / 5 and heaviest_spare(pot, shelf) is some(slot) {
     return :remelt(slot)
   }
@@ -54,11 +58,11 @@ fn Attendant.choose(edit self, pot: Pot, shelf: Shelf) -> Chore? {
   has_room = pot.afloat.size < crowd and pot.clearance(place) >= elbow_room
   if has_room and pot.ledger.melt >= total_metal / 50 {
     @companions = List.filled_by(@rng.below(3), _ => place + random_direction(edit @rng) * 26)
-    return :seed(place)
+    return :chore(:seed(place))
   }
 
   if shelf.next_slot() is none { return none }
-  :lift(try pot.afloat.keys().first_where(id => is_ripe(pot, id)))
+  :chore(:lift(try pot.afloat.keys().first_where(id => is_ripe(pot, id))))
 }
 
 fn is_ripe(pot: Pot, id: CrystalId) -> Bool {
