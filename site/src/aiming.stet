@@ -22,14 +22,14 @@ pub fn pixel_of(event: PointerEvent, area: Area) -> Vec2 {
   area.at(F32(across), F32(down))
 }
 
-pub fn point(event: PointerEvent) { @hover.pixel = pixel_of(event, session.world.layout.whole) }
+pub fn point(event: PointerEvent) { @hover.pixel = pixel_of(event, session.layout.whole) }
 pub fn stop_pointing() { @hover.pixel = none }
 
 pub fn move_aim(across: F32, down: F32) {
   place = (@aim else Vec2.zero()) + vec2(across, down) * cells_per_press
   if place.length() >= pot_radius { return }
   @aim = place
-  @hover.pixel = session.world.layout.from_pot(place)
+  @hover.pixel = session.layout.from_pot(place)
 }
 
 pub fn stop_aiming() {

@@ -72,7 +72,7 @@ fn run(shortcut: Shortcut) {
 
 view Page() {
   var listener = shortcuts.Listener()
-  live hearth_percent = session.world.layout.hearth.size.x / session.world.layout.whole.size.x * 100
+  live hearth_percent = session.layout.hearth.size.x / session.layout.whole.size.x * 100
 
   fn press(event: KeyEvent) {
     if gesture.press_key(event) and vault.has_pot and @listener.press(event, commands) is some(id) {

@@ -143,7 +143,7 @@ pub fn press_picture(event: PointerEvent) {
   // The picture acts as a press lands, so it can't wait for that to reach `main` and be judged.
   event.stop_propagation()
   if not land(event) or event.button != 0 or event.ctrl { return }
-  pixel = aiming.pixel_of(event, session.world.layout.whole)
+  pixel = aiming.pixel_of(event, session.layout.whole)
   effect = touch_picture(pixel, event.time_stamp) else return
   aiming.stop_aiming()
   if effect == :melt { @last_melt = Click.of(event) }
@@ -152,15 +152,15 @@ pub fn press_picture(event: PointerEvent) {
 // Enter touches the picture where the arrow keys point.
 pub fn press_enter(event: KeyEvent) {
   if not event.repeat and aiming.aim is some(place) {
-    _ = touch_picture(session.world.layout.from_pot(place), event.time_stamp)
+    _ = touch_picture(session.layout.from_pot(place), event.time_stamp)
   }
 }
 
 // Returns none if the touch is ignored, and then nothing has changed.
 fn touch_picture(pixel: Vec2, time_stamp: F64) -> session.Effect? {
-  touch = Touch { cells: session.world.layout.to_pot(pixel), time_stamp }
+  touch = Touch { cells: session.layout.to_pot(pixel), time_stamp }
   if @last_touch is some(last) and touch.repeats(last) { return none }
-  if is_blocked(pixel) { return none }
+  if aiming.hover.is_blocked_at(session.world, pixel) { return none }
 
   // A seed should grow up silver, even if the pointer is left where it was dropped.
   aiming.stop_pointing()
@@ -169,9 +169,6 @@ fn touch_picture(pixel: Vec2, time_stamp: F64) -> session.Effect? {
   effect
 }
 
-// A press doesn't go through a specimen that's being carried past.
-fn is_blocked(pixel: Vec2) -> Bool { session.world.is_carrying_at(pixel, aiming.hover.tilt) }
-
 // ## The niches
 
 // The number of the specimen that the latest press on a niche landed on. A niche keeps its button
@@ -179,8 +176,9 @@ fn is_blocked(pixel: Vec2) -> Bool { session.world.is_carrying_at(pixel, aiming.
 var pressed_number: Int? = none
 
 pub fn press_niche(slot: Slot, event: PointerEvent) {
-  pixel = aiming.pixel_of(event, session.world.layout.niche(slot))
-  @pressed_number = if is_blocked(pixel) { none } else { session.world.shelf.slots[slot]?.number }
+  pixel = aiming.pixel_of(event, session.layout.niche(slot))
+  is_blocked = aiming.hover.is_blocked_at(session.world, pixel)
+  @pressed_number = if is_blocked { none } else { session.world.shelf.slots[slot]?.number }
 }
 
 pub fn click_niche(slot: Slot, event: PointerEvent) {

@@ -13,13 +13,13 @@ import ./wording
 
 pub view Labels() {
   for slot in 0..slot_count { <Niche slot={slot}/> }
-  <Over area={session.world.layout.hearth}>
+  <Over area={session.layout.hearth}>
     // The key gives each niche's card its own buttons, so a press that's held on one specimen's
     // can't end on another's.
     if session.world.inspected is some(slot) { <Card key={slot} slot={slot}/> } else { <Welcome/> }
   </Over>
   if aiming.aim is some(place) {
-    <Over area={Area { top_left: session.world.layout.from_pot(place), size: Vec2.zero() }}>
+    <Over area={Area { top_left: session.layout.from_pot(place), size: Vec2.zero() }}>
       <span class="sight"></span>
     </Over>
   }
@@ -33,8 +33,8 @@ view Welcome() {
 
 // Lays its children over an area of the canvas.
 view Over(area: Area, children: view()) {
-  live corner = area.top_left / session.world.layout.whole.size * 100
-  live size = area.size / session.world.layout.whole.size * 100
+  live corner = area.top_left / session.layout.whole.size * 100
+  live size = area.size / session.layout.whole.size * 100
 
   <div
     class="over"
@@ -53,7 +53,7 @@ view Niche(slot: Slot) {
   live shown = session.world.shelf.slots[slot]
 
   if @shown is some(specimen) {
-    <Over area={session.world.layout.niche(slot)}>
+    <Over area={session.layout.niche(slot)}>
       <button
         class="plain niche"
         aria-pressed={session.world.inspected == slot}

@@ -52,15 +52,15 @@ fn Painter.stack(edit self, world: World, hover: Pointer) {
 }
 
 fn Painter.stack_exhibits(edit self, world: World) {
-  @stacks.retain((number, _) => world.exhibits.any(exhibit => exhibit.number == number))
-  for exhibit in world.exhibits {
+  @stacks.retain((number, _) => world.scenery.exhibits.any(exhibit => exhibit.number == number))
+  for exhibit in world.scenery.exhibits {
     if @stacks.has(exhibit.number) { continue }
     @stacks[exhibit.number] = gpu.Buffer.of(facets.stack(exhibit.slabs))
   }
 }
 
 fn Painter.stack_afloat(edit self, world: World, hover: Pointer) {
-  rest = world.models.keys().filter(id => not hover.cluster.has(id))
+  rest = world.scenery.models.keys().filter(id => not hover.cluster.has(id))
   latest = Contents { heat_lost: world.pot.heat_lost, hovered: hover.cluster, others: rest }
   if latest == @contents { return }
   (@hovered, @others) = (stack_of(world, latest.hovered), stack_of(world, latest.others))
@@ -68,43 +68,47 @@ fn Painter.stack_afloat(edit self, world: World, hover: Pointer) {
 }
 
 fn stack_of(world: World, crystals: [CrystalId]) -> gpu.Buffer<Facet>? {
-  if crystals.is_empty() { none } else { gpu.Buffer.of(facets.stack(world.slabs_of(crystals))) }
+  if crystals.is_empty() {
+    none
+  } else {
+    gpu.Buffer.of(facets.stack(world.scenery.slabs_of(crystals)))
+  }
 }
 
 fn draw_room(edit pass: RenderPass, world: World) {
-  layout = world.layout
+  layout = world.scenery.layout
   crucible = Crucible {
-    fullness: world.fullness,
-    flame: world.flame,
-    time: F32(world.time),
+    fullness: world.scenery.fullness,
+    flame: world.scenery.flame,
+    time: F32(world.scenery.time),
     pixel: 1 / layout.pot_scale(),
-    ripples: world.ripples,
+    ripples: world.scenery.ripples,
   }
 
   pass.fill(pixel => crucible.color_at(layout.to_pot(pixel.position_2d())))
 }
 
 fn Painter.draw_afloat(self, edit pass: RenderPass, world: World, hover: Pointer) {
-  pose = world.layout.pot_pose()
-  silver = Skin { heat_lost: F32(world.pot.heat_lost), time: F32(world.time) }
+  pose = world.scenery.layout.pot_pose()
+  silver = Skin { heat_lost: F32(world.pot.heat_lost), time: F32(world.scenery.time) }
   tinted = Skin { ..silver, preview: hover.dwell * 0.8 }
   if @others is some(stack) { facets.draw(edit pass, stack, pose, silver) }
   if @hovered is some(stack) { facets.draw(edit pass, stack, pose, tinted) }
 }
 
 fn dim_room(edit pass: RenderPass, world: World) {
-  dimming = world.exhibits.map(exhibit => exhibit.limelight()).max() else 0
+  dimming = world.scenery.exhibits.map(exhibit => exhibit.limelight()).max() else 0
   if dimming == 0 { return }
-  hearth = world.layout.hearth
+  hearth = world.scenery.layout.hearth
   pass.fill_with_alpha(:alpha, pixel => backdrop(pixel.position_2d(), hearth).with_alpha(dimming))
 }
 
 fn draw_cabinet(edit pass: RenderPass, world: World) {
-  var niches = List.filled_by(slot_count, slot => Niche { area: world.layout.niche(slot) })
-  for exhibit in world.exhibits {
+  var niches = List.filled_by(slot_count, slot => Niche { area: world.scenery.layout.niche(slot) })
+  for exhibit in world.scenery.exhibits {
     edit niche = niches[exhibit.slot]
     if exhibit.presence() > niche.lamp {
-      (niche.lamp, niche.mount) = (exhibit.presence(), exhibit.mount(world.layout))
+      (niche.lamp, niche.mount) = (exhibit.presence(), exhibit.mount(world.scenery.layout))
     }
   }
 
@@ -117,9 +121,14 @@ fn draw_cabinet(edit pass: RenderPass, world: World) {
 }
 
 fn Painter.draw_exhibits(self, edit pass: RenderPass, world: World, hover: Pointer) {
-  time = F32(world.time)
-  for exhibit in world.exhibits {
+  time = F32(world.scenery.time)
+  for exhibit in world.scenery.exhibits {
     stack = @stacks.get(exhibit.number) else panic("every exhibit has been stacked")
-    facets.draw(edit pass, stack, exhibit.pose(world.layout, hover.tilt, time), exhibit.skin(time))
+    facets.draw(
+      edit pass,
+      stack,
+      exhibit.pose(world.scenery.layout, hover.tilt, time),
+      exhibit.skin(time),
+    )
   }
 }

@@ -4,11 +4,11 @@ import ./world_helpers { Move, make }
 // Gets a frame's facets ready, and checks them against the world's own slabs.
 fn expect_up_to_date(edit painter: Painter, world: World) {
   painter.stack(world, Pointer())
-  for exhibit in world.exhibits {
+  for exhibit in world.scenery.exhibits {
     expect painter.stacks[exhibit.number].items() == facets.stack(exhibit.slabs)
   }
 
-  afloat = facets.stack(world.slabs_of(world.pot.afloat.keys()))
+  afloat = facets.stack(world.scenery.slabs_of(world.pot.afloat.keys()))
   expect if painter.others is some(stack) { stack.items() == afloat } else { afloat.is_empty() }
 }
 

@@ -12,7 +12,7 @@ fn reload(edit world: World) {
   expect back.pot.afloat.is_empty() and back.inspected is none
   expect back.pot.ledger.melt
     == world.pot.ledger.melt + world.pot.ledger.weigh(world.pot.afloat.keys())
-  expect metal_in_view(back) == total_metal and back.exhibits.all(it => it.is_in_niche())
+  expect metal_in_view(back) == total_metal and back.scenery.exhibits.all(it => it.is_in_niche())
   expect (back.pot.lifts, back.pot.cooling, back.is_attended)
     == (world.pot.lifts, world.pot.cooling, world.is_attended)
   for slot in 0..slot_count {

@@ -4,6 +4,7 @@ import page
 import random
 import shading { Vec2, vec2 }
 import widgets/toasts
+import ./pointer
 import ./rules/attendant { Chore, roomy_place }
 import ./rules/mold { Mold }
 import ./rules/shelf { Slot }
@@ -11,13 +12,16 @@ import ./wording
 import ./world { AdditionRefusal, UndoRefusal, World }
 
 pub var world = World(0)
+pub live layout = @world.scenery.layout
 
 pub fn set_world(take world: World) { @world = world }
 
 pub fn advance(canvas: HTMLCanvasElement, seconds: F32) {
-  // The last card still counts once it's gone, so that its specimen doesn't jump as it's put back.
   size = vec2(F32(canvas.width), F32(canvas.height))
-  @world.resize(size, card_height(canvas) else @world.layout.card_height, is_narrow: is_narrow())
+
+  // The last card still counts once it's gone, so that its specimen doesn't jump as it's put back.
+  card = card_height(canvas) else @layout.card_height
+  @world.scenery.resize(size, card, is_narrow: is_narrow())
   @world.advance(seconds)
 }
 
@@ -49,7 +53,7 @@ pub fn touch(pixel: Vec2) -> Effect {
     return :something
   }
 
-  chore = @world.chore_at(pixel) else return :nothing
+  chore = pointer.chore_at(@world, pixel) else return :nothing
   is_melt = @world.displaced_by(chore) is not none
   perform(chore)
   if is_melt { :melt } else { :something }

@@ -1,5 +1,5 @@
 // Everything that changes as time passes, and all that a person can do to it.
-import shading { Vec2, vec2 }
+import shading { Vec2 }
 import ./rules/attendant { Attendant, Chore }
 import ./rules/collection { Collection, Holding, metal_in }
 import ./rules/cooling { ticks_per_second }
@@ -10,21 +10,16 @@ import ./rules/locking { are_locked }
 import ./rules/mold { Mold }
 import ./rules/pot { Pot }
 import ./rules/shelf { Shelf, Slot, Specimen, slot_count }
-import ./rules/territory { pot_radius }
-import ./scene/exhibit { Destination, Exhibit }
-import ./scene/layout { Layout }
-import ./scene/ripples { Ripples }
-import ./scene/slabs { Model, Slab }
+import ./scene/scenery { Scenery }
 
 const tick_seconds: F32 = 1 / F32(ticks_per_second)
 
 // A specimen that a person has melted, as it was just before, and the niche that it had.
 pub data Melted { holding: Holding, slot: Slot, is_displaced: Bool }
 
-// `models` are the pictures of the crystals in the pot, and `exhibits` of those that have left it.
-// `flame` and `fullness` follow the cooling and the melt smoothly, and `unspent` is time that
-// hasn't yet added up to a tick. `seed` started its random numbers, and tells it from other worlds.
-// `undoable` is a person's latest melt, for as long as they can take it back.
+// `seed` started its random numbers, and tells it from other worlds. `undoable` is a person's
+// latest melt, for as long as they can take it back. `scenery` is only told what has happened, and
+// `unspent` is time that hasn't yet added up to a tick.
 pub type World {
   pub readonly seed: Int,
   pub is_attended: Bool = false,
@@ -33,13 +28,7 @@ pub type World {
   pub readonly inspected: Slot? = none,
   pub readonly undoable: Melted? = none,
   pub readonly gauge: Gauge = Gauge(),
-  pub readonly exhibits: List<Exhibit> = [],
-  pub readonly models: Map<CrystalId, Model> = Map(),
-  pub readonly layout: Layout = Layout(vec2(1280, 720)),
-  pub readonly ripples: Ripples = Ripples(),
-  pub readonly time: F64 = 0.0,
-  pub readonly flame: F32 = 0.3,
-  pub readonly fullness: F32 = 1,
+  pub scenery: Scenery = Scenery(),
   attendant: Attendant,
   unspent: F32 = 0,
 }
@@ -165,51 +154,8 @@ pub fn World.restore(seed: Int, collection: Collection) -> World? {
     if niche is some(holding) { world.cast(holding, slot) }
   }
 
-  world.follow_pot(1)
+  world.scenery.follow_pot(world.pot, 1)
   world
-}
-
-pub fn World.resize(edit self, size: Vec2, card_height: F32, is_narrow: Bool = false) {
-  @layout = Layout { ..Layout(size, is_narrow: is_narrow), card_height }
-}
-
-pub fn World.slabs_of(self, crystals: [CrystalId]) -> List<Slab> {
-  crystals.flat_map(id => (@models.get(id) else panic("every crystal afloat has a model")).slabs)
-}
-
-// The crystal in the pot that's drawn on top at a pixel.
-pub fn World.crystal_at(self, pixel: Vec2) -> CrystalId? {
-  pose = @layout.pot_pose()
-  var found: CrystalId? = none, highest: F32 = 0
-  for id, model in @models {
-    for slab in model.slabs {
-      if slab.top > highest and slab.is_at(pixel, pose) { (found, highest) = (id, slab.top) }
-    }
-  }
-
-  found
-}
-
-// Whether a specimen that's still on its way to its niche is drawn at a pixel.
-pub fn World.is_carrying_at(self, pixel: Vec2, tilt: Vec2) -> Bool {
-  for exhibit in @exhibits {
-    if exhibit.is_in_niche() or destination_of(exhibit, @shelf, @inspected) != :niche { continue }
-    pose = exhibit.pose(@layout, tilt, F32(@time))
-    if exhibit.slabs.any(slab => slab.covers(pixel, pose)) { return true }
-  }
-
-  false
-}
-
-// Touching a crystal lifts it, and touching the melt drops a seed.
-pub fn World.chore_at(self, pixel: Vec2) -> Chore? {
-  if @crystal_at(pixel) is some(id) { return :lift(id) }
-  place = @layout.to_pot(pixel)
-  if place.length() >= pot_radius { return none }
-  if not @pot.is_covered(place) { return :seed(place) }
-
-  // Melt shows beneath a tall crystal's overhang. Nothing grows there, so the seed drifts clear.
-  :seed(@pot.open_places().min_by(it => (it - place).length_squared().to_int_clamped()) else place)
 }
 
 // The niche whose specimen a chore would melt, just to make room.
@@ -264,8 +210,7 @@ fn World.drop_seed(edit self, at: Vec2) -> ChoreRefusal? {
     return if @pot.ledger.melt < seed_metal { :too_little_metal } else { :no_room }
   }
 
-  @ripples.start(at, 0.7)
-  @update_models()
+  @scenery.show_seed(@pot, at)
   none
 }
 
@@ -279,10 +224,7 @@ fn World.lift(edit self, id: CrystalId, slot: Slot) {
   @remelt(slot)
   specimen = @pot.lift(id)
   @shelf.put(slot, specimen)
-  slabs = @slabs_of(specimen.crystals)
-  @models.retain((other, _) => not specimen.crystals.has(other))
-  @ripples.start(slabs[0].placement.origin, 1.2)
-  @exhibits.push(Exhibit(specimen, slot, slabs))
+  @scenery.show_lift(specimen, slot)
 }
 
 fn World.remelt(edit self, slot: Slot) {
@@ -399,9 +341,6 @@ pub fn World.undo(edit self) -> UndoRefusal? {
   @take_over()
   @remelt(slot)
   @undoable = newcomer
-
-  // It may still be drawn on its way into the pot.
-  @exhibits.retain(exhibit => exhibit.number != melted.holding.number)
   @cast(melted.holding, slot)
   none
 }
@@ -445,13 +384,13 @@ fn World.cast(edit self, holding: Holding, slot: Slot) {
   claim @shows(slot, holding) and @pot.ledger.melt == old @pot.ledger.melt - holding.mold.metal()
   claim every other: Slot { other == slot or @has_spared(other, old self) }
   claim every id, crystal in old @pot.ledger.crystals { @pot.ledger.crystals.get(id) == crystal }
-  claim identical(self, World { ..old self, pot: @pot, shelf: @shelf, exhibits: @exhibits })
+  claim identical(self, World { ..old self, pot: @pot, shelf: @shelf, scenery: @scenery })
   claim identical(@pot.afloat, old @pot.afloat) and @pot.cooling == old @pot.cooling
   claim @pot.lifts == max(old @pot.lifts, holding.number)
 
   specimen = Specimen { ..@pot.cast(holding.mold, holding.number), is_kept: holding.is_kept }
   @shelf.put(slot, specimen)
-  @exhibits.push(Exhibit.shelved(specimen, slot, slabs.of_mold(holding.mold)))
+  @scenery.show_cast(specimen, slot, holding.mold)
 }
 
 pub fn World.inspect(edit self, slot: Slot?) { @inspected = slot }
@@ -471,8 +410,7 @@ pub fn World.advance(edit self, seconds: F32) {
     if (old self).is_safe(slot) { @has_spared(slot, old self) }
   }
 
-  @time += seconds
-  @follow_pot(seconds)
+  @scenery.follow_pot(@pot, seconds)
   @unspent += seconds
   while @unspent >= tick_seconds {
     invariant every slot: Slot {
@@ -483,14 +421,7 @@ pub fn World.advance(edit self, seconds: F32) {
     @tick()
   }
 
-  @move_exhibits(seconds)
-  @ripples.advance(seconds)
-}
-
-// A second is enough to catch up altogether.
-fn World.follow_pot(edit self, seconds: F32) {
-  @flame += (1 - F32(@pot.cooling) / 100 - @flame) * min(seconds * 3, 1)
-  @fullness += (F32(@pot.ledger.melt) / total_metal - @fullness) * min(seconds, 1)
+  @scenery.advance(seconds, @shelf, @inspected)
 }
 
 fn World.tick(edit self) {
@@ -500,7 +431,7 @@ fn World.tick(edit self) {
 
   answers = @pot.tick()
   @gauge.record_tick(answers, @pot.newest_steps())
-  @update_models()
+  @scenery.show_growth(@pot)
 
   // The attendant waits while the hearth is hidden, so that it can't melt what's being looked at.
   if not @is_attended or @inspected is not none { return }
@@ -508,29 +439,5 @@ fn World.tick(edit self) {
     some(:chore(chore)) => _ = @perform(chore)
     some(:remelt(slot)) => @remelt(slot)
     none => {}
-  }
-}
-
-fn destination_of(exhibit: Exhibit, shelf: Shelf, inspected: Slot?) -> Destination {
-  if shelf.slots[exhibit.slot]?.number != exhibit.number { return :melt }
-  if inspected == exhibit.slot { :viewer } else { :niche }
-}
-
-fn World.move_exhibits(edit self, seconds: F32) {
-  // The others hurry out of the way of one that's being looked at.
-  haste: F32 = if @inspected is none { 1 } else { 4 }
-  for edit exhibit in @exhibits {
-    destination = destination_of(exhibit, @shelf, @inspected)
-    exhibit.advance(if destination == :viewer { seconds } else { seconds * haste }, destination)
-  }
-
-  if @exhibits.any(exhibit => exhibit.is_gone()) { @ripples.start(Vec2.zero(), 1) }
-  @exhibits.retain(exhibit => not exhibit.is_gone())
-  @exhibits.sort_with((one, other) => one.height() < other.height())
-}
-
-fn World.update_models(edit self) {
-  for id, floating in @pot.afloat {
-    @models.get_or_insert(id, Model()).catch_up(@pot.ledger.crystal(id), floating.placement)
   }
 }

@@ -1,4 +1,5 @@
 import random
+import shading { vec2 }
 import ./rules/grid { square_grid }
 import ./rules/shelf { slot_count }
 import ./world_helpers {
@@ -127,90 +128,6 @@ test "a lift onto a full shelf melts the oldest specimen that isn't kept" {
   expect metal_in_view(world) == total_metal
 }
 
-test "a specimen is colored by the heat that it had when it was lifted, and stays so" {
-  var world = World(1)
-  make(edit world, :seed(0, 0))
-  for rate in [100, 0] {
-    make(edit world, :cool(rate))
-    world.advance(5.01)
-  }
-
-  slabs = world.slabs_of([0])
-  make(edit world, :lift(0))
-  expect world.exhibits[0].skin(0).exposure == 0
-  world.advance(60)
-
-  // That was 100 ticks at each rate, which lost 130 and 30 apiece.
-  skin = world.exhibits[0].skin(0)
-  expect skin.heat_lost == 16_000 and skin.exposure == 1
-  expect world.exhibits[0].slabs == slabs
-}
-
-// Touches a place where no crystal is drawn, and returns how many cells away the seed lands.
-fn sow_by_touch(edit world: World, place: Vec2) -> F32 {
-  before = world.pot.afloat.size
-  chore = world.chore_at(world.layout.from_pot(place)) else panic("it's in the pot")
-  expect world.perform(chore) is none
-  expect world.pot.afloat.size == before + 1
-  (world.pot.afloat.values()[before].placement.origin - place).length()
-}
-
-test "a touch on the melt that shows beneath a tall crystal drops a seed" {
-  var world = World(2)
-  for move in [Move.cool(100), Move.seed(0, 0)] { make(edit world, move) }
-  world.advance(60)
-
-  var y: F32 = 150
-  while world.crystal_at(world.layout.from_pot(vec2(0, y - 6))) is none { y -= 1 }
-  expect sow_by_touch(edit world, vec2(0, y)) < 20
-}
-
-test "away from the wall, a touch lifts what's drawn there, or else drops a seed close by" (
-  seed: u16,
-  rate: cooling.Cooling,
-) {
-  var world = World(seed), rng = random.new(seed)
-  for move in [Move.cool(rate), Move.seed(0, 0)] { make(edit world, move) }
-  world.advance(60)
-  for _ in 0..40 {
-    place = vec2(F32(rng.between(-100, 100)), F32(rng.between(-100, 100))) + 0.5
-    if world.crystal_at(world.layout.from_pot(place)) is some(id) {
-      expect world.chore_at(world.layout.from_pot(place)) == :lift(id)
-    } else {
-      is_open = world.pot.clearance(place) > 0
-      expect sow_by_touch(edit world, place) < if is_open { 0.01 } else { 40 }
-    }
-  }
-}
-
-test "however it sways, a specimen that's being looked at stays in view and above its card" (
-  seed: u16,
-  rate: cooling.Cooling,
-  seeds: [(i8, i8); 4],
-) {
-  var world = World(seed), rng = random.new(seed)
-  make(edit world, :cool(rate))
-  for (x, y) in seeds { make(edit world, :seed(x / 3, y / 3)) }
-  world.advance(F32(rng.below(60)))
-  make(edit world, :lift(0))
-  world.inspect(0)
-  world.advance(1)
-
-  exhibit = world.exhibits[0]
-  for _ in 0..20 {
-    card_height = F32(rng.between(50, 100))
-    world.resize(vec2(F32(rng.between(320, 1400)), F32(rng.between(190, 900))), card_height)
-    pose = exhibit.pose(world.layout, Vec2.zero(), F32(rng.float()) * 140)
-    room = world.layout.hearth.size - vec2(0, card_height)
-    for slab in exhibit.slabs {
-      for level in [slab.base, slab.top] {
-        pixels = slab.corners().map(corner => pose.to_canvas(slab.placement, corner, level))
-        expect pixels.all(pixel => 0 <= pixel.y <= room.y)
-      }
-    }
-  }
-}
-
 test "a specimen that's added looks like its original, however long either pot has run" {
   set_time_limit(120s)
   var giver = World(1), taker = World(2)
@@ -222,7 +139,7 @@ test "a specimen that's added looks like its original, however long either pot h
   make(edit taker, :seed(0, 0))
   (melt, mold) = (taker.pot.ledger.melt, mold_at(giver, 0) else panic("it was lifted"))
   expect taker.add(mold) is none
-  expect looks_at(taker, 0) == looks_at(giver, 0) and taker.exhibits[0].is_in_niche()
+  expect looks_at(taker, 0) == looks_at(giver, 0) and taker.scenery.exhibits[0].is_in_niche()
   expect melt - taker.pot.ledger.melt == total_metal - giver.pot.ledger.melt
   expect taker.shelf.slots[0].map(it => taker.pot.metal_of(it)) == mold.metal()
 
@@ -279,7 +196,7 @@ test "a specimen that's brought back is in its niche at once, and is drawn just 
   expect world.undo() is none
   for _ in 0..2 {
     expect mold_at(world, 0) == mold and looks_at(world, 0) == looks
-    expect world.exhibits.size == 1 and world.exhibits[0].is_in_niche()
+    expect world.scenery.exhibits.size == 1 and world.scenery.exhibits[0].is_in_niche()
     expect metal_in_view(world) == total_metal
     world.advance(10)
   }

@@ -66,8 +66,8 @@ pub fn with_most_steps() -> World {
 // The ledger proves that its own books balance. This checks that the crystals in those books are
 // just the ones in the pot and on the shelf, by adding up the slabs that are drawn for them.
 pub fn metal_in_view(world: World) -> Int {
-  var slabs = world.models.values().flat_map(model => model.slabs)
-  for exhibit in world.exhibits {
+  var slabs = world.scenery.models.values().flat_map(model => model.slabs)
+  for exhibit in world.scenery.exhibits {
     if world.shelf.slots[exhibit.slot]?.number == exhibit.number { slabs += exhibit.slabs }
   }
 
@@ -82,7 +82,7 @@ pub fn mold_at(world: World, slot: Slot) -> Mold? { world.pot.mold_of(try world.
 // All that a specimen is drawn from.
 pub fn looks_at(world: World, slot: Slot) -> (List<Slab>, Skin)? {
   number = try world.shelf.slots[slot]?.number
-  exhibit = world.exhibits.first_where(it => it.number == number) else panic("it's drawn")
+  exhibit = world.scenery.exhibits.first_where(it => it.number == number) else panic("it's drawn")
   (exhibit.slabs, exhibit.skin(0))
 }
 
