@@ -1,4 +1,5 @@
-// Everything that changes as time passes, and all that a person can do to it.
+// The pot and the shelf together, all that can be done to them, and what's promised of each change.
+// How they're drawn and animated is in scene/scenery.stet.
 import shading { Vec2 }
 import ./rules/attendant { Attendant, Chore }
 import ./rules/collection { Collection, Holding, metal_in }
@@ -11,8 +12,6 @@ import ./rules/mold { Mold }
 import ./rules/pot { Pot }
 import ./rules/shelf { Shelf, Slot, Specimen, slot_count }
 import ./scene/scenery { Scenery }
-
-const tick_seconds: F32 = 1 / F32(ticks_per_second)
 
 // A specimen that a person has melted, as it was just before, and the niche that it had.
 pub data Melted { holding: Holding, slot: Slot, is_displaced: Bool }
@@ -61,6 +60,12 @@ pub type World {
       and every slot: Slot { @shelf.slots[slot]?.number != melted.holding.number }
   }
 
+pub fn World.new(seed: Int) -> World {
+  World { seed, pot: Pot(seed), attendant: Attendant(seed + 1) }
+}
+
+// ## The words that the claims use
+
 // The slot has the specimen that it had before, with the same steps in each of its crystals.
 spec fn World.has_spared(self, slot: Slot, before: World) -> Bool {
   identical(@shelf.slots[slot], before.shelf.slots[slot])
@@ -76,22 +81,6 @@ spec fn World.is_newest(self, slot: Slot) -> Bool {
   }
 }
 
-// What can be undone is just the specimen that the slot had before, with its number and its mark.
-spec fn World.remembers(self, slot: Slot, before: World, is_displaced: Bool) -> Bool {
-  @undoable is some(melted)
-    and (melted.slot, melted.is_displaced) == (slot, is_displaced)
-    and before.shows(slot, melted.holding)
-}
-
-spec fn World.metal_at(self, slot: Slot) -> Int {
-  specimen = @shelf.slots[slot] else return 0
-  specimen.crystals.sum(id => @pot.ledger.crystals.get(id)?.metal else 0)
-}
-
-pub fn World.new(seed: Int) -> World {
-  World { seed, pot: Pot(seed), attendant: Attendant(seed + 1) }
-}
-
 // The slot has that specimen, with its number and its mark, or both are empty.
 spec fn World.shows(self, slot: Slot, niche: Holding?) -> Bool {
   match (@shelf.slots[slot], niche) {
@@ -103,60 +92,34 @@ spec fn World.shows(self, slot: Slot, niche: Holding?) -> Bool {
   }
 }
 
+// What can be undone is just the specimen that the slot had before, with its number and its mark.
+spec fn World.remembers(self, slot: Slot, before: World, is_displaced: Bool) -> Bool {
+  @undoable is some(melted)
+    and (melted.slot, melted.is_displaced) == (slot, is_displaced)
+    and before.shows(slot, melted.holding)
+}
+
+// The collection is all that would be saved of this world.
 spec fn World.has_just(self, collection: Collection) -> Bool {
   (@pot.lifts, @pot.cooling, @is_attended)
       == (collection.lifts, collection.cooling, collection.is_attended)
     and every slot: Slot { @shows(slot, collection.niches[slot]) }
 }
 
-pub fn World.collection(self) -> Collection {
-  claim @has_just(result)
-
-  Collection {
-    niches: List.filled_by(slot_count, slot => @holding_at(slot)),
-    lifts: @pot.lifts,
-    cooling: @pot.cooling,
-    is_attended: @is_attended,
-  }
+spec fn World.metal_at(self, slot: Slot) -> Int {
+  specimen = @shelf.slots[slot] else return 0
+  specimen.crystals.sum(id => @pot.ledger.crystals.get(id)?.metal else 0)
 }
 
-fn World.holding_at(self, slot: Slot) -> Holding? {
-  claim @shows(slot, result)
-
-  specimen = try @shelf.slots[slot]
-  Holding { number: specimen.number, is_kept: specimen.is_kept, mold: @pot.mold_of(specimen) }
+// The attendant has no business with a specimen that's kept, or with any while one is being looked
+// at or a person has the pot.
+spec fn World.is_safe(self, slot: Slot) -> Bool {
+  @shelf.is_kept(slot) or @inspected is not none or not @is_attended
 }
 
-// A world with an empty pot, and the collection cast from its melt.
-pub fn World.restore(seed: Int, collection: Collection) -> World? {
-  claim (result is not none) == collection.is_possible()
-  claim if result is some(world) {
-    world.has_just(collection)
-      and world.pot.ledger.melt == total_metal - collection.niches.sum(metal_in)
-      and world.pot.afloat.is_empty()
-      and world.inspected is none
-      and world.undoable is none
-  }
+// ## Chores
 
-  if not collection.is_possible() { return none }
-  var world = World { ..World(seed), pot: Pot(seed, lifts: collection.lifts) }
-  (world.pot.cooling, world.is_attended) = (collection.cooling, collection.is_attended)
-  for slot, niche in collection.niches {
-    invariant every it: Slot {
-      world.shows(it, if it < slot { collection.niches[it] } else { none })
-    }
-
-    invariant world.pot.ledger.melt == total_metal - collection.niches[..slot].sum(metal_in)
-    invariant (world.pot.lifts, world.pot.cooling, world.is_attended)
-      == (collection.lifts, collection.cooling, collection.is_attended)
-    invariant world.pot.afloat.is_empty() and world.inspected is none and world.undoable is none
-
-    if niche is some(holding) { world.cast(holding, slot) }
-  }
-
-  world.scenery.follow_pot(world.pot, 1)
-  world
-}
+pub type ChoreRefusal = no_room | too_little_metal | shelf_is_kept
 
 // The niche whose specimen a chore would melt, just to make room.
 pub fn World.displaced_by(self, chore: Chore) -> Slot? {
@@ -164,8 +127,6 @@ pub fn World.displaced_by(self, chore: Chore) -> Slot? {
   slot = try @shelf.next_slot()
   if @shelf.slots[slot] is none { none } else { slot }
 }
-
-pub type ChoreRefusal = no_room | too_little_metal | shelf_is_kept
 
 // Does a chore for a person or for the attendant, or says why it can't be done.
 pub fn World.perform(edit self, chore: Chore) -> ChoreRefusal? {
@@ -236,6 +197,55 @@ fn World.remelt(edit self, slot: Slot) {
   if @inspected == slot { @inspected = none }
 }
 
+// ## Time, and the attendant
+
+const tick_seconds: F32 = 1 / F32(ticks_per_second)
+
+pub fn World.advance(edit self, seconds: F32) {
+  // The attendant's melts can't be undone, and don't take the place of a person's.
+  claim identical(@undoable, old @undoable)
+  claim every slot: Slot {
+    if (old self).is_safe(slot) { @has_spared(slot, old self) }
+  }
+
+  @scenery.follow_pot(@pot, seconds)
+  @unspent += seconds
+  while @unspent >= tick_seconds {
+    invariant every slot: Slot {
+      if (old self).is_safe(slot) { @is_safe(slot) and @has_spared(slot, old self) }
+    }
+
+    @unspent -= tick_seconds
+    @tick()
+  }
+
+  @scenery.advance(seconds, @shelf, @inspected)
+}
+
+fn World.tick(edit self) {
+  claim every slot: Slot {
+    if (old self).is_safe(slot) { @is_safe(slot) and @has_spared(slot, old self) }
+  }
+
+  answers = @pot.tick()
+  @gauge.record_tick(answers, @pot.newest_steps())
+  @scenery.show_growth(@pot)
+
+  // The attendant waits while the hearth is hidden, so that it can't melt what's being looked at.
+  if not @is_attended or @inspected is not none { return }
+  match @attendant.next_choice(@pot, @shelf) {
+    some(:chore(chore)) => _ = @perform(chore)
+    some(:remelt(slot)) => @remelt(slot)
+    none => {}
+  }
+}
+
+// ## What a person does
+
+pub fn World.inspect(edit self, slot: Slot?) { @inspected = slot }
+
+pub fn World.set_kept(edit self, slot: Slot, is_kept: Bool) { @shelf.set_kept(slot, is_kept) }
+
 // Someone who works the pot takes it over from the attendant.
 fn World.take_over(edit self) { (@inspected, @is_attended) = (none, false) }
 
@@ -280,6 +290,62 @@ fn World.as_melted(self, slot: Slot, is_displaced: Bool) -> Melted? {
   claim if result is some(melted) { (melted.slot, melted.is_displaced) == (slot, is_displaced) }
 
   Melted { holding: try @holding_at(slot), slot, is_displaced }
+}
+
+fn World.holding_at(self, slot: Slot) -> Holding? {
+  claim @shows(slot, result)
+
+  specimen = try @shelf.slots[slot]
+  Holding { number: specimen.number, is_kept: specimen.is_kept, mold: @pot.mold_of(specimen) }
+}
+
+// ## Casting, by which a specimen is added, brought back or restored
+
+// Puts a specimen in an empty niche, made from the melt.
+fn World.cast(edit self, holding: Holding, slot: Slot) {
+  proved require every other: Slot { @shelf.slots[other]?.number != holding.number }
+  proved require @undoable?.holding.number != holding.number
+  claim @shows(slot, holding) and @pot.ledger.melt == old @pot.ledger.melt - holding.mold.metal()
+  claim every other: Slot { other == slot or @has_spared(other, old self) }
+  claim every id, crystal in old @pot.ledger.crystals { @pot.ledger.crystals.get(id) == crystal }
+  claim identical(self, World { ..old self, pot: @pot, shelf: @shelf, scenery: @scenery })
+  claim identical(@pot.afloat, old @pot.afloat) and @pot.cooling == old @pot.cooling
+  claim @pot.lifts == max(old @pot.lifts, holding.number)
+
+  specimen = Specimen { ..@pot.cast(holding.mold, holding.number), is_kept: holding.is_kept }
+  @shelf.put(slot, specimen)
+  @scenery.show_cast(specimen, slot, holding.mold)
+}
+
+pub type AdditionRefusal = shelf_is_full | too_little_metal
+
+// Casts a specimen from the melt, or says why it can't.
+pub fn World.add(edit self, mold: Mold) -> AdditionRefusal? {
+  claim match (old @shelf).first_empty() {
+    none => result == :shelf_is_full
+    some(_) if mold.metal() > old @pot.ledger.melt => result == :too_little_metal
+    some(slot) => result is none
+      and @shows(slot, Holding { number: @pot.lifts, is_kept: true, mold })
+      and @pot.lifts == old @pot.lifts + 1
+      and @pot.ledger.melt == old @pot.ledger.melt - mold.metal()
+  }
+
+  claim if result is none {
+    @inspected is none and not @is_attended
+  } else {
+    identical(self, old self)
+  }
+
+  // Adding never melts anything.
+  claim identical(@pot.afloat, old @pot.afloat) and every slot: Slot {
+    if (old @shelf).slots[slot] is not none { @has_spared(slot, old self) }
+  }
+
+  slot = @shelf.first_empty() else return :shelf_is_full
+  if mold.metal() > @pot.ledger.melt { return :too_little_metal }
+  @cast(Holding { number: @pot.lifts + 1, is_kept: true, mold }, slot)
+  @take_over()
+  none
 }
 
 pub type UndoRefusal = kept_newcomer | too_little_metal
@@ -347,97 +413,44 @@ pub fn World.undo(edit self) -> UndoRefusal? {
 
 pub fn World.forget_melt(edit self) { @undoable = none }
 
-pub type AdditionRefusal = shelf_is_full | too_little_metal
+pub fn World.collection(self) -> Collection {
+  claim @has_just(result)
 
-// Casts a specimen from the melt, or says why it can't.
-pub fn World.add(edit self, mold: Mold) -> AdditionRefusal? {
-  claim match (old @shelf).first_empty() {
-    none => result == :shelf_is_full
-    some(_) if mold.metal() > old @pot.ledger.melt => result == :too_little_metal
-    some(slot) => result is none
-      and @shows(slot, Holding { number: @pot.lifts, is_kept: true, mold })
-      and @pot.lifts == old @pot.lifts + 1
-      and @pot.ledger.melt == old @pot.ledger.melt - mold.metal()
+  Collection {
+    niches: List.filled_by(slot_count, slot => @holding_at(slot)),
+    lifts: @pot.lifts,
+    cooling: @pot.cooling,
+    is_attended: @is_attended,
   }
-
-  claim if result is none {
-    @inspected is none and not @is_attended
-  } else {
-    identical(self, old self)
-  }
-
-  // Adding never melts anything.
-  claim identical(@pot.afloat, old @pot.afloat) and every slot: Slot {
-    if (old @shelf).slots[slot] is not none { @has_spared(slot, old self) }
-  }
-
-  slot = @shelf.first_empty() else return :shelf_is_full
-  if mold.metal() > @pot.ledger.melt { return :too_little_metal }
-  @cast(Holding { number: @pot.lifts + 1, is_kept: true, mold }, slot)
-  @take_over()
-  none
 }
 
-fn World.cast(edit self, holding: Holding, slot: Slot) {
-  proved require every other: Slot { @shelf.slots[other]?.number != holding.number }
-  proved require @undoable?.holding.number != holding.number
-  claim @shows(slot, holding) and @pot.ledger.melt == old @pot.ledger.melt - holding.mold.metal()
-  claim every other: Slot { other == slot or @has_spared(other, old self) }
-  claim every id, crystal in old @pot.ledger.crystals { @pot.ledger.crystals.get(id) == crystal }
-  claim identical(self, World { ..old self, pot: @pot, shelf: @shelf, scenery: @scenery })
-  claim identical(@pot.afloat, old @pot.afloat) and @pot.cooling == old @pot.cooling
-  claim @pot.lifts == max(old @pot.lifts, holding.number)
-
-  specimen = Specimen { ..@pot.cast(holding.mold, holding.number), is_kept: holding.is_kept }
-  @shelf.put(slot, specimen)
-  @scenery.show_cast(specimen, slot, holding.mold)
-}
-
-pub fn World.inspect(edit self, slot: Slot?) { @inspected = slot }
-
-pub fn World.set_kept(edit self, slot: Slot, is_kept: Bool) { @shelf.set_kept(slot, is_kept) }
-
-// The attendant has no business with a specimen that's kept, or with any while one is being looked
-// at or a person has the pot.
-spec fn World.is_safe(self, slot: Slot) -> Bool {
-  @shelf.is_kept(slot) or @inspected is not none or not @is_attended
-}
-
-pub fn World.advance(edit self, seconds: F32) {
-  // The attendant's melts can't be undone, and don't take the place of a person's.
-  claim identical(@undoable, old @undoable)
-  claim every slot: Slot {
-    if (old self).is_safe(slot) { @has_spared(slot, old self) }
+// A world with an empty pot, and the collection cast from its melt.
+pub fn World.restore(seed: Int, collection: Collection) -> World? {
+  claim (result is not none) == collection.is_possible()
+  claim if result is some(world) {
+    world.has_just(collection)
+      and world.pot.ledger.melt == total_metal - collection.niches.sum(metal_in)
+      and world.pot.afloat.is_empty()
+      and world.inspected is none
+      and world.undoable is none
   }
 
-  @scenery.follow_pot(@pot, seconds)
-  @unspent += seconds
-  while @unspent >= tick_seconds {
-    invariant every slot: Slot {
-      if (old self).is_safe(slot) { @is_safe(slot) and @has_spared(slot, old self) }
+  if not collection.is_possible() { return none }
+  var world = World { ..World(seed), pot: Pot(seed, lifts: collection.lifts) }
+  (world.pot.cooling, world.is_attended) = (collection.cooling, collection.is_attended)
+  for slot, niche in collection.niches {
+    invariant every it: Slot {
+      world.shows(it, if it < slot { collection.niches[it] } else { none })
     }
 
-    @unspent -= tick_seconds
-    @tick()
+    invariant world.pot.ledger.melt == total_metal - collection.niches[..slot].sum(metal_in)
+    invariant (world.pot.lifts, world.pot.cooling, world.is_attended)
+      == (collection.lifts, collection.cooling, collection.is_attended)
+    invariant world.pot.afloat.is_empty() and world.inspected is none and world.undoable is none
+
+    if niche is some(holding) { world.cast(holding, slot) }
   }
 
-  @scenery.advance(seconds, @shelf, @inspected)
-}
-
-fn World.tick(edit self) {
-  claim every slot: Slot {
-    if (old self).is_safe(slot) { @is_safe(slot) and @has_spared(slot, old self) }
-  }
-
-  answers = @pot.tick()
-  @gauge.record_tick(answers, @pot.newest_steps())
-  @scenery.show_growth(@pot)
-
-  // The attendant waits while the hearth is hidden, so that it can't melt what's being looked at.
-  if not @is_attended or @inspected is not none { return }
-  match @attendant.next_choice(@pot, @shelf) {
-    some(:chore(chore)) => _ = @perform(chore)
-    some(:remelt(slot)) => @remelt(slot)
-    none => {}
-  }
+  world.scenery.follow_pot(world.pot, 1)
+  world
 }
