@@ -176,7 +176,7 @@ fn touch_picture(pixel: Vec2, time_stamp: F64) -> session.Effect? {
 var pressed_number: Int? = none
 
 pub fn press_niche(slot: Slot, event: PointerEvent) {
-  pixel = aiming.pixel_of(event, session.layout.niche(slot))
+  pixel = aiming.pixel_of(event, session.layout.area_of(slot))
   is_blocked = aiming.hover.is_blocked_at(session.world, pixel)
   @pressed_number = if is_blocked { none } else { session.world.shelf.slots[slot]?.number }
 }

@@ -12,7 +12,7 @@ import ./sharing
 import ./wording
 
 pub view Labels() {
-  for slot in 0..slot_count { <Niche slot={slot}/> }
+  for slot in 0..slot_count { <NicheButton slot={slot}/> }
   <Over area={session.layout.hearth}>
     // The key gives each niche's card its own buttons, so a press that's held on one specimen's
     // can't end on another's.
@@ -49,11 +49,11 @@ view Over(area: Area, children: view()) {
 
 fn weight(specimen: Specimen) -> Text { wording.weight(session.world.pot.metal_of(specimen)) }
 
-view Niche(slot: Slot) {
+view NicheButton(slot: Slot) {
   live shown = session.world.shelf.slots[slot]
 
   if @shown is some(specimen) {
-    <Over area={session.layout.niche(slot)}>
+    <Over area={session.layout.area_of(slot)}>
       <button
         class="plain niche"
         aria-pressed={session.world.inspected == slot}

@@ -172,25 +172,25 @@ pub fn empty_the_pot(tab: BrowserTab) -> Int {
   lifts
 }
 
-pub fn look_at(tab: BrowserTab, niche: Int) { tab.press_in(plates(tab)[niche], "enter") }
+// Here and below, `at` counts only the niches that have a specimen.
+pub fn look_at(tab: BrowserTab, at: Int) { tab.press_in(plates(tab)[at], "enter") }
 
 // Presses Keep, which lets a specimen go if it was kept already.
-pub fn keep(tab: BrowserTab, niche: Int) {
-  look_at(tab, niche)
+pub fn keep(tab: BrowserTab, at: Int) {
+  look_at(tab, at)
   tab.press_in("Keep", "enter")
   tab.press("escape")
 }
 
-// `at` counts only the niches that have a specimen.
 pub fn melt_down(tab: BrowserTab, at: Int) {
   look_at(tab, at)
   tab.click("Melt down")
 }
 
 // A file has every step, angle and time of its specimen, and nothing else.
-pub fn download_from(tab: BrowserTab, niche: Int) -> Text {
+pub fn download_from(tab: BrowserTab, at: Int) -> Text {
   before = tab.downloads().size
-  look_at(tab, niche)
+  look_at(tab, at)
   tab.press_in("Download", "enter")
   wait(150ms)
   tab.press("escape")

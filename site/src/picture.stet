@@ -6,7 +6,7 @@ import shading { transparent }
 import ./pointer { Pointer }
 import ./rules/ledger { CrystalId }
 import ./rules/shelf { slot_count }
-import ./scene/cabinet { Niche, backdrop }
+import ./scene/cabinet { NichePicture, backdrop }
 import ./scene/crucible { Crucible }
 import ./scene/facets { Facet }
 import ./scene/lens
@@ -104,19 +104,20 @@ fn dim_room(edit pass: RenderPass, world: World) {
 }
 
 fn draw_cabinet(edit pass: RenderPass, world: World) {
-  var niches = List.filled_by(slot_count, slot => Niche { area: world.scenery.layout.niche(slot) })
+  var pictures =
+    List.filled_by(slot_count, slot => NichePicture { area: world.scenery.layout.area_of(slot) })
   for exhibit in world.scenery.exhibits {
-    edit niche = niches[exhibit.slot]
-    if exhibit.presence() > niche.lamp {
-      (niche.lamp, niche.mount) = (exhibit.presence(), exhibit.mount(world.scenery.layout))
+    edit picture = pictures[exhibit.slot]
+    if exhibit.presence() > picture.lamp {
+      (picture.lamp, picture.mount) = (exhibit.presence(), exhibit.mount(world.scenery.layout))
     }
   }
 
   pass.draw_quads(
-    gpu.Buffer.of(niches),
+    gpu.Buffer.of(pictures),
     :replace,
-    niche => niche.quad(),
-    (pixel, niche) => niche.color_at(pixel.position_2d()),
+    picture => picture.quad(),
+    (pixel, picture) => picture.color_at(pixel.position_2d()),
   )
 }
 

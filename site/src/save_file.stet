@@ -5,9 +5,9 @@ import ./rules/cooling { Cooling }
 import ./rules/shelf { slot_count }
 import ./specimen_file { SpecimenFile }
 
-data Niche { number: Int, is_kept: Bool, specimen: SpecimenFile }
+data SavedHolding { number: Int, is_kept: Bool, specimen: SpecimenFile }
 
-data SaveFile { lifts: Size, cooling: Cooling, is_attended: Bool, niches: List<Niche?> }
+data SaveFile { lifts: Size, cooling: Cooling, is_attended: Bool, niches: List<SavedHolding?> }
   where niches.size == slot_count
 
 SaveFile is Json { is_saved = true }
@@ -17,7 +17,7 @@ pub fn write(collection: Collection) -> Text {
     lifts: collection.lifts,
     cooling: collection.cooling,
     is_attended: collection.is_attended,
-    niches: collection.niches.map(niche => niche.map(it => Niche {
+    niches: collection.niches.map(held => held.map(it => SavedHolding {
       number: it.number,
       is_kept: it.is_kept,
       specimen: SpecimenFile.of(it.mold),
@@ -29,8 +29,8 @@ pub fn write(collection: Collection) -> Text {
 pub fn read(text: Str) -> Collection? {
   file = try json.try_decode<SaveFile>(text)
   var niches = List<Holding?>()
-  for niche in file.niches {
-    niches.push(match niche {
+  for held in file.niches {
+    niches.push(match held {
       some(it) => Holding {
         number: it.number,
         is_kept: it.is_kept,

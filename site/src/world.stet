@@ -82,8 +82,8 @@ spec fn World.is_newest(self, slot: Slot) -> Bool {
 }
 
 // The slot has that specimen, with its number and its mark, or both are empty.
-spec fn World.shows(self, slot: Slot, niche: Holding?) -> Bool {
-  match (@shelf.slots[slot], niche) {
+spec fn World.shows(self, slot: Slot, held: Holding?) -> Bool {
+  match (@shelf.slots[slot], held) {
     (some(specimen), some(holding)) => specimen.number == holding.number
       and specimen.is_kept == holding.is_kept
       and @pot.fits(specimen, holding.mold)
@@ -438,7 +438,7 @@ pub fn World.restore(seed: Int, collection: Collection) -> World? {
   if not collection.is_possible() { return none }
   var world = World { ..World(seed), pot: Pot(seed, lifts: collection.lifts) }
   (world.pot.cooling, world.is_attended) = (collection.cooling, collection.is_attended)
-  for slot, niche in collection.niches {
+  for slot, held in collection.niches {
     invariant every it: Slot {
       world.shows(it, if it < slot { collection.niches[it] } else { none })
     }
@@ -448,7 +448,7 @@ pub fn World.restore(seed: Int, collection: Collection) -> World? {
       == (collection.lifts, collection.cooling, collection.is_attended)
     invariant world.pot.afloat.is_empty() and world.inspected is none and world.undoable is none
 
-    if niche is some(holding) { world.cast(holding, slot) }
+    if held is some(holding) { world.cast(holding, slot) }
   }
 
   world.scenery.follow_pot(world.pot, 1)

@@ -246,7 +246,7 @@ fn PlainShelf.undo(edit self) {
   (own, holding) = @melted else return
   if @niches[own] is none {
     (@niches[own], @melted) = (holding, none)
-  } else if @niches.find_where(niche => niche is none) is some(empty) {
+  } else if @niches.find_where(held => held is none) is some(empty) {
     (@niches[empty], @melted) = (holding, none)
   } else if @niches[own] is some(newcomer) and not newcomer.is_kept {
     (@niches[own], @melted) = (holding, (own, newcomer))

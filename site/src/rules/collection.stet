@@ -9,8 +9,8 @@ pub data Holding { number: Int, is_kept: Bool, mold: Mold }
 pub data Collection { niches: List<Holding?>, lifts: Int, cooling: Cooling, is_attended: Bool }
   where niches.size == slot_count
 
-pub fn metal_in(niche: Holding?) -> Int {
-  if niche is some(holding) { holding.mold.metal() } else { 0 }
+pub fn metal_in(held: Holding?) -> Int {
+  if held is some(holding) { holding.mold.metal() } else { 0 }
 }
 
 // Each specimen has a number of its own that's already been given out, and the world has enough
@@ -24,8 +24,8 @@ pub fn Collection.is_possible(self) -> Bool {
       }
     })
 
-  for slot, niche in @niches {
-    holding = niche else continue
+  for slot, held in @niches {
+    holding = held else continue
     if not 1 <= holding.number <= @lifts { return false }
     if @niches[..slot].any(earlier => earlier?.number == holding.number) { return false }
   }

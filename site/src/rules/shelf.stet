@@ -4,6 +4,7 @@ import ./territory { Placement }
 
 pub const slot_count = 9
 
+// A place on the shelf, counted along each row from the top left.
 pub type Slot = Int where 0 <= it < slot_count
 
 // A cluster that has been lifted, when its pot's clock stood at `lifted_at`. `placements` has where

@@ -17,11 +17,11 @@ pub fn backdrop(pixel: Vec2, area: Area) -> Rgb {
 
 // `lamp` runs from 0 to 1, and comes up when the niche has something to show. Its stand's rod then
 // extends to the canvas's row `mount`.
-pub data Niche { area: Area, lamp: F32 = 0, mount: F32 = 0 }
+pub data NichePicture { area: Area, lamp: F32 = 0, mount: F32 = 0 }
 
-pub fn Niche.quad(self) -> Quad { Quad.rectangle(@area.center(), @area.size + 1, 0) }
+pub fn NichePicture.quad(self) -> Quad { Quad.rectangle(@area.center(), @area.size + 1, 0) }
 
-pub fn Niche.color_at(self, pixel: Vec2) -> Rgba {
+pub fn NichePicture.color_at(self, pixel: Vec2) -> Rgba {
   // These are in heights of the niche, from the middle of its top.
   at = (pixel - @area.at(0.5, 0)) / @area.size.y
   inset =
@@ -34,7 +34,7 @@ pub fn Niche.color_at(self, pixel: Vec2) -> Rgba {
     .opaque()
 }
 
-fn Niche.back(self, at: Vec2, pixel: Vec2) -> Rgb {
+fn NichePicture.back(self, at: Vec2, pixel: Vec2) -> Rgb {
   beam = smoothstep(0.22 + at.y * 0.55, at.y * 0.1, abs(at.x)) * exp(-at.y * 1.3)
   floor = smoothstep(0.085, 0.08, ledge_top - at.y)
   pool = floor * exp(-at.x * at.x * 9)
@@ -44,7 +44,7 @@ fn Niche.back(self, at: Vec2, pixel: Vec2) -> Rgb {
     + lamplight * (beam * nap * 0.055 + pool * 0.045 + bulb * 3) * (0.08 + @lamp)
 }
 
-fn Niche.frame(self, at: Vec2, pixel: Vec2, inset: F32) -> Rgb {
+fn NichePicture.frame(self, at: Vec2, pixel: Vec2, inset: F32) -> Rgb {
   board = pixel / @area.size.y
   grain = noise(vec2(board.x * 2.5, board.y * 110 + noise(board * 3) * 7))
   bevel = exp(-abs(inset) * 170) * (0.5 + @lamp * exp(-at.x * at.x * 8) * 2.5)
@@ -52,7 +52,7 @@ fn Niche.frame(self, at: Vec2, pixel: Vec2, inset: F32) -> Rgb {
 }
 
 // A rod on a domed foot.
-fn Niche.stand(self, at: Vec2) -> Rgba {
+fn NichePicture.stand(self, at: Vec2) -> Rgba {
   rise = ledge_top - 0.03 - at.y
   tip = mix(0.75, (@mount - @area.top_left.y) / @area.size.y, @lamp)
   if rise < 0 or at.y < tip { return black.with_alpha(0) }

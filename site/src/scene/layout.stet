@@ -63,7 +63,7 @@ pub fn Layout.pot_pose(self) -> Pose {
   }
 }
 
-pub fn Layout.niche(self, slot: Slot) -> Area {
+pub fn Layout.area_of(self, slot: Slot) -> Area {
   case = @cabinet.inset(@cabinet.shorter_side() * 0.03)
   size = case.size / niches_across
   Area {
@@ -74,6 +74,6 @@ pub fn Layout.niche(self, slot: Slot) -> Area {
 
 // The part of a niche that its specimen may fill.
 pub fn Layout.alcove(self, slot: Slot) -> Area {
-  niche = @niche(slot)
-  Area { top_left: niche.at(0.03, 0.04), size: niche.size * vec2(0.94, ledge_top - 0.07) }
+  area = @area_of(slot)
+  Area { top_left: area.at(0.03, 0.04), size: area.size * vec2(0.94, ledge_top - 0.07) }
 }
