@@ -4,7 +4,7 @@
 import browser
 import shading { Vec2, vec2 }
 import ./aiming
-import ./rules/shelf { Slot }
+import ./rules/shelf { Niche }
 import ./session
 
 // ## Telling a double click
@@ -175,16 +175,16 @@ fn touch_picture(pixel: Vec2, time_stamp: F64) -> session.Effect? {
 // when another specimen takes it.
 var pressed_number: Int? = none
 
-pub fn press_niche(slot: Slot, event: PointerEvent) {
-  pixel = aiming.pixel_of(event, session.layout.area_of(slot))
+pub fn press_niche(niche: Niche, event: PointerEvent) {
+  pixel = aiming.pixel_of(event, session.layout.area_of(niche))
   is_blocked = aiming.hover.is_blocked_at(session.world, pixel)
-  @pressed_number = if is_blocked { none } else { session.world.shelf.slots[slot]?.number }
+  @pressed_number = if is_blocked { none } else { session.world.shelf.niches[niche]?.number }
 }
 
-pub fn click_niche(slot: Slot, event: PointerEvent) {
+pub fn click_niche(niche: Niche, event: PointerEvent) {
   is_by_keyboard = event.click_count == 0
-  if is_by_keyboard or @pressed_number == session.world.shelf.slots[slot]?.number {
-    session.toggle_inspection(slot)
+  if is_by_keyboard or @pressed_number == session.world.shelf.niches[niche]?.number {
+    session.toggle_inspection(niche)
   }
 }
 

@@ -5,18 +5,22 @@ import shading { Vec2 }
 import ./aiming
 import ./gesture
 import ./questions
-import ./rules/shelf { Slot, Specimen, slot_count }
+import ./rules/shelf { Niche, Specimen, niche_count }
 import ./scene/layout { Area }
 import ./session
 import ./sharing
 import ./wording
 
 pub view Labels() {
-  for slot in 0..slot_count { <NicheButton slot={slot}/> }
+  for niche in 0..niche_count { <NicheButton niche={niche}/> }
   <Over area={session.layout.hearth}>
     // The key gives each niche's card its own buttons, so a press that's held on one specimen's
     // can't end on another's.
-    if session.world.inspected is some(slot) { <Card key={slot} slot={slot}/> } else { <Welcome/> }
+    if session.world.inspected is some(niche) {
+      <Card key={niche} niche={niche}/>
+    } else {
+      <Welcome/>
+    }
   </Over>
   if aiming.aim is some(place) {
     <Over area={Area { top_left: session.layout.from_pot(place), size: Vec2.zero() }}>
@@ -49,16 +53,16 @@ view Over(area: Area, children: view()) {
 
 fn weight(specimen: Specimen) -> Text { wording.weight(session.world.pot.metal_of(specimen)) }
 
-view NicheButton(slot: Slot) {
-  live shown = session.world.shelf.slots[slot]
+view NicheButton(niche: Niche) {
+  live shown = session.world.shelf.niches[niche]
 
   if @shown is some(specimen) {
-    <Over area={session.layout.area_of(slot)}>
+    <Over area={session.layout.area_of(niche)}>
       <button
         class="plain niche"
-        aria-pressed={session.world.inspected == slot}
-        on.pointerdown={gesture.press_niche(slot, event)}
-        on.click={gesture.click_niche(slot, event)}
+        aria-pressed={session.world.inspected == niche}
+        on.pointerdown={gesture.press_niche(niche, event)}
+        on.click={gesture.click_niche(niche, event)}
       >
         <span class="plate">
           <span>
@@ -72,8 +76,8 @@ view NicheButton(slot: Slot) {
   }
 }
 
-view Card(slot: Slot) {
-  live shown = session.world.shelf.slots[slot]
+view Card(niche: Niche) {
+  live shown = session.world.shelf.niches[niche]
 
   if @shown is some(specimen) {
     <section id="card" aria-label="Specimen">
@@ -91,14 +95,14 @@ view Card(slot: Slot) {
         <button
           class="small"
           aria-pressed={specimen.is_kept}
-          on.click={session.set_kept(slot, not specimen.is_kept)}
+          on.click={session.set_kept(niche, not specimen.is_kept)}
         >
           <Icon name={icons.star}/>"Keep"
         </button>
-        <button class="small" on.click={sharing.download(slot)}>
+        <button class="small" on.click={sharing.download(niche)}>
           <Icon name={icons.download}/>"Download"
         </button>
-        <button class="small" on.click={questions.melt_down(slot)}>
+        <button class="small" on.click={questions.melt_down(niche)}>
           <Icon name={icons.flame}/>"Melt down"
         </button>
         <button class="small" on.click={session.put_back()}>"Put back"</button>

@@ -42,10 +42,10 @@ fn with_long_labels(has_touch: Bool, highest: Size) -> BrowserTab {
   tab = open_page(is_drawn: false, has_touch: has_touch)
   tab.click("Tend it for me")
   wait(1s)
-  niches = List.filled_by(9, slot => some(Holding {
-    number: if slot == 2 { highest } else { highest - 1 - slot },
+  niches = List.filled_by(9, niche => some(Holding {
+    number: if niche == 2 { highest } else { highest - 1 - niche },
     is_kept: true,
-    mold: mold_of_weight(if slot == 2 { 1_000_000 } else { 60_000 }),
+    mold: mold_of_weight(if niche == 2 { 1_000_000 } else { 60_000 }),
   }))
 
   collection = Collection { niches, lifts: highest, cooling: 70, is_attended: false }

@@ -41,6 +41,6 @@ fn grow(edit world: World, batch: Batch) {
 
 test "a visitor finds specimens on the shelf, and crystals growing in the pot" {
   world = open(each(0..5))
-  expect world.shelf.slots[..4].all(slot => slot is not none)
+  expect world.shelf.niches[..4].all(it => it is not none)
   expect world.pot.afloat.count((id, _) => world.pot.is_growing(id)) == 4
 }

@@ -82,9 +82,12 @@ pub fn in_pot(tab: BrowserTab, x: F64, y: F64) -> (F64, F64) {
 }
 
 // The middle of a niche in the cabinet.
-pub fn in_niche(tab: BrowserTab, slot: Int) -> (F64, F64) {
+pub fn in_niche(tab: BrowserTab, niche: Int) -> (F64, F64) {
   canvas = tab.bounding_box(css("canvas"))
-  (canvas.width * (0.642 + 0.138 * F64(slot % 3)), canvas.height * (0.165 + 0.317 * F64(slot / 3)))
+  (
+    canvas.width * (0.642 + 0.138 * F64(niche % 3)),
+    canvas.height * (0.165 + 0.317 * F64(niche / 3)),
+  )
 }
 
 pub fn is_inside(box: BoundingBox, outer: BoundingBox) -> Bool {

@@ -5,7 +5,7 @@ import graphics { Frame, RenderPass }
 import shading { transparent }
 import ./pointer { Pointer }
 import ./rules/ledger { CrystalId }
-import ./rules/shelf { slot_count }
+import ./rules/shelf { niche_count }
 import ./scene/cabinet { NichePicture, backdrop }
 import ./scene/crucible { Crucible }
 import ./scene/facets { Facet }
@@ -105,9 +105,9 @@ fn dim_room(edit pass: RenderPass, world: World) {
 
 fn draw_cabinet(edit pass: RenderPass, world: World) {
   var pictures =
-    List.filled_by(slot_count, slot => NichePicture { area: world.scenery.layout.area_of(slot) })
+    List.filled_by(niche_count, niche => NichePicture { area: world.scenery.layout.area_of(niche) })
   for exhibit in world.scenery.exhibits {
-    edit picture = pictures[exhibit.slot]
+    edit picture = pictures[exhibit.niche]
     if exhibit.presence() > picture.lamp {
       (picture.lamp, picture.mount) = (exhibit.presence(), exhibit.mount(world.scenery.layout))
     }

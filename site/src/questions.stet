@@ -1,6 +1,6 @@
 // The two questions that the page asks before it melts a kept specimen.
 import widgets/dialog
-import ./rules/shelf { Slot }
+import ./rules/shelf { Niche }
 import ./session
 import ./vault
 import ./wording
@@ -20,14 +20,14 @@ pub action start_afresh() {
   }
 }
 
-pub action melt_down(slot: Slot) {
+pub action melt_down(niche: Niche) {
   skip if running
 
-  if session.world.shelf.slots[slot]?.is_kept == true {
+  if session.world.shelf.niches[niche]?.is_kept == true {
     // Whatever changes the shelf under the question ends the look, and the question with it. The
     // attendant waits for the look to end. So the same specimen is there after a yes.
     is_sure = await dialog.confirm(
-      "Melt down {wording.name_at(session.world, slot)}?",
+      "Melt down {wording.name_at(session.world, niche)}?",
       detail: "You're keeping this specimen.",
       accept: "Melt it",
       is_destructive: true,
@@ -35,7 +35,7 @@ pub action melt_down(slot: Slot) {
     if not is_sure { return }
   }
 
-  session.melt_down(slot)
+  session.melt_down(niche)
 }
 
 task withdraw {

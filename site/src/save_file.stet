@@ -2,13 +2,13 @@
 import json { Json }
 import ./rules/collection { Collection, Holding }
 import ./rules/cooling { Cooling }
-import ./rules/shelf { slot_count }
+import ./rules/shelf { niche_count }
 import ./specimen_file { SpecimenFile }
 
 data SavedHolding { number: Int, is_kept: Bool, specimen: SpecimenFile }
 
 data SaveFile { lifts: Size, cooling: Cooling, is_attended: Bool, niches: List<SavedHolding?> }
-  where niches.size == slot_count
+  where niches.size == niche_count
 
 SaveFile is Json { is_saved = true }
 

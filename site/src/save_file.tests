@@ -15,18 +15,18 @@ fn reload(edit world: World) {
   expect metal_in_view(back) == total_metal and back.scenery.exhibits.all(it => it.is_in_niche())
   expect (back.pot.lifts, back.pot.cooling, back.is_attended)
     == (world.pot.lifts, world.pot.cooling, world.is_attended)
-  for slot in 0..slot_count {
-    (before, after) = (world.shelf.slots[slot], back.shelf.slots[slot])
+  for niche in 0..niche_count {
+    (before, after) = (world.shelf.niches[niche], back.shelf.niches[niche])
     expect after?.number == before?.number and after?.is_kept == before?.is_kept
-    expect mold_at(back, slot) == mold_at(world, slot)
-    expect looks_at(back, slot).map(it => (it.0, it.1.heat_lost, it.1.exposure))
-      == looks_at(world, slot).map(it => (it.0, it.1.heat_lost, F32(1)))
+    expect mold_at(back, niche) == mold_at(world, niche)
+    expect looks_at(back, niche).map(it => (it.0, it.1.heat_lost, it.1.exposure))
+      == looks_at(world, niche).map(it => (it.0, it.1.heat_lost, F32(1)))
   }
 
   world = back
 }
 
-type Happening = move(Move) | grow(i8, i8) | look(shelf.Slot) | attend(Bool) | reload
+type Happening = move(Move) | grow(i8, i8) | look(shelf.Niche) | attend(Bool) | reload
 
 test "whatever has happened, a reload brings back the shelf and loses no metal" (
   seed: u8,
@@ -41,7 +41,7 @@ test "whatever has happened, a reload brings back the shelf and loses no metal" 
         world.advance(4)
         make(edit world, :lift(0))
       }
-      :look(slot) => world.inspect(slot)
+      :look(niche) => world.inspect(niche)
       :attend(is_attended) => world.is_attended = is_attended
       :reload => reload(edit world)
     }
@@ -73,8 +73,8 @@ test "a save gives each niche's specimen, and the next lift goes on from its cou
   expect world.pot.cooling == 35 and world.is_attended
   expect world.pot.ledger.melt == total_metal - 124 - 64
   for move in [Move.seed(0, 0), Move.lift(0)] { make(edit world, move) }
-  expect world.shelf.slots.filter_map(slot => slot?.number) == [8, 5, 2]
-  expect world.shelf.slots.filter_map(slot => slot?.is_kept) == [false, true, false]
+  expect world.shelf.niches.filter_map(it => it?.number) == [8, 5, 2]
+  expect world.shelf.niches.filter_map(it => it?.is_kept) == [false, true, false]
 }
 
 test "a save that's cut short, or breaks a rule, doesn't open" {

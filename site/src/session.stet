@@ -7,7 +7,7 @@ import widgets/toasts
 import ./pointer
 import ./rules/attendant { Chore, roomy_place }
 import ./rules/mold { Mold }
-import ./rules/shelf { Slot }
+import ./rules/shelf { Niche }
 import ./wording
 import ./world { AdditionRefusal, UndoRefusal, World }
 
@@ -72,15 +72,15 @@ pub fn set_attended(is_attended: Bool) { @world.is_attended = is_attended }
 
 // ## The shelf
 
-pub fn toggle_inspection(slot: Slot) {
-  if @world.inspected == slot { put_back() } else { @world.inspect(slot) }
+pub fn toggle_inspection(niche: Niche) {
+  if @world.inspected == niche { put_back() } else { @world.inspect(niche) }
 }
 
 pub fn put_back() { @world.inspect(none) }
-pub fn set_kept(slot: Slot, is_kept: Bool) { @world.set_kept(slot, is_kept) }
+pub fn set_kept(niche: Niche, is_kept: Bool) { @world.set_kept(niche, is_kept) }
 
 // It melts even a kept specimen, which questions.stet asks about first.
-pub fn melt_down(slot: Slot) { @world.melt_down(slot) }
+pub fn melt_down(niche: Niche) { @world.melt_down(niche) }
 
 pub fn undo() -> UndoRefusal? { @world.undo() }
 pub fn forget_melt() { @world.forget_melt() }

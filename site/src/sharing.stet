@@ -1,14 +1,14 @@
 // Giving a specimen away as a file, and adding one from anyone's.
 import browser
 import widgets/toasts
-import ./rules/shelf { Slot }
+import ./rules/shelf { Niche }
 import ./session
 import ./specimen_file
 import ./vault
 import ./wording
 
-pub fn download(slot: Slot) {
-  specimen = session.world.shelf.slots[slot] else panic("the niche has a specimen")
+pub fn download(niche: Niche) {
+  specimen = session.world.shelf.niches[niche] else panic("the niche has a specimen")
   text = specimen_file.write(session.world.pot.mold_of(specimen))
   Files.download(File([text], "bismuth-{specimen.number}.json"))
 }

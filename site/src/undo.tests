@@ -16,8 +16,8 @@ with test_tabs
 // The number on each niche's label, by where it is on the screen. An empty niche is 0.
 fn niches(tab: BrowserTab) -> List<Int> {
   (boxes, labels) = (tab.bounding_boxes(css(".niche")), numbers(tab))
-  List.filled_by(9, slot => {
-    (x, y) = in_niche(tab, slot)
+  List.filled_by(9, niche => {
+    (x, y) = in_niche(tab, niche)
     middle = BoundingBox { x, y, width: 1.0, height: 1.0 }
     boxes.find_where(box => box.overlaps(middle)).map(at => labels[at]) else 0
   })

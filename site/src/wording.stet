@@ -1,7 +1,7 @@
 // How the page words weights, melts and refusals.
 import ./rules/ledger { units_per_gram }
 import ./rules/mold { Mold }
-import ./rules/shelf { Slot }
+import ./rules/shelf { Niche }
 import ./world { AdditionRefusal, ChoreRefusal, Melted, UndoRefusal, World }
 
 // The weight on a specimen's label, wherever it's given. Any part of a gram counts as a whole one.
@@ -15,8 +15,8 @@ test weight {
 
 fn name(number: Int, metal: Int) -> Text { "No. {number} ({weight(metal)})" }
 
-pub fn name_at(world: World, slot: Slot) -> Text {
-  specimen = world.shelf.slots[slot] else panic("the niche has a specimen")
+pub fn name_at(world: World, niche: Niche) -> Text {
+  specimen = world.shelf.niches[niche] else panic("the niche has a specimen")
   name(specimen.number, world.pot.metal_of(specimen))
 }
 
@@ -36,7 +36,8 @@ pub table explain_chore(refusal: ChoreRefusal) -> Str {
 pub fn explain_undo(refusal: UndoRefusal, world: World) -> Text {
   melted = world.undoable else panic("a refusal leaves the offer open")
   match refusal {
-    :kept_newcomer => "You're keeping {name_at(world, melted.slot)} in that niche. Let it go first."
+    :kept_newcomer =>
+      "You're keeping {name_at(world, melted.niche)} in that niche. Let it go first."
     :too_little_metal => too_little_metal(melted.holding.mold)
   }
 }

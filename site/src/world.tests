@@ -1,7 +1,7 @@
 import random
 import shading { vec2 }
 import ./rules/grid { square_grid }
-import ./rules/shelf { slot_count }
+import ./rules/shelf { niche_count }
 import ./world_helpers {
   Move, lift_sixteen, looks_at, make, metal_in_view, mold_at, mold_of_weight, sow_all,
 }
@@ -25,21 +25,21 @@ test "the attendant keeps the pot going, and leaves a kept specimen alone" {
     expect metal_in_view(world) == total_metal
   }
 
-  numbers = world.shelf.slots.filter_map(slot => slot?.number)
+  numbers = world.shelf.niches.filter_map(it => it?.number)
   expect numbers[0] == 1
   expect numbers[1..].all(number => number > 10) and numbers.size >= 5
 }
 
 test "a shelf of kept specimens refuses another, which stays in the pot" {
   var world = World(1)
-  for slot in 0..slot_count {
-    for move in [Move.seed(0, 0), Move.lift(0), Move.keep(slot)] { make(edit world, move) }
+  for niche in 0..niche_count {
+    for move in [Move.seed(0, 0), Move.lift(0), Move.keep(niche)] { make(edit world, move) }
   }
 
   expect world.perform(:seed(Vec2.zero())) is none
   expect world.perform(:seed(Vec2.zero())) == :no_room
-  expect world.perform(:lift(slot_count)) == :shelf_is_kept
-  expect world.pot.afloat.keys() == [slot_count]
+  expect world.perform(:lift(niche_count)) == :shelf_is_kept
+  expect world.pot.afloat.keys() == [niche_count]
 }
 
 test "a pot that has been run dry grows again once a specimen is melted" {
@@ -77,11 +77,11 @@ fn with_low_pot() -> World {
   world
 }
 
-fn heaviest_first(world: World) -> List<Slot> {
-  var weights = List<(Int, Slot)>()
-  for slot in 0..slot_count {
-    specimen = world.shelf.slots[slot] else continue
-    weights.push((-world.pot.ledger.weigh(specimen.crystals), slot))
+fn heaviest_first(world: World) -> List<Niche> {
+  var weights = List<(Int, Niche)>()
+  for niche in 0..niche_count {
+    specimen = world.shelf.niches[niche] else continue
+    weights.push((-world.pot.ledger.weigh(specimen.crystals), niche))
   }
 
   weights.sorted().map(it => it.1)
@@ -89,42 +89,42 @@ fn heaviest_first(world: World) -> List<Slot> {
 
 test "when the pot is low, the attendant melts the heaviest specimen that isn't kept" {
   var world = with_low_pot()
-  slots = heaviest_first(world)
-  expect slots.size >= 3
-  world.set_kept(slots[0], true)
+  niches = heaviest_first(world)
+  expect niches.size >= 3
+  world.set_kept(niches[0], true)
   world.advance(5)
-  expect heaviest_first(world) == [slots[0]] + slots[2..]
+  expect heaviest_first(world) == [niches[0]] + niches[2..]
 }
 
 test "the attendant lets the pot run dry sooner than melt a kept specimen" {
   var world = with_low_pot()
-  slots = heaviest_first(world)
-  for slot in slots { world.set_kept(slot, true) }
+  niches = heaviest_first(world)
+  for niche in niches { world.set_kept(niche, true) }
   shelf = world.shelf
   world.advance(200)
-  for slot in slots { expect world.shelf.slots[slot] == shelf.slots[slot] }
+  for niche in niches { expect world.shelf.niches[niche] == shelf.niches[niche] }
 }
 
 test "the attendant does nothing until a specimen that's being looked at is put back" {
   var world = with_low_pot()
-  (slot, shelf, afloat) = (heaviest_first(world)[0], world.shelf, world.pot.afloat.keys())
-  world.inspect(slot)
+  (niche, shelf, afloat) = (heaviest_first(world)[0], world.shelf, world.pot.afloat.keys())
+  world.inspect(niche)
   world.advance(60)
-  expect world.shelf == shelf and world.inspected == slot
+  expect world.shelf == shelf and world.inspected == niche
   expect world.pot.afloat.keys() == afloat and world.pot.cooling == 0
 
   world.inspect(none)
   world.advance(5)
-  expect world.shelf.slots[slot] is none
+  expect world.shelf.niches[niche] is none
 }
 
 test "a lift onto a full shelf melts the oldest specimen that isn't kept" {
   var world = World(1)
-  for _ in 0..slot_count + 2 {
+  for _ in 0..niche_count + 2 {
     for move in [Move.seed(0, 0), Move.lift(0), Move.keep(1)] { make(edit world, move) }
   }
 
-  expect world.shelf.slots.filter_map(slot => slot?.number) == [10, 2, 11, 4, 5, 6, 7, 8, 9]
+  expect world.shelf.niches.filter_map(it => it?.number) == [10, 2, 11, 4, 5, 6, 7, 8, 9]
   expect metal_in_view(world) == total_metal
 }
 
@@ -141,7 +141,7 @@ test "a specimen that's added looks like its original, however long either pot h
   expect taker.add(mold) is none
   expect looks_at(taker, 0) == looks_at(giver, 0) and taker.scenery.exhibits[0].is_in_niche()
   expect melt - taker.pot.ledger.melt == total_metal - giver.pot.ledger.melt
-  expect taker.shelf.slots[0].map(it => taker.pot.metal_of(it)) == mold.metal()
+  expect taker.shelf.niches[0].map(it => taker.pot.metal_of(it)) == mold.metal()
 
   taker.advance(20)
   expect looks_at(taker, 0) == looks_at(giver, 0) and mold_at(taker, 0) == mold
@@ -158,13 +158,13 @@ test "a specimen that's added takes the first empty niche and the next number, a
     make(edit world, move)
   }
 
-  expect world.shelf.slots.filter_map(slot => slot?.number) == [1, 5, 3, 6]
-  expect world.shelf.slots.filter_map(slot => slot?.is_kept) == [false, true, false, false]
+  expect world.shelf.niches.filter_map(it => it?.number) == [1, 5, 3, 6]
+  expect world.shelf.niches.filter_map(it => it?.is_kept) == [false, true, false, false]
 }
 
 test "a specimen may take the last of the melt, and a full shelf is the first reason to refuse" {
   var world = World(1)
-  for _ in 0..slot_count - 2 { expect world.add(mold_of_weight(100)) is none }
+  for _ in 0..niche_count - 2 { expect world.add(mold_of_weight(100)) is none }
   expect world.add(mold_of_weight(total_metal - 700 + 1)) == :too_little_metal
   expect world.add(mold_of_weight(total_metal - 800)) is none
   expect world.add(mold_of_weight(100)) is none and world.pot.ledger.melt == 0
@@ -182,7 +182,7 @@ fn lift_new(edit world: World, seconds: F32) {
 }
 
 // An empty niche is 0.
-fn numbers(world: World) -> List<Int> { world.shelf.slots.map(slot => slot?.number else 0) }
+fn numbers(world: World) -> List<Int> { world.shelf.niches.map(it => it?.number else 0) }
 
 test "a specimen that's brought back is in its niche at once, and is drawn just as it was" {
   var world = World(1)
@@ -216,7 +216,7 @@ test "undo is refused, and changes nothing, once crystals have grown on the spec
 
 test "undo may take the last of the melt, along with the newcomer's metal" {
   var world = World(1)
-  for _ in 0..slot_count - 1 { expect world.add(mold_of_weight(100)) is none }
+  for _ in 0..niche_count - 1 { expect world.add(mold_of_weight(100)) is none }
   expect world.add(mold_of_weight(total_metal - 800 - seed_metal + each(0, 1))) is none
   is_spare = world.pot.ledger.melt == seed_metal
   world.melt_down(8)
@@ -234,7 +234,7 @@ test "the attendant's melts can't be undone, and don't replace a person's" {
   lift_new(edit world, 1)
   if is_mine { world.melt_down(0) }
   world.is_attended = true
-  while world.pot.lifts < slot_count + 3 { world.advance(1) }
+  while world.pot.lifts < niche_count + 3 { world.advance(1) }
   expect not numbers(world).has(2)
   expect world.undoable?.holding.number == if is_mine { some(1) } else { none }
 }
@@ -259,22 +259,22 @@ test "however melts and undos are mixed, the shelf follows a plain model" (seed:
 
   var plain = PlainShelf { niches: world.collection().niches }, lifts = 7
   for _ in 0..60 {
-    slot: Slot = rng.below(slot_count)
+    niche: Niche = rng.below(niche_count)
     match rng.below(10) {
       0..=2 => {
-        place = world.shelf.next_slot() else continue
+        place = world.shelf.next_niche() else continue
         if plain.niches[place] is some(holding) { plain.melted = (place, holding) }
         lift_new(edit world, 0.5)
         plain.niches[place] = world.holding_at(place)
         lifts += 1
       }
       3..=4 => {
-        world.melt_down(slot)
-        if plain.niches[slot].take() is some(holding) { plain.melted = (slot, holding) }
+        world.melt_down(niche)
+        if plain.niches[niche].take() is some(holding) { plain.melted = (niche, holding) }
       }
       5 => {
         // Only a newcomer's mark matters to Undo, so that's the one to try.
-        marked: Slot = plain.melted?.0 else slot
+        marked: Niche = plain.melted?.0 else niche
         is_kept = rng.below(3) > 0
         world.set_kept(marked, is_kept)
         if edit plain.niches[marked] is some(holding) { holding.is_kept = is_kept }

@@ -5,7 +5,7 @@ import ./rules/crystal { Crystal, Site, seed_metal }
 import ./rules/grid { square_grid }
 import ./rules/lattice { Rect }
 import ./rules/mold { Mold }
-import ./rules/shelf { Slot, slot_count }
+import ./rules/shelf { Niche, niche_count }
 import ./scene/metal { Skin }
 import ./scene/slabs { Slab }
 import ./specimen_file
@@ -17,9 +17,9 @@ pub type Move =
   | seed(i8, i8)
   | cool(Cooling)
   | lift(u8)
-  | remelt(Slot)
-  | keep(Slot)
-  | add(Slot)
+  | remelt(Niche)
+  | keep(Niche)
+  | add(Niche)
   | undo
 
 pub fn make(edit world: World, move: Move) {
@@ -29,9 +29,9 @@ pub fn make(edit world: World, move: Move) {
     :cool(rate) => _ = world.perform(:cool(rate))
     :lift(_) if afloat.is_empty() => {}
     :lift(which) => _ = world.work(:lift(afloat[which % afloat.size]))
-    :remelt(slot) => world.melt_down(slot)
-    :keep(slot) => world.set_kept(slot, true)
-    :add(slot) => if mold_at(world, slot) is some(mold) { _ = world.add(mold) }
+    :remelt(niche) => world.melt_down(niche)
+    :keep(niche) => world.set_kept(niche, true)
+    :add(niche) => if mold_at(world, niche) is some(mold) { _ = world.add(mold) }
     :undo => _ = world.undo()
   }
 }
@@ -52,7 +52,7 @@ pub fn lift_sixteen(edit world: World) {
 pub fn with_most_steps() -> World {
   var world = World(1)
   make(edit world, :cool(100))
-  for _ in 0..slot_count {
+  for _ in 0..niche_count {
     sow_all(edit world, List.filled_by(72, k => direction(F32(k) * 6.283 / 72) * 148))
     world.advance(60)
     if world.pot.in_heaviest_cluster() is some(id) { _ = world.perform(:lift(id)) }
@@ -68,7 +68,7 @@ pub fn with_most_steps() -> World {
 pub fn metal_in_view(world: World) -> Int {
   var slabs = world.scenery.models.values().flat_map(model => model.slabs)
   for exhibit in world.scenery.exhibits {
-    if world.shelf.slots[exhibit.slot]?.number == exhibit.number { slabs += exhibit.slabs }
+    if world.shelf.niches[exhibit.niche]?.number == exhibit.number { slabs += exhibit.slabs }
   }
 
   world.pot.ledger.melt + slabs.sum(slab => {
@@ -77,11 +77,13 @@ pub fn metal_in_view(world: World) -> Int {
   })
 }
 
-pub fn mold_at(world: World, slot: Slot) -> Mold? { world.pot.mold_of(try world.shelf.slots[slot]) }
+pub fn mold_at(world: World, niche: Niche) -> Mold? {
+  world.pot.mold_of(try world.shelf.niches[niche])
+}
 
 // All that a specimen is drawn from.
-pub fn looks_at(world: World, slot: Slot) -> (List<Slab>, Skin)? {
-  number = try world.shelf.slots[slot]?.number
+pub fn looks_at(world: World, niche: Niche) -> (List<Slab>, Skin)? {
+  number = try world.shelf.niches[niche]?.number
   exhibit = world.scenery.exhibits.first_where(it => it.number == number) else panic("it's drawn")
   (exhibit.slabs, exhibit.skin(0))
 }

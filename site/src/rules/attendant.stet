@@ -6,14 +6,14 @@ import shading { Vec2, direction, sqrt }
 import ./cooling { Cooling, ticks_per_second }
 import ./ledger { CrystalId, total_metal }
 import ./pot { Pot }
-import ./shelf { Shelf, Slot, slot_count }
+import ./shelf { Niche, Shelf, niche_count }
 import ./territory { pot_radius }
 
 // Work at the pot, which a person and the attendant do alike.
 pub type Chore = seed(Vec2) | cool(Cooling) | lift(CrystalId)
 
 // The attendant melts a specimen without a question or an Undo, so that isn't a chore.
-pub type Choice = chore(Chore) | remelt(Slot)
+pub type Choice = chore(Chore) | remelt(Niche)
 
 // It works through these rates in turn, so that every kind of crystal gets made.
 const schedule: List<Cooling> = [75, 100, 60, 90, 35, 4, 4, 70, 95]
@@ -34,7 +34,7 @@ pub fn Attendant.new(seed: Int) -> Attendant { Attendant { rng: random.new(seed)
 
 // Call this once in each tick.
 pub fn Attendant.next_choice(edit self, pot: Pot, shelf: Shelf) -> Choice? {
-  claim if result is some(:remelt(slot)) { not shelf.is_kept(slot) }
+  claim if result is some(:remelt(niche)) { not shelf.is_kept(niche) }
 
   @ticks += 1
   rate = schedule[@ticks / ticks_per_rate % schedule.size]
@@ -50,8 +50,8 @@ pub fn Attendant.next_choice(edit self, pot: Pot, shelf: Shelf) -> Choice? {
 
 fn Attendant.choose(edit self, pot: Pot, shelf: Shelf) -> Choice? {
   if @companions.pop() is some(place) { return :chore(:seed(place)) }
-  if pot.ledger.melt < total_metal / 5 and heaviest_spare(pot, shelf) is some(slot) {
-    return :remelt(slot)
+  if pot.ledger.melt < total_metal / 5 and heaviest_spare(pot, shelf) is some(niche) {
+    return :remelt(niche)
   }
 
   place = roomy_place(pot, edit @rng)
@@ -61,7 +61,7 @@ fn Attendant.choose(edit self, pot: Pot, shelf: Shelf) -> Choice? {
     return :chore(:seed(place))
   }
 
-  if shelf.next_slot() is none { return none }
+  if shelf.next_niche() is none { return none }
   :chore(:lift(try pot.afloat.keys().first_where(id => is_ripe(pot, id))))
 }
 
@@ -70,17 +70,17 @@ fn is_ripe(pot: Pot, id: CrystalId) -> Bool {
     or not pot.cluster_of(id).any(member => pot.is_growing(member))
 }
 
-fn heaviest_spare(pot: Pot, shelf: Shelf) -> Slot? {
-  claim if result is some(slot) { not shelf.is_kept(slot) }
+fn heaviest_spare(pot: Pot, shelf: Shelf) -> Niche? {
+  claim if result is some(niche) { not shelf.is_kept(niche) }
 
-  var spares = List<(Int, Slot)>()
-  for slot in 0..slot_count {
-    if shelf.slots[slot] is some(specimen) and not specimen.is_kept {
-      spares.push((pot.metal_of(specimen), slot))
+  var spares = List<(Int, Niche)>()
+  for niche in 0..niche_count {
+    if shelf.niches[niche] is some(specimen) and not specimen.is_kept {
+      spares.push((pot.metal_of(specimen), niche))
     }
   }
 
-  spares.max().map(((_, slot)) => slot)
+  spares.max().map(((_, niche)) => niche)
 }
 
 // The most open of a few places that are picked at random.

@@ -2,12 +2,12 @@
 import ./cooling { Cooling }
 import ./ledger { total_metal }
 import ./mold { Mold }
-import ./shelf { Slot, slot_count }
+import ./shelf { Niche, niche_count }
 
 pub data Holding { number: Int, is_kept: Bool, mold: Mold }
 
 pub data Collection { niches: List<Holding?>, lifts: Int, cooling: Cooling, is_attended: Bool }
-  where niches.size == slot_count
+  where niches.size == niche_count
 
 pub fn metal_in(held: Holding?) -> Int {
   if held is some(holding) { holding.mold.metal() } else { 0 }
@@ -17,17 +17,17 @@ pub fn metal_in(held: Holding?) -> Int {
 // metal for them all.
 pub fn Collection.is_possible(self) -> Bool {
   claim result
-    == (@niches.sum(metal_in) <= total_metal and every slot: Slot {
-      if @niches[slot] is some(holding) {
+    == (@niches.sum(metal_in) <= total_metal and every niche: Niche {
+      if @niches[niche] is some(holding) {
         1 <= holding.number <= @lifts
-          and every earlier in 0..slot { @niches[earlier]?.number != holding.number }
+          and every earlier in 0..niche { @niches[earlier]?.number != holding.number }
       }
     })
 
-  for slot, held in @niches {
+  for niche, held in @niches {
     holding = held else continue
     if not 1 <= holding.number <= @lifts { return false }
-    if @niches[..slot].any(earlier => earlier?.number == holding.number) { return false }
+    if @niches[..niche].any(earlier => earlier?.number == holding.number) { return false }
   }
 
   @niches.sum(metal_in) <= total_metal

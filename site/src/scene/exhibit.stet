@@ -1,7 +1,7 @@
 // A specimen as it's shown. It rises out of the pot, is held up while the air colors it, and is
 // then carried to its niche.
 import shading { Vec2, direction, saturate, sin, smoothstep, vec2 }
-import ../rules/shelf { Slot, Specimen }
+import ../rules/shelf { Niche, Specimen }
 import ./layout { Area, Layout }
 import ./metal { Skin }
 import ./pose { Pose }
@@ -29,7 +29,7 @@ const held_sway = 2
 // out for a look, and `melted` does as it's returned to the pot.
 pub type Exhibit {
   pub readonly number: Int,
-  pub readonly slot: Slot,
+  pub readonly niche: Niche,
   pub readonly slabs: List<Slab>,
   lifted_at: F32,
   pivot: Vec2,
@@ -42,7 +42,7 @@ pub type Exhibit {
   melted: F32 = 0,
 }
 
-pub fn Exhibit.new(specimen: Specimen, slot: Slot, take slabs: List<Slab>) -> Exhibit {
+pub fn Exhibit.new(specimen: Specimen, niche: Niche, take slabs: List<Slab>) -> Exhibit {
   points = slabs.flat_map(
     slab => slab.corners().map(corner => slab.placement.locate(corner) + display_lean * slab.top)
   )
@@ -53,7 +53,7 @@ pub fn Exhibit.new(specimen: Specimen, slot: Slot, take slabs: List<Slab>) -> Ex
   nearest_rod = points.min_by(point => ((point - pivot) * vec2(12, 1)).length().to_int_clamped())
   Exhibit {
     number: specimen.number,
-    slot,
+    niche,
     slabs,
     lifted_at: F32(specimen.lifted_at),
     pivot,
@@ -65,8 +65,8 @@ pub fn Exhibit.new(specimen: Specimen, slot: Slot, take slabs: List<Slab>) -> Ex
 }
 
 // One that has no journey to make, and is already in its niche, fully colored.
-pub fn Exhibit.shelved(specimen: Specimen, slot: Slot, take slabs: List<Slab>) -> Exhibit {
-  Exhibit { ..Exhibit(specimen, slot, slabs), seconds: shelved_at }
+pub fn Exhibit.shelved(specimen: Specimen, niche: Niche, take slabs: List<Slab>) -> Exhibit {
+  Exhibit { ..Exhibit(specimen, niche, slabs), seconds: shelved_at }
 }
 
 // How far a held specimen can sway from its pivot, downward if `way` is 1 and upward if it's -1.
@@ -129,7 +129,7 @@ pub fn Exhibit.skin(self, time: F32) -> Skin {
 
 // `tilt` turns it and tips it, but only while it's being looked at.
 pub fn Exhibit.pose(self, layout: Layout, tilt: Vec2, time: F32) -> Pose {
-  (hearth, alcove) = (layout.hearth, layout.alcove(@slot))
+  (hearth, alcove) = (layout.hearth, layout.alcove(@niche))
   afloat = layout.pot_pose().about(@pivot)
   held_scale = min(afloat.scale * 2.2, @scale_to_fill(hearth) * 0.85)
   var close = @close_up(layout, time)
@@ -153,7 +153,7 @@ fn Exhibit.close_up(self, layout: Layout, time: F32) -> Pose {
 
 // How far down the canvas its stand's rod has to reach, to end behind some metal.
 pub fn Exhibit.mount(self, layout: Layout) -> F32 {
-  alcove = layout.alcove(@slot)
+  alcove = layout.alcove(@niche)
   alcove.center().y + @mount_below_pivot * @scale_to_fill(alcove)
 }
 

@@ -1,6 +1,6 @@
 // Where things go on the canvas, in its own pixels.
 import shading { Vec2, vec2 }
-import ../rules/shelf { Slot }
+import ../rules/shelf { Niche }
 import ./pose { Pose }
 
 // The outside of the crucible, in cells.
@@ -63,17 +63,17 @@ pub fn Layout.pot_pose(self) -> Pose {
   }
 }
 
-pub fn Layout.area_of(self, slot: Slot) -> Area {
+pub fn Layout.area_of(self, niche: Niche) -> Area {
   case = @cabinet.inset(@cabinet.shorter_side() * 0.03)
   size = case.size / niches_across
   Area {
-    top_left: case.top_left + size * vec2(F32(slot % niches_across), F32(slot / niches_across)),
+    top_left: case.top_left + size * vec2(F32(niche % niches_across), F32(niche / niches_across)),
     size,
   }
 }
 
 // The part of a niche that its specimen may fill.
-pub fn Layout.alcove(self, slot: Slot) -> Area {
-  area = @area_of(slot)
+pub fn Layout.alcove(self, niche: Niche) -> Area {
+  area = @area_of(niche)
   Area { top_left: area.at(0.03, 0.04), size: area.size * vec2(0.94, ledge_top - 0.07) }
 }

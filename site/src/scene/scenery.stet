@@ -4,7 +4,7 @@ import shading { Vec2, vec2 }
 import ../rules/ledger { CrystalId, total_metal }
 import ../rules/mold { Mold }
 import ../rules/pot { Pot }
-import ../rules/shelf { Shelf, Slot, Specimen }
+import ../rules/shelf { Niche, Shelf, Specimen }
 import ./exhibit { Destination, Exhibit }
 import ./layout { Layout }
 import ./ripples { Ripples }
@@ -41,17 +41,17 @@ pub fn Scenery.show_seed(edit self, pot: Pot, at: Vec2) {
   @show_growth(pot)
 }
 
-pub fn Scenery.show_lift(edit self, specimen: Specimen, slot: Slot) {
+pub fn Scenery.show_lift(edit self, specimen: Specimen, niche: Niche) {
   slabs = @slabs_of(specimen.crystals)
   @models.retain((id, _) => not specimen.crystals.has(id))
   @ripples.start(slabs[0].placement.origin, 1.2)
-  @exhibits.push(Exhibit(specimen, slot, slabs))
+  @exhibits.push(Exhibit(specimen, niche, slabs))
 }
 
-pub fn Scenery.show_cast(edit self, specimen: Specimen, slot: Slot, mold: Mold) {
+pub fn Scenery.show_cast(edit self, specimen: Specimen, niche: Niche, mold: Mold) {
   // One whose melt is undone may still be drawn on its way into the pot.
   @exhibits.retain(exhibit => exhibit.number != specimen.number)
-  @exhibits.push(Exhibit.shelved(specimen, slot, slabs.of_mold(mold)))
+  @exhibits.push(Exhibit.shelved(specimen, niche, slabs.of_mold(mold)))
 }
 
 // ## Moving on
@@ -62,13 +62,13 @@ pub fn Scenery.follow_pot(edit self, pot: Pot, seconds: F32) {
   @fullness += (F32(pot.ledger.melt) / total_metal - @fullness) * min(seconds, 1)
 }
 
-pub fn Scenery.advance(edit self, seconds: F32, shelf: Shelf, inspected: Slot?) {
+pub fn Scenery.advance(edit self, seconds: F32, shelf: Shelf, inspected: Niche?) {
   @time += seconds
   @move_exhibits(seconds, shelf, inspected)
   @ripples.advance(seconds)
 }
 
-fn Scenery.move_exhibits(edit self, seconds: F32, shelf: Shelf, inspected: Slot?) {
+fn Scenery.move_exhibits(edit self, seconds: F32, shelf: Shelf, inspected: Niche?) {
   // The others hurry out of the way of one that's being looked at.
   haste: F32 = if inspected is none { 1 } else { 4 }
   for edit exhibit in @exhibits {
@@ -81,9 +81,9 @@ fn Scenery.move_exhibits(edit self, seconds: F32, shelf: Shelf, inspected: Slot?
   @exhibits.sort_with((one, other) => one.height() < other.height())
 }
 
-fn destination_of(exhibit: Exhibit, shelf: Shelf, inspected: Slot?) -> Destination {
-  if shelf.slots[exhibit.slot]?.number != exhibit.number { return :melt }
-  if inspected == exhibit.slot { :viewer } else { :niche }
+fn destination_of(exhibit: Exhibit, shelf: Shelf, inspected: Niche?) -> Destination {
+  if shelf.niches[exhibit.niche]?.number != exhibit.number { return :melt }
+  if inspected == exhibit.niche { :viewer } else { :niche }
 }
 
 // ## What's drawn where
@@ -111,7 +111,7 @@ pub fn Scenery.is_carrying_at(
   pixel: Vec2,
   tilt: Vec2,
   shelf: Shelf,
-  inspected: Slot?,
+  inspected: Niche?,
 ) -> Bool {
   for exhibit in @exhibits {
     if exhibit.is_in_niche() or destination_of(exhibit, shelf, inspected) != :niche { continue }
