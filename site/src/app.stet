@@ -16,7 +16,7 @@ import ./undo
 import ./vault
 
 // Nothing can go around the vault's check of which tab has the pot.
-claim never uses Storage.set except [vault.save, vault.take_over]
+claim never uses Storage.set except [vault.save, vault.take_turn]
 
 var screen: HTMLCanvasElement? = none
 var has_gpu: Bool? = none

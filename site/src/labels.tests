@@ -48,7 +48,7 @@ fn with_long_labels(has_touch: Bool, highest: Size) -> BrowserTab {
     mold: mold_of_weight(if niche == 2 { 1_000_000 } else { 60_000 }),
   }))
 
-  collection = Collection { niches, lifts: highest, cooling: 70, is_attended: false }
+  collection = Collection { niches, last_number: highest, cooling: 70, is_attended: false }
   tab.store(:local, save_key, save_file.write(collection), is_heard: false)
   tab.reload()
   expect kept_plates(tab).size == 9 and kept_plates(tab)[2] == "No. {highest} · 10,000 g"

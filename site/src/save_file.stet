@@ -7,6 +7,7 @@ import ./specimen_file { SpecimenFile }
 
 data SavedHolding { number: Int, is_kept: Bool, specimen: SpecimenFile }
 
+// `lifts` is the last number that a specimen was given. It keeps the name that saves have for it.
 data SaveFile { lifts: Size, cooling: Cooling, is_attended: Bool, niches: List<SavedHolding?> }
   where niches.size == niche_count
 
@@ -14,7 +15,7 @@ SaveFile is Json { is_saved = true }
 
 pub fn write(collection: Collection) -> Text {
   json.encode(SaveFile {
-    lifts: collection.lifts,
+    lifts: collection.last_number,
     cooling: collection.cooling,
     is_attended: collection.is_attended,
     niches: collection.niches.map(held => held.map(it => SavedHolding {
@@ -40,5 +41,10 @@ pub fn read(text: Str) -> Collection? {
     })
   }
 
-  Collection { niches, lifts: file.lifts, cooling: file.cooling, is_attended: file.is_attended }
+  Collection {
+    niches,
+    last_number: file.lifts,
+    cooling: file.cooling,
+    is_attended: file.is_attended,
+  }
 }

@@ -13,8 +13,8 @@ fn reload(edit world: World) {
   expect back.pot.ledger.melt
     == world.pot.ledger.melt + world.pot.ledger.weigh(world.pot.afloat.keys())
   expect metal_in_view(back) == total_metal and back.scenery.exhibits.all(it => it.is_in_niche())
-  expect (back.pot.lifts, back.pot.cooling, back.is_attended)
-    == (world.pot.lifts, world.pot.cooling, world.is_attended)
+  expect (back.pot.last_number, back.pot.cooling, back.is_attended)
+    == (world.pot.last_number, world.pot.cooling, world.is_attended)
   for niche in 0..niche_count {
     (before, after) = (world.shelf.niches[niche], back.shelf.niches[niche])
     expect after?.number == before?.number and after?.is_kept == before?.is_kept

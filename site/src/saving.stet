@@ -10,12 +10,12 @@ import ./vault
 import ./world { World }
 
 // A save follows from these, since a specimen's steps never change.
-data Outline { seed: Int, shelf: Shelf, lifts: Int, is_attended: Bool, cooling: Cooling }
+data Outline { seed: Int, shelf: Shelf, last_number: Int, is_attended: Bool, cooling: Cooling }
 
 live outline = Outline {
   seed: session.world.seed,
   shelf: session.world.shelf,
-  lifts: session.world.pot.lifts,
+  last_number: session.world.pot.last_number,
   is_attended: session.world.is_attended,
   cooling: session.world.pot.cooling,
 }
@@ -31,7 +31,7 @@ live is_unsaved = vault.has_pot and @saved != @outline
 task open { take_pot() }
 
 pub fn take_pot() {
-  text = vault.take_over()
+  text = vault.take_turn()
   (@saved, @has_saved_here) = (none, false)
   if text is some(it) {
     if restore(it) { return }

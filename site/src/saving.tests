@@ -20,7 +20,7 @@ fn files(tab: BrowserTab) -> List<Text> {
   List.filled_by(plates(tab).size, niche => download_from(tab, niche))
 }
 
-test "a reload brings back the shelf, the cooling and the count of lifts, and empties the pot" {
+test "a reload brings back the shelf, the cooling and the last number, and empties the pot" {
   set_time_limit(40m)
   tab = open_empty_pot(is_drawn: false)
   for _ in 0..3 { lift_after(tab, 20s) }
@@ -100,7 +100,7 @@ test "the attendant's changes are saved within a second, even while it keeps tur
     wait(200ms)
   }
 
-  expect last_save(tab).cooling == 100 and last_save(tab).lifts > 4
+  expect last_save(tab).cooling == 100 and last_save(tab).last_number > 4
 }
 
 test "a save that's nonsense, or breaks a rule, is mentioned, and the page opens as at first" {

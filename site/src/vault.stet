@@ -26,7 +26,7 @@ fn turn_in(text: Str?) -> Turn? { json.try_decode<Turn>(try text) }
 fn stored_turn() -> Turn? { turn_in(Storage.get(:local, turn_key)) }
 
 // Stops any other tab, and returns the latest save.
-pub fn take_over() -> Text? {
+pub fn take_turn() -> Text? {
   heard = if @tenure is :lost_to(other) { other.number } else { 0 }
   after_all_known = Size.of(max(heard, stored_turn()?.number else 0) + 1) else 0
   turn = Turn { number: max(after_all_known, Clock.now().ms()), tie_break: page.uuid() }

@@ -45,7 +45,7 @@ pub type World {
     }
   }
   claim every niche: Niche {
-    if @shelf.niches[niche] is some(specimen) { specimen.number <= @pot.lifts }
+    if @shelf.niches[niche] is some(specimen) { specimen.number <= @pot.last_number }
   }
   // No specimen is there twice: no two niches have one number, and none has the melted one's.
   claim every niche: Niche {
@@ -56,7 +56,7 @@ pub type World {
     }
   }
   claim if @undoable is some(melted) {
-    melted.holding.number <= @pot.lifts
+    melted.holding.number <= @pot.last_number
       and every niche: Niche { @shelf.niches[niche]?.number != melted.holding.number }
   }
 
@@ -101,8 +101,8 @@ spec fn World.remembers(self, niche: Niche, before: World, is_displaced: Bool) -
 
 // The collection is all that would be saved of this world.
 spec fn World.has_just(self, collection: Collection) -> Bool {
-  (@pot.lifts, @pot.cooling, @is_attended)
-      == (collection.lifts, collection.cooling, collection.is_attended)
+  (@pot.last_number, @pot.cooling, @is_attended)
+      == (collection.last_number, collection.cooling, collection.is_attended)
     and every niche: Niche { @shows(niche, collection.niches[niche]) }
 }
 
@@ -246,8 +246,8 @@ pub fn World.inspect(edit self, niche: Niche?) { @inspected = niche }
 
 pub fn World.set_kept(edit self, niche: Niche, is_kept: Bool) { @shelf.set_kept(niche, is_kept) }
 
-// Someone who works the pot takes it over from the attendant.
-fn World.take_over(edit self) { (@inspected, @is_attended) = (none, false) }
+// Someone who works the pot switches the attendant off, and puts back any specimen they had out.
+fn World.relieve_attendant(edit self) { (@inspected, @is_attended) = (none, false) }
 
 // Does a chore for a person, who can undo it if it melts a specimen to make room.
 pub fn World.work(edit self, chore: Chore) -> ChoreRefusal? {
@@ -266,7 +266,7 @@ pub fn World.work(edit self, chore: Chore) -> ChoreRefusal? {
     if (old @shelf).is_kept(niche) { @has_spared(niche, old self) }
   }
 
-  @take_over()
+  @relieve_attendant()
   displaced = if @displaced_by(chore) is some(niche) { @as_melted(niche, true) } else { none }
   refusal = @perform(chore)
   if displaced is not none { @undoable = displaced }
@@ -279,7 +279,7 @@ pub fn World.melt_down(edit self, niche: Niche) {
   claim every other: Niche { other == niche or @has_spared(other, old self) }
   claim if (old @shelf).niches[niche] is not none { @remembers(niche, old self, false) }
 
-  @take_over()
+  @relieve_attendant()
   melted = @as_melted(niche, false) else return
   @remelt(niche)
   @undoable = melted
@@ -310,7 +310,7 @@ fn World.cast(edit self, holding: Holding, niche: Niche) {
   claim every id, crystal in old @pot.ledger.crystals { @pot.ledger.crystals.get(id) == crystal }
   claim identical(self, World { ..old self, pot: @pot, shelf: @shelf, scenery: @scenery })
   claim identical(@pot.afloat, old @pot.afloat) and @pot.cooling == old @pot.cooling
-  claim @pot.lifts == max(old @pot.lifts, holding.number)
+  claim @pot.last_number == max(old @pot.last_number, holding.number)
 
   specimen = Specimen { ..@pot.cast(holding.mold, holding.number), is_kept: holding.is_kept }
   @shelf.put(niche, specimen)
@@ -325,8 +325,8 @@ pub fn World.add(edit self, mold: Mold) -> AdditionRefusal? {
     none => result == :shelf_is_full
     some(_) if mold.metal() > old @pot.ledger.melt => result == :too_little_metal
     some(niche) => result is none
-      and @shows(niche, Holding { number: @pot.lifts, is_kept: true, mold })
-      and @pot.lifts == old @pot.lifts + 1
+      and @shows(niche, Holding { number: @pot.last_number, is_kept: true, mold })
+      and @pot.last_number == old @pot.last_number + 1
       and @pot.ledger.melt == old @pot.ledger.melt - mold.metal()
   }
 
@@ -343,8 +343,8 @@ pub fn World.add(edit self, mold: Mold) -> AdditionRefusal? {
 
   niche = @shelf.first_empty() else return :shelf_is_full
   if mold.metal() > @pot.ledger.melt { return :too_little_metal }
-  @cast(Holding { number: @pot.lifts + 1, is_kept: true, mold }, niche)
-  @take_over()
+  @cast(Holding { number: @pot.last_number + 1, is_kept: true, mold }, niche)
+  @relieve_attendant()
   none
 }
 
@@ -392,7 +392,7 @@ pub fn World.undo(edit self) -> UndoRefusal? {
     }
   }
 
-  claim identical(@pot.afloat, old @pot.afloat) and @pot.lifts == old @pot.lifts
+  claim identical(@pot.afloat, old @pot.afloat) and @pot.last_number == old @pot.last_number
 
   melted = @undoable else return none
   niche = @shelf.niche_to_return_to(melted.niche)
@@ -404,7 +404,7 @@ pub fn World.undo(edit self) -> UndoRefusal? {
     return :too_little_metal
   }
 
-  @take_over()
+  @relieve_attendant()
   @remelt(niche)
   @undoable = newcomer
   @cast(melted.holding, niche)
@@ -418,7 +418,7 @@ pub fn World.collection(self) -> Collection {
 
   Collection {
     niches: List.filled_by(niche_count, niche => @holding_at(niche)),
-    lifts: @pot.lifts,
+    last_number: @pot.last_number,
     cooling: @pot.cooling,
     is_attended: @is_attended,
   }
@@ -436,7 +436,7 @@ pub fn World.restore(seed: Int, collection: Collection) -> World? {
   }
 
   if not collection.is_possible() { return none }
-  var world = World { ..World(seed), pot: Pot(seed, lifts: collection.lifts) }
+  var world = World { ..World(seed), pot: Pot(seed, last_number: collection.last_number) }
   (world.pot.cooling, world.is_attended) = (collection.cooling, collection.is_attended)
   for niche, held in collection.niches {
     invariant every it: Niche {
@@ -444,8 +444,8 @@ pub fn World.restore(seed: Int, collection: Collection) -> World? {
     }
 
     invariant world.pot.ledger.melt == total_metal - collection.niches[..niche].sum(metal_in)
-    invariant (world.pot.lifts, world.pot.cooling, world.is_attended)
-      == (collection.lifts, collection.cooling, collection.is_attended)
+    invariant (world.pot.last_number, world.pot.cooling, world.is_attended)
+      == (collection.last_number, collection.cooling, collection.is_attended)
     invariant world.pot.afloat.is_empty() and world.inspected is none and world.undoable is none
 
     if held is some(holding) { world.cast(holding, niche) }

@@ -234,7 +234,7 @@ test "the attendant's melts can't be undone, and don't replace a person's" {
   lift_new(edit world, 1)
   if is_mine { world.melt_down(0) }
   world.is_attended = true
-  while world.pot.lifts < niche_count + 3 { world.advance(1) }
+  while world.pot.last_number < niche_count + 3 { world.advance(1) }
   expect not numbers(world).has(2)
   expect world.undoable?.holding.number == if is_mine { some(1) } else { none }
 }
@@ -257,7 +257,7 @@ test "however melts and undos are mixed, the shelf follows a plain model" (seed:
   var world = World(seed), rng = random.new(seed)
   for _ in 0..7 { lift_new(edit world, 0.5) }
 
-  var plain = PlainShelf { niches: world.collection().niches }, lifts = 7
+  var plain = PlainShelf { niches: world.collection().niches }, last_number = 7
   for _ in 0..60 {
     niche: Niche = rng.below(niche_count)
     match rng.below(10) {
@@ -266,7 +266,7 @@ test "however melts and undos are mixed, the shelf follows a plain model" (seed:
         if plain.niches[place] is some(holding) { plain.melted = (place, holding) }
         lift_new(edit world, 0.5)
         plain.niches[place] = world.holding_at(place)
-        lifts += 1
+        last_number += 1
       }
       3..=4 => {
         world.melt_down(niche)
@@ -289,7 +289,7 @@ test "however melts and undos are mixed, the shelf follows a plain model" (seed:
       }
     }
 
-    expect world.collection().niches == plain.niches and world.pot.lifts == lifts
+    expect world.collection().niches == plain.niches and world.pot.last_number == last_number
     expect metal_in_view(world) == total_metal
   }
 }

@@ -24,12 +24,13 @@ const least_flow = 60
 
 // `heat_lost` is the pot's clock, which runs faster as the cooling does. `backlog` is metal that
 // has flowed to the crystals and not yet frozen. It only piles up while a site is waiting for more.
+// `last_number` is the latest that a specimen has been given, whether it was lifted or added.
 pub type Pot {
   pub cooling: Cooling = 70,
   pub readonly ledger: Ledger = Ledger(),
   pub readonly afloat: Afloat = Map(),
   pub readonly heat_lost: Int = 0,
-  pub readonly lifts: Int = 0,
+  pub readonly last_number: Int = 0,
   hoppers: List<Hopper> = [],
   territory: Territory = Territory(),
   backlog: Size = 0,
@@ -39,7 +40,9 @@ pub type Pot {
   claim is_fully_locked(@afloat, @ledger)
   claim every hopper in @hoppers { @afloat.has(hopper.crystal) }
 
-pub fn Pot.new(seed: Int, lifts: Int = 0) -> Pot { Pot { lifts, rng: random.new(seed) } }
+pub fn Pot.new(seed: Int, last_number: Int = 0) -> Pot {
+  Pot { last_number, rng: random.new(seed) }
+}
 
 // A seed only takes in open melt.
 pub fn Pot.drop_seed(edit self, at: Vec2) -> CrystalId? {
@@ -102,7 +105,7 @@ pub fn Pot.lift(edit self, id: CrystalId) -> Specimen {
   }
 
   claim lie_still(old @afloat, @afloat) and identical(@ledger, old @ledger)
-  claim result.lifted_at == @heat_lost and result.number == @lifts == old @lifts + 1
+  claim result.lifted_at == @heat_lost and result.number == @last_number == old @last_number + 1
 
   crystals = @cluster_of(id)
   placements = crystals.map(member => @floating(member).placement)
@@ -110,8 +113,8 @@ pub fn Pot.lift(edit self, id: CrystalId) -> Specimen {
   proof stays_fully_locked(old @afloat, old @ledger, @afloat, @ledger)
   @hoppers.retain(hopper => not crystals.has(hopper.crystal))
   @vacate(crystals)
-  @lifts += 1
-  Specimen { number: @lifts, crystals, placements, lifted_at: @heat_lost }
+  @last_number += 1
+  Specimen { number: @last_number, crystals, placements, lifted_at: @heat_lost }
 }
 
 pub fn Pot.metal_of(self, specimen: Specimen) -> Int { @ledger.weigh(specimen.crystals) }
@@ -138,7 +141,12 @@ pub fn Pot.mold_of(self, specimen: Specimen) -> Mold {
 // The specimen is made of this pot's metal, and never lies in the pot. Its number isn't used again.
 pub fn Pot.cast(edit self, mold: Mold, number: Int) -> Specimen {
   require mold.metal() <= @ledger.melt
-  claim identical(self, Pot { ..old self, ledger: @ledger, lifts: max(old @lifts, number) })
+  claim identical(self, Pot {
+    ..old self,
+    ledger: @ledger,
+    last_number: max(old @last_number, number),
+  })
+
   claim result.number == number and @fits(result, mold)
   claim @ledger.melt == old @ledger.melt - mold.metal()
   claim every id: CrystalId {
@@ -157,7 +165,7 @@ pub fn Pot.cast(edit self, mold: Mold, number: Int) -> Specimen {
     crystals.push(@ledger.cast(crystal))
   }
 
-  @lifts = max(@lifts, number)
+  @last_number = max(@last_number, number)
   Specimen { number, crystals, placements: mold.placements, lifted_at: mold.lifted_at }
 }
 
