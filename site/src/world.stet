@@ -148,6 +148,7 @@ pub fn World.perform(edit self, chore: Chore) -> ChoreRefusal? {
       none => result == :shelf_is_kept and identical(self, old self)
       some(niche) => result is none
         and @is_newest(niche)
+        and @shelf.niches[niche]?.number == old @pot.last_number + 1
         and @shelf.niches[niche]?.lifted_at == @pot.heat_lost
         and every other: CrystalId {
           @shelf.holds(niche, other) == are_locked(old @pot.afloat, id, other)
@@ -178,6 +179,7 @@ fn World.drop_seed(edit self, at: Vec2) -> ChoreRefusal? {
 fn World.lift(edit self, id: CrystalId, niche: Niche) {
   claim every other: Niche { other == niche or @has_spared(other, old self) }
   claim @is_newest(niche) and @shelf.niches[niche]?.lifted_at == @pot.heat_lost
+  claim @shelf.niches[niche]?.number == old @pot.last_number + 1
   claim every other: CrystalId {
     @shelf.holds(niche, other) == are_locked(old @pot.afloat, id, other)
   }
