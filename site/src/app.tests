@@ -1,14 +1,32 @@
 // The page as a whole: its first screen, its GPU and its keys.
 import test_tabs { css, open_tab, wait }
 import ./page_helpers {
-  click, color, colors_near, grams, in_niche, in_pot, is_silver, is_vivid, open_empty_pot,
-  open_page, plates, skip,
+  click, click_anew, color, colors_near, grams, in_niche, in_pot, is_silver, is_vivid, kept_plates,
+  open_empty_pot, open_page, plates, reload, skip, start_afresh,
 }
 
 with test_tabs
 
 test "a browser with no GPU is told why there's no picture" {
   expect open_tab("/").is_visible("This page needs WebGPU.")
+}
+
+test "the steps in README.md grow, lift and keep a first crystal" {
+  set_time_limit(40m)
+  tab = open_page(is_drawn: false)
+  start_afresh(tab)
+  expect grams(tab)[0] == 15_000
+
+  tab.click("Drop a seed")
+  wait(10s)
+  tab.click("Lift")
+  wait(6s)
+  label = "No. 1 · {grams(tab)[1]} g"
+  expect plates(tab) == [label] and 50 < grams(tab)[1] < 200
+
+  for target in [label[..], "Keep", "Put back"] { click_anew(tab, target) }
+  reload(tab)
+  expect kept_plates(tab) == [label]
 }
 
 test "the buttons and keys work the pot, and take it over from the attendant" {
