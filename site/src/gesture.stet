@@ -9,8 +9,7 @@ import ./session
 
 // ## Telling a double click
 
-// A slip, such as the second half of a double click, comes this soon after the first, and this
-// near.
+// The second half of a double click is a slip. It comes this soon after the first, and this near.
 const slip_ms = 500.0
 const slip_cells = 10
 const slip_pixels = 10
@@ -190,8 +189,7 @@ pub fn click_niche(niche: Niche, event: PointerEvent) {
 
 // ## The keys
 
-// Returns whether it counts. A lift can melt a specimen, so a key that's held down only counts
-// once.
+// Returns whether it counts. A lift can melt a specimen, so a held key only counts once.
 pub fn press_key(event: KeyEvent) -> Bool {
   // The browser would have Enter go on clicking a button.
   if event.repeat and event.key == "Enter" { event.prevent_default() }

@@ -77,7 +77,8 @@ test "a file of a great many steps is read quickly" {
   expect read(ledge.replace("0]]", "0]{tower}]"))?.metal() == 140 + 200_000
 }
 
-// The same file, with one step moved clear of the metal beneath it.
+// The same file, with one step moved clear of the metal beneath it. It's here and not with the
+// other helpers, since only this module can see a file's rows.
 pub fn with_step_raised(text: Str) -> Text {
   var file = json.decode<SpecimenFile>(text)
   file.crystals[0].steps[9].4 += 1
